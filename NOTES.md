@@ -1,0 +1,24 @@
+# Notes
+
+## Open questions about the spec
+- **What does the limit on new material measure?** Here it's the new words and new patterns of one
+  sentence, added together, and it starts at 1. A whole lesson has no limit, but its total is shown.
+- **How long is "too long" for a word to go unused?** Here it's a number of lessons in a row, which
+  the teachers set and which starts at 3. Patterns get no such warning.
+- **Is a word that nobody tagged still met?** Here only tags are counted, since only the teachers
+  know that "kitea" is a form of "kite". The screen names the words of a sentence that have no tag.
+- **Are "ā", "aa" and "ä" one spelling?** Here they're three. Merging them could join two real
+  words, so a collection has to keep to one way of writing long vowels.
+
+## Rules that must always hold
+1. Each word is counted as new exactly once, in the first sentence that has it, however we have
+   moved things around.
+2. Words that differ by a long-vowel mark are different words.
+3. A suggested bridge is one of our own unused sentences, exactly as the speaker gave it.
+4. A suggested bridge stays within our limit on new material, in the place where it goes.
+5. We're warned of every steep step and every word left unused too long, and of nothing else.
+6. A sheet's lists of new and review words are right for that lesson.
+7. Our work is never lost: no move drops or doubles a sentence, a save never overwrites a
+   colleague's, and our collection is never changed.
+
+## Other rules
