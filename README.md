@@ -1,0 +1,3 @@
+# One New Word
+
+A full-screen terminal program that helps teachers arrange tagged sentences into lessons.

@@ -1,0 +1,40 @@
+test "columns are found by name, as a spreadsheet saves them" {
+  sentences = parse(
+    "\u{feff}Speaker,Notes, ID ,Sentence,Words,Patterns,Translation\r\n"
+      + "Mere,ask again,7,\"Āe, he kurī.\",āe; he; kurī; He,He X,\"Yes, a dog.\"\r\n,,,,,,\r\n"
+  )
+  expect sentences.size == 1
+  dog = sentences[0]
+  expect dog.id == "7" and dog.text == "Āe, he kurī."
+  expect dog.translation == "Yes, a dog." and dog.speaker == "Mere"
+  expect dog.tags.map(tag => "{tag.kind.name} {tag.name}")
+    == ["word āe", "word he", "word kurī", "pattern He X"]
+}
+
+test "semicolons between tags aren't mistaken for the separator" {
+  separator = each(",", "\t")
+  sentences = parse("id,sentence,words\n1,a,a;b;c;d;e\n2,b,a;b;c;d;e\n".replace(",", separator))
+  expect sentences.map(sentence => sentence.tags.size) == [5, 5]
+}
+
+test "a sentence is kept exactly as it was written" (text: Text) {
+  written = " Kuri\u{304}{text}"
+  var writer = csv.Writer.for_programs(',')
+  writer.write_row(["id", "sentence", "words"])
+  writer.write_row(["1", written, "kurī"])
+  expect parse(writer.take_text())[0].text == written
+}
+
+test "a mistake in the spreadsheet is refused, with its line" {
+  expect parse("") fails Problem.no_column("id")
+  expect parse("id,sentence\n") fails Problem.no_column("words")
+  expect parse("id,sentence,words,Words\n") fails Problem.repeated_column("words")
+  expect parse("id,sentence,words\n1,Āe, he kurī,he\n") fails Problem.wrong_cell_count(2)
+  expect parse("id,sentence,words\n ,Āe,āe\n") fails Problem.blank_cell(2, "id")
+  expect parse("id,sentence,words\n1, ,āe\n") fails Problem.blank_cell(2, "sentence")
+  expect parse("id,sentence,words\n1,Āe,āe\n1 ,Kāo,kāo\n") fails Problem.repeated_id(3, "1")
+}
+
+test "no rows make it panic" (rows: Text) {
+  _ = parse("id,sentence,words\n{rows}") catch _ { [] }
+}

@@ -1,0 +1,29 @@
+// The words and patterns that teachers tag in a sentence, and when two tags are the same one.
+import unicode
+
+pub type Kind = word | pattern
+
+pub data Tag { kind: Kind, name: Text }
+
+// Two spellings have the same key if they differ only in capitals, in spacing, or in whether a
+// macron was typed as part of its vowel or after it. The macron itself always counts.
+pub fn key(spelling: Str) -> Text { unicode.name_key(tidy(spelling)) }
+
+fn tidy(spelling: Str) -> Text { unicode.nfc(unicode.words(spelling).join(" ")) }
+
+// Gives every tag the spelling that it had when it was first seen, so that `==` can compare tags.
+pub type Spellings { first_seen: Map<(Kind, Text), Tag> = Map() }
+
+pub fn Spellings.new() -> Spellings { Spellings {} }
+
+// Reads a cell such as "he; kurī; tēnei". Commas separate words too, but a pattern may have one.
+pub fn Spellings.read_tags(edit self, kind: Kind, cell: Str) -> List<Tag> {
+  var tags = List<Tag>()
+  for spelling in unicode.split_where(cell, c => c == ';' or (c == ',' and kind is :word)) {
+    name = tidy(spelling)
+    if name.is_empty() { continue }
+    tags.push(@first_seen.get_or_insert((kind, key(name)), Tag { kind, name }))
+  }
+
+  tags
+}

@@ -1,0 +1,14 @@
+// What the screen shows, and what each key does.
+import extra/term_ui as ui
+import ./app { App }
+
+// This runs again after every key or timer, so change the state only inside a handler.
+pub fn show(edit app: App) {
+  ui.panel("Unused", () => {
+    app.selected =
+      ui.list("pile", app.sentences.size, app.selected, i => ui.label(app.sentences[i].text))
+  })
+
+  if ui.is_pressed(:char('q'), help: "quit") { ui.quit() }
+  ui.key_help()
+}
