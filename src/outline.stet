@@ -1,0 +1,159 @@
+// Which sentences are in which lesson, and in what order.
+import ./collection { Sentence }
+import ./tags { Tag }
+
+// A sentence's position in the collection. Lessons hold these, and never a copy of the text.
+pub type SentenceId = Size
+
+pub data Lesson { title: Text, sentences: List<SentenceId> = [] }
+
+// Where a sentence is, or where one could go. Both numbers count from 0.
+pub data Place { lesson: Size, position: Size }
+
+pub fn Place.is_before(self, other: Place) -> Bool {
+  @lesson < other.lesson or (@lesson == other.lesson and @position < other.position)
+}
+
+pub type Limit = Int where 1 <= it
+
+pub data Limits {
+  // The most new words and patterns that one sentence should bring.
+  new_per_sentence: Limit = 1,
+  // The most lessons in a row that a word should go unused.
+  unused_lessons: Limit = 3,
+}
+
+pub type Outline {
+  pub readonly collection: Frozen<List<Sentence>>,
+  pub readonly lessons: List<Lesson>,
+  pub limits: Limits = Limits {},
+}
+  claim @lessons.size >= 1
+  // The lessons have only the teachers' own sentences, and none of them twice.
+  claim every lesson in @lessons {
+    every id in lesson.sentences { id < @collection.size }
+  }
+  claim every id: SentenceId { times_used(@lessons, id) <= 1 }
+
+pub spec fn times_used(lessons: [Lesson], id: Int) -> Int {
+  lessons.sum(lesson => lesson.sentences.count(other => other == id))
+}
+
+pub fn Outline.new(take collection: Frozen<List<Sentence>>, first_title: Str) -> Outline {
+  Outline { collection, lessons: [Lesson { title: first_title }] }
+}
+
+pub fn Outline.has_sentence_at(self, place: Place) -> Bool {
+  place.lesson < @lessons.size and place.position < @lessons[place.lesson].sentences.size
+}
+
+pub fn Outline.can_insert_at(self, place: Place) -> Bool {
+  place.lesson < @lessons.size and place.position <= @lessons[place.lesson].sentences.size
+}
+
+pub fn Outline.end_of(self, lesson: Size) -> Place {
+  Place { lesson, position: @lessons[lesson].sentences.size }
+}
+
+pub fn Outline.id_at(self, place: Place) -> SentenceId {
+  require @has_sentence_at(place)
+
+  @lessons[place.lesson].sentences[place.position]
+}
+
+pub fn Outline.tags_at(self, place: Place) -> [Tag] {
+  require @has_sentence_at(place)
+
+  @collection[@id_at(place)].tags
+}
+
+pub fn Outline.is_unused(self, id: SentenceId) -> Bool {
+  claim result == (id < @collection.size and times_used(@lessons, id) == 0)
+
+  id < @collection.size and not @lessons.any(lesson => lesson.sentences.has(id))
+}
+
+// The unused pile, in the collection's order.
+pub fn Outline.unused(self) -> List<SentenceId> {
+  claim every id: SentenceId { result.has(id) == @is_unused(id) }
+
+  var is_used = List.filled(@collection.size, false)
+  for at, lesson in @lessons {
+    invariant every id, flag in is_used { flag == (times_used(@lessons[..at], id) > 0) }
+
+    for position, used in lesson.sentences {
+      invariant every id, flag in is_used {
+        flag == (times_used(@lessons[..at], id) > 0 or lesson.sentences[..position].has(id))
+      }
+
+      is_used[used] = true
+    }
+  }
+
+  var pile = List<SentenceId>()
+  for id in 0..is_used.size {
+    invariant every other: SentenceId { pile.has(other) == (other < id and not is_used[other]) }
+
+    if not is_used[id] { pile.push(id) }
+  }
+
+  pile
+}
+
+pub fn Outline.insert(edit self, place: Place, id: SentenceId) {
+  require @can_insert_at(place), @is_unused(id)
+  claim @has_sentence_at(place) and @id_at(place) == id
+  claim every other: SentenceId {
+    times_used(@lessons, other) == if other == id { 1 } else { times_used(old @lessons, other) }
+  }
+
+  @lessons[place.lesson].sentences.insert(place.position, id)
+}
+
+// Returns the sentence to the unused pile.
+pub fn Outline.remove(edit self, place: Place) {
+  require @has_sentence_at(place)
+  claim every id: SentenceId {
+    times_used(@lessons, id)
+      == if id == (old self).id_at(place) { 0 } else { times_used(old @lessons, id) }
+  }
+
+  @lessons[place.lesson].sentences.remove(place.position)
+}
+
+// `to` is where the sentence ends up.
+pub fn Outline.move_sentence(edit self, from: Place, to: Place) {
+  require @has_sentence_at(from),
+    if to.lesson == from.lesson { @has_sentence_at(to) } else { @can_insert_at(to) }
+  claim @has_sentence_at(to) and @id_at(to) == (old self).id_at(from)
+  claim every id: SentenceId { times_used(@lessons, id) == times_used(old @lessons, id) }
+
+  id = @lessons[from.lesson].sentences.remove(from.position)
+  @lessons[to.lesson].sentences.insert(to.position, id)
+}
+
+pub fn Outline.add_lesson(edit self, at: Size, title: Str) {
+  require at <= @lessons.size
+
+  @lessons.insert(at, Lesson { title })
+}
+
+pub fn Outline.rename_lesson(edit self, at: Size, title: Str) {
+  require at < @lessons.size
+
+  @lessons[at].title = title
+}
+
+// Its sentences return to the unused pile.
+pub fn Outline.remove_lesson(edit self, at: Size) {
+  require at < @lessons.size, @lessons.size > 1
+
+  @lessons.remove(at)
+}
+
+pub fn Outline.swap_lessons(edit self, a: Size, b: Size) {
+  require a < @lessons.size, b < @lessons.size
+  claim every id: SentenceId { times_used(@lessons, id) == times_used(old @lessons, id) }
+
+  @lessons.swap(a, b)
+}

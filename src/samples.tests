@@ -1,0 +1,45 @@
+// Small outlines for tests.
+import ./collection { Sentence }
+import ./outline { Outline, Place }
+import ./tags { Tag }
+
+pub fn word(name: Str) -> Tag { Tag { kind: :word, name } }
+
+pub fn place(lesson: Size, position: Size) -> Place { Place { lesson, position } }
+
+// Each word of the text is tagged. One that starts with # is a pattern.
+fn sentence(id: Int, text: Str) -> Sentence {
+  tagged = text.words().map(name => {
+    Tag { kind: if name.starts_with("#") { :pattern } else { :word }, name }
+  })
+
+  Sentence("s{id}", text, tagged)
+}
+
+// Each lesson is written as its sentences with commas between them, and so is the unused pile.
+pub fn outline_of(lessons: [Str], unused: Str = "") -> Outline {
+  var sentences = List<Sentence>()
+  for group in lessons + [unused] {
+    for text in texts(group) { sentences.push(sentence(sentences.size, text)) }
+  }
+
+  var built = Outline(Frozen.of(sentences), "L1"), id = 0
+  for at, lesson in lessons {
+    if at > 0 { built.add_lesson(at, "L{at + 1}") }
+    for _ in texts(lesson) {
+      built.insert(built.end_of(at), id)
+      id += 1
+    }
+  }
+
+  built
+}
+
+fn texts(group: Str) -> List<Text> {
+  if group.is_empty() { [] } else { group.split(',').map(text => copy text.trim()) }
+}
+
+// The lessons, written as `outline_of` takes them.
+pub fn lessons_of(shown: Outline) -> List<Text> {
+  shown.lessons.map(lesson => lesson.sentences.map(id => shown.collection[id].text).join(", "))
+}
