@@ -1,6 +1,6 @@
 // Small outlines for tests.
 import ./collection { Sentence }
-import ./outline { Outline, Place }
+import ./outline { Limits, Outline, Place }
 import ./tags { Tag }
 
 pub fn word(name: Str) -> Tag { Tag { kind: :word, name } }
@@ -42,4 +42,29 @@ fn texts(group: Str) -> List<Text> {
 // The lessons, written as `outline_of` takes them.
 pub fn lessons_of(shown: Outline) -> List<Text> {
   shown.lessons.map(lesson => lesson.sentences.map(id => shown.collection[id].text).join(", "))
+}
+
+pub fn names(tagged: [Tag]) -> Text { tagged.map(tag => tag.name).join(" ") }
+
+// Generated courses have few words, so that their sentences often share some.
+pub type Few = Int where 0 <= it <= 7
+
+pub data Drawn {
+  lessons: List<List<List<Few>>>,
+  unused: List<List<Few>>,
+  new_limit: Few,
+  gap_limit: Few,
+}
+
+const few_words = ["he", "keke", "kēkē", "kaka", "kākā", "wai", "#he", "#ko"]
+
+fn written(group: [List<Few>]) -> Text {
+  group.map(picks => picks.map(pick => few_words[pick]).join(" ")).join(", ")
+}
+
+pub fn Drawn.outline(self) -> Outline {
+  groups = @lessons.map(lesson => written(lesson))
+  var built = outline_of(groups.map(group => group[..]), written(@unused))
+  built.limits = Limits { new_per_sentence: 1 + @new_limit / 3, unused_lessons: 1 + @gap_limit / 3 }
+  built
 }
