@@ -1,0 +1,34 @@
+// The colors of the screen, and sentences drawn in them.
+import extra/tui { Run, Style }
+import ./collection { Sentence }
+import ./tags { Tag }
+import ./wording
+
+// New material is underlined too, so that it shows without color.
+pub const new_word = Style { color: :green, bold: true, underline: true }
+pub const new_pattern = Style { color: :magenta, underline: true }
+pub const heading = Style { color: :cyan, bold: true }
+pub const alert = Style { color: :red, bold: true }
+pub const muted = Style { dim: true }
+
+// The sentence with its new words colored. New patterns follow it, as do any new words that its
+// text doesn't spell as they were tagged.
+pub fn sentence(shown: Sentence, fresh: [Tag]) -> List<Run> {
+  pieces = wording.pieces(shown)
+  var runs = pieces.map(piece => {
+    is_new = piece.role is :tagged(tag) and fresh.has(tag)
+    Run { text: piece.text, style: if is_new { new_word } else { Style {} } }
+  })
+
+  for tag in fresh {
+    if pieces.any(piece => piece.role == :tagged(tag)) { continue }
+    style = if tag.kind is :word { new_word } else { new_pattern }
+    runs.extend([Run { text: " " }, Run { text: "‹{tag.name}›", style }])
+  }
+
+  runs
+}
+
+pub fn tag_list(tagged: [Tag]) -> Text {
+  tagged.map(tag => if tag.kind is :word { tag.name } else { "‹{tag.name}›" }).join(", ")
+}

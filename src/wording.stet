@@ -1,0 +1,60 @@
+// Finds a sentence's tagged words in its text, so that they can be colored. The tags alone decide
+// what's new, so a tag that can't be found here is still counted.
+import unicode
+import ./collection { Sentence }
+import ./tags { Tag }
+
+// `between` is the spaces and punctuation around words.
+pub type Role = tagged(Tag) | untagged | between
+
+pub data Piece { text: Text, role: Role }
+
+data Token { start: Size, end: Size, key: Text }
+
+// Cuts the text into pieces, which give it back exactly when they're joined.
+pub fn pieces(sentence: Sentence) -> List<Piece> {
+  text = sentence.text
+  words = tokens(text)
+  keys = words.map(word => word.key)
+  phrases = sentence.tags.filter(tag => tag.kind is :word).map(tag => (tag, keys_of(tag)))
+  var cut = List<Piece>(), next = 0, done = 0
+  while next < words.size {
+    (role, length) = longest_match(phrases, keys[next..])
+    (start, end) = (words[next].start, words[next + length - 1].end)
+    if start > done { cut.push(Piece { text: text[done..start], role: :between }) }
+    cut.push(Piece { text: text[start..end], role })
+    (next, done) = (next + length, end)
+  }
+
+  if done < text.size { cut.push(Piece { text: text[done..], role: :between }) }
+  cut
+}
+
+// The role of the words that `keys` starts with, and how many words that covers.
+fn longest_match(phrases: [(Tag, List<Text>)], keys: [Text]) -> (Role, Size) {
+  var role = Role.untagged, length = 0
+  for (tag, phrase) in phrases {
+    if phrase.size > length and keys.first_items(phrase.size) == phrase {
+      (role, length) = (:tagged(tag), phrase.size)
+    }
+  }
+
+  (role, max(length, 1))
+}
+
+// A note in brackets, as in "kī (say)", tells two meanings apart, and isn't in the sentence.
+fn keys_of(tag: Tag) -> List<Text> { tokens(tag.name.cut('(').0).map(token => token.key) }
+
+fn tokens(text: Str) -> List<Token> {
+  var found = List<Token>(), start = 0
+  for (at, c) in unicode.char_indices("{text} ") {
+    if not c.is_space() and not unicode.is_punctuation_or_symbol(c) { continue }
+    if at > start {
+      found.push(Token { start, end: at, key: tags.key(text[start..at]) })
+    }
+
+    start = at + c.utf8_size()
+  }
+
+  found
+}

@@ -1,0 +1,29 @@
+import ./samples { word }
+
+// Puts [] around tagged words, and ? after untagged ones.
+fn marked(text: Str, tagged: [Str]) -> Text {
+  pieces(Sentence("1", text, tagged.map(name => word(name))))
+    .map(piece => match piece.role {
+      :tagged(_) => "[{piece.text}]"
+      :untagged => "{piece.text}?"
+      :between => piece.text
+    })
+    .join("")
+}
+
+expect marked("Āe, he kurī!", ["he", "āe", "kurī"]) == "[Āe], [he] [kurī]!"
+expect marked("Kia ora, kia kaha.", ["kia", "kia ora"]) == "[Kia ora], [kia] kaha?."
+expect marked("Ka kī ia", ["kī (say)"]) == "Ka? [kī] ia?"
+expect marked("waiata-ā-ringa", ["ā", "waiata-ā-ringa"]) == "[waiata-ā-ringa]"
+
+test "a tag doesn't match a word with another vowel length, or part of a word" {
+  expect marked("keke kēkē ke\u{304}ke\u{304} keke\u{304} kekeno", ["keke"])
+    == "[keke] kēkē? ke\u{304}ke\u{304}? keke\u{304}? kekeno?"
+  expect marked("keke ke\u{304}ke\u{304}", ["kēkē"]) == "keke? [ke\u{304}ke\u{304}]"
+}
+
+test "coloring never alters a sentence" (parts: List<Text>) {
+  text = parts.join(" ")
+  sentence = Sentence("1", text, parts.map(name => word(name)))
+  expect pieces(sentence).map(piece => piece.text).join("") == text
+}
