@@ -6,8 +6,9 @@ import io
 import screen_io { ScreenIo }
 import terminal
 import extra/term_ui as ui
-import ./app { App }
+import ./app { App, first_title }
 import ./folder { Failure }
+import ./outline { Outline }
 import ./view
 
 // Arranges the sentences in FOLDER/sentences.csv into lessons.
@@ -18,10 +19,13 @@ Options is cli.Cli { folder as "FOLDER" }
 // How long the program has to finish after a signal such as SIGTERM.
 const time_to_stop = 5s
 
+// No key uses Alt, so Esc and a quick second key are always two keys.
+const screen_options = ui.Options { theme: view.theme, uses_alt: false }
+
 fn run(path: Path) -> ui.Ending {
-  var app = App { sentences: Frozen.of(folder.read_collection(path)) }
+  var app = App(Outline(Frozen.of(folder.read_collection(path)), first_title))
   (ending, received) = terminal.full_screen(time_to_stop, screen => with ScreenIo = screen.io() {
-    ui.run(edit app, (edit draft, edit provider) => with ui.View = edit provider {
+    ui.run(edit app, screen_options, (edit draft, edit provider) => with ui.View = edit provider {
       view.show(edit draft)
     })
   }) catch e {

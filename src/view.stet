@@ -1,14 +1,116 @@
 // What the screen shows, and what each key does.
 import extra/term_ui as ui
-import ./app { App }
+import extra/tui { Run, Style }
+import ./app { App, sentence_under }
+import ./outline { Place, SentenceId }
+import ./paint
+import ./wording
+
+// The usual theme underlines the selection of a list without the focus, which would look new.
+pub const theme = ui.Theme { inactive_selection: Style {} }
 
 // This runs again after every key or timer, so change the state only inside a handler.
 pub fn show(edit app: App) {
-  ui.panel("Unused", () => {
-    app.selected =
-      ui.list("pile", app.sentences.size, app.selected, i => ui.label(app.sentences[i].text))
+  ui.row(height: :fill, () => {
+    outline_panel(edit app)
+    ui.column(width: :percent(42), () => pile_panel(edit app))
   })
 
-  if ui.is_pressed(:char('q'), help: "quit") { ui.quit() }
-  ui.key_help()
+  details(app)
+  status_line()
+  if ui.is_pressed(:char('q')) { ui.quit() }
+}
+
+fn outline_panel(edit app: App) {
+  ui.panel("Outline", width: :fill, () => {
+    row = ui.list("outline", app.row_count(), app.row_of(app.cursor), at => outline_row(app, at))
+    app.go_to(app.cursor_at(row))
+    if ui.is_pressed(:char('a')) { ui.focus("pile") }
+    if ui.is_pressed(:char('x')) { app.remove_selected() }
+  })
+}
+
+fn outline_row(app: App, row: Size) {
+  cursor = app.cursor_at(row)
+  ui.row(() => {
+    ui.label(if cursor == app.cursor { "▸" } else { " " })
+    if sentence_under(cursor) is some(place) {
+      ui.label("  ")
+      sentence_row(app, app.outline().id_at(place), place)
+    } else {
+      heading_row(app, cursor.lesson)
+    }
+  })
+}
+
+fn heading_row(app: App, at: Size) {
+  lesson = app.outline().lessons[at]
+  var total = 0
+  for position, id in lesson.sentences {
+    total += app.course.new_count(id, Place { lesson: at, position })
+  }
+
+  ui.label("{at + 1}. {lesson.title}", style: paint.heading, width: :fill)
+  ui.label(" {total} new", style: paint.muted)
+}
+
+// The sentence as a learner would meet it at this place, and how much of it is new.
+fn sentence_row(app: App, id: SentenceId, place: Place) {
+  fresh = app.course.new_tags(id, place)
+  ui.row(width: :fill, () => {
+    ui.styled_text(paint.sentence(app.outline().collection[id], fresh), wraps: false, width: :fill)
+    if not fresh.is_empty() { ui.label(" +{fresh.size}", style: paint.muted) }
+  })
+}
+
+fn pile_panel(edit app: App) {
+  ui.panel("Unused ({app.pile.size})", () => {
+    app.pile_row = ui.list("pile", app.pile.size, app.pile_row, at => {
+      sentence_row(app, app.pile[at], app.cursor)
+    })
+
+    if ui.is_pressed(:enter) { app.add_from_pile() }
+    if ui.is_pressed(:escape) { ui.focus("outline") }
+  })
+}
+
+// Says more about whatever is selected in the panel that has the focus.
+fn details(app: App) {
+  ui.column(height: :fixed(4), padding: (1, 0), () => {
+    if ui.has_focus("pile") {
+      if app.pile.get(app.pile_row) is some(id) { sentence_details(app, id, app.cursor) }
+    } else if sentence_under(app.cursor) is some(place) {
+      sentence_details(app, app.outline().id_at(place), place)
+    } else if app.outline().lessons[app.cursor.lesson].sentences.is_empty() {
+      ui.text("This lesson is empty. Press a to choose its sentences from the unused pile.")
+    }
+  })
+}
+
+fn sentence_details(app: App, id: SentenceId, place: Place) {
+  sentence = app.outline().collection[id]
+  fresh = app.course.new_tags(id, place)
+  ui.styled_text(paint.sentence(sentence, fresh))
+  source = if sentence.speaker.is_empty() {
+    sentence.id
+  } else {
+    "{sentence.speaker}, {sentence.id}"
+  }
+
+  ui.styled_text([
+    Run { text: sentence.translation, style: Style { italic: true } },
+    Run { text: " ({source})", style: paint.muted },
+  ])
+  ui.text(if fresh.is_empty() { "Nothing new here." } else { "New here: {paint.tag_list(fresh)}" })
+
+  untagged =
+    wording.pieces(sentence).filter(piece => piece.role is :untagged).map(piece => piece.text)
+  if not untagged.is_empty() {
+    ui.text("No tag matches: {untagged.join(", ")}", style: paint.alert)
+  }
+}
+
+fn status_line() {
+  keys = if ui.has_focus("pile") { "Enter add below ▸  Esc back" } else { "a add  x remove" }
+  ui.label(" {keys}  q quit", style: paint.muted)
 }
