@@ -1,8 +1,15 @@
 // The state of the interface, and what a teacher can do to it. Nothing here draws or uses a file.
+import unicode
 import ./course { Course }
 import ./outline { Outline, Place, SentenceId }
 
-pub const first_title = "Untitled"
+pub const untitled = "Untitled"
+
+pub type Direction = up | down
+
+pub type Dialog = new_lesson(title: Text) | rename_lesson(title: Text) | move_to(lesson: Size)
+
+data Version { plan: Frozen<Outline>, cursor: Place }
 
 // The state is copied for each key, so whatever is large is frozen.
 pub type App {
@@ -13,6 +20,11 @@ pub type App {
   // The unused sentences, starting with those that would bring least that's new at the cursor.
   pub readonly pile: Frozen<List<SentenceId>> = Frozen.of([]),
   pub pile_row: Size = 0,
+  pub dialog: Dialog? = none,
+  // What came of the last key. The next one clears it.
+  pub notice: Text = "",
+  past: List<Version> = [],
+  undone: List<Version> = [],
 }
 
 pub fn App.new(take plan: Outline) -> App {
@@ -49,6 +61,8 @@ pub fn sentence_under(cursor: Place) -> Place? {
 
 fn cursor_on(sentence: Place) -> Place { Place { ..sentence, position: sentence.position + 1 } }
 
+fn heading_of(lesson: Size) -> Place { Place { lesson, position: 0 } }
+
 pub fn App.go_to(edit self, cursor: Place) {
   if cursor == @cursor { return }
   @cursor = cursor
@@ -62,13 +76,33 @@ fn App.sort_pile(edit self) {
   @pile_row = 0
 }
 
-// Every change to the outline comes through here.
+fn App.set_outline(edit self, take plan: Outline, cursor: Place) {
+  @course = Frozen.of(Course(plan))
+  @cursor = cursor
+  @sort_pile()
+}
+
+fn App.version(self) -> Version { Version { plan: Frozen.of(@outline()), cursor: @cursor } }
+
+// Every change to the outline comes through here, so every one can be undone.
 fn App.change(edit self, cursor_after: Place, apply: fn(edit Outline)) {
   var plan = copy @outline()
   apply(edit plan)
-  @course = Frozen.of(Course(plan))
-  @cursor = cursor_after
-  @sort_pile()
+  @past.push(@version())
+  @undone.clear()
+  @set_outline(plan, cursor_after)
+}
+
+pub fn App.undo(edit self) {
+  earlier = @past.pop() else return @notice.add("There's nothing to undo.")
+  @undone.push(@version())
+  @set_outline(earlier.plan.value, earlier.cursor)
+}
+
+pub fn App.redo(edit self) {
+  later = @undone.pop() else return @notice.add("There's nothing to redo.")
+  @past.push(@version())
+  @set_outline(later.plan.value, later.cursor)
 }
 
 pub fn App.add_from_pile(edit self) {
@@ -78,6 +112,71 @@ pub fn App.add_from_pile(edit self) {
 }
 
 pub fn App.remove_selected(edit self) {
-  place = sentence_under(@cursor) else return
+  place = sentence_under(@cursor) else return @remove_lesson()
   @change(place, plan => plan.remove(place))
+}
+
+fn App.remove_lesson(edit self) {
+  at = @cursor.lesson
+  count = @outline().lessons.size
+  if count == 1 { return @notice.add("The only lesson can't be removed.") }
+  @change(heading_of(min(at, count - 2)), plan => plan.remove_lesson(at))
+  @notice = "Lesson {at + 1} is removed, and its sentences are unused. Press u to undo."
+}
+
+// Moves the selected sentence or lesson past its neighbor.
+pub fn App.shift_selected(edit self, direction: Direction) {
+  if sentence_under(@cursor) is some(from) {
+    to = @place_beside(from, direction) else return
+    @change(cursor_on(to), plan => plan.move_sentence(from, to))
+  } else {
+    at = @cursor.lesson
+    other = neighbor(at, direction, @outline().lessons.size) else return
+    @change(heading_of(other), plan => plan.swap_lessons(at, other))
+  }
+}
+
+// Past the edge of its lesson, a sentence goes to the near end of the next one.
+fn App.place_beside(self, place: Place, direction: Direction) -> Place? {
+  lessons = @outline().lessons
+  if neighbor(place.position, direction, lessons[place.lesson].sentences.size) is some(position) {
+    return Place { ..place, position }
+  }
+
+  lesson = try neighbor(place.lesson, direction, lessons.size)
+  if direction is :up { @outline().end_of(lesson) } else { Place { lesson, position: 0 } }
+}
+
+fn neighbor(at: Size, direction: Direction, count: Size) -> Size? {
+  next = if direction is :up { at - 1 } else { at + 1 }
+  if 0 <= next < count { next } else { none }
+}
+
+pub fn App.go_to_next_lesson(edit self, direction: Direction) {
+  if direction is :up and @cursor.position > 0 { return @go_to(heading_of(@cursor.lesson)) }
+  @go_to(heading_of(neighbor(@cursor.lesson, direction, @outline().lessons.size) else return))
+}
+
+// The selected sentence goes to the end of that lesson.
+pub fn App.move_to_lesson(edit self, lesson: Size) {
+  from = sentence_under(@cursor) else return
+  end = @outline().end_of(lesson)
+  to = if lesson == from.lesson { Place { lesson, position: end.position - 1 } } else { end }
+  @change(cursor_on(to), plan => plan.move_sentence(from, to))
+}
+
+// The new lesson follows the selected one.
+pub fn App.add_lesson(edit self, typed: Str) {
+  at = @cursor.lesson + 1
+  @change(heading_of(at), plan => plan.add_lesson(at, title_from(typed)))
+}
+
+pub fn App.rename_lesson(edit self, typed: Str) {
+  cursor = @cursor
+  @change(cursor, plan => plan.rename_lesson(cursor.lesson, title_from(typed)))
+}
+
+fn title_from(typed: Str) -> Str {
+  title = unicode.trim(typed)
+  if title.is_empty() { untitled } else { title }
 }

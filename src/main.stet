@@ -6,7 +6,7 @@ import io
 import screen_io { ScreenIo }
 import terminal
 import extra/term_ui as ui
-import ./app { App, first_title }
+import ./app { App, untitled }
 import ./folder { Failure }
 import ./outline { Outline }
 import ./view
@@ -23,7 +23,7 @@ const time_to_stop = 5s
 const screen_options = ui.Options { theme: view.theme, uses_alt: false }
 
 fn run(path: Path) -> ui.Ending {
-  var app = App(Outline(Frozen.of(folder.read_collection(path)), first_title))
+  var app = App(Outline(Frozen.of(folder.read_collection(path)), untitled))
   (ending, received) = terminal.full_screen(time_to_stop, screen => with ScreenIo = screen.io() {
     ui.run(edit app, screen_options, (edit draft, edit provider) => with ui.View = edit provider {
       view.show(edit draft)

@@ -2,6 +2,7 @@
 import extra/term_ui as ui
 import extra/tui { Run, Style }
 import ./app { App, sentence_under }
+import ./dialogs
 import ./outline { Place, SentenceId }
 import ./paint
 import ./wording
@@ -11,23 +12,47 @@ pub const theme = ui.Theme { inactive_selection: Style {} }
 
 // This runs again after every key or timer, so change the state only inside a handler.
 pub fn show(edit app: App) {
+  ui.intercept_keys(_ => {
+    app.notice.clear()
+    false
+  })
+
   ui.row(height: :fill, () => {
     outline_panel(edit app)
     ui.column(width: :percent(42), () => pile_panel(edit app))
   })
 
   details(app)
-  status_line()
+  status_line(app)
+  if ui.is_pressed(:char('u')) { app.undo() }
+  if ui.is_pressed(:char('U')) { app.redo() }
   if ui.is_pressed(:char('q')) { ui.quit() }
+  dialogs.show(edit app)
 }
 
 fn outline_panel(edit app: App) {
   ui.panel("Outline", width: :fill, () => {
     row = ui.list("outline", app.row_count(), app.row_of(app.cursor), at => outline_row(app, at))
     app.go_to(app.cursor_at(row))
-    if ui.is_pressed(:char('a')) { ui.focus("pile") }
-    if ui.is_pressed(:char('x')) { app.remove_selected() }
+    outline_keys(edit app)
   })
+}
+
+fn outline_keys(edit app: App) {
+  if ui.is_pressed(:left) { app.go_to_next_lesson(:up) }
+  if ui.is_pressed(:right) { app.go_to_next_lesson(:down) }
+  if ui.is_pressed(:char('a')) { ui.focus("pile") }
+  if ui.is_pressed(:char('x')) { app.remove_selected() }
+  if ui.is_pressed(:char('k')) or ui.is_pressed(:up, mods: :shift) { app.shift_selected(:up) }
+  if ui.is_pressed(:char('j')) or ui.is_pressed(:down, mods: :shift) { app.shift_selected(:down) }
+  if app.cursor.position > 0 and ui.is_pressed(:char('m')) {
+    app.dialog = :move_to(app.cursor.lesson)
+  }
+
+  if ui.is_pressed(:char('n')) { app.dialog = :new_lesson("") }
+  if ui.is_pressed(:char('r')) {
+    app.dialog = :rename_lesson(app.outline().lessons[app.cursor.lesson].title)
+  }
 }
 
 fn outline_row(app: App, row: Size) {
@@ -110,7 +135,16 @@ fn sentence_details(app: App, id: SentenceId, place: Place) {
   }
 }
 
-fn status_line() {
-  keys = if ui.has_focus("pile") { "Enter add below ▸  Esc back" } else { "a add  x remove" }
-  ui.label(" {keys}  q quit", style: paint.muted)
+fn status_line(app: App) {
+  if not app.notice.is_empty() {
+    return ui.label(" {app.notice}", style: Style { bold: true })
+  }
+
+  ui.label(" {key_hints(app)}  u undo  q quit", style: paint.muted)
+}
+
+fn key_hints(app: App) -> Str {
+  if ui.has_focus("pile") { return "Enter add below ▸  Esc back" }
+  if app.cursor.position == 0 { return "a add  j/k move  n new lesson  r rename" }
+  "a add  j/k move  m to lesson  x remove"
 }

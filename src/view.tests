@@ -2,6 +2,8 @@
 import ./outline { Outline }
 import ./samples { Drawn, lessons_of, outline_of }
 
+const right = "\x1b[C"
+const left = "\x1b[D"
 const down = "\x1b[B"
 const escape = "\x1b"
 
@@ -29,9 +31,13 @@ fn Desk.lessons(self) -> List<Text> { lessons_of(@app.outline()) }
 
 fn Desk.pile(self) -> List<Text> { @app.pile.map(id => @app.outline().collection[id].text) }
 
-// The words that are colored as new, in the rows that have this text.
+// The words that are colored as new, in the panels' rows that have this text.
 fn Desk.colored_beside(self, text: Str) -> Text {
-  rows = @frame.runs().filter(runs => runs.map(run => run.text).join("").contains(text))
+  rows = @frame.runs().filter(runs => {
+    line = runs.map(run => run.text).join("")
+    line.starts_with("│") and line.contains(text)
+  })
+
   rows
     .flat_map(runs => runs.filter(run => run.style.color is :green).map(run => run.text))
     .join(" ")
@@ -60,6 +66,70 @@ test "sentences are added below the selected row, and go back to the pile" {
   expect desk.lessons() == ["a, d, b"] and desk.pile() == ["c"]
 }
 
+test "a sentence moves through the lessons, and the colors follow" {
+  var desk = Desk(outline_of(["he kurī, he wai", "", "te wai"]))
+  desk.press("{down}j")
+  expect desk.lessons() == ["he wai, he kurī", "", "te wai"]
+  expect desk.colored_beside("he wai") == "he wai" and desk.colored_beside("he kurī") == "kurī"
+  desk.press("j")
+  expect desk.lessons() == ["he wai", "he kurī", "te wai"]
+  desk.press("jjjj")
+  expect desk.lessons() == ["he wai", "", "te wai, he kurī"]
+  desk.press("kkkkkkk")
+  expect desk.lessons() == ["he kurī, he wai", "", "te wai"]
+}
+
+test "m sends a sentence to the end of any lesson" {
+  var desk = Desk(outline_of(["a, b", "c", "d"]))
+  desk.press("{down}m\r")
+  expect desk.lessons() == ["b, a", "c", "d"]
+  desk.press("m{down}{down}\r")
+  expect desk.lessons() == ["b", "c", "d, a"]
+  desk.press("m{escape}{left}{left}{down}x")
+  expect desk.lessons() == ["b", "", "d, a"]
+}
+
+test "lessons are added, renamed, moved and removed" {
+  var desk = Desk(outline_of(["a", "b"]))
+  desk.press("nNgā kai q\rk{right}r\x15Mihi\rn \r")
+  expect desk.app.outline().lessons.map(lesson => lesson.title)
+    == ["Ngā kai q", "Mihi", "Untitled", "L2"]
+  desk.press("xxx")
+  expect desk.lessons() == [""] and desk.pile() == ["a", "b"]
+  desk.press("x")
+  expect desk.shows("The only lesson can't be removed.")
+  desk.press(down)
+  expect desk.shows("q quit")
+}
+
+fn Desk.press_any(edit self, choice: u8) {
+  events = @session.active_events()
+  @session.send_event(events[choice % events.size])
+  @press("")
+}
+
+test "whatever was done can be undone, and redone" (drawn: Drawn, choices: List<u8>) {
+  start = drawn.outline()
+  var desk = Desk(start)
+  for choice in choices { desk.press_any(choice) }
+
+  var app = copy desk.app
+  for _ in choices { app.redo() }
+  end = copy app.outline()
+  for _ in choices { app.undo() }
+  expect app.outline().lessons == start.lessons and app.outline().limits == start.limits
+  for _ in choices { app.redo() }
+  expect app.outline().lessons == end.lessons and app.outline().limits == end.limits
+}
+
+test "a new change drops what was undone" {
+  var desk = Desk(outline_of(["a, b"]))
+  desk.press("{down}xuUu")
+  expect desk.lessons() == ["a, b"]
+  desk.press("jU")
+  expect desk.lessons() == ["b, a"] and desk.shows("nothing to redo")
+}
+
 test "no keys or clicks make the screen panic, at any size" (
   drawn: Drawn,
   choices: List<u8>,
@@ -68,9 +138,7 @@ test "no keys or clicks make the screen panic, at any size" (
 ) {
   var desk = Desk(drawn.outline(), (Int(columns), Int(rows) / 4))
   for choice in choices {
-    events = desk.session.active_events()
-    desk.session.send_event(events[choice % events.size])
-    desk.press("")
+    desk.press_any(choice)
     expect desk.app.outline().can_insert_at(desk.app.cursor)
   }
 }
