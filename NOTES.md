@@ -22,3 +22,10 @@
    colleague's, and our collection is never changed.
 
 ## Other rules
+- Tags that differ only in capitals or spacing are one tag, spelled as the collection first has it.
+- A word and a pattern with the same name are two things to learn.
+- A sentence is in one lesson at most, and there's always at least one lesson.
+- Undo goes back to the start of the session, and isn't kept after it.
+- The collection is read once, at the start. A mistake in either file stops the program there.
+- The exit code is 0 after q, 130 after Ctrl-C, 1 if it couldn't start or save, and 2 for a wrong
+  command line.

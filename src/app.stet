@@ -1,9 +1,7 @@
 // The state of the interface, and what a teacher can do to it. Nothing here draws or uses a file.
 import unicode
 import ./course { Course }
-import ./outline { Outline, Place, SentenceId }
-
-pub const untitled = "Untitled"
+import ./outline { Outline, Place, SentenceId, untitled }
 
 pub type Direction = up | down
 
@@ -23,6 +21,9 @@ pub type App {
   pub dialog: Dialog? = none,
   // What came of the last key. The next one clears it.
   pub notice: Text = "",
+  pub is_saved: Bool = true,
+  // Why the last save failed, until one succeeds.
+  pub save_problem: Text? = none,
   past: List<Version> = [],
   undone: List<Version> = [],
 }
@@ -78,6 +79,7 @@ fn App.sort_pile(edit self) {
 
 fn App.set_outline(edit self, take plan: Outline, cursor: Place) {
   @course = Frozen.of(Course(plan))
+  @is_saved = false
   @cursor = cursor
   @sort_pile()
 }

@@ -6,40 +6,88 @@ import io
 import screen_io { ScreenIo }
 import terminal
 import extra/term_ui as ui
-import ./app { App, untitled }
-import ./folder { Failure }
-import ./outline { Outline }
+import ./app { App }
+import ./folder { Failure, OutlineFile }
+import ./saved
 import ./view
 
 // Arranges the sentences in FOLDER/sentences.csv into lessons.
-data Options { folder: cli.File }
+data Options {
+  folder: cli.File,
+  drop_missing: Bool,  // take sentences that have left the collection out of their lessons
+}
 
 Options is cli.Cli { folder as "FOLDER" }
 
 // How long the program has to finish after a signal such as SIGTERM.
 const time_to_stop = 5s
+const save_interval = 250ms
 
 // No key uses Alt, so Esc and a quick second key are always two keys.
 const screen_options = ui.Options { theme: view.theme, uses_alt: false }
 
-fn run(path: Path) -> ui.Ending {
-  var app = App(Outline(Frozen.of(folder.read_collection(path)), untitled))
-  (ending, received) = terminal.full_screen(time_to_stop, screen => with ScreenIo = screen.io() {
-    ui.run(edit app, screen_options, (edit draft, edit provider) => with ui.View = edit provider {
-      view.show(edit draft)
-    })
-  }) catch e {
-    fail Failure { message: "can't use the terminal: {e}" }
+type State { app: App, file: OutlineFile }
+
+fn State.save(edit self, path: Path) {
+  if @app.is_saved { return }
+  @file.save(path, @app.outline())
+  (@app.is_saved, @app.save_problem) = (true, none)
+}
+
+fn why_unsaved(problem: io.Error) -> LogLine {
+  if problem.reason is :changed { "someone else has changed outline.json" } else { "{problem}" }
+}
+
+// The teacher can go on working after a failure, and the save is tried again.
+fn autosave(path: Path, edit state: State) {
+  if not state.app.is_saved and ui.every("save", save_interval) {
+    state.save(path) catch e {
+      state.app.save_problem = "{why_unsaved(e)}. Quit to keep a copy."
+    }
   }
+}
+
+// If the outline can't be saved it's set aside, and if that fails too it's printed.
+fn save_at_end(path: Path, edit state: State) {
+  state.save(path) catch e {
+    name = folder.set_aside(path, state.app.outline()) catch _ {
+      Console.print(saved.encode(state.app.outline()))
+      fail Failure { message: "not saved: {why_unsaved(e)}. Your outline is printed above" }
+    }
+
+    fail Failure { message: "not saved: {why_unsaved(e)}. Your outline is in {name}" }
+  }
+}
+
+fn run_on_screen(path: Path, edit state: State) -> ui.Ending {
+  (ending, received) = terminal.full_screen(time_to_stop, screen => with ScreenIo = screen.io() {
+    ui.run(edit state, screen_options, (edit draft, edit provider) => with ui.View = edit provider {
+      view.show(edit draft.app)
+      autosave(path, edit draft)
+    })
+  })
 
   // If a signal stopped the program, it exits by that signal once main has returned.
   if received is some(signal) { Signals.exit_with_signal(signal) }
   ending
 }
 
+fn run(path: Path, drops_missing: Bool) -> ui.Ending {
+  (plan, file) = folder.open(path, drops_missing)
+  var state = State { app: App(plan), file }
+  if drops_missing { state.app.is_saved = false }
+  ending = run_on_screen(path, edit state) catch e {
+    save_at_end(path, edit state)
+    fail Failure { message: "can't use the terminal: {e}" }
+  }
+
+  save_at_end(path, edit state)
+  ending
+}
+
 fn main() -> u8 {
   options = cli.read<Options>("one-new-word") catch e { return cli.report(e) }
-  ending = run(options.folder.path()) catch failure {
+  ending = run(options.folder.path(), options.drop_missing) catch failure {
     return io.report(1, "one-new-word: {failure.message}")
   }
 

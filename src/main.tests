@@ -1,6 +1,10 @@
 // These tests run the real main on a simulated machine, with a terminal of its own.
+import tasks
 import extra/tui
-import server/scenarios { HostProcess, becomes_true, run_command, start_command, write_file }
+import server/scenarios {
+  HostProcess, becomes_true, main_host, read_file, run_command, start_command, write_file,
+}
+import ./collection
 
 const spreadsheet = """
   id,sentence,words
@@ -64,5 +68,86 @@ test "it says why it can't start" with scenarios {
     expect_refusal("course", "sentences.csv: line 2 has no sentence")
     write_file("course/sentences.csv", [u8(0xe2)])
     expect_refusal("course", "Save it as CSV UTF-8")
+  })
+}
+
+// The ids in a saved outline's first lesson.
+fn saved_ids(name: Str = "outline.json") -> Text {
+  contents = read_file("course/{name}") else return "no file"
+  plan = saved.decode(contents, Frozen.of(collection.parse(spreadsheet))) catch _ {
+    return "damaged"
+  }
+
+  plan.lessons[0].sentences.map(id => plan.collection[id].id).join(" ")
+}
+
+test "work is saved however the program ends, and is there next time" with scenarios {
+  with_course(() => {
+    program = open_course()
+    press(program, "a\r\r", "Unused (1)")
+    match each(0..4) {
+      0 => program.type_text("q")
+      1 => program.type_text("\x03")
+      2 => program.signal(each(:term, :hup))
+      else => {
+        _ = tasks.sleep(1s)
+        program.signal(:kill)
+      }
+    }
+
+    _ = program.wait_for_exit(10s)
+    expect saved_ids() == "a b" and read_file("course/sentences.csv") == spreadsheet
+    expect screen(open_course()).contains("Unused (1)")
+  })
+}
+
+test "teachers who work at the same time don't overwrite each other" with scenarios {
+  with_course(() => {
+    teachers = [open_course(), open_course(), open_course()]
+    for at, teacher in teachers { teacher.type_text("a" + "\r".repeat(at + 1)) }
+    _ = tasks.sleep(2s)
+    expect teachers.count(teacher => screen(teacher).contains("someone else has changed")) == 2
+    expect teachers.map(teacher => quit(teacher) else -1).sorted() == [0, 1, 1]
+    files = ["outline.json", "unsaved/outline-1.json", "unsaved/outline-2.json"]
+    expect files.map(name => saved_ids(name)).sorted() == ["a", "a b", "a b c"]
+  })
+}
+
+test "a full disk is reported, and the save is tried again" with scenarios {
+  with_course(() => {
+    program = open_course()
+    main_host().edit_disk(disk => disk.free_bytes = 0)
+    press(program, "a\r", "Not saved")
+    main_host().edit_disk(disk => disk.free_bytes = 1_000_000)
+    expect becomes_true(2s, () => not screen(program).contains("Not saved"))
+    expect saved_ids() == "a"
+  })
+}
+
+test "an outline that can't be written anywhere is printed" with scenarios {
+  with_course(() => {
+    program = open_course()
+    main_host().edit_disk(disk => disk.free_bytes = 0)
+    press(program, "nKaimoana\r", "Not saved")
+    expect quit(program) == 1 and program.terminal_output().contains(`"title": "Kaimoana"`)
+  })
+}
+
+test "an outline that can't be read is left alone" with scenarios {
+  with_course(() => {
+    write_file("course/outline.json", "shopping list")
+    expect_refusal("course", "outline.json: ")
+    expect read_file("course/outline.json") == "shopping list"
+  })
+}
+
+test "--drop-missing takes out a sentence that was withdrawn" with scenarios {
+  with_course(() => {
+    write_file(
+      "course/outline.json",
+      `{"limits":{},"lessons":[{"title":"T","sentences":["z","c"]}]}`,
+    )
+    expect_refusal("course", "lesson 1 has the sentence z")
+    expect quit(open_course("course --drop-missing")) == 0 and saved_ids() == "c"
   })
 }

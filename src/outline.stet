@@ -5,6 +5,8 @@ import ./tags { Tag }
 // A sentence's position in the collection. Lessons hold these, and never a copy of the text.
 pub type SentenceId = Size
 
+pub const untitled = "Untitled"
+
 pub data Lesson { title: Text, sentences: List<SentenceId> = [] }
 
 // Where a sentence is, or where one could go. Both numbers count from 0.

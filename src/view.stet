@@ -136,6 +136,7 @@ fn sentence_details(app: App, id: SentenceId, place: Place) {
 }
 
 fn status_line(app: App) {
+  if app.save_problem is some(problem) { ui.label(" Not saved: {problem}", style: paint.alert) }
   if not app.notice.is_empty() {
     return ui.label(" {app.notice}", style: Style { bold: true })
   }

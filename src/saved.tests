@@ -1,0 +1,31 @@
+import ./samples { Drawn, lessons_of, outline_of }
+
+test "an outline reads back as it was, even after the spreadsheet is sorted" (
+  drawn: Drawn,
+  title: Text,
+) {
+  var plan = drawn.outline()
+  plan.rename_lesson(0, title)
+  loaded = decode(encode(plan), Frozen.of(plan.collection.reversed()))
+  expect lessons_of(loaded) == lessons_of(plan) and encode(loaded) == encode(plan)
+  expect loaded.limits == plan.limits and loaded.lessons[0].title == title
+}
+
+fn read_lessons(lessons: Str, limits: Str = "\{}", drops_missing: Bool = false) -> List<Text> {
+  sentences = outline_of(["a, b"]).collection
+  lessons_of(decode("\{\"limits\":{limits},\"lessons\":[{lessons}]}", sentences, drops_missing))
+}
+
+test "a sentence that has left the collection is dropped only on request" {
+  lesson = `{"title":"T","sentences":["s1","gone","s0"]}`
+  expect read_lessons(lesson) fails Problem.missing_sentence(1, "gone")
+  expect read_lessons(lesson, drops_missing: true) == ["b, a"]
+}
+
+test "a file that was edited badly is refused" {
+  lesson = `{"title":"T","sentences":["s0"]}`
+  expect read_lessons("") fails Problem.no_lessons
+  expect read_lessons("{lesson},{lesson}") fails Problem.repeated_sentence("s0")
+  expect read_lessons(lesson, limits: `{"new_per_sentence":0}`) fails json.Error { .. }
+  expect read_lessons(lesson, limits: `{"misspelled":2}`) fails json.Error { .. }
+}
