@@ -84,6 +84,10 @@ pub fn Course.new_count(self, id: SentenceId, place: Place) -> Size {
   @outline.collection[id].tags.count(tag => @is_new(tag, place))
 }
 
+pub fn Course.is_within_limit(self, id: SentenceId, place: Place) -> Bool {
+  @new_count(id, place) <= @outline.limits.new_per_sentence
+}
+
 pub fn Course.new_at(self, place: Place) -> List<Tag> {
   require @outline.has_sentence_at(place)
 

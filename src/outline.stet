@@ -69,6 +69,21 @@ pub fn Outline.tags_at(self, place: Place) -> [Tag] {
   @collection[@id_at(place)].tags
 }
 
+pub spec fn is_used_in(plan: Outline, tag: Tag, lesson: Int) -> Bool {
+  0 <= lesson < plan.lessons.size
+    and any id in plan.lessons[lesson].sentences { plan.collection[id].tags.has(tag) }
+}
+
+// The lesson's words and patterns, in the order in which it first uses them.
+pub fn Outline.tags_in(self, lesson: Size) -> Set<Tag> {
+  require lesson < @lessons.size
+  claim every tag: Tag { result.has(tag) == is_used_in(self, tag, lesson) }
+
+  var used = Set<Tag>()
+  for id in @lessons[lesson].sentences { used.extend(@collection[id].tags) }
+  used
+}
+
 pub fn Outline.is_unused(self, id: SentenceId) -> Bool {
   claim result == (id < @collection.size and times_used(@lessons, id) == 0)
 

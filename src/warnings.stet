@@ -1,0 +1,106 @@
+// Steep steps, and words that are left unused too long.
+import ./course { Course, is_met_before }
+import ./outline { Outline, Place, is_used_in }
+import ./tags { Tag }
+
+// A word that's used in one lesson, and then not again by the lesson in which it's due.
+pub data Overdue { word: Tag, last_used: Size, due: Size }
+
+pub type Warning = steep(Place) | overdue(Overdue)
+
+// Where the trouble is. For an overdue word, that's the end of the lesson in which it was due.
+pub fn Warning.place(self, plan: Outline) -> Place {
+  match self {
+    :steep(place) => place
+    :overdue(overdue) => plan.end_of(overdue.due)
+  }
+}
+
+// Every warning, in the order of the course.
+pub fn find(course: Course) -> List<Warning> {
+  claim every place: Place { result.has(:steep(place)) == is_steep(course.outline, place) }
+  claim every overdue: Overdue {
+    result.has(:overdue(overdue)) == is_overdue(course.outline, overdue)
+  }
+
+  found = steep_steps(course).map(place => Warning.steep(place))
+    + overdue_words(course.outline).map(overdue => Warning.overdue(overdue))
+  found.sorted_by(warning => {
+    place = warning.place(course.outline)
+    (place.lesson, place.position)
+  })
+}
+
+pub spec fn is_steep(plan: Outline, place: Place) -> Bool {
+  plan.has_sentence_at(place)
+    and plan.tags_at(place).count(tag => not is_met_before(plan, tag, place))
+      > plan.limits.new_per_sentence
+}
+
+fn steep_steps(course: Course) -> List<Place> {
+  claim every place: Place { result.has(place) == is_steep(course.outline, place) }
+
+  var steep = List<Place>()
+  for at, lesson in course.outline.lessons {
+    invariant every place: Place {
+      steep.has(place) == (place.lesson < at and is_steep(course.outline, place))
+    }
+
+    for position, id in lesson.sentences {
+      invariant every place: Place {
+        steep.has(place)
+          == (place.is_before(Place { lesson: at, position }) and is_steep(course.outline, place))
+      }
+
+      here = Place { lesson: at, position }
+      if not course.is_within_limit(id, here) { steep.push(here) }
+    }
+  }
+
+  steep
+}
+
+// The lessons after `last_used`, up to and including `due`, are one more than the limit allows.
+spec fn is_overdue(plan: Outline, overdue: Overdue) -> Bool {
+  overdue.word.kind is :word
+    and overdue.due < plan.lessons.size
+    and overdue.due - overdue.last_used == plan.limits.unused_lessons + 1
+    and is_used_in(plan, overdue.word, overdue.last_used)
+    and every lesson in overdue.last_used + 1..=overdue.due {
+      not is_used_in(plan, overdue.word, lesson)
+    }
+}
+
+fn overdue_words(plan: Outline) -> List<Overdue> {
+  claim every overdue: Overdue { result.has(overdue) == is_overdue(plan, overdue) }
+
+  limit = plan.limits.unused_lessons
+  used = List.filled_by(plan.lessons.size, lesson => plan.tags_in(lesson))
+  var found = List<Overdue>()
+  for due in 0..used.size {
+    invariant every overdue: Overdue {
+      found.has(overdue) == (overdue.due < due and is_overdue(plan, overdue))
+    }
+
+    if due <= limit { continue }
+    last_used = due - limit - 1
+    found.append(dropped_words(used, last_used, due).map(word => Overdue { word, last_used, due }))
+  }
+
+  found
+}
+
+// The words of one lesson that no later one has, as far as `due`.
+fn dropped_words(used: [Set<Tag>], last_used: Size, due: Size) -> List<Tag> {
+  require last_used < due < used.size
+  claim every word: Tag {
+    result.has(word)
+      == (word.kind is :word
+        and used[last_used].has(word)
+        and every lesson in last_used + 1..=due { not used[lesson].has(word) })
+  }
+
+  later = used[last_used + 1..due + 1]
+  used[last_used].keys()
+    .filter(word => word.kind is :word and not later.any(tags => tags.has(word)))
+}

@@ -1,0 +1,63 @@
+import ./outline { Limits }
+import ./samples { Drawn, outline_of, place, word }
+
+fn warnings_for(
+  lessons: [Str],
+  new_per_sentence: outline.Limit = 9,
+  unused_lessons: outline.Limit = 9,
+) -> List<Warning> {
+  var plan = outline_of(lessons)
+  plan.limits = Limits { new_per_sentence, unused_lessons }
+  find(Course(plan))
+}
+
+fn overdue(name: Str, last_used: Size, due: Size) -> Warning {
+  :overdue(Overdue { word: word(name), last_used, due })
+}
+
+test "a step is steep only past the limit, and patterns count toward it" {
+  lessons: List<Str> = ["a b, a b c d e", "f g #p, f g #p"]
+  expect warnings_for(lessons, new_per_sentence: 3).is_empty()
+  expect warnings_for(lessons, new_per_sentence: 2) == [:steep(place(0, 1)), :steep(place(1, 0))]
+}
+
+test "a word may rest for as many lessons as the limit, and no more" {
+  expect warnings_for(["a", "", "", "a"], unused_lessons: 2).is_empty()
+  expect warnings_for(["a", "", "", "", "a"], unused_lessons: 2) == [overdue("a", 0, 3)]
+}
+
+test "each long gap is reported once, even if the word never comes back" {
+  expect warnings_for(["a, a #p", "", "", "", "a", "", "", "", ""], unused_lessons: 1)
+    == [overdue("a", 0, 2), overdue("a", 4, 6)]
+}
+
+test "a word isn't kept fresh by one with another vowel length" {
+  expect warnings_for(["kēkē", "keke", "keke"], unused_lessons: 1) == [overdue("kēkē", 0, 2)]
+}
+
+test "the largest limits give no warnings" {
+  expect warnings_for(["a b", ""], Int.max_value(), Int.max_value()).is_empty()
+}
+
+test "matches a learner who counts the lessons since each word" (drawn: Drawn) {
+  plan = drawn.outline()
+  var last_seen = Map<Text, Size>(), expected = List<Warning>()
+  for at, lesson in plan.lessons {
+    for position, id in lesson.sentences {
+      known = last_seen.size
+      for name in plan.collection[id].text.words() { last_seen[name] = at }
+      if last_seen.size - known > plan.limits.new_per_sentence {
+        expected.push(:steep(place(at, position)))
+      }
+    }
+
+    for name, last in last_seen {
+      if not name.starts_with("#") and at - last == plan.limits.unused_lessons + 1 {
+        expected.push(overdue(name, last, at))
+      }
+    }
+  }
+
+  found = find(Course(plan))
+  expect found.size == expected.size and expected.all(warning => found.has(warning))
+}
