@@ -29,3 +29,7 @@
 - The collection is read once, at the start. A mistake in either file stops the program there.
 - The exit code is 0 after q, 130 after Ctrl-C, 1 if it couldn't start or save, and 2 for a wrong
   command line.
+- An empty lesson counts as a lesson in which every word rests.
+- Each long gap gives one warning, at the lesson where the word was due, even if the word never
+  comes back. The end of the course makes no word overdue.
+- Neither limit goes below 1.

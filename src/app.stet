@@ -1,7 +1,9 @@
 // The state of the interface, and what a teacher can do to it. Nothing here draws or uses a file.
 import unicode
 import ./course { Course }
-import ./outline { Outline, Place, SentenceId, untitled }
+import ./outline { Limit, Limits, Outline, Place, SentenceId, untitled }
+import ./tags { Tag }
+import ./warnings { Warning }
 
 pub type Direction = up | down
 
@@ -18,6 +20,8 @@ pub type App {
   // The unused sentences, starting with those that would bring least that's new at the cursor.
   pub readonly pile: Frozen<List<SentenceId>> = Frozen.of([]),
   pub pile_row: Size = 0,
+  pub readonly warnings: Frozen<List<Warning>>,
+  pub readonly warning_row: Size = 0,
   pub dialog: Dialog? = none,
   // What came of the last key. The next one clears it.
   pub notice: Text = "",
@@ -29,7 +33,8 @@ pub type App {
 }
 
 pub fn App.new(take plan: Outline) -> App {
-  var app = App { course: Frozen.of(Course(plan)) }
+  course = Frozen.of(Course(plan))
+  var app = App { course, warnings: Frozen.of(warnings.find(course.value)) }
   app.sort_pile()
   app
 }
@@ -79,6 +84,8 @@ fn App.sort_pile(edit self) {
 
 fn App.set_outline(edit self, take plan: Outline, cursor: Place) {
   @course = Frozen.of(Course(plan))
+  @warnings = Frozen.of(warnings.find(@course.value))
+  @warning_row = min(@warning_row, max(@warnings.size - 1, 0))
   @is_saved = false
   @cursor = cursor
   @sort_pile()
@@ -181,4 +188,34 @@ pub fn App.rename_lesson(edit self, typed: Str) {
 fn title_from(typed: Str) -> Str {
   title = unicode.trim(typed)
   if title.is_empty() { untitled } else { title }
+}
+
+// Adds to each limit, unless that would take one out of range.
+pub fn App.adjust_limits(edit self, new_per_sentence: Int = 0, unused_lessons: Int = 0) {
+  limits = Limits {
+    new_per_sentence: adjusted(@outline().limits.new_per_sentence, new_per_sentence) else return,
+    unused_lessons: adjusted(@outline().limits.unused_lessons, unused_lessons) else return,
+  }
+
+  cursor = @cursor
+  @change(cursor, plan => plan.limits = limits)
+}
+
+fn adjusted(limit: Limit, change: Int) -> Limit? { Limit.of(try limit.checked_add(change)) }
+
+// Selects a warning, and shows its place in the outline.
+pub fn App.select_warning(edit self, row: Size) {
+  warning = @warnings.get(row) else return
+  place = warning.place(@outline())
+  cursor = if warning is :steep(_) { cursor_on(place) } else { heading_of(place.lesson) }
+  @warning_row = row
+  @go_to(cursor)
+}
+
+pub fn App.overdue_in(self, lesson: Size) -> List<Tag> {
+  @warnings.filter_map(warning => if warning is :overdue(overdue) and overdue.due == lesson {
+    overdue.word
+  } else {
+    none
+  })
 }

@@ -5,6 +5,11 @@ pub type Kind = word | pattern
 
 pub data Tag { kind: Kind, name: Text }
 
+// Patterns go in angle quotes, to tell them from words.
+pub fn listed(tagged: [Tag]) -> Text {
+  tagged.map(tag => if tag.kind is :word { tag.name } else { "‹{tag.name}›" }).join(", ")
+}
+
 // Two spellings have the same key if they differ only in capitals, in spacing, or in whether a
 // macron was typed as part of its vowel or after it. The macron itself always counts.
 pub fn key(spelling: Str) -> Text { unicode.name_key(tidy(spelling)) }

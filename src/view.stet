@@ -5,6 +5,8 @@ import ./app { App, sentence_under }
 import ./dialogs
 import ./outline { Place, SentenceId }
 import ./paint
+import ./tags
+import ./warnings { Warning }
 import ./wording
 
 // The usual theme underlines the selection of a list without the focus, which would look new.
@@ -17,17 +19,49 @@ pub fn show(edit app: App) {
     false
   })
 
+  limits_line(edit app)
   ui.row(height: :fill, () => {
     outline_panel(edit app)
-    ui.column(width: :percent(42), () => pile_panel(edit app))
+    ui.column(width: :percent(42), () => {
+      pile_panel(edit app)
+      warnings_panel(edit app)
+    })
   })
 
   details(app)
   status_line(app)
+  if ui.is_pressed(:char('a')) { ui.focus("pile") }
+  if ui.is_pressed(:escape) { ui.focus("outline") }
+  if ui.is_pressed(:char('w')) {
+    ui.focus("warnings")
+    app.select_warning(app.warning_row)
+  }
+
   if ui.is_pressed(:char('u')) { app.undo() }
   if ui.is_pressed(:char('U')) { app.redo() }
   if ui.is_pressed(:char('q')) { ui.quit() }
   dialogs.show(edit app)
+}
+
+fn limits_line(edit app: App) {
+  limits = app.outline().limits
+  ui.styled_text(
+    [
+      Run { text: " One New Word", style: paint.heading },
+      Run { text: "   New per sentence: {limits.new_per_sentence}" },
+      Run { text: " (- +)", style: paint.muted },
+      Run { text: "   Lessons a word may rest: {limits.unused_lessons}" },
+      Run { text: " (< >)", style: paint.muted },
+    ],
+    wraps: false,
+  )
+  if ui.is_pressed(:char('-')) { app.adjust_limits(new_per_sentence: -1) }
+  if ui.is_pressed(:char('+')) or ui.is_pressed(:char('=')) {
+    app.adjust_limits(new_per_sentence: 1)
+  }
+
+  if ui.is_pressed(:char('<')) { app.adjust_limits(unused_lessons: -1) }
+  if ui.is_pressed(:char('>')) { app.adjust_limits(unused_lessons: 1) }
 }
 
 fn outline_panel(edit app: App) {
@@ -41,7 +75,6 @@ fn outline_panel(edit app: App) {
 fn outline_keys(edit app: App) {
   if ui.is_pressed(:left) { app.go_to_next_lesson(:up) }
   if ui.is_pressed(:right) { app.go_to_next_lesson(:down) }
-  if ui.is_pressed(:char('a')) { ui.focus("pile") }
   if ui.is_pressed(:char('x')) { app.remove_selected() }
   if ui.is_pressed(:char('k')) or ui.is_pressed(:up, mods: :shift) { app.shift_selected(:up) }
   if ui.is_pressed(:char('j')) or ui.is_pressed(:down, mods: :shift) { app.shift_selected(:down) }
@@ -76,6 +109,8 @@ fn heading_row(app: App, at: Size) {
   }
 
   ui.label("{at + 1}. {lesson.title}", style: paint.heading, width: :fill)
+  overdue = app.overdue_in(at).size
+  if overdue > 0 { ui.label(" {overdue} overdue ", style: paint.overdue) }
   ui.label(" {total} new", style: paint.muted)
 }
 
@@ -84,7 +119,11 @@ fn sentence_row(app: App, id: SentenceId, place: Place) {
   fresh = app.course.new_tags(id, place)
   ui.row(width: :fill, () => {
     ui.styled_text(paint.sentence(app.outline().collection[id], fresh), wraps: false, width: :fill)
-    if not fresh.is_empty() { ui.label(" +{fresh.size}", style: paint.muted) }
+    if not app.course.is_within_limit(id, place) {
+      ui.label(" ▲{fresh.size}", style: paint.alert)
+    } else if not fresh.is_empty() {
+      ui.label(" +{fresh.size}", style: paint.muted)
+    }
   })
 }
 
@@ -95,8 +134,35 @@ fn pile_panel(edit app: App) {
     })
 
     if ui.is_pressed(:enter) { app.add_from_pile() }
-    if ui.is_pressed(:escape) { ui.focus("outline") }
   })
+}
+
+fn warnings_panel(edit app: App) {
+  ui.panel("Warnings ({app.warnings.size})", height: :percent(40), () => {
+    row = ui.list(
+      "warnings",
+      app.warnings.size,
+      app.warning_row,
+      at => warning_row(app, app.warnings[at]),
+    )
+    if row != app.warning_row { app.select_warning(row) }
+  })
+}
+
+fn warning_row(app: App, warning: Warning) {
+  (label, style, subject) = match warning {
+    :steep(place) => ("steep  ", paint.alert, tags.listed(app.course.new_at(place)))
+    :overdue(overdue) => ("overdue", paint.overdue, overdue.word.name)
+  }
+
+  ui.styled_text(
+    [
+      Run { text: "{warning.place(app.outline()).lesson + 1}. " },
+      Run { text: label, style },
+      Run { text: " {subject}" },
+    ],
+    wraps: false,
+  )
 }
 
 // Says more about whatever is selected in the panel that has the focus.
@@ -104,8 +170,18 @@ fn details(app: App) {
   ui.column(height: :fixed(4), padding: (1, 0), () => {
     if ui.has_focus("pile") {
       if app.pile.get(app.pile_row) is some(id) { sentence_details(app, id, app.cursor) }
+    } else if ui.has_focus("warnings") {
+      ui.text(
+        if app.warnings.get(app.warning_row) is some(warning) {
+          warning.explain(app.course.value)
+        } else {
+          "No step is steep, and no word is overdue."
+        }
+      )
     } else if sentence_under(app.cursor) is some(place) {
       sentence_details(app, app.outline().id_at(place), place)
+    } else if app.overdue_in(app.cursor.lesson) is [_, ..] {
+      ui.text("Overdue by the end of this lesson: {tags.listed(app.overdue_in(app.cursor.lesson))}")
     } else if app.outline().lessons[app.cursor.lesson].sentences.is_empty() {
       ui.text("This lesson is empty. Press a to choose its sentences from the unused pile.")
     }
@@ -126,7 +202,7 @@ fn sentence_details(app: App, id: SentenceId, place: Place) {
     Run { text: sentence.translation, style: Style { italic: true } },
     Run { text: " ({source})", style: paint.muted },
   ])
-  ui.text(if fresh.is_empty() { "Nothing new here." } else { "New here: {paint.tag_list(fresh)}" })
+  ui.text(if fresh.is_empty() { "Nothing new here." } else { "New here: {tags.listed(fresh)}" })
 
   untagged =
     wording.pieces(sentence).filter(piece => piece.role is :untagged).map(piece => piece.text)
@@ -141,11 +217,12 @@ fn status_line(app: App) {
     return ui.label(" {app.notice}", style: Style { bold: true })
   }
 
-  ui.label(" {key_hints(app)}  u undo  q quit", style: paint.muted)
+  ui.label(" {key_hints(app)}  w warnings  u undo  q quit", style: paint.muted)
 }
 
 fn key_hints(app: App) -> Str {
   if ui.has_focus("pile") { return "Enter add below ▸  Esc back" }
+  if ui.has_focus("warnings") { return "Esc back" }
   if app.cursor.position == 0 { return "a add  j/k move  n new lesson  r rename" }
   "a add  j/k move  m to lesson  x remove"
 }

@@ -1,4 +1,5 @@
 // A Session runs the view with no terminal.
+import ./course { Course }
 import ./outline { Outline }
 import ./samples { Drawn, lessons_of, outline_of }
 
@@ -102,6 +103,27 @@ test "lessons are added, renamed, moved and removed" {
   expect desk.shows("q quit")
 }
 
+test "warnings follow the outline and the limits" {
+  var desk = Desk(outline_of(["he, he kurī pai", "he pai", "he pai"]))
+  expect desk.shows("Warnings (1)") and desk.shows("1. steep   kurī, pai") and desk.shows("▲2")
+  desk.press("+")
+  expect desk.shows("Warnings (0)") and desk.shows("New per sentence: 2")
+  desk.press("<<<<")
+  expect desk.shows("may rest: 1") and desk.shows("3. overdue kurī") and desk.shows("1 overdue")
+  desk.press("{down}{down}j")
+  expect desk.shows("Warnings (0)")
+}
+
+test "a warning is explained, and leads to its place" {
+  var desk = Desk(outline_of(["he, he kurī pai", "he pai", "he pai"]))
+  desk.press("<<w")
+  expect desk.shows("“he kurī pai” brings 2 new things at once, and the limit is 1")
+  expect desk.app.cursor == Place { lesson: 0, position: 2 }
+  desk.press(down)
+  expect desk.shows("“kurī” is used in lesson 1, and should be back by the end of lesson 3.")
+  expect desk.app.cursor == Place { lesson: 2, position: 0 }
+}
+
 fn Desk.press_any(edit self, choice: u8) {
   events = @session.active_events()
   @session.send_event(events[choice % events.size])
@@ -130,7 +152,7 @@ test "a new change drops what was undone" {
   expect desk.lessons() == ["b, a"] and desk.shows("nothing to redo")
 }
 
-test "no keys or clicks make the screen panic, at any size" (
+test "no keys or clicks make the screen panic or go stale, at any size" (
   drawn: Drawn,
   choices: List<u8>,
   columns: u8,
@@ -140,5 +162,7 @@ test "no keys or clicks make the screen panic, at any size" (
   for choice in choices {
     desk.press_any(choice)
     expect desk.app.outline().can_insert_at(desk.app.cursor)
+    expect desk.app.warnings.value == warnings.find(Course(desk.app.outline()))
+    expect desk.app.pile.value.sorted() == desk.app.outline().unused()
   }
 }

@@ -16,6 +16,18 @@ pub fn Warning.place(self, plan: Outline) -> Place {
   }
 }
 
+pub fn Warning.explain(self, course: Course) -> Text {
+  limits = course.outline.limits
+  match self {
+    :steep(place) => {
+      text = course.outline.collection[course.outline.id_at(place)].text
+      fresh = course.new_at(place)
+      "“{text}” brings {fresh.size} new things at once, and the limit is {limits.new_per_sentence}: {tags.listed(fresh)}."
+    }
+    :overdue(overdue) => "“{overdue.word.name}” is used in lesson {overdue.last_used + 1}, and should be back by the end of lesson {overdue.due + 1}."
+  }
+}
+
 // Every warning, in the order of the course.
 pub fn find(course: Course) -> List<Warning> {
   claim every place: Place { result.has(:steep(place)) == is_steep(course.outline, place) }
