@@ -1,0 +1,61 @@
+import ./samples { Drawn, lessons_of, outline_of, place }
+
+fn offers(plan: Outline) -> List<Text> {
+  course = Course(plan)
+  suggest(course, warnings.find(course)[0]).map(bridge => plan.collection[bridge.sentence].text)
+}
+
+test "a steep step is offered what teaches part of it, within the limit" {
+  var plan = outline_of(
+    ["he, he kurī nui pai"],
+    unused: "he, he wai, he kuri, kurī wai, he kurī, kurī nui, kurī nui pai",
+  )
+  expect offers(plan) == ["he kurī"]
+  plan.limits.new_per_sentence = 2
+  expect offers(plan) == ["kurī nui", "he kurī", "kurī wai"]
+}
+
+test "a word that's only taught later doesn't count as known" {
+  expect offers(outline_of(["he kurī, pai"], unused: "kurī pai")).is_empty()
+}
+
+test "an overdue word comes back at the end of the lesson where it's due" {
+  var plan =
+    outline_of(["kēkē", "he", "he, he nui"], unused: "he keke, kēkē wai, kēkē nui, kēkē wai pai")
+  plan.limits.unused_lessons = 1
+  expect offers(plan) == ["kēkē nui", "kēkē wai"]
+  suggest(Course(plan), warnings.find(Course(plan))[0])[0].add_to(edit plan)
+  expect lessons_of(plan) == ["kēkē", "he", "he, he nui, kēkē nui"]
+  expect warnings.find(Course(plan)).is_empty()
+}
+
+// How many new things each sentence in the lessons brings, worked out from its text.
+fn steps(plan: Outline) -> Map<SentenceId, Int> {
+  var known = Set<Text>(), counts = Map<SentenceId, Int>()
+  for id in plan.lessons.flat_map(lesson => lesson.sentences) {
+    before = known.size
+    for name in plan.collection[id].text.words() { known.add(name) }
+    counts[id] = known.size - before
+  }
+
+  counts
+}
+
+test "any bridge eases its warning, and makes no step steeper" (drawn: Drawn) {
+  plan = drawn.outline()
+  course = Course(plan)
+  before = steps(plan)
+  for warning in warnings.find(course) {
+    for bridge in suggest(course, warning) {
+      var bridged = copy plan
+      bridge.add_to(edit bridged)
+      after = steps(bridged)
+      expect after[bridge.sentence] <= plan.limits.new_per_sentence
+      expect before.all((id, count) => after[id] <= count)
+      match warning {
+        :steep(step) => expect after[plan.id_at(step)] < before[plan.id_at(step)]
+        :overdue(_) => expect not warnings.find(Course(bridged)).has(warning)
+      }
+    }
+  }
+}
