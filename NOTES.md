@@ -33,3 +33,8 @@
 - Each long gap gives one warning, at the lesson where the word was due, even if the word never
   comes back. The end of the course makes no word overdue.
 - Neither limit goes below 1.
+- A bridge for a steep step goes just before it, and teaches at least one of its new things. If the
+  step is still steep, its warning stays, and another bridge can follow.
+- A bridge for an overdue word goes at the end of the lesson where the word was due.
+- Bridges that add least other new material come first, then those that help most, and ties keep
+  the collection's order.

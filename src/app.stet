@@ -1,5 +1,6 @@
 // The state of the interface, and what a teacher can do to it. Nothing here draws or uses a file.
 import unicode
+import ./bridges { Bridge }
 import ./course { Course }
 import ./outline { Limit, Limits, Outline, Place, SentenceId, untitled }
 import ./tags { Tag }
@@ -7,7 +8,14 @@ import ./warnings { Warning }
 
 pub type Direction = up | down
 
-pub type Dialog = new_lesson(title: Text) | rename_lesson(title: Text) | move_to(lesson: Size)
+// The outline can't change while a dialog is open, so these bridges stay right.
+pub data Offer { warning: Warning, bridges: Frozen<List<Bridge>>, selected: Size = 0 }
+
+pub type Dialog =
+  | offer(Offer)
+  | new_lesson(title: Text)
+  | rename_lesson(title: Text)
+  | move_to(lesson: Size)
 
 data Version { plan: Frozen<Outline>, cursor: Place }
 
@@ -205,11 +213,16 @@ fn adjusted(limit: Limit, change: Int) -> Limit? { Limit.of(try limit.checked_ad
 
 // Selects a warning, and shows its place in the outline.
 pub fn App.select_warning(edit self, row: Size) {
-  warning = @warnings.get(row) else return
-  place = warning.place(@outline())
-  cursor = if warning is :steep(_) { cursor_on(place) } else { heading_of(place.lesson) }
+  cursor = @cursor_for(@warnings.get(row) else return)
   @warning_row = row
   @go_to(cursor)
+}
+
+fn App.cursor_for(self, warning: Warning) -> Place {
+  match warning {
+    :steep(place) => cursor_on(place)
+    :overdue(overdue) => heading_of(overdue.due)
+  }
 }
 
 pub fn App.overdue_in(self, lesson: Size) -> List<Tag> {
@@ -218,4 +231,21 @@ pub fn App.overdue_in(self, lesson: Size) -> List<Tag> {
   } else {
     none
   })
+}
+
+pub fn App.offer_bridges(edit self, row: Size) {
+  @select_warning(row)
+  warning = @warnings.get(row) else return
+  @dialog = :offer(Offer { warning, bridges: Frozen.of(bridges.suggest(@course.value, warning)) })
+}
+
+pub fn App.offer_bridges_here(edit self) {
+  row = @warnings.find_where(warning => @cursor_for(warning) == @cursor)
+    else return @notice.add("There's no warning on this row, so it needs no bridge.")
+  @offer_bridges(row)
+}
+
+pub fn App.add_bridge(edit self, bridge: Bridge) {
+  @change(cursor_on(bridge.place), plan => bridge.add_to(edit plan))
+  @notice = "The bridge is in lesson {bridge.place.lesson + 1}. Press u to undo."
 }

@@ -1,13 +1,19 @@
 // The boxes that open over the screen.
 import extra/term_ui as ui
-import ./app { App }
+import ./app { App, Offer }
 import ./paint
+import ./sentence_view
 
 pub fn show(edit app: App) {
   match copy (app.dialog else return) {
     :new_lesson(title) => new_lesson(edit app, title)
     :rename_lesson(title) => rename_lesson(edit app, title)
     :move_to(lesson) => move_to(edit app, lesson)
+    :offer(offer) => if offer.bridges.is_empty() {
+      no_bridge(edit app, offer)
+    } else {
+      choose_bridge(edit app, offer)
+    }
   }
 }
 
@@ -49,5 +55,35 @@ fn move_to(edit state: App, selected: Size) {
     is_entered = ui.is_pressed(:enter)
     if is_entered { app.move_to_lesson(chosen) }
     is_entered
+  })
+}
+
+fn choose_bridge(edit state: App, offer: Offer) {
+  modal(edit state, "Bridges ({offer.bridges.size})", "Enter add  Esc cancel", (edit app) => {
+    course = app.course.value
+    ui.text(offer.warning.explain(course))
+    ui.separator()
+    selected = ui.list("bridges", offer.bridges.size, offer.selected, height: :at_most(8), at => {
+      sentence_view.row(course, offer.bridges[at].sentence, offer.bridges[at].place)
+    })
+
+    bridge = offer.bridges[selected]
+    ui.separator()
+    ui.column(height: :fixed(4), () => sentence_view.details(course, bridge.sentence, bridge.place))
+    app.dialog = :offer(Offer { ..offer, selected })
+    is_entered = ui.is_pressed(:enter)
+    if is_entered { app.add_bridge(bridge) }
+    is_entered
+  })
+}
+
+fn no_bridge(edit state: App, offer: Offer) {
+  modal(edit state, "No bridge", "Esc close", (edit app) => {
+    ui.text(offer.warning.explain(app.course.value))
+    ui.separator()
+    ui.text(
+      "No unused sentence helps here within your limit. You could move a sentence, or ask a speaker for a new one."
+    )
+    ui.is_pressed(:enter)
   })
 }

@@ -3,11 +3,11 @@ import extra/term_ui as ui
 import extra/tui { Run, Style }
 import ./app { App, sentence_under }
 import ./dialogs
-import ./outline { Place, SentenceId }
+import ./outline { Place }
 import ./paint
+import ./sentence_view
 import ./tags
 import ./warnings { Warning }
-import ./wording
 
 // The usual theme underlines the selection of a list without the focus, which would look new.
 pub const theme = ui.Theme { inactive_selection: Style {} }
@@ -75,6 +75,7 @@ fn outline_panel(edit app: App) {
 fn outline_keys(edit app: App) {
   if ui.is_pressed(:left) { app.go_to_next_lesson(:up) }
   if ui.is_pressed(:right) { app.go_to_next_lesson(:down) }
+  if ui.is_pressed(:char('b')) { app.offer_bridges_here() }
   if ui.is_pressed(:char('x')) { app.remove_selected() }
   if ui.is_pressed(:char('k')) or ui.is_pressed(:up, mods: :shift) { app.shift_selected(:up) }
   if ui.is_pressed(:char('j')) or ui.is_pressed(:down, mods: :shift) { app.shift_selected(:down) }
@@ -94,7 +95,7 @@ fn outline_row(app: App, row: Size) {
     ui.label(if cursor == app.cursor { "▸" } else { " " })
     if sentence_under(cursor) is some(place) {
       ui.label("  ")
-      sentence_row(app, app.outline().id_at(place), place)
+      sentence_view.row(app.course.value, app.outline().id_at(place), place)
     } else {
       heading_row(app, cursor.lesson)
     }
@@ -114,23 +115,10 @@ fn heading_row(app: App, at: Size) {
   ui.label(" {total} new", style: paint.muted)
 }
 
-// The sentence as a learner would meet it at this place, and how much of it is new.
-fn sentence_row(app: App, id: SentenceId, place: Place) {
-  fresh = app.course.new_tags(id, place)
-  ui.row(width: :fill, () => {
-    ui.styled_text(paint.sentence(app.outline().collection[id], fresh), wraps: false, width: :fill)
-    if not app.course.is_within_limit(id, place) {
-      ui.label(" ▲{fresh.size}", style: paint.alert)
-    } else if not fresh.is_empty() {
-      ui.label(" +{fresh.size}", style: paint.muted)
-    }
-  })
-}
-
 fn pile_panel(edit app: App) {
   ui.panel("Unused ({app.pile.size})", () => {
     app.pile_row = ui.list("pile", app.pile.size, app.pile_row, at => {
-      sentence_row(app, app.pile[at], app.cursor)
+      sentence_view.row(app.course.value, app.pile[at], app.cursor)
     })
 
     if ui.is_pressed(:enter) { app.add_from_pile() }
@@ -146,6 +134,7 @@ fn warnings_panel(edit app: App) {
       at => warning_row(app, app.warnings[at]),
     )
     if row != app.warning_row { app.select_warning(row) }
+    if ui.is_pressed(:enter) or ui.is_pressed(:char('b')) { app.offer_bridges(app.warning_row) }
   })
 }
 
@@ -169,7 +158,9 @@ fn warning_row(app: App, warning: Warning) {
 fn details(app: App) {
   ui.column(height: :fixed(4), padding: (1, 0), () => {
     if ui.has_focus("pile") {
-      if app.pile.get(app.pile_row) is some(id) { sentence_details(app, id, app.cursor) }
+      if app.pile.get(app.pile_row) is some(id) {
+        sentence_view.details(app.course.value, id, app.cursor)
+      }
     } else if ui.has_focus("warnings") {
       ui.text(
         if app.warnings.get(app.warning_row) is some(warning) {
@@ -179,36 +170,13 @@ fn details(app: App) {
         }
       )
     } else if sentence_under(app.cursor) is some(place) {
-      sentence_details(app, app.outline().id_at(place), place)
+      sentence_view.details(app.course.value, app.outline().id_at(place), place)
     } else if app.overdue_in(app.cursor.lesson) is [_, ..] {
       ui.text("Overdue by the end of this lesson: {tags.listed(app.overdue_in(app.cursor.lesson))}")
     } else if app.outline().lessons[app.cursor.lesson].sentences.is_empty() {
       ui.text("This lesson is empty. Press a to choose its sentences from the unused pile.")
     }
   })
-}
-
-fn sentence_details(app: App, id: SentenceId, place: Place) {
-  sentence = app.outline().collection[id]
-  fresh = app.course.new_tags(id, place)
-  ui.styled_text(paint.sentence(sentence, fresh))
-  source = if sentence.speaker.is_empty() {
-    sentence.id
-  } else {
-    "{sentence.speaker}, {sentence.id}"
-  }
-
-  ui.styled_text([
-    Run { text: sentence.translation, style: Style { italic: true } },
-    Run { text: " ({source})", style: paint.muted },
-  ])
-  ui.text(if fresh.is_empty() { "Nothing new here." } else { "New here: {tags.listed(fresh)}" })
-
-  untagged =
-    wording.pieces(sentence).filter(piece => piece.role is :untagged).map(piece => piece.text)
-  if not untagged.is_empty() {
-    ui.text("No tag matches: {untagged.join(", ")}", style: paint.alert)
-  }
 }
 
 fn status_line(app: App) {
@@ -222,7 +190,7 @@ fn status_line(app: App) {
 
 fn key_hints(app: App) -> Str {
   if ui.has_focus("pile") { return "Enter add below ▸  Esc back" }
-  if ui.has_focus("warnings") { return "Esc back" }
+  if ui.has_focus("warnings") { return "Enter find a bridge  Esc back" }
   if app.cursor.position == 0 { return "a add  j/k move  n new lesson  r rename" }
   "a add  j/k move  m to lesson  x remove"
 }

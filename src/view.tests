@@ -124,6 +124,34 @@ test "a warning is explained, and leads to its place" {
   expect desk.app.cursor == Place { lesson: 2, position: 0 }
 }
 
+test "a steep step is bridged a word at a time" {
+  var desk = Desk(outline_of(["he, he kurī nui pai"], unused: "kurī nui, he kurī, he pai"))
+  desk.press("w\r")
+  expect desk.shows("Bridges (2)")
+  desk.press("\r\r{down}\r")
+  expect desk.lessons() == ["he, he kurī, he pai, he kurī nui pai"] and desk.shows("Warnings (0)")
+  desk.press("\ruu")
+  expect desk.lessons() == ["he, he kurī nui pai"]
+}
+
+test "b bridges the selected row, or says why it can't" {
+  var desk = Desk(outline_of(["wai, he kurī", "he kurī", "he kurī"], unused: "he wai"))
+  desk.press("<<b")
+  expect desk.shows("There's no warning on this row")
+  desk.press("{right}{right}b\r")
+  expect desk.lessons() == ["wai, he kurī", "he kurī", "he kurī, he wai"]
+  desk.press("w\r")
+  expect desk.shows("No unused sentence helps")
+}
+
+test "the outline and the limits can't change under an open offer" {
+  var desk = Desk(outline_of(["a b c"], unused: "a b"))
+  desk.press("+w\r-uxj")
+  expect desk.shows("Bridges (1)")
+    and desk.shows("New per sentence: 2")
+    and desk.lessons() == ["a b c"]
+}
+
 fn Desk.press_any(edit self, choice: u8) {
   events = @session.active_events()
   @session.send_event(events[choice % events.size])

@@ -1,0 +1,44 @@
+// One sentence on the screen, wherever it's shown.
+import extra/term_ui as ui
+import extra/tui { Run, Style }
+import ./course { Course }
+import ./outline { Place, SentenceId }
+import ./paint
+import ./tags
+import ./wording
+
+// The sentence as a learner would meet it at this place, and how much of it is new.
+pub fn row(course: Course, id: SentenceId, place: Place) {
+  fresh = course.new_tags(id, place)
+  ui.row(width: :fill, () => {
+    ui.styled_text(paint.sentence(course.outline.collection[id], fresh), wraps: false, width: :fill)
+    if not course.is_within_limit(id, place) {
+      ui.label(" ▲{fresh.size}", style: paint.alert)
+    } else if not fresh.is_empty() {
+      ui.label(" +{fresh.size}", style: paint.muted)
+    }
+  })
+}
+
+pub fn details(course: Course, id: SentenceId, place: Place) {
+  sentence = course.outline.collection[id]
+  fresh = course.new_tags(id, place)
+  ui.styled_text(paint.sentence(sentence, fresh))
+  source = if sentence.speaker.is_empty() {
+    sentence.id
+  } else {
+    "{sentence.speaker}, {sentence.id}"
+  }
+
+  ui.styled_text([
+    Run { text: sentence.translation, style: Style { italic: true } },
+    Run { text: " ({source})", style: paint.muted },
+  ])
+  ui.text(if fresh.is_empty() { "Nothing new here." } else { "New here: {tags.listed(fresh)}" })
+
+  untagged =
+    wording.pieces(sentence).filter(piece => piece.role is :untagged).map(piece => piece.text)
+  if not untagged.is_empty() {
+    ui.text("No tag matches: {untagged.join(", ")}", style: paint.alert)
+  }
+}
