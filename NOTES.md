@@ -38,3 +38,6 @@
 - A bridge for an overdue word goes at the end of the lesson where the word was due.
 - Bridges that add least other new material come first, then those that help most, and ties keep
   the collection's order.
+- A sheet's review words are those that its sentences use and an earlier lesson taught. A word that
+  is new in a lesson isn't also review there. Lists are in the order of the lesson.
+- Sheets are written only on request, even if there are warnings, and replace the last ones.

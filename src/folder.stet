@@ -2,8 +2,10 @@
 import file_changes { Snapshot }
 import io
 import ./collection { Sentence }
+import ./course { Course }
 import ./outline { Outline }
 import ./saved
+import ./sheets
 
 pub data Failure { message: LogLine }
 
@@ -63,4 +65,8 @@ pub fn set_aside(folder: Path, plan: Outline) -> Text {
 
     return "unsaved/outline-{number}.json"
   }
+}
+
+pub fn write_sheets(folder: Path, course: Course) {
+  io.save("{folder}/sheets.html", sheets.page(course).text())
 }

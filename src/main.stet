@@ -59,10 +59,20 @@ fn save_at_end(path: Path, edit state: State) {
   }
 }
 
+fn write_sheets(path: Path, edit app: App) {
+  folder.write_sheets(path, app.course.value) catch e {
+    app.notice = "The sheets weren't written: {e}"
+    return
+  }
+
+  app.notice = "The sheets are in sheets.html. Open it in a browser to print them."
+}
+
 fn run_on_screen(path: Path, edit state: State) -> ui.Ending {
   (ending, received) = terminal.full_screen(time_to_stop, screen => with ScreenIo = screen.io() {
     ui.run(edit state, screen_options, (edit draft, edit provider) => with ui.View = edit provider {
       view.show(edit draft.app)
+      if ui.is_pressed(:char('s')) { write_sheets(path, edit draft.app) }
       autosave(path, edit draft)
     })
   })

@@ -151,3 +151,15 @@ test "--drop-missing takes out a sentence that was withdrawn" with scenarios {
     expect quit(open_course("course --drop-missing")) == 0 and saved_ids() == "c"
   })
 }
+
+test "s writes the sheets, or says that it couldn't" with scenarios {
+  with_course(() => {
+    program = open_course()
+    press(program, "a\rs", "The sheets are in")
+    main_host().edit_disk(disk => disk.free_bytes = 0)
+    press(program, "\rs", "The sheets weren't written")
+    expect read_file("course/sheets.html") is some(page)
+      and page.contains("<b>kurī</b>")
+      and not page.contains("ngeru")
+  })
+}

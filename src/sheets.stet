@@ -1,0 +1,94 @@
+// The lesson sheets: one page to print for each lesson, with its own lists of words.
+import markup
+import ./collection { Sentence }
+import ./course { Course, is_met_before }
+import ./outline { Place, is_used_in }
+import ./tags { Kind, Tag }
+import ./wording
+
+const style: Html = embed "sheet_style.html"
+
+// Each list is in the order in which the lesson first uses its tags.
+data Lists { new: List<Tag>, review: List<Tag> }
+
+fn lists(course: Course, lesson: Size, kind: Kind) -> Lists {
+  require lesson < course.outline.lessons.size
+
+  // New is what this lesson uses and no earlier one does. Review is the rest of what it uses.
+  claim every tag: Tag {
+    result.new.has(tag)
+      == (tag.kind == kind
+        and is_used_in(course.outline, tag, lesson)
+        and not is_met_before(course.outline, tag, Place { lesson, position: 0 }))
+  }
+
+  claim every tag: Tag {
+    result.review.has(tag)
+      == (tag.kind == kind
+        and is_used_in(course.outline, tag, lesson)
+        and is_met_before(course.outline, tag, Place { lesson, position: 0 }))
+  }
+
+  start = Place { lesson, position: 0 }
+  used = course.outline.tags_in(lesson).keys().filter(tag => tag.kind == kind)
+  Lists {
+    new: used.filter(tag => course.is_new(tag, start)),
+    review: used.filter(tag => not course.is_new(tag, start)),
+  }
+}
+
+pub fn page(course: Course) -> Html {
+  var sheets = List<Html>()
+  for lesson in 0..course.outline.lessons.size { sheets.push(sheet(course, lesson)) }
+  """
+    <!doctype html>
+    <html lang="en">
+    <meta charset="utf-8">
+    <title>Lesson sheets</title>
+    {style}
+    {sheets}</html>
+
+    """
+}
+
+fn sheet(course: Course, at: Size) -> Html {
+  lesson = course.outline.lessons[at]
+  var items = List<Html>()
+  for position, id in lesson.sentences {
+    items.push(item(course.outline.collection[id], course.new_at(Place { lesson: at, position })))
+  }
+
+  words = lists(course, at, :word)
+  """
+    <section>
+    <h1>Lesson {at + 1}: {lesson.title}</h1>
+    <ol>
+    {items}</ol>
+    {tag_list("New words", words.new)}
+    {tag_list("Review words", words.review)}
+    {tag_list("New patterns", lists(course, at, :pattern).new)}
+    </section>
+
+    """
+}
+
+// A word is in bold where it's new.
+fn item(sentence: Sentence, fresh: [Tag]) -> Html {
+  var text = List<Html>()
+  for piece in wording.pieces(sentence) {
+    is_new = piece.role is :tagged(tag) and fresh.has(tag)
+    text.push(if is_new { "<b>{piece.text}</b>" } else { "{piece.text}" })
+  }
+
+  """
+    <li><p lang="mi">{text}</p><i>{sentence.translation}</i> <small>{sentence.speaker}</small></li>
+
+    """
+}
+
+fn tag_list(heading: Str, tagged: [Tag]) -> Html {
+  if tagged.is_empty() { return "<h2>{heading}</h2><p>None.</p>" }
+  var items = List<Html>()
+  for tag in tagged { items.push("<li>{tag.name}</li>") }
+  "<h2>{heading}</h2><ul lang='mi'>{items}</ul>"
+}

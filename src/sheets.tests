@@ -1,0 +1,49 @@
+import ./outline { Outline }
+import ./samples { Drawn, outline_of }
+
+// Reads back the list under this heading from each sheet of the finished page.
+fn printed(plan: Outline, heading: Str) -> List<Text> {
+  page(Course(plan)).text().split_text("<h2>{heading}</h2>").list()[1..].map(rest => {
+    items = rest.cut('\n').0.split_text("<li>").list()[1..]
+    items.map(entry => copy entry.cut('<').0).join(" ")
+  })
+}
+
+test "each sheet has its own new and review words" {
+  plan =
+    outline_of(["he keke #he, he wai", "", "he kēkē #he, te kēkē #te", "keke te"], unused: "pai")
+  expect printed(plan, "New words") == ["he keke wai", "", "kēkē te", ""]
+  expect printed(plan, "Review words") == ["", "", "he", "keke te"]
+  expect printed(plan, "New patterns") == ["#he", "", "#te", ""]
+}
+
+test "a sentence is printed as it was given, with its new words in bold" {
+  sentence =
+    Sentence("1", "He <kurī> & he ngeru.", [samples.word("kurī")], "A dog & a cat.", "Mere")
+  var plan = Outline(Frozen.of([sentence]), "<script>")
+  plan.insert(plan.end_of(0), 0)
+  html = page(Course(plan)).text()
+  expect html.contains(
+    "He &lt;<b>kurī</b>&gt; &amp; he ngeru.</p><i>A dog &amp; a cat.</i> <small>Mere"
+  )
+  expect html.contains("Lesson 1: &lt;script&gt;")
+}
+
+test "the printed lists match a learner who ticks off each word" (drawn: Drawn) {
+  plan = drawn.outline()
+  var known = Set<Text>(), new = List<Text>(), review = List<Text>()
+  for lesson in plan.lessons {
+    var used = List<Text>()
+    for id in lesson.sentences {
+      for name in plan.collection[id].text.words() {
+        if not name.starts_with("#") { used.push_unique(name) }
+      }
+    }
+
+    new.push(used.filter(name => not known.has(name)).join(" "))
+    review.push(used.filter(name => known.has(name)).join(" "))
+    known.extend(used)
+  }
+
+  expect printed(plan, "New words") == new and printed(plan, "Review words") == review
+}
