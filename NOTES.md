@@ -41,3 +41,5 @@
 - A sheet's review words are those that its sentences use and an earlier lesson taught. A word that
   is new in a lesson isn't also review there. Lists are in the order of the lesson.
 - Sheets are written only on request, even if there are warnings, and replace the last ones.
+- A search looks in the text, translation, speaker and tags, and minds macrons. It narrows the pile,
+  but not the bridges.

@@ -16,6 +16,11 @@ pub type Dialog =
   | new_lesson(title: Text)
   | rename_lesson(title: Text)
   | move_to(lesson: Size)
+  | search(typed: Text)
+  | help
+
+// What the pile is narrowed to, and the sentences of the collection that mention it.
+pub data Search { text: Text, found: Frozen<Set<SentenceId>> }
 
 data Version { plan: Frozen<Outline>, cursor: Place }
 
@@ -28,6 +33,7 @@ pub type App {
   // The unused sentences, starting with those that would bring least that's new at the cursor.
   pub readonly pile: Frozen<List<SentenceId>> = Frozen.of([]),
   pub pile_row: Size = 0,
+  pub readonly search: Search? = none,
   pub readonly warnings: Frozen<List<Warning>>,
   pub readonly warning_row: Size = 0,
   pub dialog: Dialog? = none,
@@ -85,9 +91,22 @@ pub fn App.go_to(edit self, cursor: Place) {
 
 fn App.sort_pile(edit self) {
   var pile = @outline().unused()
+  if @search is some(search) { pile.retain(id => search.found.has(id)) }
   pile.sort_by_int(id => @course.new_count(id, @cursor))
   @pile = Frozen.of(pile)
   @pile_row = 0
+}
+
+// A blank search shows the whole pile again.
+pub fn App.search_pile(edit self, typed: Str) {
+  key = tags.key(typed)
+  var found = Set<SentenceId>()
+  for id, sentence in @outline().collection.value {
+    if sentence.mentions(key) { found.add(id) }
+  }
+
+  @search = if key.is_empty() { none } else { Search { text: key, found: Frozen.of(found) } }
+  @sort_pile()
 }
 
 fn App.set_outline(edit self, take plan: Outline, cursor: Place) {

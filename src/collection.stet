@@ -29,6 +29,11 @@ pub fn Sentence.new(
   Sentence { id, text, translation, speaker, tags: distinct }
 }
 
+// `search_key` comes from `tags.key`, so capitals don't matter and macrons do.
+pub fn Sentence.mentions(self, search_key: Str) -> Bool {
+  tags.key("{@text} {@translation} {@speaker} {tags.listed(@tags)}").contains(search_key)
+}
+
 table Column  | is_required: Bool {
   id          | true
   sentence    | true

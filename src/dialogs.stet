@@ -1,5 +1,6 @@
 // The boxes that open over the screen.
 import extra/term_ui as ui
+import extra/tui { Run }
 import ./app { App, Offer }
 import ./paint
 import ./sentence_view
@@ -9,6 +10,8 @@ pub fn show(edit app: App) {
     :new_lesson(title) => new_lesson(edit app, title)
     :rename_lesson(title) => rename_lesson(edit app, title)
     :move_to(lesson) => move_to(edit app, lesson)
+    :search(typed) => search(edit app, typed)
+    :help => help(edit app)
     :offer(offer) => if offer.bridges.is_empty() {
       no_bridge(edit app, offer)
     } else {
@@ -85,5 +88,58 @@ fn no_bridge(edit state: App, offer: Offer) {
       "No unused sentence helps here within your limit. You could move a sentence, or ask a speaker for a new one."
     )
     ui.is_pressed(:enter)
+  })
+}
+
+fn search(edit state: App, take typed: Text) {
+  modal(edit state, "Search the unused pile", "Enter search  Esc cancel", (edit app) => {
+    is_entered =
+      ui.text_input("search", edit typed, placeholder: "Leave this blank to see them all")
+    app.dialog = :search(typed)
+    if is_entered {
+      app.search_pile(typed)
+      ui.focus("pile")
+    }
+
+    is_entered
+  })
+}
+
+const key_guide: List<(Text, Text)> = [
+  ("↑ ↓", "select a row"),
+  ("← →", "go to the lesson before or after"),
+  ("a  w  Esc", "go to the unused pile, the warnings, or the outline"),
+  ("Enter", "add an unused sentence below ▸, or bridge a warning"),
+  ("/", "search the unused pile"),
+  ("j  k", "move the selected sentence or lesson down or up"),
+  ("m", "move the sentence to another lesson"),
+  ("x", "return the sentence to the pile, or remove the lesson"),
+  ("n  r", "add a lesson, or rename this one"),
+  ("b", "find a bridge for the selected row"),
+  ("- +", "change how much may be new in one sentence"),
+  ("< >", "change how many lessons a word may rest"),
+  ("u  U", "undo or redo"),
+  ("s", "write the lesson sheets"),
+  ("q", "quit. Your work is saved as you go"),
+]
+
+fn help(edit state: App) {
+  modal(edit state, "Help", "Esc close", (edit _) => {
+    ui.styled_text([
+      Run { text: "new word", style: paint.new_word },
+      Run { text: "   " },
+      Run { text: "‹new pattern›", style: paint.new_pattern },
+      Run { text: "   +1 how much is new   " },
+      Run { text: "▲3 too steep", style: paint.alert },
+    ])
+    ui.separator()
+    for (keys, action) in key_guide {
+      ui.row(() => {
+        ui.label(keys, style: paint.heading, width: :fixed(11))
+        ui.text(action, width: :fill)
+      })
+    }
+
+    ui.is_pressed(:enter) or ui.is_pressed(:char('?'))
   })
 }

@@ -37,6 +37,8 @@ pub fn show(edit app: App) {
     app.select_warning(app.warning_row)
   }
 
+  if ui.is_pressed(:char('/')) { app.dialog = :search("") }
+  if ui.is_pressed(:char('?')) { app.dialog = :help }
   if ui.is_pressed(:char('u')) { app.undo() }
   if ui.is_pressed(:char('U')) { app.redo() }
   if ui.is_pressed(:char('q')) { ui.quit() }
@@ -117,6 +119,7 @@ fn heading_row(app: App, at: Size) {
 
 fn pile_panel(edit app: App) {
   ui.panel("Unused ({app.pile.size})", () => {
+    if app.search is some(search) { ui.label("Only with “{search.text}”", style: paint.heading) }
     app.pile_row = ui.list("pile", app.pile.size, app.pile_row, at => {
       sentence_view.row(app.course.value, app.pile[at], app.cursor)
     })
@@ -185,11 +188,11 @@ fn status_line(app: App) {
     return ui.label(" {app.notice}", style: Style { bold: true })
   }
 
-  ui.label(" {key_hints(app)}  w warnings  u undo  q quit", style: paint.muted)
+  ui.label(" {key_hints(app)}  w warnings  s sheets  ? help  q quit", style: paint.muted)
 }
 
 fn key_hints(app: App) -> Str {
-  if ui.has_focus("pile") { return "Enter add below ▸  Esc back" }
+  if ui.has_focus("pile") { return "Enter add below ▸  / search  Esc back" }
   if ui.has_focus("warnings") { return "Enter find a bridge  Esc back" }
   if app.cursor.position == 0 { return "a add  j/k move  n new lesson  r rename" }
   "a add  j/k move  m to lesson  x remove"

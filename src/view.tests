@@ -152,6 +152,24 @@ test "the outline and the limits can't change under an open offer" {
     and desk.lessons() == ["a b c"]
 }
 
+test "a search narrows the pile, and minds macrons" {
+  var desk = Desk(outline_of([""], unused: "he keke, he kēkē, te kēkē"))
+  desk.press("/KĒKĒ\r")
+  expect desk.pile() == ["he kēkē", "te kēkē"] and desk.shows("Only with “kēkē”")
+  desk.press("\r")
+  expect desk.lessons() == ["he kēkē"] and desk.pile() == ["te kēkē"]
+  desk.press("/\r")
+  expect desk.pile() == ["he keke", "te kēkē"]
+}
+
+test "the help and the hints fit a small terminal" {
+  var desk = Desk(outline_of(["a"]))
+  desk.press(each("", down, "a", "w"))
+  expect desk.shows("? help  q quit")
+  desk.press("?")
+  expect desk.shows("‹new pattern›") and desk.shows("saved as you go")
+}
+
 fn Desk.press_any(edit self, choice: u8) {
   events = @session.active_events()
   @session.send_event(events[choice % events.size])
@@ -191,6 +209,8 @@ test "no keys or clicks make the screen panic or go stale, at any size" (
     desk.press_any(choice)
     expect desk.app.outline().can_insert_at(desk.app.cursor)
     expect desk.app.warnings.value == warnings.find(Course(desk.app.outline()))
-    expect desk.app.pile.value.sorted() == desk.app.outline().unused()
+    key = desk.app.search?.text else ""
+    expect desk.app.pile.value.sorted()
+      == desk.app.outline().unused().filter(id => desk.app.outline().collection[id].mentions(key))
   }
 }
