@@ -3,4 +3,4 @@ stet 55 sha384:26ddffcae810c9e652173bd82c143449b901fbec22662ef3d37be99e9c436ea6b
 // All that this program may access. It can read the teachers' collection, but not change it.
 limits src/main.stet
   may read $1/sentences.csv
-  may edit $1/outline.json, $1/sheets.html, $1/unsaved
+  may edit $1/outline.json, $1/sheets.html, $1/copies

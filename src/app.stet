@@ -144,6 +144,8 @@ pub fn App.redo(edit self) {
 pub fn App.add_from_pile(edit self) {
   id = @pile.get(@pile_row) else return
   place = @cursor
+
+  // allow(slow-guard): one pass over the outline for one key.
   @change(cursor_on(place), plan => plan.insert(place, id))
 }
 
@@ -265,6 +267,7 @@ pub fn App.offer_bridges_here(edit self) {
 }
 
 pub fn App.add_bridge(edit self, bridge: Bridge) {
+  // allow(slow-guard): one pass over the outline for one key.
   @change(cursor_on(bridge.place), plan => bridge.add_to(edit plan))
   @notice = "The bridge is in lesson {bridge.place.lesson + 1}. Press u to undo."
 }

@@ -26,21 +26,29 @@ fn read_collection(folder: Path) -> List<Sentence> {
 // What outline.json held when this program last read or wrote it.
 pub type OutlineFile { last_seen: Frozen<Snapshot> }
 
-pub fn open(folder: Path, drops_missing: Bool) -> (Outline, OutlineFile) {
+// `copy_before_drop` names the copy of the old outline, if missing sentences have been dropped.
+pub data Opened { plan: Outline, file: OutlineFile, copy_before_drop: Text? = none }
+
+pub fn open(folder: Path, drops_missing: Bool) -> Opened {
   sentences = Frozen.of(read_collection(folder))
   snapshot = file_changes.snapshot("{folder}/outline.json") catch e {
     fail Failure { message: "can't read the outline: {e}" }
   }
 
-  plan = if snapshot.bytes is some(bytes) {
-    saved.decode(bytes, sentences, drops_missing) catch e {
-      fail Failure { message: "outline.json: {e}" }
-    }
-  } else {
-    Outline(sentences, outline.untitled)
+  file = OutlineFile { last_seen: Frozen.of(snapshot) }
+  bytes = snapshot.bytes else return Opened { plan: Outline(sentences, outline.untitled), file }
+  (plan, dropped) = saved.decode(bytes, sentences, drops_missing) catch e {
+    fail Failure { message: "outline.json: {e}" }
   }
 
-  (plan, OutlineFile { last_seen: Frozen.of(snapshot) })
+  if dropped == 0 { return Opened { plan, file } }
+
+  // The wrong spreadsheet could empty every lesson, and undo doesn't reach back before the start.
+  name = set_aside(folder, bytes) catch e {
+    fail Failure { message: "can't keep a copy of the outline: {e}" }
+  }
+
+  Opened { plan, file, copy_before_drop: name }
 }
 
 // Fails with `changed` if someone else has saved since, and leaves their work alone.
@@ -50,20 +58,20 @@ pub fn OutlineFile.save(edit self, folder: Path, plan: Outline) {
   @last_seen = Frozen.of(Snapshot { bytes })
 }
 
-// Keeps an outline that couldn't be saved in a new file, and returns that file's name.
-pub fn set_aside(folder: Path, plan: Outline) -> Text {
-  io.make_folders("{folder}/unsaved")
+// Keeps an outline in a new file, and returns that file's name.
+pub fn set_aside(folder: Path, contents: [u8]) -> Text {
+  io.make_folders("{folder}/copies")
   var number = 0
   loop {
     number += 1
     io.save_new(
-      "{folder}/unsaved/outline-{number}.json",
-      saved.encode(plan),
+      "{folder}/copies/outline-{number}.json",
+      contents,
     ) catch io.Error { reason: :exists, .. } {
       continue
     }
 
-    return "unsaved/outline-{number}.json"
+    return "copies/outline-{number}.json"
   }
 }
 

@@ -50,8 +50,9 @@ fn autosave(path: Path, edit state: State) {
 // If the outline can't be saved it's set aside, and if that fails too it's printed.
 fn save_at_end(path: Path, edit state: State) {
   state.save(path) catch e {
-    name = folder.set_aside(path, state.app.outline()) catch _ {
-      Console.print(saved.encode(state.app.outline()))
+    contents = saved.encode(state.app.outline())
+    name = folder.set_aside(path, contents) catch _ {
+      Console.print(contents)
       fail Failure { message: "not saved: {why_unsaved(e)}. Your outline is printed above" }
     }
 
@@ -83,9 +84,13 @@ fn run_on_screen(path: Path, edit state: State) -> ui.Ending {
 }
 
 fn run(path: Path, drops_missing: Bool) -> ui.Ending {
-  (plan, file) = folder.open(path, drops_missing)
-  var state = State { app: App(plan), file }
-  if drops_missing { state.app.is_saved = false }
+  opened = folder.open(path, drops_missing)
+  var state = State { app: App(opened.plan), file: opened.file }
+  if opened.copy_before_drop is some(name) {
+    state.app.is_saved = false
+    state.app.notice = "Missing sentences are dropped. The old outline is in {name}."
+  }
+
   ending = run_on_screen(path, edit state) catch e {
     save_at_end(path, edit state)
     fail Failure { message: "can't use the terminal: {e}" }

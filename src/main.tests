@@ -74,7 +74,7 @@ test "it says why it can't start" with scenarios {
 // The ids in a saved outline's first lesson.
 fn saved_ids(name: Str = "outline.json") -> Text {
   contents = read_file("course/{name}") else return "no file"
-  plan = saved.decode(contents, Frozen.of(collection.parse(spreadsheet))) catch _ {
+  (plan, _) = saved.decode(contents, Frozen.of(collection.parse(spreadsheet))) catch _ {
     return "damaged"
   }
 
@@ -108,7 +108,7 @@ test "teachers who work at the same time don't overwrite each other" with scenar
     _ = tasks.sleep(2s)
     expect teachers.count(teacher => screen(teacher).contains("someone else has changed")) == 2
     expect teachers.map(teacher => quit(teacher) else -1).sorted() == [0, 1, 1]
-    files = ["outline.json", "unsaved/outline-1.json", "unsaved/outline-2.json"]
+    files = ["outline.json", "copies/outline-1.json", "copies/outline-2.json"]
     expect files.map(name => saved_ids(name)).sorted() == ["a", "a b", "a b c"]
   })
 }
@@ -148,7 +148,11 @@ test "--drop-missing takes out a sentence that was withdrawn" with scenarios {
       `{"limits":{},"lessons":[{"title":"T","sentences":["z","c"]}]}`,
     )
     expect_refusal("course", "lesson 1 has the sentence z")
-    expect quit(open_course("course --drop-missing")) == 0 and saved_ids() == "c"
+    before = read_file("course/outline.json")
+    program = open_course("course --drop-missing")
+    expect screen(program).contains("The old outline is in copies/outline-1.json")
+    expect quit(program) == 0 and saved_ids() == "c"
+    expect read_file("course/copies/outline-1.json") == before
   })
 }
 

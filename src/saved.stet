@@ -33,25 +33,27 @@ pub fn encode(plan: Outline) -> Text {
   json.pretty(json.encode(SavedOutline { limits: plan.limits, lessons })) + "\n"
 }
 
-// With `drops_missing`, a sentence that has left the collection leaves its lesson too.
+// With `drops_missing`, a sentence that has left the collection leaves its lesson too. Returns how
+// many did.
 pub fn decode(
   bytes: [u8],
   sentences: Frozen<List<Sentence>>,
   drops_missing: Bool = false,
-) -> Outline {
+) -> (Outline, Size) {
   saved = json.decode_saved<SavedOutline>(bytes)
   first = saved.lessons.first() else fail Problem.no_lessons
   var ids = Map<Text, SentenceId>()
   for id, sentence in sentences.value { ids[sentence.id] = id }
 
-  var plan = Outline(sentences, first.title)
+  var plan = Outline(sentences, first.title), dropped = 0
   plan.limits = saved.limits
   for at, lesson in saved.lessons {
     if at > 0 { plan.add_lesson(at, lesson.title) }
     for name in lesson.sentences {
       id = ids.get(name) else {
-        if drops_missing { continue }
-        fail Problem.missing_sentence(at + 1, name)
+        if not drops_missing { fail Problem.missing_sentence(at + 1, name) }
+        dropped += 1
+        continue
       }
 
       if not plan.is_unused(id) { fail Problem.repeated_sentence(name) }
@@ -59,5 +61,5 @@ pub fn decode(
     }
   }
 
-  plan
+  (plan, dropped)
 }

@@ -6,14 +6,14 @@ test "an outline reads back as it was, even after the spreadsheet is sorted" (
 ) {
   var plan = drawn.outline()
   plan.rename_lesson(0, title)
-  loaded = decode(encode(plan), Frozen.of(plan.collection.reversed()))
+  (loaded, _) = decode(encode(plan), Frozen.of(plan.collection.reversed()))
   expect lessons_of(loaded) == lessons_of(plan) and encode(loaded) == encode(plan)
   expect loaded.limits == plan.limits and loaded.lessons[0].title == title
 }
 
 fn read_lessons(lessons: Str, limits: Str = "\{}", drops_missing: Bool = false) -> List<Text> {
   sentences = outline_of(["a, b"]).collection
-  lessons_of(decode("\{\"limits\":{limits},\"lessons\":[{lessons}]}", sentences, drops_missing))
+  lessons_of(decode("\{\"limits\":{limits},\"lessons\":[{lessons}]}", sentences, drops_missing).0)
 }
 
 test "a sentence that has left the collection is dropped only on request" {

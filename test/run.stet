@@ -1,12 +1,13 @@
-// Types into the built program, PROGRAM, on a terminal of its own, and checks what it draws.
-//
-// Keep this to starting, a key or two and quitting. Test whole screens with a ui.Session.
+// Follows README.md's walk through the sample course, in the built program on a real terminal.
 import exec
 import io
 import net
 import settings
 import tasks
 import extra/tui
+
+const sentences: [u8] = embed "../sample/sentences.csv"
+const outline: [u8] = embed "../sample/outline.json"
 
 // Plays the program's output on `screen`, which is a terminal emulator, until that shows `text`.
 fn wait_for(terminal: net.Conn, edit screen: tui.Pane, text: Str) {
@@ -27,14 +28,23 @@ fn main() {
   }
 
   io.make_folders("course")
-  io.save("course/sentences.csv", "id,sentence,words\n1,He kurī.,he; kurī\n")
+  io.save("course/sentences.csv", sentences)
+  io.save("course/outline.json", outline)
   :started(child) = exec.start("{program} course", options) else panic("it didn't start")
   terminal = Exec.stream(child, :input) else panic("it has no terminal")
   var screen = tui.Pane.new(80, 24, 0)
-  wait_for(terminal, edit screen, "He kurī.")
-  terminal.add("q".bytes)
+  wait_for(terminal, edit screen, "Warnings (6)")
+  terminal.add("w\r".bytes)
+  wait_for(terminal, edit screen, "This is a bird.")
+  terminal.add("\r".bytes)
+  wait_for(terminal, edit screen, "Warnings (5)")
+  terminal.add("sq".bytes)
 
   // Read to the end, since it can't end while the terminal's buffer is full.
   while tasks.limit_waits(10s, () => terminal.next()) is not none {}
   if not exec.wait_for_end(child) is :exited(0) { panic("it didn't end cleanly") }
+  if not io.read_text("course/outline.json").contains(`"20"`) { panic("the bridge wasn't saved") }
+  if not io.read_text("course/sheets.html").contains("He <b>manu</b> tēnei.") {
+    panic("the bridge isn't on its sheet")
+  }
 }
