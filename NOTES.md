@@ -22,7 +22,8 @@
    colleague's, and our collection is never changed.
 
 ## Other rules
-- Tags that differ only in capitals or spacing are one tag, spelled as the collection first has it.
+- Tags that differ only in capitals, spacing or invisible characters are one tag, spelled as the
+  collection first has it.
 - A word and a pattern with the same name are two things to learn.
 - A sentence is in one lesson at most, and there's always at least one lesson.
 - Undo goes back to the start of the session, and isn't kept after it.

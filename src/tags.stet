@@ -14,7 +14,15 @@ pub fn listed(tagged: [Tag]) -> Text {
 // macron was typed as part of its vowel or after it. The macron itself always counts.
 pub fn key(spelling: Str) -> Text { unicode.name_key(tidy(spelling)) }
 
-fn tidy(spelling: Str) -> Text { unicode.nfc(unicode.words(spelling).join(" ")) }
+// Pasted text can hold invisible characters, which would make a known word seem new.
+fn tidy(spelling: Str) -> Text {
+  var visible = ""
+  for c in spelling.chars {
+    if not unicode.is_default_ignorable(c) { visible.push_char(c) }
+  }
+
+  unicode.nfc(unicode.words(visible).join(" "))
+}
 
 // Gives every tag the spelling that it had when it was first seen, so that `==` can compare tags.
 pub type Spellings { first_seen: Map<(Kind, Text), Tag> = Map() }

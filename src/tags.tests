@@ -53,3 +53,7 @@ test "a pattern may have a comma, and is never a word" {
   expect spellings.read_tags(:pattern, "Āe, he X") == [Tag { kind: :pattern, name: "Āe, he X" }]
   expect spellings.read_tags(:pattern, "he") != spellings.read_tags(:word, "he")
 }
+
+test "an invisible character doesn't make another word" {
+  expect key("\u{200b}ku\u{ad}rī\u{feff}") == key("kurī")
+}
