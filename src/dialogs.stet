@@ -129,8 +129,10 @@ fn help(edit state: App) {
       Run { text: "new word", style: paint.new_word },
       Run { text: "   " },
       Run { text: "‹new pattern›", style: paint.new_pattern },
-      Run { text: "   +1 how much is new   " },
+      Run { text: "   +1 new   " },
       Run { text: "▲3 too steep", style: paint.alert },
+      Run { text: "   " },
+      Run { text: "? untagged word", style: paint.caution },
     ])
     ui.separator()
     for (keys, action) in key_guide {

@@ -9,7 +9,7 @@ pub const new_word = Style { color: :green, bold: true, underline: true }
 pub const new_pattern = Style { color: :magenta, underline: true }
 pub const heading = Style { color: :cyan, bold: true }
 pub const alert = Style { color: :red, bold: true }
-pub const overdue = Style { color: :yellow, bold: true }
+pub const caution = Style { color: :yellow, bold: true }
 pub const muted = Style { dim: true }
 
 // The sentence with its new words colored. New patterns follow it, as do any new words that its

@@ -9,9 +9,11 @@ import ./wording
 
 // The sentence as a learner would meet it at this place, and how much of it is new.
 pub fn row(course: Course, id: SentenceId, place: Place) {
+  sentence = course.outline.collection[id]
   fresh = course.new_tags(id, place)
   ui.row(width: :fill, () => {
-    ui.styled_text(paint.sentence(course.outline.collection[id], fresh), wraps: false, width: :fill)
+    ui.styled_text(paint.sentence(sentence, fresh), wraps: false, width: :fill)
+    if not wording.untagged(sentence).is_empty() { ui.label(" ?", style: paint.caution) }
     if not course.is_within_limit(id, place) {
       ui.label(" ▲{fresh.size}", style: paint.alert)
     } else if not fresh.is_empty() {
@@ -39,6 +41,6 @@ pub fn details(course: Course, id: SentenceId, place: Place) {
   untagged =
     wording.pieces(sentence).filter(piece => piece.role is :untagged).map(piece => piece.text)
   if not untagged.is_empty() {
-    ui.text("No tag matches: {untagged.join(", ")}", style: paint.alert)
+    ui.text("No tag matches: {untagged.join(", ")}", style: paint.caution)
   }
 }

@@ -113,7 +113,7 @@ fn heading_row(app: App, at: Size) {
 
   ui.label("{at + 1}. {lesson.title}", style: paint.heading, width: :fill)
   overdue = app.overdue_in(at).size
-  if overdue > 0 { ui.label(" {overdue} overdue ", style: paint.overdue) }
+  if overdue > 0 { ui.label(" {overdue} overdue ", style: paint.caution) }
   ui.label(" {total} new", style: paint.muted)
 }
 
@@ -144,7 +144,7 @@ fn warnings_panel(edit app: App) {
 fn warning_row(app: App, warning: Warning) {
   (label, style, subject) = match warning {
     :steep(place) => ("steep  ", paint.alert, tags.listed(app.course.new_at(place)))
-    :overdue(overdue) => ("overdue", paint.overdue, overdue.word.name)
+    :overdue(overdue) => ("overdue", paint.caution, overdue.word.name)
   }
 
   ui.styled_text(

@@ -1,4 +1,5 @@
 // A Session runs the view with no terminal.
+import ./collection { Sentence }
 import ./course { Course }
 import ./outline { Outline }
 import ./samples { Drawn, lessons_of, outline_of }
@@ -150,6 +151,12 @@ test "the outline and the limits can't change under an open offer" {
   expect desk.shows("Bridges (1)")
     and desk.shows("New per sentence: 2")
     and desk.lessons() == ["a b c"]
+}
+
+test "a macron that's missing from a tag is pointed out" {
+  var desk = Desk(Outline(Frozen.of([Sentence("1", "Kēkē.", [samples.word("keke")])]), "T"))
+  desk.press("a")
+  expect desk.shows("? +1") and desk.shows("No tag matches: Kēkē")
 }
 
 test "a search narrows the pile, and minds macrons" {

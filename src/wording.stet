@@ -30,6 +30,11 @@ pub fn pieces(sentence: Sentence) -> List<Piece> {
   cut
 }
 
+// Words that no tag matches. A learner meets them, but they aren't counted.
+pub fn untagged(sentence: Sentence) -> List<Text> {
+  pieces(sentence).filter(piece => piece.role is :untagged).map(piece => piece.text)
+}
+
 // The role of the words that `keys` starts with, and how many words that covers.
 fn longest_match(phrases: [(Tag, List<Text>)], keys: [Text]) -> (Role, Size) {
   var role = Role.untagged, length = 0
