@@ -36,26 +36,43 @@ if program == 0:
     os.execv(os.environ["PROGRAM"], ["one-new-word", "course"])
 
 
+drawn = b""
+
+
+def screen():
+    """Only the cells that change are sent, so this plays back all that has been drawn."""
+    cells, row, column = [[" "] * 160 for _ in range(50)], 0, 0
+    for place, code, text in re.findall(r"\x1b\[([\d;?]*)(\w)|([^\x1b]+)", drawn.decode(errors="ignore")):
+        if code == "H":
+            row, column = (int(n) - 1 for n in (place or "1;1").split(";"))
+        elif code == "K":
+            cells[row][column:] = " " * (160 - column)
+        cells[row][column : column + len(text)] = text
+        column += len(text)
+    return "\n".join("".join(line) for line in cells)
+
+
 def press(keys, expected):
-    """Only the cells that change are sent, so `expected` has to be wholly new on the screen."""
-    start, drawn = time.monotonic(), b""
+    global drawn
+    start = time.monotonic()
     os.write(keyboard, keys.encode())
-    while expected.encode() not in drawn:
-        assert select.select([keyboard], [], [], 30)[0], f"it didn't show {expected}"
+    while expected not in screen():
+        assert select.select([keyboard], [], [], 30)[0], f"no {expected} in\n{screen()}"
         drawn += os.read(keyboard, 1 << 16)
     print(f"{keys!r}: {time.monotonic() - start:.3f} s")
 
 
 press("", "Unused (10000)")
 press("\x1b[B", "New here")
-press("j", "▸")
+press("x", "Unused (10001)")
+press("u", "Unused (10000)")
 press("w\r", "Bridges")
 press("\r", "The bridge is in")
 press("s", "a browser to print")
 with open("course/sheets.html", encoding="utf-8") as file:
     sheets = html.unescape(file.read()).split("<section>")[1:]
 press("/hāhā\r", "Only with")
-press("nLast change\r", "This lesson is empty")
+press("\x1bnLast change\r", "This lesson is empty")
 
 # The window is closed before the next save is due.
 os.close(keyboard)
