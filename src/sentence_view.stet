@@ -38,8 +38,7 @@ pub fn details(course: Course, id: SentenceId, place: Place) {
   ])
   ui.text(if fresh.is_empty() { "Nothing new here." } else { "New here: {tags.listed(fresh)}" })
 
-  untagged =
-    wording.pieces(sentence).filter(piece => piece.role is :untagged).map(piece => piece.text)
+  untagged = wording.untagged(sentence)
   if not untagged.is_empty() {
     ui.text("No tag matches: {untagged.join(", ")}", style: paint.caution)
   }
