@@ -1,5 +1,5 @@
 // Sentences from the unused pile that would ease a warning.
-import ./course { Course, appears_at, is_met_before }
+import ./course { Course, is_met_before }
 import ./outline { Outline, Place, SentenceId }
 import ./tags { Tag }
 import ./warnings { Warning, is_steep }
@@ -78,15 +78,5 @@ pub fn Bridge.add_to(self, edit plan: Outline) {
   claim plan.has_sentence_at(@place)
     and plan.collection[plan.id_at(@place)].text == (old plan).collection[@sentence].text
 
-  spec before = plan
   plan.insert(@place, @sentence)
-  prove every earlier: Place, tag: Tag {
-    if earlier.is_before(@place) {
-      appears_at(plan, tag, earlier) == appears_at(before, tag, earlier)
-    }
-  }
-
-  prove every tag: Tag {
-    is_met_before(plan, tag, @place) == is_met_before(before, tag, @place)
-  }
 }

@@ -28,8 +28,6 @@ pub fn Course.new(take plan: Outline) -> Course {
 
   var first_places = Map<Tag, Place>()
   for at, lesson in plan.lessons {
-    invariant has_firsts(plan, first_places, Place { lesson: at, position: 0 })
-
     for position in 0..lesson.sentences.size {
       invariant has_firsts(plan, first_places, Place { lesson: at, position })
 

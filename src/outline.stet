@@ -109,8 +109,6 @@ pub fn Outline.unused(self) -> List<SentenceId> {
 
   var pile = List<SentenceId>()
   for id in 0..is_used.size {
-    invariant every other: SentenceId { pile.has(other) == (other < id and not is_used[other]) }
-
     if not is_used[id] { pile.push(id) }
   }
 

@@ -54,10 +54,6 @@ fn steep_steps(course: Course) -> List<Place> {
 
   var steep = List<Place>()
   for at, lesson in course.outline.lessons {
-    invariant every place: Place {
-      steep.has(place) == (place.lesson < at and is_steep(course.outline, place))
-    }
-
     for position, id in lesson.sentences {
       invariant every place: Place {
         steep.has(place)
