@@ -54,7 +54,7 @@ those in `copies/`.
 Only tested: reading the spreadsheet, which includes keeping words with different macrons apart and
 keeping each sentence as it was written; the order of bridges; the screen, its colors and its keys;
 undo; saving; and putting the sentences and lists on the printed page. A script works on a course of
-20,000 sentences, where a key takes under a tenth of a second.
+20,000 sentences, where a key was measured at about a tenth of a second or less.
 
 ## The code
 | In src/ | What it has |
