@@ -64,7 +64,8 @@ pub Problem is Shown {
 
 // Reads a spreadsheet that was saved as CSV. Columns that aren't named here are the teachers' own.
 pub fn parse(text: Str) -> List<Sentence> {
-  var rows = csv.reader(text, csv.guess_separator(text))
+  // Sentences and tags are full of commas and semicolons, so only the headings show the separator.
+  var rows = csv.reader(text, csv.guess_separator(text.cut('\n').0))
   headings = if rows.next() { rows.row.map(heading => tags.key(heading)) } else { [] }
   check_headings(headings)
 

@@ -17,6 +17,14 @@ test "semicolons between tags aren't mistaken for the separator" {
   expect sentences.map(sentence => sentence.tags.size) == [5, 5]
 }
 
+test "nor are tabs inside a sentence" {
+  expect parse("id,sentence,words\r\n1,\" Kurī\t\n\t\n\ta\",kurī\r\n")[0].text == " Kurī\t\n\t\n\ta"
+}
+
+test "a spreadsheet may separate its cells with semicolons" {
+  expect parse("id;sentence;words\r\n1;Āe, āe, āe;\"āe; he\"\r\n")[0].tags.size == 2
+}
+
 test "a sentence is kept exactly as it was written" (text: Text) {
   written = " Kuri\u{304}{text}"
   var writer = csv.Writer.for_programs(',')
