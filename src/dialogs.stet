@@ -132,7 +132,7 @@ fn help(edit state: App) {
       Run { text: "   +1 new   " },
       Run { text: "▲3 too steep", style: paint.alert },
       Run { text: "   " },
-      Run { text: "? untagged word", style: paint.caution },
+      Run { text: "? untagged", style: paint.caution },
     ])
     ui.separator()
     for (keys, action) in key_guide {
