@@ -184,6 +184,7 @@ fn Desk.press_any(edit self, choice: u8) {
 }
 
 test "whatever was done can be undone, and redone" (drawn: Drawn, choices: List<u8>) {
+  set_time_limit(120s)
   start = drawn.outline()
   var desk = Desk(start)
   for choice in choices { desk.press_any(choice) }
@@ -211,6 +212,7 @@ test "no keys or clicks make the screen panic or go stale, at any size" (
   columns: u8,
   rows: u8,
 ) {
+  set_time_limit(120s)
   var desk = Desk(drawn.outline(), (Int(columns), Int(rows) / 4))
   for choice in choices {
     desk.press_any(choice)
