@@ -227,7 +227,7 @@ pub fn App.adjust_limits(edit self, new_per_sentence: Int = 0, unused_lessons: I
   }
 
   cursor = @cursor
-  @change(cursor, plan => plan.limits = limits)
+  @change(cursor, plan => plan.set_limits(limits))
 }
 
 fn adjusted(limit: Limit, change: Int) -> Limit? { Limit.of(try limit.checked_add(change)) }

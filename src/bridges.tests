@@ -1,3 +1,4 @@
+import ./outline { Limits }
 import ./samples { Drawn, lessons_of, outline_of, place }
 
 fn offers(plan: Outline) -> List<Text> {
@@ -11,7 +12,7 @@ test "a steep step is offered what teaches part of it, within the limit" {
     unused: "he, he wai, he kuri, kurī wai, he kurī, kurī nui, kurī nui pai",
   )
   expect offers(plan) == ["he kurī"]
-  plan.limits.new_per_sentence = 2
+  plan.set_limits(Limits { new_per_sentence: 2 })
   expect offers(plan) == ["kurī nui", "he kurī", "kurī wai"]
 }
 
@@ -22,7 +23,7 @@ test "a word that's only taught later doesn't count as known" {
 test "an overdue word comes back at the end of the lesson where it's due" {
   var plan =
     outline_of(["kēkē", "he", "he, he nui"], unused: "he keke, kēkē wai, kēkē nui, kēkē wai pai")
-  plan.limits.unused_lessons = 1
+  plan.set_limits(Limits { unused_lessons: 1 })
   expect offers(plan) == ["kēkē nui", "kēkē wai"]
   suggest(Course(plan), warnings.find(Course(plan))[0])[0].add_to(edit plan)
   expect lessons_of(plan) == ["kēkē", "he", "he, he nui, kēkē nui"]

@@ -28,7 +28,7 @@ pub data Limits {
 pub type Outline {
   pub readonly collection: Frozen<List<Sentence>>,
   pub readonly lessons: List<Lesson>,
-  pub limits: Limits = Limits {},
+  pub readonly limits: Limits = Limits {},
 }
   claim @lessons.size >= 1
   // The lessons have only the teachers' own sentences, and none of them twice.
@@ -36,13 +36,40 @@ pub type Outline {
     every id in lesson.sentences { id < @collection.size }
   }
   claim every id: SentenceId { times_used(@lessons, id) <= 1 }
+  // Arranging the lessons never changes the collection or the limits.
+  claim every method { identical(@collection, old @collection) }
+  claim every method except [set_limits] { @limits == old @limits }
 
 pub spec fn times_used(lessons: [Lesson], id: Int) -> Int {
   lessons.sum(lesson => lesson.sentences.count(other => other == id))
 }
 
+// `after` has the sentence at this place, and is otherwise `before`, in the same order.
+pub spec fn is_with_sentence(after: [Lesson], before: [Lesson], place: Place, id: Int) -> Bool {
+  after.size == before.size
+    and place.lesson < before.size
+    and after[place.lesson].title == before[place.lesson].title
+    and after[place.lesson].sentences.get(place.position) == id
+    and after[place.lesson].sentences.without(place.position) == before[place.lesson].sentences
+    and every at in 0..before.size { at == place.lesson or after[at] == before[at] }
+}
+
+// Every sentence that one has in its lessons, so has the other.
+pub spec fn has_same_sentences(a: [Lesson], b: [Lesson]) -> Bool {
+  every id: SentenceId { times_used(a, id) == times_used(b, id) }
+}
+
 pub fn Outline.new(take collection: Frozen<List<Sentence>>, first_title: Str) -> Outline {
+  claim identical(result.collection, collection)
+  claim result.lessons == [Lesson { title: first_title }]
+
   Outline { collection, lessons: [Lesson { title: first_title }] }
+}
+
+pub fn Outline.set_limits(edit self, limits: Limits) {
+  claim @limits == limits and @lessons == old @lessons
+
+  @limits = limits
 }
 
 pub fn Outline.has_sentence_at(self, place: Place) -> Bool {
@@ -118,6 +145,7 @@ pub fn Outline.unused(self) -> List<SentenceId> {
 pub fn Outline.insert(edit self, place: Place, id: SentenceId) {
   require @can_insert_at(place), @is_unused(id)
   claim @has_sentence_at(place) and @id_at(place) == id
+  claim is_with_sentence(@lessons, old @lessons, place, id)
   claim every other: SentenceId {
     times_used(@lessons, other) == if other == id { 1 } else { times_used(old @lessons, other) }
   }
@@ -128,6 +156,7 @@ pub fn Outline.insert(edit self, place: Place, id: SentenceId) {
 // Returns the sentence to the unused pile.
 pub fn Outline.remove(edit self, place: Place) {
   require @has_sentence_at(place)
+  claim is_with_sentence(old @lessons, @lessons, place, (old self).id_at(place))
   claim every id: SentenceId {
     times_used(@lessons, id)
       == if id == (old self).id_at(place) { 0 } else { times_used(old @lessons, id) }
@@ -141,7 +170,15 @@ pub fn Outline.move_sentence(edit self, from: Place, to: Place) {
   require @has_sentence_at(from),
     if to.lesson == from.lesson { @has_sentence_at(to) } else { @can_insert_at(to) }
   claim @has_sentence_at(to) and @id_at(to) == (old self).id_at(from)
-  claim every id: SentenceId { times_used(@lessons, id) == times_used(old @lessons, id) }
+  claim has_same_sentences(@lessons, old @lessons)
+
+  // Apart from that sentence, each lesson has the same title and sentences, in the same order.
+  claim @lessons.size == old @lessons.size and every at, lesson in @lessons {
+    was = (old @lessons)[at]
+    lesson.title == was.title
+      and (if at == to.lesson { lesson.sentences.without(to.position) } else { lesson.sentences })
+        == (if at == from.lesson { was.sentences.without(from.position) } else { was.sentences })
+  }
 
   id = @lessons[from.lesson].sentences.remove(from.position)
   @lessons[to.lesson].sentences.insert(to.position, id)
@@ -149,12 +186,16 @@ pub fn Outline.move_sentence(edit self, from: Place, to: Place) {
 
 pub fn Outline.add_lesson(edit self, at: Size, title: Str) {
   require at <= @lessons.size
+  claim @lessons == (old @lessons)[..at] + [Lesson { title }] + (old @lessons)[at..]
+  claim has_same_sentences(@lessons, old @lessons)
 
   @lessons.insert(at, Lesson { title })
 }
 
 pub fn Outline.rename_lesson(edit self, at: Size, title: Str) {
   require at < @lessons.size
+  claim @lessons == (old @lessons).with_item_at(at, Lesson { ..(old @lessons)[at], title })
+  claim has_same_sentences(@lessons, old @lessons)
 
   @lessons[at].title = title
 }
@@ -162,13 +203,20 @@ pub fn Outline.rename_lesson(edit self, at: Size, title: Str) {
 // Its sentences return to the unused pile.
 pub fn Outline.remove_lesson(edit self, at: Size) {
   require at < @lessons.size, @lessons.size > 1
+  claim @lessons == (old @lessons).without(at)
+  claim every id: SentenceId {
+    times_used(@lessons, id)
+      == if (old @lessons)[at].sentences.has(id) { 0 } else { times_used(old @lessons, id) }
+  }
 
   @lessons.remove(at)
 }
 
 pub fn Outline.swap_lessons(edit self, a: Size, b: Size) {
   require a < @lessons.size, b < @lessons.size
-  claim every id: SentenceId { times_used(@lessons, id) == times_used(old @lessons, id) }
+  claim @lessons
+    == (old @lessons).with_item_at(a, (old @lessons)[b]).with_item_at(b, (old @lessons)[a])
+  claim has_same_sentences(@lessons, old @lessons)
 
   @lessons.swap(a, b)
 }

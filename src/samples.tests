@@ -65,6 +65,10 @@ fn written(group: [List<Few>]) -> Text {
 pub fn Drawn.outline(self) -> Outline {
   groups = @lessons.map(lesson => written(lesson))
   var built = outline_of(groups.map(group => group[..]), written(@unused))
-  built.limits = Limits { new_per_sentence: 1 + @new_limit / 3, unused_lessons: 1 + @gap_limit / 3 }
+  built.set_limits(Limits {
+    new_per_sentence: 1 + @new_limit / 3,
+    unused_lessons: 1 + @gap_limit / 3,
+  })
+
   built
 }

@@ -46,7 +46,7 @@ pub fn decode(
   for id, sentence in sentences.value { ids[sentence.id] = id }
 
   var plan = Outline(sentences, first.title), dropped = 0
-  plan.limits = saved.limits
+  plan.set_limits(saved.limits)
   for at, lesson in saved.lessons {
     if at > 0 { plan.add_lesson(at, lesson.title) }
     for name in lesson.sentences {

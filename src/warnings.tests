@@ -7,7 +7,7 @@ fn warnings_for(
   unused_lessons: outline.Limit = 9,
 ) -> List<Warning> {
   var plan = outline_of(lessons)
-  plan.limits = Limits { new_per_sentence, unused_lessons }
+  plan.set_limits(Limits { new_per_sentence, unused_lessons })
   find(Course(plan))
 }
 
