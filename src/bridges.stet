@@ -39,6 +39,8 @@ pub fn suggest(course: Course, warning: Warning) -> List<Bridge> {
         and helps(course.outline, bridge, warning))
   }
 
+  claim result.all_distinct(bridge => bridge.sentence)
+
   place = warning.place(course.outline)
   wanted: List<Tag> = match warning {
     :steep(step) => course.new_at(step)
@@ -57,6 +59,8 @@ fn candidates(course: Course, place: Place, wanted: [Tag]) -> List<SentenceId> {
         and is_gentle(course.outline, id, place)
         and any tag in course.outline.collection[id].tags { wanted.has(tag) })
   }
+
+  claim result.all_distinct(id => id)
 
   course.outline.unused().filter(id => {
     course.outline.collection[id].tags.any(tag => wanted.has(tag))

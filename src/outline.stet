@@ -120,6 +120,7 @@ pub fn Outline.is_unused(self, id: SentenceId) -> Bool {
 // The unused pile, in the collection's order.
 pub fn Outline.unused(self) -> List<SentenceId> {
   claim every id: SentenceId { result.has(id) == @is_unused(id) }
+  claim result.all_distinct(id => id)
 
   var is_used = List.filled(@collection.size, false)
   for at, lesson in @lessons {

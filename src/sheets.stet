@@ -2,7 +2,7 @@
 import markup
 import ./collection { Sentence }
 import ./course { Course, is_met_before }
-import ./outline { Place, is_used_in }
+import ./outline { Outline, Place, is_used_in }
 import ./tags { Kind, Tag }
 import ./wording
 
@@ -29,12 +29,43 @@ fn lists(course: Course, lesson: Size, kind: Kind) -> Lists {
         and is_met_before(course.outline, tag, Place { lesson, position: 0 }))
   }
 
+  claim result.new.all_distinct(tag => tag) and result.review.all_distinct(tag => tag)
+
   start = Place { lesson, position: 0 }
   used = course.outline.tags_in(lesson).keys().filter(tag => tag.kind == kind)
   Lists {
     new: used.filter(tag => course.is_new(tag, start)),
     review: used.filter(tag => not course.is_new(tag, start)),
   }
+}
+
+// No word or pattern is listed as new on two sheets.
+pub proof fn never_listed_new_twice(course: Course, tag: Tag, a: Size, b: Size) {
+  require a < course.outline.lessons.size, b < course.outline.lessons.size
+  claim if lists(course, a, tag.kind).new.has(tag) and lists(course, b, tag.kind).new.has(tag) {
+    a == b
+  }
+
+  met_after_use(course.outline, tag, a, b)
+  met_after_use(course.outline, tag, b, a)
+}
+
+proof fn met_after_use(plan: Outline, tag: Tag, lesson: Size, later: Size) {
+  claim if lesson < later and is_used_in(plan, tag, lesson) {
+    is_met_before(plan, tag, Place { lesson: later, position: 0 })
+  }
+
+  if lesson < plan.lessons.size
+      and plan.lessons[lesson].sentences.find_where(id => plan.collection[id].tags.has(tag))
+        is some(position) {
+    prove course.appears_at(plan, tag, Place { lesson, position })
+  }
+}
+
+// A sheet's new list agrees with the screen. So by `always_introduced`, some sheet lists each tag.
+pub proof fn listed_where_new(course: Course, tag: Tag, place: Place) {
+  require course.outline.has_sentence_at(place)
+  claim if course.new_at(place).has(tag) { lists(course, place.lesson, tag.kind).new.has(tag) }
 }
 
 pub fn page(course: Course) -> Html {

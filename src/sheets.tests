@@ -1,4 +1,3 @@
-import ./outline { Outline }
 import ./samples { Drawn, outline_of }
 
 // Reads back the list under this heading from each sheet of the finished page.

@@ -35,6 +35,8 @@ pub fn find(course: Course) -> List<Warning> {
     result.has(:overdue(overdue)) == is_overdue(course.outline, overdue)
   }
 
+  claim result.all_distinct(warning => warning)
+
   found = steep_steps(course).map(place => Warning.steep(place))
     + overdue_words(course.outline).map(overdue => Warning.overdue(overdue))
   found.sorted_by(warning => {
@@ -51,6 +53,7 @@ pub spec fn is_steep(plan: Outline, place: Place) -> Bool {
 
 fn steep_steps(course: Course) -> List<Place> {
   claim every place: Place { result.has(place) == is_steep(course.outline, place) }
+  claim result.all_distinct(place => place)
 
   var steep = List<Place>()
   for at, lesson in course.outline.lessons {
@@ -81,6 +84,7 @@ spec fn is_overdue(plan: Outline, overdue: Overdue) -> Bool {
 
 fn overdue_words(plan: Outline) -> List<Overdue> {
   claim every overdue: Overdue { result.has(overdue) == is_overdue(plan, overdue) }
+  claim result.all_distinct(overdue => overdue)
 
   limit = plan.limits.unused_lessons
   used = List.filled_by(plan.lessons.size, lesson => plan.tags_in(lesson))
@@ -107,6 +111,8 @@ fn dropped_words(used: [Set<Tag>], last_used: Size, due: Size) -> List<Tag> {
         and used[last_used].has(word)
         and every lesson in last_used + 1..=due { not used[lesson].has(word) })
   }
+
+  claim result.all_distinct(word => word)
 
   later = used[last_used + 1..due + 1]
   used[last_used].keys()
