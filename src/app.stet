@@ -2,17 +2,15 @@
 import unicode
 import ./bridges { Bridge }
 import ./course { Course }
-import ./outline { Limit, Limits, Outline, Place, SentenceId, untitled }
+import ./outline { Limit, Limits, Outline, Place, SentenceId, is_with_sentence, untitled }
 import ./tags { Tag }
-import ./warnings { Warning }
+import ./warnings { Warning, is_steep }
 
 pub type Direction = up | down
 
-// The outline can't change while a dialog is open, so these bridges stay right.
 pub data Offer { warning: Warning, bridges: Frozen<List<Bridge>>, selected: Size = 0 }
 
 pub type Dialog =
-  | offer(Offer)
   | new_lesson(title: Text)
   | rename_lesson(title: Text)
   | move_to(lesson: Size)
@@ -37,6 +35,8 @@ pub type App {
   pub readonly warnings: Frozen<List<Warning>>,
   pub readonly warning_row: Size = 0,
   pub dialog: Dialog? = none,
+  // The bridges that are being chosen from, in a dialog of their own.
+  pub readonly offer: Offer? = none,
   // What came of the last key. The next one clears it.
   pub notice: Text = "",
   pub is_saved: Bool = true,
@@ -45,6 +45,12 @@ pub type App {
   past: List<Version> = [],
   undone: List<Version> = [],
 }
+  // The warnings and the bridges on offer are never left over from an earlier outline or limit.
+  claim warnings.are_exact(@warnings.value, @course.outline)
+  claim if @offer is some(offer) {
+    @warnings.has(offer.warning)
+      and bridges.are_exact(offer.bridges.value, @course.outline, offer.warning)
+  }
 
 pub fn App.new(take plan: Outline) -> App {
   course = Frozen.of(Course(plan))
@@ -113,6 +119,7 @@ fn App.set_outline(edit self, take plan: Outline, cursor: Place) {
   @course = Frozen.of(Course(plan))
   @warnings = Frozen.of(warnings.find(@course.value))
   @warning_row = min(@warning_row, max(@warnings.size - 1, 0))
+  @offer = none
   @is_saved = false
   @cursor = cursor
   @sort_pile()
@@ -257,7 +264,7 @@ pub fn App.overdue_in(self, lesson: Size) -> List<Tag> {
 pub fn App.offer_bridges(edit self, row: Size) {
   @select_warning(row)
   warning = @warnings.get(row) else return
-  @dialog = :offer(Offer { warning, bridges: Frozen.of(bridges.suggest(@course.value, warning)) })
+  @offer = Offer { warning, bridges: Frozen.of(bridges.suggest(@course.value, warning)) }
 }
 
 pub fn App.offer_bridges_here(edit self) {
@@ -266,7 +273,32 @@ pub fn App.offer_bridges_here(edit self) {
   @offer_bridges(row)
 }
 
-pub fn App.add_bridge(edit self, bridge: Bridge) {
+pub fn App.select_bridge(edit self, row: Size) {
+  if edit @offer is some(offer) { offer.selected = row }
+}
+
+pub fn App.close_dialog(edit self) { (@dialog, @offer) = (none, none) }
+
+pub fn App.selected_bridge(self) -> Bridge? {
+  offer = try @offer
+  offer.bridges.get(offer.selected)
+}
+
+pub fn App.add_bridge(edit self) {
+  // The selected sentence goes in, and is within the limit there. Nothing else moves.
+  claim if (old self).selected_bridge() is some(bridge) {
+    is_with_sentence(
+      @outline().lessons,
+      (old self).outline().lessons,
+      bridge.place,
+      bridge.sentence,
+    )
+      and @outline().limits == (old self).outline().limits
+      and not is_steep(@outline(), bridge.place)
+  }
+
+  bridge = @selected_bridge() else return
+
   // allow(slow-guard): one pass over the outline for one key.
   @change(cursor_on(bridge.place), plan => bridge.add_to(edit plan))
   @notice = "The bridge is in lesson {bridge.place.lesson + 1}. Press u to undo."

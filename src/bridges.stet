@@ -1,6 +1,6 @@
 // Sentences from the unused pile that would ease a warning.
 import ./course { Course, is_met_before }
-import ./outline { Outline, Place, SentenceId }
+import ./outline { Outline, Place, SentenceId, is_with_sentence }
 import ./tags { Tag }
 import ./warnings { Warning, is_steep }
 
@@ -8,7 +8,7 @@ import ./warnings { Warning, is_steep }
 pub data Bridge { sentence: SentenceId, place: Place }
 
 // The limit is stated from the outline alone, and not from the course's record of first places.
-spec fn is_gentle(plan: Outline, id: SentenceId, place: Place) -> Bool {
+pub spec fn is_gentle(plan: Outline, id: SentenceId, place: Place) -> Bool {
   plan.collection[id].tags.count(tag => not is_met_before(plan, tag, place))
     <= plan.limits.new_per_sentence
 }
@@ -20,7 +20,20 @@ spec fn helps(plan: Outline, bridge: Bridge, warning: Warning) -> Bool {
     :steep(step) => bridge.place == step and any tag in brought {
       plan.tags_at(step).has(tag) and not is_met_before(plan, tag, step)
     }
-    :overdue(overdue) => bridge.place == plan.end_of(overdue.due) and brought.has(overdue.word)
+    :overdue(overdue) => bridge.place.lesson == overdue.due
+      and plan.lessons.get(overdue.due) is some(lesson)
+      and bridge.place.position == lesson.sentences.size
+      and brought.has(overdue.word)
+  }
+}
+
+// Every sentence that would do is offered once, and no other.
+pub spec fn are_exact(offered: [Bridge], plan: Outline, warning: Warning) -> Bool {
+  offered.all_distinct(bridge => bridge.sentence) and every bridge: Bridge {
+    offered.has(bridge)
+      == (plan.is_unused(bridge.sentence)
+        and is_gentle(plan, bridge.sentence, bridge.place)
+        and helps(plan, bridge, warning))
   }
 }
 
@@ -31,15 +44,7 @@ pub fn suggest(course: Course, warning: Warning) -> List<Bridge> {
     :overdue(overdue) => overdue.due < course.outline.lessons.size
   }
 
-  // Every sentence that would do is offered, and no other.
-  claim every bridge: Bridge {
-    result.has(bridge)
-      == (course.outline.is_unused(bridge.sentence)
-        and is_gentle(course.outline, bridge.sentence, bridge.place)
-        and helps(course.outline, bridge, warning))
-  }
-
-  claim result.all_distinct(bridge => bridge.sentence)
+  claim are_exact(result, course.outline, warning)
 
   place = warning.place(course.outline)
   wanted: List<Tag> = match warning {
@@ -76,9 +81,11 @@ fn rank(course: Course, id: SentenceId, place: Place, wanted: [Tag]) -> (Int, In
 
 pub fn Bridge.add_to(self, edit plan: Outline) {
   require plan.can_insert_at(@place), plan.is_unused(@sentence)
+  proved require is_gentle(plan, @sentence, @place)
+  claim is_with_sentence(plan.lessons, (old plan).lessons, @place, @sentence)
 
   // The harm to avoid: a bridge that seemed gentle turns out to be a steep step once it's in.
-  claim if is_gentle(old plan, @sentence, @place) { not is_steep(plan, @place) }
+  claim not is_steep(plan, @place)
   claim plan.has_sentence_at(@place)
     and plan.collection[plan.id_at(@place)].text == (old plan).collection[@sentence].text
 

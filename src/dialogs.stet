@@ -6,17 +6,22 @@ import ./paint
 import ./sentence_view
 
 pub fn show(edit app: App) {
+  if copy app.offer is some(offer) {
+    if offer.bridges.is_empty() {
+      no_bridge(edit app, offer)
+    } else {
+      choose_bridge(edit app, offer)
+    }
+
+    return
+  }
+
   match copy (app.dialog else return) {
     :new_lesson(title) => new_lesson(edit app, title)
     :rename_lesson(title) => rename_lesson(edit app, title)
     :move_to(lesson) => move_to(edit app, lesson)
     :search(typed) => search(edit app, typed)
     :help => help(edit app)
-    :offer(offer) => if offer.bridges.is_empty() {
-      no_bridge(edit app, offer)
-    } else {
-      choose_bridge(edit app, offer)
-    }
   }
 }
 
@@ -25,7 +30,7 @@ fn modal(edit app: App, title: Str, keys: Str, content: fn(edit App) -> Bool) {
   ui.dialog(title, title, width: :percent(85), () => {
     is_finished = content(edit app)
     ui.label(keys, style: paint.muted)
-    if is_finished or ui.is_pressed(:escape) { app.dialog = none }
+    if is_finished or ui.is_pressed(:escape) { app.close_dialog() }
   })
 }
 
@@ -73,9 +78,9 @@ fn choose_bridge(edit state: App, offer: Offer) {
     bridge = offer.bridges[selected]
     ui.separator()
     ui.column(height: :fixed(4), () => sentence_view.details(course, bridge.sentence, bridge.place))
-    app.dialog = :offer(Offer { ..offer, selected })
+    app.select_bridge(selected)
     is_entered = ui.is_pressed(:enter)
-    if is_entered { app.add_bridge(bridge) }
+    if is_entered { app.add_bridge() }
     is_entered
   })
 }

@@ -153,6 +153,17 @@ test "the outline and the limits can't change under an open offer" {
     and desk.lessons() == ["a b c"]
 }
 
+test "an offer is withdrawn by any change, so a bridge that no longer fits can't be added" {
+  var plan = outline_of(["a b c"], unused: "a b")
+  plan.set_limits(outline.Limits { new_per_sentence: 2 })
+  var app = App(plan)
+  app.offer_bridges(0)
+  expect app.selected_bridge() is not none
+  app.adjust_limits(new_per_sentence: -1)
+  app.add_bridge()
+  expect app.offer is none and lessons_of(app.outline()) == ["a b c"]
+}
+
 test "a macron that's missing from a tag is pointed out" {
   var desk = Desk(Outline(Frozen.of([Sentence("1", "Kēkē.", [samples.word("keke")])]), "T"))
   desk.press("a")

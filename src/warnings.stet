@@ -28,14 +28,16 @@ pub fn Warning.explain(self, course: Course) -> Text {
   }
 }
 
+// The list has each steep step and each overdue word once, and nothing else.
+pub spec fn are_exact(found: [Warning], plan: Outline) -> Bool {
+  (every place: Place { found.has(:steep(place)) == is_steep(plan, place) })
+    and (every overdue: Overdue { found.has(:overdue(overdue)) == is_overdue(plan, overdue) })
+    and found.all_distinct(warning => warning)
+}
+
 // Every warning, in the order of the course.
 pub fn find(course: Course) -> List<Warning> {
-  claim every place: Place { result.has(:steep(place)) == is_steep(course.outline, place) }
-  claim every overdue: Overdue {
-    result.has(:overdue(overdue)) == is_overdue(course.outline, overdue)
-  }
-
-  claim result.all_distinct(warning => warning)
+  claim are_exact(result, course.outline)
 
   found = steep_steps(course).map(place => Warning.steep(place))
     + overdue_words(course.outline).map(overdue => Warning.overdue(overdue))
