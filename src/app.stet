@@ -2,7 +2,9 @@
 import unicode
 import ./bridges { Bridge }
 import ./course { Course }
-import ./outline { Limit, Limits, Outline, Place, SentenceId, is_with_sentence, untitled }
+import ./outline {
+  Limit, Limits, Outline, Place, SentenceId, is_with_sentence, times_used, untitled,
+}
 import ./tags { Tag }
 import ./warnings { Warning, is_steep }
 
@@ -39,7 +41,7 @@ pub type App {
   pub readonly offer: Offer? = none,
   // What came of the last key. The next one clears it.
   pub notice: Text = "",
-  pub is_saved: Bool = true,
+  pub readonly is_saved: Bool = true,
   // Why the last save failed, until one succeeds.
   pub save_problem: Text? = none,
   past: List<Version> = [],
@@ -50,6 +52,41 @@ pub type App {
   claim if @offer is some(offer) {
     @warnings.has(offer.warning)
       and bridges.are_exact(offer.bridges.value, @course.outline, offer.warning)
+  }
+
+  // The rules below leave out the private steps `change` and `set_outline` where they have to, but
+  // cover every action that calls them.
+
+  // No action changes the collection, not even undo or redo.
+  claim every version in @past + @undone {
+    identical(version.plan.collection, @course.outline.collection)
+  }
+
+  claim every method except [change] {
+    identical(@course.outline.collection, old @course.outline.collection)
+  }
+
+  // A sentence leaves the lessons only when a teacher asks for that.
+  claim every method except [remove_selected, remove_lesson, undo, redo, set_outline, change] {
+    every id: SentenceId {
+      times_used(@course.outline.lessons, id) >= times_used(old @course.outline.lessons, id)
+    }
+  }
+
+  // Any change can be undone.
+  claim every method except [undo, set_outline, change] {
+    (identical(@course.outline, old @course.outline) and identical(@past, old @past))
+      or identical(
+        @past,
+        old @past + [Version { plan: Frozen.of(old @course.outline), cursor: old @cursor }],
+      )
+  }
+
+  // No change goes unnoticed by the next save.
+  claim every method except [mark_saved, change] {
+    if @is_saved {
+      old @is_saved and identical(@course.outline, old @course.outline)
+    }
   }
 
 pub fn App.new(take plan: Outline) -> App {
@@ -116,6 +153,8 @@ pub fn App.search_pile(edit self, typed: Str) {
 }
 
 fn App.set_outline(edit self, take plan: Outline, cursor: Place) {
+  proved require identical(plan.collection, @outline().collection)
+
   @course = Frozen.of(Course(plan))
   @warnings = Frozen.of(warnings.find(@course.value))
   @warning_row = min(@warning_row, max(@warnings.size - 1, 0))
@@ -136,13 +175,28 @@ fn App.change(edit self, cursor_after: Place, apply: fn(edit Outline)) {
   @set_outline(plan, cursor_after)
 }
 
+pub fn App.mark_saved(edit self) { (@is_saved, @save_problem) = (true, none) }
+
+pub fn App.mark_unsaved(edit self) { @is_saved = false }
+
 pub fn App.undo(edit self) {
+  claim if (old @past).last() is some(earlier) {
+    identical(@outline(), earlier.plan.value)
+      and identical(@past, (old @past)[..old @past.size - 1])
+      and identical(@undone, old @undone + [(old self).version()])
+  }
+
   earlier = @past.pop() else return @notice.add("There's nothing to undo.")
   @undone.push(@version())
   @set_outline(earlier.plan.value, earlier.cursor)
 }
 
 pub fn App.redo(edit self) {
+  claim if (old @undone).last() is some(later) {
+    identical(@outline(), later.plan.value)
+      and identical(@undone, (old @undone)[..old @undone.size - 1])
+  }
+
   later = @undone.pop() else return @notice.add("There's nothing to redo.")
   @past.push(@version())
   @set_outline(later.plan.value, later.cursor)
@@ -157,6 +211,14 @@ pub fn App.add_from_pile(edit self) {
 }
 
 pub fn App.remove_selected(edit self) {
+  // Only what's selected is removed.
+  spec before = old @course.outline
+  claim if sentence_under(old @cursor) is some(place) {
+    is_with_sentence(before.lessons, @outline().lessons, place, before.id_at(place))
+  } else {
+    before.lessons.size == 1 or @outline().lessons == before.lessons.without(old @cursor.lesson)
+  }
+
   place = sentence_under(@cursor) else return @remove_lesson()
   @change(place, plan => plan.remove(place))
 }

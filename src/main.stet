@@ -31,7 +31,7 @@ type State { app: App, file: OutlineFile }
 fn State.save(edit self, path: Path) {
   if @app.is_saved { return }
   @file.save(path, @app.outline())
-  (@app.is_saved, @app.save_problem) = (true, none)
+  @app.mark_saved()
 }
 
 fn why_unsaved(problem: io.Error) -> LogLine {
@@ -87,7 +87,7 @@ fn run(path: Path, drops_missing: Bool) -> ui.Ending {
   opened = folder.open(path, drops_missing)
   var state = State { app: App(opened.plan), file: opened.file }
   if opened.copy_before_drop is some(name) {
-    state.app.is_saved = false
+    state.app.mark_unsaved()
     state.app.notice = "Missing sentences are dropped. The old outline is in {name}."
   }
 
