@@ -21,7 +21,7 @@ pub fn Sentence.new(
   translation: Str = "",
   speaker: Str = "",
 ) -> Sentence {
-  claim result.text == text
+  claim result.id == id and result.text == text
   claim every tag: Tag { result.tags.has(tag) == tagged.has(tag) }
 
   var distinct = List<Tag>()
@@ -62,15 +62,61 @@ pub Problem is Shown {
   }
 }
 
+pub spec fn has_distinct_ids(sentences: [Sentence]) -> Bool {
+  sentences.all_distinct(sentence => sentence.id)
+}
+
+spec fn is_heading(written: [u8], column: Column) -> Bool {
+  written.size <= Size.max_items()
+    and written.utf8() is some(heading)
+    and tags.key(heading) == column.name
+}
+
+spec fn is_blank_cell(written: [u8]) -> Bool {
+  written.size <= Size.max_items() and written.utf8() is some(value) and is_blank(value)
+}
+
+// The sentences are the cells in this column, of all the rows that aren't blank.
+spec fn are_cells(sentences: [Sentence], rows: [List<List<u8>>], column: Int) -> Bool {
+  filled = rows.filter(row => not row.all(written => is_blank_cell(written)))
+  sentences.size == filled.size and every at, sentence in sentences {
+    filled[at].get(column) is some(written) and written == sentence.text
+  }
+}
+
 // Reads a spreadsheet that was saved as CSV. Columns that aren't named here are the teachers' own.
 pub fn parse(text: Str) -> List<Sentence> {
-  // Sentences and tags are full of commas and semicolons, so only the headings show the separator.
-  var rows = csv.reader(text, csv.guess_separator(text.cut('\n').0))
+  claim if succeeds { has_distinct_ids(result) }
+
+  // Each sentence is, byte for byte, the cell of a row under the heading "sentence", in the order
+  // of the rows. Only blank rows are left out.
+  spec sheet = csv.table_of(csv.without_bom(text, true), separator_of(text))
+  claim if succeeds {
+    any column in 0..sheet[0].size {
+      is_heading(sheet[0][column], :sentence) and are_cells(result, sheet[1..], column)
+    }
+  }
+
+  var rows = csv.reader(text, separator_of(text))
   headings = if rows.next() { rows.row.map(heading => tags.key(heading)) } else { [] }
   check_headings(headings)
 
   var sentences = List<Sentence>(), ids = Set<Text>(), spellings = Spellings.new()
+  spec text_column = headings.find("sentence") else 0
+  spec var done = 1
+  prove is_heading(sheet[0][text_column], :sentence)
   while rows.next() {
+    invariant not rows.is_exact() and rows.separator_byte() == separator_of(text)
+    invariant 1 <= done <= sheet.size
+      and csv.table_of(rows.remaining(), separator_of(text)) == sheet[done..]
+    invariant are_cells(sentences, sheet[1..done], text_column)
+    invariant has_distinct_ids(sentences) and every earlier in sentences { ids.has(earlier.id) }
+
+    prove done < sheet.size and rows.row.size == sheet[done].size
+    prove every at, value in rows.row { sheet[done][at] == value }
+    prove every at, value in rows.row { is_blank_cell(sheet[done][at]) == is_blank(value) }
+    prove sheet[1..done + 1] == sheet[1..done] + [sheet[done]]
+    spec done += 1
     if rows.row.all(value => is_blank(value)) { continue }
     if rows.row.size != headings.size { fail Problem.wrong_cell_count(rows.line) }
     sentence = read_row(headings, rows.row, edit spellings)
@@ -83,7 +129,12 @@ pub fn parse(text: Str) -> List<Sentence> {
   sentences
 }
 
+// Sentences and tags are full of commas and semicolons, so only the headings show the separator.
+fn separator_of(text: Str) -> csv.Separator { csv.guess_separator(text.cut('\n').0) }
+
 fn check_headings(headings: [Text]) {
+  claim if succeeds { headings.has("sentence") }
+
   for column in Column.all {
     count = headings.count(heading => heading == column.name)
     if count == 0 and column.is_required { fail Problem.no_column(column.name) }
@@ -92,6 +143,8 @@ fn check_headings(headings: [Text]) {
 }
 
 fn read_row(headings: [Text], row: [Text], edit spellings: Spellings) -> Sentence {
+  claim if headings.find("sentence") is some(at) { row.get(at) == result.text }
+
   words = spellings.read_tags(:word, cell(headings, row, :words))
   patterns = spellings.read_tags(:pattern, cell(headings, row, :patterns))
   Sentence(

@@ -43,6 +43,13 @@ test "a mistake in the spreadsheet is refused, with its line" {
   expect parse("id,sentence,words\n1,Āe,āe\n1 ,Kāo,kāo\n") fails Problem.repeated_id(3, "1")
 }
 
+test "the message names what to mend" {
+  expect "{Problem.no_column("words")}" == "the first row has no column called words"
+  expect "{Problem.repeated_column("id")}" == "the first row has two columns called id"
+  expect "{Problem.wrong_cell_count(2)}" == "line 2 doesn't have one cell for each column"
+  expect "{Problem.repeated_id(3, "s1")}" == "line 3 has the id s1, which an earlier sentence has"
+}
+
 test "no rows make it panic" (rows: Text) {
   _ = parse("id,sentence,words\n{rows}") catch _ { [] }
 }
