@@ -1,5 +1,5 @@
 // Which sentences are in which lesson, and in what order.
-import ./collection { Sentence }
+import ./collection { Sentence, has_distinct_ids }
 import ./tags { Tag }
 
 // A sentence's position in the collection. Lessons hold these, and never a copy of the text.
@@ -31,6 +31,8 @@ pub type Outline {
   pub readonly limits: Limits = Limits {},
 }
   claim @lessons.size >= 1
+  // A saved outline names its sentences by their ids.
+  claim has_distinct_ids(@collection.value)
   // The lessons have only the teachers' own sentences, and none of them twice.
   claim every lesson in @lessons {
     every id in lesson.sentences { id < @collection.size }
@@ -60,6 +62,7 @@ pub spec fn has_same_sentences(a: [Lesson], b: [Lesson]) -> Bool {
 }
 
 pub fn Outline.new(take collection: Frozen<List<Sentence>>, first_title: Str) -> Outline {
+  proved require has_distinct_ids(collection.value)
   claim identical(result.collection, collection)
   claim result.lessons == [Lesson { title: first_title }]
 

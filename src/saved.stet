@@ -1,8 +1,8 @@
 // The outline as it's saved. It names sentences by the teachers' ids, so they can sort their
 // spreadsheet and correct it without disturbing the lessons.
 import json { Json }
-import ./collection { Sentence }
-import ./outline { Limits, Outline, SentenceId }
+import ./collection { Sentence, has_distinct_ids }
+import ./outline { Lesson, Limits, Outline, SentenceId }
 
 data SavedLesson { title: Text, sentences: List<Text> }
 data SavedOutline { limits: Limits, lessons: List<SavedLesson> }
@@ -24,14 +24,57 @@ pub Problem is Shown {
   }
 }
 
-pub fn encode(plan: Outline) -> Text {
+// What's saved has the outline's limits and titles, and the ids of its sentences in their order.
+spec fn describes(saved: SavedOutline, plan: Outline) -> Bool {
+  saved.limits == plan.limits
+    and saved.lessons.size == plan.lessons.size
+    and every at, lesson in plan.lessons {
+      describes_lesson(saved.lessons[at], lesson, plan.collection.value)
+    }
+}
+
+spec fn describes_lesson(saved: SavedLesson, lesson: Lesson, sentences: [Sentence]) -> Bool {
+  saved.title == lesson.title
+    and saved.sentences.size == lesson.sentences.size
+    and every position, id in lesson.sentences {
+      id < sentences.size and saved.sentences[position] == sentences[id].id
+    }
+}
+
+spec fn is_known(name: Str, sentences: [Sentence]) -> Bool {
+  any sentence in sentences { sentence.id == name }
+}
+
+spec fn names_nothing_twice(saved: SavedOutline) -> Bool {
+  every a, first in saved.lessons {
+    every b, second in saved.lessons {
+      every i, name in first.sentences {
+        every j, other in second.sentences {
+          if name == other { a == b and i == j }
+        }
+      }
+    }
+  }
+}
+
+spec fn is_readable(saved: SavedOutline, sentences: [Sentence]) -> Bool {
+  saved.lessons.size >= 1 and names_nothing_twice(saved) and every lesson in saved.lessons {
+    every name in lesson.sentences { is_known(name, sentences) }
+  }
+}
+
+fn to_saved(plan: Outline) -> SavedOutline {
+  claim describes(result, plan)
+
   lessons = plan.lessons.map(lesson => SavedLesson {
     title: lesson.title,
     sentences: lesson.sentences.map(id => plan.collection[id].id),
   })
 
-  json.pretty(json.encode(SavedOutline { limits: plan.limits, lessons })) + "\n"
+  SavedOutline { limits: plan.limits, lessons }
 }
+
+pub fn encode(plan: Outline) -> Text { json.pretty(json.encode(to_saved(plan))) + "\n" }
 
 // With `drops_missing`, a sentence that has left the collection leaves its lesson too. Returns how
 // many did.
@@ -40,16 +83,58 @@ pub fn decode(
   sentences: Frozen<List<Sentence>>,
   drops_missing: Bool = false,
 ) -> (Outline, Size) {
-  saved = json.decode_saved<SavedOutline>(bytes)
-  first = saved.lessons.first() else fail Problem.no_lessons
-  var ids = Map<Text, SentenceId>()
-  for id, sentence in sentences.value { ids[sentence.id] = id }
+  proved require has_distinct_ids(sentences.value)
 
+  from_saved(json.decode_saved<SavedOutline>(bytes), sentences, drops_missing)
+}
+
+fn from_saved(
+  saved: SavedOutline,
+  sentences: Frozen<List<Sentence>>,
+  drops_missing: Bool,
+) -> (Outline, Size) {
+  proved require has_distinct_ids(sentences.value)
+  claim if succeeds {
+    identical(result.0.collection, sentences) and (drops_missing or result.1 == 0)
+  }
+
+  claim if succeeds and result.1 == 0 { describes(saved, result.0) }
+  claim if is_readable(saved, sentences.value) { succeeds and result.1 == 0 }
+
+  first = saved.lessons.first() else fail Problem.no_lessons
+  ids = positions_by_id(sentences.value)
   var plan = Outline(sentences, first.title), dropped = 0
   plan.set_limits(saved.limits)
   for at, lesson in saved.lessons {
+    invariant identical(plan.collection, sentences) and plan.limits == saved.limits
+    invariant plan.lessons.size == max(at, 1) and dropped >= 0
+    invariant if at == 0 { plan.lessons[0] == Lesson { title: first.title } }
+    invariant if not drops_missing or is_readable(saved, sentences.value) { dropped == 0 }
+    invariant if dropped == 0 {
+      every done in 0..at {
+        describes_lesson(saved.lessons[done], plan.lessons[done], sentences.value)
+      }
+    }
+
     if at > 0 { plan.add_lesson(at, lesson.title) }
-    for name in lesson.sentences {
+    for position, name in lesson.sentences {
+      invariant identical(plan.collection, sentences) and plan.limits == saved.limits
+      invariant plan.lessons.size == at + 1
+        and dropped >= 0
+        and plan.lessons[at].title == lesson.title
+      invariant if not drops_missing or is_readable(saved, sentences.value) { dropped == 0 }
+      invariant if dropped == 0 {
+        every done in 0..at {
+          describes_lesson(saved.lessons[done], plan.lessons[done], sentences.value)
+        }
+      }
+
+      invariant if dropped == 0 {
+        plan.lessons[at].sentences.size == position and every i, id in plan.lessons[at].sentences {
+          id < sentences.size and lesson.sentences[i] == sentences[id].id
+        }
+      }
+
       id = ids.get(name) else {
         if not drops_missing { fail Problem.missing_sentence(at + 1, name) }
         dropped += 1
@@ -62,4 +147,91 @@ pub fn decode(
   }
 
   (plan, dropped)
+}
+
+fn positions_by_id(sentences: [Sentence]) -> Map<Text, SentenceId> {
+  claim every name, id in result { id < sentences.size and sentences[id].id == name }
+  claim every sentence in sentences { result.has(sentence.id) }
+
+  var ids = Map<Text, SentenceId>()
+  for id, sentence in sentences { ids[sentence.id] = id }
+  ids
+}
+
+// An outline that's saved is never refused, and reads back just as it was.
+pub proof fn reads_back(plan: Outline, text: Str, drops_missing: Bool) {
+  require encode(plan) returns _, encode(plan) == text
+  claim not (decode(text, plan.collection, drops_missing) fails _)
+  claim if decode(text, plan.collection, drops_missing) returns (loaded, dropped) {
+    loaded.lessons == plan.lessons and loaded.limits == plan.limits and dropped == 0
+  }
+
+  survives_editing(plan, text, plan.collection, drops_missing)
+  if decode(text, plan.collection, drops_missing) returns (loaded, _) {
+    prove every at in 0..plan.lessons.size { loaded.lessons[at] == plan.lessons[at] } by {
+      same_lesson(
+        to_saved(plan).lessons[at],
+        plan.lessons[at],
+        loaded.lessons[at],
+        plan.collection.value,
+      )
+    }
+  }
+}
+
+// The lessons have the same ids after the spreadsheet is sorted, corrected or added to.
+pub proof fn survives_editing(
+  plan: Outline,
+  text: Str,
+  edited: Frozen<List<Sentence>>,
+  drops_missing: Bool,
+) {
+  require encode(plan) returns _, encode(plan) == text
+  require has_distinct_ids(edited.value)
+  require every lesson in plan.lessons {
+    every id in lesson.sentences { is_known(plan.collection[id].id, edited.value) }
+  }
+
+  claim not (decode(text, edited, drops_missing) fails _)
+  claim if decode(text, edited, drops_missing) returns (loaded, dropped) {
+    describes(to_saved(plan), loaded) and dropped == 0 and identical(loaded.collection, edited)
+  }
+
+  saved = to_saved(plan)
+  prove names_nothing_twice(saved) by { no_id_twice(saved, plan) }
+  prove is_readable(saved, edited.value)
+  prove json.means_as_saved(text, saved)
+  prove json.unmarked(text) == text
+}
+
+proof fn same_lesson(saved: SavedLesson, a: Lesson, b: Lesson, sentences: [Sentence]) {
+  require has_distinct_ids(sentences),
+    describes_lesson(saved, a, sentences),
+    describes_lesson(saved, b, sentences)
+  claim a == b
+}
+
+proof fn no_id_twice(saved: SavedOutline, plan: Outline) {
+  require describes(saved, plan)
+  claim names_nothing_twice(saved)
+
+  prove every a, first in saved.lessons {
+    every b, second in saved.lessons {
+      every i, name in first.sentences {
+        every j, other in second.sentences {
+          if name == other { a == b and i == j }
+        }
+      }
+    }
+  } by {
+    one_place(plan, a, i, b, j)
+  }
+}
+
+proof fn one_place(plan: Outline, a: Int, i: Int, b: Int, j: Int) {
+  require 0 <= a < plan.lessons.size, 0 <= i < plan.lessons[a].sentences.size
+  require 0 <= b < plan.lessons.size, 0 <= j < plan.lessons[b].sentences.size
+  claim if plan.lessons[a].sentences[i] == plan.lessons[b].sentences[j] { a == b and i == j }
+
+  prove outline.times_used(plan.lessons, plan.lessons[a].sentences[i]) <= 1
 }
