@@ -1,5 +1,7 @@
 // The outline as it's saved. It names sentences by the teachers' ids, so they can sort their
 // spreadsheet and correct it without disturbing the lessons.
+part proofs/saved
+
 import json { Json }
 import ./collection { Sentence, has_distinct_ids }
 import ./outline { Lesson, Limits, Outline, SentenceId }
@@ -43,6 +45,14 @@ spec fn describes_lesson(saved: SavedLesson, lesson: Lesson, sentences: [Sentenc
 
 spec fn is_known(name: Str, sentences: [Sentence]) -> Bool {
   any sentence in sentences { sentence.id == name }
+}
+
+// The lesson has the saved title, and those of the first `count` saved ids that are still known.
+spec fn keeps_known(saved: SavedLesson, count: Int, lesson: Lesson, sentences: [Sentence]) -> Bool {
+  0 <= count <= saved.sentences.size
+    and saved.title == lesson.title
+    and lesson.sentences.map(id => sentences.get(id)?.id)
+      == saved.sentences[..count].filter(name => is_known(name, sentences)).map(name => some(name))
 }
 
 spec fn names_nothing_twice(saved: SavedOutline) -> Bool {
@@ -101,38 +111,42 @@ fn from_saved(
   claim if succeeds and result.1 == 0 { describes(saved, result.0) }
   claim if is_readable(saved, sentences.value) { succeeds and result.1 == 0 }
 
+  // --drop-missing drops only what has left the collection, and keeps the rest in order.
+  claim if succeeds {
+    result.0.limits == saved.limits
+      and result.0.lessons.size == saved.lessons.size
+      and every at, lesson in result.0.lessons {
+        keeps_known(saved.lessons[at], saved.lessons[at].sentences.size, lesson, sentences.value)
+      }
+  }
+
   first = saved.lessons.first() else fail Problem.no_lessons
   ids = positions_by_id(sentences.value)
   var plan = Outline(sentences, first.title), dropped = 0
   plan.set_limits(saved.limits)
+  spec must_keep_all = not drops_missing or is_readable(saved, sentences.value)
   for at, lesson in saved.lessons {
-    invariant identical(plan.collection, sentences) and plan.limits == saved.limits
-    invariant plan.lessons.size == max(at, 1) and dropped >= 0
-    invariant if at == 0 { plan.lessons[0] == Lesson { title: first.title } }
-    invariant if not drops_missing or is_readable(saved, sentences.value) { dropped == 0 }
-    invariant if dropped == 0 {
-      every done in 0..at {
-        describes_lesson(saved.lessons[done], plan.lessons[done], sentences.value)
-      }
+    invariant identical(plan.collection, sentences) and has_read(saved, at, plan, dropped)
+    invariant if at == 0 {
+      plan.lessons == [Lesson { title: first.title }]
+    } else {
+      plan.lessons.size == at
     }
+
+    invariant if must_keep_all { dropped == 0 }
 
     if at > 0 { plan.add_lesson(at, lesson.title) }
     for position, name in lesson.sentences {
-      invariant identical(plan.collection, sentences) and plan.limits == saved.limits
+      invariant identical(plan.collection, sentences) and has_read(saved, at, plan, dropped)
       invariant plan.lessons.size == at + 1
-        and dropped >= 0
-        and plan.lessons[at].title == lesson.title
-      invariant if not drops_missing or is_readable(saved, sentences.value) { dropped == 0 }
+        and keeps_known(lesson, position, plan.lessons[at], sentences.value)
+      invariant if must_keep_all { dropped == 0 }
       invariant if dropped == 0 {
-        every done in 0..at {
-          describes_lesson(saved.lessons[done], plan.lessons[done], sentences.value)
-        }
-      }
-
-      invariant if dropped == 0 {
-        plan.lessons[at].sentences.size == position and every i, id in plan.lessons[at].sentences {
-          id < sentences.size and lesson.sentences[i] == sentences[id].id
-        }
+        describes_lesson(
+          SavedLesson { ..lesson, sentences: lesson.sentences[..position] },
+          plan.lessons[at],
+          sentences.value,
+        )
       }
 
       id = ids.get(name) else {
@@ -202,36 +216,4 @@ pub proof fn survives_editing(
   prove is_readable(saved, edited.value)
   prove json.means_as_saved(text, saved)
   prove json.unmarked(text) == text
-}
-
-proof fn same_lesson(saved: SavedLesson, a: Lesson, b: Lesson, sentences: [Sentence]) {
-  require has_distinct_ids(sentences),
-    describes_lesson(saved, a, sentences),
-    describes_lesson(saved, b, sentences)
-  claim a == b
-}
-
-proof fn no_id_twice(saved: SavedOutline, plan: Outline) {
-  require describes(saved, plan)
-  claim names_nothing_twice(saved)
-
-  prove every a, first in saved.lessons {
-    every b, second in saved.lessons {
-      every i, name in first.sentences {
-        every j, other in second.sentences {
-          if name == other { a == b and i == j }
-        }
-      }
-    }
-  } by {
-    one_place(plan, a, i, b, j)
-  }
-}
-
-proof fn one_place(plan: Outline, a: Int, i: Int, b: Int, j: Int) {
-  require 0 <= a < plan.lessons.size, 0 <= i < plan.lessons[a].sentences.size
-  require 0 <= b < plan.lessons.size, 0 <= j < plan.lessons[b].sentences.size
-  claim if plan.lessons[a].sentences[i] == plan.lessons[b].sentences[j] { a == b and i == j }
-
-  prove outline.times_used(plan.lessons, plan.lessons[a].sentences[i]) <= 1
 }

@@ -20,6 +20,8 @@ test "a sentence that has left the collection is dropped only on request" {
   lesson = `{"title":"T","sentences":["s1","gone","s0"]}`
   expect read_lessons(lesson) fails Problem.missing_sentence(1, "gone")
   expect read_lessons(lesson, drops_missing: true) == ["b, a"]
+  emptied = `{"title":"U","sentences":["lost","gone"]}`
+  expect read_lessons("{emptied},{lesson}", drops_missing: true) == ["", "b, a"]
 }
 
 test "a file that was edited badly is refused" {
