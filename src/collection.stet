@@ -1,8 +1,10 @@
 // The teachers' collection of sentences, which they keep in a spreadsheet. Nothing can change a
 // sentence once it has been read.
+part proofs/collection
+
 import csv
 import unicode
-import ./tags { Spellings, Tag }
+import ./tags { Spellings, Tag, are_tags_of }
 
 pub type Sentence {
   pub readonly id: Text,
@@ -66,60 +68,72 @@ pub spec fn has_distinct_ids(sentences: [Sentence]) -> Bool {
   sentences.all_distinct(sentence => sentence.id)
 }
 
-spec fn is_heading(written: [u8], column: Column) -> Bool {
-  written.size <= Size.max_items()
-    and written.utf8() is some(heading)
-    and tags.key(heading) == column.name
+spec fn text_of(written: [u8]) -> Str {
+  if written.size <= Size.max_items() and written.utf8() is some(value) { value } else { "" }
 }
 
-spec fn is_blank_cell(written: [u8]) -> Bool {
-  written.size <= Size.max_items() and written.utf8() is some(value) and is_blank(value)
+spec fn cell_under(headings: [List<u8>], row: [List<u8>], column: Column) -> Str {
+  at = headings.find_where(heading => tags.key(text_of(heading)) == column.name) else return ""
+  if at < row.size { text_of(row[at]) } else { "" }
 }
 
-// The sentences are the cells in this column, of all the rows that aren't blank.
-spec fn are_cells(sentences: [Sentence], rows: [List<List<u8>>], column: Int) -> Bool {
-  filled = rows.filter(row => not row.all(written => is_blank_cell(written)))
-  sentences.size == filled.size and every at, sentence in sentences {
-    filled[at].get(column) is some(written) and written == sentence.text
-  }
+// The sentence is its cell, byte for byte, and its tags keep the vowels that their cells have.
+spec fn is_read_from(sentence: Sentence, headings: [List<u8>], row: [List<u8>]) -> Bool {
+  opaque
+  sentence.text == cell_under(headings, row, :sentence)
+    and are_tags_of(sentence.tags, :word, cell_under(headings, row, :words))
+    and are_tags_of(sentence.tags, :pattern, cell_under(headings, row, :patterns))
+}
+
+spec fn is_blank_row(row: [List<u8>]) -> Bool { row.all(written => is_blank(text_of(written))) }
+
+// There's one sentence for each row that isn't blank, in the same order.
+spec fn are_read_from(sentences: [Sentence], headings: [List<u8>], rows: [List<List<u8>>]) -> Bool {
+  opaque
+  filled = rows.filter(row => not is_blank_row(row))
+  sentences.size == filled.size
+    and every at, sentence in sentences { is_read_from(sentence, headings, filled[at]) }
 }
 
 // Reads a spreadsheet that was saved as CSV. Columns that aren't named here are the teachers' own.
 pub fn parse(text: Str) -> List<Sentence> {
-  claim if succeeds { has_distinct_ids(result) }
-
-  // Each sentence is, byte for byte, the cell of a row under the heading "sentence", in the order
-  // of the rows. Only blank rows are left out.
   spec sheet = csv.table_of(csv.without_bom(text, true), separator_of(text))
   claim if succeeds {
-    any column in 0..sheet[0].size {
-      is_heading(sheet[0][column], :sentence) and are_cells(result, sheet[1..], column)
-    }
+    sheet.size >= 1 and are_read_from(result, sheet[0], sheet[1..])
   }
+
+  claim if succeeds { has_distinct_ids(result) }
 
   var rows = csv.reader(text, separator_of(text))
   headings = if rows.next() { rows.row.map(heading => tags.key(heading)) } else { [] }
   check_headings(headings)
+  prove sheet.size >= 1 and headings.size == sheet[0].size
+  prove every at, heading in headings { heading == tags.key(text_of(sheet[0][at])) }
 
   var sentences = List<Sentence>(), ids = Set<Text>(), spellings = Spellings.new()
-  spec text_column = headings.find("sentence") else 0
   spec var done = 1
-  prove is_heading(sheet[0][text_column], :sentence)
   while rows.next() {
     invariant not rows.is_exact() and rows.separator_byte() == separator_of(text)
     invariant 1 <= done <= sheet.size
       and csv.table_of(rows.remaining(), separator_of(text)) == sheet[done..]
-    invariant are_cells(sentences, sheet[1..done], text_column)
+    invariant are_read_from(sentences, sheet[0], sheet[1..done])
     invariant has_distinct_ids(sentences) and every earlier in sentences { ids.has(earlier.id) }
 
     prove done < sheet.size and rows.row.size == sheet[done].size
-    prove every at, value in rows.row { sheet[done][at] == value }
-    prove every at, value in rows.row { is_blank_cell(sheet[done][at]) == is_blank(value) }
-    prove sheet[1..done + 1] == sheet[1..done] + [sheet[done]]
+    prove every at, value in rows.row { text_of(sheet[done][at]) == value }
+    spec written = sheet[done]
+    prove is_blank_row(written) == rows.row.all(value => is_blank(value))
+    proof one_more_row(sentences, sheet, done)
     spec done += 1
     if rows.row.all(value => is_blank(value)) { continue }
     if rows.row.size != headings.size { fail Problem.wrong_cell_count(rows.line) }
     sentence = read_row(headings, rows.row, edit spellings)
+    prove is_read_from(sentence, sheet[0], written) by {
+      same_cell(sheet[0], written, headings, rows.row, :sentence)
+      same_cell(sheet[0], written, headings, rows.row, :words)
+      same_cell(sheet[0], written, headings, rows.row, :patterns)
+    }
+
     if sentence.id.is_empty() { fail Problem.blank_cell(rows.line, "id") }
     if is_blank(sentence.text) { fail Problem.blank_cell(rows.line, "sentence") }
     if not ids.add(sentence.id) { fail Problem.repeated_id(rows.line, sentence.id) }
@@ -143,7 +157,9 @@ fn check_headings(headings: [Text]) {
 }
 
 fn read_row(headings: [Text], row: [Text], edit spellings: Spellings) -> Sentence {
-  claim if headings.find("sentence") is some(at) { row.get(at) == result.text }
+  claim result.text == cell(headings, row, :sentence)
+  claim are_tags_of(result.tags, :word, cell(headings, row, :words))
+  claim are_tags_of(result.tags, :pattern, cell(headings, row, :patterns))
 
   words = spellings.read_tags(:word, cell(headings, row, :words))
   patterns = spellings.read_tags(:pattern, cell(headings, row, :patterns))

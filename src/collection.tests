@@ -33,6 +33,32 @@ test "a sentence is kept exactly as it was written" (text: Text) {
   expect parse(writer.take_text())[0].text == written
 }
 
+// Each inner list has ways to type one word.
+const typings: List<List<Text>> = [
+  ["kaka", "KAKA", "ka\u{200b}ka"],
+  ["kāka", "KĀKA", "ka\u{304}ka"],
+  ["kakā", " Kakā ", "kaka\u{ad}\u{304}"],
+  ["kākā", "KA\u{304}KĀ", "\u{feff}kākā"],
+  ["käkä", "KÄKÄ", "ka\u{308}kä"],
+  ["kā kā", "Kā \u{a0}kā", "ka\u{304}\tkā"],
+]
+
+test "across rows, two spellings are one tag exactly when they're one word" {
+  var rows = "id,sentence,words\n", words = List<Int>()
+  first_way = each(0..3)
+  for turn in 0..3 {
+    for word, ways in typings {
+      rows.add("{words.size},Kupu.,{ways[(first_way + turn) % 3]}\n")
+      words.push(word)
+    }
+  }
+
+  sentences = parse(rows)
+  for a, first in sentences {
+    for b, second in sentences { expect (first.tags == second.tags) == (words[a] == words[b]) }
+  }
+}
+
 test "a mistake in the spreadsheet is refused, with its line" {
   expect parse("") fails Problem.no_column("id")
   expect parse("id,sentence\n") fails Problem.no_column("words")

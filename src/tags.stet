@@ -1,5 +1,6 @@
 // The words and patterns that teachers tag in a sentence, and when two tags are the same one.
 import unicode
+import unicode/forms
 
 pub type Kind = word | pattern
 
@@ -24,19 +25,89 @@ fn tidy(spelling: Str) -> Text {
   unicode.nfc(unicode.words(visible).join(" "))
 }
 
+// A spelling's vowels in small letters, each followed by its macron (U+0304) if it has one.
+// Unicode's decomposition takes "ā" apart, so it doesn't matter how that was typed.
+pub spec fn vowels_of(spelling: [u8]) -> [Int] {
+  forms.normalize_spec(:nfkd, utf8_chars(spelling))
+    .map(code => if 'A' <= code <= 'Z' { code - 'A' + 'a' } else { code })
+    .filter(code => code is 'a' | 'e' | 'i' | 'o' | 'u' | 0x304)
+}
+
+fn vowels(spelling: Str) -> List<Int> {
+  claim result == vowels_of(spelling)
+
+  proof forms.form_matches_spec(:nfkd, spelling)
+  letters = unicode.nfkd(spelling).char_list()
+  prove letters.map(c => Int(u32(c))) == forms.normalize_spec(:nfkd, utf8_chars(spelling))
+  var codes = letters.map(c => Int(c.lower_ascii()))
+  prove codes == letters
+    .map(c => Int(u32(c)))
+    .map(code => if 'A' <= code <= 'Z' { code - 'A' + 'a' } else { code })
+  codes.retain(code => code is 'a' | 'e' | 'i' | 'o' | 'u' | 0x304)
+  codes
+}
+
+// The tag has every long and short vowel just where the spelling has it.
+pub spec fn stands_for(tag: Tag, kind: Kind, spelling: [u8]) -> Bool {
+  tag.kind == kind and vowels_of(tag.name) == vowels_of(spelling)
+}
+
+// Words that differ by a long-vowel mark are never one tag.
+pub proof fn lengths_stay_apart(tag: Tag, kind: Kind, a: Str, b: Str) {
+  require vowels_of(a) != vowels_of(b)
+  claim not (stands_for(tag, kind, a) and stands_for(tag, kind, b))
+}
+
 // Gives every tag the spelling that it had when it was first seen, so that `==` can compare tags.
 pub type Spellings { first_seen: Map<(Kind, Text), Tag> = Map() }
 
 pub fn Spellings.new() -> Spellings { Spellings {} }
 
-// Reads a cell such as "he; kurī; tēnei". Commas separate words too, but a pattern may have one.
+// Commas separate words too, but a pattern may have one.
+fn split(kind: Kind, cell: Str) -> List<Str> {
+  unicode.split_where(cell, c => c == ';' or (c == ',' and kind is :word))
+}
+
+// Each tag comes from a spelling in the cell, and each spelling that isn't blank has its tag.
+pub spec fn are_tags_of(tagged: [Tag], kind: Kind, cell: Str) -> Bool {
+  (every tag in tagged {
+    tag.kind != kind or any spelling in split(kind, cell) { stands_for(tag, kind, spelling) }
+  })
+    and every spelling in split(kind, cell) {
+      tidy(spelling).is_empty() or any tag in tagged { stands_for(tag, kind, spelling) }
+    }
+}
+
+// Reads a cell such as "he; kurī; tēnei".
 pub fn Spellings.read_tags(edit self, kind: Kind, cell: Str) -> List<Tag> {
+  claim are_tags_of(result, kind, cell) and every tag in result { tag.kind == kind }
+
   var tags = List<Tag>()
-  for spelling in unicode.split_where(cell, c => c == ';' or (c == ',' and kind is :word)) {
+  spellings = split(kind, cell)
+  for at, spelling in spellings {
+    invariant every tag in tags {
+      any earlier in spellings { stands_for(tag, kind, earlier) }
+    }
+
+    invariant every earlier in spellings[..at] {
+      tidy(earlier).is_empty() or any tag in tags { stands_for(tag, kind, earlier) }
+    }
+
     name = tidy(spelling)
     if name.is_empty() { continue }
-    tags.push(@first_seen.get_or_insert((kind, key(name)), Tag { kind, name }))
+    known = @first_seen.get_or_insert((kind, key(name)), Tag { kind, name })
+    tags.push(keeping_vowels(known, kind, spelling))
   }
 
   tags
+}
+
+// `key` and `tidy` rest on Unicode rules that a proof can't follow, so they only propose a tag. If
+// it ever had other vowels than the teacher wrote, the spelling would be a tag of its own.
+fn keeping_vowels(proposed: Tag, kind: Kind, spelling: Str) -> Tag {
+  claim stands_for(result, kind, spelling)
+  claim if stands_for(proposed, kind, spelling) { result == proposed }
+
+  has_same_vowels = proposed.name == spelling or vowels(proposed.name) == vowels(spelling)
+  if proposed.kind == kind and has_same_vowels { proposed } else { Tag { kind, name: spelling } }
 }

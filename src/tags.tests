@@ -57,3 +57,25 @@ test "a pattern may have a comma, and is never a word" {
 test "an invisible character doesn't make another word" {
   expect key("\u{200b}ku\u{ad}rī\u{feff}") == key("kurī")
 }
+
+test "a spelling's vowels are read with their lengths, however they're typed" {
+  expect vowels(each("Kāka-pō", " KA\u{304}\u{200b}kapŌ")) == ['a', 0x304, 'a', 'o', 0x304]
+}
+
+test "a tag that's proposed with the wrong vowel length isn't used" {
+  proposed = Tag { kind: :word, name: "kāka" }
+  expect keeping_vowels(proposed, :word, "KA\u{304}KA") == proposed
+  spelling = each("kaka", "kakā", "kākā")
+  expect keeping_vowels(proposed, :word, spelling).name == spelling
+}
+
+// Otherwise `keeping_vowels` would count one word as two.
+test "no Latin letter, mark, space or ligature changes its vowels on the way to a key" {
+  for (first, last) in [(0, 0x36f), (0x1e00, 0x206f), (0xfb00, 0xfb06)] {
+    for code in first..=last {
+      spelling = "a{Char.of(u32(code)) else panic("it's a character")}\u{304}"
+      expect vowels(tidy(spelling)) == vowels(spelling)
+      expect vowels(key(spelling)) == vowels(spelling)
+    }
+  }
+}
