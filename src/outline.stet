@@ -13,6 +13,9 @@ pub data Lesson { title: Text, sentences: List<SentenceId> = [] }
 pub data Place { lesson: Size, position: Size }
 
 pub fn Place.is_before(self, other: Place) -> Bool {
+  // Every claim about what's new rests on this order.
+  claim result == ((@lesson, @position) < (other.lesson, other.position))
+
   @lesson < other.lesson or (@lesson == other.lesson and @position < other.position)
 }
 

@@ -13,12 +13,18 @@ data Token { start: Size, end: Size, key: Text }
 
 // Cuts the text into pieces, which give it back exactly when they're joined.
 pub fn pieces(sentence: Sentence) -> List<Piece> {
+  claim result.flat_map(piece => piece.text.bytes) == sentence.text.bytes
+
   text = sentence.text
   words = tokens(text)
   keys = words.map(word => word.key)
   phrases = sentence.tags.filter(tag => tag.kind is :word).map(tag => (tag, keys_of(tag)))
   var cut = List<Piece>(), next = 0, done = 0
   while next < words.size {
+    invariant 0 <= done <= text.size
+      and cut.flat_map(piece => piece.text.bytes) == text.bytes[..done]
+    invariant 0 <= next and (next >= words.size or done <= words[next].start)
+
     (role, length) = longest_match(phrases, keys[next..])
     (start, end) = (words[next].start, words[next + length - 1].end)
     if start > done { cut.push(Piece { text: text[done..start], role: :between }) }
@@ -51,8 +57,13 @@ fn longest_match(phrases: [(Tag, List<Text>)], keys: [Text]) -> (Role, Size) {
 fn keys_of(tag: Tag) -> List<Text> { tokens(tag.name.cut('(').0).map(token => token.key) }
 
 fn tokens(text: Str) -> List<Token> {
+  claim every at in 1..result.size { result[at - 1].end <= result[at].start }
+
   var found = List<Token>(), start = 0
   for (at, c) in unicode.char_indices("{text} ") {
+    invariant every i in 1..found.size { found[i - 1].end <= found[i].start }
+    invariant found.is_empty() or found[found.size - 1].end <= start
+
     if not c.is_space() and not unicode.is_punctuation_or_symbol(c) { continue }
     if at > start {
       found.push(Token { start, end: at, key: tags.key(text[start..at]) })
