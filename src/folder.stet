@@ -23,8 +23,12 @@ fn read_collection(folder: Path) -> List<Sentence> {
   collection.parse(text) catch e { fail Failure { message: "sentences.csv: {e}" } }
 }
 
-// What outline.json held when this program last read or wrote it.
-pub type OutlineFile { last_seen: Frozen<Snapshot> }
+pub type OutlineFile {
+  // What outline.json held when this program last read or wrote it.
+  last_seen: Frozen<Snapshot>,
+  // What a failed save was writing. It may be in the file, if only the final sync failed.
+  unconfirmed: Frozen<Snapshot>? = none,
+}
 
 // `copy_before_drop` names the copy of the old outline, if missing sentences have been dropped.
 pub data Opened { plan: Outline, file: OutlineFile, copy_before_drop: Text? = none }
@@ -53,9 +57,19 @@ pub fn open(folder: Path, drops_missing: Bool) -> Opened {
 
 // Fails with `changed` if someone else has saved since, and leaves their work alone.
 pub fn OutlineFile.save(edit self, folder: Path, plan: Outline) {
+  path: Path = "{folder}/outline.json"
+  if @unconfirmed is some(attempt) and file_changes.snapshot(path).bytes == attempt.bytes {
+    @last_seen = attempt
+  }
+
   bytes = saved.encode(plan).into_bytes()
-  @last_seen.replace_if_unchanged("{folder}/outline.json", bytes)
-  @last_seen = Frozen.of(Snapshot { bytes })
+  written = Frozen.of(Snapshot { bytes })
+  @last_seen.replace_if_unchanged(path, bytes) catch e {
+    @unconfirmed = if e.reason is :changed { none } else { written }
+    fail e
+  }
+
+  (@last_seen, @unconfirmed) = (written, none)
 }
 
 // Keeps an outline in a new file, and returns that file's name.

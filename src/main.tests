@@ -124,6 +124,52 @@ test "a full disk is reported, and the save is tried again" with scenarios {
   })
 }
 
+const earlier_outline = `{"limits":{},"lessons":[{"title":"T","sentences":["c"]}]}`
+
+test "a crash or a power cut during a save leaves a whole outline" with scenarios {
+  with_course(() => {
+    write_file("course/outline.json", earlier_outline)
+    program = open_course()
+    simulate(() => {
+      program.type_text("a\r")
+      _ = tasks.sleep(1s)
+      program.type_text("\rq")
+      _ = program.wait_for_exit(1h)
+    })
+
+    expect saved_ids() is "c" | "a c" | "a b c"
+    if program.exit_code() == 0 { expect saved_ids() == "a b c" }
+    expect read_file("course/sentences.csv") == spreadsheet
+  })
+}
+
+// A sync that fails after the rename leaves our own bytes in the file.
+test "saving goes on after any disk error, and no colleague is blamed" with scenarios {
+  with_course(() => {
+    write_file("course/outline.json", earlier_outline)
+    program = open_course()
+    simulate(only: [:error], () => {
+      program.type_text("a\r")
+      _ = tasks.sleep(1s)
+    })
+
+    program.type_text("\r")
+    expect quit(program) == 0 and saved_ids() == "a b c"
+  })
+}
+
+test "a colleague's save that follows a failed one isn't overwritten" with scenarios {
+  with_course(() => {
+    program = open_course()
+    main_host().edit_disk(disk => disk.free_bytes = 0)
+    press(program, "a\r", "Not saved")
+    main_host().edit_disk(disk => disk.free_bytes = 1_000_000)
+    write_file("course/outline.json", earlier_outline)
+    press(program, "\r", "someone else has changed")
+    expect quit(program) == 1 and saved_ids() == "c" and saved_ids("copies/outline-1.json") == "a b"
+  })
+}
+
 test "an outline that can't be written anywhere is printed" with scenarios {
   with_course(() => {
     program = open_course()
