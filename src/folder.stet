@@ -30,6 +30,10 @@ pub type OutlineFile {
   unconfirmed: Frozen<Snapshot>? = none,
 }
 
+spec fn OutlineFile.is_ours(self, contents: List<u8>?) -> Bool {
+  contents == @last_seen.bytes or (@unconfirmed is some(attempt) and contents == attempt.bytes)
+}
+
 // `copy_before_drop` names the copy of the old outline, if missing sentences have been dropped.
 pub data Opened { plan: Outline, file: OutlineFile, copy_before_drop: Text? = none }
 
@@ -57,6 +61,19 @@ pub fn open(folder: Path, drops_missing: Bool) -> Opened {
 
 // Fails with `changed` if someone else has saved since, and leaves their work alone.
 pub fn OutlineFile.save(edit self, folder: Path, plan: Outline) {
+  // It writes this outline, and only over what this program read or wrote itself.
+  claim never uses files except [file_changes.snapshot, Snapshot.replace_if_unchanged]
+  claim before Snapshot.replace_if_unchanged(expected, _, bytes, _) {
+    bytes == saved.encode(plan).bytes and (old self).is_ours(expected.bytes)
+  }
+
+  claim if succeeds { Snapshot.replace_if_unchanged returned _ }
+  claim every contents: List<u8>? {
+    if @is_ours(contents) {
+      (old self).is_ours(contents) or contents is some(bytes) and bytes == saved.encode(plan).bytes
+    }
+  }
+
   path: Path = "{folder}/outline.json"
   if @unconfirmed is some(attempt) and file_changes.snapshot(path).bytes == attempt.bytes {
     @last_seen = attempt
@@ -74,6 +91,12 @@ pub fn OutlineFile.save(edit self, folder: Path, plan: Outline) {
 
 // Keeps an outline in a new file, and returns that file's name.
 pub fn set_aside(folder: Path, contents: [u8]) -> Text {
+  // It never replaces an earlier copy.
+  claim never uses files except [io.make_folders, io.save_new]
+  claim if succeeds {
+    any io.save_new(_, kept) returned _ { kept == contents }
+  }
+
   io.make_folders("{folder}/copies")
   var number = 0
   loop {
@@ -90,5 +113,10 @@ pub fn set_aside(folder: Path, contents: [u8]) -> Text {
 }
 
 pub fn write_sheets(folder: Path, course: Course) {
-  io.save("{folder}/sheets.html", sheets.page(course).text())
+  claim never uses files except [io.save]
+  claim before io.save(path, _, _) { path == sheets_path(folder) }
+
+  io.save(sheets_path(folder), sheets.page(course).text())
 }
+
+fn sheets_path(folder: Path) -> Path { "{folder}/sheets.html" }

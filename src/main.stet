@@ -26,9 +26,22 @@ const save_interval = 250ms
 // No key uses Alt, so Esc and a quick second key are always two keys.
 const screen_options = ui.Options { theme: view.theme, uses_alt: false }
 
+// Files are written in just these ways, each of which has its own claims.
+claim never uses files except [files.read, OutlineFile.save, folder.set_aside, folder.write_sheets]
+
+// Only a save can mark the work as saved.
+claim never uses App.mark_saved except [State.save]
+
 type State { app: App, file: OutlineFile }
 
 fn State.save(edit self, path: Path) {
+  claim if succeeds { @app.is_saved }
+  claim if @app.is_saved and not old @app.is_saved {
+    any OutlineFile.save(_, _, plan) returned _ { identical(plan, @app.outline()) }
+  }
+
+  claim identical(@app.outline(), (old self).app.outline())
+
   if @app.is_saved { return }
   @file.save(path, @app.outline())
   @app.mark_saved()
@@ -49,6 +62,18 @@ fn autosave(path: Path, edit state: State) {
 
 // If the outline can't be saved it's set aside, and if that fails too it's printed.
 fn save_at_end(path: Path, edit state: State) {
+  claim if succeeds {
+    state.app.is_saved
+  } else {
+    folder.set_aside returned _ or Console.print called
+  }
+
+  claim before folder.set_aside(_, contents) {
+    contents == saved.encode((old state).app.outline()).bytes
+  }
+
+  claim before Console.print(contents) { contents == saved.encode((old state).app.outline()) }
+
   state.save(path) catch e {
     contents = saved.encode(state.app.outline())
     name = folder.set_aside(path, contents) catch _ {
@@ -84,6 +109,9 @@ fn run_on_screen(path: Path, edit state: State) -> ui.Ending {
 }
 
 fn run(path: Path, drops_missing: Bool) -> ui.Ending {
+  claim after run_on_screen(_, _) returned _ { save_at_end called }
+  claim after run_on_screen(_, _) failed _ { save_at_end called }
+
   opened = folder.open(path, drops_missing)
   var state = State { app: App(opened.plan), file: opened.file }
   if opened.copy_before_drop is some(name) {

@@ -64,6 +64,7 @@ test "it says why it can't start" with scenarios {
   with_course(() => {
     expect_refusal("course", "can't use the terminal")
     expect_refusal("elsewhere", "no such file")
+    expect run_command("").exit_code == 2
     write_file("course/sentences.csv", "id,sentence,words\n1,,he")
     expect_refusal("course", "sentences.csv: line 2 has no sentence")
     write_file("course/sentences.csv", [u8(0xe2)])
@@ -199,6 +200,23 @@ test "--drop-missing takes out a sentence that was withdrawn" with scenarios {
     expect screen(program).contains("The old outline is in copies/outline-1.json")
     expect quit(program) == 0 and saved_ids() == "c"
     expect read_file("course/copies/outline-1.json") == before
+  })
+}
+
+test "--drop-missing drops nothing unless it can keep a copy" with scenarios {
+  with_course(() => {
+    before = `{"limits":{},"lessons":[{"title":"T","sentences":["z","c"]}]}`
+    write_file("course/outline.json", before)
+    main_host().edit_disk(disk => disk.free_bytes = 0)
+    expect_refusal("course --drop-missing", "can't keep a copy of the outline")
+    expect read_file("course/outline.json") == before
+  })
+}
+
+test "an outline that can't be opened isn't taken for a new course" with scenarios {
+  with_course(() => {
+    write_file("course/outline.json/notes", "")
+    expect_refusal("course", "can't read the outline")
   })
 }
 
