@@ -46,3 +46,30 @@ test "the printed lists match a learner who ticks off each word" (drawn: Drawn) 
 
   expect printed(plan, "New words") == new and printed(plan, "Review words") == review
 }
+
+test "each sheet prints its own sentences in order, with a word in bold where it's new" (
+  drawn: Drawn,
+) {
+  plan = drawn.outline()
+  sheets = page(Course(plan)).text().split_text("<section>").list()[1..].map(html => copy html)
+  expect sheets.size == plan.lessons.size
+  var known = Set<Text>()
+  for at, lesson in plan.lessons {
+    var expected = List<Text>()
+    for id in lesson.sentences {
+      names = plan.collection[id].text.words().list()
+      expected.push(names.map(name => marked(name, names, known)).join(" "))
+      for name in names { known.add(name) }
+    }
+
+    items =
+      sheets[at].split_text(`<p lang="mi">`).list()[1..].map(rest => copy rest.cut_text("</p>").0)
+    expect sheets[at].contains("<h1>Lesson {at + 1}: {lesson.title}</h1>") and items == expected
+  }
+}
+
+// The pattern "#he" is written like the word "he", so it's in bold along with that word.
+fn marked(name: Str, names: [Str], known: Set<Text>) -> Text {
+  bare = name.trim_prefix("#")
+  if names.has(bare) and not known.has(bare) { name.replace(bare, "<b>{bare}</b>") } else { name }
+}

@@ -6,6 +6,7 @@ import ./samples { Drawn, lessons_of, outline_of }
 
 const right = "\x1b[C"
 const left = "\x1b[D"
+const up = "\x1b[A"
 const down = "\x1b[B"
 const escape = "\x1b"
 
@@ -207,6 +208,40 @@ test "whatever was done can be undone, and redone" (drawn: Drawn, choices: List<
   expect app.outline().lessons == start.lessons and app.outline().limits == start.limits
   for _ in choices { app.redo() }
   expect app.outline().lessons == end.lessons and app.outline().limits == end.limits
+}
+
+table Key   | typed: Str {
+  go_up     | up
+  go_down   | down
+  move_up   | "k"
+  move_down | "j"
+  remove    | "x"
+}
+
+type Keys = List<Key> where it.size <= 30
+
+// The model is the outline's rows from the top, with "#" for a lesson's heading.
+test "keys move and remove sentences as they would rows in a plain list" (keys: Keys) {
+  set_time_limit(120s)
+  var desk = Desk(outline_of(["a, b", "", "c, d, e"]))
+  var rows: List<Text> = ["#", "a", "b", "#", "#", "c", "d", "e"], at = 2
+  desk.press("{down}{down}")
+  for key in keys {
+    // On a heading, j, k and x act on the whole lesson.
+    if rows[at] == "#" and key is :move_up | :move_down | :remove { continue }
+    desk.press(key.typed)
+    was = at
+    at = match key {
+      :go_up | :remove => max(at - 1, 0)
+      :move_up => max(at - 1, 1)
+      :go_down | :move_down => min(at + 1, rows.size - 1)
+    }
+
+    if key is :move_up | :move_down { rows.swap(was, at) }
+    if key is :remove { rows.remove(was) }
+    expect desk.lessons() == rows[1..].split_where(row => row == "#").map(texts => texts.join(", "))
+    expect desk.app.row_of(desk.app.cursor) == at
+  }
 }
 
 test "a new change drops what was undone" {
