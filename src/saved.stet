@@ -126,14 +126,13 @@ fn from_saved(
   plan.set_limits(saved.limits)
   spec must_keep_all = not drops_missing or is_readable(saved, sentences.value)
   for at, lesson in saved.lessons {
+    // The lessons before this one are complete.
     invariant identical(plan.collection, sentences) and has_read(saved, at, plan, dropped)
     invariant if at == 0 {
       plan.lessons == [Lesson { title: first.title }]
     } else {
       plan.lessons.size == at
     }
-
-    invariant if must_keep_all { dropped == 0 }
 
     if at > 0 { plan.add_lesson(at, lesson.title) }
     for position, name in lesson.sentences {
@@ -215,5 +214,4 @@ pub proof fn survives_editing(
   prove names_nothing_twice(saved) by { no_id_twice(saved, plan) }
   prove is_readable(saved, edited.value)
   prove json.means_as_saved(text, saved)
-  prove json.unmarked(text) == text
 }

@@ -46,6 +46,7 @@ pub proof fn never_listed_new_twice(course: Course, tag: Tag, a: Size, b: Size) 
     a == b
   }
 
+  // Whichever lesson comes first has taught it before the other starts.
   met_after_use(course.outline, tag, a, b)
   met_after_use(course.outline, tag, b, a)
 }

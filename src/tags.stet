@@ -38,7 +38,6 @@ fn vowels(spelling: Str) -> List<Int> {
 
   proof forms.form_matches_spec(:nfkd, spelling)
   letters = unicode.nfkd(spelling).char_list()
-  prove letters.map(c => Int(u32(c))) == forms.normalize_spec(:nfkd, utf8_chars(spelling))
   var codes = letters.map(c => Int(c.lower_ascii()))
   prove codes == letters
     .map(c => Int(u32(c)))
@@ -83,16 +82,7 @@ pub fn Spellings.read_tags(edit self, kind: Kind, cell: Str) -> List<Tag> {
   claim are_tags_of(result, kind, cell) and every tag in result { tag.kind == kind }
 
   var tags = List<Tag>()
-  spellings = split(kind, cell)
-  for at, spelling in spellings {
-    invariant every tag in tags {
-      any earlier in spellings { stands_for(tag, kind, earlier) }
-    }
-
-    invariant every earlier in spellings[..at] {
-      tidy(earlier).is_empty() or any tag in tags { stands_for(tag, kind, earlier) }
-    }
-
+  for spelling in split(kind, cell) {
     name = tidy(spelling)
     if name.is_empty() { continue }
     known = @first_seen.get_or_insert((kind, key(name)), Tag { kind, name })

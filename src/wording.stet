@@ -61,7 +61,6 @@ fn tokens(text: Str) -> List<Token> {
 
   var found = List<Token>(), start = 0
   for (at, c) in unicode.char_indices("{text} ") {
-    invariant every i in 1..found.size { found[i - 1].end <= found[i].start }
     invariant found.is_empty() or found[found.size - 1].end <= start
 
     if not c.is_space() and not unicode.is_punctuation_or_symbol(c) { continue }

@@ -27,6 +27,4 @@ proof fn one_more_row(sentences: [Sentence], sheet: [List<List<u8>>], done: Int)
       are_read_from(sentences + [next], sheet[0], sheet[1..done + 1])
     }
   }
-
-  prove sheet[1..done + 1] == sheet[1..done] + [sheet[done]]
 }

@@ -47,6 +47,4 @@ proof fn one_place(plan: Outline, a: Int, i: Int, b: Int, j: Int) {
   require 0 <= a < plan.lessons.size, 0 <= i < plan.lessons[a].sentences.size
   require 0 <= b < plan.lessons.size, 0 <= j < plan.lessons[b].sentences.size
   claim if plan.lessons[a].sentences[i] == plan.lessons[b].sentences[j] { a == b and i == j }
-
-  prove outline.times_used(plan.lessons, plan.lessons[a].sentences[i]) <= 1
 }
