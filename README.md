@@ -39,22 +39,29 @@ and sorted for the place just below `▸`, which is where Enter would add a sent
 the selected sentence or lesson, and `u` undoes. The top line has your two limits and their keys.
 
 ## How far you can rely on it
-Proved, for any outline, going by the sentences' tags:
-- Each word and pattern is counted as new exactly once, in the first sentence that has it.
-- Every steep step and every overdue word gets a warning, and nothing else does.
-- The bridges that are suggested are exactly the unused sentences that help and are within your
-  limit where they'd go. One that's added has the collection's text, and isn't a steep step.
-- A lesson's new words are those that it uses and no earlier lesson does, and its review words are
-  the rest of those that it uses.
-- No sentence is in the lessons twice, and moving a sentence or a lesson loses none.
+Each proof is about work that the program finishes, and takes Stet's libraries for CSV, JSON, Unicode
+and files on trust. None says that the program can't crash.
+
+| Proved | Where that stops, and tests take over |
+|-|-|
+| In a spreadsheet that's accepted, each row that isn't blank gives one sentence, which is its cell byte for byte. No two have the same id. | Guessing the separator, recognizing headings and blank cells, reading ids, translations and speakers, and accepting every good spreadsheet. |
+| Each tag has the long and short vowels that you typed, so words that differ by a macron are never one word. | Splitting a cell into tags, keeping words apart that differ in other ways (ä too), and joining those that differ only in capitals, spacing or how a macron was typed. |
+| Going by the tags, each word and pattern is counted as new exactly once, in the first sentence that has it. Coloring a sentence for the screen leaves its text as it is. | Which words the screen colors and the sheets put in bold, and drawing them. |
+| After every change, each steep step and each overdue word has one warning, and nothing else has any. | Their order and wording. |
+| The bridges on offer are exactly the unused sentences that help and are within your present limit where they'd go, each once. The one that's added is the selected sentence of your collection, isn't a steep step, and moves nothing else. | Their order, and that adding one eases its warning and makes no other step steeper. |
+| A lesson's new words are those that it uses and no earlier lesson does, and its review words are the rest of those that it uses. No list has a word twice, and each word is new in just one lesson. | The order of a list, and putting the lists and sentences on the printed page. |
+| No sentence is in the lessons twice. Adding, moving or removing a sentence, and adding, renaming, moving or removing a lesson, change nothing else. A sentence leaves the lessons only by removal, undo or redo, and no action changes the collection. | Which action a key asks for, and at which place. |
+| Every change can be undone, and undo and redo restore the outline exactly. | Their keys, and where the selection ends up. |
+| A saved outline is accepted and reads back as it was, even after the spreadsheet is sorted or corrected, if the ids that it uses are still there. `--drop-missing` drops only the missing sentences. | Opening the file, and the copy that's kept before dropping. |
+| Work counts as saved only once that very outline has been written. A save asks to replace only what this program read or wrote itself. When the screen closes, unsaved work is saved, copied or printed, and a copy never replaces another. | The files' names, saving as you work, signals, crashes, power cuts, disk errors, and several teachers at once. |
 
 Checked at run time: the program can't write to any file but `outline.json`, `sheets.html` and
-those in `copies/`.
+those in `copies/`. The proof about macrons rests on a check of each tag as it's read: a spelling
+whose vowels differ from those of the tag that it seems to match would be a tag of its own.
 
-Only tested: reading the spreadsheet, which includes keeping words with different macrons apart and
-keeping each sentence as it was written; the order of bridges; the screen, its colors and its keys;
-undo; saving; and putting the sentences and lists on the printed page. A script works on a course of
-20,000 sentences, where a key was measured at about a tenth of a second or less.
+Only tested, besides the right-hand column: the rest of the screen, the order of the pile, and
+searching. A script works on a course of 20,000 sentences, where a key was measured at about a tenth
+of a second or less.
 
 ## The code
 | In src/ | What it has |
@@ -65,3 +72,4 @@ undo; saving; and putting the sentences and lists on the printed page. A script 
 | app | The state of the interface, and what each action does |
 | view, dialogs, sentence_view, paint, wording | The screen and its keys |
 | saved, folder, main | Files, and starting and stopping |
+| proofs/ | Lemmas for the claims in collection and saved |
