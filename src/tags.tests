@@ -79,3 +79,15 @@ test "no Latin letter, mark, space or ligature changes its vowels on the way to 
     }
   }
 }
+
+test "a note in brackets belongs to its tag, even with a comma or a semicolon" {
+  var spellings = Spellings.new()
+  tag = each("kī (say, speak)", "kī (say; speak)", "kī (say (formal), speak)")
+  expect spellings.read_tags(:word, "ka; {tag}, ia").map(found => found.name) == ["ka", tag, "ia"]
+}
+
+test "a bracket that's never closed doesn't swallow the tags after it" {
+  var spellings = Spellings.new()
+  expect spellings.read_tags(:word, "a); kī (say; he, kai (food)").map(tag => tag.name)
+    == ["a)", "kī (say", "he", "kai (food)"]
+}
