@@ -91,3 +91,34 @@ test "a bracket that's never closed doesn't swallow the tags after it" {
   expect spellings.read_tags(:word, "a); kī (say; he, kai (food)").map(tag => tag.name)
     == ["a)", "kī (say", "he", "kai (food)"]
 }
+
+table Headword | written: Str {
+  short        | "ki"
+  long         | "kī"
+  other        | "tī"
+  phrase       | "kia ora"
+  joined       | "kiaora"
+  hyphenated   | "waiata-ā-ringa"
+}
+
+table Gloss | written: Str {
+  say       | "say"
+  comma     | ","
+  semicolon | ";"
+  aside     | "(old,rare)"
+}
+
+data Entry { headword: Headword, note: List<Gloss>, ends_with_comma: Bool }
+
+fn Entry.name(self) -> Text {
+  note = @note.map(gloss => gloss.written).join("")
+  if note.is_empty() { @headword.written } else { "{@headword.written} ({note})" }
+}
+
+test "a cell gives just the tags that were written in it" (kind: Kind, entries: List<Entry>) {
+  cell = entries
+    .map(entry => entry.name() + if entry.ends_with_comma and kind is :word { ", " } else { "; " })
+    .join("")
+  var spellings = Spellings.new()
+  expect spellings.read_tags(kind, cell) == entries.map(entry => Tag { kind, name: entry.name() })
+}
