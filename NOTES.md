@@ -24,6 +24,8 @@
 ## Other rules
 - Tags that differ only in capitals, spacing or invisible characters are one tag, spelled as the
   collection first has it.
+- A comma separates word tags as `;` does, but not patterns. Neither one separates inside a pair of
+  round brackets, so `kī (say, speak)` is one word.
 - A word and a pattern with the same name are two things to learn.
 - A sentence is in one lesson at most, and there's always at least one lesson.
 - Undo goes back to the start of the session, and isn't kept after it.

@@ -62,9 +62,24 @@ pub type Spellings { first_seen: Map<(Kind, Text), Tag> = Map() }
 
 pub fn Spellings.new() -> Spellings { Spellings {} }
 
-// Commas separate words too, but a pattern may have one.
+// Commas separate words too, but a pattern may have one. A note in brackets is never cut.
 fn split(kind: Kind, cell: Str) -> List<Str> {
-  unicode.split_where(cell, c => c == ';' or (c == ',' and kind is :word))
+  // A closing bracket takes back the cuts since its opening one, so a stray bracket does no harm.
+  var cuts = List<Size>(), cuts_before_note = List<Size>()
+  for at, byte in cell.bytes {
+    if byte == ';' or (byte == ',' and kind is :word) { cuts.push(at) }
+    if byte == '(' { cuts_before_note.push(cuts.size) }
+    if byte == ')' and cuts_before_note.pop() is some(count) { cuts.truncate(count) }
+  }
+
+  var spellings = List<Str>(), start = 0
+  for at in cuts {
+    spellings.push(cell[start..at])
+    start = at + 1
+  }
+
+  spellings.push(cell[start..])
+  spellings
 }
 
 // Each tag comes from a spelling in the cell, and each spelling that isn't blank has its tag.
