@@ -122,3 +122,10 @@ test "a cell gives just the tags that were written in it" (kind: Kind, entries: 
   var spellings = Spellings.new()
   expect spellings.read_tags(kind, cell) == entries.map(entry => Tag { kind, name: entry.name() })
 }
+
+test "a space beside a bracket or a sign doesn't make another tag" {
+  var spellings = Spellings.new()
+  words = spellings.read_tags(:word, "kī (full); kī(full); kī ( full )")
+  patterns = spellings.read_tags(:pattern, "He + X; He+X")
+  expect words.all(tag => tag.name == "kī (full)") and patterns[0] == patterns[1]
+}
