@@ -129,3 +129,40 @@ test "a space beside a bracket or a sign doesn't make another tag" {
   patterns = spellings.read_tags(:pattern, "He + X; He+X")
   expect words.all(tag => tag.name == "kī (full)") and patterns[0] == patterns[1]
 }
+
+table Gap | written: Str {
+  nothing | ""
+  space   | " "
+  wide    | " \u{a0}"
+}
+
+// The spaces that a teacher might put around each mark of the entry.
+fn Entry.typed(self, gaps: [Gap]) -> Text {
+  var typed = "", next = 0
+  for c in @name().replace(" (", "(").chars {
+    if c is not '(' | ')' | ',' | ';' | '-' {
+      typed.push_char(c)
+      continue
+    }
+
+    typed.add("{gaps.get(next)?.written else ""}{c}{gaps.get(next + 1)?.written else ""}")
+    next += 2
+  }
+
+  typed
+}
+
+test "two entries are one tag exactly when they differ only in spaces around their marks" (
+  kind: Kind,
+  drawn: List<(Entry, List<Gap>, List<Gap>)>,
+) {
+  var spellings = Spellings.new(), seen = List<(Text, List<Tag>)>()
+  for (entry, gaps, other_gaps) in drawn {
+    seen.push((entry.name(), spellings.read_tags(kind, entry.typed(gaps))))
+    seen.push((entry.name(), spellings.read_tags(kind, entry.typed(other_gaps))))
+  }
+
+  for a in seen {
+    for b in seen { expect (a.1 == b.1) == (a.0 == b.0) }
+  }
+}
