@@ -23,7 +23,7 @@
 
 ## Other rules
 - Tags that differ only in capitals, spacing or invisible characters are one tag, spelled as the
-  collection first has it.
+  collection first has it. A space between two words does count, so `kia ora` isn't `kiaora`.
 - A comma separates word tags as `;` does, but not patterns. Neither one separates inside a pair of
   round brackets, so `kī (say, speak)` is one word.
 - A word and a pattern with the same name are two things to learn.

@@ -15,6 +15,23 @@ pub fn listed(tagged: [Tag]) -> Text {
 // macron was typed as part of its vowel or after it. The macron itself always counts.
 pub fn key(spelling: Str) -> Text { unicode.name_key(tidy(spelling)) }
 
+// What makes two tags the same. A space counts only between words, so "kī(say)" is "kī (say)".
+fn identity(spelling: Str) -> Text {
+  var kept = "", is_after_word = false, is_after_space = false
+  for c in key(spelling).chars {
+    if c != ' ' {
+      is_in_word = not unicode.is_punctuation_or_symbol(c)
+      if is_after_space and is_after_word and is_in_word { kept.push(' ') }
+      kept.push_char(c)
+      is_after_word = is_in_word
+    }
+
+    is_after_space = c == ' '
+  }
+
+  kept
+}
+
 // Pasted text can hold invisible characters, which would make a known word seem new.
 fn tidy(spelling: Str) -> Text {
   var visible = ""
@@ -100,15 +117,15 @@ pub fn Spellings.read_tags(edit self, kind: Kind, cell: Str) -> List<Tag> {
   for spelling in split(kind, cell) {
     name = tidy(spelling)
     if name.is_empty() { continue }
-    known = @first_seen.get_or_insert((kind, key(name)), Tag { kind, name })
+    known = @first_seen.get_or_insert((kind, identity(name)), Tag { kind, name })
     tags.push(keeping_vowels(known, kind, spelling))
   }
 
   tags
 }
 
-// `key` and `tidy` rest on Unicode rules that a proof can't follow, so they only propose a tag. If
-// it ever had other vowels than the teacher wrote, the spelling would be a tag of its own.
+// `identity` and `tidy` rest on Unicode rules that a proof can't follow, so they only propose a
+// tag. If it ever had other vowels than the teacher wrote, the spelling would be a tag of its own.
 fn keeping_vowels(proposed: Tag, kind: Kind, spelling: Str) -> Tag {
   claim stands_for(result, kind, spelling)
   claim if stands_for(proposed, kind, spelling) { result == proposed }

@@ -76,6 +76,7 @@ test "no Latin letter, mark, space or ligature changes its vowels on the way to 
       spelling = "a{Char.of(u32(code)) else panic("it's a character")}\u{304}"
       expect vowels(tidy(spelling)) == vowels(spelling)
       expect vowels(key(spelling)) == vowels(spelling)
+      expect vowels(identity(spelling)) == vowels(spelling)
     }
   }
 }
