@@ -79,3 +79,13 @@ test "the message names what to mend" {
 test "no rows make it panic" (rows: Text) {
   _ = parse("id,sentence,words\n{rows}") catch _ { [] }
 }
+
+test "the separator is found whatever the teachers' own headings hold" {
+  text = each(
+    "id;\"Date\nrecorded\";sentence;words\n1;May;Āe.;āe\n",
+    "\nid;sentence;words\n1;Āe.;āe\n",
+    "id,sentence,words,checked by A|B|C|D|E\n1,Āe.,āe,A\n",
+    "id\tsentence\twords\twho, when, where, why, how\n1\tĀe.\tāe\tMere\n",
+  )
+  expect parse(text)[0].text == "Āe."
+}
