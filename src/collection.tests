@@ -89,3 +89,24 @@ test "the separator is found whatever the teachers' own headings hold" {
   )
   expect parse(text)[0].text == "Āe."
 }
+
+type Pick = Int where 0 <= it <= 6
+
+fn scribbled(picks: [Pick]) -> Text {
+  picks.map(pick => ["kupu", ",", ";", "\t", "|", "\"", "\r\n"][pick]).join("")
+}
+
+test "any spreadsheet with our columns is read, whatever else it holds" (
+  before: List<List<Pick>>,
+  after: List<List<Pick>>,
+  body: List<Pick>,
+) {
+  (left, right) = (before.map(picks => scribbled(picks)), after.map(picks => scribbled(picks)))
+  said = "Āe{scribbled(body)}"
+  var writer = csv.Writer.for_programs(each(',', ';', '\t', '|'))
+  writer.write_row(left + ["id", "sentence", "words"] + right)
+  writer.write_row(left + ["1", said, "āe; he"] + right)
+  sentences = parse(each("", "\u{feff}", "\r\n") + writer.take_text())
+  expect sentences.map(sentence => (sentence.id, sentence.text, sentence.tags.size))
+    == [("1", said, 2)]
+}
