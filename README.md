@@ -44,7 +44,7 @@ and files on trust. None says that the program can't crash.
 
 | Proved | Where that stops, and tests take over |
 |-|-|
-| In a spreadsheet that's accepted, each row that isn't blank gives one sentence, which is its cell byte for byte. No two have the same id. | Guessing the separator, recognizing headings and blank cells, reading ids, translations and speakers, and accepting every good spreadsheet. |
+| In a spreadsheet that's accepted, each row that isn't blank gives one sentence, which is its cell byte for byte. No two have the same id. | Finding the separator, recognizing headings and blank cells, reading ids, translations and speakers, and accepting every good spreadsheet. |
 | Each tag has the long and short vowels that you typed, so words that differ by a macron are never one word. | Splitting a cell into tags, keeping words apart that differ in other ways (ä too), and joining those that differ only in capitals, spacing or how a macron was typed. |
 | Going by the tags, each word and pattern is counted as new exactly once, in the first sentence that has it. Coloring a sentence for the screen leaves its text as it is. | Which words the screen colors and the sheets put in bold, and drawing them. |
 | After every change, each steep step and each overdue word has one warning, and nothing else has any. | Their order and wording. |

@@ -143,8 +143,19 @@ pub fn parse(text: Str) -> List<Sentence> {
   sentences
 }
 
-// Sentences and tags are full of commas and semicolons, so only the headings show the separator.
-fn separator_of(text: Str) -> csv.Separator { csv.guess_separator(text.cut('\n').0) }
+const separators: List<csv.Separator> = [',', ';', '\t', '|']
+
+// Any cell may be full of commas and semicolons, so this picks the one that shows our columns.
+fn separator_of(text: Str) -> csv.Separator {
+  separators.max_by(separator => columns_found(text, separator)) else panic("the list isn't empty")
+}
+
+// How many of our columns the first row has, or -1 if it can't be read with this separator.
+fn columns_found(text: Str, separator: csv.Separator) -> Int {
+  var rows = csv.reader(text, separator)
+  _ = rows.next() catch _ { return -1 }
+  rows.row.count(heading => Column.from_name(tags.key(heading)) is not none)
+}
 
 fn check_headings(headings: [Text]) {
   claim if succeeds { headings.has("sentence") }

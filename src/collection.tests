@@ -62,6 +62,8 @@ test "across rows, two spellings are one tag exactly when they're one word" {
 test "a mistake in the spreadsheet is refused, with its line" {
   expect parse("") fails Problem.no_column("id")
   expect parse("id,sentence\n") fails Problem.no_column("words")
+  expect parse("id;sentence\n") fails Problem.no_column("words")
+  expect parse(`"tau";"rerenga"`) fails Problem.no_column("id")
   expect parse("id,sentence,words,Words\n") fails Problem.repeated_column("words")
   expect parse("id,sentence,words\n1,Āe, he kurī,he\n") fails Problem.wrong_cell_count(2)
   expect parse("id,sentence,words\n ,Āe,āe\n") fails Problem.blank_cell(2, "id")
