@@ -27,3 +27,8 @@ test "coloring never alters a sentence" (parts: List<Text>) {
   sentence = Sentence("1", text, parts.map(name => word(name)))
   expect pieces(sentence).map(piece => piece.text).join("") == text
 }
+
+test "an invisible character isn't a word without a tag" {
+  expect marked("He kurī.\u{200e}", ["he", "kurī"]) == "[He] [kurī].\u{200e}"
+  expect marked("Kia \u{200b} ora", ["kia ora"]) == "[Kia \u{200b} ora]"
+}
