@@ -32,3 +32,12 @@ test "an invisible character isn't a word without a tag" {
   expect marked("He kurī.\u{200e}", ["he", "kurī"]) == "[He] [kurī].\u{200e}"
   expect marked("Kia \u{200b} ora", ["kia ora"]) == "[Kia \u{200b} ora]"
 }
+
+test "invisible characters change nothing about which words are found" (spots: List<u8>) {
+  (text, tagged) = ("“Kia ora” , e hoa mā!", ["kia ora", "hoa", "mā"])
+  hidden = each('\u{200b}', '\u{200e}', '\u{ad}', '\u{feff}')
+  var letters = text.char_list()
+  for spot in spots { letters.insert(Int(spot) % (letters.size + 1), hidden) }
+  pasted = letters.map(c => "{c}").join("")
+  expect marked(pasted, tagged).replace("{hidden}", "") == "“[Kia ora]” , e? [hoa] [mā]!"
+}
