@@ -65,7 +65,9 @@ fn tokens(text: Str) -> List<Token> {
 
     if not c.is_space() and not unicode.is_punctuation_or_symbol(c) { continue }
     if at > start {
-      found.push(Token { start, end: at, key: tags.key(text[start..at]) })
+      // What has only invisible characters isn't a word.
+      key = tags.key(text[start..at])
+      if not key.is_empty() { found.push(Token { start, end: at, key }) }
     }
 
     start = at + c.utf8_size()
