@@ -269,3 +269,10 @@ test "no keys or clicks make the screen panic or go stale, at any size" (
       == desk.app.outline().unused().filter(id => desk.app.outline().collection[id].mentions(key))
   }
 }
+
+fn desk_with(sentence: Sentence) -> Desk { Desk(Outline(Frozen.of([sentence]), "T")) }
+
+test "a line break in a sentence isn't drawn as a question mark" {
+  tagged = ["he", "kurī", "ngeru"].map(name => samples.word(name))
+  expect desk_with(Sentence("1", "He kurī\nHe ngeru", tagged)).shows("│He kurī He ngeru ")
+}
