@@ -276,3 +276,29 @@ test "a line break in a sentence isn't drawn as a question mark" {
   tagged = ["he", "kurī", "ngeru"].map(name => samples.word(name))
   expect desk_with(Sentence("1", "He kurī\nHe ngeru", tagged)).shows("│He kurī He ngeru ")
 }
+
+table Space | written: Str {
+  plain     | " "
+  tab       | "\t"
+  unix      | "\n"
+  windows   | "\r\n"
+}
+
+test "every list shows a sentence's own words, however they're spaced" (spaces: [Space; 3]) {
+  names = ["a", "b", "c"]
+  text = "a{spaces[0].written}b{spaces[1].written}c{spaces[2].written}"
+  sentences = [
+    Sentence("1", text, names.map(name => samples.word(name))),
+    Sentence("2", text, [samples.word("a")]),
+  ]
+
+  var plan = Outline(Frozen.of(sentences), "T")
+  plan.insert(plan.end_of(0), 0)
+  var desk = Desk(plan, (120, 40))
+  expect desk.flowed().contains("a b c ▲3") and desk.flowed().contains("a b c ? +1")
+  desk.press("w\r")
+  expect desk.shows("Bridges (1)") and desk.flowed().contains("│ a b c ? +1 │")
+}
+
+// The screen's text, with one space between its words.
+fn Desk.flowed(self) -> Text { @frame.text().words().list().join(" ") }
