@@ -12,7 +12,7 @@ pub fn row(course: Course, id: SentenceId, place: Place) {
   sentence = course.outline.collection[id]
   fresh = course.new_tags(id, place)
   ui.row(width: :fill, () => {
-    ui.styled_text(paint.sentence(sentence, fresh), wraps: false, width: :fill)
+    ui.styled_text(on_one_line(paint.sentence(sentence, fresh)), wraps: false, width: :fill)
     if not wording.untagged(sentence).is_empty() { ui.label(" ?", style: paint.caution) }
     if not course.is_within_limit(id, place) {
       ui.label(" ▲{fresh.size}", style: paint.alert)
@@ -20,6 +20,11 @@ pub fn row(course: Course, id: SentenceId, place: Place) {
       ui.label(" +{fresh.size}", style: paint.muted)
     }
   })
+}
+
+// A row would draw a line break as "?".
+fn on_one_line(runs: [Run]) -> List<Run> {
+  runs.map(run => Run { ..run, text: run.text.replace("\r\n", " ").replace("\n", " ") })
 }
 
 pub fn details(course: Course, id: SentenceId, place: Place) {
