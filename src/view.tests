@@ -302,3 +302,12 @@ test "every list shows a sentence's own words, however they're spaced" (spaces: 
 
 // The screen's text, with one space between its words.
 fn Desk.flowed(self) -> Text { @frame.text().words().list().join(" ") }
+
+test "a long sentence and its translation can be read to the end" {
+  text = "I te ata nei ka haere mātou ko ōku hoa ki te tātahi ki te kohi pipi mā tō mātou kuia."
+  meaning = "This morning my friends and I went down to the beach to gather pipi for our nanny."
+  var desk = desk_with(Sentence("1", text, [samples.word("ata")], meaning))
+  desk.press("a")
+  expect desk.flowed().contains("{text} {meaning} (1) New here: ata No tag matches: I, te,")
+  expect desk.flowed().contains("tō, mātou, kuia")
+}
