@@ -311,3 +311,34 @@ test "a long sentence and its translation can be read to the end" {
   expect desk.flowed().contains("{text} {meaning} (1) New here: ata No tag matches: I, te,")
   expect desk.flowed().contains("tō, mātou, kuia")
 }
+
+type WordCount = Int where 1 <= it <= 25
+
+fn numbered(stem: Str, count: Size) -> Text { List.filled_by(count, at => "{stem}{at}").join(" ") }
+
+test "whatever is selected can be read whole on a small terminal" (
+  length: WordCount,
+  translated: WordCount,
+) {
+  (text, meaning) = (numbered("kupu", length), numbered("word", translated))
+  tagged = text.words().map(name => samples.word(name))
+  sentences = List.filled_by(10, id => Sentence("{id}", text, tagged, meaning))
+  var plan =
+    Outline(Frozen.of(sentences + [Sentence("steep", text, tagged + [samples.word("x")])]), "T")
+  plan.insert(plan.end_of(0), 10)
+  plan.set_limits(outline.Limits { new_per_sentence: length })
+  var desk = Desk(plan)
+  details = "{text} {meaning} (0) New here: {tags.listed(tagged)}"
+  desk.press("a")
+  expect desk.flowed().contains(details)
+  desk.press("w")
+  expect desk.flowed().contains(desk.app.warnings[0].explain(desk.app.course.value))
+  desk.press("\r")
+  expect desk.in_dialog().contains(details) and desk.shows("Enter add  Esc cancel")
+}
+
+// The text inside the open dialog, which has all but six columns on each side.
+fn Desk.in_dialog(self) -> Text {
+  rows = @frame.text().lines().map(line => line.char_list()).filter(row => row.size > 72)
+  rows.map(row => row[7..73].map(c => "{c}").join("")).join(" ").words().list().join(" ")
+}
