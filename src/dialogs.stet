@@ -77,7 +77,7 @@ fn choose_bridge(edit state: App, offer: Offer) {
 
     bridge = offer.bridges[selected]
     ui.separator()
-    ui.column(height: :fixed(4), () => sentence_view.details(course, bridge.sentence, bridge.place))
+    sentence_view.details_area(() => sentence_view.details(course, bridge.sentence, bridge.place))
     app.select_bridge(selected)
     is_entered = ui.is_pressed(:enter)
     if is_entered { app.add_bridge() }

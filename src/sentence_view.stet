@@ -27,6 +27,15 @@ fn on_one_line(runs: [Run]) -> List<Run> {
   runs.map(run => Run { ..run, text: run.text.replace("\r\n", " ").replace("\n", " ") })
 }
 
+// The room for details. It has four rows, so that the screen stays still from one short sentence to
+// the next, and more for a long one.
+pub fn details_area(content: fn()) {
+  ui.row(height: :at_most(12), () => {
+    ui.column(width: :fixed(0), height: :fixed(4), () => {})
+    ui.column(width: :fill, content)
+  })
+}
+
 pub fn details(course: Course, id: SentenceId, place: Place) {
   sentence = course.outline.collection[id]
   fresh = course.new_tags(id, place)

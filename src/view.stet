@@ -28,7 +28,7 @@ pub fn show(edit app: App) {
     })
   })
 
-  details(app)
+  ui.column(padding: (1, 0), () => sentence_view.details_area(() => details(app)))
   status_line(app)
   if ui.is_pressed(:char('a')) { ui.focus("pile") }
   if ui.is_pressed(:escape) { ui.focus("outline") }
@@ -159,27 +159,25 @@ fn warning_row(app: App, warning: Warning) {
 
 // Says more about whatever is selected in the panel that has the focus.
 fn details(app: App) {
-  ui.column(height: :fixed(4), padding: (1, 0), () => {
-    if ui.has_focus("pile") {
-      if app.pile.get(app.pile_row) is some(id) {
-        sentence_view.details(app.course.value, id, app.cursor)
-      }
-    } else if ui.has_focus("warnings") {
-      ui.text(
-        if app.warnings.get(app.warning_row) is some(warning) {
-          warning.explain(app.course.value)
-        } else {
-          "No step is steep, and no word is overdue."
-        }
-      )
-    } else if sentence_under(app.cursor) is some(place) {
-      sentence_view.details(app.course.value, app.outline().id_at(place), place)
-    } else if app.overdue_in(app.cursor.lesson) is [_, ..] {
-      ui.text("Overdue by the end of this lesson: {tags.listed(app.overdue_in(app.cursor.lesson))}")
-    } else if app.outline().lessons[app.cursor.lesson].sentences.is_empty() {
-      ui.text("This lesson is empty. Press a to choose its sentences from the unused pile.")
+  if ui.has_focus("pile") {
+    if app.pile.get(app.pile_row) is some(id) {
+      sentence_view.details(app.course.value, id, app.cursor)
     }
-  })
+  } else if ui.has_focus("warnings") {
+    ui.text(
+      if app.warnings.get(app.warning_row) is some(warning) {
+        warning.explain(app.course.value)
+      } else {
+        "No step is steep, and no word is overdue."
+      }
+    )
+  } else if sentence_under(app.cursor) is some(place) {
+    sentence_view.details(app.course.value, app.outline().id_at(place), place)
+  } else if app.overdue_in(app.cursor.lesson) is [_, ..] {
+    ui.text("Overdue by the end of this lesson: {tags.listed(app.overdue_in(app.cursor.lesson))}")
+  } else if app.outline().lessons[app.cursor.lesson].sentences.is_empty() {
+    ui.text("This lesson is empty. Press a to choose its sentences from the unused pile.")
+  }
 }
 
 fn status_line(app: App) {
