@@ -1,4 +1,5 @@
 // These tests run the real main on a simulated machine, with a terminal of its own.
+import file_details
 import tasks
 import extra/tui
 import server/scenarios {
@@ -229,5 +230,17 @@ test "s writes the sheets, or says that it couldn't" with scenarios {
     expect read_file("course/sheets.html") is some(page)
       and page.contains("<b>kurī</b>")
       and not page.contains("ngeru")
+  })
+}
+
+fn make_link(at: Path, target: Path) {
+  main_host().run_function(() => file_details.make_symlink(target, at) catch e { panic("{e}") })
+}
+
+test "s doesn't write through a link to the collection" with scenarios {
+  with_course(() => {
+    make_link("course/sheets.html", "sentences.csv")
+    press(open_course(), "s", "The sheets")
+    expect read_file("course/sentences.csv") == spreadsheet
   })
 }
