@@ -244,3 +244,28 @@ test "s doesn't write through a link to the collection" with scenarios {
     expect read_file("course/sentences.csv") == spreadsheet
   })
 }
+
+test "no link in the course's folder lets it replace another file" with scenarios {
+  with_course(() => {
+    at: Path = each("course/sheets.html", "course/outline.json", "course/copies/outline-1.json")
+    target: Path =
+      each("/here/course/sentences.csv", "/here/notes", "/here/course/copies/mine.json")
+    write_file("notes", "shopping list")
+    write_file("course/copies/mine.json", "an earlier copy")
+    program = open_course()
+    make_link(at, target)
+    press(program, "a\rs", "The sheets")
+
+    // A colleague's save makes it write a copy too.
+    _ = tasks.sleep(1s)
+    if not screen(program).contains("Not saved") {
+      write_file("course/outline.json", earlier_outline)
+    }
+
+    program.type_text("\r")
+    expect quit(program) == 1
+    expect read_file("course/sentences.csv") == spreadsheet
+      and read_file("notes") == "shopping list"
+    expect read_file("course/copies/mine.json") == "an earlier copy"
+  })
+}
