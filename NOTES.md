@@ -44,6 +44,7 @@
   the collection's order.
 - A sheet's review words are those that its sentences use and an earlier lesson taught. A word that
   is new in a lesson isn't also review there. Lists are in the order of the lesson.
-- Sheets are written only on request, even if there are warnings, and replace the last ones.
+- Sheets are written only on request, even if there are warnings, and replace the last ones. They
+  aren't written if sheets.html is a symbolic link.
 - A search looks in the text, translation, speaker and tags, and minds macrons. It narrows the pile,
   but not the bridges.

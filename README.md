@@ -56,7 +56,7 @@ and files on trust. None says that the program can't crash.
 | Work counts as saved only once that very outline has been written. A save asks to replace only what this program read or wrote itself. When the screen closes, unsaved work is saved, copied or printed, and a copy never replaces another. | The files' names, saving as you work, signals, crashes, power cuts, disk errors, and several teachers at once. |
 
 Checked at run time: the program can't write to any file but `outline.json`, `sheets.html` and
-those in `copies/`. The proof about macrons rests on a check of each tag as it's read: a spelling
+those in `copies/`. If you make `outline.json` or `copies` a symbolic link, it's followed. The proof about macrons rests on a check of each tag as it's read: a spelling
 whose vowels differ from those of the tag that it seems to match would be a tag of its own.
 
 Only tested, besides the right-hand column: the rest of the screen, the order of the pile, and

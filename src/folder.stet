@@ -119,4 +119,7 @@ pub fn write_sheets(folder: Path, course: Course) {
   io.save(sheets_path(folder), sheets.page(course).text())
 }
 
-fn sheets_path(folder: Path) -> Path { "{folder}/sheets.html" }
+// A save to a path that's made by `inside` refuses a link, which could lead to the collection.
+fn sheets_path(folder: Path) -> Path {
+  folder.inside("sheets.html") else panic("the folder's name isn't empty")
+}
