@@ -269,3 +269,24 @@ test "no link in the course's folder lets it replace another file" with scenario
     expect read_file("course/copies/mine.json") == "an earlier copy"
   })
 }
+
+// The colleague's program has its turn at outline.json, and then waits ten minutes for its disk.
+fn get_colleague_stuck() {
+  write_file("course/outline.json", earlier_outline)
+  colleague = open_course()
+  scenarios.set_disk_fault(:slow(10m))
+  colleague.type_text("nTheirs\r")
+  _ = tasks.sleep(1s)
+  scenarios.set_disk_fault(:ok)
+}
+
+test "a colleague who is stuck in a save doesn't freeze our screen" with scenarios {
+  with_course(() => {
+    get_colleague_stuck()
+    program = open_course()
+    program.type_text("a\r")
+    expect becomes_true(10s, () => screen(program).contains("Not saved"))
+    program.type_text("q")
+    expect program.wait_for_exit(15s) == 1 and saved_ids("copies/outline-1.json") == "a c"
+  })
+}
