@@ -290,3 +290,28 @@ test "a colleague who is stuck in a save doesn't freeze our screen" with scenari
     expect program.wait_for_exit(15s) == 1 and saved_ids("copies/outline-1.json") == "a c"
   })
 }
+
+test "however and whenever we leave, a stuck colleague doesn't cost us our work" with scenarios {
+  with_course(() => {
+    get_colleague_stuck()
+    program = open_course()
+    press(program, "a\r", "Unused (1)")
+    _ = tasks.sleep(each(0s, 2s, 8s))
+    match each(0..3) {
+      0 => program.type_text("q")
+      1 => program.type_text("\x03")
+      else => program.signal(each(:term, :hup))
+    }
+
+    expect program.wait_for_exit(15s) is not none and saved_ids("copies/outline-1.json") == "a c"
+  })
+}
+
+test "a disk that's merely slow still gets its saves" with scenarios {
+  with_course(() => {
+    program = open_course()
+    scenarios.set_disk_fault(:slow(2s))
+    program.type_text("a\rq")
+    expect program.wait_for_exit(15s) == 0 and saved_ids() == "a"
+  })
+}
