@@ -31,6 +31,8 @@
 - Undo goes back to the start of the session, and isn't kept after it.
 - The collection is read once, at the start. A mistake in either file stops the program there.
 - A save that fails is tried again, and what it may have left in the file counts as our own work.
+- A save fails if it takes over five seconds, as when a colleague's program is stuck in one.
+  The next try is half a minute later, or on quitting.
 - The exit code is 0 after q, 130 after Ctrl-C, 1 if it couldn't start or save, and 2 for a wrong
   command line.
 - An empty lesson counts as a lesson in which every word rests.

@@ -4,6 +4,7 @@
 import cli
 import io
 import screen_io { ScreenIo }
+import tasks
 import terminal
 import extra/term_ui as ui
 import ./app { App }
@@ -19,9 +20,15 @@ data Options {
 
 Options is cli.Cli { folder as "FOLDER" }
 
-// How long the program has to finish after a signal such as SIGTERM.
-const time_to_stop = 5s
+// Saves take turns, so without a limit a colleague's program that hung in one would hang ours too.
+const time_to_save = 5s
+
+// How long the program has to finish after a signal such as SIGTERM. It may need a save and a copy.
+const time_to_stop = time_to_save * 3
 const save_interval = 250ms
+
+// The screen stands still during a save, so one that ran out of time isn't tried again at once.
+const rest_after_timeout = 30s
 
 // No key uses Alt, so Esc and a quick second key are always two keys.
 const screen_options = ui.Options { theme: view.theme, uses_alt: false }
@@ -32,7 +39,7 @@ claim never uses files except [files.read, OutlineFile.save, folder.set_aside, f
 // Only a save can mark the work as saved.
 claim never uses App.mark_saved except [State.save]
 
-type State { app: App, file: OutlineFile }
+type State { app: App, file: OutlineFile, has_timed_out: Bool = false }
 
 fn State.save(edit self, path: Path) {
   claim if succeeds { @app.is_saved }
@@ -43,7 +50,7 @@ fn State.save(edit self, path: Path) {
   claim identical(@app.outline(), (old self).app.outline())
 
   if @app.is_saved { return }
-  @file.save(path, @app.outline())
+  tasks.limit_waits(time_to_save, () => @file.save(path, @app.outline()))
   @app.mark_saved()
 }
 
@@ -53,10 +60,18 @@ fn why_unsaved(problem: io.Error) -> LogLine {
 
 // The teacher can go on working after a failure, and the save is tried again.
 fn autosave(path: Path, edit state: State) {
-  if not state.app.is_saved and ui.every("save", save_interval) {
-    state.save(path) catch e {
-      state.app.save_problem = "{why_unsaved(e)}. Quit to keep a copy."
-    }
+  if state.app.is_saved { return }
+  is_due = if state.has_timed_out {
+    ui.every("retry", rest_after_timeout)
+  } else {
+    ui.every("save", save_interval)
+  }
+
+  if not is_due { return }
+  state.has_timed_out = false
+  state.save(path) catch e {
+    state.has_timed_out = e.reason is :busy | :canceled
+    state.app.save_problem = "{why_unsaved(e)}. Quit to keep a copy."
   }
 }
 

@@ -270,19 +270,21 @@ test "no link in the course's folder lets it replace another file" with scenario
   })
 }
 
-// The colleague's program has its turn at outline.json, and then waits ten minutes for its disk.
-fn get_colleague_stuck() {
+// The colleague's program is stopped while it has its turn at outline.json.
+fn stuck_colleague() -> HostProcess {
   write_file("course/outline.json", earlier_outline)
   colleague = open_course()
   scenarios.set_disk_fault(:slow(10m))
   colleague.type_text("nTheirs\r")
   _ = tasks.sleep(1s)
+  colleague.signal(:stop)
   scenarios.set_disk_fault(:ok)
+  colleague
 }
 
 test "a colleague who is stuck in a save doesn't freeze our screen" with scenarios {
   with_course(() => {
-    get_colleague_stuck()
+    _ = stuck_colleague()
     program = open_course()
     program.type_text("a\r")
     expect becomes_true(10s, () => screen(program).contains("Not saved"))
@@ -293,7 +295,7 @@ test "a colleague who is stuck in a save doesn't freeze our screen" with scenari
 
 test "however and whenever we leave, a stuck colleague doesn't cost us our work" with scenarios {
   with_course(() => {
-    get_colleague_stuck()
+    _ = stuck_colleague()
     program = open_course()
     press(program, "a\r", "Unused (1)")
     _ = tasks.sleep(each(0s, 2s, 8s))
@@ -304,6 +306,18 @@ test "however and whenever we leave, a stuck colleague doesn't cost us our work"
     }
 
     expect program.wait_for_exit(15s) is not none and saved_ids("copies/outline-1.json") == "a c"
+  })
+}
+
+test "work goes on while a colleague is stuck, and is saved once they've gone" with scenarios {
+  with_course(() => {
+    colleague = stuck_colleague()
+    program = open_course()
+    program.type_text("a\r")
+    expect becomes_true(10s, () => screen(program).contains("Not saved"))
+    press(program, "\r", "Unused (0)")
+    colleague.signal(:kill)
+    expect becomes_true(1m, () => saved_ids() == "a b c") and quit(program) == 0
   })
 }
 
