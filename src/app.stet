@@ -73,6 +73,16 @@ pub type App {
     }
   }
 
+  // The limits change only when a teacher asks for that.
+  claim every method except [adjust_limits, undo, redo, set_outline, change] {
+    @course.outline.limits == old @course.outline.limits
+  }
+
+  // What was undone can be redone until the next change, and never over the top of that change.
+  claim every method except [undo, redo, set_outline, change] {
+    if @past.size == old @past.size { identical(@undone, old @undone) } else { @undone.is_empty() }
+  }
+
   // Any change can be undone.
   claim every method except [undo, set_outline, change] {
     (identical(@course.outline, old @course.outline) and identical(@past, old @past))
@@ -90,6 +100,8 @@ pub type App {
   }
 
 pub fn App.new(take plan: Outline) -> App {
+  claim identical(result.outline(), plan)
+
   course = Frozen.of(Course(plan))
   var app = App { course, warnings: Frozen.of(warnings.find(course.value)) }
   app.sort_pile()
@@ -203,6 +215,10 @@ pub fn App.redo(edit self) {
 }
 
 pub fn App.add_from_pile(edit self) {
+  claim if (old @pile).get(old @pile_row) is some(id) {
+    is_with_sentence(@outline().lessons, (old self).outline().lessons, old @cursor, id)
+  }
+
   id = @pile.get(@pile_row) else return
   place = @cursor
 
@@ -324,6 +340,11 @@ pub fn App.overdue_in(self, lesson: Size) -> List<Tag> {
 }
 
 pub fn App.offer_bridges(edit self, row: Size) {
+  // The claim that an offer is exact would also hold if none were ever made.
+  claim if (old @warnings).get(row) is some(warning) {
+    @offer is some(offer) and offer.warning == warning
+  }
+
   @select_warning(row)
   warning = @warnings.get(row) else return
   @offer = Offer { warning, bridges: Frozen.of(bridges.suggest(@course.value, warning)) }
