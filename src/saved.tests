@@ -31,3 +31,13 @@ test "a file that was edited badly is refused" {
   expect read_lessons(lesson, limits: `{"new_per_sentence":0}`) fails json.Error { .. }
   expect read_lessons(lesson, limits: `{"misspelled":2}`) fails json.Error { .. }
 }
+
+const sample_sentences: Str = embed "../sample/sentences.csv"
+const sample_outline: [u8] = embed "../sample/outline.json"
+
+// `stet test --thorough` also reads damaged copies of both files.
+test "the sample course is read, and saved again as it was" {
+  (plan, _) = decode(sample_outline, Frozen.of(collection.parse(sample_sentences)))
+  expect plan.collection.size == 36 and encode(plan).bytes == sample_outline
+  expect lessons_of(plan)[3] == "He ringa tēnei., He kēkē tēnei., He nui te waewae."
+}
