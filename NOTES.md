@@ -7,8 +7,16 @@
   the teachers set and which starts at 3. Patterns get no such warning.
 - **Is a word that nobody tagged still met?** Here only tags are counted, since only the teachers
   know that "kitea" is a form of "kite". The screen names the words of a sentence that have no tag.
+  So a sentence of twenty words with one tag passes as a bridge within a limit of 1, marked only by
+  `?`, and can come first. Such bridges could be left out, or listed last.
 - **Are "ā", "aa" and "ä" one spelling?** Here they're three. Merging them could join two real
   words, so a collection has to keep to one way of writing long vowels.
+- **Should a slip in the spreadsheet be guessed at?** Here it's read as typed, with no warning. The
+  tag `tēnei.` isn't `tēnei`, so that word is new twice, but dropping punctuation would join the
+  ending `-tia` to the word `tia`. Two words on separate lines of a cell are one tag, like `kia ora`.
+  A column headed `pattern` is the teachers' own, so its patterns aren't counted.
+- **Should work be copied as soon as a colleague's save blocks it?** Here the screen says "Not
+  saved", and the copy is made on leaving. Until then a power cut loses whatever wasn't saved.
 
 ## Rules that must always hold
 1. Each word is counted as new exactly once, in the first sentence that has it, however we have

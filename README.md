@@ -53,11 +53,12 @@ and files on trust. None says that the program can't crash.
 | No sentence is in the lessons twice. Adding, moving or removing a sentence, and adding, renaming, moving or removing a lesson, change nothing else. The sentence that's added from the pile is the selected one. A sentence leaves the lessons only by removal, undo or redo, the limits change only by adjusting them, undo or redo, and no action changes the collection. | Which action a key asks for, and at which place. |
 | Every change can be undone, and undo and redo restore the outline exactly. What was undone can be redone until the next change, and not after it. | Their keys, and where the selection ends up. |
 | A saved outline is accepted and reads back as it was, even after the spreadsheet is sorted or corrected, if the ids that it uses are still there. `--drop-missing` drops only the missing sentences. | Opening the file, and the copy that's kept before dropping. |
-| Work counts as saved only once that very outline has been written. A save asks to replace only what this program read or wrote itself. When the screen closes, unsaved work is saved, copied or printed, and a copy never replaces another. | The files' names, saving as you work, signals, crashes, power cuts, disk errors, and several teachers at once. |
+| Work counts as saved only once that very outline has been written. A save asks to replace only what this program read or wrote itself. When the screen closes, unsaved work is saved, copied or printed, and a copy never replaces another. | The files' names, saving as you work, signals, crashes, power cuts, disk errors, several teachers at once, and giving up on a save that hangs. |
 
-Checked at run time: the program can't write to any file but `outline.json`, `sheets.html` and
-those in `copies/`. If you make `outline.json` or `copies` a symbolic link, it's followed. The proof about macrons rests on a check of each tag as it's read: a spelling
-whose vowels differ from those of the tag that it seems to match would be a tag of its own.
+Checked at run time: the program can't write to any file but `outline.json`, `sheets.html` and those
+in `copies/`. If you make `outline.json` or `copies` a symbolic link, it's followed. The proof about
+macrons rests on a check of each tag as it's read: a spelling whose vowels differ from those of the
+tag that it seems to match would be a tag of its own.
 
 Only tested, besides the right-hand column: the rest of the screen, the order of the pile, and
 searching. A script works on a course of 20,000 sentences, where a key was measured at about a tenth
