@@ -1,22 +1,14 @@
 # Notes
 
 ## Open questions about the spec
-- **What does the limit on new material measure?** Here it's the new words and new patterns of one
-  sentence, added together, and it starts at 1. A whole lesson has no limit, but its total is shown.
-- **How long is "too long" for a word to go unused?** Here it's a number of lessons in a row, which
-  the teachers set and which starts at 3. Patterns get no such warning.
 - **Is a word that nobody tagged still met?** Here only tags are counted, since only the teachers
   know that "kitea" is a form of "kite". The screen names the words of a sentence that have no tag.
   So a sentence of twenty words with one tag passes as a bridge within a limit of 1, marked only by
   `?`, and can come first. Such bridges could be left out, or listed last.
-- **Are "ā", "aa" and "ä" one spelling?** Here they're three. Merging them could join two real
-  words, so a collection has to keep to one way of writing long vowels.
 - **Should a slip in the spreadsheet be guessed at?** Here it's read as typed, with no warning. The
   tag `tēnei.` isn't `tēnei`, so that word is new twice, but dropping punctuation would join the
   ending `-tia` to the word `tia`. Two words on separate lines of a cell are one tag, like `kia ora`.
   A column headed `pattern` is the teachers' own, so its patterns aren't counted.
-- **Should work be copied as soon as a colleague's save blocks it?** Here the screen says "Not
-  saved", and the copy is made on leaving. Until then a power cut loses whatever wasn't saved.
 
 ## Rules that must always hold
 1. Each word is counted as new exactly once, in the first sentence that has it, however we have
@@ -30,6 +22,10 @@
    colleague's, and our collection is never changed.
 
 ## Other rules
+- The limit on new material is for one sentence, on its words and patterns together. It starts
+  at 1. A whole lesson has no limit, but its total is shown.
+- Rest is counted in lessons, and only for words. The limit on it starts at 3 lessons in a row.
+- ā, aa and ä are three spellings, so a collection has to keep to one way of writing long vowels.
 - Tags that differ only in capitals, spacing or invisible characters are one tag, spelled as the
   collection first has it. A space between two words does count, so `kia ora` isn't `kiaora`.
 - A comma separates word tags as `;` does, but not patterns. Neither one separates inside a pair of
@@ -38,6 +34,7 @@
 - A sentence is in one lesson at most, and there's always at least one lesson.
 - Undo goes back to the start of the session, and isn't kept after it.
 - The collection is read once, at the start. A mistake in either file stops the program there.
+- Work that a colleague's save blocks is copied on leaving, since the screen tells us to quit.
 - A save that fails is tried again, and what it may have left in the file counts as our own work.
 - A save fails if it takes over five seconds, as when a colleague's program is stuck in one.
   The next try is half a minute later, or on quitting.
