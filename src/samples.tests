@@ -39,6 +39,34 @@ fn texts(group: Str) -> List<Text> {
   if group.is_empty() { [] } else { group.split(',').map(text => copy text.trim()) }
 }
 
+// `rows` are a spreadsheet's, without its headings. Each lesson lists the rows that it has, from 0.
+pub fn outline_from(rows: [Str], lessons: [List<Size>]) -> Outline {
+  var spreadsheet = "id,sentence,words,patterns\n"
+  for at, row in rows { spreadsheet.add("{at},{row}\n") }
+  var built = Outline(Frozen.of(collection.parse(spreadsheet)), "L1")
+  for at, lesson in lessons {
+    if at > 0 { built.add_lesson(at, "L{at + 1}") }
+    for id in lesson { built.insert(built.end_of(at), id) }
+  }
+
+  built
+}
+
+// "kurī" is overdue in lesson 3, and nobody has tagged Hemi.
+pub fn outline_with_hemi() -> Outline {
+  rows = [
+    "Kurī!,kurī,",
+    `"Hemi, HEMI, he kurī!",he; kurī,`,
+    `"Kurī, Hemi!",kurī,`,
+    "He kurī.,he; kurī,",
+    `"Kurī, kurī!",kurī,`,
+  ]
+
+  var built = outline_from(rows, [[0], [], []])
+  built.set_limits(Limits { unused_lessons: 1 })
+  built
+}
+
 // The lessons, written as `outline_of` takes them.
 pub fn lessons_of(shown: Outline) -> List<Text> {
   shown.lessons.map(lesson => lesson.sentences.map(id => shown.collection[id].text).join(", "))

@@ -1,4 +1,4 @@
-import ./samples { Drawn, outline_of }
+import ./samples { Drawn, outline_of, outline_with_hemi }
 
 // Reads back the list under this heading from each sheet of the finished page.
 fn printed(plan: Outline, heading: Str) -> List<Text> {
@@ -14,6 +14,12 @@ test "each sheet has its own new and review words" {
   expect printed(plan, "New words") == ["he keke wai", "", "kēkē te", ""]
   expect printed(plan, "Review words") == ["", "", "he", "keke te"]
   expect printed(plan, "New patterns") == ["#he", "", "#te", ""]
+}
+
+test "a word with no tag is on neither list" {
+  var plan = outline_with_hemi()
+  plan.insert(plan.end_of(2), 1)
+  expect printed(plan, "New words")[2] == "he" and printed(plan, "Review words")[2] == "kurī"
 }
 
 test "a sentence is printed as it was given, with its new words in bold" {

@@ -2,7 +2,7 @@
 import ./collection { Sentence }
 import ./course { Course }
 import ./outline { Outline }
-import ./samples { Drawn, lessons_of, outline_of }
+import ./samples { Drawn, lessons_of, outline_from, outline_of, outline_with_hemi }
 
 const right = "\x1b[C"
 const left = "\x1b[D"
@@ -163,6 +163,40 @@ test "an offer is withdrawn by any change, so a bridge that no longer fits can't
   app.adjust_limits(new_per_sentence: -1)
   app.add_bridge()
   expect app.offer is none and lessons_of(app.outline()) == ["a b c"]
+}
+
+fn Desk.bridges(self) -> List<Text> {
+  offer = @app.offer else panic("no offer is open")
+  offer.bridges.map(bridge => @app.outline().collection[bridge.sentence].text)
+}
+
+test "a sentence isn't a bridge if its untagged words put it over the limit" {
+  rows = ["He kurī.,he; kurī,", "He tino ātaahua rawa atu.,he,", "Kurī!,kurī,"]
+  var desk = Desk(outline_from(rows, [[0]]))
+  desk.press("w\r")
+  expect desk.bridges() == ["Kurī!"]
+  expect desk.shows("1 sentence was left out for words with no tag.")
+
+  desk = Desk(outline_from(rows[..2], [[0]]))
+  desk.press("w\r")
+  expect desk.shows("No bridge") and desk.shows("1 sentence was left out for words with no tag.")
+}
+
+test "each different untagged word counts once, toward the limit and in the order of bridges" {
+  var desk = Desk(outline_with_hemi())
+  desk.press("w\r")
+  expect desk.bridges() == ["Kurī, kurī!", "Kurī, Hemi!", "He kurī."]
+  expect desk.shows("1 sentence was left out")
+  desk.press("{escape}+\r")
+  expect desk.bridges() == ["Kurī, kurī!", "Kurī, Hemi!", "He kurī.", "Hemi, HEMI, he kurī!"]
+  expect not desk.shows("left out")
+}
+
+test "a sentence that's no bridge can be added by hand, and then goes by its tags" {
+  var desk = Desk(outline_with_hemi())
+  desk.press("{right}{right}a{down}{down}\r")
+  expect desk.lessons() == ["Kurī!", "", "Hemi, HEMI, he kurī!"]
+  expect desk.flowed().contains("Hemi, HEMI, he kurī! ? +1") and desk.shows("Warnings (0)")
 }
 
 test "a macron that's missing from a tag is pointed out" {
