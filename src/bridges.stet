@@ -3,13 +3,16 @@ import ./course { Course, is_met_before }
 import ./outline { Outline, Place, SentenceId, is_with_sentence }
 import ./tags { Tag }
 import ./warnings { Warning, is_steep }
+import ./wording
 
 // A bridge only points into the collection, so it has no text of its own that could differ.
 pub data Bridge { sentence: SentenceId, place: Place }
 
 // The limit is stated from the outline alone, and not from the course's record of first places.
+// Nobody knows whether a learner has met a word that has no tag, so it's taken to be new.
 pub spec fn is_gentle(plan: Outline, id: SentenceId, place: Place) -> Bool {
   plan.collection[id].tags.count(tag => not is_met_before(plan, tag, place))
+      + wording.untagged_count(plan.collection[id])
     <= plan.limits.new_per_sentence
 }
 

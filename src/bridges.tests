@@ -1,5 +1,6 @@
+import unicode
 import ./outline { Limits }
-import ./samples { Drawn, lessons_of, outline_of, place }
+import ./samples { Drawn, Few, lessons_of, outline_from, outline_of, place }
 
 fn offers(plan: Outline) -> List<Text> {
   course = Course(plan)
@@ -58,5 +59,60 @@ test "any bridge eases its warning, and makes no step steeper" (drawn: Drawn) {
         :overdue(_) => expect not warnings.find(Course(bridged)).has(warning)
       }
     }
+  }
+}
+
+// One word of a sentence. It has a tag if any of its uses there has.
+data Use { pick: Few, is_tagged: Bool, is_shouted: Bool }
+
+type Uses = List<Use> where 1 <= it.size <= 5
+
+fn Use.word(self) -> Text {
+  ["he", "keke", "kēkē", "kaka", "kākā", "wai", "hemi", "e"][@pick]
+}
+
+fn tagged(said: [Use]) -> Set<Text> {
+  Set.of(said.filter(use => use.is_tagged).map(use => use.word()))
+}
+
+fn row_of(said: [Use]) -> Text {
+  text = said.map(use => if use.is_shouted { unicode.upper(use.word()) } else { use.word() })
+  "{text.join(" ")}.,{tagged(said).keys().join(";")},"
+}
+
+// Lesson 1 has `first` and lesson 3 has `last`, so there can be either kind of warning.
+test "bridges are those of a teacher who takes every untagged word to be new" (
+  first: Uses,
+  last: Uses,
+  unused: List<Uses>,
+) {
+  limit = each(1..=3)
+  sentences = [first, last] + unused
+  rows = sentences.map(said => row_of(said))
+  var plan = outline_from(rows.map(row => row[..]), [[0], [], [1]])
+  plan.set_limits(Limits { new_per_sentence: limit, unused_lessons: 1 })
+  course = Course(plan)
+  for warning in warnings.find(course) {
+    (known, wanted) = match warning {
+      :steep(step) => if step.lesson == 0 {
+        (Set<Text>(), tagged(first))
+      } else {
+        (tagged(first), tagged(last).difference(tagged(first)))
+      }
+      :overdue(overdue) => (tagged(first).union(tagged(last)), Set.of([overdue.word.name]))
+    }
+
+    var ranked = List<(Int, Int, Int)>()
+    for id in 2..sentences.size {
+      taught = tagged(sentences[id])
+      untagged = Set.of(sentences[id].map(use => use.word())).difference(taught).size
+      fresh = taught.difference(known)
+      useful = taught.intersection(wanted).size
+      if useful == 0 or fresh.size + untagged > limit { continue }
+      ranked.push((fresh.difference(wanted).size + untagged, -useful, id))
+    }
+
+    expect suggest(course, warning).map(bridge => Int(bridge.sentence))
+      == ranked.sorted().map(entry => entry.2)
   }
 }

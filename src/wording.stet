@@ -41,6 +41,11 @@ pub fn untagged(sentence: Sentence) -> List<Text> {
   pieces(sentence).filter(piece => piece.role is :untagged).map(piece => piece.text)
 }
 
+// Capitals don't make another word, and macrons do.
+pub fn untagged_count(sentence: Sentence) -> Size {
+  Set.of(untagged(sentence).map(word => tags.key(word))).size
+}
+
 // The role of the words that `keys` starts with, and how many words that covers.
 fn longest_match(phrases: [(Tag, List<Text>)], keys: [Text]) -> (Role, Size) {
   var role = Role.untagged, length = 0
