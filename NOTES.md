@@ -1,10 +1,6 @@
 # Notes
 
 ## Open questions about the spec
-- **Is a word that nobody tagged still met?** Here only tags are counted, since only the teachers
-  know that "kitea" is a form of "kite". The screen names the words of a sentence that have no tag.
-  So a sentence of twenty words with one tag passes as a bridge within a limit of 1, marked only by
-  `?`, and can come first. Such bridges could be left out, or listed last.
 - **Should a slip in the spreadsheet be guessed at?** Here it's read as typed, with no warning. The
   tag `tēnei.` isn't `tēnei`, so that word is new twice, but dropping punctuation would join the
   ending `-tia` to the word `tia`. Two words on separate lines of a cell are one tag, like `kia ora`.
@@ -15,7 +11,8 @@
    moved things around.
 2. Words that differ by a long-vowel mark are different words.
 3. A suggested bridge is one of our own unused sentences, exactly as the speaker gave it.
-4. A suggested bridge stays within our limit on new material, in the place where it goes.
+4. A suggested bridge stays within our limit on new material, in the place where it goes, even if
+   every word that we didn't tag is new to the learner.
 5. We're warned of every steep step and every word left unused too long, and of nothing else.
 6. A sheet's lists of new and review words are right for that lesson.
 7. Our work is never lost: no move drops or doubles a sentence, a save never overwrites a
@@ -47,8 +44,14 @@
 - A bridge for a steep step goes just before it, and teaches at least one of its new things. If the
   step is still steep, its warning stays, and another bridge can follow.
 - A bridge for an overdue word goes at the end of the lesson where the word was due.
-- Bridges that add least other new material come first, then those that help most, and ties keep
-  the collection's order.
+- In choosing bridges, each different word that no tag of its sentence matches is one more new
+  thing, even if it's a name or was met earlier. Macrons make words different, and capitals don't.
+  Colors, counts, warnings, the pile and the sheets go by tags alone.
+- Those words are the ones that the screen lists after "No tag matches". So a number is a word, and
+  so is each part of a name with hyphens.
+- Bridges that add least other new material come first, counting their untagged words. Then come
+  those that help most, and ties keep the collection's order.
+- An offer says how many sentences only their untagged words keep out, also when no bridge is left.
 - A sheet's review words are those that its sentences use and an earlier lesson taught. A word that
   is new in a lesson isn't also review there. Lists are in the order of the lesson.
 - Sheets are written only on request, even if there are warnings, and replace the last ones. They

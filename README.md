@@ -38,6 +38,9 @@ New words are green, and new ‹patterns› are magenta. `+1` is how much a sent
 and sorted for the place just below `▸`, which is where Enter would add a sentence. `j` and `k` move
 the selected sentence or lesson, and `u` undoes. The top line has your two limits and their keys.
 
+In choosing bridges, each different word that no tag matches counts as new too. The offer says how
+many sentences that leaves out. Finish their tags, or add one by hand from the pile.
+
 ## How far you can rely on it
 Each proof is about work that the program finishes, and takes Stet's libraries for CSV, JSON, Unicode
 and files on trust. None says that the program can't crash.
@@ -48,7 +51,7 @@ and files on trust. None says that the program can't crash.
 | Each tag has the long and short vowels that you typed, so words that differ by a macron are never one word. | Splitting a cell into tags, keeping words apart that differ in other ways (ä too), and joining those that differ only in capitals, spacing or how a macron was typed. |
 | Going by the tags, each word and pattern is counted as new exactly once, in the first sentence that has it. Coloring a sentence for the screen leaves its text as it is. | Which words the screen colors and the sheets put in bold, and drawing them. |
 | After every change, each steep step and each overdue word has one warning, and nothing else has any. | Their order and wording. |
-| Asking for a warning's bridges opens an offer. The bridges on offer are exactly the unused sentences that help and are within your present limit where they'd go, each once. The one that's added is the selected sentence of your collection, isn't a steep step, and moves nothing else. | Their order, and that adding one eases its warning and makes no other step steeper. |
+| Asking for a warning's bridges opens an offer. The bridges on offer are exactly the unused sentences that help and are within your present limit where they'd go, each once, with the untagged words that were found counted as new. Those left out are exactly the ones that only such words keep out. The one that's added is the selected sentence of your collection, isn't a steep step, and moves nothing else. | Finding and counting the untagged words, the order of the bridges, showing how many were left out, and that adding one eases its warning and makes no other step steeper. |
 | A lesson's new words are those that it uses and no earlier lesson does, and its review words are the rest of those that it uses. No list has a word twice, and each word is new in just one lesson. | The order of a list, and putting the lists and sentences on the printed page. |
 | No sentence is in the lessons twice. Adding, moving or removing a sentence, and adding, renaming, moving or removing a lesson, change nothing else. The sentence that's added from the pile is the selected one. A sentence leaves the lessons only by removal, undo or redo, the limits change only by adjusting them, undo or redo, and no action changes the collection. | Which action a key asks for, and at which place. |
 | Every change can be undone, and undo and redo restore the outline exactly. What was undone can be redone until the next change, and not after it. | Their keys, and where the selection ends up. |

@@ -1,6 +1,6 @@
 // The state of the interface, and what a teacher can do to it. Nothing here draws or uses a file.
 import unicode
-import ./bridges { Bridge }
+import ./bridges { Bridge, Suggestion }
 import ./course { Course }
 import ./outline {
   Limit, Limits, Outline, Place, SentenceId, is_with_sentence, times_used, untitled,
@@ -10,7 +10,7 @@ import ./warnings { Warning, is_steep }
 
 pub type Direction = up | down
 
-pub data Offer { warning: Warning, bridges: Frozen<List<Bridge>>, selected: Size = 0 }
+pub data Offer { warning: Warning, found: Frozen<Suggestion>, selected: Size = 0 }
 
 pub type Dialog =
   | new_lesson(title: Text)
@@ -51,7 +51,8 @@ pub type App {
   claim warnings.are_exact(@warnings.value, @course.outline)
   claim if @offer is some(offer) {
     @warnings.has(offer.warning)
-      and bridges.are_exact(offer.bridges.value, @course.outline, offer.warning)
+      and bridges.are_exact(offer.found.bridges, @course.outline, offer.warning)
+      and bridges.are_left_out(offer.found.left_out, @course.outline, offer.warning)
   }
 
   // The rules below leave out the private steps `change` and `set_outline` where they have to, but
@@ -347,7 +348,7 @@ pub fn App.offer_bridges(edit self, row: Size) {
 
   @select_warning(row)
   warning = @warnings.get(row) else return
-  @offer = Offer { warning, bridges: Frozen.of(bridges.suggest(@course.value, warning)) }
+  @offer = Offer { warning, found: Frozen.of(bridges.suggest(@course.value, warning)) }
 }
 
 pub fn App.offer_bridges_here(edit self) {
@@ -364,7 +365,7 @@ pub fn App.close_dialog(edit self) { (@dialog, @offer) = (none, none) }
 
 pub fn App.selected_bridge(self) -> Bridge? {
   offer = try @offer
-  offer.bridges.get(offer.selected)
+  offer.found.bridges.get(offer.selected)
 }
 
 pub fn App.add_bridge(edit self) {

@@ -8,12 +8,18 @@ import ./wording
 // A bridge only points into the collection, so it has no text of its own that could differ.
 pub data Bridge { sentence: SentenceId, place: Place }
 
+// `left_out` has the sentences that would be bridges too, but for their words with no tag.
+pub data Suggestion { bridges: List<Bridge>, left_out: List<SentenceId> }
+
 // The limit is stated from the outline alone, and not from the course's record of first places.
+spec fn room_after_tags(plan: Outline, id: SentenceId, place: Place) -> Int {
+  plan.limits.new_per_sentence
+    - plan.collection[id].tags.count(tag => not is_met_before(plan, tag, place))
+}
+
 // Nobody knows whether a learner has met a word that has no tag, so it's taken to be new.
 pub spec fn is_gentle(plan: Outline, id: SentenceId, place: Place) -> Bool {
-  plan.collection[id].tags.count(tag => not is_met_before(plan, tag, place))
-      + wording.untagged_count(plan.collection[id])
-    <= plan.limits.new_per_sentence
+  wording.untagged_count(plan.collection[id]) <= room_after_tags(plan, id, place)
 }
 
 // It teaches part of the steep step just before it, or uses the overdue word just in time.
@@ -40,14 +46,29 @@ pub spec fn are_exact(offered: [Bridge], plan: Outline, warning: Warning) -> Boo
   }
 }
 
+// The list has each sentence once that helps, and that only its untagged words put over the limit.
+pub spec fn are_left_out(ids: [SentenceId], plan: Outline, warning: Warning) -> Bool {
+  (warning is not :overdue(overdue) or overdue.due < plan.lessons.size)
+    and ids.all_distinct(id => id)
+    and every id: SentenceId {
+      place = warning.place(plan)
+      ids.has(id)
+        == (plan.is_unused(id)
+          and room_after_tags(plan, id, place) >= 0
+          and not is_gentle(plan, id, place)
+          and helps(plan, Bridge { sentence: id, place }, warning))
+    }
+}
+
 // Those that add least besides what's wanted come first, and then those that have most of it.
-pub fn suggest(course: Course, warning: Warning) -> List<Bridge> {
+pub fn suggest(course: Course, warning: Warning) -> Suggestion {
   require match warning {
     :steep(step) => course.outline.has_sentence_at(step)
     :overdue(overdue) => overdue.due < course.outline.lessons.size
   }
 
-  claim are_exact(result, course.outline, warning)
+  claim are_exact(result.bridges, course.outline, warning)
+  claim are_left_out(result.left_out, course.outline, warning)
 
   place = warning.place(course.outline)
   wanted: List<Tag> = match warning {
@@ -55,16 +76,42 @@ pub fn suggest(course: Course, warning: Warning) -> List<Bridge> {
     :overdue(overdue) => [overdue.word]
   }
 
-  candidates(course, place, wanted)
-    .sorted_by(id => rank(course, id, place, wanted))
+  helpful = candidates(course, place, wanted)
+  gentle = gentle_among(course, helpful, place)
+  bridges = gentle.keys()
+    .sorted_by(id => rank(course, id, place, wanted, gentle[id]))
     .map(id => Bridge { sentence: id, place })
+  prove every bridge: Bridge {
+    bridges.has(bridge) == (bridge.place == place and gentle.has(bridge.sentence))
+  }
+
+  Suggestion { bridges, left_out: helpful.filter(id => not gentle.has(id)) }
 }
 
+// Each comes with its count of untagged words, since those are slow to find again.
+fn gentle_among(course: Course, ids: [SentenceId], place: Place) -> Map<SentenceId, Size> {
+  proved require every id in ids { id < course.outline.collection.size }
+  claim every id: SentenceId {
+    result.has(id) == (ids.has(id) and is_gentle(course.outline, id, place))
+  }
+
+  var gentle = Map<SentenceId, Size>()
+  for id in ids {
+    untagged = wording.untagged_count(course.outline.collection[id])
+    if course.new_count(id, place) + untagged <= course.outline.limits.new_per_sentence {
+      gentle[id] = untagged
+    }
+  }
+
+  gentle
+}
+
+// The sentences that would do, going by their tags alone.
 fn candidates(course: Course, place: Place, wanted: [Tag]) -> List<SentenceId> {
   claim every id: SentenceId {
     result.has(id)
       == (course.outline.is_unused(id)
-        and is_gentle(course.outline, id, place)
+        and room_after_tags(course.outline, id, place) >= 0
         and any tag in course.outline.collection[id].tags { wanted.has(tag) })
   }
 
@@ -76,10 +123,10 @@ fn candidates(course: Course, place: Place, wanted: [Tag]) -> List<SentenceId> {
   })
 }
 
-fn rank(course: Course, id: SentenceId, place: Place, wanted: [Tag]) -> (Int, Int) {
+fn rank(course: Course, id: SentenceId, place: Place, wanted: [Tag], untagged: Size) -> (Int, Int) {
   extra = course.new_tags(id, place).count(tag => not wanted.has(tag))
   useful = course.outline.collection[id].tags.count(tag => wanted.has(tag))
-  (extra, -useful)
+  (extra + untagged, -useful)
 }
 
 pub fn Bridge.add_to(self, edit plan: Outline) {

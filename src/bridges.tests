@@ -4,7 +4,8 @@ import ./samples { Drawn, Few, lessons_of, outline_from, outline_of, place }
 
 fn offers(plan: Outline) -> List<Text> {
   course = Course(plan)
-  suggest(course, warnings.find(course)[0]).map(bridge => plan.collection[bridge.sentence].text)
+  suggest(course, warnings.find(course)[0]).bridges
+    .map(bridge => plan.collection[bridge.sentence].text)
 }
 
 test "a steep step is offered what teaches part of it, within the limit" {
@@ -26,7 +27,7 @@ test "an overdue word comes back at the end of the lesson where it's due" {
     outline_of(["kēkē", "he", "he, he nui"], unused: "he keke, kēkē wai, kēkē nui, kēkē wai pai")
   plan.set_limits(Limits { unused_lessons: 1 })
   expect offers(plan) == ["kēkē nui", "kēkē wai"]
-  suggest(Course(plan), warnings.find(Course(plan))[0])[0].add_to(edit plan)
+  suggest(Course(plan), warnings.find(Course(plan))[0]).bridges[0].add_to(edit plan)
   expect lessons_of(plan) == ["kēkē", "he", "he, he nui, kēkē nui"]
   expect warnings.find(Course(plan)).is_empty()
 }
@@ -48,7 +49,7 @@ test "any bridge eases its warning, and makes no step steeper" (drawn: Drawn) {
   course = Course(plan)
   before = steps(plan)
   for warning in warnings.find(course) {
-    for bridge in suggest(course, warning) {
+    for bridge in suggest(course, warning).bridges {
       var bridged = copy plan
       bridge.add_to(edit bridged)
       after = steps(bridged)
@@ -102,17 +103,23 @@ test "bridges are those of a teacher who takes every untagged word to be new" (
       :overdue(overdue) => (tagged(first).union(tagged(last)), Set.of([overdue.word.name]))
     }
 
-    var ranked = List<(Int, Int, Int)>()
+    var ranked = List<(Int, Int, Int)>(), left_out = List<SentenceId>()
     for id in 2..sentences.size {
       taught = tagged(sentences[id])
       untagged = Set.of(sentences[id].map(use => use.word())).difference(taught).size
       fresh = taught.difference(known)
       useful = taught.intersection(wanted).size
-      if useful == 0 or fresh.size + untagged > limit { continue }
-      ranked.push((fresh.difference(wanted).size + untagged, -useful, id))
+      if useful == 0 or fresh.size > limit { continue }
+      if fresh.size + untagged > limit {
+        left_out.push(id)
+      } else {
+        ranked.push((fresh.difference(wanted).size + untagged, -useful, id))
+      }
     }
 
-    expect suggest(course, warning).map(bridge => Int(bridge.sentence))
+    found = suggest(course, warning)
+    expect found.left_out == left_out
+    expect found.bridges.map(bridge => Int(bridge.sentence))
       == ranked.sorted().map(entry => entry.2)
   }
 }

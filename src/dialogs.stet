@@ -7,7 +7,7 @@ import ./sentence_view
 
 pub fn show(edit app: App) {
   if copy app.offer is some(offer) {
-    if offer.bridges.is_empty() {
+    if offer.found.bridges.is_empty() {
       no_bridge(edit app, offer)
     } else {
       choose_bridge(edit app, offer)
@@ -67,15 +67,17 @@ fn move_to(edit state: App, selected: Size) {
 }
 
 fn choose_bridge(edit state: App, offer: Offer) {
-  modal(edit state, "Bridges ({offer.bridges.size})", "Enter add  Esc cancel", (edit app) => {
+  bridges = offer.found.bridges
+  modal(edit state, "Bridges ({bridges.size})", "Enter add  Esc cancel", (edit app) => {
     course = app.course.value
     ui.text(offer.warning.explain(course))
+    left_out_line(offer)
     ui.separator()
-    selected = ui.list("bridges", offer.bridges.size, offer.selected, height: :at_most(8), at => {
-      sentence_view.row(course, offer.bridges[at].sentence, offer.bridges[at].place)
+    selected = ui.list("bridges", bridges.size, offer.selected, height: :at_most(8), at => {
+      sentence_view.row(course, bridges[at].sentence, bridges[at].place)
     })
 
-    bridge = offer.bridges[selected]
+    bridge = bridges[selected]
     ui.separator()
     sentence_view.details_area(() => sentence_view.details(course, bridge.sentence, bridge.place))
     app.select_bridge(selected)
@@ -88,12 +90,19 @@ fn choose_bridge(edit state: App, offer: Offer) {
 fn no_bridge(edit state: App, offer: Offer) {
   modal(edit state, "No bridge", "Esc close", (edit app) => {
     ui.text(offer.warning.explain(app.course.value))
+    left_out_line(offer)
     ui.separator()
     ui.text(
       "No unused sentence helps here within your limit. You could move a sentence, or ask a speaker for a new one."
     )
     ui.is_pressed(:enter)
   })
+}
+
+fn left_out_line(offer: Offer) {
+  if offer.found.left_out.is_empty() { return }
+  count = offer.found.left_out.size.with_noun("sentence was", "sentences were")
+  ui.text("{count} left out for words with no tag.", style: paint.caution)
 }
 
 fn search(edit state: App, take typed: Text) {

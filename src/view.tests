@@ -167,7 +167,7 @@ test "an offer is withdrawn by any change, so a bridge that no longer fits can't
 
 fn Desk.bridges(self) -> List<Text> {
   offer = @app.offer else panic("no offer is open")
-  offer.bridges.map(bridge => @app.outline().collection[bridge.sentence].text)
+  offer.found.bridges.map(bridge => @app.outline().collection[bridge.sentence].text)
 }
 
 test "a sentence isn't a bridge if its untagged words put it over the limit" {
@@ -319,7 +319,7 @@ table Space | written: Str {
 }
 
 test "every list shows a sentence's own words, however they're spaced" (spaces: [Space; 3]) {
-  names = ["a", "b", "c"]
+  names = ["a", "b", "c", "d"]
   text = "a{spaces[0].written}b{spaces[1].written}c{spaces[2].written}"
   sentences = [
     Sentence("1", text, names.map(name => samples.word(name))),
@@ -328,8 +328,9 @@ test "every list shows a sentence's own words, however they're spaced" (spaces: 
 
   var plan = Outline(Frozen.of(sentences), "T")
   plan.insert(plan.end_of(0), 0)
+  plan.set_limits(outline.Limits { new_per_sentence: 3 })
   var desk = Desk(plan, (120, 40))
-  expect desk.flowed().contains("a b c ▲3") and desk.flowed().contains("a b c ? +1")
+  expect desk.flowed().contains("a b c ‹d› ▲4") and desk.flowed().contains("a b c ? +1")
   desk.press("w\r")
   expect desk.shows("Bridges (1)") and desk.flowed().contains("│ a b c ? +1 │")
 }
@@ -357,8 +358,10 @@ test "whatever is selected can be read whole on a small terminal" (
   (text, meaning) = (numbered("kupu", length), numbered("word", translated))
   tagged = text.words().map(name => samples.word(name))
   sentences = List.filled_by(10, id => Sentence("{id}", text, tagged, meaning))
-  var plan =
-    Outline(Frozen.of(sentences + [Sentence("steep", text, tagged + [samples.word("x")])]), "T")
+  steep = Sentence("steep", text, tagged + [samples.word("x")])
+  left_out = each(0, 2)
+  unfinished = List.filled_by(left_out, id => Sentence("u{id}", "{text} y", tagged))
+  var plan = Outline(Frozen.of(sentences + [steep] + unfinished), "T")
   plan.insert(plan.end_of(0), 10)
   plan.set_limits(outline.Limits { new_per_sentence: length })
   var desk = Desk(plan)
@@ -369,6 +372,7 @@ test "whatever is selected can be read whole on a small terminal" (
   expect desk.flowed().contains(desk.app.warnings[0].explain(desk.app.course.value))
   desk.press("\r")
   expect desk.in_dialog().contains(details) and desk.shows("Enter add  Esc cancel")
+  expect desk.shows("2 sentences were left out for words with no tag.") == (left_out == 2)
 }
 
 // The text inside the open dialog, which has all but six columns on each side.

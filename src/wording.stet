@@ -36,7 +36,7 @@ pub fn pieces(sentence: Sentence) -> List<Piece> {
   cut
 }
 
-// Words that no tag matches. A learner meets them, but they aren't counted.
+// Words that no tag matches. A learner meets them, but they count only in choosing bridges.
 pub fn untagged(sentence: Sentence) -> List<Text> {
   pieces(sentence).filter(piece => piece.role is :untagged).map(piece => piece.text)
 }
