@@ -192,6 +192,13 @@ test "each different untagged word counts once, toward the limit and in the orde
   expect not desk.shows("left out")
 }
 
+test "a tag for the ending -a doesn't let the word a slip into a bridge" {
+  rows = ["Kitea!,kite; -a,", "Ka moe a Hemi.,ka; moe; a; Hemi,", "Kitea a Hemi.,kite; -a; Hemi,"]
+  var desk = Desk(outline_from(rows, [[0, 1]]))
+  desk.press("+w\r")
+  expect desk.bridges().is_empty() and desk.shows("1 sentence was left out")
+}
+
 test "a sentence that's no bridge can be added by hand, and then goes by its tags" {
   var desk = Desk(outline_with_hemi())
   desk.press("{right}{right}a{down}{down}\r")
