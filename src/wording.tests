@@ -41,3 +41,11 @@ test "invisible characters change nothing about which words are found" (spots: L
   pasted = letters.map(c => "{c}").join("")
   expect marked(pasted, tagged).replace("{hidden}", "") == "“[Kia ora]” , e? [hoa] [mā]!"
 }
+
+test "a tag for part of a word matches only where a hyphen joins it on" {
+  (before, after) = (each("", "-"), each("", "-"))
+  (left, right) = (each("", "e ", "e-", "e - "), each(".", " ia", "-ia", " - ia"))
+  is_joined = (before == "" or left == "e-") and (after == "" or right == "-ia")
+  tag = "{before}kai{after}{each("", " (note)")}"
+  expect marked("{left}Kai{right}", [tag]).contains("[Kai]") == is_joined
+}
