@@ -49,6 +49,8 @@
   Colors, counts, warnings, the pile and the sheets go by tags alone.
 - Those words are the ones that the screen lists after "No tag matches". So a number is a word, and
   so is each part of a name with hyphens.
+- A tag for part of a word, such as `-a` or `kai-`, matches only where a hyphen joins it on. It never
+  matches the separate word "a" or "kai".
 - Bridges that add least other new material come first, counting their untagged words. Then come
   those that help most, and ties keep the collection's order.
 - An offer says how many sentences only their untagged words keep out, also when no bridge is left.

@@ -25,7 +25,7 @@ pub fn pieces(sentence: Sentence) -> List<Piece> {
       and cut.flat_map(piece => piece.text.bytes) == text.bytes[..done]
     invariant 0 <= next and (next >= words.size or done <= words[next].start)
 
-    (role, length) = longest_match(phrases, keys[next..])
+    (role, length) = longest_match(phrases, text, words[next..], keys[next..])
     (start, end) = (words[next].start, words[next + length - 1].end)
     if start > done { cut.push(Piece { text: text[done..start], role: :between }) }
     cut.push(Piece { text: text[start..end], role })
@@ -46,11 +46,18 @@ pub fn untagged_count(sentence: Sentence) -> Size {
   Set.of(untagged(sentence).map(word => tags.key(word))).size
 }
 
-// The role of the words that `keys` starts with, and how many words that covers.
-fn longest_match(phrases: [(Tag, List<Text>)], keys: [Text]) -> (Role, Size) {
+// The role of the words that `words` starts with, and how many words that covers.
+fn longest_match(
+  phrases: [(Tag, List<Text>)],
+  text: Str,
+  words: [Token],
+  keys: [Text],
+) -> (Role, Size) {
   var role = Role.untagged, length = 0
   for (tag, phrase) in phrases {
-    if phrase.size > length and keys.first_items(phrase.size) == phrase {
+    if phrase.size > length
+        and keys.first_items(phrase.size) == phrase
+        and has_its_hyphens(tag, text[..words[0].start], text[words[phrase.size - 1].end..]) {
       (role, length) = (:tagged(tag), phrase.size)
     }
   }
@@ -58,8 +65,16 @@ fn longest_match(phrases: [(Tag, List<Text>)], keys: [Text]) -> (Role, Size) {
   (role, max(length, 1))
 }
 
+// The ending "-a" isn't the word "a", nor is the prefix "kai-" the word "kai".
+fn has_its_hyphens(tag: Tag, before: Str, after: Str) -> Bool {
+  (before.ends_with("-") or not spoken(tag).starts_with("-"))
+    and (after.starts_with("-") or not spoken(tag).ends_with("-"))
+}
+
 // A note in brackets, as in "kī (say)", tells two meanings apart, and isn't in the sentence.
-fn keys_of(tag: Tag) -> List<Text> { tokens(tag.name.cut('(').0).map(token => token.key) }
+fn spoken(tag: Tag) -> Str { tag.name.cut('(').0.trim() }
+
+fn keys_of(tag: Tag) -> List<Text> { tokens(spoken(tag)).map(token => token.key) }
 
 fn tokens(text: Str) -> List<Token> {
   claim every at in 1..result.size { result[at - 1].end <= result[at].start }
