@@ -59,6 +59,12 @@ test "across rows, two spellings are one tag exactly when they're one word" {
   }
 }
 
+test "a word's tag loses the marks that end a sentence, and a pattern keeps them" {
+  sentences =
+    parse("id,sentence,words,patterns\n1,Keke.,keke.; kēkē.; keke; -tia; tia; ?,He X.; He X?")
+  expect tags.listed(sentences[0].tags) == "keke, kēkē, -tia, tia, ‹He X.›, ‹He X?›"
+}
+
 test "a mistake in the spreadsheet is refused, with its line" {
   expect parse("") fails Problem.no_column("id")
   expect parse("id,sentence\n") fails Problem.no_column("words")

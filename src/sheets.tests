@@ -1,4 +1,4 @@
-import ./samples { Drawn, outline_of, outline_with_hemi }
+import ./samples { Drawn, outline_from, outline_of, outline_with_hemi }
 
 // Reads back the list under this heading from each sheet of the finished page.
 fn printed(plan: Outline, heading: Str) -> List<Text> {
@@ -14,6 +14,13 @@ test "each sheet has its own new and review words" {
   expect printed(plan, "New words") == ["he keke wai", "", "kēkē te", ""]
   expect printed(plan, "Review words") == ["", "", "he", "keke te"]
   expect printed(plan, "New patterns") == ["#he", "", "#te", ""]
+}
+
+test "a word is listed as new once, without the full stop of its tag" {
+  rows = ["He kurī tēnei.,he; kurī; tēnei.,", "He ngeru tēnei?,he; ngeru; tēnei ?!,"]
+  plan = outline_from(rows, [[0], [1]])
+  expect printed(plan, "New words") == ["he kurī tēnei", "ngeru"]
+  expect printed(plan, "Review words") == ["", "he tēnei"]
 }
 
 test "a word with no tag is on neither list" {

@@ -212,6 +212,12 @@ test "a macron that's missing from a tag is pointed out" {
   expect desk.shows("? +1") and desk.shows("No tag matches: Kēkē")
 }
 
+test "a full stop in a tag doesn't make a later sentence steep" {
+  rows = ["He kurī tēnei.,he; kurī; tēnei.,", "He ngeru tēnei?,he; ngeru; tēnei ?!,"]
+  screen = Desk(outline_from(rows, [[0], [1]])).flowed()
+  expect screen.contains("He kurī tēnei. ▲3") and screen.contains("He ngeru tēnei? +1")
+}
+
 test "a search narrows the pile, and minds macrons" {
   var desk = Desk(outline_of([""], unused: "he keke, he kēkē, te kēkē"))
   desk.press("/KĒKĒ\r")
