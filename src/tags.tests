@@ -167,3 +167,31 @@ test "two entries are one tag exactly when they differ only in spaces around the
     for b in seen { expect (a.1 == b.1) == (a.0 == b.0) }
   }
 }
+
+table Stop    | written: Str {
+  full_stop   | "."
+  question    | "?"
+  exclamation | "!"
+  space       | " "
+  wide_space  | "\u{a0}"
+  invisible   | "\u{200b}"
+}
+
+fn ending(stops: [Stop]) -> Text { stops.map(stop => stop.written).join("") }
+
+test "whatever stops follow each word, a cell gives the same tags" (
+  drawn: List<(Entry?, List<Stop>)>,
+) {
+  cell = drawn.map(((entry, stops)) => (entry?.name() else "") + ending(stops)).join(";")
+  var spellings = Spellings.new()
+  expect spellings.read_tags(:word, cell).map(tag => tag.name)
+    == drawn.filter_map(((entry, _)) => entry?.name())
+}
+
+test "every other mark stays in its tag, as does a stop that's not at the end" (stops: List<Stop>) {
+  name = each("-tia", "whaka-", "tēnei:", "tēnei…", "“tēnei.”", "?he", "a.m", "kī (say.)")
+  var spellings = Spellings.new()
+  expect spellings.read_tags(:word, name + ending(stops)) == [Tag { kind: :word, name }]
+  pattern = name + each(".", "?", " !")
+  expect spellings.read_tags(:pattern, pattern) == [Tag { kind: :pattern, name: pattern }]
+}
