@@ -1,9 +1,8 @@
 # Notes
 
 ## Open questions about the spec
-- **Should a slip in the spreadsheet be guessed at?** Here it's read as typed, with no warning. The
-  tag `tēnei.` isn't `tēnei`, so that word is new twice, but dropping punctuation would join the
-  ending `-tia` to the word `tia`. Two words on separate lines of a cell are one tag, like `kia ora`.
+- **Should a slip in the spreadsheet be guessed at?** Here it's read as typed, with no warning.
+  Two words on separate lines of a cell are one tag, like `kia ora`.
   A column headed `pattern` is the teachers' own, so its patterns aren't counted.
 
 ## Rules that must always hold
@@ -25,6 +24,8 @@
 - ā, aa and ä are three spellings, so a collection has to keep to one way of writing long vowels.
 - Tags that differ only in capitals, spacing or invisible characters are one tag, spelled as the
   collection first has it. A space between two words does count, so `kia ora` isn't `kiaora`.
+- Any run of full stops, question marks, exclamation marks and spaces at the end of a word's tag is
+  no part of it, and isn't shown. If nothing is left, there's no tag. Patterns keep theirs.
 - A comma separates word tags as `;` does, but not patterns. Neither one separates inside a pair of
   round brackets, so `kī (say, speak)` is one word.
 - A word and a pattern with the same name are two things to learn.

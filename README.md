@@ -26,6 +26,9 @@ Make a folder, and save your spreadsheet in it as `sentences.csv` (CSV UTF-8):
   remember sentences by id, so sort and correct the rows freely, but don't renumber them.
 - Put `;` between tags. Spaces don't separate them, so `kia ora` is one word to learn.
 - Macrons count, and capitals don't. To tell two meanings apart, tag `kī (say)` and `kī (full)`.
+  Where one sentence has both, the program can't tell which kī to color.
+- `.`, `?` and `!` at the end of a word's tag are dropped, so `tēnei.` is `tēnei`. Other slips in a
+  tag are read as typed, so `tēnei:` is another word.
 
 The program only reads that file. It saves the lessons and your limits in `outline.json` as you
 work. If a colleague has changed that meanwhile, it tells you, and puts your version in `copies/`
@@ -48,7 +51,7 @@ and files on trust. None says that the program can't crash.
 | Proved | Where that stops, and tests take over |
 |-|-|
 | In a spreadsheet that's accepted, each row that isn't blank gives one sentence, which is its cell byte for byte. No two have the same id. | Finding the separator, recognizing headings and blank cells, reading ids, translations and speakers, and accepting every good spreadsheet. |
-| Each tag has the long and short vowels that you typed, so words that differ by a macron are never one word. | Splitting a cell into tags, keeping words apart that differ in other ways (ä too), and joining those that differ only in capitals, spacing or how a macron was typed. |
+| Each tag has the long and short vowels that you typed, so words that differ by a macron are never one word. | Splitting a cell into tags, keeping words apart that differ in other ways (ä too), and joining those that differ only in capitals, spacing, a word's closing `.`, `?` or `!`, or how a macron was typed. |
 | Going by the tags, each word and pattern is counted as new exactly once, in the first sentence that has it. Coloring a sentence for the screen leaves its text as it is. | Which words the screen colors and the sheets put in bold, and drawing them. |
 | After every change, each steep step and each overdue word has one warning, and nothing else has any. | Their order and wording. |
 | Asking for a warning's bridges opens an offer. The bridges on offer are exactly the unused sentences that help and are within your present limit where they'd go, each once, with the untagged words that were found counted as new. Those left out are exactly the ones that only such words keep out. The one that's added is the selected sentence of your collection, isn't a steep step, and moves nothing else. | Finding and counting the untagged words, the order of the bridges, showing how many were left out, and that adding one eases its warning and makes no other step steeper. |

@@ -99,13 +99,26 @@ fn split(kind: Kind, cell: Str) -> List<Str> {
   spellings
 }
 
-// Each tag comes from a spelling in the cell, and each spelling that isn't blank has its tag.
+// A word that's copied from the end of a sentence may bring the sentence's last mark with it.
+fn name_of(kind: Kind, spelling: Str) -> Text {
+  claim result.is_empty() == is_no_tag(kind, spelling)
+
+  name = tidy(spelling)
+  if kind is :word { name.trim_end_chars(ascii_set(".?! ")) } else { name }
+}
+
+spec fn is_no_tag(kind: Kind, spelling: Str) -> Bool {
+  every byte in tidy(spelling).bytes { kind is :word and byte is '.' | '?' | '!' | ' ' }
+}
+
+// Each tag comes from a spelling in the cell, and each spelling has its tag, unless it's blank or
+// is a word's and has only stops.
 pub spec fn are_tags_of(tagged: [Tag], kind: Kind, cell: Str) -> Bool {
   (every tag in tagged {
     tag.kind != kind or any spelling in split(kind, cell) { stands_for(tag, kind, spelling) }
   })
     and every spelling in split(kind, cell) {
-      tidy(spelling).is_empty() or any tag in tagged { stands_for(tag, kind, spelling) }
+      is_no_tag(kind, spelling) or any tag in tagged { stands_for(tag, kind, spelling) }
     }
 }
 
@@ -115,7 +128,7 @@ pub fn Spellings.read_tags(edit self, kind: Kind, cell: Str) -> List<Tag> {
 
   var tags = List<Tag>()
   for spelling in split(kind, cell) {
-    name = tidy(spelling)
+    name = name_of(kind, spelling)
     if name.is_empty() { continue }
     known = @first_seen.get_or_insert((kind, identity(name)), Tag { kind, name })
     tags.push(keeping_vowels(known, kind, spelling))
