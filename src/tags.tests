@@ -87,6 +87,12 @@ test "a note in brackets belongs to its tag, even with a comma or a semicolon" {
   expect spellings.read_tags(:word, "ka; {tag}, ia").map(found => found.name) == ["ka", tag, "ia"]
 }
 
+test "a note in brackets may go on to another line" {
+  var spellings = Spellings.new()
+  expect spellings.read_tags(:word, "kī (say,{each("\n", "\r\n")}speak)").map(tag => tag.name)
+    == ["kī (say, speak)"]
+}
+
 test "a bracket that's never closed doesn't swallow the tags after it" {
   var spellings = Spellings.new()
   expect spellings.read_tags(:word, "a); kī (say; he, kai (food)").map(tag => tag.name)

@@ -218,6 +218,12 @@ test "a full stop in a tag doesn't make a later sentence steep" {
   expect screen.contains("He kurī tēnei. ▲3") and screen.contains("He ngeru tēnei? +1")
 }
 
+test "tags on separate lines of a cell are counted separately" {
+  row = "He manu nui.,\"he\nmanu\nnui\",\"He X\nX nui\"".replace("\n", each("\n", "\r\n"))
+  desk = Desk(outline_from([row], [[0]]))
+  expect desk.flowed().contains("He manu nui. ‹He X› ‹X nui› ▲5")
+}
+
 test "a search narrows the pile, and minds macrons" {
   var desk = Desk(outline_of([""], unused: "he keke, he kēkē, te kēkē"))
   desk.press("/KĒKĒ\r")
