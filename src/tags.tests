@@ -201,3 +201,27 @@ test "every other mark stays in its tag, as does a stop that's not at the end" (
   pattern = name + each(".", "?", " !")
   expect spellings.read_tags(:pattern, pattern) == [Tag { kind: :pattern, name: pattern }]
 }
+
+// Word ends a line with U+000B, and a Mac may with U+2028.
+const line_breaks = ["\n", "\r\n", "\r", "\u{b}", "\u{c}", "\u{85}", "\u{2028}", "\u{2029}"]
+
+test "a cell gives just the tags that were written on its lines" (
+  kind: Kind,
+  entries: List<Entry>,
+) {
+  line_break = each(line_breaks)
+  cell = entries
+    .map(entry => entry.name() + if entry.ends_with_comma { "; {line_break}" } else { line_break })
+    .join("")
+  var spellings = Spellings.new()
+  expect spellings.read_tags(kind, cell) == entries.map(entry => Tag { kind, name: entry.name() })
+}
+
+test "a line break separates just where a semicolon would, whatever the brackets" (
+  kind: Kind,
+  picks: List<u8>,
+) {
+  cell = picks.map(pick => ["he", "kī", " ", ",", ";", "(", ")"][pick % 7]).join("")
+  expect split(kind, cell.replace(";", "\n")).map(spelling => spelling.replace("\n", ";"))
+    == split(kind, cell).map(spelling => copy spelling)
+}
