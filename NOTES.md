@@ -2,7 +2,6 @@
 
 ## Open questions about the spec
 - **Should a slip in the spreadsheet be guessed at?** Here it's read as typed, with no warning.
-  Two words on separate lines of a cell are one tag, like `kia ora`.
   A column headed `pattern` is the teachers' own, so its patterns aren't counted.
 
 ## Rules that must always hold
@@ -26,8 +25,8 @@
   collection first has it. A space between two words does count, so `kia ora` isn't `kiaora`.
 - Any run of full stops, question marks, exclamation marks and spaces at the end of a word's tag is
   no part of it, and isn't shown. If nothing is left, there's no tag. Patterns keep theirs.
-- A comma separates word tags as `;` does, but not patterns. Neither one separates inside a pair of
-  round brackets, so `kī (say, speak)` is one word.
+- A line break separates words, and patterns, as `;` does. So does a comma, but only words. None of
+  them separates inside a pair of round brackets, so `kī (say, speak)` is one word.
 - A word and a pattern with the same name are two things to learn.
 - A sentence is in one lesson at most, and there's always at least one lesson.
 - Undo goes back to the start of the session, and isn't kept after it.

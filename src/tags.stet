@@ -79,20 +79,22 @@ pub type Spellings { first_seen: Map<(Kind, Text), Tag> = Map() }
 
 pub fn Spellings.new() -> Spellings { Spellings {} }
 
+fn is_line_break(c: Char) -> Bool { c is '\n'..='\r' | '\u{85}' | '\u{2028}' | '\u{2029}' }
+
 // Commas separate words too, but a pattern may have one. A note in brackets is never cut.
 fn split(kind: Kind, cell: Str) -> List<Str> {
   // A closing bracket takes back the cuts since its opening one, so a stray bracket does no harm.
-  var cuts = List<Size>(), cuts_before_note = List<Size>()
-  for at, byte in cell.bytes {
-    if byte == ';' or (byte == ',' and kind is :word) { cuts.push(at) }
-    if byte == '(' { cuts_before_note.push(cuts.size) }
-    if byte == ')' and cuts_before_note.pop() is some(count) { cuts.truncate(count) }
+  var cuts = List<(Size, Char)>(), cuts_before_note = List<Size>()
+  for (at, c) in unicode.char_indices(cell) {
+    if c == ';' or is_line_break(c) or (c == ',' and kind is :word) { cuts.push((at, c)) }
+    if c == '(' { cuts_before_note.push(cuts.size) }
+    if c == ')' and cuts_before_note.pop() is some(count) { cuts.truncate(count) }
   }
 
   var spellings = List<Str>(), start = 0
-  for at in cuts {
+  for (at, separator) in cuts {
     spellings.push(cell[start..at])
-    start = at + 1
+    start = at + separator.utf8_size()
   }
 
   spellings.push(cell[start..])
