@@ -73,6 +73,17 @@ test "it says why it can't start" with scenarios {
   })
 }
 
+const no_patterns = "There's no patterns column, so only words are counted."
+
+test "the first screen says so if there's no patterns column, and not if it's blank"
+    with scenarios {
+  with_course(() => {
+    heading = each("pattern", "patterns")
+    write_file("course/sentences.csv", "id,sentence,words,{heading}\n1,He kurī.,he; kurī,\n")
+    expect screen(open_course()).contains(no_patterns) == (heading == "pattern")
+  })
+}
+
 // The ids in a saved outline's first lesson.
 fn saved_ids(name: Str = "outline.json") -> Text {
   contents = read_file("course/{name}") else return "no file"
