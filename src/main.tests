@@ -215,6 +215,36 @@ test "--drop-missing takes out a sentence that was withdrawn" with scenarios {
   })
 }
 
+test "patterns are counted or the first screen says not, beside any dropped sentences"
+    with scenarios {
+  with_course(() => {
+    (heading, is_ours) = each(
+      ("patterns", true),
+      (" PATTERNS\u{200b}", true),
+      ("Pattern", false),
+      ("sentence patterns", false),
+      ("", false),
+    )
+    rows = "\u{feff}{heading},id,sentence,words\nHe X,c,He keke.,he\npatterns,d,Āe.,āe\n"
+    write_file("course/sentences.csv", rows.replace(",", each(",", ";", "\t")))
+    drops = each(false, true)
+    write_file(
+      "course/outline.json",
+      earlier_outline.replace(`"c"`, if drops { `"z","c"` } else { `"c"` }),
+    )
+    program = open_course("course --drop-missing")
+
+    // The save that follows a drop mustn't clear either message.
+    _ = tasks.sleep(1s)
+    first = screen(program)
+    expect first.contains("‹He X›") == is_ours and first.contains(no_patterns) == not is_ours
+    expect first.contains("dropped. The old outline is in copies/outline-1.json.") == drops
+    expect first.contains("q quit") == not drops
+    press(program, "w", "Enter find a bridge")
+    expect not screen(program).contains(no_patterns)
+  })
+}
+
 test "--drop-missing drops nothing unless it can keep a copy" with scenarios {
   with_course(() => {
     before = `{"limits":{},"lessons":[{"title":"T","sentences":["z","c"]}]}`
