@@ -1,8 +1,7 @@
 # Notes
 
 ## Open questions about the spec
-- **Should a slip in the spreadsheet be guessed at?** Here it's read as typed, with no warning.
-  A column headed `pattern` is the teachers' own, so its patterns aren't counted.
+None.
 
 ## Rules that must always hold
 1. Each word is counted as new exactly once, in the first sentence that has it, however we have
@@ -30,6 +29,8 @@
 - A word and a pattern with the same name are two things to learn.
 - A sentence is in one lesson at most, and there's always at least one lesson.
 - Undo goes back to the start of the session, and isn't kept after it.
+- Headings are never guessed at. With no `patterns` column, the first screen says that only words are
+  counted, until a key is pressed. Any message about dropped sentences is shown as well.
 - The collection is read once, at the start. A mistake in either file stops the program there.
 - Work that a colleague's save blocks is copied on leaving, since the screen tells us to quit.
 - A save that fails is tried again, and what it may have left in the file counts as our own work.

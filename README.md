@@ -24,6 +24,7 @@ Make a folder, and save your spreadsheet in it as `sentences.csv` (CSV UTF-8):
 
 - `id`, `sentence` and `words` are required, and other columns of your own are ignored. Lessons
   remember sentences by id, so sort and correct the rows freely, but don't renumber them.
+- Patterns are read only from a column headed `patterns`. If there's none, the first screen says so.
 - Put `;` or a line break between tags. Spaces don't separate them, so `kia ora` is one word.
 - Macrons count, and capitals don't. To tell two meanings apart, tag `kī (say)` and `kī (full)`.
   Where one sentence has both, the program can't tell which kī to color.

@@ -41,6 +41,8 @@ pub type App {
   pub readonly offer: Offer? = none,
   // What came of the last key. The next one clears it.
   pub notice: Text = "",
+  // Whether to say that the spreadsheet has no patterns column. The first key clears it.
+  pub warns_of_no_patterns: Bool = false,
   pub readonly is_saved: Bool = true,
   // Why the last save failed, until one succeeds.
   pub save_problem: Text? = none,

@@ -143,6 +143,12 @@ pub fn parse(text: Str) -> List<Sentence> {
   sentences
 }
 
+// Without that column, `parse` finds no patterns, even if another column is full of them.
+pub fn has_patterns_column(text: Str) -> Bool {
+  var rows = csv.reader(text, separator_of(text))
+  rows.next() and rows.row.any(heading => tags.key(heading) == Column.patterns.name)
+}
+
 const separators: List<csv.Separator> = [',', ';', '\t', '|']
 
 // Any cell may be full of commas and semicolons, so this picks the one that shows our columns.

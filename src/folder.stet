@@ -9,7 +9,8 @@ import ./sheets
 
 pub data Failure { message: LogLine }
 
-fn read_collection(folder: Path) -> List<Sentence> {
+// Also returns whether it has a patterns column.
+fn read_collection(folder: Path) -> (List<Sentence>, Bool) {
   text = io.read_text("{folder}/sentences.csv") catch e {
     hint: LogLine = if e.reason is :not_utf8 {
       ". Save it as CSV UTF-8, to keep its macrons"
@@ -20,7 +21,9 @@ fn read_collection(folder: Path) -> List<Sentence> {
     fail Failure { message: "can't read the collection: {e}{hint}" }
   }
 
-  collection.parse(text) catch e { fail Failure { message: "sentences.csv: {e}" } }
+  (collection.parse(text), collection.has_patterns_column(text)) catch e {
+    fail Failure { message: "sentences.csv: {e}" }
+  }
 }
 
 pub type OutlineFile {
@@ -35,28 +38,35 @@ spec fn OutlineFile.is_ours(self, contents: List<u8>?) -> Bool {
 }
 
 // `copy_before_drop` names the copy of the old outline, if missing sentences have been dropped.
-pub data Opened { plan: Outline, file: OutlineFile, copy_before_drop: Text? = none }
+pub data Opened {
+  plan: Outline,
+  file: OutlineFile,
+  has_patterns_column: Bool,
+  copy_before_drop: Text? = none,
+}
 
 pub fn open(folder: Path, drops_missing: Bool) -> Opened {
-  sentences = Frozen.of(read_collection(folder))
+  (collected, has_patterns_column) = read_collection(folder)
+  sentences = Frozen.of(collected)
   snapshot = file_changes.snapshot("{folder}/outline.json") catch e {
     fail Failure { message: "can't read the outline: {e}" }
   }
 
   file = OutlineFile { last_seen: Frozen.of(snapshot) }
-  bytes = snapshot.bytes else return Opened { plan: Outline(sentences, outline.untitled), file }
+  bytes = snapshot.bytes
+    else return Opened { plan: Outline(sentences, outline.untitled), file, has_patterns_column }
   (plan, dropped) = saved.decode(bytes, sentences, drops_missing) catch e {
     fail Failure { message: "outline.json: {e}" }
   }
 
-  if dropped == 0 { return Opened { plan, file } }
+  if dropped == 0 { return Opened { plan, file, has_patterns_column } }
 
   // The wrong spreadsheet could empty every lesson, and undo doesn't reach back before the start.
   name = set_aside(folder, bytes) catch e {
     fail Failure { message: "can't keep a copy of the outline: {e}" }
   }
 
-  Opened { plan, file, copy_before_drop: name }
+  Opened { plan, file, has_patterns_column, copy_before_drop: name }
 }
 
 // Fails with `changed` if someone else has saved since, and leaves their work alone.

@@ -129,6 +129,7 @@ fn run(path: Path, drops_missing: Bool) -> ui.Ending {
 
   opened = folder.open(path, drops_missing)
   var state = State { app: App(opened.plan), file: opened.file }
+  state.app.warns_of_no_patterns = not opened.has_patterns_column
   if opened.copy_before_drop is some(name) {
     state.app.mark_unsaved()
     state.app.notice = "Missing sentences are dropped. The old outline is in {name}."

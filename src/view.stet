@@ -16,6 +16,7 @@ pub const theme = ui.Theme { inactive_selection: Style {} }
 pub fn show(edit app: App) {
   ui.intercept_keys(_ => {
     app.notice.clear()
+    app.warns_of_no_patterns = false
     false
   })
 
@@ -182,6 +183,10 @@ fn details(app: App) {
 
 fn status_line(app: App) {
   if app.save_problem is some(problem) { ui.label(" Not saved: {problem}", style: paint.alert) }
+  if app.warns_of_no_patterns {
+    ui.label(" There's no patterns column, so only words are counted.", style: paint.caution)
+  }
+
   if not app.notice.is_empty() {
     return ui.label(" {app.notice}", style: Style { bold: true })
   }
