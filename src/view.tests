@@ -305,6 +305,16 @@ test "a new change drops what was undone" {
   expect desk.lessons() == ["b, a"] and desk.shows("nothing to redo")
 }
 
+test "leaving a title as it was is no change" {
+  var desk = Desk(outline_of(["a"]))
+  desk.press("+ur\rU")
+  expect desk.shows("New per sentence: 2")
+  desk.press("u")
+  expect desk.shows("New per sentence: 1")
+  desk.press("u")
+  expect desk.shows("There's nothing to undo.")
+}
+
 test "no keys or clicks make the screen panic or go stale, at any size" (
   drawn: Drawn,
   choices: List<u8>,
