@@ -86,6 +86,14 @@ pub type App {
     if @past.size == old @past.size { identical(@undone, old @undone) } else { @undone.is_empty() }
   }
 
+  // What leaves the lessons and the limits as they were is no change: it takes no step to undo,
+  // keeps what can be redone, and needs no save.
+  claim every method except [undo, redo, mark_saved, mark_unsaved, set_outline, change] {
+    if @course.outline.lessons == old @course.outline.lessons and @course.outline.limits == old @course.outline.limits {
+      identical(@past, old @past) and identical(@undone, old @undone) and @is_saved == old @is_saved
+    }
+  }
+
   // Any change can be undone.
   claim every method except [undo, set_outline, change] {
     (identical(@course.outline, old @course.outline) and identical(@past, old @past))
