@@ -29,6 +29,8 @@ None.
 - A word and a pattern with the same name are two things to learn.
 - A sentence is in one lesson at most, and there's always at least one lesson.
 - Undo goes back to the start of the session, and isn't kept after it.
+- Whatever leaves the lessons and limits as they were is no change, such as keeping a title or
+  moving a sentence to where it is. There's nothing to undo or save, and redo is kept.
 - Headings are never guessed at. With no `patterns` column, the first screen says that only words are
   counted, until a key is pressed. Any message about dropped sentences is shown as well.
 - The collection is read once, at the start. A mistake in either file stops the program there.

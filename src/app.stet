@@ -89,7 +89,8 @@ pub type App {
   // What leaves the lessons and the limits as they were is no change: it takes no step to undo,
   // keeps what can be redone, and needs no save.
   claim every method except [undo, redo, mark_saved, mark_unsaved, set_outline, change] {
-    if @course.outline.lessons == old @course.outline.lessons and @course.outline.limits == old @course.outline.limits {
+    if @course.outline.lessons == old @course.outline.lessons
+        and @course.outline.limits == old @course.outline.limits {
       identical(@past, old @past) and identical(@undone, old @undone) and @is_saved == old @is_saved
     }
   }
@@ -193,6 +194,10 @@ fn App.version(self) -> Version { Version { plan: Frozen.of(@outline()), cursor:
 fn App.change(edit self, cursor_after: Place, apply: fn(edit Outline)) {
   var plan = copy @outline()
   apply(edit plan)
+  if plan.lessons == @outline().lessons and plan.limits == @outline().limits {
+    return @go_to(cursor_after)
+  }
+
   @past.push(@version())
   @undone.clear()
   @set_outline(plan, cursor_after)
@@ -306,7 +311,9 @@ pub fn App.add_lesson(edit self, typed: Str) {
 }
 
 pub fn App.rename_lesson(edit self, typed: Str) {
+  // A title from a file that was edited by hand may be one that `title_from` would tidy.
   cursor = @cursor
+  if typed == @outline().lessons[cursor.lesson].title { return }
   @change(cursor, plan => plan.rename_lesson(cursor.lesson, title_from(typed)))
 }
 
