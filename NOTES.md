@@ -1,7 +1,9 @@
 # Notes
 
 ## Open questions about the spec
-None.
+- **Is an untagged name with hyphens one word?** Here the untagged words are those that the screen
+  lists after "No tag matches". So "Whanganui-a-Tara" is three, and a number is a word too. That can
+  keep a gentle bridge out until it's tagged, but never lets a steep one in.
 
 ## Rules that must always hold
 1. Each word is counted as new exactly once, in the first sentence that has it, however we have
@@ -31,8 +33,8 @@ None.
 - Undo goes back to the start of the session, and isn't kept after it.
 - Whatever leaves the lessons and limits as they were is no change, such as keeping a title or
   moving a sentence to where it is. There's nothing to undo or save, and redo is kept.
-- Headings are never guessed at. With no `patterns` column, the first screen says that only words are
-  counted, until a key is pressed. Any message about dropped sentences is shown as well.
+- Headings are never guessed at. With no `patterns` column, the first screen says that only words
+  are counted, until a key is pressed. Any message about dropped sentences is shown as well.
 - The collection is read once, at the start. A mistake in either file stops the program there.
 - Work that a colleague's save blocks is copied on leaving, since the screen tells us to quit.
 - A save that fails is tried again, and what it may have left in the file counts as our own work.
@@ -50,10 +52,8 @@ None.
 - In choosing bridges, each different word that no tag of its sentence matches is one more new
   thing, even if it's a name or was met earlier. Macrons make words different, and capitals don't.
   Colors, counts, warnings, the pile and the sheets go by tags alone.
-- Those words are the ones that the screen lists after "No tag matches". So a number is a word, and
-  so is each part of a name with hyphens.
-- A tag for part of a word, such as `-a` or `kai-`, matches only where a hyphen joins it on. It never
-  matches the separate word "a" or "kai".
+- A tag for part of a word, such as `-a` or `kai-`, matches only where a hyphen joins it on. It
+  never matches the separate word "a" or "kai".
 - Bridges that add least other new material come first, counting their untagged words. Then come
   those that help most, and ties keep the collection's order.
 - An offer says how many sentences only their untagged words keep out, also when no bridge is left.

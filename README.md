@@ -51,14 +51,14 @@ and files on trust. None says that the program can't crash.
 
 | Proved | Where that stops, and tests take over |
 |-|-|
-| In a spreadsheet that's accepted, each row that isn't blank gives one sentence, which is its cell byte for byte. No two have the same id. | Finding the separator, recognizing headings and blank cells, reading ids, translations and speakers, and accepting every good spreadsheet. |
+| In a spreadsheet that's accepted, each row that isn't blank gives one sentence, which is its cell byte for byte. No two have the same id. | Finding the separator, recognizing headings and blank cells, saying that there's no patterns column, reading ids, translations and speakers, and accepting every good spreadsheet. |
 | Each tag has the long and short vowels that you typed, so words that differ by a macron are never one word. | Splitting a cell into tags, keeping words apart that differ in other ways (ä too), and joining those that differ only in capitals, spacing, a word's closing `.`, `?` or `!`, or how a macron was typed. |
 | Going by the tags, each word and pattern is counted as new exactly once, in the first sentence that has it. Coloring a sentence for the screen leaves its text as it is. | Which words the screen colors and the sheets put in bold, and drawing them. |
 | After every change, each steep step and each overdue word has one warning, and nothing else has any. | Their order and wording. |
 | Asking for a warning's bridges opens an offer. The bridges on offer are exactly the unused sentences that help and are within your present limit where they'd go, each once, with the untagged words that were found counted as new. Those left out are exactly the ones that only such words keep out. The one that's added is the selected sentence of your collection, isn't a steep step, and moves nothing else. | Finding and counting the untagged words, the order of the bridges, showing how many were left out, and that adding one eases its warning and makes no other step steeper. |
 | A lesson's new words are those that it uses and no earlier lesson does, and its review words are the rest of those that it uses. No list has a word twice, and each word is new in just one lesson. | The order of a list, and putting the lists and sentences on the printed page. |
 | No sentence is in the lessons twice. Adding, moving or removing a sentence, and adding, renaming, moving or removing a lesson, change nothing else. The sentence that's added from the pile is the selected one. A sentence leaves the lessons only by removal, undo or redo, the limits change only by adjusting them, undo or redo, and no action changes the collection. | Which action a key asks for, and at which place. |
-| Every change can be undone, and undo and redo restore the outline exactly. What was undone can be redone until the next change, and not after it. An action that leaves the lessons and limits as they were is no change. | Their keys, where the selection ends up, and that the rename box gives back a title that was left alone. |
+| Every change can be undone, and undo and redo restore the outline exactly. What was undone can be redone until the next change, and not after it. An action that leaves the lessons and limits as they were adds no step to undo, and keeps redo. | Their keys, where the selection ends up, and that the rename box gives back a title that was left alone. |
 | A saved outline is accepted and reads back as it was, even after the spreadsheet is sorted or corrected, if the ids that it uses are still there. `--drop-missing` drops only the missing sentences. | Opening the file, and the copy that's kept before dropping. |
 | Work counts as saved only once that very outline has been written. A save asks to replace only what this program read or wrote itself. When the screen closes, unsaved work is saved, copied or printed, and a copy never replaces another. | The files' names, saving as you work, signals, crashes, power cuts, disk errors, several teachers at once, and giving up on a save that hangs. |
 
