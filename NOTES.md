@@ -1,9 +1,7 @@
 # Notes
 
 ## Open questions about the spec
-- **Is an untagged name with hyphens one word?** Here the untagged words are those that the screen
-  lists after "No tag matches". So "Whanganui-a-Tara" is three, and a number is a word too. That can
-  keep a gentle bridge out until it's tagged, but never lets a steep one in.
+None.
 
 ## Rules that must always hold
 1. Each word is counted as new exactly once, in the first sentence that has it, however we have
@@ -12,15 +10,26 @@
 3. A suggested bridge is one of our own unused sentences, exactly as the speaker gave it.
 4. A suggested bridge stays within our limit on new material, in the place where it goes, even if
    every word that we didn't tag is new to the learner.
-5. We're warned of every steep step and every word left unused too long, and of nothing else.
+5. We're warned of every steep step, and of every word that's left unused beyond its own rest,
+   unless we excused that very word. We're warned of nothing else.
 6. A sheet's lists of new and review words are right for that lesson.
 7. Our work is never lost: no move drops or doubles a sentence, a save never overwrites a
    colleague's, and our collection is never changed.
+8. A review plan teaches nothing. Once it's added, every word and pattern is new in the same
+   sentence as before, and that lesson's overdue words are exactly those that it said would stay.
 
 ## Other rules
 - The limit on new material is for one sentence, on its words and patterns together. It starts
   at 1. A whole lesson has no limit, but its total is shown.
 - Rest is counted in lessons, and only for words. The limit on it starts at 3 lessons in a row.
+- When rests grow, a word may rest for the limit times the number of lessons that have used it so
+  far. A lesson counts once, and a late return counts too.
+- An excused word has no overdue warning anywhere. It's still new once, counts toward steep steps
+  and is on the sheets. Only an overdue warning can be excused, and the next one is then selected.
+- A word stays excused under any spelling that makes the same tag, and even if it leaves the
+  spreadsheet. The list has the words in the order of excusing, spelled as they were then.
+- Whether rests grow and which words are excused are part of the limits, and so are saved, undone
+  and redone. A new course, or one saved without them, has fixed rests and nothing excused.
 - ā, aa and ä are three spellings, so a collection has to keep to one way of writing long vowels.
 - Tags that differ only in capitals, spacing or invisible characters are one tag, spelled as the
   collection first has it. A space between two words does count, so `kia ora` isn't `kiaora`.
@@ -52,14 +61,28 @@
 - In choosing bridges, each different word that no tag of its sentence matches is one more new
   thing, even if it's a name or was met earlier. Macrons make words different, and capitals don't.
   Colors, counts, warnings, the pile and the sheets go by tags alone.
+- A number with no tag is an untagged word, and so is each part of an untagged name with hyphens.
+  So "Whanganui-a-Tara" is three.
 - A tag for part of a word, such as `-a` or `kai-`, matches only where a hyphen joins it on. It
   never matches the separate word "a" or "kai".
 - Bridges that add least other new material come first, counting their untagged words. Then come
   those that help most, and ties keep the collection's order.
 - An offer says how many sentences only their untagged words keep out, also when no bridge is left.
+- A review plan is for the end of one lesson, and for the words whose overdue warnings are at that
+  lesson. In the warnings, that's the selected warning's lesson, even if it's a steep step.
+- A plan uses only unused sentences that have no new word, no new pattern and no untagged word,
+  whatever the limit.
+- A plan takes the sentence with most overdue words not yet brought back, with ties in the
+  collection's order, until none adds any. Then, from first to last, it drops any whose overdue
+  words the remaining ones all bring back.
+- A plan shows each sentence with all its overdue words, the words that will stay overdue, and how
+  many sentences with an overdue word only their untagged words keep out. It's added as one change.
+- A sentence that's ruled out stays out until the plan is closed. The plan stays open even if that
+  leaves it empty. But none opens if nothing is overdue or no sentence would do, and we're told which.
+- A plan opens within a second at 20,000 sentences, and can be read to its end at 80 by 24.
 - A sheet's review words are those that its sentences use and an earlier lesson taught. A word that
   is new in a lesson isn't also review there. Lists are in the order of the lesson.
 - Sheets are written only on request, even if there are warnings, and replace the last ones. They
   aren't written if sheets.html is a symbolic link.
 - A search looks in the text, translation, speaker and tags, and minds macrons. It narrows the pile,
-  but not the bridges.
+  but not the bridges or a plan.
