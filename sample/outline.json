@@ -1,7 +1,8 @@
 {
   "limits": {
     "new_per_sentence": 2,
-    "unused_lessons": 3
+    "unused_lessons": 3,
+    "rests_grow": false
   },
   "lessons": [
     {

@@ -77,9 +77,15 @@ pub type App {
   }
 
   // The limits change only when a teacher asks for that.
-  claim every method except [adjust_limits, undo, redo, set_outline, change] {
-    @course.outline.limits == old @course.outline.limits
-  }
+  claim every method except [
+    adjust_limits,
+    switch_rests,
+    change_limits,
+    undo,
+    redo,
+    set_outline,
+    change,
+  ] { @course.outline.limits == old @course.outline.limits }
 
   // What was undone can be redone until the next change, and never over the top of that change.
   claim every method except [undo, redo, set_outline, change] {
@@ -324,11 +330,25 @@ fn title_from(typed: Str) -> Str {
 
 // Adds to each limit, unless that would take one out of range.
 pub fn App.adjust_limits(edit self, new_per_sentence: Int = 0, unused_lessons: Int = 0) {
+  claim @outline().limits.rests_grow == (old self).outline().limits.rests_grow
+
   limits = Limits {
+    ..@outline().limits,
     new_per_sentence: adjusted(@outline().limits.new_per_sentence, new_per_sentence) else return,
     unused_lessons: adjusted(@outline().limits.unused_lessons, unused_lessons) else return,
   }
 
+  @change_limits(limits)
+}
+
+pub fn App.switch_rests(edit self) {
+  spec before = old @course.outline.limits
+  claim @outline().limits == Limits { ..before, rests_grow: not before.rests_grow }
+
+  @change_limits(Limits { ..@outline().limits, rests_grow: not @outline().limits.rests_grow })
+}
+
+fn App.change_limits(edit self, limits: Limits) {
   cursor = @cursor
   @change(cursor, plan => plan.set_limits(limits))
 }

@@ -132,6 +132,7 @@ const key_guide: List<(Text, Text)> = [
   ("b", "find a bridge for the selected row"),
   ("- +", "change how much may be new in one sentence"),
   ("< >", "change how many lessons a word may rest"),
+  ("g", "switch between fixed rests and rests that grow"),
   ("u  U", "undo or redo"),
   ("s", "write the lesson sheets"),
   ("q", "quit. Your work is saved as you go"),

@@ -26,6 +26,8 @@ pub data Limits {
   new_per_sentence: Limit = 1,
   // The most lessons in a row that a word should go unused.
   unused_lessons: Limit = 3,
+  // Whether that's multiplied by the number of lessons that have used the word so far.
+  rests_grow: Bool = false,
 }
 
 pub type Outline {

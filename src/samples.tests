@@ -82,6 +82,7 @@ pub data Drawn {
   unused: List<List<Few>>,
   new_limit: Few,
   gap_limit: Few,
+  rests_grow: Bool,
 }
 
 const few_words = ["he", "keke", "kēkē", "kaka", "kākā", "wai", "#he", "#ko"]
@@ -96,6 +97,7 @@ pub fn Drawn.outline(self) -> Outline {
   built.set_limits(Limits {
     new_per_sentence: 1 + @new_limit / 3,
     unused_lessons: 1 + @gap_limit / 3,
+    rests_grow: @rests_grow,
   })
 
   built

@@ -3,7 +3,7 @@ import extra/term_ui as ui
 import extra/tui { Run, Style }
 import ./app { App, sentence_under }
 import ./dialogs
-import ./outline { Place }
+import ./outline { Limits, Place }
 import ./paint
 import ./sentence_view
 import ./tags
@@ -46,18 +46,25 @@ pub fn show(edit app: App) {
   dialogs.show(edit app)
 }
 
+// The program's name gives way to the limits on a narrow screen.
+fn top_line(limits: Limits, columns: Size) {
+  name = Run { text: " One New Word  ", style: paint.heading }
+  var runs: List<Run> = [
+    Run { text: " New per sentence: {limits.new_per_sentence}" },
+    Run { text: " (- +)", style: paint.muted },
+    Run { text: "  Lessons a word may rest: {limits.unused_lessons}" },
+    Run { text: " (< >)", style: paint.muted },
+    Run { text: if limits.rests_grow { "  Rests grow" } else { "  Rests fixed" } },
+    Run { text: " (g)", style: paint.muted },
+  ]
+
+  if name.text.size + runs.sum(run => run.text.size) <= columns { runs.insert(0, name) }
+  ui.styled_text(runs, wraps: false)
+}
+
 fn limits_line(edit app: App) {
-  limits = app.outline().limits
-  ui.styled_text(
-    [
-      Run { text: " One New Word", style: paint.heading },
-      Run { text: "   New per sentence: {limits.new_per_sentence}" },
-      Run { text: " (- +)", style: paint.muted },
-      Run { text: "   Lessons a word may rest: {limits.unused_lessons}" },
-      Run { text: " (< >)", style: paint.muted },
-    ],
-    wraps: false,
-  )
+  ui.with_size(height: :fixed(1), (columns, _) => top_line(app.outline().limits, columns))
+  if ui.is_pressed(:char('g')) { app.switch_rests() }
   if ui.is_pressed(:char('-')) { app.adjust_limits(new_per_sentence: -1) }
   if ui.is_pressed(:char('+')) or ui.is_pressed(:char('=')) {
     app.adjust_limits(new_per_sentence: 1)

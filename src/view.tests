@@ -116,6 +116,45 @@ test "warnings follow the outline and the limits" {
   expect desk.shows("Warnings (0)")
 }
 
+// Each overdue warning, as its word and the number of the lesson where that's due.
+fn Desk.overdue(self) -> Text {
+  @app.warnings
+    .filter_map(warning => if warning is :overdue(overdue) {
+      "{overdue.word.name} {overdue.due + 1}"
+    } else {
+      none
+    })
+    .join(", ")
+}
+
+test "g makes rests grow with each lesson that uses a word, even late" {
+  var desk = Desk(outline_of(["kurī, kurī, ngeru", "kurī", "", "", "", "kurī", "", "", "", ""]))
+  desk.press("<<")
+  expect desk.overdue() == "ngeru 3, kurī 4, kurī 8" and desk.shows("Rests fixed (g)")
+  desk.press("g")
+  expect desk.overdue() == "ngeru 3, kurī 5, kurī 10" and desk.shows("Rests grow (g)")
+  desk.press(">")
+  expect desk.overdue() == "ngeru 4" and desk.shows("Rests grow (g)")
+  desk.press("uu")
+  expect desk.overdue() == "ngeru 3, kurī 4, kurī 8" and desk.shows("Rests fixed (g)")
+  desk.press("U")
+  expect desk.overdue() == "ngeru 3, kurī 5, kurī 10"
+}
+
+test "a bridge goes where a longer rest ends" {
+  var desk = Desk(outline_of(["a", "a", "", "", ""], unused: "a b"))
+  desk.press("<<gw\r\r")
+  expect desk.lessons() == ["a", "a", "", "", "a b"] and desk.shows("Warnings (0)")
+}
+
+test "the top line has the limits and their keys, and the name if there's room" {
+  var plan = outline_of(["a"])
+  plan.set_limits(Limits { new_per_sentence: 10, unused_lessons: 10 })
+  limits = "New per sentence: 10 (- +) Lessons a word may rest: 10 (< >) Rests fixed (g)"
+  expect Desk(plan).flowed().starts_with(limits)
+  expect Desk(plan, (100, 24)).flowed().starts_with("One New Word {limits}")
+}
+
 test "a warning is explained, and leads to its place" {
   var desk = Desk(outline_of(["he, he kurī pai", "he pai", "he pai"]))
   desk.press("<<w")

@@ -73,11 +73,21 @@ fn steep_steps(course: Course) -> List<Place> {
   steep
 }
 
-// The lessons after `last_used`, up to and including `due`, are one more than the limit allows.
+// How many of the lessons before `end` use the word.
+spec fn lessons_using(plan: Outline, word: Tag, end: Int) -> Int {
+  range_list(0, end).count(lesson => is_used_in(plan, word, lesson))
+}
+
+spec fn rest_after(plan: Outline, word: Tag, last_used: Int) -> Int {
+  plan.limits.unused_lessons
+    * if plan.limits.rests_grow { lessons_using(plan, word, last_used + 1) } else { 1 }
+}
+
+// The lessons after `last_used`, up to and including `due`, are one more than the word may rest.
 spec fn is_overdue(plan: Outline, overdue: Overdue) -> Bool {
   overdue.word.kind is :word
     and overdue.due < plan.lessons.size
-    and overdue.due - overdue.last_used == plan.limits.unused_lessons + 1
+    and overdue.due - overdue.last_used == rest_after(plan, overdue.word, overdue.last_used) + 1
     and is_used_in(plan, overdue.word, overdue.last_used)
     and every lesson in overdue.last_used + 1..=overdue.due {
       not is_used_in(plan, overdue.word, lesson)
@@ -88,35 +98,31 @@ fn overdue_words(plan: Outline) -> List<Overdue> {
   claim every overdue: Overdue { result.has(overdue) == is_overdue(plan, overdue) }
   claim result.all_distinct(overdue => overdue)
 
-  limit = plan.limits.unused_lessons
   used = List.filled_by(plan.lessons.size, lesson => plan.tags_in(lesson))
-  var found = List<Overdue>()
-  for due in 0..used.size {
+  var found = List<Overdue>(), uses = Map<Tag, Int>()
+  for last_used in 0..used.size {
     invariant every overdue: Overdue {
-      found.has(overdue) == (overdue.due < due and is_overdue(plan, overdue))
+      found.has(overdue) == (overdue.last_used < last_used and is_overdue(plan, overdue))
     }
 
-    if due <= limit { continue }
-    last_used = due - limit - 1
-    found.append(dropped_words(used, last_used, due).map(word => Overdue { word, last_used, due }))
+    if plan.limits.rests_grow {
+      for word in used[last_used] { uses.increment(word) }
+    }
+
+    for word in used[last_used] {
+      times = if plan.limits.rests_grow { uses[word] } else { 1 }
+      rest = i128(plan.limits.unused_lessons) * times
+      if long_gap(used, word, last_used, rest) is some(overdue) { found.push(overdue) }
+    }
   }
 
   found
 }
 
-// The words of one lesson that no later one has, as far as `due`.
-fn dropped_words(used: [Set<Tag>], last_used: Size, due: Size) -> List<Tag> {
-  require last_used < due < used.size
-  claim every word: Tag {
-    result.has(word)
-      == (word.kind is :word
-        and used[last_used].has(word)
-        and every lesson in last_used + 1..=due { not used[lesson].has(word) })
-  }
-
-  claim result.all_distinct(word => word)
-
-  later = used[last_used + 1..due + 1]
-  used[last_used].keys()
-    .filter(word => word.kind is :word and not later.any(tags => tags.has(word)))
+// The gap that follows this use of a word, if it's longer than `rest`.
+fn long_gap(used: [Set<Tag>], word: Tag, last_used: Size, rest: i128) -> Overdue? {
+  if word.kind is not :word or rest >= used.size - last_used - 1 { return none }
+  due = last_used + Int(rest) + 1
+  if used[last_used + 1..due + 1].any(later => later.has(word)) { return none }
+  Overdue { word, last_used, due }
 }

@@ -5,9 +5,10 @@ fn warnings_for(
   lessons: [Str],
   new_per_sentence: outline.Limit = 9,
   unused_lessons: outline.Limit = 9,
+  rests_grow: Bool = false,
 ) -> List<Warning> {
   var plan = outline_of(lessons)
-  plan.set_limits(Limits { new_per_sentence, unused_lessons })
+  plan.set_limits(Limits { new_per_sentence, unused_lessons, rests_grow })
   find(Course(plan))
 }
 
@@ -37,11 +38,18 @@ test "a word isn't kept fresh by one with another vowel length" {
 
 test "the largest limits give no warnings" {
   expect warnings_for(["a b", ""], Int.max_value(), Int.max_value()).is_empty()
+  expect warnings_for(["a", "a", "a", ""], 1, Int.max_value(), rests_grow: true).is_empty()
+}
+
+test "a rest grows once for each lesson that has used the word, and not for later ones" {
+  lessons: List<Str> = ["a, a, a b", "", "", "", "", "a", "a", "", "", "", "", "", "", ""]
+  expect warnings_for(lessons, unused_lessons: 2, rests_grow: true)
+    == [overdue("a", 0, 3), overdue("b", 0, 3), overdue("a", 6, 13)]
 }
 
 test "matches a learner who counts the lessons since each word" (drawn: Drawn) {
   plan = drawn.outline()
-  var last_seen = Map<Text, Size>(), expected = List<Warning>()
+  var last_seen = Map<Text, Size>(), lessons_met = Map<Text, Int>(), expected = List<Warning>()
   for at, lesson in plan.lessons {
     for position, id in lesson.sentences {
       known = last_seen.size
@@ -52,7 +60,9 @@ test "matches a learner who counts the lessons since each word" (drawn: Drawn) {
     }
 
     for name, last in last_seen {
-      if not name.starts_with("#") and at - last == plan.limits.unused_lessons + 1 {
+      if last == at { lessons_met.get_or_insert(name, 0) += 1 }
+      rest = plan.limits.unused_lessons * if plan.limits.rests_grow { lessons_met[name] } else { 1 }
+      if not name.starts_with("#") and at - last == rest + 1 {
         expected.push(overdue(name, last, at))
       }
     }
