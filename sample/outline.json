@@ -2,7 +2,8 @@
   "limits": {
     "new_per_sentence": 2,
     "unused_lessons": 3,
-    "rests_grow": false
+    "rests_grow": false,
+    "excused": []
   },
   "lessons": [
     {

@@ -17,6 +17,7 @@ pub type Dialog =
   | rename_lesson(title: Text)
   | move_to(lesson: Size)
   | search(typed: Text)
+  | excused(selected: Size)
   | help
 
 // What the pile is narrowed to, and the sentences of the collection that mention it.
@@ -80,6 +81,8 @@ pub type App {
   claim every method except [
     adjust_limits,
     switch_rests,
+    excuse,
+    take_back,
     change_limits,
     undo,
     redo,
@@ -330,7 +333,9 @@ fn title_from(typed: Str) -> Str {
 
 // Adds to each limit, unless that would take one out of range.
 pub fn App.adjust_limits(edit self, new_per_sentence: Int = 0, unused_lessons: Int = 0) {
-  claim @outline().limits.rests_grow == (old self).outline().limits.rests_grow
+  spec before = old @course.outline.limits
+  claim @outline().limits.rests_grow == before.rests_grow
+    and @outline().limits.excused == before.excused
 
   limits = Limits {
     ..@outline().limits,
@@ -346,6 +351,41 @@ pub fn App.switch_rests(edit self) {
   claim @outline().limits == Limits { ..before, rests_grow: not before.rests_grow }
 
   @change_limits(Limits { ..@outline().limits, rests_grow: not @outline().limits.rests_grow })
+}
+
+// Excuses the word of the selected warning, and selects the next warning that's left.
+pub fn App.excuse(edit self) {
+  spec before = old @course.outline.limits
+  claim if (old @warnings).get(old @warning_row) is some(:overdue(overdue)) {
+    @outline().limits == Limits { ..before, excused: before.excused + [overdue.word.name] }
+  } else {
+    @outline().limits == before
+  }
+
+  warning = @warnings.get(@warning_row) else return @notice.add("No word is overdue.")
+  :overdue(overdue) =
+    warning else return @notice.add("A steep step can't be excused. Only an overdue word can.")
+  word = copy overdue.word
+  next = @warnings[..@warning_row].count(other => not (other is :overdue(gap) and gap.word == word))
+  @change_limits(Limits { ..@outline().limits, excused: @outline().limits.excused + [word.name] })
+  @select_warning(min(next, max(@warnings.size - 1, 0)))
+  @notice = "“{word.name}” is excused. Press u to undo, or E for the list."
+}
+
+// `row` is a position in the list of excused words.
+pub fn App.take_back(edit self, row: Size) {
+  spec before = old @course.outline.limits
+  claim if row < before.excused.size {
+    @outline().limits == Limits { ..before, excused: before.excused.without(row) }
+  } else {
+    @outline().limits == before
+  }
+
+  var limits = copy @outline().limits
+  if row >= limits.excused.size { return }
+  name = limits.excused.remove(row)
+  @change_limits(limits)
+  @notice = "“{name}” is no longer excused. Press u to undo."
 }
 
 fn App.change_limits(edit self, limits: Limits) {

@@ -21,6 +21,7 @@ pub fn show(edit app: App) {
     :rename_lesson(title) => rename_lesson(edit app, title)
     :move_to(lesson) => move_to(edit app, lesson)
     :search(typed) => search(edit app, typed)
+    :excused(selected) => excused_words(edit app, selected)
     :help => help(edit app)
   }
 }
@@ -119,6 +120,24 @@ fn search(edit state: App, take typed: Text) {
   })
 }
 
+fn excused_words(edit state: App, selected: Size) {
+  count = state.outline().limits.excused.size
+  keys = if count == 0 { "Esc close" } else { "Enter take back  Esc close" }
+  modal(edit state, "Excused words ({count})", keys, (edit app) => {
+    names = app.outline().limits.excused
+    if names.is_empty() {
+      ui.text("No word is excused. Press e on an overdue warning to excuse one.")
+    }
+
+    chosen =
+      ui.list("excused", names.size, selected, height: :at_most(12), at => ui.label(names[at]))
+    app.dialog = :excused(chosen)
+    is_entered = ui.is_pressed(:enter)
+    if is_entered { app.take_back(chosen) }
+    is_entered
+  })
+}
+
 const key_guide: List<(Text, Text)> = [
   ("↑ ↓", "select a row"),
   ("← →", "go to the lesson before or after"),
@@ -130,6 +149,7 @@ const key_guide: List<(Text, Text)> = [
   ("x", "return the sentence to the pile, or remove the lesson"),
   ("n  r", "add a lesson, or rename this one"),
   ("b", "find a bridge for the selected row"),
+  ("e  E", "excuse a warning's word, or list the excused words"),
   ("- +", "change how much may be new in one sentence"),
   ("< >", "change how many lessons a word may rest"),
   ("g", "switch between fixed rests and rests that grow"),

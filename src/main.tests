@@ -126,6 +126,59 @@ test "teachers who work at the same time don't overwrite each other" with scenar
   })
 }
 
+test "a word stays excused through corrections, while it's the same word" with scenarios {
+  with_course(() => {
+    rows = "id,sentence,words\n1,keke,TAG\n2,kēkē,kēkē\n3,keke,TAG\n"
+    lessons =
+      [`"1","2"`, "", "", `"3"`, "", ""].map(ids => `{"title":"T","sentences":[` + ids + "]}")
+    write_file("course/sentences.csv", rows.replace("TAG", "keke"))
+    write_file(
+      "course/outline.json",
+      `{"limits":{"unused_lessons":1},"lessons":[` + lessons.join(",") + "]}",
+    )
+    first = open_course()
+    press(first, "weg", "Rests grow")
+    expect quit(first) == 0
+
+    write_file("course/sentences.csv", rows.replace("TAG", "Keke"))
+    second = open_course()
+    expect ["Rests grow", "Warnings (1)", "3. overdue kēkē"].all(
+      text => screen(second).contains(text)
+    )
+    expect quit(second) == 0
+
+    write_file("course/sentences.csv", rows.replace("TAG", "keeke"))
+    third = open_course()
+    expect ["Warnings (2)", "3. overdue keeke", "3. overdue kēkē"].all(
+      text => screen(third).contains(text)
+    )
+    press(third, "+E", "│ keke ")
+    press(third, "\x1b", "q quit")
+    expect quit(third) == 0
+    expect read_file("course/outline.json") is some(contents) and contents.contains(`"keke"`)
+  })
+}
+
+test "teachers who switch rests and excuse at the same time lose neither" with scenarios {
+  with_course(() => {
+    empty = `{"title":"T","sentences":[]}`
+    write_file(
+      "course/outline.json",
+      `{"limits":{"new_per_sentence":2,"unused_lessons":1},"lessons":[{"title":"T","sentences":["c"]},`
+        + "{empty},{empty}]}",
+    )
+    teachers = [open_course(), open_course()]
+    teachers[0].type_text("g")
+    teachers[1].type_text("we")
+    _ = tasks.sleep(2s)
+    expect teachers.map(teacher => quit(teacher) else -1).sorted() == [0, 1]
+    files =
+      ["outline.json", "copies/outline-1.json"].map(name => read_file("course/{name}") else "")
+    expect files.count(contents => contents.contains(`"rests_grow": true`)) == 1
+    expect files.count(contents => contents.contains(`"he"`)) == 1
+  })
+}
+
 test "a full disk is reported, and the save is tried again" with scenarios {
   with_course(() => {
     program = open_course()

@@ -28,6 +28,9 @@ pub data Limits {
   unused_lessons: Limit = 3,
   // Whether that's multiplied by the number of lessons that have used the word so far.
   rests_grow: Bool = false,
+  // The words that are never overdue, in the order of excusing. Each is spelled as it was then,
+  // which the spreadsheet may have changed since, so compare them by `tags.word_key`.
+  excused: List<Text> = [],
 }
 
 pub type Outline {

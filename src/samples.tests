@@ -83,6 +83,7 @@ pub data Drawn {
   new_limit: Few,
   gap_limit: Few,
   rests_grow: Bool,
+  excused: Few?,
 }
 
 const few_words = ["he", "keke", "kēkē", "kaka", "kākā", "wai", "#he", "#ko"]
@@ -98,6 +99,7 @@ pub fn Drawn.outline(self) -> Outline {
     new_per_sentence: 1 + @new_limit / 3,
     unused_lessons: 1 + @gap_limit / 3,
     rests_grow: @rests_grow,
+    excused: if @excused is some(pick) { [few_words[pick]] } else { [] },
   })
 
   built

@@ -24,10 +24,10 @@ test "a sentence that has left the collection is dropped only on request" {
   expect read_lessons("{emptied},{lesson}", drops_missing: true) == ["", "b, a"]
 }
 
-test "an outline that an earlier version saved keeps its limits, and has fixed rests" {
+test "an outline that an earlier version saved keeps its limits, with fixed rests and nothing excused" {
   earlier = `{"limits":{"new_per_sentence":2,"unused_lessons":4},"lessons":[{"title":"T","sentences":["s0"]}]}`
   limits = decode(earlier, outline_of(["a"]).collection).0.limits
-  expect limits == Limits { new_per_sentence: 2, unused_lessons: 4, rests_grow: false }
+  expect limits == Limits { new_per_sentence: 2, unused_lessons: 4, rests_grow: false, excused: [] }
 }
 
 test "a file that was edited badly is refused" {

@@ -74,6 +74,16 @@ pub proof fn lengths_stay_apart(tag: Tag, kind: Kind, a: Str, b: Str) {
   claim not (stands_for(tag, kind, a) and stands_for(tag, kind, b))
 }
 
+pub data WordKey { identity: Text, vowels: List<Int> }
+
+// Recognizes a word that was saved by name. Names have one key if `read_tags` makes them one tag.
+pub fn word_key(name: Str) -> WordKey {
+  // So words that differ by a long-vowel mark never have the same key.
+  claim result.vowels == vowels_of(name)
+
+  WordKey { identity: identity(name), vowels: vowels(name) }
+}
+
 // Gives every tag the spelling that it had when it was first seen, so that `==` can compare tags.
 pub type Spellings { first_seen: Map<(Kind, Text), Tag> = Map() }
 

@@ -39,6 +39,7 @@ pub fn show(edit app: App) {
   }
 
   if ui.is_pressed(:char('/')) { app.dialog = :search("") }
+  if ui.is_pressed(:char('E')) { app.dialog = :excused(0) }
   if ui.is_pressed(:char('?')) { app.dialog = :help }
   if ui.is_pressed(:char('u')) { app.undo() }
   if ui.is_pressed(:char('U')) { app.redo() }
@@ -86,6 +87,10 @@ fn outline_keys(edit app: App) {
   if ui.is_pressed(:left) { app.go_to_next_lesson(:up) }
   if ui.is_pressed(:right) { app.go_to_next_lesson(:down) }
   if ui.is_pressed(:char('b')) { app.offer_bridges_here() }
+  if ui.is_pressed(:char('e')) {
+    app.notice = "Only an overdue word can be excused. Press w, and select its warning."
+  }
+
   if ui.is_pressed(:char('x')) { app.remove_selected() }
   if ui.is_pressed(:char('k')) or ui.is_pressed(:up, mods: :shift) { app.shift_selected(:up) }
   if ui.is_pressed(:char('j')) or ui.is_pressed(:down, mods: :shift) { app.shift_selected(:down) }
@@ -146,6 +151,7 @@ fn warnings_panel(edit app: App) {
     )
     if row != app.warning_row { app.select_warning(row) }
     if ui.is_pressed(:enter) or ui.is_pressed(:char('b')) { app.offer_bridges(app.warning_row) }
+    if ui.is_pressed(:char('e')) { app.excuse() }
   })
 }
 
@@ -198,12 +204,12 @@ fn status_line(app: App) {
     return ui.label(" {app.notice}", style: Style { bold: true })
   }
 
-  ui.label(" {key_hints(app)}  w warnings  s sheets  ? help  q quit", style: paint.muted)
+  ui.label(" {key_hints(app)}  s sheets  ? help  q quit", style: paint.muted)
 }
 
 fn key_hints(app: App) -> Str {
-  if ui.has_focus("pile") { return "Enter add below ▸  / search  Esc back" }
-  if ui.has_focus("warnings") { return "Enter find a bridge  Esc back" }
-  if app.cursor.position == 0 { return "a add  j/k move  n new lesson  r rename" }
-  "a add  j/k move  m to lesson  x remove"
+  if ui.has_focus("pile") { return "Enter add below ▸  / search  Esc back  w warnings" }
+  if ui.has_focus("warnings") { return "Enter find a bridge  e excuse  Esc back" }
+  if app.cursor.position == 0 { return "a add  j/k move  n new lesson  r rename  w warnings" }
+  "a add  j/k move  m to lesson  x remove  w warnings"
 }

@@ -2,6 +2,7 @@
 import ./collection { Sentence }
 import ./course { Course }
 import ./outline { Outline }
+import ./sheets
 import ./samples { Drawn, lessons_of, outline_from, outline_of, outline_with_hemi }
 
 const right = "\x1b[C"
@@ -145,6 +146,69 @@ test "a bridge goes where a longer rest ends" {
   var desk = Desk(outline_of(["a", "a", "", "", ""], unused: "a b"))
   desk.press("<<gw\r\r")
   expect desk.lessons() == ["a", "a", "", "", "a b"] and desk.shows("Warnings (0)")
+}
+
+fn desk_with_keke() -> Desk {
+  var plan = outline_of(["keke, kēkē", "", "", "keke", "", ""])
+  plan.set_limits(Limits { unused_lessons: 1 })
+  Desk(plan)
+}
+
+test "e excuses just that word from all its warnings, and Enter in the list takes it back" {
+  var desk = desk_with_keke()
+  expect desk.overdue() == "keke 3, kēkē 3, keke 6"
+  printed = sheets.page(desk.app.course.value).text()
+  desk.press("w{down}{down}e")
+  expect desk.overdue() == "kēkē 3" and desk.shows("Warnings (1)")
+  expect sheets.page(desk.app.course.value).text() == printed
+  expect printed.contains("New words</h2><ul lang='mi'><li>keke</li>")
+    and printed.contains("Review words</h2><ul lang='mi'><li>keke</li>")
+  desk.press("E")
+  expect desk.shows("Excused words (1)") and desk.flowed().contains("│ keke │")
+  desk.press("\r")
+  expect desk.overdue() == "keke 3, kēkē 3, keke 6"
+  desk.press("u")
+  expect desk.overdue() == "kēkē 3"
+  desk.press("u")
+  expect desk.overdue() == "keke 3, kēkē 3, keke 6"
+  desk.press("U")
+  expect desk.overdue() == "kēkē 3"
+}
+
+test "excused words are listed in the order of excusing, and outlast other changes" {
+  var desk = Desk(outline_of(["a, b, c", "", ""]))
+  desk.press("<<w{down}{down}eee+g>E")
+  expect desk.in_dialog().contains("c b a")
+  desk.press("{down}\r<")
+  expect desk.app.outline().limits.excused == ["c", "a"] and desk.overdue() == "b 3"
+}
+
+test "after an excuse the next warning is selected, so none is skipped" {
+  var desk = Desk(outline_of(["a, b", "", "", "a, c", "d", "", ""]))
+  desk.press("<<w{down}{down}e")
+  expect desk.overdue() == "b 3, c 6, d 7" and desk.shows("“c” is used in lesson 4")
+}
+
+test "a steep step can't be excused, and an excused word still counts toward one" {
+  var desk = Desk(outline_of(["a b", "", ""]))
+  desk.press("<<w{down}e")
+  expect desk.overdue() == "b 3" and desk.shows("1. steep   a, b") and desk.shows("▲2")
+  desk.press("+u")
+  desk.app.mark_saved()
+  desk.press(each("w{up}e", "w{up}{escape}e"))
+  expect desk.shows("Only an overdue word can") and desk.app.is_saved
+  desk.press("U")
+  expect desk.shows("New per sentence: 2") and desk.overdue() == "b 3"
+}
+
+test "with nothing to excuse or take back, the keys say so and change nothing" {
+  var desk = Desk(outline_of(["a"]))
+  desk.press("we")
+  expect desk.shows("No word is overdue.")
+  desk.press("E")
+  expect desk.shows("No word is excused.")
+  desk.press("\ru")
+  expect desk.shows("There's nothing to undo.")
 }
 
 test "the top line has the limits and their keys, and the name if there's room" {

@@ -84,7 +84,7 @@ spec fn rest_after(plan: Outline, word: Tag, last_used: Int) -> Int {
 }
 
 // The lessons after `last_used`, up to and including `due`, are one more than the word may rest.
-spec fn is_overdue(plan: Outline, overdue: Overdue) -> Bool {
+spec fn is_long_gap(plan: Outline, overdue: Overdue) -> Bool {
   overdue.word.kind is :word
     and overdue.due < plan.lessons.size
     and overdue.due - overdue.last_used == rest_after(plan, overdue.word, overdue.last_used) + 1
@@ -94,15 +94,37 @@ spec fn is_overdue(plan: Outline, overdue: Overdue) -> Bool {
     }
 }
 
+spec fn is_excused(plan: Outline, word: Tag) -> Bool {
+  any name in plan.limits.excused { tags.word_key(name) == tags.word_key(word.name) }
+}
+
+pub spec fn is_overdue(plan: Outline, overdue: Overdue) -> Bool {
+  is_long_gap(plan, overdue) and not is_excused(plan, overdue.word)
+}
+
 fn overdue_words(plan: Outline) -> List<Overdue> {
   claim every overdue: Overdue { result.has(overdue) == is_overdue(plan, overdue) }
+  claim result.all_distinct(overdue => overdue)
+
+  gaps = long_gaps(plan)
+  if plan.limits.excused.is_empty() { return gaps }
+
+  // A key is slow to make, so each word gets just one, however many gaps it has.
+  keys = Set.of(plan.limits.excused.map(name => tags.word_key(name)))
+  var words = Set.of(gaps.map(gap => gap.word))
+  words.retain(word => not keys.has(tags.word_key(word.name)))
+  gaps.filter(gap => words.has(gap.word))
+}
+
+fn long_gaps(plan: Outline) -> List<Overdue> {
+  claim every overdue: Overdue { result.has(overdue) == is_long_gap(plan, overdue) }
   claim result.all_distinct(overdue => overdue)
 
   used = List.filled_by(plan.lessons.size, lesson => plan.tags_in(lesson))
   var found = List<Overdue>(), uses = Map<Tag, Int>()
   for last_used in 0..used.size {
     invariant every overdue: Overdue {
-      found.has(overdue) == (overdue.last_used < last_used and is_overdue(plan, overdue))
+      found.has(overdue) == (overdue.last_used < last_used and is_long_gap(plan, overdue))
     }
 
     if plan.limits.rests_grow {

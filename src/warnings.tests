@@ -1,5 +1,5 @@
 import ./outline { Limits }
-import ./samples { Drawn, outline_of, place, word }
+import ./samples { Drawn, outline_from, outline_of, place, word }
 
 fn warnings_for(
   lessons: [Str],
@@ -47,6 +47,30 @@ test "a rest grows once for each lesson that has used the word, and not for late
     == [overdue("a", 0, 3), overdue("b", 0, 3), overdue("a", 6, 13)]
 }
 
+test "an excuse covers the very spellings that would be one tag with it" {
+  spellings: List<Str> = [
+    "keke",
+    "Keke",
+    "ke\u{200b}ke",
+    "kēkē",
+    "KE\u{304}KE\u{304}",
+    "keeke",
+    "këke",
+    "ke ke",
+    "-keke",
+    "keke (cake)",
+    "keke(cake)",
+    "keke (other)",
+  ]
+
+  (was, now) = (each(spellings), each(spellings))
+  is_one_tag = outline_from(["x,{was}; {now},"], [[0]]).collection[0].tags.size == 1
+  var plan = outline_from(["x,{now},"], [[0], [], []])
+  excused = outline_from(["x,{was},"], [[0]]).collection[0].tags[0].name
+  plan.set_limits(Limits { unused_lessons: 1, excused: [excused] })
+  expect find(Course(plan)).is_empty() == is_one_tag
+}
+
 test "matches a learner who counts the lessons since each word" (drawn: Drawn) {
   plan = drawn.outline()
   var last_seen = Map<Text, Size>(), lessons_met = Map<Text, Int>(), expected = List<Warning>()
@@ -62,6 +86,7 @@ test "matches a learner who counts the lessons since each word" (drawn: Drawn) {
     for name, last in last_seen {
       if last == at { lessons_met.get_or_insert(name, 0) += 1 }
       rest = plan.limits.unused_lessons * if plan.limits.rests_grow { lessons_met[name] } else { 1 }
+      if plan.limits.excused.has(name) { continue }
       if not name.starts_with("#") and at - last == rest + 1 {
         expected.push(overdue(name, last, at))
       }
