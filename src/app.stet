@@ -410,11 +410,7 @@ fn App.cursor_for(self, warning: Warning) -> Place {
 }
 
 pub fn App.overdue_in(self, lesson: Size) -> List<Tag> {
-  @warnings.filter_map(warning => if warning is :overdue(overdue) and overdue.due == lesson {
-    overdue.word
-  } else {
-    none
-  })
+  warnings.overdue_in(@warnings.value, lesson)
 }
 
 pub fn App.offer_bridges(edit self, row: Size) {

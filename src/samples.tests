@@ -104,3 +104,21 @@ pub fn Drawn.outline(self) -> Outline {
 
   built
 }
+
+// Rows A to F of a spreadsheet, for `outline_with_animals`.
+pub const animal_rows: List<Text> = [
+  "kurī,kurī,",
+  "kurī ngeru,kurī; ngeru,",
+  "manu ika nui,manu; ika; nui,",
+  "manu ika,manu; ika,",
+  `"Kau, Hemi!",kau,`,
+  "poaka,poaka,He X",
+]
+
+// Lesson 1 has six animals, which are all overdue in lesson 3. The rows are unused, from id 6.
+pub fn outline_with_animals(unused: [Text]) -> Outline {
+  rows = ["kurī", "ngeru", "manu", "ika", "kau", "poaka"].map(name => "{name},{name},") + unused
+  var built = outline_from(rows.map(row => row[..]), [[0, 1, 2, 3, 4, 5], [], []])
+  built.set_limits(Limits { unused_lessons: 1 })
+  built
+}

@@ -47,6 +47,15 @@ pub fn find(course: Course) -> List<Warning> {
   })
 }
 
+// The words whose warnings are at this lesson.
+pub fn overdue_in(found: [Warning], lesson: Size) -> List<Tag> {
+  found.filter_map(warning => if warning is :overdue(overdue) and overdue.due == lesson {
+    overdue.word
+  } else {
+    none
+  })
+}
+
 pub spec fn is_steep(plan: Outline, place: Place) -> Bool {
   plan.has_sentence_at(place)
     and plan.tags_at(place).count(tag => not is_met_before(plan, tag, place))
