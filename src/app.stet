@@ -5,12 +5,16 @@ import ./course { Course }
 import ./outline {
   Limit, Limits, Outline, Place, SentenceId, is_with_sentence, times_used, untitled,
 }
+import ./review { Review }
 import ./tags { Tag }
 import ./warnings { Warning, is_steep }
 
 pub type Direction = up | down
 
 pub data Offer { warning: Warning, found: Frozen<Suggestion>, selected: Size = 0 }
+
+// `selected` is in the list on the screen, where the words that stay overdue follow the sentences.
+pub data Proposal { found: Frozen<Review>, ruled_out: List<SentenceId> = [], selected: Size = 0 }
 
 pub type Dialog =
   | new_lesson(title: Text)
@@ -40,6 +44,8 @@ pub type App {
   pub dialog: Dialog? = none,
   // The bridges that are being chosen from, in a dialog of their own.
   pub readonly offer: Offer? = none,
+  // The review plan that's being shown, also in a dialog of its own.
+  pub readonly proposal: Proposal? = none,
   // What came of the last key. The next one clears it.
   pub notice: Text = "",
   // Whether to say that the spreadsheet has no patterns column. The first key clears it.
@@ -191,7 +197,7 @@ fn App.set_outline(edit self, take plan: Outline, cursor: Place) {
   @course = Frozen.of(Course(plan))
   @warnings = Frozen.of(warnings.find(@course.value))
   @warning_row = min(@warning_row, max(@warnings.size - 1, 0))
-  @offer = none
+  (@offer, @proposal) = (none, none)
   @is_saved = false
   @cursor = cursor
   @sort_pile()
@@ -434,7 +440,7 @@ pub fn App.select_bridge(edit self, row: Size) {
   if edit @offer is some(offer) { offer.selected = row }
 }
 
-pub fn App.close_dialog(edit self) { (@dialog, @offer) = (none, none) }
+pub fn App.close_dialog(edit self) { (@dialog, @offer, @proposal) = (none, none, none) }
 
 pub fn App.selected_bridge(self) -> Bridge? {
   offer = try @offer
@@ -459,4 +465,55 @@ pub fn App.add_bridge(edit self) {
   // allow(slow-guard): one pass over the outline for one key.
   @change(cursor_on(bridge.place), plan => bridge.add_to(edit plan))
   @notice = "The bridge is in lesson {bridge.place.lesson + 1}. Press u to undo."
+}
+
+// A change can leave the cursor in another lesson than the selected warning.
+pub fn App.propose_review_at_warning(edit self) {
+  if @warnings.is_empty() { return @notice.add("Nothing is overdue.") }
+  @select_warning(@warning_row)
+  @propose_review()
+}
+
+// The plan is for the cursor's lesson.
+pub fn App.propose_review(edit self) {
+  lesson = @cursor.lesson
+  overdue = @overdue_in(lesson)
+  if overdue.is_empty() {
+    return @notice.add("Nothing is overdue in lesson {lesson + 1}.")
+  }
+
+  found = review.propose(@course.value, lesson, overdue, [])
+  if found.entries.is_empty() {
+    return @notice.add("No sentence would do. {left_out_note(found.left_out)}")
+  }
+
+  @proposal = Proposal { found: Frozen.of(found) }
+}
+
+// This is blank if none was left out.
+pub fn left_out_note(left_out: [SentenceId]) -> Text {
+  if left_out.is_empty() { return "" }
+  "{left_out.size.with_noun("sentence was", "sentences were")} left out for words with no tag."
+}
+
+pub fn App.select_in_review(edit self, row: Size) {
+  if edit @proposal is some(proposal) { proposal.selected = row }
+}
+
+pub fn App.rule_out(edit self, id: SentenceId) {
+  proposal = @proposal else return
+  lesson = proposal.found.lesson
+  ruled_out = proposal.ruled_out + [id]
+  found = review.propose(@course.value, lesson, @overdue_in(lesson), ruled_out)
+  selected = min(proposal.selected, max(found.entries.size - 1, 0))
+  @proposal = Proposal { found: Frozen.of(found), ruled_out, selected }
+}
+
+pub fn App.add_review(edit self) {
+  found = copy (@proposal else return).found
+  count = found.entries.size
+  if count == 0 { return }
+  end = @outline().end_of(found.lesson)
+  @change(Place { ..end, position: end.position + count }, plan => found.add_to(edit plan))
+  @notice = "Lesson {end.lesson + 1} has {count.with_noun("more sentence", "more sentences")}. Press u to undo."
 }

@@ -1,7 +1,10 @@
 // The boxes that open over the screen.
 import extra/term_ui as ui
 import extra/tui { Run }
-import ./app { App, Offer }
+import ./app { App, Offer, Proposal, left_out_note }
+import ./outline { Outline, SentenceId }
+import ./review { Review }
+import ./tags
 import ./paint
 import ./sentence_view
 
@@ -15,6 +18,8 @@ pub fn show(edit app: App) {
 
     return
   }
+
+  if copy app.proposal is some(proposal) { return review_plan(edit app, proposal) }
 
   match copy (app.dialog else return) {
     :new_lesson(title) => new_lesson(edit app, title)
@@ -72,7 +77,7 @@ fn choose_bridge(edit state: App, offer: Offer) {
   modal(edit state, "Bridges ({bridges.size})", "Enter add  Esc cancel", (edit app) => {
     course = app.course.value
     ui.text(offer.warning.explain(course))
-    left_out_line(offer)
+    left_out_line(offer.found.left_out)
     ui.separator()
     selected = ui.list("bridges", bridges.size, offer.selected, height: :at_most(8), at => {
       sentence_view.row(course, bridges[at].sentence, bridges[at].place)
@@ -91,7 +96,7 @@ fn choose_bridge(edit state: App, offer: Offer) {
 fn no_bridge(edit state: App, offer: Offer) {
   modal(edit state, "No bridge", "Esc close", (edit app) => {
     ui.text(offer.warning.explain(app.course.value))
-    left_out_line(offer)
+    left_out_line(offer.found.left_out)
     ui.separator()
     ui.text(
       "No unused sentence helps here within your limit. You could move a sentence, or ask a speaker for a new one."
@@ -100,10 +105,79 @@ fn no_bridge(edit state: App, offer: Offer) {
   })
 }
 
-fn left_out_line(offer: Offer) {
-  if offer.found.left_out.is_empty() { return }
-  count = offer.found.left_out.size.with_noun("sentence was", "sentences were")
-  ui.text("{count} left out for words with no tag.", style: paint.caution)
+fn left_out_line(left_out: [SentenceId]) {
+  if not left_out.is_empty() { ui.text(left_out_note(left_out), style: paint.caution) }
+}
+
+// The words that stay overdue follow the sentences in one list, so the arrows reach all of them.
+fn review_plan(edit state: App, proposal: Proposal) {
+  found = proposal.found.value
+  count = found.entries.size
+  keys = if count == 0 { "Esc close" } else { "Enter add all  x rule out  Esc cancel" }
+  modal(edit state, "Review plan for lesson {found.lesson + 1}", keys, (edit app) => {
+    ui.text(review_summary(found))
+    left_out_line(found.left_out)
+    ui.separator()
+    ui.with_size(height: :fit, (columns, _) => {
+      items = review_items(found, app.outline(), columns)
+      selected = ui.list("plan", items.size, proposal.selected, height: :at_most(16), at => {
+        ui.styled_text(items[at].runs)
+      })
+
+      app.select_in_review(selected)
+      if ui.is_pressed(:char('x')) and items.get(selected)?.sentence is some(id) {
+        app.rule_out(id)
+      }
+    })
+
+    is_entered = ui.is_pressed(:enter)
+    if is_entered { app.add_review() }
+    is_entered
+  })
+}
+
+fn review_summary(found: Review) -> Text {
+  adding = if found.entries.is_empty() {
+    "No sentence would do."
+  } else {
+    "{found.entries.size.with_noun("sentence", "sentences")} to add."
+  }
+
+  staying = if found.staying.is_empty() {
+    "Nothing"
+  } else {
+    found.staying.size.with_noun("word", "words")
+  }
+
+  "{adding} {staying} will stay overdue."
+}
+
+// `sentence` is none for the words that stay overdue.
+data Item { sentence: SentenceId?, runs: List<Run> }
+
+fn review_items(found: Review, plan: Outline, columns: Size) -> List<Item> {
+  var items = found.entries.flat_map(entry => items_of(entry.sentence, columns, [
+    Run { text: plan.collection[entry.sentence].text },
+    Run { text: "\n  brings back ", style: paint.muted },
+    Run { text: tags.listed(entry.words) },
+  ]))
+
+  if not found.staying.is_empty() {
+    items.append(items_of(none, columns, [
+      Run { text: "Will stay overdue: ", style: paint.caution },
+      Run { text: tags.listed(found.staying) },
+    ]))
+  }
+
+  items
+}
+
+// A list shows only the top of an item that's taller than it is, so long text becomes several.
+fn items_of(sentence: SentenceId?, columns: Size, runs: [Run]) -> List<Item> {
+  beside_scroll_bar = max(columns - 1, 1)
+  tui.wrap(runs, beside_scroll_bar)
+    .chunks(8)
+    .map(rows => Item { sentence, runs: rows.flat_map(row => row) })
 }
 
 fn search(edit state: App, take typed: Text) {
@@ -149,6 +223,7 @@ const key_guide: List<(Text, Text)> = [
   ("x", "return the sentence to the pile, or remove the lesson"),
   ("n  r", "add a lesson, or rename this one"),
   ("b", "find a bridge for the selected row"),
+  ("p", "plan sentences to review a lesson's overdue words"),
   ("e  E", "excuse a warning's word, or list the excused words"),
   ("- +", "change how much may be new in one sentence"),
   ("< >", "change how many lessons a word may rest"),

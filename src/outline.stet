@@ -64,6 +64,20 @@ pub spec fn is_with_sentence(after: [Lesson], before: [Lesson], place: Place, id
     and every at in 0..before.size { at == place.lesson or after[at] == before[at] }
 }
 
+// `after` has these sentences at the end of this lesson, and is otherwise `before`.
+pub spec fn is_with_ending(
+  after: [Lesson],
+  before: [Lesson],
+  lesson: Int,
+  ids: [SentenceId],
+) -> Bool {
+  after.size == before.size
+    and 0 <= lesson < before.size
+    and after[lesson].title == before[lesson].title
+    and after[lesson].sentences == before[lesson].sentences + ids
+    and every at in 0..before.size { at == lesson or after[at] == before[at] }
+}
+
 // Every sentence that one has in its lessons, so has the other.
 pub spec fn has_same_sentences(a: [Lesson], b: [Lesson]) -> Bool {
   every id: SentenceId { times_used(a, id) == times_used(b, id) }
@@ -163,6 +177,16 @@ pub fn Outline.insert(edit self, place: Place, id: SentenceId) {
   }
 
   @lessons[place.lesson].sentences.insert(place.position, id)
+}
+
+// The sentences go at the end of the lesson, in this order.
+pub fn Outline.append(edit self, lesson: Size, ids: [SentenceId]) {
+  require lesson < @lessons.size
+  proved require ids.all_distinct(id => id), every id in ids { @is_unused(id) }
+  claim is_with_ending(@lessons, old @lessons, lesson, ids)
+  claim every id: SentenceId { times_used(@lessons, id) >= times_used(old @lessons, id) }
+
+  @lessons[lesson].sentences.extend(ids)
 }
 
 // Returns the sentence to the unused pile.

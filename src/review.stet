@@ -1,6 +1,6 @@
 // A review plan: unused sentences that bring back a lesson's overdue words, and teach nothing.
 import ./course { Course }
-import ./outline { SentenceId }
+import ./outline { Outline, SentenceId }
 import ./tags { Tag }
 import ./wording
 
@@ -14,6 +14,10 @@ pub data Review {
   staying: List<Tag>,
   left_out: List<SentenceId>,
 }
+
+pub fn Review.ids(self) -> List<SentenceId> { @entries.map(entry => entry.sentence) }
+
+pub fn Review.add_to(self, edit plan: Outline) { plan.append(@lesson, @ids()) }
 
 pub fn propose(course: Course, lesson: Size, overdue: [Tag], ruled_out: [SentenceId]) -> Review {
   require lesson < course.outline.lessons.size

@@ -87,6 +87,7 @@ fn outline_keys(edit app: App) {
   if ui.is_pressed(:left) { app.go_to_next_lesson(:up) }
   if ui.is_pressed(:right) { app.go_to_next_lesson(:down) }
   if ui.is_pressed(:char('b')) { app.offer_bridges_here() }
+  if ui.is_pressed(:char('p')) { app.propose_review() }
   if ui.is_pressed(:char('e')) {
     app.notice = "Only an overdue word can be excused. Press w, and select its warning."
   }
@@ -152,6 +153,7 @@ fn warnings_panel(edit app: App) {
     if row != app.warning_row { app.select_warning(row) }
     if ui.is_pressed(:enter) or ui.is_pressed(:char('b')) { app.offer_bridges(app.warning_row) }
     if ui.is_pressed(:char('e')) { app.excuse() }
+    if ui.is_pressed(:char('p')) { app.propose_review_at_warning() }
   })
 }
 
@@ -209,7 +211,7 @@ fn status_line(app: App) {
 
 fn key_hints(app: App) -> Str {
   if ui.has_focus("pile") { return "Enter add below ▸  / search  Esc back  w warnings" }
-  if ui.has_focus("warnings") { return "Enter find a bridge  e excuse  Esc back" }
+  if ui.has_focus("warnings") { return "Enter find a bridge  p plan  e excuse  Esc back" }
   if app.cursor.position == 0 { return "a add  j/k move  n new lesson  r rename  w warnings" }
   "a add  j/k move  m to lesson  x remove  w warnings"
 }
