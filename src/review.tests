@@ -1,6 +1,6 @@
 import random
 import ./outline { Limits, Outline }
-import ./samples { Few, animal_rows, names, outline_from, outline_with_animals, place }
+import ./samples { Drawn, Few, animal_rows, names, outline_from, outline_with_animals, place }
 import ./warnings
 
 fn overdue_in(plan: Outline, lesson: Size) -> List<Tag> {
@@ -34,6 +34,35 @@ test "a sentence is dropped if the later ones bring back all its words" {
   texts = ["kurī ngeru manu ika", "kurī ngeru kau", "manu ika poaka"]
   plan = outline_with_animals(texts.map(text => "{text},{text.replace(" ", ";")},"))
   expect planned(plan) == "kurī ngeru kau, manu ika poaka / "
+}
+
+// The sentence in which a learner first meets each word and pattern, going by the text.
+fn first_meetings(plan: Outline) -> Map<Text, SentenceId> {
+  var firsts = Map<Text, SentenceId>()
+  for id in plan.lessons.flat_map(lesson => lesson.sentences) {
+    for name in plan.collection[id].text.words() {
+      if not firsts.has(name) { firsts[name] = id }
+    }
+  }
+
+  firsts
+}
+
+test "a plan teaches nothing, and leaves overdue just the words that it said" (drawn: Drawn) {
+  // Single words and empty lessons are added, so that there's often something to plan.
+  singles = List.filled_by(5, pick => List.filled(1, Few(pick)))
+  spaced = drawn.lessons.flat_map(lesson => [lesson, [], []])
+  plan = each(drawn, Drawn { ..drawn, lessons: spaced, unused: drawn.unused + singles }).outline()
+  course = Course(plan)
+  found = warnings.find(course)
+  for lesson in 0..plan.lessons.size {
+    proposed = propose(course, lesson, warnings.overdue_in(found, lesson), [])
+    if proposed.entries.is_empty() { continue }
+    var reviewed = copy plan
+    proposed.add_to(edit reviewed)
+    expect first_meetings(reviewed) == first_meetings(plan)
+    expect overdue_in(reviewed, lesson) == proposed.staying
+  }
 }
 
 // A sentence. The pick 7 is a pattern, and the others are words.
