@@ -136,15 +136,62 @@ fn long_gaps(plan: Outline) -> List<Overdue> {
       found.has(overdue) == (overdue.last_used < last_used and is_long_gap(plan, overdue))
     }
 
-    if plan.limits.rests_grow {
-      for word in used[last_used] { uses.increment(word) }
+    invariant if plan.limits.rests_grow { has_counts(uses, plan, last_used) }
+    invariant found.all_distinct(overdue => overdue)
+
+    if plan.limits.rests_grow { count_once(edit uses, used[last_used]) }
+    prove if plan.limits.rests_grow { has_counts(uses, plan, last_used + 1) }
+    found.append(gaps_after(plan, used, last_used, uses))
+  }
+
+  found
+}
+
+spec fn has_counts(uses: Map<Tag, Int>, plan: Outline, end: Int) -> Bool {
+  every word: Tag { (uses.get(word) else 0) == lessons_using(plan, word, end) }
+}
+
+fn count_once(edit uses: Map<Tag, Int>, words: Set<Tag>) {
+  claim every word: Tag {
+    (uses.get(word) else 0) == ((old uses).get(word) else 0) + if words.has(word) { 1 } else { 0 }
+  }
+
+  for word in words { uses.get_or_insert(word, 0) += 1 }
+}
+
+// The long gaps that follow one lesson. `used` has the tags of each lesson.
+fn gaps_after(
+  plan: Outline,
+  used: [Set<Tag>],
+  last_used: Size,
+  uses: Map<Tag, Int>,
+) -> List<Overdue> {
+  proved require last_used < used.size and used.size == plan.lessons.size
+  proved require every lesson, tagged in used {
+    every tag: Tag { tagged.has(tag) == is_used_in(plan, tag, lesson) }
+  }
+
+  proved require if plan.limits.rests_grow { has_counts(uses, plan, last_used + 1) }
+  claim every overdue: Overdue {
+    result.has(overdue) == (overdue.last_used == last_used and is_long_gap(plan, overdue))
+  }
+
+  claim result.all_distinct(overdue => overdue)
+
+  var found = List<Overdue>()
+  words = used[last_used].keys()
+  for at, word in words {
+    invariant every overdue: Overdue {
+      found.has(overdue)
+        == (words[..at].has(overdue.word)
+          and overdue.last_used == last_used
+          and is_long_gap(plan, overdue))
     }
 
-    for word in used[last_used] {
-      times = if plan.limits.rests_grow { uses[word] } else { 1 }
-      rest = i128(plan.limits.unused_lessons) * times
-      if long_gap(used, word, last_used, rest) is some(overdue) { found.push(overdue) }
-    }
+    times = if plan.limits.rests_grow { uses[word] } else { 1 }
+    rest = i128(plan.limits.unused_lessons) * times
+    prove rest == rest_after(plan, word, last_used)
+    if long_gap(used, word, last_used, rest) is some(overdue) { found.push(overdue) }
   }
 
   found
@@ -152,6 +199,17 @@ fn long_gaps(plan: Outline) -> List<Overdue> {
 
 // The gap that follows this use of a word, if it's longer than `rest`.
 fn long_gap(used: [Set<Tag>], word: Tag, last_used: Size, rest: i128) -> Overdue? {
+  proved require rest >= 0
+  claim every overdue: Overdue {
+    (result == some(overdue))
+      == (word.kind is :word
+        and overdue.word == word
+        and overdue.last_used == last_used
+        and overdue.due == last_used + rest + 1
+        and overdue.due < used.size
+        and every lesson in last_used + 1..=overdue.due { not used[lesson].has(word) })
+  }
+
   if word.kind is not :word or rest >= used.size - last_used - 1 { return none }
   due = last_used + Int(rest) + 1
   if used[last_used + 1..due + 1].any(later => later.has(word)) { return none }
