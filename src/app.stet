@@ -3,7 +3,7 @@ import unicode
 import ./bridges { Bridge, Suggestion }
 import ./course { Course }
 import ./outline {
-  Limit, Limits, Outline, Place, SentenceId, is_with_sentence, times_used, untitled,
+  Limit, Limits, Outline, Place, SentenceId, is_with_ending, is_with_sentence, times_used, untitled,
 }
 import ./review { Review }
 import ./tags { Tag }
@@ -56,12 +56,17 @@ pub type App {
   past: List<Version> = [],
   undone: List<Version> = [],
 }
-  // The warnings and the bridges on offer are never left over from an earlier outline or limit.
+  // The warnings, the bridges on offer and a plan are never left over from an earlier outline or
+  // limit.
   claim warnings.are_exact(@warnings.value, @course.outline)
   claim if @offer is some(offer) {
     @warnings.has(offer.warning)
       and bridges.are_exact(offer.found.bridges, @course.outline, offer.warning)
       and bridges.are_left_out(offer.found.left_out, @course.outline, offer.warning)
+  }
+
+  claim if @proposal is some(proposal) {
+    review.is_right(proposal.found.value, @course.outline, proposal.ruled_out)
   }
 
   // The rules below leave out the private steps `change` and `set_outline` where they have to, but
@@ -476,6 +481,15 @@ pub fn App.propose_review_at_warning(edit self) {
 
 // The plan is for the cursor's lesson.
 pub fn App.propose_review(edit self) {
+  // The claim that a plan is right would also hold if none were ever opened.
+  claim every id: SentenceId {
+    if review.is_usable(old @course.outline, id, old @cursor.lesson, []) {
+      @proposal is some(opened)
+        and opened.found.lesson == old @cursor.lesson
+        and opened.ruled_out.is_empty()
+    }
+  }
+
   lesson = @cursor.lesson
   overdue = @overdue_in(lesson)
   if overdue.is_empty() {
@@ -501,6 +515,12 @@ pub fn App.select_in_review(edit self, row: Size) {
 }
 
 pub fn App.rule_out(edit self, id: SentenceId) {
+  claim if old @proposal is some(was) {
+    @proposal is some(now)
+      and now.found.lesson == was.found.lesson
+      and now.ruled_out == was.ruled_out + [id]
+  }
+
   proposal = @proposal else return
   lesson = proposal.found.lesson
   ruled_out = proposal.ruled_out + [id]
@@ -510,6 +530,13 @@ pub fn App.rule_out(edit self, id: SentenceId) {
 }
 
 pub fn App.add_review(edit self) {
+  // The sentences go in as they were shown, and nothing else moves.
+  spec before = old @course.outline
+  claim if old @proposal is some(shown) {
+    is_with_ending(@outline().lessons, before.lessons, shown.found.lesson, shown.found.ids())
+      and review.is_as_promised(@outline(), before, shown.found.value)
+  }
+
   found = copy (@proposal else return).found
   count = found.entries.size
   if count == 0 { return }

@@ -10,6 +10,10 @@ pub spec fn is_met_before(plan: Outline, tag: Tag, place: Place) -> Bool {
   any earlier: Place { earlier.is_before(place) and appears_at(plan, tag, earlier) }
 }
 
+pub spec fn is_new_at(plan: Outline, tag: Tag, place: Place) -> Bool {
+  appears_at(plan, tag, place) and not is_met_before(plan, tag, place)
+}
+
 // Each tag that's met before `end` has an entry, and each entry is that tag's first appearance.
 spec fn has_firsts(plan: Outline, first_places: Map<Tag, Place>, end: Place) -> Bool {
   (every tag, first in first_places {

@@ -1,7 +1,11 @@
 // A review plan: unused sentences that bring back a lesson's overdue words, and teach nothing.
-import ./course { Course }
-import ./outline { Outline, SentenceId }
+part proofs/review
+
+import ./collection { Sentence }
+import ./course { Course, appears_at, is_met_before, is_new_at }
+import ./outline { Outline, Place, SentenceId, is_used_in, is_with_ending }
 import ./tags { Tag }
+import ./warnings { Overdue, is_overdue, is_overdue_in }
 import ./wording
 
 // A sentence, and all the overdue words that it has.
@@ -17,42 +21,177 @@ pub data Review {
 
 pub fn Review.ids(self) -> List<SentenceId> { @entries.map(entry => entry.sentence) }
 
-pub fn Review.add_to(self, edit plan: Outline) { plan.append(@lesson, @ids()) }
+spec fn has_tag(plan: Outline, id: SentenceId, tag: Tag) -> Bool {
+  id < plan.collection.size and plan.collection[id].tags.has(tag)
+}
+
+// Going by its tags, it brings back an overdue word at the end of the lesson, and nothing new.
+spec fn helps(plan: Outline, id: SentenceId, lesson: Size) -> Bool {
+  lesson < plan.lessons.size
+    and plan.is_unused(id)
+    and (any tag in plan.collection[id].tags { is_overdue_in(plan, tag, lesson) })
+    and every tag in plan.collection[id].tags { is_met_before(plan, tag, plan.end_of(lesson)) }
+}
+
+pub spec fn is_usable(
+  plan: Outline,
+  id: SentenceId,
+  lesson: Size,
+  ruled_out: [SentenceId],
+) -> Bool {
+  helps(plan, id, lesson) and is_fully_tagged(plan.collection[id]) and not ruled_out.has(id)
+}
+
+fn is_fully_tagged(sentence: Sentence) -> Bool { wording.untagged(sentence).is_empty() }
+
+// Each is a different usable sentence, with exactly its overdue words.
+spec fn are_usable(entries: [Entry], plan: Outline, lesson: Size, ruled_out: [SentenceId]) -> Bool {
+  entries.all_distinct(entry => entry.sentence) and every entry in entries {
+    is_usable(plan, entry.sentence, lesson, ruled_out) and every tag: Tag {
+      entry.words.has(tag)
+        == (has_tag(plan, entry.sentence, tag) and is_overdue_in(plan, tag, lesson))
+    }
+  }
+}
+
+spec fn brings_back(entries: [Entry], word: Tag) -> Bool {
+  any entry in entries { entry.words.has(word) }
+}
+
+// The list has each sentence once that only its untagged words keep out.
+spec fn are_left_out(ids: [SentenceId], plan: Outline, lesson: Size) -> Bool {
+  ids.all_distinct(id => id) and every id: SentenceId {
+    ids.has(id) == (helps(plan, id, lesson) and not is_fully_tagged(plan.collection[id]))
+  }
+}
+
+spec fn are_staying(found: Review, plan: Outline) -> Bool {
+  every word: Tag {
+    found.staying.has(word)
+      == (is_overdue_in(plan, word, found.lesson) and not brings_back(found.entries, word))
+  }
+}
+
+// A word stays overdue only if no usable sentence has it.
+pub spec fn is_right(found: Review, plan: Outline, ruled_out: [SentenceId]) -> Bool {
+  found.lesson < plan.lessons.size
+    and are_usable(found.entries, plan, found.lesson, ruled_out)
+    and are_left_out(found.left_out, plan, found.lesson)
+    and are_staying(found, plan)
+    and every id: SentenceId {
+      every word in found.staying {
+        not (is_usable(plan, id, found.lesson, ruled_out) and has_tag(plan, id, word))
+      }
+    }
+}
+
+// The harms to avoid: a plan teaches something, or leaves other words overdue than it said.
+// The earlier sentences keep their places, so each tag is new in the same sentence as before.
+pub spec fn is_as_promised(after: Outline, before: Outline, found: Review) -> Bool {
+  (every tag: Tag {
+    every place: Place {
+      is_new_at(after, tag, place) == is_new_at(before, tag, place)
+    }
+  })
+    and every word: Tag {
+      is_overdue_in(after, word, found.lesson) == found.staying.has(word)
+    }
+}
 
 pub fn propose(course: Course, lesson: Size, overdue: [Tag], ruled_out: [SentenceId]) -> Review {
   require lesson < course.outline.lessons.size
+  proved require every word: Tag {
+    overdue.has(word) == is_overdue_in(course.outline, word, lesson)
+  }
 
-  sentences = course.outline.collection
-  wanted = Set.of(overdue)
-  place = course.outline.end_of(lesson)
-  var usable = List<Entry>(), left_out = List<SentenceId>()
-  for id in course.outline.unused() {
-    words = sentences[id].tags.filter(tag => wanted.has(tag))
-    if words.is_empty() or course.new_count(id, place) > 0 { continue }
-    if not wording.untagged(sentences[id]).is_empty() {
-      left_out.push(id)
-    } else if not ruled_out.has(id) {
-      usable.push(Entry { sentence: id, words })
+  claim result.lesson == lesson and is_right(result, course.outline, ruled_out)
+
+  (usable, left_out) = candidates(course, lesson, Set.of(overdue), ruled_out)
+  entries = without_spares(most_useful_first(usable))
+  back = words_of(entries)
+  Review { lesson, entries, staying: overdue.filter(word => not back.has(word)), left_out }
+}
+
+fn words_of(entries: [Entry]) -> Set<Tag> {
+  claim every word: Tag { result.has(word) == brings_back(entries, word) }
+
+  var words = Set<Tag>()
+  for entry in entries { words.extend(entry.words) }
+  words
+}
+
+// The usable sentences, and those that are left out, each in the collection's order.
+fn candidates(
+  course: Course,
+  lesson: Size,
+  overdue: Set<Tag>,
+  ruled_out: [SentenceId],
+) -> (List<Entry>, List<SentenceId>) {
+  require lesson < course.outline.lessons.size
+  proved require every word: Tag {
+    overdue.has(word) == is_overdue_in(course.outline, word, lesson)
+  }
+
+  claim are_usable(result.0, course.outline, lesson, ruled_out)
+  claim every id: SentenceId {
+    if is_usable(course.outline, id, lesson, ruled_out) {
+      any entry in result.0 { entry.sentence == id }
     }
   }
 
-  entries = without_spares(most_useful_first(usable))
-  back = Set.of(entries.flat_map(entry => entry.words))
-  Review { lesson, entries, staying: overdue.filter(word => not back.has(word)), left_out }
+  claim are_left_out(result.1, course.outline, lesson)
+
+  sentences = course.outline.collection
+  place = course.outline.end_of(lesson)
+  helpful = course.outline.unused().filter(id => {
+    sentences[id].tags.any(tag => overdue.has(tag))
+      and not sentences[id].tags.any(tag => course.is_new(tag, place))
+  })
+
+  prove every id: SentenceId { helpful.has(id) == helps(course.outline, id, lesson) }
+  left_out = helpful.filter(id => not is_fully_tagged(sentences[id]))
+  barred = Set.of(left_out + ruled_out)
+  ids = helpful.filter(id => not barred.has(id))
+  prove every id: SentenceId {
+    ids.has(id) == is_usable(course.outline, id, lesson, ruled_out)
+  }
+
+  usable =
+    ids.map(id => Entry { sentence: id, words: sentences[id].tags.filter(tag => overdue.has(tag)) })
+  (usable, left_out)
+}
+
+// Each of `chosen` is a different one of `all`, and together they have all the same words.
+spec fn stand_in_for(chosen: [Entry], all: [Entry]) -> Bool {
+  chosen.all_distinct(entry => entry.sentence)
+    and (every entry in chosen { all.has(entry) })
+    and every word: Tag { brings_back(chosen, word) == brings_back(all, word) }
 }
 
 // Takes the entry that adds most words, with ties to the earliest, until none adds any. What an
 // entry would add can only shrink, so one pass finds all those that are taken for the same number.
 fn most_useful_first(usable: [Entry]) -> List<Entry> {
+  proved require usable.all_distinct(entry => entry.sentence)
+  claim stand_in_for(result, usable)
+
   var taken = List<Entry>(), back = Set<Tag>()
 
   // What each entry added when it was last counted, which saves counting most of them again.
   var at_most = usable.map(entry => entry.words.size)
   for most in reverse 1..(at_most.max() else 0) + 1 {
+    invariant is_taking(usable, taken, back, at_most)
+      and every count in at_most { count <= most - 1 }
+
     for at, entry in usable {
+      invariant is_taking(usable, taken, back, at_most)
+      invariant every other, count in at_most {
+        count <= if other < at { most - 1 } else { most }
+      }
+
       if at_most[at] < most { continue }
       at_most[at] = entry.words.count(word => not back.has(word))
       if at_most[at] < most { continue }
+      at_most[at] = 0
       taken.push(entry)
       back.extend(entry.words)
     }
@@ -61,19 +200,50 @@ fn most_useful_first(usable: [Entry]) -> List<Entry> {
   taken
 }
 
+spec fn is_taking(usable: [Entry], taken: [Entry], back: Set<Tag>, at_most: [Size]) -> Bool {
+  at_most.size == usable.size
+    and taken.all_distinct(entry => entry.sentence)
+    and (every entry in taken { usable.has(entry) })
+    and (every word: Tag { back.has(word) == brings_back(taken, word) })
+    and every at, entry in usable { entry.words.count(word => not back.has(word)) <= at_most[at] }
+}
+
 // From first to last, drops each entry whose words are all in one that's kept or is still to come.
 fn without_spares(taken: [Entry]) -> List<Entry> {
+  proved require taken.all_distinct(entry => entry.sentence)
+  claim stand_in_for(result, taken)
+
   var last_with = Map<Tag, Size>()
   for at, entry in taken {
+    invariant every word, last in last_with { last < taken.size and taken[last].words.has(word) }
+
     for word in entry.words { last_with[word] = at }
   }
 
   var kept = List<Entry>(), back = Set<Tag>()
   for at, entry in taken {
+    invariant kept.all_distinct(each => each.sentence)
+      and every each in kept { taken[..at].has(each) }
+    invariant every word: Tag { back.has(word) == brings_back(kept, word) }
+    invariant every word: Tag {
+      if brings_back(taken, word) { back.has(word) or brings_back(taken[at..], word) }
+    }
+
     if entry.words.all(word => back.has(word) or last_with[word] > at) { continue }
     kept.push(entry)
     back.extend(entry.words)
   }
 
   kept
+}
+
+pub fn Review.add_to(self, edit plan: Outline) {
+  proved require @lesson < plan.lessons.size,
+    are_usable(@entries, plan, @lesson, []),
+    are_staying(self, plan)
+  claim is_with_ending(plan.lessons, (old plan).lessons, @lesson, @ids())
+  claim is_as_promised(plan, old plan, self)
+
+  plan.append(@lesson, @ids())
+  proof keeps_promise(plan, old plan, self)
 }

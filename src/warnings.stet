@@ -49,6 +49,12 @@ pub fn find(course: Course) -> List<Warning> {
 
 // The words whose warnings are at this lesson.
 pub fn overdue_in(found: [Warning], lesson: Size) -> List<Tag> {
+  claim every word: Tag {
+    result.has(word) == any overdue: Overdue {
+      found.has(:overdue(overdue)) and overdue.word == word and overdue.due == lesson
+    }
+  }
+
   found.filter_map(warning => if warning is :overdue(overdue) and overdue.due == lesson {
     overdue.word
   } else {
@@ -109,6 +115,47 @@ spec fn is_excused(plan: Outline, word: Tag) -> Bool {
 
 pub spec fn is_overdue(plan: Outline, overdue: Overdue) -> Bool {
   is_long_gap(plan, overdue) and not is_excused(plan, overdue.word)
+}
+
+pub spec fn is_overdue_in(plan: Outline, word: Tag, lesson: Int) -> Bool {
+  any overdue: Overdue {
+    overdue.word == word and overdue.due == lesson and is_overdue(plan, overdue)
+  }
+}
+
+// The harm to avoid: excusing "keke" silences the warnings for "kēkē".
+pub proof fn excuses_mind_macrons(plan: Outline, overdue: Overdue) {
+  require tags.word_key(overdue.word.name) returns _
+  require every name in plan.limits.excused {
+    tags.word_key(name) returns _ and tags.vowels_of(name) != tags.vowels_of(overdue.word.name)
+  }
+
+  claim is_overdue(plan, overdue) == is_long_gap(plan, overdue)
+}
+
+// Adding to the lesson where a word is due ends that warning if it uses the word, and starts none.
+pub proof fn overdue_until_used(after: Outline, before: Outline, overdue: Overdue) {
+  require after.limits == before.limits, after.lessons.size == before.lessons.size
+  require every at in 0..overdue.due {
+    is_used_in(after, overdue.word, at) == is_used_in(before, overdue.word, at)
+  }
+
+  require if is_used_in(before, overdue.word, overdue.due) {
+    is_used_in(after, overdue.word, overdue.due)
+  }
+
+  claim is_overdue(after, overdue)
+    == (is_overdue(before, overdue) and not is_used_in(after, overdue.word, overdue.due))
+
+  prove rest_after(after, overdue.word, overdue.last_used) >= 0
+    and rest_after(before, overdue.word, overdue.last_used) >= 0
+
+  if overdue.last_used < overdue.due {
+    prove lessons_using(after, overdue.word, overdue.last_used + 1)
+      == lessons_using(before, overdue.word, overdue.last_used + 1)
+  }
+
+  prove is_excused(after, overdue.word) == is_excused(before, overdue.word)
 }
 
 fn overdue_words(plan: Outline) -> List<Overdue> {
