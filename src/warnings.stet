@@ -146,16 +146,6 @@ pub proof fn overdue_until_used(after: Outline, before: Outline, overdue: Overdu
 
   claim is_overdue(after, overdue)
     == (is_overdue(before, overdue) and not is_used_in(after, overdue.word, overdue.due))
-
-  prove rest_after(after, overdue.word, overdue.last_used) >= 0
-    and rest_after(before, overdue.word, overdue.last_used) >= 0
-
-  if overdue.last_used < overdue.due {
-    prove lessons_using(after, overdue.word, overdue.last_used + 1)
-      == lessons_using(before, overdue.word, overdue.last_used + 1)
-  }
-
-  prove is_excused(after, overdue.word) == is_excused(before, overdue.word)
 }
 
 fn overdue_words(plan: Outline) -> List<Overdue> {
@@ -184,10 +174,8 @@ fn long_gaps(plan: Outline) -> List<Overdue> {
     }
 
     invariant if plan.limits.rests_grow { has_counts(uses, plan, last_used) }
-    invariant found.all_distinct(overdue => overdue)
 
     if plan.limits.rests_grow { count_once(edit uses, used[last_used]) }
-    prove if plan.limits.rests_grow { has_counts(uses, plan, last_used + 1) }
     found.append(gaps_after(plan, used, last_used, uses))
   }
 

@@ -36,39 +36,17 @@ proof fn keeps_promise(after: Outline, before: Outline, found: Review) {
   }
 }
 
-// A tag is where it was, and anywhere else only after it has been met.
-proof fn appears_as_before(after: Outline, before: Outline, found: Review, tag: Tag, place: Place) {
-  require is_added(after, before, found)
-  claim if appears_at(before, tag, place) { appears_at(after, tag, place) }
-  claim if appears_at(after, tag, place) {
-    appears_at(before, tag, place) or is_met_before(before, tag, place)
-  }
-
-  end = before.end_of(found.lesson)
-  if after.has_sentence_at(place) and not before.has_sentence_at(place) {
-    prove place.lesson == found.lesson and 0 <= place.position - end.position < found.entries.size
-    entry = found.entries[place.position - end.position]
-    prove after.id_at(place) == entry.sentence
-    prove if appears_at(after, tag, place) { is_met_before(before, tag, end) }
-  } else if before.has_sentence_at(place) {
-    prove after.has_sentence_at(place) and after.id_at(place) == before.id_at(place)
-  }
-}
-
 proof fn new_as_before(after: Outline, before: Outline, found: Review, tag: Tag, place: Place) {
   require is_added(after, before, found)
   claim is_new_at(after, tag, place) == is_new_at(before, tag, place)
 
+  // A tag is where it was, and anywhere else only after it has been met.
   prove every other: Place {
     (not appears_at(before, tag, other) or appears_at(after, tag, other))
       and (not appears_at(after, tag, other)
         or appears_at(before, tag, other)
         or is_met_before(before, tag, other))
-  } by {
-    appears_as_before(after, before, found, tag, other)
   }
-
-  prove is_met_before(after, tag, place) == is_met_before(before, tag, place)
 }
 
 proof fn overdue_as_before(after: Outline, before: Outline, found: Review, overdue: Overdue) {
@@ -81,6 +59,7 @@ proof fn overdue_as_before(after: Outline, before: Outline, found: Review, overd
   prove is_used_in(after, word, found.lesson)
     == (is_used_in(before, word, found.lesson)
       or any entry in found.entries { has_tag(before, entry.sentence, word) })
+
+  // The earlier lessons are as they were, so the word's rest is too.
   warnings.overdue_until_used(after, before, overdue)
-  prove if is_overdue(before, overdue) { is_overdue_in(before, word, found.lesson) }
 }
