@@ -69,8 +69,8 @@ pub type App {
     review.is_right(proposal.found.value, @course.outline, proposal.ruled_out)
   }
 
-  // The rules below leave out the private steps `change` and `set_outline` where they have to, but
-  // cover every action that calls them.
+  // The rules below leave out the private steps `change`, `change_limits` and `set_outline` where
+  // they have to, but cover every action that calls them.
 
   // No action changes the collection, not even undo or redo.
   claim every version in @past + @undone {

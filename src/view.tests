@@ -651,3 +651,10 @@ test "x rules out the sentence that's selected, on any part of it, and nothing b
   desk.press("\x1b[H{down}x")
   expect desk.planned() == all[1..]
 }
+
+test "a plan shows a sentence's own words, however they're spaced" (space: Space) {
+  rows = ["a b,a; b,", "\"a{space.written}b\",a; b,"]
+  var desk = Desk(outline_from(rows.map(row => row[..]), [[0], [], []]))
+  desk.press("<<{right}{right}p")
+  expect desk.in_dialog().contains("─ a b brings back a, b Enter add all")
+}
