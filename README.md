@@ -2,8 +2,8 @@
 
 A full-screen terminal program for arranging sentences from fluent speakers into lessons. It colors
 whatever a learner would be meeting for the first time, warns of steep steps and of words left
-unused too long, offers bridging sentences from your unused pile, and writes a sheet for each lesson
-with its new and review words.
+unused too long, offers bridging sentences and review plans from your unused pile, and writes a sheet
+for each lesson with its new and review words.
 
 ## Try it
 
@@ -27,37 +27,52 @@ Make a folder, and save your spreadsheet in it as `sentences.csv` (CSV UTF-8):
 - Patterns are read only from a column headed `patterns`. If there's none, the first screen says so.
 - Put `;` or a line break between tags. Spaces don't separate them, so `kia ora` is one word.
 - Macrons count, and capitals don't. To tell two meanings apart, tag `kī (say)` and `kī (full)`.
-  Where one sentence has both, the program can't tell which kī to color.
+  Where one sentence has both, the program can't tell which kī to color. And if you tag only one of
+  them, both pass as tagged, so a bridge or a review plan can bring the other meaning unnoticed.
 - `.`, `?` and `!` at the end of a word's tag are dropped, so `tēnei.` is `tēnei`. Other slips in a
   tag are read as typed, so `tēnei:` is another word.
 
-The program only reads that file. It saves the lessons and your limits in `outline.json` as you
-work. If a colleague has changed that meanwhile, it tells you, and puts your version in `copies/`
-when you quit. To use that version, copy it over `outline.json`. If you delete a sentence that a
-lesson uses, start the program once with `--drop-missing`.
+The program only reads that file. It saves the lessons, your limits and your excused words in
+`outline.json` as you work. If a colleague has changed that meanwhile, it tells you, and puts your
+version in `copies/` when you quit. To use that version, copy it over `outline.json`. If you delete a
+sentence that a lesson uses, start the program once with `--drop-missing`. A version of the program
+from before review plans refuses an outline that this one has saved, so update everyone's together.
 
 ## The screen
 New words are green, and new ‹patterns› are magenta. `+1` is how much a sentence brings that's new,
 `▲3` is more than your limit, and `?` marks a word that no tag matches. The unused pile is colored
 and sorted for the place just below `▸`, which is where Enter would add a sentence. `j` and `k` move
-the selected sentence or lesson, and `u` undoes. The top line has your two limits and their keys.
+the selected sentence or lesson, and `u` undoes. The top line has your limits and their keys.
 
 In choosing bridges, each different word that no tag matches counts as new too. The offer says how
 many sentences that leaves out. Finish their tags, or add one by hand from the pile.
 
+## Keeping up with review
+- `g` switches between fixed rests and rests that grow. When they grow, a word may rest for your
+  limit times the number of lessons that have used it so far.
+- `e` on an overdue warning excuses that word, such as a name, from all its overdue warnings. `E`
+  lists the excused words, and Enter there takes one back.
+- `p`, in the outline or the warnings, plans sentences for the end of the selected row's lesson, to
+  bring back the words that are overdue there. They have nothing new, and no word without a tag. The
+  arrows scroll through them, and on to the words that will stay overdue. `x` rules out a sentence
+  and plans again, Enter adds them all, and Esc changes nothing.
+
 ## How far you can rely on it
 Each proof is about work that the program finishes, and takes Stet's libraries for CSV, JSON, Unicode
-and files on trust. None says that the program can't crash.
+and files on trust. None says that the program can't crash. Here the limits include whether rests
+grow, and which words are excused.
 
 | Proved | Where that stops, and tests take over |
 |-|-|
 | In a spreadsheet that's accepted, each row that isn't blank gives one sentence, which is its cell byte for byte. No two have the same id. | Finding the separator, recognizing headings and blank cells, saying that there's no patterns column, reading ids, translations and speakers, and accepting every good spreadsheet. |
 | Each tag has the long and short vowels that you typed, so words that differ by a macron are never one word. | Splitting a cell into tags, keeping words apart that differ in other ways (ä too), and joining those that differ only in capitals, spacing, a word's closing `.`, `?` or `!`, or how a macron was typed. |
 | Going by the tags, each word and pattern is counted as new exactly once, in the first sentence that has it. Coloring a sentence for the screen leaves its text as it is. | Which words the screen colors and the sheets put in bold, and drawing them. |
-| After every change, each steep step and each overdue word has one warning, and nothing else has any. | Their order and wording. |
+| After every change, each steep step has one warning, and so has each gap that's longer than its word's own rest, fixed or growing, unless that word is excused. Nothing else has any. An excuse never covers a word with other long vowels. | Their order and wording. That an excuse follows its word through a change of capitals or spacing, and covers no word that differs in another way. |
+| Excusing adds just the selected warning's word to the end of the list, and does nothing to the limits on a steep step. Taking back removes just the chosen word, and switching rests changes no other limit. | Showing the list and the top line, and saying why a steep step can't be excused. |
+| A review plan has only unused sentences that weren't ruled out, each once, with an overdue word, no new word or pattern, and no untagged word that was found. One opens if there's any such sentence, and a word stays overdue only if none has it. Those left out are exactly the ones that only untagged words keep out. Adding it puts its sentences at the end of the lesson in its order, and moves nothing else. Then every word and pattern is new in the same sentence as before, and that lesson's overdue words are exactly those that it said would stay. | Finding the untagged words, which sentences are taken and dropped and in what order, which lesson the selected warning is in, showing the plan, and saying why there's none. |
 | Asking for a warning's bridges opens an offer. The bridges on offer are exactly the unused sentences that help and are within your present limit where they'd go, each once, with the untagged words that were found counted as new. Those left out are exactly the ones that only such words keep out. The one that's added is the selected sentence of your collection, isn't a steep step, and moves nothing else. | Finding and counting the untagged words, the order of the bridges, showing how many were left out, and that adding one eases its warning and makes no other step steeper. |
 | A lesson's new words are those that it uses and no earlier lesson does, and its review words are the rest of those that it uses. No list has a word twice, and each word is new in just one lesson. | The order of a list, and putting the lists and sentences on the printed page. |
-| No sentence is in the lessons twice. Adding, moving or removing a sentence, and adding, renaming, moving or removing a lesson, change nothing else. The sentence that's added from the pile is the selected one. A sentence leaves the lessons only by removal, undo or redo, the limits change only by adjusting them, undo or redo, and no action changes the collection. | Which action a key asks for, and at which place. |
+| No sentence is in the lessons twice. Adding, moving or removing a sentence, and adding, renaming, moving or removing a lesson, change nothing else. The sentence that's added from the pile is the selected one. A sentence leaves the lessons only by removal, undo or redo, the limits change only by adjusting them, switching rests, excusing, taking back, undo or redo, and no action changes the collection. | Which action a key asks for, and at which place. |
 | Every change can be undone, and undo and redo restore the outline exactly. What was undone can be redone until the next change, and not after it. An action that leaves the lessons and limits as they were adds no step to undo, and keeps redo. | Their keys, where the selection ends up, and that the rename box gives back a title that was left alone. |
 | A saved outline is accepted and reads back as it was, even after the spreadsheet is sorted or corrected, if the ids that it uses are still there. `--drop-missing` drops only the missing sentences. | Opening the file, and the copy that's kept before dropping. |
 | Work counts as saved only once that very outline has been written. A save asks to replace only what this program read or wrote itself. When the screen closes, unsaved work is saved, copied or printed, and a copy never replaces another. | The files' names, saving as you work, signals, crashes, power cuts, disk errors, several teachers at once, and giving up on a save that hangs. |
@@ -69,15 +84,16 @@ tag that it seems to match would be a tag of its own.
 
 Only tested, besides the right-hand column: the rest of the screen, the order of the pile, and
 searching. A script works on a course of 20,000 sentences, where a key was measured at about a tenth
-of a second or less.
+of a second or less. Another checks that a review plan opens within a second at that size, where the
+slowest was measured at about a fifth of a second.
 
 ## The code
 | In src/ | What it has |
 |-|-|
 | tags, collection | When two tags are the same, and the teachers' sentences |
 | outline, course | The lessons, and what's new at each place in them |
-| warnings, bridges, sheets | What's worked out from a course |
+| warnings, bridges, review, sheets | What's worked out from a course |
 | app | The state of the interface, and what each action does |
 | view, dialogs, sentence_view, paint, wording | The screen and its keys |
 | saved, folder, main | Files, and starting and stopping |
-| proofs/ | Lemmas for the claims in collection and saved |
+| proofs/ | Lemmas for the claims in collection, review and saved |
