@@ -1,7 +1,9 @@
 # Notes
 
 ## Open questions about the spec
-None.
+- What should `R` do about a deleted row that only undo or redo would put in a lesson? For now it
+  accepts the spreadsheet, as a fresh start would. Undo and redo then leave that sentence out and say
+  so, since they never take a correction back. The other way would be to refuse the spreadsheet.
 
 ## Rules that must always hold
 1. Each word is counted as new exactly once, in the first sentence that has it, however we have
@@ -17,6 +19,9 @@ None.
    colleague's, and our collection is never changed.
 8. A review plan teaches nothing. Once it's added, every word and pattern is new in the same
    sentence as before, and that lesson's overdue words are exactly those that it said would stay.
+9. Colors, warnings, bridges, plans and newly written sheets all go by the spreadsheet as it was
+   last accepted, also after undo and redo.
+10. A spreadsheet that's refused changes nothing. No part of it shows.
 
 ## Other rules
 - The limit on new material is for one sentence, on its words and patterns together. It starts
@@ -43,8 +48,17 @@ None.
 - Whatever leaves the lessons and limits as they were is no change, such as keeping a title or
   moving a sentence to where it is. There's nothing to undo or save, and redo is kept.
 - Headings are never guessed at. With no `patterns` column, the first screen says that only words
-  are counted, until a key is pressed. Any message about dropped sentences is shown as well.
-- The collection is read once, at the start. A mistake in either file stops the program there.
+  are counted, until a key is pressed, and so does the one after `R` accepts such a spreadsheet.
+  Any message about dropped sentences is shown as well.
+- A mistake in either file stops the program at the start. After that, only `R` reads the
+  spreadsheet, and it reads nothing else. It works in any pane, but not while a box is open.
+- Reading again is no change. It keeps the pane, the outline's row, the search and the limits, and
+  the selected unused sentence and warning if they're still there.
+- `R` refuses what the start would, and so a spreadsheet that lacks a sentence of a lesson, even
+  after `--drop-missing`. The reason stays until the next key, and can be read whole at 80 by 24.
+- Undo and redo remember sentences by id. They leave out one that's no longer in the spreadsheet,
+  and still take a press for each step. If its row is put back first, nothing is left out.
+- `R` takes under a second at 20,000 sentences.
 - Work that a colleague's save blocks is copied on leaving, since the screen tells us to quit.
 - A save that fails is tried again, and what it may have left in the file counts as our own work.
 - A save fails if it takes over five seconds, as when a colleague's program is stuck in one.
