@@ -35,12 +35,14 @@ pub data Limits {
 
 pub type Outline {
   pub readonly collection: Frozen<List<Sentence>>,
+  // The teachers' id of each sentence, in a list of its own that can outlast the collection.
+  pub readonly ids: Frozen<List<Text>>,
   pub readonly lessons: List<Lesson>,
   pub readonly limits: Limits = Limits {},
 }
   claim @lessons.size >= 1
   // A saved outline names its sentences by their ids.
-  claim has_distinct_ids(@collection.value)
+  claim has_distinct_ids(@collection.value) and are_ids_of(@ids.value, @collection.value)
   // The lessons have only the teachers' own sentences, and none of them twice.
   claim every lesson in @lessons {
     every id in lesson.sentences { id < @collection.size }
@@ -49,6 +51,11 @@ pub type Outline {
   // Arranging the lessons never changes the collection or the limits.
   claim every method { identical(@collection, old @collection) }
   claim every method except [set_limits] { @limits == old @limits }
+
+pub spec fn are_ids_of(ids: [Text], sentences: [Sentence]) -> Bool {
+  opaque
+  ids == sentences.map(sentence => sentence.id)
+}
 
 pub spec fn times_used(lessons: [Lesson], id: Int) -> Int {
   lessons.sum(lesson => lesson.sentences.count(other => other == id))
@@ -88,7 +95,23 @@ pub fn Outline.new(take collection: Frozen<List<Sentence>>, first_title: Str) ->
   claim identical(result.collection, collection)
   claim result.lessons == [Lesson { title: first_title }]
 
-  Outline { collection, lessons: [Lesson { title: first_title }] }
+  Outline.of(collection, [Lesson { title: first_title }], Limits {})
+}
+
+pub fn Outline.of(
+  take collection: Frozen<List<Sentence>>,
+  take lessons: List<Lesson>,
+  take limits: Limits,
+) -> Outline {
+  proved require has_distinct_ids(collection.value) and lessons.size >= 1
+  proved require every lesson in lessons {
+    every id in lesson.sentences { id < collection.size }
+  }
+
+  proved require every id: SentenceId { times_used(lessons, id) <= 1 }
+
+  ids = Frozen.of(collection.map(sentence => sentence.id))
+  Outline { collection, ids, lessons, limits }
 }
 
 pub fn Outline.set_limits(edit self, limits: Limits) {
@@ -255,4 +278,17 @@ pub fn Outline.swap_lessons(edit self, a: Size, b: Size) {
   claim has_same_sentences(@lessons, old @lessons)
 
   @lessons.swap(a, b)
+}
+
+pub spec fn is_known(name: Str, sentences: [Sentence]) -> Bool {
+  any sentence in sentences { sentence.id == name }
+}
+
+pub fn positions_by_id(sentences: [Sentence]) -> Map<Text, SentenceId> {
+  claim every name, id in result { id < sentences.size and sentences[id].id == name }
+  claim every sentence in sentences { result.has(sentence.id) }
+
+  var ids = Map<Text, SentenceId>()
+  for id, sentence in sentences { ids[sentence.id] = id }
+  ids
 }

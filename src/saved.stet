@@ -4,7 +4,7 @@ part proofs/saved
 
 import json { Json }
 import ./collection { Sentence, has_distinct_ids }
-import ./outline { Lesson, Limits, Outline, SentenceId }
+import ./outline { Lesson, Limits, Outline, is_known, positions_by_id }
 
 data SavedLesson { title: Text, sentences: List<Text> }
 data SavedOutline { limits: Limits, lessons: List<SavedLesson> }
@@ -41,10 +41,6 @@ spec fn describes_lesson(saved: SavedLesson, lesson: Lesson, sentences: [Sentenc
     and every position, id in lesson.sentences {
       id < sentences.size and saved.sentences[position] == sentences[id].id
     }
-}
-
-spec fn is_known(name: Str, sentences: [Sentence]) -> Bool {
-  any sentence in sentences { sentence.id == name }
 }
 
 // The lesson has the saved title, and those of the first `count` saved ids that are still known.
@@ -160,15 +156,6 @@ fn from_saved(
   }
 
   (plan, dropped)
-}
-
-fn positions_by_id(sentences: [Sentence]) -> Map<Text, SentenceId> {
-  claim every name, id in result { id < sentences.size and sentences[id].id == name }
-  claim every sentence in sentences { result.has(sentence.id) }
-
-  var ids = Map<Text, SentenceId>()
-  for id, sentence in sentences { ids[sentence.id] = id }
-  ids
 }
 
 // An outline that's saved is never refused, and reads back just as it was.

@@ -1,0 +1,53 @@
+// An outline's lessons and limits without its sentences, so that they can be put back together
+// with a spreadsheet that has been corrected, sorted or added to since.
+import ./collection { Sentence, has_distinct_ids }
+import ./outline { Lesson, Limits, Outline, Place, SentenceId, is_known, times_used }
+
+// The lessons hold positions in `ids`, which has the teachers' ids in the spreadsheet's old order.
+pub type Layout {
+  pub readonly ids: Frozen<List<Text>>,
+  pub readonly lessons: List<Lesson>,
+  pub readonly limits: Limits,
+}
+  claim @lessons.size >= 1 and @ids.all_distinct(id => id)
+  claim every lesson in @lessons {
+    every id in lesson.sentences { id < @ids.size }
+  }
+  claim every id: SentenceId { times_used(@lessons, id) <= 1 }
+
+pub fn Layout.new(plan: Outline) -> Layout {
+  Layout { ids: plan.ids, lessons: plan.lessons, limits: plan.limits }
+}
+
+pub fn Layout.id_at(self, place: Place) -> Str {
+  @ids[@lessons[place.lesson].sentences[place.position]]
+}
+
+// `missing` has the places in the layout of the sentences that had to be left out, in order.
+pub data Filled { plan: Outline, missing: List<Place> }
+
+pub fn Layout.fill_from(self, sentences: Frozen<List<Sentence>>) -> Filled {
+  proved require has_distinct_ids(sentences.value)
+
+  positions = outline.positions_by_id(sentences.value)
+  moved_to = @ids.map(id => positions.get(id))
+  lessons = @lessons.map(lesson => Lesson {
+    title: lesson.title,
+    sentences: lesson.sentences.filter_map(id => moved_to[id]),
+  })
+
+  var missing = List<Place>()
+  for at, lesson in @lessons {
+    for position, id in lesson.sentences {
+      if moved_to[id] is none { missing.push(Place { lesson: at, position }) }
+    }
+  }
+
+  Filled { plan: Outline.of(sentences, lessons, @limits), missing }
+}
+
+// Where a place in the layout is, once the missing sentences before it are left out.
+pub fn Filled.place_for(self, place: Place) -> Place {
+  gone = @missing.count(other => other.lesson == place.lesson and other.is_before(place))
+  Place { ..place, position: place.position - gone }
+}
