@@ -2,6 +2,7 @@
 import unicode
 import ./bridges { Bridge, Suggestion }
 import ./course { Course }
+import ./layout { Layout, has_layout }
 import ./outline {
   Limit, Limits, Outline, Place, SentenceId, is_with_ending, is_with_sentence, times_used, untitled,
 }
@@ -27,7 +28,15 @@ pub type Dialog =
 // What the pile is narrowed to, and the sentences of the collection that mention it.
 pub data Search { text: Text, found: Frozen<Set<SentenceId>> }
 
-data Version { plan: Frozen<Outline>, cursor: Place }
+// A version has no sentences of its own, so going back to it can't take a correction back.
+data Version { layout: Frozen<Layout>, cursor: Place }
+
+// The outline has the version's lessons and limits, which are the very same if the spreadsheet
+// still has the same ids in the same order.
+spec fn is_restored(plan: Outline, version: Version) -> Bool {
+  has_layout(plan, version.layout.value)
+    and (plan.ids.value != version.layout.ids.value or plan.lessons == version.layout.lessons)
+}
 
 // The state is copied for each key, so whatever is large is frozen.
 pub type App {
@@ -69,20 +78,24 @@ pub type App {
     review.is_right(proposal.found.value, @course.outline, proposal.ruled_out)
   }
 
-  // The rules below leave out the private steps `change`, `change_limits` and `set_outline` where
-  // they have to, but cover every action that calls them.
+  // The rules below leave out the private steps `change`, `change_limits`, `restore` and
+  // `set_outline` where they have to, but cover every action that calls them.
 
   // No action changes the collection, not even undo or redo.
-  claim every version in @past + @undone {
-    identical(version.plan.collection, @course.outline.collection)
-  }
-
   claim every method except [change] {
     identical(@course.outline.collection, old @course.outline.collection)
   }
 
   // A sentence leaves the lessons only when a teacher asks for that.
-  claim every method except [remove_selected, remove_lesson, undo, redo, set_outline, change] {
+  claim every method except [
+    remove_selected,
+    remove_lesson,
+    undo,
+    redo,
+    restore,
+    set_outline,
+    change,
+  ] {
     every id: SentenceId {
       times_used(@course.outline.lessons, id) >= times_used(old @course.outline.lessons, id)
     }
@@ -97,18 +110,19 @@ pub type App {
     change_limits,
     undo,
     redo,
+    restore,
     set_outline,
     change,
   ] { @course.outline.limits == old @course.outline.limits }
 
   // What was undone can be redone until the next change, and never over the top of that change.
-  claim every method except [undo, redo, set_outline, change] {
+  claim every method except [undo, redo, restore, set_outline, change] {
     if @past.size == old @past.size { identical(@undone, old @undone) } else { @undone.is_empty() }
   }
 
   // What leaves the lessons and the limits as they were is no change: it takes no step to undo,
   // keeps what can be redone, and needs no save.
-  claim every method except [undo, redo, mark_saved, mark_unsaved, set_outline, change] {
+  claim every method except [undo, redo, mark_saved, mark_unsaved, restore, set_outline, change] {
     if @course.outline.lessons == old @course.outline.lessons
         and @course.outline.limits == old @course.outline.limits {
       identical(@past, old @past) and identical(@undone, old @undone) and @is_saved == old @is_saved
@@ -116,11 +130,12 @@ pub type App {
   }
 
   // Any change can be undone.
-  claim every method except [undo, set_outline, change] {
+  claim every method except [undo, restore, set_outline, change] {
     (identical(@course.outline, old @course.outline) and identical(@past, old @past))
       or identical(
         @past,
-        old @past + [Version { plan: Frozen.of(old @course.outline), cursor: old @cursor }],
+        old @past
+          + [Version { layout: Frozen.of(Layout(old @course.outline)), cursor: old @cursor }],
       )
   }
 
@@ -208,7 +223,14 @@ fn App.set_outline(edit self, take plan: Outline, cursor: Place) {
   @sort_pile()
 }
 
-fn App.version(self) -> Version { Version { plan: Frozen.of(@outline()), cursor: @cursor } }
+fn App.version(self) -> Version {
+  Version { layout: Frozen.of(Layout(@outline())), cursor: @cursor }
+}
+
+fn App.restore(edit self, version: Version) {
+  filled = version.layout.fill_from(@outline().collection)
+  @set_outline(filled.plan, version.cursor)
+}
 
 // Every change to the outline comes through here, so every one can be undone.
 fn App.change(edit self, cursor_after: Place, apply: fn(edit Outline)) {
@@ -229,25 +251,24 @@ pub fn App.mark_unsaved(edit self) { @is_saved = false }
 
 pub fn App.undo(edit self) {
   claim if (old @past).last() is some(earlier) {
-    identical(@outline(), earlier.plan.value)
+    is_restored(@outline(), earlier)
       and identical(@past, (old @past)[..old @past.size - 1])
       and identical(@undone, old @undone + [(old self).version()])
   }
 
   earlier = @past.pop() else return @notice.add("There's nothing to undo.")
   @undone.push(@version())
-  @set_outline(earlier.plan.value, earlier.cursor)
+  @restore(earlier)
 }
 
 pub fn App.redo(edit self) {
   claim if (old @undone).last() is some(later) {
-    identical(@outline(), later.plan.value)
-      and identical(@undone, (old @undone)[..old @undone.size - 1])
+    is_restored(@outline(), later) and identical(@undone, (old @undone)[..old @undone.size - 1])
   }
 
   later = @undone.pop() else return @notice.add("There's nothing to redo.")
   @past.push(@version())
-  @set_outline(later.plan.value, later.cursor)
+  @restore(later)
 }
 
 pub fn App.add_from_pile(edit self) {

@@ -1,7 +1,7 @@
 // An outline's lessons and limits without its sentences, so that they can be put back together
 // with a spreadsheet that has been corrected, sorted or added to since.
 import ./collection { Sentence, has_distinct_ids }
-import ./outline { Lesson, Limits, Outline, Place, SentenceId, is_known, times_used }
+import ./outline { Lesson, Limits, Outline, Place, SentenceId, are_ids_of, is_known, times_used }
 
 // The lessons hold positions in `ids`, which has the teachers' ids in the spreadsheet's old order.
 pub type Layout {
@@ -19,6 +19,24 @@ pub fn Layout.new(plan: Outline) -> Layout {
   Layout { ids: plan.ids, lessons: plan.lessons, limits: plan.limits }
 }
 
+// The outline has the layout's limits and titles, and in each lesson the same ids in the same
+// order, apart from those that its collection lacks.
+pub spec fn has_layout(plan: Outline, layout: Layout) -> Bool {
+  plan.limits == layout.limits
+    and plan.lessons.size == layout.lessons.size
+    and every at, lesson in plan.lessons {
+      is_same_lesson(lesson, plan.collection.value, layout.lessons[at], layout.ids.value)
+    }
+}
+
+spec fn is_same_lesson(now: Lesson, sentences: [Sentence], was: Lesson, ids: [Text]) -> Bool {
+  now.title == was.title
+    and now.sentences.map(id => sentences.get(id)?.id)
+      == was.sentences
+        .map(id => ids.get(id))
+        .filter(id => id is some(name) and is_known(name, sentences))
+}
+
 pub fn Layout.id_at(self, place: Place) -> Str {
   @ids[@lessons[place.lesson].sentences[place.position]]
 }
@@ -28,6 +46,10 @@ pub data Filled { plan: Outline, missing: List<Place> }
 
 pub fn Layout.fill_from(self, sentences: Frozen<List<Sentence>>) -> Filled {
   proved require has_distinct_ids(sentences.value)
+  claim identical(result.plan.collection, sentences) and has_layout(result.plan, self)
+
+  // With the rows that it was made from, it's the very outline that it was.
+  claim if are_ids_of(@ids.value, sentences.value) { result.plan.lessons == @lessons }
 
   positions = outline.positions_by_id(sentences.value)
   moved_to = @ids.map(id => positions.get(id))
