@@ -1,10 +1,12 @@
 // The state of the interface, and what a teacher can do to it. Nothing here draws or uses a file.
 import unicode
 import ./bridges { Bridge, Suggestion }
+import ./collection { Sentence, has_distinct_ids }
 import ./course { Course }
-import ./layout { Layout, has_layout }
+import ./layout { Layout, has_layout, has_same_ids }
 import ./outline {
-  Limit, Limits, Outline, Place, SentenceId, is_with_ending, is_with_sentence, times_used, untitled,
+  Limit, Limits, Outline, Place, SentenceId, is_known, is_with_ending, is_with_sentence, times_used,
+  untitled,
 }
 import ./review { Review }
 import ./tags { Tag }
@@ -27,6 +29,25 @@ pub type Dialog =
 
 // What the pile is narrowed to, and the sentences of the collection that mention it.
 pub data Search { text: Text, found: Frozen<Set<SentenceId>> }
+
+// `key` comes from `tags.key`.
+fn Search.new(key: Str, sentences: [Sentence]) -> Search {
+  var found = Set<SentenceId>()
+  for id, sentence in sentences {
+    if sentence.mentions(key) { found.add(id) }
+  }
+
+  Search { text: key, found: Frozen.of(found) }
+}
+
+// A lesson, counted from 1, has a sentence that an edited spreadsheet lacks.
+pub data MissingSentence { lesson: Int, id: Text }
+
+pub MissingSentence is Shown {
+  fn text(self) -> LogLine {
+    "lesson {@lesson} has the sentence {@id}, which isn't in the collection. Put it back, or take it out of the lesson first"
+  }
+}
 
 // A version has no sentences of its own, so going back to it can't take a correction back.
 data Version { layout: Frozen<Layout>, cursor: Place }
@@ -79,10 +100,11 @@ pub type App {
   }
 
   // The rules below leave out the private steps `change`, `change_limits`, `restore` and
-  // `set_outline` where they have to, but cover every action that calls them.
+  // `set_outline` where they have to, but cover every action that calls them. Where they leave out
+  // `replace_collection`, which renumbers the sentences, it has a claim of its own.
 
-  // No action changes the collection, not even undo or redo.
-  claim every method except [change] {
+  // Only reading the spreadsheet again changes the collection, and never undo or redo.
+  claim every method except [replace_collection, set_outline, change] {
     identical(@course.outline.collection, old @course.outline.collection)
   }
 
@@ -90,6 +112,7 @@ pub type App {
   claim every method except [
     remove_selected,
     remove_lesson,
+    replace_collection,
     undo,
     redo,
     restore,
@@ -130,7 +153,7 @@ pub type App {
   }
 
   // Any change can be undone.
-  claim every method except [undo, restore, set_outline, change] {
+  claim every method except [undo, replace_collection, restore, set_outline, change] {
     (identical(@course.outline, old @course.outline) and identical(@past, old @past))
       or identical(
         @past,
@@ -140,7 +163,7 @@ pub type App {
   }
 
   // No change goes unnoticed by the next save.
-  claim every method except [mark_saved, change] {
+  claim every method except [mark_saved, replace_collection, set_outline, change] {
     if @is_saved {
       old @is_saved and identical(@course.outline, old @course.outline)
     }
@@ -202,25 +225,45 @@ fn App.sort_pile(edit self) {
 // A blank search shows the whole pile again.
 pub fn App.search_pile(edit self, typed: Str) {
   key = tags.key(typed)
-  var found = Set<SentenceId>()
-  for id, sentence in @outline().collection.value {
-    if sentence.mentions(key) { found.add(id) }
-  }
-
-  @search = if key.is_empty() { none } else { Search { text: key, found: Frozen.of(found) } }
+  @search = if key.is_empty() { none } else { Search(key, @outline().collection.value) }
   @sort_pile()
 }
 
 fn App.set_outline(edit self, take plan: Outline, cursor: Place) {
-  proved require identical(plan.collection, @outline().collection)
-
   @course = Frozen.of(Course(plan))
   @warnings = Frozen.of(warnings.find(@course.value))
   @warning_row = min(@warning_row, max(@warnings.size - 1, 0))
   (@offer, @proposal) = (none, none)
-  @is_saved = false
   @cursor = cursor
   @sort_pile()
+}
+
+// Goes by these sentences from now on, unless they lack one that's in a lesson.
+pub fn App.replace_collection(edit self, sentences: Frozen<List<Sentence>>) {
+  proved require has_distinct_ids(sentences.value)
+  spec before = old @course.outline
+  claim succeeds == every lesson in before.lessons {
+    every id in lesson.sentences { is_known(before.collection[id].id, sentences.value) }
+  }
+
+  claim if fails { identical(self, old self) }
+  claim if succeeds {
+    identical(@outline().collection, sentences) and has_same_ids(@outline(), before)
+  }
+
+  // It isn't a change.
+  claim identical(@past, old @past) and identical(@undone, old @undone)
+  claim @is_saved == old @is_saved and @cursor == old @cursor
+
+  layout = Layout(@outline())
+  filled = layout.fill_from(sentences)
+  if filled.missing.first() is some(place) {
+    fail MissingSentence { lesson: place.lesson + 1, id: layout.id_at(place) }
+  }
+
+  @search = @search.map(search => Search(search.text, sentences.value))
+  @set_outline(filled.plan, @cursor)
+  @notice = "The spreadsheet has {sentences.size.with_noun("sentence", "sentences")} now."
 }
 
 fn App.version(self) -> Version {
@@ -229,21 +272,29 @@ fn App.version(self) -> Version {
 
 fn App.restore(edit self, version: Version) {
   filled = version.layout.fill_from(@outline().collection)
-  @set_outline(filled.plan, version.cursor)
+
+  // A step can come to nothing, if it was only about a sentence that's gone.
+  is_change = differs(filled.plan, @outline())
+  if is_change { @is_saved = false }
+  if not is_change or not filled.missing.is_empty() {
+    @notice = "That step had a sentence that was deleted from the spreadsheet. It stays out."
+  }
+
+  @set_outline(filled.plan, filled.place_for(version.cursor))
 }
 
 // Every change to the outline comes through here, so every one can be undone.
 fn App.change(edit self, cursor_after: Place, apply: fn(edit Outline)) {
   var plan = copy @outline()
   apply(edit plan)
-  if plan.lessons == @outline().lessons and plan.limits == @outline().limits {
-    return @go_to(cursor_after)
-  }
-
+  if not differs(plan, @outline()) { return @go_to(cursor_after) }
   @past.push(@version())
   @undone.clear()
+  @is_saved = false
   @set_outline(plan, cursor_after)
 }
+
+fn differs(a: Outline, b: Outline) -> Bool { a.lessons != b.lessons or a.limits != b.limits }
 
 pub fn App.mark_saved(edit self) { (@is_saved, @save_problem) = (true, none) }
 

@@ -37,6 +37,15 @@ spec fn is_same_lesson(now: Lesson, sentences: [Sentence], was: Lesson, ids: [Te
         .filter(id => id is some(name) and is_known(name, sentences))
 }
 
+// The outlines have the same titles, and in each lesson the same ids in the same order.
+pub spec fn has_same_ids(a: Outline, b: Outline) -> Bool {
+  a.lessons.size == b.lessons.size and every at, lesson in a.lessons {
+    lesson.title == b.lessons[at].title
+      and lesson.sentences.map(id => a.collection.get(id)?.id)
+        == b.lessons[at].sentences.map(id => b.collection.get(id)?.id)
+  }
+}
+
 pub fn Layout.id_at(self, place: Place) -> Str {
   @ids[@lessons[place.lesson].sentences[place.position]]
 }

@@ -2,9 +2,11 @@
 import ./collection { Sentence }
 import ./course { Course }
 import ./outline { Outline }
+import ./saved
 import ./sheets
 import ./samples {
-  Drawn, animal_rows, lessons_of, outline_from, outline_of, outline_with_animals, outline_with_hemi,
+  Drawn, Few, animal_rows, lessons_of, outline_from, outline_of, outline_with_animals,
+  outline_with_hemi,
 }
 
 const right = "\x1b[C"
@@ -658,3 +660,134 @@ test "a plan shows a sentence's own words, however they're spaced" (space: Space
   desk.press("<<{right}{right}p")
   expect desk.in_dialog().contains("─ a b brings back a, b Enter add all")
 }
+
+// Takes these rows as the spreadsheet. In each, the first letter of the text is the id.
+fn Desk.correct(edit self, texts: [Str]) {
+  rows = texts.map(text => "{text.first_bytes(1)},{text},{text.replace(" ", ";")}\n")
+  @app.replace_collection(Frozen.of(collection.parse("id,sentence,words\n{rows.join("")}")))
+  @press("")
+}
+
+// There's one empty lesson, and these sentences are unused.
+fn desk_with_pile(texts: [Str]) -> Desk {
+  var desk = Desk(outline_of([""]))
+  desk.correct(texts)
+  desk
+}
+
+test "a spreadsheet that lacks a sentence of a lesson is refused" {
+  var desk = desk_with_pile(["ika", "kau"])
+  desk.press("a\r\r")
+  expect desk.correct(["ika nui"]) fails app.MissingSentence { lesson: 1, id: "k" }
+  expect desk.lessons() == ["ika, kau"]
+}
+
+test "undo leaves out a sentence that was deleted, says so, and goes on to earlier steps" {
+  var desk = desk_with_pile(["ika", "kau", "manu"])
+  desk.press("a\r\r\r{escape}+{up}x")
+  desk.correct(["manu", "ika"])
+  desk.app.mark_saved()
+  desk.press("u")
+  expect desk.shows("deleted from the spreadsheet. It stays out.") and desk.app.is_saved
+  expect desk.lessons() == ["ika, manu"] and desk.shows("▸  ika")
+  desk.press("u")
+  expect desk.shows("New per sentence: 1") and desk.shows("▸  manu") and not desk.app.is_saved
+  desk.press("uuu")
+  expect desk.lessons() == [""] and desk.pile() == ["manu", "ika"]
+  desk.press("UUUUU")
+  expect desk.lessons() == ["ika, manu"] and desk.shows("New per sentence: 2")
+}
+
+test "a row that's deleted and put back costs nothing that could be redone" {
+  var desk = desk_with_pile(["ika", "kau"])
+  desk.press("a\r\ruu")
+  desk.correct([])
+  expect desk.shows("The spreadsheet has 0 sentences now.")
+  desk.correct(["kau", "ika nui"])
+  desk.press("UU")
+  expect desk.lessons() == ["ika nui, kau"] and not desk.shows("deleted")
+}
+
+// Each edit takes the first spreadsheet, starts it at another row, deletes one and retags one.
+data Edit { first: Few, deleted: Few?, retagged: Few }
+
+fn Edit.applied_to(self, sentences: [Sentence]) -> Frozen<List<Sentence>> {
+  var edited = sentences.map(was => if was.id == "s{@retagged}" {
+    Sentence(was.id, "wai kēkē", [samples.word("wai"), samples.word("kēkē")])
+  } else {
+    was
+  })
+
+  if @deleted is some(number) { edited.retain(kept => kept.id != "s{number}") }
+  first = min(@first, edited.size)
+  Frozen.of(edited[first..] + edited[..first])
+}
+
+type Step = key(u8) | undo | redo | correct(Edit)
+type Steps = List<Step> where it.size <= 30
+
+// The model is the outline as it would be saved at each step of the history, and a fresh start.
+test "through any keys and corrections, it shows what a fresh start would" (
+  drawn: Drawn,
+  steps: Steps,
+) {
+  set_time_limit(120s)
+  start = drawn.outline()
+  var desk = Desk(start), accepted = start.collection
+  var past = List<Text>(), undone = List<Text>(), now = saved.encode(start)
+  for step in steps {
+    desk.app.close_dialog()
+    match step {
+      :key(choice) => {
+        desk.press(arranging_keys[choice % arranging_keys.size])
+        after = saved.encode(desk.app.outline())
+        if after != now { (past, undone, now) = (past + [now], [], after) }
+      }
+      :undo => {
+        desk.press("u")
+        if past.pop() is some(earlier) { undone.push(replace(edit now, earlier)) }
+      }
+      :redo => {
+        desk.press("U")
+        if undone.pop() is some(later) { past.push(replace(edit now, later)) }
+      }
+      :correct(change) => {
+        edited = change.applied_to(start.collection.value)
+        before = copy desk.app
+        if saved.decode(now, edited, drops_missing: true).1 > 0 {
+          expect desk.app.replace_collection(edited) fails app.MissingSentence { .. }
+          expect desk.app == before
+        } else {
+          desk.app.replace_collection(edited)
+          accepted = edited
+        }
+
+        desk.press("")
+        expect desk.app.cursor == before.cursor and desk.app.is_saved == before.is_saved
+      }
+    }
+
+    fresh = App(saved.decode(now, accepted, drops_missing: true).0)
+    now = saved.encode(fresh.outline())
+    expect desk.app.course == fresh.course and desk.app.warnings == fresh.warnings
+    expect fresh.outline().can_insert_at(desk.app.cursor)
+    key = desk.app.search?.text else ""
+    expect desk.app.pile.value.sorted()
+      == fresh.outline().unused().filter(id => accepted[id].mentions(key))
+  }
+}
+
+// Each makes one change at most.
+const arranging_keys: List<Text> = [
+  "a\r",
+  "{escape}{down}",
+  "{escape}{down}x",
+  "{escape}x",
+  "{escape}j",
+  "{escape}nT\r",
+  "g",
+  "we",
+  "wb\r{escape}",
+  "wp\r{escape}",
+  "/wai\r",
+]
