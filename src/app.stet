@@ -78,8 +78,10 @@ pub type App {
   pub readonly proposal: Proposal? = none,
   // What came of the last key. The next one clears it.
   pub notice: Text = "",
-  // Whether to say that the spreadsheet has no patterns column. The first key clears it.
+  // Whether to say that the spreadsheet has no patterns column. The next key clears it.
   pub warns_of_no_patterns: Bool = false,
+  // Why the spreadsheet that was just read can't be used. The next key clears it.
+  pub refusal: Text? = none,
   pub readonly is_saved: Bool = true,
   // Why the last save failed, until one succeeds.
   pub save_problem: Text? = none,

@@ -229,6 +229,7 @@ const key_guide: List<(Text, Text)> = [
   ("< >", "change how many lessons a word may rest"),
   ("g", "switch between fixed rests and rests that grow"),
   ("u  U", "undo or redo"),
+  ("R", "read the spreadsheet again, to see your corrections"),
   ("s", "write the lesson sheets"),
   ("q", "quit. Your work is saved as you go"),
 ]

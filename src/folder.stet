@@ -10,7 +10,7 @@ import ./sheets
 pub data Failure { message: LogLine }
 
 // Also returns whether it has a patterns column.
-fn read_collection(folder: Path) -> (List<Sentence>, Bool) {
+pub fn read_collection(folder: Path) -> (List<Sentence>, Bool) {
   text = io.read_text("{folder}/sentences.csv") catch e {
     hint: LogLine = if e.reason is :not_utf8 {
       ". Save it as CSV UTF-8, to keep its macrons"

@@ -109,11 +109,26 @@ fn write_sheets(path: Path, edit app: App) {
   app.notice = "The sheets are in sheets.html. Open it in a browser to print them."
 }
 
+fn read_again(path: Path, edit app: App) {
+  (sentences, has_patterns_column) = folder.read_collection(path) catch failure {
+    app.refusal = "{failure.message}"
+    return
+  }
+
+  app.replace_collection(Frozen.of(sentences)) catch missing {
+    app.refusal = "{missing}"
+    return
+  }
+
+  app.warns_of_no_patterns = not has_patterns_column
+}
+
 fn run_on_screen(path: Path, edit state: State) -> ui.Ending {
   (ending, received) = terminal.full_screen(time_to_stop, screen => with ScreenIo = screen.io() {
     ui.run(edit state, screen_options, (edit draft, edit provider) => with ui.View = edit provider {
       view.show(edit draft.app)
       if ui.is_pressed(:char('s')) { write_sheets(path, edit draft.app) }
+      if ui.is_pressed(:char('R')) { read_again(path, edit draft.app) }
       autosave(path, edit draft)
     })
   })

@@ -3,7 +3,8 @@ import file_details
 import tasks
 import extra/tui
 import server/scenarios {
-  HostProcess, becomes_true, main_host, read_file, run_command, start_command, write_file,
+  HostProcess, becomes_true, main_host, read_file, remove_file, run_command, start_command,
+  write_file,
 }
 import ./collection
 
@@ -421,5 +422,162 @@ test "a disk that's merely slow still gets its saves" with scenarios {
     scenarios.set_disk_fault(:slow(2s))
     program.type_text("a\rq")
     expect program.wait_for_exit(15s) == 0 and saved_ids() == "a"
+  })
+}
+
+const down = "\x1b[B"
+
+fn write_rows(rows: Str) {
+  write_file("course/sentences.csv", "id,sentence,words,patterns\n{rows}")
+}
+
+// Each lesson is its ids as JSON has them. A word may rest for one lesson.
+fn open_with(rows: Str, lessons: [Str]) -> HostProcess {
+  write_rows(rows)
+  listed = lessons.map(ids => `{"title":"T","sentences":[` + ids + "]}").join(",")
+  write_file("course/outline.json", `{"limits":{"unused_lessons":1},"lessons":[` + listed + "]}")
+  open_course()
+}
+
+// The screen's text, with one space between its words.
+fn flowed(program: HostProcess) -> Text { screen(program).words().list().join(" ") }
+
+fn shows(program: HostProcess, texts: [Str]) -> Bool {
+  shown = flowed(program)
+  texts.all(text => shown.contains(text))
+}
+
+const mistyped = "1,kurī,kurī,\n2,Kuri nui,kuri; nui,\n"
+const corrected = "1,kurī,kurī,\n2,Kurī nui,kurī; nui,\n"
+
+test "R shows a correction on the same row, and isn't a change" with scenarios {
+  with_course(() => {
+    program = open_with(mistyped, [`"1","2"`])
+    press(program, "{down}{down}", "New here: kuri, nui")
+    (before, outline_before) = (screen(program), read_file("course/outline.json"))
+    write_rows(corrected)
+    _ = tasks.sleep(1m)
+    expect screen(program) == before
+    press(program, "R", "The spreadsheet has 2 sentences now.")
+    expect shows(program, ["▸ Kurī nui +1", "New here: nui", "Warnings (0)"])
+    expect not screen(program).contains(no_patterns)
+    press(program, "u", "There's nothing to undo.")
+    expect read_file("course/sheets.html") is none
+    press(program, "s", "The sheets are in")
+    expect read_file("course/sheets.html") is some(page)
+      and page.contains("New words</h2><ul lang='mi'><li>kurī</li><li>nui</li></ul>")
+    expect quit(program) == 0 and read_file("course/outline.json") == outline_before
+  })
+}
+
+test "a plan can use a sentence once its tags are finished" with scenarios {
+  with_course(() => {
+    rows = "1,kau,kau,\n2,Hemi,Hemi,\n3,\"Kau, Hemi!\",TAGS,\n"
+    program = open_with(rows.replace("TAGS", "kau"), [`"1","2"`, "", ""])
+    keys = each("\x1b[C\x1b[Cp", "wp")
+    press(program, keys, "No sentence would do. 1 sentence was left out for words with no tag.")
+    write_rows(rows.replace("TAGS", "kau; Hemi"))
+    press(program, "Rp", "Review plan for lesson 3")
+    expect shows(program, ["│ Kau, Hemi! │", "1 sentence to add. Nothing will stay overdue."])
+  })
+}
+
+test "a search stays on, and narrows the new pile" with scenarios {
+  with_course(() => {
+    rows = "1,manu,manu,\n2,ika,ika,\n"
+    program = open_with(rows, [""])
+    press(program, "/manu\r", "Unused (1)")
+    write_rows("{rows}3,manu nui,manu; nui,\n4,kau,kau,\n")
+    press(program, "R", "The spreadsheet has 4 sentences now.")
+    expect shows(program, ["Unused (2)", "Only with “manu”", "│manu +1", "│manu nui ▲2"])
+    press(program, down, "Enter add below ▸")
+    press(program, "/\r", "Unused (4)")
+  })
+}
+
+test "undo and redo never take a correction back, however the rows are sorted" with scenarios {
+  with_course(() => {
+    program = open_with("1,kuri,kuri,\n2,ngeru,ngeru,\n", [""])
+    press(program, "a\r\r", "Unused (0)")
+    press(program, "u", "Unused (1)")
+    write_rows(each("1,kurī,kurī,\n2,ngeru,ngeru,\n", "2,ngeru,ngeru,\n1,kurī,kurī,\n"))
+    press(program, "RU", "Unused (0)")
+    rows = screen(program).lines()
+    expect rows[3].starts_with("│   kurī") and rows[4].starts_with("│▸  ngeru")
+    press(program, "uu", "Unused (2)")
+    expect shows(program, ["│kurī +1", "│ngeru +1"]) and not screen(program).contains("kuri")
+  })
+}
+
+test "a refused spreadsheet changes nothing, and R says why" with scenarios {
+  with_course(() => {
+    program = open_with(mistyped, [`"1","2"`])
+    old_course = ["Kuri nui ▲2", "1. steep kuri, nui", "Unused (0)"]
+    write_rows("{corrected}1,ika,ika,\n")
+    press(program, "R", "sentences.csv: line 4 has the id 1, which an earlier sentence has")
+    expect shows(program, old_course)
+    remove_file("course/sentences.csv")
+    press(program, "R", "can't read the collection")
+    expect shows(program, old_course + ["no such file or folder"])
+    write_file("course/sentences.csv", [u8(0xe2)])
+    press(program, "R", "UTF-8")
+    expect shows(program, old_course + ["Save it as CSV UTF-8, to keep its macrons"])
+    write_file("course/sentences.csv", "id,sentence,words\n2,Kurī nui,kurī; nui\n3,ika,ika\n")
+    press(program, "R", "lesson 1 has the sentence 1, which isn't in the collection.")
+    expect shows(program, old_course + ["Put it back, or take it out of the lesson first"])
+    expect not screen(program).contains(no_patterns)
+    write_rows("{corrected}3,ika,ika,\n")
+    press(program, "R", "The spreadsheet has 3 sentences now.")
+    expect shows(program, ["Warnings (0)", "│ika +1"]) and not shows(program, ["can't be used"])
+  })
+}
+
+test "rests and excused words stay as they were set, and can still be undone" with scenarios {
+  with_course(() => {
+    rows = "1,keke,TAG,\n2,kēkē,kēkē,\n"
+    program = open_with(rows.replace("TAG", "keke"), [`"1","2"`, "", ""])
+    press(program, "weg", "Rests grow")
+    write_rows(rows.replace("TAG", "Keke"))
+    press(program, "R", "The spreadsheet has")
+    expect shows(program, ["Rests grow", "Warnings (1)", "3. overdue kēkē"])
+    press(program, "uu", "Warnings (2)")
+    expect shows(program, ["Rests fixed", "3. overdue Keke", "3. overdue kēkē"])
+  })
+}
+
+test "R in a title is a letter, and outside it says that the patterns column has gone"
+    with scenarios {
+  with_course(() => {
+    program = open_with("1,kurī,kurī,He X\n", [`"1"`])
+    write_file("course/sentences.csv", "id,sentence,words,notes\n1,kurī,kurī,He X\n")
+    press(program, "rR\r", "1. TR")
+    expect shows(program, ["Warnings (1)"])
+    press(program, "R", no_patterns)
+    expect shows(program, ["Warnings (0)", "The spreadsheet has 1 sentence now."])
+  })
+}
+
+test "R does nothing while any box is open" with scenarios {
+  with_course(() => {
+    program = open_with("{mistyped}3,nui,nui,\n", [`"1","2"`, "", ""])
+    write_rows(corrected)
+    box = each("?", "E", "/", "n", "{down}m", "w\r", "w{down}\r", "w{down}p")
+    press(program, "{box}R", "Esc c")
+    press(program, "\x1b", "q quit")
+    expect shows(program, ["Kuri nui ▲2", "Unused (1)"])
+  })
+}
+
+test "R reads no colleague's outline, and work that's unsaved stays so" with scenarios {
+  with_course(() => {
+    (ours, theirs) = (open_course(), open_course())
+    press(theirs, "a\r", "Unused (2)")
+    _ = tasks.sleep(1s)
+    press(ours, "a{down}\r", "someone else has changed")
+    write_file("course/sentences.csv", spreadsheet.replace("words\n", "words\nz,Āe.,āe\n"))
+    for teacher in [ours, theirs] { teacher.type_text("R") }
+    for teacher in [ours, theirs] { press(teacher, "", "The spreadsheet has 4 sentences now.") }
+    expect quit(theirs) == 0 and quit(ours) == 1
+    expect saved_ids() == "a" and saved_ids("copies/outline-1.json") == "b"
   })
 }

@@ -17,6 +17,7 @@ pub fn show(edit app: App) {
   ui.intercept_keys(_ => {
     app.notice.clear()
     app.warns_of_no_patterns = false
+    app.refusal = none
     false
   })
 
@@ -31,6 +32,7 @@ pub fn show(edit app: App) {
 
   ui.column(padding: (1, 0), () => sentence_view.details_area(() => details(app)))
   status_line(app)
+  refusal(app)
   if ui.is_pressed(:char('a')) { ui.focus("pile") }
   if ui.is_pressed(:escape) { ui.focus("outline") }
   if ui.is_pressed(:char('w')) {
@@ -196,8 +198,24 @@ fn details(app: App) {
   }
 }
 
-fn status_line(app: App) {
+fn save_problem_line(app: App) {
   if app.save_problem is some(problem) { ui.label(" Not saved: {problem}", style: paint.alert) }
+}
+
+// It covers as much of the bottom of the screen as it needs, so that it can be read whole.
+fn refusal(app: App) {
+  reason = app.refusal else return
+  ui.overlay(:bottom_left, width: :percent(100), () => {
+    save_problem_line(app)
+    ui.column(padding: (1, 0), () => {
+      ui.text("The spreadsheet can't be used, so nothing has changed.", style: paint.alert)
+      ui.text(reason, style: paint.alert)
+    })
+  })
+}
+
+fn status_line(app: App) {
+  save_problem_line(app)
   if app.warns_of_no_patterns {
     ui.label(" There's no patterns column, so only words are counted.", style: paint.caution)
   }

@@ -347,7 +347,10 @@ test "the help and the hints fit a small terminal" {
   expect desk.shows("? help  q quit")
   desk.press("?")
   expect desk.shows("‹new pattern›") and desk.shows("saved as you go")
-  expect ["│ p plan", "│ e E excuse", "│ g switch"].all(line => desk.flowed().contains(line))
+  expect ["│ p plan", "│ e E excuse", "│ g switch", "│ R read"].all(
+    line => desk.flowed().contains(line)
+  )
+  expect desk.shows("Esc close")
 }
 
 fn Desk.press_any(edit self, choice: u8) {
@@ -791,3 +794,19 @@ const arranging_keys: List<Text> = [
   "wp\r{escape}",
   "/wai\r",
 ]
+
+// A reason quotes at most 1,000 bytes of an id or a path.
+test "the longest refusal can be read whole on a small terminal, beside any other message" {
+  text = numbered("kupu", each(1, 60))
+  var desk = desk_with(Sentence("1", text, [], text))
+  desk.press("a")
+  reason =
+    "sentences.csv: line 20000 has the id {numbered("ingoa", 130)}, which an earlier sentence has"
+  desk.app.refusal = reason
+  desk.app.save_problem = each(none, some("the disk is full"))
+  desk.press("")
+  expect desk.flowed().ends_with(reason)
+  expect desk.shows("Not saved") == (desk.app.save_problem is not none)
+  desk.press(down)
+  expect desk.shows("q quit") and not desk.shows("ingoa")
+}
