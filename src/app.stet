@@ -264,8 +264,18 @@ pub fn App.replace_collection(edit self, sentences: Frozen<List<Sentence>>) {
   }
 
   @search = @search.map(search => Search(search.text, sentences.value))
+  (pile, pile_row, warning) = (@pile, @pile_row, @warnings.get(@warning_row))
   @set_outline(filled.plan, @cursor)
+  @reselect(pile.get(pile_row).map(id => layout.ids[id]), pile_row, warning)
   @notice = "The spreadsheet has {sentences.size.with_noun("sentence", "sentences")} now."
+}
+
+// Selects the unused sentence with this id, and this warning. Where one has gone, its row stays
+// selected.
+fn App.reselect(edit self, name: Text?, pile_row: Size, warning: Warning?) {
+  @pile_row =
+    @pile.find_where(id => @outline().ids[id] == name) else min(pile_row, max(@pile.size - 1, 0))
+  @warning_row = @warnings.find_where(other => other == warning) else @warning_row
 }
 
 fn App.version(self) -> Version {

@@ -685,6 +685,27 @@ test "a spreadsheet that lacks a sentence of a lesson is refused" {
   expect desk.lessons() == ["ika, kau"]
 }
 
+test "the selected unused sentence stays selected, or else its row does" {
+  var desk = desk_with_pile(["ika", "kau", "manu"])
+  desk.press("a{down}")
+  desk.correct(["kau nui", "ika", "manu", "wai"])
+  expect desk.pile()[desk.app.pile_row] == "kau nui" and desk.shows("New here: kau, nui")
+  desk.correct(["ika", "manu"])
+  desk.press("\r")
+  expect desk.lessons() == ["manu"]
+}
+
+test "the selected warning stays selected, and the outline's row does even if the warning goes" {
+  var desk = desk_with_pile(["a", "b", "c", "d"])
+  desk.press("a\r\r\r\r")
+  desk.correct(["a w", "b x", "c y", "d z"])
+  desk.press("w{down}")
+  desk.correct(["a", "b x", "c y", "d z"])
+  expect desk.shows("“b x” brings 2") and desk.shows("▸  b x")
+  desk.correct(["a", "b", "c y", "d z"])
+  expect desk.shows("“c y” brings 2") and desk.shows("▸  b ")
+}
+
 test "undo leaves out a sentence that was deleted, says so, and goes on to earlier steps" {
   var desk = desk_with_pile(["ika", "kau", "manu"])
   desk.press("a\r\r\r{escape}+{up}x")
