@@ -85,7 +85,14 @@ pub fn word_key(name: Str) -> WordKey {
 }
 
 // Gives every tag the spelling that it had when it was first seen, so that `==` can compare tags.
-pub type Spellings { first_seen: Map<(Kind, Text), Tag> = Map() }
+pub type Spellings {
+  first_seen: Map<(Kind, Text), Tag> = Map(),
+  // The tag for each spelling that has been read. Most come up often, and are slow to work out.
+  as_typed: Map<(Kind, Text), Tag> = Map(),
+}
+  claim every (kind, spelling), tag in @as_typed {
+    stands_for(tag, kind, spelling) and not is_no_tag(kind, spelling)
+  }
 
 pub fn Spellings.new() -> Spellings { Spellings {} }
 
@@ -140,13 +147,23 @@ pub fn Spellings.read_tags(edit self, kind: Kind, cell: Str) -> List<Tag> {
 
   var tags = List<Tag>()
   for spelling in split(kind, cell) {
-    name = name_of(kind, spelling)
-    if name.is_empty() { continue }
-    known = @first_seen.get_or_insert((kind, identity(name)), Tag { kind, name })
-    tags.push(keeping_vowels(known, kind, spelling))
+    if @tag_for(kind, spelling) is some(tag) { tags.push(tag) }
   }
 
   tags
+}
+
+fn Spellings.tag_for(edit self, kind: Kind, spelling: Str) -> Tag? {
+  claim (result is none) == is_no_tag(kind, spelling)
+  claim if result is some(tag) { stands_for(tag, kind, spelling) }
+
+  if @as_typed.get((kind, spelling)) is some(tag) { return tag }
+  name = name_of(kind, spelling)
+  if name.is_empty() { return none }
+  known = @first_seen.get_or_insert((kind, identity(name)), Tag { kind, name })
+  tag = keeping_vowels(known, kind, spelling)
+  @as_typed[(kind, spelling)] = tag
+  tag
 }
 
 // `identity` and `tidy` rest on Unicode rules that a proof can't follow, so they only propose a

@@ -44,6 +44,13 @@ test "a tag keeps its first spelling, without stray spaces" {
   expect tags.map(tag => tag.name) == ["Māori", "kia ora", "Māori", "kia ora"]
 }
 
+test "a cell gives the same tags when it's read again" (cell: Text, other: Text, kind: Kind) {
+  var spellings = Spellings.new()
+  first = spellings.read_tags(kind, cell)
+  _ = spellings.read_tags(each(Kind.all), "{other};{cell}")
+  expect spellings.read_tags(kind, cell) == first
+}
+
 test "other ways to write a long vowel aren't merged" {
   expect Set.of(["kākā", "kaka", "kakā", "kaakaa", "käkä"].map(word => key(word))).size == 5
 }
