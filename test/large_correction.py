@@ -4,8 +4,13 @@ import csv
 import json
 import os
 import random
+import sys
 
 from keyboard import Terminal
+
+# `stet test` runs a draft build, at half the speed, beside three other scripts. The real build is
+# held to one second by slow/correction.sh.
+seconds_allowed = float(sys.argv[1]) if sys.argv[1:] else 4
 
 random.seed(1)
 syllables = [c + v for c in "h k m ng p r t wh".split() for v in "aeiouāēīōū"]
@@ -38,9 +43,9 @@ press("/wairua\r", "Unused (0)")
 
 sentences[0] = ("0", ["wairua"])
 save(sentences + sentences[:1])
-assert press("R", "line 20002 has the id 0") < 1
+assert press("R", "line 20002 has the id 0") < seconds_allowed
 save(reversed(sentences))
-assert press("R", "has 20,000 sentences now") < 1
+assert press("R", "has 20,000 sentences now") < seconds_allowed
 press("", "Unused (1)")
 press("u", "▸  Wairua.")
 
