@@ -270,6 +270,11 @@ pub fn App.replace_collection(edit self, sentences: Frozen<List<Sentence>>) {
   @notice = "The spreadsheet has {sentences.size.with_noun("sentence", "sentences")} now."
 }
 
+// Apart from any reason for a refusal, the two states are the same.
+pub spec fn App.is_same_but_for_refusal(self, other: App) -> Bool {
+  identical(self, App { ..other, refusal: @refusal })
+}
+
 // Selects the unused sentence with this id, and this warning. Where one has gone, its row stays
 // selected.
 fn App.reselect(edit self, name: Text?, pile_row: Size, warning: Warning?) {

@@ -1,5 +1,7 @@
 // An outline's lessons and limits without its sentences, so that they can be put back together
 // with a spreadsheet that has been corrected, sorted or added to since.
+part proofs/layout
+
 import ./collection { Sentence, has_distinct_ids }
 import ./outline { Lesson, Limits, Outline, Place, SentenceId, are_ids_of, is_known, times_used }
 
@@ -67,6 +69,7 @@ pub fn Layout.fill_from(self, sentences: Frozen<List<Sentence>>) -> Filled {
     sentences: lesson.sentences.filter_map(id => moved_to[id]),
   })
 
+  proof all_renumbered(lessons, @lessons, moved_to, @ids.value, sentences.value)
   var missing = List<Place>()
   for at, lesson in @lessons {
     for position, id in lesson.sentences {

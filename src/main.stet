@@ -39,6 +39,9 @@ claim never uses files except [files.read, OutlineFile.save, folder.set_aside, f
 // Only a save can mark the work as saved.
 claim never uses App.mark_saved except [State.save]
 
+// The collection is replaced only by R.
+claim never uses App.replace_collection except [read_again]
+
 type State { app: App, file: OutlineFile, has_timed_out: Bool = false }
 
 fn State.save(edit self, path: Path) {
@@ -110,6 +113,16 @@ fn write_sheets(path: Path, edit app: App) {
 }
 
 fn read_again(path: Path, edit app: App) {
+  // It writes nothing, and reads only the spreadsheet.
+  claim never uses files except [folder.read_collection]
+  claim before App.replace_collection(_, given) {
+    any folder.read_collection(_) returned found { identical(given.value, found.0) }
+  }
+
+  // Either the sentences are replaced, or there's a reason and nothing else has changed.
+  claim App.replace_collection returned _
+    or (app.refusal is not none and app.is_same_but_for_refusal(old app))
+
   (sentences, has_patterns_column) = folder.read_collection(path) catch failure {
     app.refusal = "{failure.message}"
     return

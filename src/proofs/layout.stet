@@ -1,0 +1,76 @@
+// Steps in the proof that a layout keeps its sentences, and doubles none.
+part of layout
+
+// For each of `ids`, `moved_to` has the position of its sentence, or none if it has gone.
+spec fn are_moves(moved_to: [SentenceId?], ids: [Text], sentences: [Sentence]) -> Bool {
+  ids.all_distinct(id => id)
+    and has_distinct_ids(sentences)
+    and moved_to.size == ids.size
+    and every was, name in ids {
+      if moved_to[was] is some(id) {
+        id < sentences.size and sentences[id].id == name
+      } else {
+        not is_known(name, sentences)
+      }
+    }
+}
+
+spec fn is_renumbered(now: Lesson, was: Lesson, moved_to: [SentenceId?]) -> Bool {
+  now.title == was.title
+    and (every id in was.sentences { id < moved_to.size })
+    and now.sentences == was.sentences.filter_map(id => moved_to[id])
+}
+
+proof fn one_renumbered(
+  now: Lesson,
+  was: Lesson,
+  moved_to: [SentenceId?],
+  ids: [Text],
+  sentences: [Sentence],
+) {
+  require are_moves(moved_to, ids, sentences), is_renumbered(now, was, moved_to)
+  decreases was.sentences.size
+  claim is_same_lesson(now, sentences, was, ids)
+  claim every id in now.sentences { id < sentences.size }
+  claim if are_ids_of(ids, sentences) { now == was }
+  claim every id: SentenceId {
+    now.sentences.count(other => other == id)
+      == if moved_to.find(id) is some(from) {
+        was.sentences.count(other => other == from)
+      } else {
+        0
+      }
+  }
+
+  if was.sentences.size > 0 {
+    earlier = Lesson { ..was, sentences: was.sentences[..was.sentences.size - 1] }
+    kept = Lesson { ..now, sentences: earlier.sentences.filter_map(id => moved_to[id]) }
+    one_renumbered(kept, earlier, moved_to, ids, sentences)
+  }
+}
+
+proof fn all_renumbered(
+  now: [Lesson],
+  was: [Lesson],
+  moved_to: [SentenceId?],
+  ids: [Text],
+  sentences: [Sentence],
+) {
+  require are_moves(moved_to, ids, sentences), now.size == was.size
+  require every at, lesson in now { is_renumbered(lesson, was[at], moved_to) }
+  claim every at, lesson in now { is_same_lesson(lesson, sentences, was[at], ids) }
+  claim every lesson in now {
+    every id in lesson.sentences { id < sentences.size }
+  }
+
+  claim if are_ids_of(ids, sentences) { now == was }
+  claim every id: SentenceId {
+    times_used(now, id) == if moved_to.find(id) is some(from) { times_used(was, from) } else { 0 }
+  }
+
+  if now.size > 0 {
+    last = now.size - 1
+    all_renumbered(now[..last], was[..last], moved_to, ids, sentences)
+    one_renumbered(now[last], was[last], moved_to, ids, sentences)
+  }
+}
