@@ -172,8 +172,6 @@ pub fn Outline.unused(self) -> List<SentenceId> {
 
   var is_used = List.filled(@collection.size, false)
   for at, lesson in @lessons {
-    invariant every id, flag in is_used { flag == (times_used(@lessons[..at], id) > 0) }
-
     for position, used in lesson.sentences {
       invariant every id, flag in is_used {
         flag == (times_used(@lessons[..at], id) > 0 or lesson.sentences[..position].has(id))

@@ -55,7 +55,6 @@ proof fn overdue_as_before(after: Outline, before: Outline, found: Review, overd
     == (is_overdue(before, overdue) and not brings_back(found.entries, overdue.word))
 
   word = overdue.word
-  prove every at in 0..found.lesson { is_used_in(after, word, at) == is_used_in(before, word, at) }
   prove is_used_in(after, word, found.lesson)
     == (is_used_in(before, word, found.lesson)
       or any entry in found.entries { has_tag(before, entry.sentence, word) })
