@@ -38,6 +38,14 @@ version in `copies/` when you quit. To use that version, copy it over `outline.j
 sentence that a lesson uses, start the program once with `--drop-missing`. A version of the program
 from before review plans refuses an outline that this one has saved, so update everyone's together.
 
+## Seeing your corrections
+Save the spreadsheet, and press `R` to read it again. You keep your place, your search, your limits
+and all that you could undo or redo, and `u` never takes a correction back. Press `s` for new sheets.
+
+If the spreadsheet can't be used, the bottom of the screen says why, and nothing changes. That
+includes one that lacks a sentence of a lesson, so take a sentence out with `x` before you delete its
+row. Undo and redo then leave that sentence out, and say so.
+
 ## The screen
 New words are green, and new ‹patterns› are magenta. `+1` is how much a sentence brings that's new,
 `▲3` is more than your limit, and `?` marks a word that no tag matches. The unused pile is colored
@@ -72,8 +80,9 @@ grow, and which words are excused.
 | A review plan has only unused sentences that weren't ruled out, each once, with an overdue word, no new word or pattern, and no untagged word that was found. One opens if there's any such sentence, and a word stays overdue only if none has it. Those left out are exactly the ones that only untagged words keep out. Adding it puts its sentences at the end of the lesson in its order, and moves nothing else. Then every word and pattern is new in the same sentence as before, and that lesson's overdue words are exactly those that it said would stay. | Finding the untagged words, which sentences are taken and dropped and in what order, which lesson the selected warning is in, showing the plan, and saying why there's none. |
 | Asking for a warning's bridges opens an offer. The bridges on offer are exactly the unused sentences that help and are within your present limit where they'd go, each once, with the untagged words that were found counted as new. Those left out are exactly the ones that only such words keep out. The one that's added is the selected sentence of your collection, isn't a steep step, and moves nothing else. | Finding and counting the untagged words, the order of the bridges, showing how many were left out, and that adding one eases its warning and makes no other step steeper. |
 | A lesson's new words are those that it uses and no earlier lesson does, and its review words are the rest of those that it uses. No list has a word twice, and each word is new in just one lesson. | The order of a list, and putting the lists and sentences on the printed page. |
-| No sentence is in the lessons twice. Adding, moving or removing a sentence, and adding, renaming, moving or removing a lesson, change nothing else. The sentence that's added from the pile is the selected one. A sentence leaves the lessons only by removal, undo or redo, the limits change only by adjusting them, switching rests, excusing, taking back, undo or redo, and no action changes the collection. | Which action a key asks for, and at which place. |
-| Every change can be undone, and undo and redo restore the outline exactly. What was undone can be redone until the next change, and not after it. An action that leaves the lessons and limits as they were adds no step to undo, and keeps redo. | Their keys, where the selection ends up, and that the rename box gives back a title that was left alone. |
+| No sentence is in the lessons twice. Adding, moving or removing a sentence, and adding, renaming, moving or removing a lesson, change nothing else. The sentence that's added from the pile is the selected one. A sentence leaves the lessons only by removal, undo or redo, the limits change only by adjusting them, switching rests, excusing, taking back, undo or redo, and only reading the spreadsheet again changes the collection. | Which action a key asks for, and at which place. |
+| Every change can be undone. Undo and redo restore the limits, the titles and each lesson's ids in their order, leaving out only those that the spreadsheet no longer has. What was undone can be redone until the next change, and not after it. An action that leaves the lessons and limits as they were adds no step to undo, and keeps redo. | Their keys, where the selection ends up, saying that a sentence was left out, and that the rename box gives back a title that was left alone. |
+| Once a spreadsheet has been read without a mistake, `R` accepts it exactly if it has every id that the lessons use. Its sentences are then the collection, which the rules above go by, also after undo and redo. The lessons keep their titles and ids, and the limits, the outline's selected row, the steps to undo and redo, and whether a save is due all stay as they were. A spreadsheet that's refused changes nothing but the reason that's shown. | The key and where it works, that it reads no other file, the pile and the search afterward, keeping the pane and the selected unused sentence and warning, and wording and showing the messages. |
 | A saved outline is accepted and reads back as it was, even after the spreadsheet is sorted or corrected, if the ids that it uses are still there. `--drop-missing` drops only the missing sentences. | Opening the file, and the copy that's kept before dropping. |
 | Work counts as saved only once that very outline has been written. A save asks to replace only what this program read or wrote itself. When the screen closes, unsaved work is saved, copied or printed, and a copy never replaces another. | The files' names, saving as you work, signals, crashes, power cuts, disk errors, several teachers at once, and giving up on a save that hangs. |
 
@@ -85,15 +94,17 @@ tag that it seems to match would be a tag of its own.
 Only tested, besides the right-hand column: the rest of the screen, the order of the pile, and
 searching. A script works on a course of 20,000 sentences, where a key was measured at about a tenth
 of a second or less. Another checks that a review plan opens within a second at that size, where the
-slowest was measured at about a fifth of a second.
+slowest was measured at about a fifth of a second. A third corrects and sorts a spreadsheet of that
+size, where `R` was measured at about a third of a second. `slow/correction.sh` holds it to one second.
 
 ## The code
 | In src/ | What it has |
 |-|-|
 | tags, collection | When two tags are the same, and the teachers' sentences |
 | outline, course | The lessons, and what's new at each place in them |
+| layout | The lessons without their sentences, for undo and for reading the spreadsheet again |
 | warnings, bridges, review, sheets | What's worked out from a course |
 | app | The state of the interface, and what each action does |
 | view, dialogs, sentence_view, paint, wording | The screen and its keys |
 | saved, folder, main | Files, and starting and stopping |
-| proofs/ | Lemmas for the claims in collection, review and saved |
+| proofs/ | Lemmas for the claims in collection, layout, review and saved |
