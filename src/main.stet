@@ -113,8 +113,9 @@ fn write_sheets(path: Path, edit app: App) {
 }
 
 fn read_again(path: Path, edit app: App) {
-  // It writes nothing, and reads only the spreadsheet.
-  claim never uses files except [folder.read_collection]
+  // It writes nothing, and every spreadsheet without a mistake is passed on as it was read.
+  claim never uses files except [files.read]
+  claim after folder.read_collection(_) returned _ { App.replace_collection called }
   claim before App.replace_collection(_, given) {
     any folder.read_collection(_) returned found { identical(given.value, found.0) }
   }
