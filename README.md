@@ -67,35 +67,43 @@ many sentences that leaves out. Finish their tags, or add one by hand from the p
 
 ## How far you can rely on it
 Each proof is about work that the program finishes, and takes Stet's libraries for CSV, JSON, Unicode
-and files on trust. None says that the program can't crash. Here the limits include whether rests
-grow, and which words are excused.
+and files on trust. None says that the program can't crash. Finding and counting the words that no tag
+matches is only tested, so the rules for plans and bridges go by those that the program finds. Here
+the limits include whether rests grow, and which words are excused.
 
 | Proved | Where that stops, and tests take over |
 |-|-|
-| In a spreadsheet that's accepted, each row that isn't blank gives one sentence, which is its cell byte for byte. No two have the same id. | Finding the separator, recognizing headings and blank cells, saying that there's no patterns column, reading ids, translations and speakers, and accepting every good spreadsheet. |
+| In a spreadsheet that's accepted, each row that isn't blank gives one sentence, which is its cell byte for byte. No two have the same id. | Opening the file, finding the separator, recognizing headings and blank cells, saying that there's no patterns column, reading ids, translations and speakers, and accepting every good spreadsheet. |
 | Each tag has the long and short vowels that you typed, so words that differ by a macron are never one word. | Splitting a cell into tags, keeping words apart that differ in other ways (ä too), and joining those that differ only in capitals, spacing, a word's closing `.`, `?` or `!`, or how a macron was typed. |
 | Going by the tags, each word and pattern is counted as new exactly once, in the first sentence that has it. Coloring a sentence for the screen leaves its text as it is. | Which words the screen colors and the sheets put in bold, and drawing them. |
 | After every change, each steep step has one warning, and so has each gap that's longer than its word's own rest, fixed or growing, unless that word is excused. Nothing else has any. An excuse never covers a word with other long vowels. | Their order and wording. That an excuse follows its word through a change of capitals or spacing, and covers no word that differs in another way. |
-| Excusing adds just the selected warning's word to the end of the list, and does nothing to the limits on a steep step. Taking back removes just the chosen word, and switching rests changes no other limit. | Showing the list and the top line, and saying why a steep step can't be excused. |
-| A review plan has only unused sentences that weren't ruled out, each once, with an overdue word, no new word or pattern, and no untagged word that was found. One opens if there's any such sentence, and a word stays overdue only if none has it. Those left out are exactly the ones that only untagged words keep out. Adding it puts its sentences at the end of the lesson in its order, and moves nothing else. Then every word and pattern is new in the same sentence as before, and that lesson's overdue words are exactly those that it said would stay. | Finding the untagged words, which sentences are taken and dropped and in what order, which lesson the selected warning is in, showing the plan, and saying why there's none. |
-| Asking for a warning's bridges opens an offer. The bridges on offer are exactly the unused sentences that help and are within your present limit where they'd go, each once, with the untagged words that were found counted as new. Those left out are exactly the ones that only such words keep out. The one that's added is the selected sentence of your collection, isn't a steep step, and moves nothing else. | Finding and counting the untagged words, the order of the bridges, showing how many were left out, and that adding one eases its warning and makes no other step steeper. |
+| Excusing adds just the selected warning's word to the end of the list. If that warning is a steep step, no limit changes. Taking back removes just the chosen word, and switching rests changes no other limit. | Showing the list and the top line, and saying why a steep step can't be excused. |
+| A review plan has only unused sentences that you haven't ruled out, each once. Each has an overdue word, and nothing new or untagged. A plan opens if there's any such sentence, and a word stays overdue only if none has it. A sentence counts as left out exactly when untagged words are all that's wrong with it. | Which sentences are taken and dropped and in what order, which lesson the selected warning is in, showing the plan, and saying why there's none. |
+| Adding a plan puts its sentences at the end of the lesson, in order, and moves nothing else. Every word and pattern is still new in the same sentence, and the lesson's overdue words are exactly those that the plan said would stay. | The key that adds it. |
+| Asking for a warning's bridges offers exactly the unused sentences that help and are within your limit where they'd go, each once. Untagged words count as new, and a sentence counts as left out exactly when only they put it over the limit. Adding a bridge puts in the selected sentence of your collection, which isn't a steep step there, and moves nothing else. | The order of the bridges, showing how many were left out, and that adding one eases its warning and makes no other step steeper. |
 | A lesson's new words are those that it uses and no earlier lesson does, and its review words are the rest of those that it uses. No list has a word twice, and each word is new in just one lesson. | The order of a list, and putting the lists and sentences on the printed page. |
-| No sentence is in the lessons twice. Adding, moving or removing a sentence, and adding, renaming, moving or removing a lesson, change nothing else. The sentence that's added from the pile is the selected one. A sentence leaves the lessons only by removal, undo or redo, the limits change only by adjusting them, switching rests, excusing, taking back, undo or redo, and only reading the spreadsheet again changes the collection. | Which action a key asks for, and at which place. |
-| Every change can be undone. Undo and redo restore the limits, the titles and each lesson's ids in their order, leaving out only those that the spreadsheet no longer has. What was undone can be redone until the next change, and not after it. An action that leaves the lessons and limits as they were adds no step to undo, and keeps redo. | Their keys, where the selection ends up, saying that a sentence was left out, and that the rename box gives back a title that was left alone. |
+| No sentence is in the lessons twice. Adding, moving or removing a sentence, and adding, renaming, moving or removing a lesson, change nothing else. The sentence that's added from the pile is the selected one. Apart from undo and redo, a sentence leaves the lessons only when you remove it or its lesson, and the limits change only when you change them. Only `R` changes the collection. | Which action a key asks for, and at which place. |
+| Every change can be undone. Undo and redo restore the limits, the titles and each lesson's sentences in their order, except any whose row has been deleted. What was undone can be redone until the next change, and not after it. An action that leaves the lessons and limits as they were adds no step to undo, and keeps redo. | Their keys, where the selection ends up, saying that a sentence was left out, and that the rename box gives back a title that was left alone. |
 | Once a spreadsheet has been read without a mistake, `R` accepts it exactly if it has every id that the lessons use. Its sentences are then the collection, which the rules above go by, also after undo and redo. The lessons keep their titles and ids, and the limits, the outline's selected row, the steps to undo and redo, and whether a save is due all stay as they were. A spreadsheet that's refused changes nothing but the reason that's shown. | The key and where it works, that it reads no other file, the pile and the search afterward, keeping the pane and the selected unused sentence and warning, and wording and showing the messages. |
 | A saved outline is accepted and reads back as it was, even after the spreadsheet is sorted or corrected, if the ids that it uses are still there. `--drop-missing` drops only the missing sentences. | Opening the file, and the copy that's kept before dropping. |
 | Work counts as saved only once that very outline has been written. A save asks to replace only what this program read or wrote itself. When the screen closes, unsaved work is saved, copied or printed, and a copy never replaces another. | The files' names, saving as you work, signals, crashes, power cuts, disk errors, several teachers at once, and giving up on a save that hangs. |
+
+Undo and redo have a gap that the proof allows. Once they've left a deleted sentence out of a step,
+it stays out of that step, even if you put its row back. You can still add it from the pile.
 
 Checked at run time: the program can't write to any file but `outline.json`, `sheets.html` and those
 in `copies/`. If you make `outline.json` or `copies` a symbolic link, it's followed. The proof about
 macrons rests on a check of each tag as it's read: a spelling whose vowels differ from those of the
 tag that it seems to match would be a tag of its own.
 
-Only tested, besides the right-hand column: the rest of the screen, the order of the pile, and
-searching. A script works on a course of 20,000 sentences, where a key was measured at about a tenth
-of a second or less. Another checks that a review plan opens within a second at that size, where the
+Only tested, besides the right-hand column: the rest of the screen, searching, and that the pile
+lists every unused sentence in the right order.
+
+A script works on a course of 20,000 sentences, where a key was measured at about a tenth of a
+second or less. Another checks that a review plan opens within a second at that size, where the
 slowest was measured at about a fifth of a second. A third corrects and sorts a spreadsheet of that
-size, where `R` was measured at about a third of a second. `slow/correction.sh` holds it to one second.
+size, where `R` was measured at about a third of a second. `slow/correction.sh` holds it to one
+second.
 
 ## The code
 | In src/ | What it has |
