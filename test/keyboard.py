@@ -1,9 +1,11 @@
 """Runs the built program, $PROGRAM, on a terminal, for the scripts beside this file."""
+import contextlib
 import fcntl
 import os
 import pty
 import re
 import select
+import signal
 import struct
 import termios
 import time
@@ -43,3 +45,14 @@ class Terminal:
     def hang_up(self):
         os.close(self.keyboard)
         os.waitpid(self.program, 0)
+
+    def terminate(self):
+        os.kill(self.program, signal.SIGTERM)
+        self.wait()
+
+    def wait(self):
+        """Reads to the end, since the program can't end while the terminal's buffer is full."""
+        with contextlib.suppress(OSError):
+            while os.read(self.keyboard, 1 << 16):
+                pass
+        self.hang_up()

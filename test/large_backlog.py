@@ -1,0 +1,60 @@
+#!/usr/bin/env python3
+"""Stops the built program while it's far behind on its keys, at 20,000 sentences."""
+import csv
+import json
+import os
+import pathlib
+import random
+import shutil
+import time
+
+from keyboard import Terminal
+
+random.seed(1)
+syllables = [c + v for c in "h k m ng p r t wh".split() for v in "aeiouāēīōū"]
+vocabulary = [a + b for a in syllables for b in syllables]
+
+os.mkdir("course")
+with open("course/sentences.csv", "w", encoding="utf-8", newline="") as file:
+    rows = csv.writer(file)
+    rows.writerow(["id", "sentence", "words"])
+    for number in range(20_000):
+        words = random.sample(vocabulary, 15)
+        rows.writerow([number, " ".join(words), "; ".join(words)])
+lessons = [{"title": "T", "sentences": [str(n * 50 + i) for i in range(50)]} for n in range(380)]
+outline = pathlib.Path("course/outline.json")
+
+
+def start():
+    terminal = Terminal("course", rows=24, columns=80)
+    terminal.press("", "Unused (1000)")
+    return terminal
+
+
+def keeps_title(stop, backlog, has_colleague):
+    shutil.rmtree("course/copies", ignore_errors=True)
+    outline.write_text(json.dumps({"limits": {"unused_lessons": 3}, "lessons": lessons}))
+    ours = start()
+    ours.press("\x1b[Br\x15Ours", "Ours")
+    if has_colleague:
+        colleague = start()
+        colleague.press("+q", "")
+        colleague.wait()
+        theirs = outline.read_text()
+        ours.press("\r", "Not saved")
+    else:
+        backlog = "\r" + backlog
+
+    os.write(ours.keyboard, backlog.encode())
+    time.sleep(1)
+    stop(ours)
+    kept = pathlib.Path("course/copies/outline-1.json") if has_colleague else outline
+    assert json.loads(kept.read_text())["lessons"][0]["title"] == "Ours"
+    if has_colleague:
+        assert outline.read_text() == theirs
+
+
+for stop in Terminal.hang_up, Terminal.terminate:
+    keeps_title(stop, "j" * 300, has_colleague=True)
+    keeps_title(stop, "j" * 3000, has_colleague=True)
+    keeps_title(stop, "j" * 3000, has_colleague=False)
