@@ -404,6 +404,23 @@ test "however and whenever we leave, a stuck colleague doesn't cost us our work"
   })
 }
 
+test "a signal doesn't cut short the last save, however we began to leave" with scenarios {
+  with_course(() => {
+    _ = stuck_colleague()
+    program = open_course()
+    press(program, "a\r", "Unused (1)")
+    match each(0..3) {
+      0 => program.type_text("q")
+      1 => program.type_text("\x03")
+      else => program.signal(each(:term, :hup))
+    }
+
+    _ = tasks.sleep(each(0s, 1s, 4s))
+    program.signal(each(:term, :hup, :int))
+    expect program.wait_for_exit(15s) is not none and saved_ids("copies/outline-1.json") == "a c"
+  })
+}
+
 test "work goes on while a colleague is stuck, and is saved once they've gone" with scenarios {
   with_course(() => {
     colleague = stuck_colleague()

@@ -6,6 +6,8 @@ import os
 import pathlib
 import random
 import shutil
+import signal
+import termios
 import time
 
 from keyboard import Terminal
@@ -31,7 +33,7 @@ def start():
     return terminal
 
 
-def keeps_title(stop, backlog, has_colleague):
+def keeps_title(stop, backlog, has_colleague, held_up=0):
     shutil.rmtree("course/copies", ignore_errors=True)
     outline.write_text(json.dumps({"limits": {"unused_lessons": 3}, "lessons": lessons}))
     ours = start()
@@ -47,7 +49,9 @@ def keeps_title(stop, backlog, has_colleague):
 
     os.write(ours.keyboard, backlog.encode())
     time.sleep(1)
+    stopped = time.monotonic()
     stop(ours)
+    assert time.monotonic() - stopped < held_up + 10, "it went on with what was waiting"
     kept = pathlib.Path("course/copies/outline-1.json") if has_colleague else outline
     assert json.loads(kept.read_text())["lessons"][0]["title"] == "Ours"
     if has_colleague:
@@ -58,3 +62,29 @@ for stop in Terminal.hang_up, Terminal.terminate:
     keeps_title(stop, "j" * 300, has_colleague=True)
     keeps_title(stop, "j" * 3000, has_colleague=True)
     keeps_title(stop, "j" * 3000, has_colleague=False)
+
+# It's the same whatever is waiting: changes of limit, sheets or R.
+for waiting in "+-", "s", "R":
+    keeps_title(Terminal.hang_up, waiting * (3000 // len(waiting)), has_colleague=False)
+
+
+def terminate_while_stuck(terminal):
+    """The terminal takes no output for 20 seconds, as when its connection has stalled."""
+    screen = os.open(f"/proc/{terminal.program}/fd/1", os.O_RDWR | os.O_NOCTTY)
+    termios.tcflow(screen, termios.TCOOFF)
+    os.kill(terminal.program, signal.SIGTERM)
+    time.sleep(20)
+    termios.tcflow(screen, termios.TCOON)
+    os.close(screen)
+    terminal.wait()
+
+
+keeps_title(terminate_while_stuck, "j", has_colleague=True, held_up=20)
+
+# With no signal, every key counts, in order.
+outline.write_text(json.dumps({"limits": {}, "lessons": lessons}))
+ours = start()
+ours.press("\x1b[B" + "jjk" * 10 + "q", "")
+ours.wait()
+first = lessons[0]["sentences"]
+assert json.loads(outline.read_text())["lessons"][0]["sentences"] == first[1:11] + first[:1] + first[11:]
