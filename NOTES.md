@@ -16,7 +16,8 @@
    unless we excused that very word. We're warned of nothing else.
 6. A sheet's lists of new and review words are right for that lesson.
 7. Our work is never lost: no move drops or doubles a sentence, a save never overwrites a
-   colleague's, and our collection is never changed.
+   colleague's, and our collection is never changed. Closing the terminal, or SIGTERM, never loses
+   a change that the program has carried out, however far behind it is.
 8. A review plan teaches nothing. Once it's added, every word and pattern is new in the same
    sentence as before, and that lesson's overdue words are exactly those that it said would stay.
 9. Colors, warnings, bridges, plans and newly written sheets all go by the spreadsheet as it was
@@ -60,6 +61,9 @@
   and still take a press for each step. If its row is put back first, nothing is left out.
 - `R` takes under a second at 20,000 sentences.
 - Work that a colleague's save blocks is copied on leaving, since the screen tells us to quit.
+- A hang-up or SIGTERM drops the keys that are still waiting. Otherwise every key counts, in order.
+  The program then ends once it has left the screen and kept its work, however long that takes. A
+  hang-up, SIGTERM or Ctrl-C during that last save is ignored.
 - A save that fails is tried again, and what it may have left in the file counts as our own work.
 - A save fails if it takes over five seconds, as when a colleague's program is stuck in one.
   The next try is half a minute later, or on quitting.

@@ -4,6 +4,7 @@
 import cli
 import io
 import screen_io { ScreenIo }
+import sockets
 import tasks
 import terminal
 import extra/term_ui as ui
@@ -23,8 +24,9 @@ Options is cli.Cli { folder as "FOLDER" }
 // Saves take turns, so without a limit a colleague's program that hung in one would hang ours too.
 const time_to_save = 5s
 
-// How long the program has to finish after a signal such as SIGTERM. It may need a save and a copy.
-const time_to_stop = time_to_save * 3
+// When this has passed since a signal, the program is killed, and any unsaved work goes with it.
+// A slow key or a stuck terminal can outlast any limit.
+const time_to_stop = forever
 const save_interval = 250ms
 
 // The screen stands still during a save, so one that ran out of time isn't tried again at once.
@@ -42,7 +44,12 @@ claim never uses App.mark_saved except [State.save]
 // The collection is replaced only by R.
 claim never uses App.replace_collection except [read_again]
 
-type State { app: App, file: OutlineFile, has_timed_out: Bool = false }
+type State {
+  app: App,
+  file: OutlineFile,
+  has_timed_out: Bool = false,
+  is_interrupted: Bool = false,
+}
 
 fn State.save(edit self, path: Path) {
   claim if succeeds { @app.is_saved }
@@ -140,6 +147,12 @@ fn read_again(path: Path, edit app: App) {
 fn run_on_screen(path: Path, edit state: State) -> ui.Ending {
   (ending, received) = terminal.full_screen(time_to_stop, screen => with ScreenIo = screen.io() {
     ui.run(edit state, screen_options, (edit draft, edit provider) => with ui.View = edit provider {
+      // A signal is noticed only at a wait, and keys that came together have none between them.
+      if not tasks.yield_now() {
+        draft.is_interrupted = true
+        ui.quit()
+      }
+
       view.show(edit draft.app)
       if ui.is_pressed(:char('s')) { write_sheets(path, edit draft.app) }
       if ui.is_pressed(:char('R')) { read_again(path, edit draft.app) }
@@ -149,7 +162,7 @@ fn run_on_screen(path: Path, edit state: State) -> ui.Ending {
 
   // If a signal stopped the program, it exits by that signal once main has returned.
   if received is some(signal) { Signals.exit_with_signal(signal) }
-  ending
+  if state.is_interrupted { :interrupted } else { ending }
 }
 
 fn run(path: Path, drops_missing: Bool) -> ui.Ending {
@@ -164,13 +177,16 @@ fn run(path: Path, drops_missing: Bool) -> ui.Ending {
     state.app.notice = "Missing sentences are dropped. The old outline is in {name}."
   }
 
-  ending = run_on_screen(path, edit state) catch e {
-    save_at_end(path, edit state)
-    fail Failure { message: "can't use the terminal: {e}" }
-  }
+  // The screen takes these signals while it's open. After that, they would cut the last save short.
+  sockets.ignore_signals([:hup, :term, :int], () => {
+    ending = run_on_screen(path, edit state) catch e {
+      save_at_end(path, edit state)
+      fail Failure { message: "can't use the terminal: {e}" }
+    }
 
-  save_at_end(path, edit state)
-  ending
+    save_at_end(path, edit state)
+    ending
+  })
 }
 
 fn main() -> u8 {
