@@ -77,6 +77,12 @@ test "a mistake in the spreadsheet is refused, with its line" {
   expect parse("id,sentence,words\n1,Āe,āe\n1 ,Kāo,kāo\n") fails Problem.repeated_id(3, "1")
 }
 
+test "a question mark that starts a word's tag is refused, and one in a text or a pattern isn't" {
+  expect parse("id,sentence,words\n1,?ku,?ku\n") fails
+  sentences = parse("id,sentence,words,patterns\n1,Kei hea?Kei konei.,kei; hea?; konei,Kei hea?X")
+  expect tags.listed(sentences[0].tags) == "kei, hea, konei, ‹Kei hea?X›"
+}
+
 test "the message names what to mend" {
   expect "{Problem.no_column("words")}" == "the first row has no column called words"
   expect "{Problem.repeated_column("id")}" == "the first row has two columns called id"

@@ -598,3 +598,20 @@ test "R reads no colleague's outline, and work that's unsaved stays so" with sce
     expect saved_ids() == "a" and saved_ids("copies/outline-1.json") == "b"
   })
 }
+
+test "a spreadsheet that has lost its macrons is refused, by R and at the start" with scenarios {
+  with_course(() => {
+    rows = "1,nā,nā,\n2,nō,nō,\n3,kākā,kākā,\n4,He aha tēnei?,he; aha; tēnei?,\n"
+    program = open_with(rows, [`"1","2","3","4"`])
+    expect shows(program, ["6 new"])
+    before = read_file("course/outline.json")
+    write_rows(rows.replace("ā", "?").replace("ō", "?").replace("ē", "?"))
+    reason = ["line 4 has the tag", "k?k", "macrons may have been lost", "as CSV UTF-8"]
+    press(program, "R", "The spreadsheet can't be used")
+    expect shows(program, reason + ["6 new", "nā +1", "nō +1"]) and quit(program) == 0
+
+    for part in reason { expect_refusal("course", part) }
+    expect read_file("course/outline.json") == before
+      and read_file("course/copies/outline-1.json") is none
+  })
+}
