@@ -124,3 +124,51 @@ test "any spreadsheet with our columns is read, whatever else it holds" (
   expect sentences.map(sentence => (sentence.id, sentence.text, sentence.tags.size))
     == [("1", said, 2)]
 }
+
+table Mark  | written: Str | is_letter: Bool {
+  consonant | "k"          | true
+  long      | "Ō"          | true
+  lost      | "?"          | false
+  space     | " "          | false
+  hyphen    | "-"          | false
+  digit     | "1"          | false
+  invisible | "\u{200b}"   | false
+}
+
+fn spelled(marks: [Mark]) -> Text { marks.map(mark => mark.written).join("") }
+
+fn hides_a_vowel(marks: [Mark]) -> Bool {
+  seen = marks.filter(mark => mark is not :invisible)
+  for at, mark in seen {
+    if mark.is_letter and seen.get(at - 1) is some(:lost) { return true }
+  }
+
+  false
+}
+
+// `other` is the row's text, translation and pattern.
+data Row { words: List<List<Mark>>, other: List<Mark> }
+
+test "a spreadsheet is refused at its first word with ? before a letter, and for no other ?" (
+  rows: List<Row>,
+) {
+  separator = each(";", ",")
+  var writer = csv.Writer.for_programs(',')
+  writer.write_row(["id", "sentence", "translation", "patterns", "words"])
+  for at, row in rows {
+    other = "Āe{spelled(row.other)}"
+    words = row.words.map(word => "t{spelled(word)}").join(separator)
+    writer.write_row(["{at}", other, other, other, words])
+  }
+
+  sentences = parse(writer.take_text()) catch e {
+    at = rows.find_where(row => row.words.any(word => hides_a_vowel(word))) else panic("{e}")
+    word = rows[at].words.first_where(marks => hides_a_vowel(marks)) else panic("the row has one")
+    shown = "t{spelled(word.filter(mark => mark is not :invisible))}".words().list().join(" ")
+    expect "{e}".starts_with("line {at + 2} has the tag") and "{e}".contains(shown)
+    return
+  }
+
+  expect sentences.size == rows.size
+  expect not rows.any(row => row.words.any(word => hides_a_vowel(word)))
+}
