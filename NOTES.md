@@ -41,6 +41,9 @@
   collection first has it. A space between two words does count, so `kia ora` isn't `kiaora`.
 - Any run of full stops, question marks, exclamation marks and spaces at the end of a word's tag is
   no part of it, and isn't shown. If nothing is left, there's no tag. Patterns keep theirs.
+- A word's tag with `?` directly before a letter refuses the spreadsheet, at the start and on `R`,
+  even in a note in brackets or with invisible characters between. We're told the first such tag,
+  and the line where its row starts. Text, translations and patterns aren't checked.
 - A line break separates words, and patterns, as `;` does. So does a comma, but only words. None of
   them separates inside a pair of round brackets, so `kī (say, speak)` is one word.
 - A word and a pattern with the same name are two things to learn.

@@ -31,6 +31,9 @@ Make a folder, and save your spreadsheet in it as `sentences.csv` (CSV UTF-8):
   them, both pass as tagged, so a bridge or a review plan can bring the other meaning unnoticed.
 - `.`, `?` and `!` at the end of a word's tag are dropped, so `tēnei.` is `tēnei`. Other slips in a
   tag are read as typed, so `tēnei:` is another word.
+- Saving in another encoding can turn each long vowel into `?`. So a spreadsheet is refused if a
+  word's tag has `?` directly before a letter, as in `k?k?`. The loss goes unnoticed if it's only at
+  the ends of words: nā and nō would then be one word, "n".
 
 The program only reads that file. It saves the lessons, your limits and your excused words in
 `outline.json` as you work. If a colleague has changed that meanwhile, it tells you, and puts your
@@ -73,7 +76,7 @@ the limits include whether rests grow, and which words are excused.
 
 | Proved | Where that stops, and tests take over |
 |-|-|
-| In a spreadsheet that's accepted, each row that isn't blank gives one sentence, which is its cell byte for byte. No two have the same id. | Opening the file, finding the separator, recognizing headings and blank cells, saying that there's no patterns column, reading ids, translations and speakers, and accepting every good spreadsheet. |
+| In a spreadsheet that's accepted, each row that isn't blank gives one sentence, which is its cell byte for byte. No two have the same id. | Opening the file, finding the separator, recognizing headings and blank cells, saying that there's no patterns column, reading ids, translations and speakers, refusing one whose macrons were lost, and accepting every good spreadsheet. |
 | Each tag has the long and short vowels that you typed, so words that differ by a macron are never one word. | Splitting a cell into tags, keeping words apart that differ in other ways (ä too), and joining those that differ only in capitals, spacing, a word's closing `.`, `?` or `!`, or how a macron was typed. |
 | Going by the tags, each word and pattern is counted as new exactly once, in the first sentence that has it. Coloring a sentence for the screen leaves its text as it is. | Which words the screen colors and the sheets put in bold, and drawing them. |
 | After every change, each steep step has one warning, and so has each gap that's longer than its word's own rest, fixed or growing, unless that word is excused. Nothing else has any. An excuse never covers a word with other long vowels. | Their order and wording. That an excuse follows its word through a change of capitals or spacing, and covers no word that differs in another way. |

@@ -51,6 +51,7 @@ pub type Problem =
   | repeated_column(name: Text)
   | wrong_cell_count(line: Int)
   | repeated_id(line: Int, id: Text)
+  | lost_macrons(line: Int, tag: Text)
 
 pub Problem is Shown {
   fn text(self) -> LogLine {
@@ -60,6 +61,8 @@ pub Problem is Shown {
       :wrong_cell_count(line) => "line {line} doesn't have one cell for each column"
       :blank_cell(line, column) => "line {line} has no {column}"
       :repeated_id(line, id) => "line {line} has the id {id}, which an earlier sentence has"
+      :lost_macrons(line, tag) =>
+        "line {line} has the tag {tag}, so macrons may have been lost. Save it as CSV UTF-8"
     }
   }
 }
@@ -137,6 +140,10 @@ pub fn parse(text: Str) -> List<Sentence> {
     if sentence.id.is_empty() { fail Problem.blank_cell(rows.line, "id") }
     if is_blank(sentence.text) { fail Problem.blank_cell(rows.line, "sentence") }
     if not ids.add(sentence.id) { fail Problem.repeated_id(rows.line, sentence.id) }
+    if tags.word_with_lost_macrons(cell(headings, rows.row, :words)) is some(tag) {
+      fail Problem.lost_macrons(rows.line, tag)
+    }
+
     sentences.push(sentence)
   }
 

@@ -78,7 +78,7 @@ test "a mistake in the spreadsheet is refused, with its line" {
 }
 
 test "a question mark that starts a word's tag is refused, and one in a text or a pattern isn't" {
-  expect parse("id,sentence,words\n1,?ku,?ku\n") fails
+  expect parse("id,sentence,words\n1,?ku,?ku\n") fails Problem.lost_macrons(2, "?ku")
   sentences = parse("id,sentence,words,patterns\n1,Kei hea?Kei konei.,kei; hea?; konei,Kei hea?X")
   expect tags.listed(sentences[0].tags) == "kei, hea, konei, ‹Kei hea?X›"
 }

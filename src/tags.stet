@@ -130,6 +130,23 @@ spec fn is_no_tag(kind: Kind, spelling: Str) -> Bool {
   every byte in tidy(spelling).bytes { kind is :word and byte is '.' | '?' | '!' | ' ' }
 }
 
+// An encoding with no long vowels saves each as "?". This finds the first word in a cell with one
+// before a letter, as it's spelled there, since `read_tags` may know "k?k" as an earlier "k? k".
+pub fn word_with_lost_macrons(cell: Str) -> Text? {
+  if not cell.has('?') { return none }
+  for spelling in split(:word, cell) {
+    if not spelling.has('?') { continue }
+    name = tidy(spelling)
+    var previous = ' '
+    for c in name.chars {
+      if previous == '?' and unicode.is_letter(c) { return name }
+      previous = c
+    }
+  }
+
+  none
+}
+
 // Each tag comes from a spelling in the cell, and each spelling has its tag, unless it's blank or
 // is a word's and has only stops.
 pub spec fn are_tags_of(tagged: [Tag], kind: Kind, cell: Str) -> Bool {
