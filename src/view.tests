@@ -306,6 +306,56 @@ test "a tag for the ending -a doesn't let the word a slip into a bridge" {
   expect desk.bridges().is_empty() and desk.shows("1 sentence was left out")
 }
 
+test "an ending with a pasted hyphen doesn't let the word a slip into a bridge" {
+  hyphen = each("\u{2010}", "\u{2011}", "\u{2013}")
+  rows = ["kite-a,kite; -a,", "Mere nui,Mere; nui,", "Kite-a a Mere,kite; -a; Mere,"].map(
+    row => row.replace("-", hyphen)
+  )
+  var desk = Desk(outline_from(rows.map(row => row[..]), [[0, 1]]))
+  expect desk.flowed().contains("a a Mere ? ")
+  desk.press("{down}{down}b")
+  expect desk.bridges().is_empty() and desk.shows("1 sentence was left out")
+  expect Desk(outline_from(["Kite{hyphen}a,kite; -a,"], [[]])).flowed().contains("Kite{hyphen}a ▲2")
+}
+
+test "a tag with a hyphen inside doesn't let separate words slip into a bridge" {
+  rows = [
+    "kite-a,kite-a,",
+    "Mere pai,Mere; pai,",
+    "Kite a Mere,kite-a; Mere,",
+    "Kite-a Mere,kite-a; Mere,",
+  ]
+
+  var desk = Desk(outline_from(rows, [[0, 1]]))
+  desk.press("a")
+  expect desk.shows("No tag matches: Kite, a")
+  desk.press("{escape}{down}{down}b")
+  expect desk.bridges() == ["Kite-a Mere"] and desk.shows("1 sentence was left out")
+}
+
+// The last sentence of the lessons, with [] around what's green. Its sheet has just that in bold.
+fn last_marked(rows: [Str], lessons: [List<Size>]) -> Text {
+  var desk = Desk(outline_from(rows, lessons))
+  desk.press("\x1b[F")
+
+  // The details are just below the panels.
+  details = desk.frame.runs()[19]
+  green = details.map(run => if run.style.color is :green { "[{run.text}]" } else { run.text })
+  printed = sheets.page(desk.app.course.value).text().split_text(`<p lang="mi">`).list()
+  bold = printed[printed.size - 1].cut_text("</p>").0.replace("<b>", "[").replace("</b>", "]")
+  expect green.join("").trim() == bold
+  bold
+}
+
+test "an ending or a prefix is colored apart from the word that's spelled like it" {
+  both = "Kite-a a Mere,{each("kite; a; Mere; -a", "kite; -a; Mere; a")},"
+  rows = ["kite,kite,", "Mere,Mere,", "Kite-a,kite; -a,", "a,a,", both]
+  expect last_marked(rows, [[0, 1, 2], [4]]) == "Kite-a [a] Mere"
+  expect last_marked(rows, [[0, 1, 3], [4]]) == "Kite-[a] a Mere"
+  expect last_marked(["kai-,kai-,", "mahi,mahi,", "Kai-mahi kai,kai; kai-; mahi,"], [[0, 1, 2]])
+    == "Kai-mahi [kai]"
+}
+
 test "a sentence that's no bridge can be added by hand, and then goes by its tags" {
   var desk = Desk(outline_with_hemi())
   desk.press("{right}{right}a{down}{down}\r")
