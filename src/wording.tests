@@ -1,3 +1,4 @@
+import ./paint
 import ./samples { word }
 
 // Puts [] around tagged words, and ? after untagged ones.
@@ -48,4 +49,55 @@ test "a tag for part of a word matches only where a hyphen joins it on" {
   is_joined = (before == "" or left == "e-") and (after == "" or right == "-ia")
   tag = "{before}kai{after}{each("", " (note)")}"
   expect marked("{left}Kai{right}", [tag]).contains("[Kai]") == is_joined
+}
+
+table Hyphen   | written: Str {
+  keyboard     | "-"
+  pasted       | "\u{2010}"
+  non_breaking | "\u{2011}"
+  en_dash      | "\u{2013}"
+}
+
+fn Hyphen.put_in(self, text: Str) -> Text { text.replace("-", @written) }
+
+// The tags that could be meant for "Kite-a" or "Kite a". Where several fit a word, the first has
+// it.
+table Form | written: Str | words: Str | needs_hyphen: Bool {
+  whole    | "kite-a"     | "Kite a"   | true
+  phrase   | "kite a"     | "Kite a"   | false
+  prefix   | "kite-"      | "Kite"     | true
+  ending   | "-a"         | "a"        | true
+  first    | "kite"       | "Kite"     | false
+  second   | "a"          | "a"        | false
+}
+
+// The words of the sentence that are colored if just these tags are new.
+fn colored(sentence: Sentence, fresh: [Tag]) -> List<Text> {
+  runs = paint.sentence(sentence, fresh).filter(run => not run.text.starts_with("‹"))
+  green = runs.filter(run => run.style == paint.new_word).map(run => run.text).join(" ")
+  letters = green.char_list().map(c => if unicode.is_letter(c) { "{c}" } else { " " }).join("")
+  letters.words().map(spelling => copy spelling)
+}
+
+test "each word belongs to the tag that fits it best, in any order and with any hyphens" (
+  drawn: List<(Form, Hyphen)>,
+  hyphen: Hyphen,
+) {
+  gap = each("-", " ", " - ", ", ")
+  text = hyphen.put_in("Kite{gap}a.")
+  tagged = drawn.map(((form, typed)) => (form, word(typed.put_in(form.written))))
+  sentence = Sentence("1", text, tagged.map(pair => pair.1))
+  expect pieces(sentence).map(piece => piece.text).join("") == text
+
+  fitting = Form.all.filter(
+    form => tagged.any(pair => pair.0 == form) and (gap == "-" or not form.needs_hyphen)
+  )
+  for spelling in ["Kite", "a"] {
+    owner = fitting.first_where(form => form.words.words().has(spelling))
+    expect untagged(sentence).has(spelling) == (owner is none)
+    for form in Form.all {
+      fresh = tagged.filter(pair => pair.0 == form).map(pair => pair.1)
+      expect colored(sentence, fresh).has(spelling) == (owner == form)
+    }
+  }
 }
