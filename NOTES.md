@@ -11,7 +11,7 @@
 2. Words that differ by a long-vowel mark are different words.
 3. A suggested bridge is one of our own unused sentences, exactly as the speaker gave it.
 4. A suggested bridge stays within our limit on new material, in the place where it goes, even if
-   every word that we didn't tag is new to the learner.
+   every word that we didn't tag is new to the learner, and whichever hyphen was typed.
 5. We're warned of every steep step, and of every word that's left unused beyond its own rest,
    unless we excused that very word. We're warned of nothing else.
 6. A sheet's lists of new and review words are right for that lesson.
@@ -20,6 +20,7 @@
    a change that the program has carried out, however far behind it is.
 8. A review plan teaches nothing. Once it's added, every word and pattern is new in the same
    sentence as before, and that lesson's overdue words are exactly those that it said would stay.
+   It brings no untagged word, whichever hyphen was typed.
 9. Colors, warnings, bridges, plans and newly written sheets all go by the spreadsheet as it was
    last accepted, also after undo and redo.
 10. A spreadsheet that's refused changes nothing. No part of it shows.
@@ -85,7 +86,11 @@
 - A number with no tag is an untagged word, and so is each part of an untagged name with hyphens.
   So "Whanganui-a-Tara" is three.
 - A tag for part of a word, such as `-a` or `kai-`, matches only where a hyphen joins it on. It
-  never matches the separate word "a" or "kai".
+  never matches the separate word "a" or "kai". A plain tag matches the part too, unless the
+  sentence has a tag for that part. So does `kite a` match "kite-a", unless `kite-a` is tagged too.
+- A hyphen inside a tag matches only a hyphen. `kite-a` matches neither "kite a" nor "kite - a".
+- In matching tags to a sentence, U+2010, U+2011 and the en dash count as the keyboard's hyphen.
+  Tags that are typed with different ones can still be different tags, and text is shown as typed.
 - Bridges that add least other new material come first, counting their untagged words. Then come
   those that help most, and ties keep the collection's order.
 - An offer says how many sentences only their untagged words keep out, also when no bridge is left.

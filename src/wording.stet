@@ -11,21 +11,26 @@ pub data Piece { text: Text, role: Role }
 
 data Token { start: Size, end: Size, key: Text }
 
+// A word's tag, as it would be written in a sentence.
+data Phrase { tag: read Tag, text: Str, words: List<Token> }
+
+// Pasted text may have a hyphen, a non-breaking hyphen or an en dash for the keyboard's hyphen.
+const hyphens = ["-", "\u{2010}", "\u{2011}", "\u{2013}"]
+
 // Cuts the text into pieces, which give it back exactly when they're joined.
 pub fn pieces(sentence: Sentence) -> List<Piece> {
   claim result.flat_map(piece => piece.text.bytes) == sentence.text.bytes
 
   text = sentence.text
   words = tokens(text)
-  keys = words.map(word => word.key)
-  phrases = sentence.tags.filter(tag => tag.kind is :word).map(tag => (tag, keys_of(tag)))
+  phrases = phrases_of(sentence.tags)
   var cut = List<Piece>(), next = 0, done = 0
   while next < words.size {
     invariant 0 <= done <= text.size
       and cut.flat_map(piece => piece.text.bytes) == text.bytes[..done]
     invariant 0 <= next and (next >= words.size or done <= words[next].start)
 
-    (role, length) = longest_match(phrases, text, words[next..], keys[next..])
+    (role, length) = best_match(phrases, text, words[next..])
     (start, end) = (words[next].start, words[next + length - 1].end)
     if start > done { cut.push(Piece { text: text[done..start], role: :between }) }
     cut.push(Piece { text: text[start..end], role })
@@ -46,35 +51,65 @@ pub fn untagged_count(sentence: Sentence) -> Size {
   Set.of(untagged(sentence).map(word => tags.key(word))).size
 }
 
-// The role of the words that `words` starts with, and how many words that covers.
-fn longest_match(
-  phrases: [(Tag, List<Text>)],
-  text: Str,
-  words: [Token],
-  keys: [Text],
-) -> (Role, Size) {
-  var role = Role.untagged, length = 0
-  for (tag, phrase) in phrases {
-    if phrase.size > length
-        and keys.first_items(phrase.size) == phrase
-        and has_its_hyphens(tag, text[..words[0].start], text[words[phrase.size - 1].end..]) {
-      (role, length) = (:tagged(tag), phrase.size)
+// The role of the words that `words` starts with, and how many words that covers. The longest tag
+// has them, and then the one with most hyphens, so that "-a" and not "a" has the end of "kite-a".
+fn best_match(phrases: [Phrase], text: Str, words: [Token]) -> (Role, Size) {
+  var role = Role.untagged, best = (0, 0)
+  for phrase in phrases {
+    if not phrase.matches(text, words) { continue }
+    rank = (phrase.words.size, hyphen_count(phrase.text))
+    if rank > best { (role, best) = (:tagged(phrase.tag), rank) }
+  }
+
+  (role, max(best.0, 1))
+}
+
+fn phrases_of(tagged: [Tag]) -> List<Phrase> {
+  var phrases = List<Phrase>()
+  for tag in tagged {
+    if tag.kind is not :word { continue }
+
+    // A note in brackets, as in "kī (say)", tells two meanings apart, and isn't in the sentence.
+    text = tag.name.cut('(').0.trim()
+    words = tokens(text)
+    if not words.is_empty() { phrases.push(Phrase { tag, text, words }) }
+  }
+
+  phrases
+}
+
+// Whether the text has this phrase at the start of `words`.
+fn Phrase.matches(self, text: Str, words: [Token]) -> Bool {
+  if @words.size > words.size { return false }
+  for at, word in @words {
+    if word.key != words[at].key { return false }
+    if at > 0 and not fits(gap_before(@text, @words, at), gap_before(text, words, at)) {
+      return false
     }
   }
 
-  (role, max(length, 1))
+  // The ending "-a" isn't the word "a", nor is the prefix "kai-" the word "kai".
+  (before, after) = (text[..words[0].start], text[words[@words.size - 1].end..])
+  (ends_with_hyphen(before) or not starts_with_hyphen(@text))
+    and (starts_with_hyphen(after) or not ends_with_hyphen(@text))
 }
 
-// The ending "-a" isn't the word "a", nor is the prefix "kai-" the word "kai".
-fn has_its_hyphens(tag: Tag, before: Str, after: Str) -> Bool {
-  (before.ends_with("-") or not spoken(tag).starts_with("-"))
-    and (after.starts_with("-") or not spoken(tag).ends_with("-"))
+fn gap_before(text: Str, words: [Token], at: Size) -> Str {
+  text[words[at - 1].end..words[at].start]
 }
 
-// A note in brackets, as in "kī (say)", tells two meanings apart, and isn't in the sentence.
-fn spoken(tag: Tag) -> Str { tag.name.cut('(').0.trim() }
+// A hyphen inside a tag matches only a hyphen. If it joins two words there, it has to in the text,
+// so "kite-a" is neither "kite a" nor "kite - a".
+fn fits(in_tag: Str, in_text: Str) -> Bool {
+  if hyphens.has(in_tag) { return hyphens.has(in_text) }
+  hyphen_count(in_tag) == 0 or hyphen_count(in_text) > 0
+}
 
-fn keys_of(tag: Tag) -> List<Text> { tokens(spoken(tag)).map(token => token.key) }
+fn hyphen_count(text: Str) -> Int { hyphens.sum(hyphen => text.count(hyphen)) }
+
+fn starts_with_hyphen(text: Str) -> Bool { hyphens.any(hyphen => text.starts_with(hyphen)) }
+
+fn ends_with_hyphen(text: Str) -> Bool { hyphens.any(hyphen => text.ends_with(hyphen)) }
 
 fn tokens(text: Str) -> List<Token> {
   claim every at in 1..result.size { result[at - 1].end <= result[at].start }

@@ -101,3 +101,7 @@ test "each word belongs to the tag that fits it best, in any order and with any 
     }
   }
 }
+
+test "a tag with spaces around its hyphen still needs a hyphen" {
+  expect marked("kite-a, kite - a, kite a", ["kite - a"]) == "[kite-a], [kite - a], kite? a?"
+}
