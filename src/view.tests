@@ -636,6 +636,22 @@ test "a plan that's ruled out to the last sentence stays open, so x removes noth
   expect desk.shows("There's nothing to undo.") and desk.overdue() == all_animals
 }
 
+const overlapping = ["kei te,kei te,", "te whare,te whare,", "Kei te whare,kei te; te whare,"]
+
+test "a plan can use a sentence whose phrases overlap" {
+  var desk = Desk(outline_from(overlapping, [[0, 1], [], []]))
+  desk.press("<<a")
+  expect desk.flowed().contains("│Kei te whare ▲2") and not desk.shows("No tag matches")
+  desk.press("{escape}{right}{right}p")
+  expect desk.planned() == ["Kei te whare"] and desk.shows("Nothing will stay overdue.")
+}
+
+test "a word that two phrases share is green and bold if either is new" {
+  expect last_marked(overlapping, [[0, 2]]) == "Kei [te whare]"
+  expect last_marked(overlapping, [[1, 2]]) == "[Kei te] whare"
+  expect last_marked(overlapping, [[2]]) == "[Kei te whare]"
+}
+
 test "a plan leaves excused words alone" {
   var desk = Desk(outline_with_animals(animal_rows))
   desk.press("w{down}{down}eep")
