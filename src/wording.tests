@@ -105,3 +105,57 @@ test "each word belongs to the tag that fits it best, in any order and with any 
 test "a tag with spaces around its hyphen still needs a hyphen" {
   expect marked("kite-a, kite - a, kite a", ["kite - a"]) == "[kite-a], [kite - a], kite? a?"
 }
+
+type Pick = Int where 0 <= it <= 2
+type Picks = List<Pick> where 1 <= it.size <= 8
+type Length = Int where 1 <= it <= 4
+
+// A tag that's copied from some words of the sentence. It may fit in other places too.
+data Copied { start: u8, length: Length, is_new: Bool }
+
+test "every tag has its words, unless they lie wholly inside a longer one" (
+  picks: Picks,
+  drawn: List<Copied>,
+) {
+  said = picks.map(pick => ["kei", "te", "whare"][pick])
+  var tagged = List<Tag>(), fresh = List<Tag>(), spans = List<(Int, Int, Tag)>()
+  for copied in drawn {
+    phrase = said[copied.start % said.size..].first_items(copied.length)
+    tag = word(phrase.join(" "))
+    tagged.push(tag)
+    if copied.is_new { fresh.push_unique(tag) }
+    for at in 0..said.size {
+      if said[at..].first_items(phrase.size) == phrase { spans.push((at, at + phrase.size, tag)) }
+    }
+  }
+
+  outer = spans.filter(span => {
+    not spans.any(other => other.0 <= span.0 and span.1 <= other.1 and other != span)
+  })
+
+  // What's green is in capitals, with _ for a space.
+  var expected = "", uncovered = List<Text>()
+  for at, spelling in said {
+    green = outer.filter(span => span.0 <= at < span.1 and fresh.has(span.2))
+    if at > 0 {
+      expected.add(if green.any(span => span.0 < at) { "_" } else { " " })
+    }
+
+    expected.add(if green.is_empty() { "{spelling}" } else { as_green(spelling) })
+    if not spans.any(span => span.0 <= at < span.1) { uncovered.push(spelling) }
+  }
+
+  for tag in fresh {
+    if not outer.any(span => span.2 == tag) { expected.add(" {as_green("‹{tag.name}›")}") }
+  }
+
+  sentence = Sentence("1", said.join(" "), tagged)
+  expect untagged(sentence) == uncovered
+  runs = paint.sentence(sentence, fresh)
+  expect runs
+      .map(run => if run.style == paint.new_word { as_green(run.text) } else { run.text })
+      .join("")
+    == expected
+}
+
+fn as_green(text: Str) -> Text { text.upper_ascii().replace(" ", "_") }
