@@ -91,6 +91,8 @@
 - A hyphen inside a tag matches only a hyphen. `kite-a` matches neither "kite a" nor "kite - a".
 - In matching tags to a sentence, U+2010, U+2011 and the en dash count as the keyboard's hyphen.
   Tags that are typed with different ones can still be different tags, and text is shown as typed.
+- Phrases that partly overlap both match, as does one that overlaps itself. A word that they share
+  is green and bold if either is new. A tag isn't matched where it lies wholly inside a longer one.
 - Bridges that add least other new material come first, counting their untagged words. Then come
   those that help most, and ties keep the collection's order.
 - An offer says how many sentences only their untagged words keep out, also when no bridge is left.

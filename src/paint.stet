@@ -19,15 +19,14 @@ pub fn sentence(shown: Sentence, fresh: [Tag]) -> List<Run> {
 
   pieces = wording.pieces(shown)
   var runs = pieces.map(piece => {
-    is_new = piece.role is :tagged(tag) and fresh.has(tag)
-    Run { text: piece.text, style: if is_new { new_word } else { Style {} } }
+    Run { text: piece.text, style: if piece.is_new(fresh) { new_word } else { Style {} } }
   })
 
   prove runs.flat_map(run => run.text.bytes) == pieces.flat_map(piece => piece.text.bytes)
   for tag in fresh {
     invariant shown.text.bytes.is_prefix_of(runs.flat_map(run => run.text.bytes))
 
-    if pieces.any(piece => piece.role == :tagged(tag)) { continue }
+    if pieces.any(piece => piece.tags.has(tag)) { continue }
     style = if tag.kind is :word { new_word } else { new_pattern }
     runs.extend([Run { text: " " }, Run { text: "‹{tag.name}›", style }])
   }

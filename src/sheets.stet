@@ -107,9 +107,9 @@ fn sheet(course: Course, at: Size) -> Html {
 // A word is in bold where it's new.
 fn item(sentence: Sentence, fresh: [Tag]) -> Html {
   var text = List<Html>()
-  for piece in wording.pieces(sentence) {
-    is_new = piece.role is :tagged(tag) and fresh.has(tag)
-    text.push(if is_new { "<b>{piece.text}</b>" } else { "{piece.text}" })
+  for run in wording.pieces(sentence).chunks_by(piece => piece.is_new(fresh)) {
+    words = run.map(piece => piece.text).join("")
+    text.push(if run[0].is_new(fresh) { "<b>{words}</b>" } else { "{words}" })
   }
 
   """

@@ -4,15 +4,18 @@ import unicode
 import ./collection { Sentence }
 import ./tags { Tag }
 
-// `between` is the spaces and punctuation around words.
-pub type Role = tagged(Tag) | untagged | between
+// A word, or the spaces and punctuation beside one. It has several tags where phrases overlap.
+pub data Piece { text: Str, is_word: Bool, tags: List<Tag> }
 
-pub data Piece { text: Text, role: Role }
+pub fn Piece.is_new(self, fresh: [Tag]) -> Bool { @tags.any(tag => fresh.has(tag)) }
 
 data Token { start: Size, end: Size, key: Text }
 
 // A word's tag, as it would be written in a sentence.
 data Phrase { tag: read Tag, text: Str, words: List<Token> }
+
+// A tag that's been found. `end` is the position of the first word after it.
+data Match { tag: read Tag, end: Size }
 
 // Pasted text may have a hyphen, a non-breaking hyphen or an en dash for the keyboard's hyphen.
 const hyphens = ["-", "\u{2010}", "\u{2011}", "\u{2013}"]
@@ -24,26 +27,39 @@ pub fn pieces(sentence: Sentence) -> List<Piece> {
   text = sentence.text
   words = tokens(text)
   phrases = phrases_of(sentence.tags)
-  var cut = List<Piece>(), next = 0, done = 0
-  while next < words.size {
+  var cut = List<Piece>(), open = List<Match>(), done = 0
+  for at, word in words {
     invariant 0 <= done <= text.size
       and cut.flat_map(piece => piece.text.bytes) == text.bytes[..done]
-    invariant 0 <= next and (next >= words.size or done <= words[next].start)
+    invariant at >= words.size or done <= words[at].start
 
-    (role, length) = best_match(phrases, text, words[next..])
-    (start, end) = (words[next].start, words[next + length - 1].end)
-    if start > done { cut.push(Piece { text: text[done..start], role: :between }) }
-    cut.push(Piece { text: text[start..end], role })
-    (next, done) = (next + length, end)
+    open.retain(earlier => earlier.end > at)
+    if word.start > done {
+      cut.push(Piece { text: text[done..word.start], is_word: false, tags: tags_of(open) })
+    }
+
+    // A tag that lies wholly inside a longer one isn't matched there.
+    if best_match(phrases, text, words, at) is some(found)
+        and open.all(earlier => earlier.end < found.end) {
+      open.push(found)
+    }
+
+    cut.push(Piece { text: text[word.start..word.end], is_word: true, tags: tags_of(open) })
+    done = word.end
   }
 
-  if done < text.size { cut.push(Piece { text: text[done..], role: :between }) }
+  if done < text.size {
+    cut.push(Piece { text: text[done..], is_word: false, tags: [] })
+  }
+
   cut
 }
 
+fn tags_of(matches: [Match]) -> List<Tag> { matches.map(found => copy found.tag) }
+
 // Words that no tag matches. A learner meets them, but they count only in choosing bridges.
 pub fn untagged(sentence: Sentence) -> List<Text> {
-  pieces(sentence).filter(piece => piece.role is :untagged).map(piece => piece.text)
+  pieces(sentence).filter(piece => piece.is_word and piece.tags.is_empty()).map(piece => piece.text)
 }
 
 // Capitals don't make another word, and macrons do.
@@ -51,18 +67,21 @@ pub fn untagged_count(sentence: Sentence) -> Size {
   Set.of(untagged(sentence).map(word => tags.key(word))).size
 }
 
-// The role of the words that `words` starts with, and how many words that covers. The longest tag
-// has them, and then the one with most hyphens, so that "-a" and not "a" has the end of "kite-a".
-fn best_match(phrases: [Phrase], text: Str, words: [Token]) -> (Role, Size) {
-  var role = Role.untagged, best = (0, 0)
+// Of the tags that start at this word, it's the longest, and then the one with most hyphens, so
+// that "-a" and not "a" has the end of "kite-a".
+fn best_match(phrases: [Phrase], text: Str, words: [Token], at: Size) -> Match? {
+  key = words[at].key
+  var best: read Phrase? = none
   for phrase in phrases {
-    if not phrase.matches(text, words) { continue }
-    rank = (phrase.words.size, hyphen_count(phrase.text))
-    if rank > best { (role, best) = (:tagged(phrase.tag), rank) }
+    // Nearly every tag is ruled out by its first word, which is quick to see.
+    if phrase.words[0].key != key or not phrase.matches(text, words[at..]) { continue }
+    if best is not some(other) or phrase.rank() > other.rank() { best = phrase }
   }
 
-  (role, max(best.0, 1))
+  best.map(phrase => Match { tag: phrase.tag, end: at + phrase.words.size })
 }
+
+fn Phrase.rank(self) -> (Int, Int) { (@words.size, hyphen_count(@text)) }
 
 fn phrases_of(tagged: [Tag]) -> List<Phrase> {
   var phrases = List<Phrase>()
@@ -90,8 +109,8 @@ fn Phrase.matches(self, text: Str, words: [Token]) -> Bool {
 
   // The ending "-a" isn't the word "a", nor is the prefix "kai-" the word "kai".
   (before, after) = (text[..words[0].start], text[words[@words.size - 1].end..])
-  (ends_with_hyphen(before) or not starts_with_hyphen(@text))
-    and (starts_with_hyphen(after) or not ends_with_hyphen(@text))
+  (not starts_with_hyphen(@text) or ends_with_hyphen(before))
+    and (not ends_with_hyphen(@text) or starts_with_hyphen(after))
 }
 
 fn gap_before(text: Str, words: [Token], at: Size) -> Str {

@@ -4,10 +4,16 @@ import ./samples { word }
 // Puts [] around tagged words, and ? after untagged ones.
 fn marked(text: Str, tagged: [Str]) -> Text {
   pieces(Sentence("1", text, tagged.map(name => word(name))))
-    .map(piece => match piece.role {
-      :tagged(_) => "[{piece.text}]"
-      :untagged => "{piece.text}?"
-      :between => piece.text
+    .chunks_by(piece => (piece.tags, piece.is_word and piece.tags.is_empty()))
+    .map(run => {
+      words = run.map(piece => piece.text).join("")
+      if not run[0].tags.is_empty() {
+        "[{words}]"
+      } else if run[0].is_word {
+        "{words}?"
+      } else {
+        words
+      }
     })
     .join("")
 }
