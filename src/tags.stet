@@ -133,18 +133,19 @@ spec fn is_no_tag(kind: Kind, spelling: Str) -> Bool {
 // An encoding with no long vowels saves each as "?". This finds the first word in a cell with one
 // before a letter, as it's spelled there, since `read_tags` may know "k?k" as an earlier "k? k".
 pub fn word_with_lost_macrons(cell: Str) -> Text? {
-  if not cell.has('?') { return none }
-  for spelling in split(:word, cell) {
-    if not spelling.has('?') { continue }
-    name = tidy(spelling)
-    var previous = ' '
-    for c in name.chars {
-      if previous == '?' and unicode.is_letter(c) { return name }
-      previous = c
-    }
+  if not has_lost_macron(cell) { return none }
+  tidy(try split(:word, cell).first_where(spelling => has_lost_macron(spelling)))
+}
+
+fn has_lost_macron(text: Str) -> Bool {
+  var is_after_mark = false
+  for c in text[text.find_or_end('?')..].chars {
+    if is_after_mark and unicode.is_default_ignorable(c) { continue }
+    if is_after_mark and unicode.is_letter(c) { return true }
+    is_after_mark = c == '?'
   }
 
-  none
+  false
 }
 
 // Each tag comes from a spelling in the cell, and each spelling has its tag, unless it's blank or
