@@ -798,6 +798,59 @@ test "a row that's deleted and put back costs nothing that could be redone" {
   expect desk.lessons() == ["ika nui, kau"] and not desk.shows("deleted")
 }
 
+// Presses the key, which has to leave this lesson and not say that a sentence was deleted.
+fn Desk.steps_to(edit self, key: Str, lesson: Str) {
+  @press(key)
+  expect @lessons() == [lesson] and not @shows("deleted")
+}
+
+test "once its row is back, each step that had a sentence has it again" {
+  var desk = desk_with_pile(["manu", "ika"])
+  desk.press("a\r\ruu")
+  desk.correct(["ika"])
+  desk.press("UU")
+  expect desk.lessons() == ["ika"]
+  desk.correct(["manu", "ika"])
+  expect desk.lessons() == ["ika"] and desk.pile() == ["manu"]
+  desk.steps_to("u", "manu")
+  desk.steps_to("u", "")
+  desk.steps_to("U", "manu")
+  desk.app.mark_saved()
+  desk.steps_to("U", "manu, ika")
+  expect not desk.app.is_saved
+}
+
+// Taking manu out of the lesson has been undone, but its row was deleted first.
+fn desk_without_manu() -> Desk {
+  var desk = desk_with_pile(["manu", "ika", "kau"])
+  desk.press("a\r\r{escape}{up}x")
+  desk.correct(["ika", "kau"])
+  desk.press("u")
+  expect desk.lessons() == ["ika"] and desk.shows("It stays out.")
+  desk
+}
+
+test "a step that comes to nothing doesn't call a sentence deleted once its row is back" {
+  var desk = desk_without_manu()
+  desk.correct(["manu", "ika", "kau"])
+  desk.steps_to("U", "ika")
+  desk.steps_to("u", "manu, ika")
+  expect desk.shows("▸  manu")
+}
+
+test "undoing a change that was made without a sentence gives back just what we had" {
+  var desk = desk_without_manu()
+  desk.press("{down}a\r")
+  expect desk.lessons() == ["ika, kau"]
+  desk.correct(["manu", "ika", "kau"])
+  desk.steps_to("u", "ika")
+
+  // The steps from before that change had manu.
+  desk.steps_to("u", "manu")
+  desk.steps_to("U", "manu, ika")
+  desk.steps_to("U", "ika, kau")
+}
+
 // Each edit takes the first spreadsheet, starts it at another row, deletes one and retags one.
 data Edit { first: Few, deleted: Few?, retagged: Few }
 
