@@ -851,6 +851,65 @@ test "undoing a change that was made without a sentence gives back just what we 
   desk.steps_to("U", "ika, kau")
 }
 
+type Move = add | remove | shift | select(app.Direction) | undo | redo | switch_row(Row)
+type Row = Int where 0 <= it <= 2
+type Moves = List<Move> where it.size <= 40
+
+fn Desk.first_lesson(self) -> List<Text> {
+  @app.outline().lessons[0].sentences.map(id => @app.outline().collection[id].text)
+}
+
+// The model is the lesson before and after each change. Rows come and go as often as keys do.
+test "undo and redo leave out, and say so, just the sentences whose rows are missing now" (
+  moves: Moves,
+) {
+  set_time_limit(120s)
+  var rows: List<Text> = ["a", "b", "c"]
+  var desk = desk_with_pile(rows.map(row => row[..]))
+  var past = List<(List<Text>, List<Text>)>(), undone = List<(List<Text>, List<Text>)>()
+  (back_three, on_three) = (List.filled(3, Move.undo), List.filled(3, Move.redo))
+
+  // It starts with a row that only undo or redo holds, and ends by putting that row back.
+  start = List.filled(3, Move.add) + each(back_three, [:remove]) + [:switch_row(2)]
+  for move in start + moves + [:switch_row(2)] + back_three + on_three + on_three + back_three {
+    (shown, cursor) = (desk.first_lesson(), desk.app.cursor)
+    match move {
+      :undo | :redo => {
+        edit from = if move is :undo { past } else { undone }
+        (before, after) = from.pop() else continue
+        (source, reached) = if move is :undo { (after, before) } else { (before, after) }
+        if move is :undo { undone.push((before, after)) } else { past.push((before, after)) }
+        desk.press(if move is :undo { "u" } else { "U" })
+        kept = reached.filter(name => rows.has(name))
+        expect desk.first_lesson() == kept
+
+        // A press that changes nothing is explained too, if a deleted sentence is why.
+        is_idle = kept == shown and not source.all(name => rows.has(name))
+        expect desk.shows("deleted") == (kept != reached or is_idle)
+
+        // Going straight back selects the same row, if it gives the same lesson.
+        var back = copy desk.app
+        if move is :undo { back.redo() } else { back.undo() }
+        expect lessons_of(back.outline()) != [shown.join(", ")] or back.cursor == cursor
+        continue
+      }
+      :switch_row(row) => {
+        name = ["a", "b", "c"][row]
+        if shown.has(name) { continue }
+        if rows.find(name) is some(at) { rows.remove(at) } else { rows.push(name) }
+        desk.correct(rows.map(text => text[..]))
+        expect desk.first_lesson() == shown
+      }
+      :add => desk.press("a\r{escape}")
+      :remove => desk.press("x")
+      :shift => desk.press("j")
+      :select(direction) => desk.press(if direction is :up { up } else { down })
+    }
+
+    if desk.first_lesson() != shown { (past, undone) = (past + [(shown, desk.first_lesson())], []) }
+  }
+}
+
 // Each edit takes the first spreadsheet, starts it at another row, deletes one and retags one.
 data Edit { first: Few, deleted: Few?, retagged: Few }
 
@@ -869,7 +928,7 @@ fn Edit.applied_to(self, sentences: [Sentence]) -> Frozen<List<Sentence>> {
 type Step = key(u8) | undo | redo | correct(Edit)
 type Steps = List<Step> where it.size <= 30
 
-// The model is the outline as it would be saved at each step of the history, and a fresh start.
+// The model is the outline as it would be saved before and after each change, and a fresh start.
 test "through any keys and corrections, it shows what a fresh start would" (
   drawn: Drawn,
   steps: Steps,
@@ -877,22 +936,22 @@ test "through any keys and corrections, it shows what a fresh start would" (
   set_time_limit(120s)
   start = drawn.outline()
   var desk = Desk(start), accepted = start.collection
-  var past = List<Text>(), undone = List<Text>(), now = saved.encode(start)
+  var past = List<(Text, Text)>(), undone = List<(Text, Text)>(), now = saved.encode(start)
   for step in steps {
     desk.app.close_dialog()
     match step {
       :key(choice) => {
         desk.press(arranging_keys[choice % arranging_keys.size])
         after = saved.encode(desk.app.outline())
-        if after != now { (past, undone, now) = (past + [now], [], after) }
+        if after != now { (past, undone, now) = (past + [(now, after)], [], after) }
       }
       :undo => {
         desk.press("u")
-        if past.pop() is some(earlier) { undone.push(replace(edit now, earlier)) }
+        if past.pop() is some(change) { (undone, now) = (undone + [change], change.0) }
       }
       :redo => {
         desk.press("U")
-        if undone.pop() is some(later) { past.push(replace(edit now, later)) }
+        if undone.pop() is some(change) { (past, now) = (past + [change], change.1) }
       }
       :correct(change) => {
         edited = change.applied_to(start.collection.value)
