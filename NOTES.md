@@ -1,9 +1,11 @@
 # Notes
 
 ## Open questions about the spec
-- What should `R` do about a deleted row that only undo or redo would put in a lesson? For now it
-  accepts the spreadsheet, as a fresh start would. Undo and redo then leave that sentence out and say
-  so, since they never take a correction back. The other way would be to refuse the spreadsheet.
+- Should redo bring a sentence back in a step that a later change was made from, while it was left
+  out? Say manu was added, then ika, and kau while manu was out. For now, once manu's row is back,
+  undoing kau gives just ika, but redoing ika gives manu and ika, since that step had manu.
+- Should other dashes, such as the minus sign, count as hyphens too? For now only the three that
+  were named do, so an ending that's tagged with another one still passes for the separate word.
 
 ## Rules that must always hold
 1. Each word is counted as new exactly once, in the first sentence that has it, however we have
@@ -24,6 +26,7 @@
 9. Colors, warnings, bridges, plans and newly written sheets all go by the spreadsheet as it was
    last accepted, also after undo and redo.
 10. A spreadsheet that's refused changes nothing. No part of it shows.
+11. A sentence is left out by undo or redo only while its row is missing.
 
 ## Other rules
 - The limit on new material is for one sentence, on its words and patterns together. It starts
@@ -61,8 +64,12 @@
   the selected unused sentence and warning if they're still there.
 - `R` refuses what the start would, and so a spreadsheet that lacks a sentence of a lesson, even
   after `--drop-missing`. The reason stays until the next key, and can be read whole at 80 by 24.
-- Undo and redo remember sentences by id. They leave out one that's no longer in the spreadsheet,
-  and still take a press for each step. If its row is put back first, nothing is left out.
+- `R` accepts a spreadsheet that lacks a sentence which only undo or redo holds.
+- Undo gives the lessons that we had just before a change, and redo those just after it, by id. They
+  leave out a sentence whose row is missing, and say so, as they do if a step changes nothing for
+  that reason. Each step still takes a press.
+- Once a row is back, each step that had its sentence has it again, in its place. `R` itself changes
+  no lesson, and a change that we made while the sentence was left out never had it.
 - `R` takes under a second at 20,000 sentences.
 - Work that a colleague's save blocks is copied on leaving, since the screen tells us to quit.
 - A hang-up or SIGTERM drops the keys that are still waiting. Otherwise every key counts, in order.

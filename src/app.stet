@@ -49,14 +49,21 @@ pub MissingSentence is Shown {
   }
 }
 
-// A version has no sentences of its own, so going back to it can't take a correction back.
-data Version { layout: Frozen<Layout>, cursor: Place }
+// A layout has no sentences of its own, so going back to it can't take a correction back. Undo and
+// redo never alter one, so a sentence that they leave out has its place again once its row is back.
+// `cursor` is a place in `before` while the change can be undone, and in `after` once it has been.
+data Change { before: Frozen<Layout>, after: Frozen<Layout>, cursor: Place }
 
-// The outline has the version's lessons and limits, which are the very same if the spreadsheet
+// The outline has the layout's lessons and limits, which are the very same if the spreadsheet
 // still has the same ids in the same order.
-spec fn is_restored(plan: Outline, version: Version) -> Bool {
-  has_layout(plan, version.layout.value)
-    and (plan.ids.value != version.layout.ids.value or plan.lessons == version.layout.lessons)
+spec fn is_restored(plan: Outline, layout: Layout) -> Bool {
+  has_layout(plan, layout)
+    and (plan.ids.value != layout.ids.value or plan.lessons == layout.lessons)
+}
+
+// `now` has this change, with the same layouts, on top of what it had.
+spec fn has_gained(now: [Change], was: [Change], change: Change) -> Bool {
+  now.last() is some(last) and identical(now, was + [Change { ..change, cursor: last.cursor }])
 }
 
 // The state is copied for each key, so whatever is large is frozen.
@@ -85,9 +92,13 @@ pub type App {
   pub readonly is_saved: Bool = true,
   // Why the last save failed, until one succeeds.
   pub save_problem: Text? = none,
-  past: List<Version> = [],
-  undone: List<Version> = [],
+  // The outline's layout, which is kept so that one change's `after` is the next one's `before`.
+  layout: Frozen<Layout>,
+  past: List<Change> = [],
+  undone: List<Change> = [],
 }
+  claim identical(@layout.value, Layout(@course.outline))
+
   // The warnings, the bridges on offer and a plan are never left over from an earlier outline or
   // limit.
   claim warnings.are_exact(@warnings.value, @course.outline)
@@ -155,12 +166,11 @@ pub type App {
   }
 
   // Any change can be undone.
-  claim every method except [undo, replace_collection, restore, set_outline, change] {
+  claim every method except [undo, redo, replace_collection, restore, set_outline, change] {
     (identical(@course.outline, old @course.outline) and identical(@past, old @past))
       or identical(
         @past,
-        old @past
-          + [Version { layout: Frozen.of(Layout(old @course.outline)), cursor: old @cursor }],
+        old @past + [Change { before: old @layout, after: @layout, cursor: old @cursor }],
       )
   }
 
@@ -175,7 +185,12 @@ pub fn App.new(take plan: Outline) -> App {
   claim identical(result.outline(), plan)
 
   course = Frozen.of(Course(plan))
-  var app = App { course, warnings: Frozen.of(warnings.find(course.value)) }
+  var app = App {
+    course,
+    warnings: Frozen.of(warnings.find(course.value)),
+    layout: Frozen.of(Layout(course.outline)),
+  }
+
   app.sort_pile()
   app
 }
@@ -232,6 +247,7 @@ pub fn App.search_pile(edit self, typed: Str) {
 }
 
 fn App.set_outline(edit self, take plan: Outline, cursor: Place) {
+  @layout = Frozen.of(Layout(plan))
   @course = Frozen.of(Course(plan))
   @warnings = Frozen.of(warnings.find(@course.value))
   @warning_row = min(@warning_row, max(@warnings.size - 1, 0))
@@ -257,7 +273,7 @@ pub fn App.replace_collection(edit self, sentences: Frozen<List<Sentence>>) {
   claim identical(@past, old @past) and identical(@undone, old @undone)
   claim @is_saved == old @is_saved and @cursor == old @cursor
 
-  layout = Layout(@outline())
+  layout = @layout
   filled = layout.fill_from(sentences)
   if filled.missing.first() is some(place) {
     fail MissingSentence { lesson: place.lesson + 1, id: layout.id_at(place) }
@@ -283,21 +299,20 @@ fn App.reselect(edit self, name: Text?, pile_row: Size, warning: Warning?) {
   @warning_row = @warnings.find_where(other => other == warning) else @warning_row
 }
 
-fn App.version(self) -> Version {
-  Version { layout: Frozen.of(Layout(@outline())), cursor: @cursor }
-}
+// Goes from one side of a change to the other.
+fn App.restore(edit self, from: Layout, to: Layout, cursor: Place) {
+  sentences = @outline().collection
+  filled = to.fill_from(sentences)
 
-fn App.restore(edit self, version: Version) {
-  filled = version.layout.fill_from(@outline().collection)
-
-  // A step can come to nothing, if it was only about a sentence that's gone.
+  // A step can come to nothing, if it was only about a sentence that was left out.
   is_change = differs(filled.plan, @outline())
   if is_change { @is_saved = false }
-  if not is_change or not filled.missing.is_empty() {
+  if not filled.missing.is_empty()
+      or (not is_change and not from.fill_from(sentences).missing.is_empty()) {
     @notice = "That step had a sentence that was deleted from the spreadsheet. It stays out."
   }
 
-  @set_outline(filled.plan, filled.place_for(version.cursor))
+  @set_outline(filled.plan, filled.place_for(cursor))
 }
 
 // Every change to the outline comes through here, so every one can be undone.
@@ -305,10 +320,11 @@ fn App.change(edit self, cursor_after: Place, apply: fn(edit Outline)) {
   var plan = copy @outline()
   apply(edit plan)
   if not differs(plan, @outline()) { return @go_to(cursor_after) }
-  @past.push(@version())
+  (before, cursor) = (@layout, @cursor)
+  @set_outline(plan, cursor_after)
+  @past.push(Change { before, after: @layout, cursor })
   @undone.clear()
   @is_saved = false
-  @set_outline(plan, cursor_after)
 }
 
 fn differs(a: Outline, b: Outline) -> Bool { a.lessons != b.lessons or a.limits != b.limits }
@@ -318,25 +334,27 @@ pub fn App.mark_saved(edit self) { (@is_saved, @save_problem) = (true, none) }
 pub fn App.mark_unsaved(edit self) { @is_saved = false }
 
 pub fn App.undo(edit self) {
-  claim if (old @past).last() is some(earlier) {
-    is_restored(@outline(), earlier)
+  claim if (old @past).last() is some(change) {
+    is_restored(@outline(), change.before.value)
       and identical(@past, (old @past)[..old @past.size - 1])
-      and identical(@undone, old @undone + [(old self).version()])
+      and has_gained(@undone, old @undone, change)
   }
 
-  earlier = @past.pop() else return @notice.add("There's nothing to undo.")
-  @undone.push(@version())
-  @restore(earlier)
+  change = @past.pop() else return @notice.add("There's nothing to undo.")
+  @undone.push(Change { ..change, cursor: change.after.place_of(@cursor, @layout.value) })
+  @restore(change.after.value, change.before.value, change.cursor)
 }
 
 pub fn App.redo(edit self) {
-  claim if (old @undone).last() is some(later) {
-    is_restored(@outline(), later) and identical(@undone, (old @undone)[..old @undone.size - 1])
+  claim if (old @undone).last() is some(change) {
+    is_restored(@outline(), change.after.value)
+      and identical(@undone, (old @undone)[..old @undone.size - 1])
+      and has_gained(@past, old @past, change)
   }
 
-  later = @undone.pop() else return @notice.add("There's nothing to redo.")
-  @past.push(@version())
-  @restore(later)
+  change = @undone.pop() else return @notice.add("There's nothing to redo.")
+  @past.push(Change { ..change, cursor: change.before.place_of(@cursor, @layout.value) })
+  @restore(change.before.value, change.after.value, change.cursor)
 }
 
 pub fn App.add_from_pile(edit self) {

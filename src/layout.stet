@@ -52,6 +52,14 @@ pub fn Layout.id_at(self, place: Place) -> Str {
   @ids[@lessons[place.lesson].sentences[place.position]]
 }
 
+// Where a place in `other` is in this layout. They're the same but for sentences that one of them
+// leaves out.
+pub fn Layout.place_of(self, place: Place, other: Layout) -> Place {
+  above = Set.of(other.lessons[place.lesson].sentences[..place.position].map(id => other.ids[id]))
+  last = @lessons[place.lesson].sentences.find_last_where(id => above.has(@ids[id]))
+  Place { ..place, position: if last is some(at) { at + 1 } else { 0 } }
+}
+
 // `missing` has the places in the layout of the sentences that had to be left out, in order.
 pub data Filled { plan: Outline, missing: List<Place> }
 

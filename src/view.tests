@@ -835,7 +835,7 @@ test "a step that comes to nothing doesn't call a sentence deleted once its row 
   desk.correct(["manu", "ika", "kau"])
   desk.steps_to("U", "ika")
   desk.steps_to("u", "manu, ika")
-  expect desk.shows("▸  manu")
+  expect desk.shows("▸1. L1")
 }
 
 test "undoing a change that was made without a sentence gives back just what we had" {
