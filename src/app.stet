@@ -3,7 +3,7 @@ import unicode
 import ./bridges { Bridge, Suggestion }
 import ./collection { Sentence, has_distinct_ids }
 import ./course { Course }
-import ./layout { Layout, has_layout, has_same_ids }
+import ./layout { Layout, has_layout, has_rows, has_same_ids }
 import ./outline {
   Limit, Limits, Outline, Place, SentenceId, is_known, is_with_ending, is_with_sentence, times_used,
   untitled,
@@ -64,6 +64,11 @@ spec fn is_restored(plan: Outline, layout: Layout) -> Bool {
 // `now` has this change, with the same layouts, on top of what it had.
 spec fn has_gained(now: [Change], was: [Change], change: Change) -> Bool {
   now.last() is some(last) and identical(now, was + [Change { ..change, cursor: last.cursor }])
+}
+
+// The spreadsheet has a row for every sentence on either side of the change.
+spec fn has_its_rows(change: Change, sentences: [Sentence]) -> Bool {
+  has_rows(change.before.value, sentences) and has_rows(change.after.value, sentences)
 }
 
 // The state is copied for each key, so whatever is large is frozen.
@@ -273,7 +278,7 @@ pub fn App.replace_collection(edit self, sentences: Frozen<List<Sentence>>) {
   claim identical(@past, old @past) and identical(@undone, old @undone)
   claim @is_saved == old @is_saved and @cursor == old @cursor
 
-  layout = @layout
+  layout = Layout(@outline())
   filled = layout.fill_from(sentences)
   if filled.missing.first() is some(place) {
     fail MissingSentence { lesson: place.lesson + 1, id: layout.id_at(place) }
@@ -340,6 +345,12 @@ pub fn App.undo(edit self) {
       and has_gained(@undone, old @undone, change)
   }
 
+  // It never says that a sentence was deleted while the rows are all there.
+  claim if (old @past).last() is some(change)
+      and has_its_rows(change, @outline().collection.value) {
+    @notice == old @notice
+  }
+
   change = @past.pop() else return @notice.add("There's nothing to undo.")
   @undone.push(Change { ..change, cursor: change.after.place_of(@cursor, @layout.value) })
   @restore(change.after.value, change.before.value, change.cursor)
@@ -350,6 +361,11 @@ pub fn App.redo(edit self) {
     is_restored(@outline(), change.after.value)
       and identical(@undone, (old @undone)[..old @undone.size - 1])
       and has_gained(@past, old @past, change)
+  }
+
+  claim if (old @undone).last() is some(change)
+      and has_its_rows(change, @outline().collection.value) {
+    @notice == old @notice
   }
 
   change = @undone.pop() else return @notice.add("There's nothing to redo.")

@@ -39,6 +39,12 @@ spec fn is_same_lesson(now: Lesson, sentences: [Sentence], was: Lesson, ids: [Te
         .filter(id => id is some(name) and is_known(name, sentences))
 }
 
+pub spec fn has_rows(layout: Layout, sentences: [Sentence]) -> Bool {
+  every lesson in layout.lessons {
+    every id in lesson.sentences { is_known(layout.ids[id], sentences) }
+  }
+}
+
 // The outlines have the same titles, and in each lesson the same ids in the same order.
 pub spec fn has_same_ids(a: Outline, b: Outline) -> Bool {
   a.lessons.size == b.lessons.size and every at, lesson in a.lessons {
@@ -66,6 +72,7 @@ pub data Filled { plan: Outline, missing: List<Place> }
 pub fn Layout.fill_from(self, sentences: Frozen<List<Sentence>>) -> Filled {
   proved require has_distinct_ids(sentences.value)
   claim identical(result.plan.collection, sentences) and has_layout(result.plan, self)
+  claim result.missing.is_empty() == has_rows(self, sentences.value)
 
   // With the rows that it was made from, it's the very outline that it was.
   claim if are_ids_of(@ids.value, sentences.value) { result.plan.lessons == @lessons }
