@@ -29,6 +29,10 @@ Make a folder, and save your spreadsheet in it as `sentences.csv` (CSV UTF-8):
 - Macrons count, and capitals don't. To tell two meanings apart, tag `kī (say)` and `kī (full)`.
   Where one sentence has both, the program can't tell which kī to color. And if you tag only one of
   them, both pass as tagged, so a bridge or a review plan can bring the other meaning unnoticed.
+- Tag an ending as `-a` and a prefix as `kai-`. A hyphen in a tag matches only a hyphen in the
+  sentence, and a pasted hyphen or en dash will do for either. But keep to one kind in your tags,
+  since another can make another word.
+- Phrases may overlap, as `kei te` and `te whare` do in "Kei te whare".
 - `.`, `?` and `!` at the end of a word's tag are dropped, so `tēnei.` is `tēnei`. Other slips in a
   tag are read as typed, so `tēnei:` is another word.
 - Saving in another encoding can turn each long vowel into `?`. So a spreadsheet is refused if a
@@ -41,13 +45,17 @@ version in `copies/` when you quit. To use that version, copy it over `outline.j
 sentence that a lesson uses, start the program once with `--drop-missing`. A version of the program
 from before review plans refuses an outline that this one has saved, so update everyone's together.
 
+Closing the terminal, or SIGTERM, keeps your work as quitting does. If the program is behind on your
+keys, those that it hasn't reached are dropped.
+
 ## Seeing your corrections
 Save the spreadsheet, and press `R` to read it again. You keep your place, your search, your limits
 and all that you could undo or redo, and `u` never takes a correction back. Press `s` for new sheets.
 
 If the spreadsheet can't be used, the bottom of the screen says why, and nothing changes. That
 includes one that lacks a sentence of a lesson, so take a sentence out with `x` before you delete its
-row. Undo and redo then leave that sentence out, and say so.
+row. Undo and redo then leave that sentence out, and say so. Put the row back and press `R`, and each
+step that had the sentence has it again. `R` itself changes no lesson.
 
 ## The screen
 New words are green, and new ‹patterns› are magenta. `+1` is how much a sentence brings that's new,
@@ -86,13 +94,10 @@ the limits include whether rests grow, and which words are excused.
 | Asking for a warning's bridges offers exactly the unused sentences that help and are within your limit where they'd go, each once. Untagged words count as new, and a sentence counts as left out exactly when only they put it over the limit. Adding a bridge puts in the selected sentence of your collection, which isn't a steep step there, and moves nothing else. | The order of the bridges, showing how many were left out, and that adding one eases its warning and makes no other step steeper. |
 | A lesson's new words are those that it uses and no earlier lesson does, and its review words are the rest of those that it uses. No list has a word twice, and each word is new in just one lesson. | The order of a list, and putting the lists and sentences on the printed page. |
 | No sentence is in the lessons twice. Adding, moving or removing a sentence, and adding, renaming, moving or removing a lesson, change nothing else. The sentence that's added from the pile is the selected one. Apart from undo and redo, a sentence leaves the lessons only when you remove it or its lesson, and the limits change only when you change them. Only `R` changes the collection. | Which action a key asks for, and at which place. |
-| Every change can be undone. Undo and redo restore the limits, the titles and each lesson's sentences in their order, except any whose row has been deleted. What was undone can be redone until the next change, and not after it. An action that leaves the lessons and limits as they were adds no step to undo, and keeps redo. | Their keys, where the selection ends up, saying that a sentence was left out, and that the rename box gives back a title that was left alone. |
+| Every change can be undone. Undo restores the limits, the titles and each lesson's sentences in their order, as they were just before that change, and redo as they were just after it. They leave out only sentences whose rows are missing now, and don't say that one was deleted if the step's rows are all there. What was undone can be redone until the next change, and not after it. An action that leaves the lessons and limits as they were adds no step to undo, and keeps redo. | Their keys, where the selection ends up, saying so when a sentence is left out, and that the rename box gives back a title that was left alone. |
 | Once a spreadsheet has been read without a mistake, `R` accepts it exactly if it has every id that the lessons use. Its sentences are then the collection, which the rules above go by, also after undo and redo. The lessons keep their titles and ids, and the limits, the outline's selected row, the steps to undo and redo, and whether a save is due all stay as they were. A spreadsheet that's refused changes nothing but the reason that's shown. | The key and where it works, that it reads no other file, the pile and the search afterward, keeping the pane and the selected unused sentence and warning, and wording and showing the messages. |
 | A saved outline is accepted and reads back as it was, even after the spreadsheet is sorted or corrected, if the ids that it uses are still there. `--drop-missing` drops only the missing sentences. | Opening the file, and the copy that's kept before dropping. |
-| Work counts as saved only once that very outline has been written. A save asks to replace only what this program read or wrote itself. When the screen closes, unsaved work is saved, copied or printed, and a copy never replaces another. | The files' names, saving as you work, signals, crashes, power cuts, disk errors, several teachers at once, and giving up on a save that hangs. |
-
-Undo and redo have a gap that the proof allows. Once they've left a deleted sentence out of a step,
-it stays out of that step, even if you put its row back. You can still add it from the pile.
+| Work counts as saved only once that very outline has been written. A save asks to replace only what this program read or wrote itself. When the screen closes, unsaved work is saved, copied or printed, and a copy never replaces another. | The files' names, saving as you work, signals and closing the terminal, crashes, power cuts, disk errors, several teachers at once, and giving up on a save that hangs. |
 
 Checked at run time: the program can't write to any file but `outline.json`, `sheets.html` and those
 in `copies/`. If you make `outline.json` or `copies` a symbolic link, it's followed. The proof about
@@ -106,7 +111,7 @@ A script works on a course of 20,000 sentences, where a key was measured at abou
 second or less. Another checks that a review plan opens within a second at that size, where the
 slowest was measured at about a fifth of a second. A third corrects and sorts a spreadsheet of that
 size, where `R` was measured at about a third of a second. `slow/correction.sh` holds it to one
-second.
+second. A fourth closes the terminal or sends SIGTERM while the program is up to 3,000 keys behind.
 
 ## The code
 | In src/ | What it has |
