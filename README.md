@@ -76,6 +76,20 @@ many sentences that leaves out. Finish their tags, or add one by hand from the p
   arrows scroll through them, and on to the words that will stay overdue. `x` rules out a sentence
   and plans again, Enter adds them all, and Esc changes nothing.
 
+## Known limits
+- An apostrophe splits an untagged word in two, and `w'are` and `w’are` are different words.
+- Tags like `(te) whare` and `e ... ana` don't match their words. Besides the keyboard's hyphen, only
+  three dashes count as hyphens: U+2010, the non-breaking U+2011 and the en dash. A minus sign doesn't.
+- `s` replaces the last sheets, even a colleague's newer ones.
+- Work that can't be saved is only in memory until you leave, so SIGKILL or a power cut loses it.
+  After SIGTERM, a stalled terminal delays the save.
+- If the folder is renamed while you work, your copy goes under its old name. A long path can hide
+  why a save failed.
+- A spreadsheet that's cut short in its last column is accepted. Mistakes are given by line, and not
+  by row, and those differ once a cell has a line break. `--drop-missing` doesn't list what it drops.
+- `R` can select another warning if a correction changes the capitals of the selected one's word.
+- Passages of thousands of words make each key take seconds.
+
 ## How far you can rely on it
 Each proof is about work that the program finishes, and takes Stet's libraries for CSV, JSON, Unicode
 and files on trust. None says that the program can't crash. Finding and counting the words that no tag
