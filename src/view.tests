@@ -1,54 +1,13 @@
-// A Session runs the view with no terminal.
 import ./collection { Sentence }
 import ./course { Course }
+import ./desk { Desk, desk_with, desk_with_pile }
 import ./outline { Outline }
+import ./screen { down, end_key, escape, home_key, left, right, up }
 import ./saved
 import ./sheets
 import ./samples {
   Drawn, Few, animal_rows, lessons_of, outline_from, outline_of, outline_with_animals,
   outline_with_hemi,
-}
-
-const right = "\x1b[C"
-const left = "\x1b[D"
-const up = "\x1b[A"
-const down = "\x1b[B"
-const escape = "\x1b"
-
-type Desk { app: App, session: ui.Session, frame: tui.Frame }
-
-fn Desk.new(plan: Outline, size: (Int, Int) = (80, 24)) -> Desk {
-  var desk = Desk {
-    app: App(plan),
-    session: ui.Session.new(size, theme),
-    frame: tui.Frame.new(size),
-  }
-
-  desk.press("")
-  desk
-}
-
-fn Desk.press(edit self, keys: Str) {
-  @session.send_keys(keys, uses_alt: false)
-  @frame = @session.render((edit provider) => with ui.View = edit provider { show(edit @app) })
-}
-
-fn Desk.shows(self, text: Str) -> Bool { @frame.text().contains(text) }
-
-fn Desk.lessons(self) -> List<Text> { lessons_of(@app.outline()) }
-
-fn Desk.pile(self) -> List<Text> { @app.pile.map(id => @app.outline().collection[id].text) }
-
-// The words that are colored as new, in the panels' rows that have this text.
-fn Desk.colored_beside(self, text: Str) -> Text {
-  rows = @frame.runs().filter(runs => {
-    line = runs.map(run => run.text).join("")
-    line.starts_with("│") and line.contains(text)
-  })
-
-  rows
-    .flat_map(runs => runs.filter(run => run.style.color is :green).map(run => run.text))
-    .join(" ")
 }
 
 test "the outline colors each word at its first appearance" {
@@ -121,17 +80,6 @@ test "warnings follow the outline and the limits" {
   expect desk.shows("Warnings (0)")
 }
 
-// Each overdue warning, as its word and the number of the lesson where that's due.
-fn Desk.overdue(self) -> Text {
-  @app.warnings
-    .filter_map(warning => if warning is :overdue(overdue) {
-      "{overdue.word.name} {overdue.due + 1}"
-    } else {
-      none
-    })
-    .join(", ")
-}
-
 test "g makes rests grow with each lesson that uses a word, even late" {
   var desk = Desk(outline_of(["kurī, kurī, ngeru", "kurī", "", "", "", "kurī", "", "", "", ""]))
   desk.press("<<")
@@ -168,7 +116,7 @@ test "e excuses just that word from all its warnings, and Enter in the list take
   expect printed.contains("New words</h2><ul lang='mi'><li>keke</li>")
     and printed.contains("Review words</h2><ul lang='mi'><li>keke</li>")
   desk.press("E")
-  expect desk.shows("Excused words (1)") and desk.flowed().contains("│ keke │")
+  expect desk.shows("Excused words (1)") and desk.screen().flowed().contains("│ keke │")
   desk.press("\r")
   expect desk.overdue() == "keke 3, kēkē 3, keke 6"
   desk.press("u")
@@ -182,7 +130,7 @@ test "e excuses just that word from all its warnings, and Enter in the list take
 test "excused words are listed in the order of excusing, and outlast other changes" {
   var desk = Desk(outline_of(["a, b, c", "", ""]))
   desk.press("<<w{down}{down}eee+g>E")
-  expect desk.in_dialog().contains("c b a")
+  expect desk.screen().in_dialog().contains("c b a")
   desk.press("{down}\r<")
   expect desk.app.outline().limits.excused == ["c", "a"] and desk.overdue() == "b 3"
 }
@@ -219,8 +167,8 @@ test "the top line has the limits and their keys, and the name if there's room" 
   var plan = outline_of(["a"])
   plan.set_limits(Limits { new_per_sentence: 10, unused_lessons: 10 })
   limits = "New per sentence: 10 (- +) Lessons a word may rest: 10 (< >) Rests fixed (g)"
-  expect Desk(plan).flowed().starts_with(limits)
-  expect Desk(plan, (100, 24)).flowed().starts_with("One New Word {limits}")
+  expect Desk(plan).screen().flowed().starts_with(limits)
+  expect Desk(plan, (100, 24)).screen().flowed().starts_with("One New Word {limits}")
 }
 
 test "a warning is explained, and leads to its place" {
@@ -312,10 +260,13 @@ test "an ending with a pasted hyphen doesn't let the word a slip into a bridge" 
     row => row.replace("-", hyphen)
   )
   var desk = Desk(outline_from(rows.map(row => row[..]), [[0, 1]]))
-  expect desk.flowed().contains("a a Mere ? ")
+  expect desk.screen().flowed().contains("a a Mere ? ")
   desk.press("{down}{down}b")
   expect desk.bridges().is_empty() and desk.shows("1 sentence was left out")
-  expect Desk(outline_from(["Kite{hyphen}a,kite; -a,"], [[]])).flowed().contains("Kite{hyphen}a ▲2")
+  expect Desk(outline_from(["Kite{hyphen}a,kite; -a,"], [[]]))
+    .screen()
+    .flowed()
+    .contains("Kite{hyphen}a ▲2")
 }
 
 test "a tag with a hyphen inside doesn't let separate words slip into a bridge" {
@@ -336,7 +287,7 @@ test "a tag with a hyphen inside doesn't let separate words slip into a bridge" 
 // The last sentence of the lessons, with [] around what's green. Its sheet has just that in bold.
 fn last_marked(rows: [Str], lessons: [List<Size>]) -> Text {
   var desk = Desk(outline_from(rows, lessons))
-  desk.press("\x1b[F")
+  desk.press("{end_key}")
 
   // The details are just below the panels.
   details = desk.frame.runs()[19]
@@ -360,7 +311,7 @@ test "a sentence that's no bridge can be added by hand, and then goes by its tag
   var desk = Desk(outline_with_hemi())
   desk.press("{right}{right}a{down}{down}\r")
   expect desk.lessons() == ["Kurī!", "", "Hemi, HEMI, he kurī!"]
-  expect desk.flowed().contains("Hemi, HEMI, he kurī! ? +1") and desk.shows("Warnings (0)")
+  expect desk.screen().flowed().contains("Hemi, HEMI, he kurī! ? +1") and desk.shows("Warnings (0)")
 }
 
 test "a macron that's missing from a tag is pointed out" {
@@ -371,14 +322,14 @@ test "a macron that's missing from a tag is pointed out" {
 
 test "a full stop in a tag doesn't make a later sentence steep" {
   rows = ["He kurī tēnei.,he; kurī; tēnei.,", "He ngeru tēnei?,he; ngeru; tēnei ?!,"]
-  screen = Desk(outline_from(rows, [[0], [1]])).flowed()
+  screen = Desk(outline_from(rows, [[0], [1]])).screen().flowed()
   expect screen.contains("He kurī tēnei. ▲3") and screen.contains("He ngeru tēnei? +1")
 }
 
 test "tags on separate lines of a cell are counted separately" {
   row = "He manu nui.,\"he\nmanu\nnui\",\"He X\nX nui\"".replace("\n", each("\n", "\r\n"))
   desk = Desk(outline_from([row], [[0]]))
-  expect desk.flowed().contains("He manu nui. ‹He X› ‹X nui› ▲5")
+  expect desk.screen().flowed().contains("He manu nui. ‹He X› ‹X nui› ▲5")
 }
 
 test "a search narrows the pile, and minds macrons" {
@@ -398,15 +349,9 @@ test "the help and the hints fit a small terminal" {
   desk.press("?")
   expect desk.shows("‹new pattern›") and desk.shows("saved as you go")
   expect ["│ p plan", "│ e E excuse", "│ g switch", "│ R read"].all(
-    line => desk.flowed().contains(line)
+    line => desk.screen().flowed().contains(line)
   )
   expect desk.shows("Esc close")
-}
-
-fn Desk.press_any(edit self, choice: u8) {
-  events = @session.active_events()
-  @session.send_event(events[choice % events.size])
-  @press("")
 }
 
 test "whatever was done can be undone, and redone" (drawn: Drawn, choices: List<u8>) {
@@ -516,8 +461,6 @@ test "no keys or clicks make the screen panic or go stale, at any size" (
   }
 }
 
-fn desk_with(sentence: Sentence) -> Desk { Desk(Outline(Frozen.of([sentence]), "T")) }
-
 test "a line break in a sentence isn't drawn as a question mark" {
   tagged = ["he", "kurī", "ngeru"].map(name => samples.word(name))
   expect desk_with(Sentence("1", "He kurī\nHe ngeru", tagged)).shows("│He kurī He ngeru ")
@@ -542,21 +485,21 @@ test "every list shows a sentence's own words, however they're spaced" (spaces: 
   plan.insert(plan.end_of(0), 0)
   plan.set_limits(outline.Limits { new_per_sentence: 3 })
   var desk = Desk(plan, (120, 40))
-  expect desk.flowed().contains("a b c ‹d› ▲4") and desk.flowed().contains("a b c ? +1")
+  expect desk.screen().flowed().contains("a b c ‹d› ▲4")
+    and desk.screen().flowed().contains("a b c ? +1")
   desk.press("w\r")
-  expect desk.shows("Bridges (1)") and desk.flowed().contains("│ a b c ? +1 │")
+  expect desk.shows("Bridges (1)") and desk.screen().flowed().contains("│ a b c ? +1 │")
 }
-
-// The screen's text, with one space between its words.
-fn Desk.flowed(self) -> Text { @frame.text().words().list().join(" ") }
 
 test "a long sentence and its translation can be read to the end" {
   text = "I te ata nei ka haere mātou ko ōku hoa ki te tātahi ki te kohi pipi mā tō mātou kuia."
   meaning = "This morning my friends and I went down to the beach to gather pipi for our nanny."
   var desk = desk_with(Sentence("1", text, [samples.word("ata")], meaning))
   desk.press("a")
-  expect desk.flowed().contains("{text} {meaning} (1) New here: ata No tag matches: I, te,")
-  expect desk.flowed().contains("tō, mātou, kuia")
+  expect desk.screen()
+    .flowed()
+    .contains("{text} {meaning} (1) New here: ata No tag matches: I, te,")
+  expect desk.screen().flowed().contains("tō, mātou, kuia")
 }
 
 type WordCount = Int where 1 <= it <= 25
@@ -579,18 +522,12 @@ test "whatever is selected can be read whole on a small terminal" (
   var desk = Desk(plan)
   details = "{text} {meaning} (0) New here: {tags.listed(tagged)}"
   desk.press("a")
-  expect desk.flowed().contains(details)
+  expect desk.screen().flowed().contains(details)
   desk.press("w")
-  expect desk.flowed().contains(desk.app.warnings[0].explain(desk.app.course.value))
+  expect desk.screen().flowed().contains(desk.app.warnings[0].explain(desk.app.course.value))
   desk.press("\r")
-  expect desk.in_dialog().contains(details) and desk.shows("Enter add  Esc cancel")
+  expect desk.screen().in_dialog().contains(details) and desk.shows("Enter add  Esc cancel")
   expect desk.shows("2 sentences were left out for words with no tag.") == (left_out == 2)
-}
-
-// The text inside the open dialog, which has all but six columns on each side.
-fn Desk.in_dialog(self) -> Text {
-  rows = @frame.text().lines().map(line => line.char_list()).filter(row => row.size > 72)
-  rows.map(row => row[7..73].map(c => "{c}").join("")).join(" ").words().list().join(" ")
 }
 
 fn Desk.planned(self) -> List<Text> {
@@ -604,9 +541,11 @@ test "p shows a review plan, and Enter adds it as one change" {
   var desk = Desk(outline_with_animals(animal_rows))
   desk.press(each("", "++", "/poaka\r{escape}"))
   desk.press(each("{right}{right}p", "wp"))
-  expect desk.in_dialog().contains(
-    "kurī ngeru brings back kurī, ngeru manu ika brings back manu, ika Will stay overdue: kau, poaka"
-  )
+  expect desk.screen()
+    .in_dialog()
+    .contains(
+      "kurī ngeru brings back kurī, ngeru manu ika brings back manu, ika Will stay overdue: kau, poaka"
+    )
   expect desk.shows("2 sentences to add. 2 words will stay overdue.")
     and desk.shows("1 sentence was left out for words with no tag.")
   desk.press("\r")
@@ -641,7 +580,7 @@ const overlapping = ["kei te,kei te,", "te whare,te whare,", "Kei te whare,kei t
 test "a plan can use a sentence whose phrases overlap" {
   var desk = Desk(outline_from(overlapping, [[0, 1], [], []]))
   desk.press("<<a")
-  expect desk.flowed().contains("│Kei te whare ▲2") and not desk.shows("No tag matches")
+  expect desk.screen().flowed().contains("│Kei te whare ▲2") and not desk.shows("No tag matches")
   desk.press("{escape}{right}{right}p")
   expect desk.planned() == ["Kei te whare"] and desk.shows("Nothing will stay overdue.")
 }
@@ -700,7 +639,7 @@ test "a long plan can be read to its end on a small terminal, however long its s
   length = each(1, 25, 60)
   var desk = desk_with_long_plan(length), seen = Set<Text>()
   for _ in 0..70 {
-    for word in desk.in_dialog().replace("┃", " ").words() { seen.add(word) }
+    for word in desk.screen().in_dialog().replace("┃", " ").words() { seen.add(word) }
     expect desk.shows("1 sentence was left out") and desk.shows("x rule out  Esc cancel")
     desk.press(down)
   }
@@ -717,9 +656,9 @@ test "a long plan can be read to its end on a small terminal, however long its s
 test "x rules out the sentence that's selected, on any part of it, and nothing below the sentences" {
   var desk = desk_with_long_plan(60)
   all = desk.planned()
-  desk.press("\x1b[Fx")
+  desk.press("{end_key}x")
   expect desk.planned() == all
-  desk.press("\x1b[H{down}x")
+  desk.press("{home_key}{down}x")
   expect desk.planned() == all[1..]
 }
 
@@ -727,55 +666,41 @@ test "a plan shows a sentence's own words, however they're spaced" (space: Space
   rows = ["a b,a; b,", "\"a{space.written}b\",a; b,"]
   var desk = Desk(outline_from(rows.map(row => row[..]), [[0], [], []]))
   desk.press("<<{right}{right}p")
-  expect desk.in_dialog().contains("─ a b brings back a, b Enter add all")
-}
-
-// Takes these rows as the spreadsheet. In each, the first letter of the text is the id.
-fn Desk.correct(edit self, texts: [Str]) {
-  rows = texts.map(text => "{text.first_bytes(1)},{text},{text.replace(" ", ";")}\n")
-  @app.replace_collection(Frozen.of(collection.parse("id,sentence,words\n{rows.join("")}")))
-  @press("")
-}
-
-// There's one empty lesson, and these sentences are unused.
-fn desk_with_pile(texts: [Str]) -> Desk {
-  var desk = Desk(outline_of([""]))
-  desk.correct(texts)
-  desk
+  expect desk.screen().in_dialog().contains("─ a b brings back a, b Enter add all")
 }
 
 test "a spreadsheet that lacks a sentence of a lesson is refused" {
-  var desk = desk_with_pile(["ika", "kau"])
+  var desk = desk_with_pile(["1: ika", "2: kau"])
   desk.press("a\r\r")
-  expect desk.correct(["ika nui"]) fails app.MissingSentence { lesson: 1, id: "k" }
+  expect desk.correct(["1: ika nui"]) fails app.MissingSentence { lesson: 1, id: "2" }
   expect desk.lessons() == ["ika, kau"]
 }
 
 test "the selected unused sentence stays selected, or else its row does" {
-  var desk = desk_with_pile(["ika", "kau", "manu"])
+  var desk = desk_with_pile(["1: ika", "2: kau", "3: manu"])
   desk.press("a{down}")
-  desk.correct(["kau nui", "ika", "manu", "wai"])
+  desk.correct(["2: kau nui", "1: ika", "3: manu", "4: wai"])
   expect desk.pile()[desk.app.pile_row] == "kau nui" and desk.shows("New here: kau, nui")
-  desk.correct(["ika", "manu"])
+  desk.correct(["1: ika", "3: manu"])
   desk.press("\r")
   expect desk.lessons() == ["manu"]
 }
 
 test "the selected warning stays selected, and the outline's row does even if the warning goes" {
-  var desk = desk_with_pile(["a", "b", "c", "d"])
+  var desk = desk_with_pile(["1: a", "2: b", "3: c", "4: d"])
   desk.press("a\r\r\r\r")
-  desk.correct(["a w", "b x", "c y", "d z"])
+  desk.correct(["1: a w", "2: b x", "3: c y", "4: d z"])
   desk.press("w{down}")
-  desk.correct(["a", "b x", "c y", "d z"])
+  desk.correct(["1: a", "2: b x", "3: c y", "4: d z"])
   expect desk.shows("“b x” brings 2") and desk.shows("▸  b x")
-  desk.correct(["a", "b", "c y", "d z"])
+  desk.correct(["1: a", "2: b", "3: c y", "4: d z"])
   expect desk.shows("“c y” brings 2") and desk.shows("▸  b ")
 }
 
 test "undo leaves out a sentence that was deleted, says so, and goes on to earlier steps" {
-  var desk = desk_with_pile(["ika", "kau", "manu"])
+  var desk = desk_with_pile(["1: ika", "2: kau", "3: manu"])
   desk.press("a\r\r\r{escape}+{up}x")
-  desk.correct(["manu", "ika"])
+  desk.correct(["3: manu", "1: ika"])
   desk.app.mark_saved()
   desk.press("u")
   expect desk.shows("deleted from the spreadsheet. It stays out.") and desk.app.is_saved
@@ -789,11 +714,11 @@ test "undo leaves out a sentence that was deleted, says so, and goes on to earli
 }
 
 test "a row that's deleted and put back costs nothing that could be redone" {
-  var desk = desk_with_pile(["ika", "kau"])
+  var desk = desk_with_pile(["1: ika", "2: kau"])
   desk.press("a\r\ruu")
   desk.correct([])
   expect desk.shows("The spreadsheet has 0 sentences now.")
-  desk.correct(["kau", "ika nui"])
+  desk.correct(["2: kau", "1: ika nui"])
   desk.press("UU")
   expect desk.lessons() == ["ika nui, kau"] and not desk.shows("deleted")
 }
@@ -805,12 +730,12 @@ fn Desk.steps_to(edit self, key: Str, lesson: Str) {
 }
 
 test "once its row is back, each step that had a sentence has it again" {
-  var desk = desk_with_pile(["manu", "ika"])
+  var desk = desk_with_pile(["3: manu", "1: ika"])
   desk.press("a\r\ruu")
-  desk.correct(["ika"])
+  desk.correct(["1: ika"])
   desk.press("UU")
   expect desk.lessons() == ["ika"]
-  desk.correct(["manu", "ika"])
+  desk.correct(["3: manu", "1: ika"])
   expect desk.lessons() == ["ika"] and desk.pile() == ["manu"]
   desk.steps_to("u", "manu")
   desk.steps_to("u", "")
@@ -822,9 +747,9 @@ test "once its row is back, each step that had a sentence has it again" {
 
 // Taking manu out of the lesson has been undone, but its row was deleted first.
 fn desk_without_manu() -> Desk {
-  var desk = desk_with_pile(["manu", "ika", "kau"])
+  var desk = desk_with_pile(["3: manu", "1: ika", "2: kau"])
   desk.press("a\r\r{escape}{up}x")
-  desk.correct(["ika", "kau"])
+  desk.correct(["1: ika", "2: kau"])
   desk.press("u")
   expect desk.lessons() == ["ika"] and desk.shows("It stays out.")
   desk
@@ -832,7 +757,7 @@ fn desk_without_manu() -> Desk {
 
 test "a step that comes to nothing doesn't call a sentence deleted once its row is back" {
   var desk = desk_without_manu()
-  desk.correct(["manu", "ika", "kau"])
+  desk.correct(["3: manu", "1: ika", "2: kau"])
   desk.steps_to("U", "ika")
   desk.steps_to("u", "manu, ika")
   expect desk.shows("▸1. L1")
@@ -842,7 +767,7 @@ test "undoing a change that was made without a sentence gives back just what we 
   var desk = desk_without_manu()
   desk.press("{down}a\r")
   expect desk.lessons() == ["ika, kau"]
-  desk.correct(["manu", "ika", "kau"])
+  desk.correct(["3: manu", "1: ika", "2: kau"])
   desk.steps_to("u", "ika")
 
   // The steps from before that change had manu.
@@ -865,7 +790,7 @@ test "undo and redo leave out, and say so, just the sentences whose rows are mis
 ) {
   set_time_limit(120s)
   var rows: List<Text> = ["a", "b", "c"]
-  var desk = desk_with_pile(rows.map(row => row[..]))
+  var desk = desk_with_pile(["a: a", "b: b", "c: c"])
   var past = List<(List<Text>, List<Text>)>(), undone = List<(List<Text>, List<Text>)>()
   (back_three, on_three) = (List.filled(3, Move.undo), List.filled(3, Move.redo))
 
@@ -897,7 +822,8 @@ test "undo and redo leave out, and say so, just the sentences whose rows are mis
         name = ["a", "b", "c"][row]
         if shown.has(name) { continue }
         if rows.find(name) is some(at) { rows.remove(at) } else { rows.push(name) }
-        desk.correct(rows.map(text => text[..]))
+        written = rows.map(kept => "{kept}: {kept}")
+        desk.correct(written.map(text => text[..]))
         expect desk.first_lesson() == shown
       }
       :add => desk.press("a\r{escape}")
@@ -1004,7 +930,7 @@ test "the longest refusal can be read whole on a small terminal, beside any othe
   desk.app.refusal = reason
   desk.app.save_problem = each(none, some("the disk is full"))
   desk.press("")
-  expect desk.flowed().ends_with(reason)
+  expect desk.screen().flowed().ends_with(reason)
   expect desk.shows("Not saved") == (desk.app.save_problem is not none)
   desk.press(down)
   expect desk.shows("q quit") and not desk.shows("ingoa")
