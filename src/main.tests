@@ -1,51 +1,19 @@
 // These tests run the real main on a simulated machine, with a terminal of its own.
 import file_details
 import tasks
-import extra/tui
 import server/scenarios {
-  HostProcess, becomes_true, main_host, read_file, remove_file, run_command, start_command,
-  write_file,
+  HostProcess, becomes_true, main_host, read_file, remove_file, run_command, write_file,
 }
-import ./collection
-
-const spreadsheet = """
-  id,sentence,words
-  a,He kurī.,he; kurī
-  b,He ngeru.,he; ngeru
-  c,He keke.,he; keke
-  """
-
-fn with_course(scene: fn()) {
-  scenarios.run(main, autostart: false, files: [("course/sentences.csv", spreadsheet)], scene)
+import ./machine {
+  expect_refusal, no_patterns, open_course, open_with, press, quit, saved_ids, screen_of,
+  spreadsheet, with_course, write_outline, write_rows,
 }
-
-fn screen(program: HostProcess) -> Text {
-  var pane = tui.Pane.new(80, 24, 0)
-  _ = pane.push(program.terminal_output().bytes)
-  pane.frame(0).text()
-}
-
-// Types the keys, and waits for the screen to show the text.
-fn press(program: HostProcess, keys: Str, expected: Str) {
-  program.type_text(keys)
-  expect becomes_true(2s, () => screen(program).contains(expected))
-}
-
-fn open_course(arguments: Str = "course") -> HostProcess {
-  program = start_command(arguments, has_terminal: true)
-  press(program, "", "Unused")
-  program
-}
-
-fn quit(program: HostProcess) -> Int? {
-  program.type_text("q")
-  program.wait_for_exit(5s)
-}
+import ./screen { down, escape, right }
 
 test "it shows the collection, and q quits" with scenarios {
   with_course(() => {
     program = open_course()
-    expect screen(program).contains("He ngeru.") and quit(program) == 0
+    expect screen_of(program).shows("He ngeru.") and quit(program) == 0
   })
 }
 
@@ -55,11 +23,6 @@ test "Ctrl-C isn't a success" with scenarios {
     program.type_text("\x03")
     expect program.wait_for_exit(5s) == 130
   })
-}
-
-fn expect_refusal(arguments: Str, reason: Str) {
-  outcome = run_command(arguments)
-  expect outcome.exit_code == 1 and outcome.stderr.contains(reason)
 }
 
 test "it says why it can't start" with scenarios {
@@ -74,25 +37,13 @@ test "it says why it can't start" with scenarios {
   })
 }
 
-const no_patterns = "There's no patterns column, so only words are counted."
-
 test "the first screen says so if there's no patterns column, and not if it's blank"
     with scenarios {
   with_course(() => {
     heading = each("pattern", "patterns")
     write_file("course/sentences.csv", "id,sentence,words,{heading}\n1,He kurī.,he; kurī,\n")
-    expect screen(open_course()).contains(no_patterns) == (heading == "pattern")
+    expect screen_of(open_course()).shows(no_patterns) == (heading == "pattern")
   })
-}
-
-// The ids in a saved outline's first lesson.
-fn saved_ids(name: Str = "outline.json") -> Text {
-  contents = read_file("course/{name}") else return "no file"
-  (plan, _) = saved.decode(contents, Frozen.of(collection.parse(spreadsheet))) catch _ {
-    return "damaged"
-  }
-
-  plan.lessons[0].sentences.map(id => plan.collection[id].id).join(" ")
 }
 
 test "work is saved however the program ends, and is there next time" with scenarios {
@@ -111,7 +62,7 @@ test "work is saved however the program ends, and is there next time" with scena
 
     _ = program.wait_for_exit(10s)
     expect saved_ids() == "a b" and read_file("course/sentences.csv") == spreadsheet
-    expect screen(open_course()).contains("Unused (1)")
+    expect screen_of(open_course()).shows("Unused (1)")
   })
 }
 
@@ -120,7 +71,7 @@ test "teachers who work at the same time don't overwrite each other" with scenar
     teachers = [open_course(), open_course(), open_course()]
     for at, teacher in teachers { teacher.type_text("a" + "\r".repeat(at + 1)) }
     _ = tasks.sleep(2s)
-    expect teachers.count(teacher => screen(teacher).contains("someone else has changed")) == 2
+    expect teachers.count(teacher => screen_of(teacher).shows("someone else has changed")) == 2
     expect teachers.map(teacher => quit(teacher) else -1).sorted() == [0, 1, 1]
     files = ["outline.json", "copies/outline-1.json", "copies/outline-2.json"]
     expect files.map(name => saved_ids(name)).sorted() == ["a", "a b", "a b c"]
@@ -130,13 +81,8 @@ test "teachers who work at the same time don't overwrite each other" with scenar
 test "a word stays excused through corrections, while it's the same word" with scenarios {
   with_course(() => {
     rows = "id,sentence,words\n1,keke,TAG\n2,kēkē,kēkē\n3,keke,TAG\n"
-    lessons =
-      [`"1","2"`, "", "", `"3"`, "", ""].map(ids => `{"title":"T","sentences":[` + ids + "]}")
     write_file("course/sentences.csv", rows.replace("TAG", "keke"))
-    write_file(
-      "course/outline.json",
-      `{"limits":{"unused_lessons":1},"lessons":[` + lessons.join(",") + "]}",
-    )
+    write_outline(["1 2", "", "", "3", "", ""], [("unused_lessons", 1)])
     first = open_course()
     press(first, "weg", "Rests grow")
     expect quit(first) == 0
@@ -144,17 +90,17 @@ test "a word stays excused through corrections, while it's the same word" with s
     write_file("course/sentences.csv", rows.replace("TAG", "Keke"))
     second = open_course()
     expect ["Rests grow", "Warnings (1)", "3. overdue kēkē"].all(
-      text => screen(second).contains(text)
+      text => screen_of(second).shows(text)
     )
     expect quit(second) == 0
 
     write_file("course/sentences.csv", rows.replace("TAG", "keeke"))
     third = open_course()
     expect ["Warnings (2)", "3. overdue keeke", "3. overdue kēkē"].all(
-      text => screen(third).contains(text)
+      text => screen_of(third).shows(text)
     )
     press(third, "+E", "│ keke ")
-    press(third, "\x1b", "q quit")
+    press(third, escape, "q quit")
     expect quit(third) == 0
     expect read_file("course/outline.json") is some(contents) and contents.contains(`"keke"`)
   })
@@ -162,12 +108,7 @@ test "a word stays excused through corrections, while it's the same word" with s
 
 test "teachers who switch rests and excuse at the same time lose neither" with scenarios {
   with_course(() => {
-    empty = `{"title":"T","sentences":[]}`
-    write_file(
-      "course/outline.json",
-      `{"limits":{"new_per_sentence":2,"unused_lessons":1},"lessons":[{"title":"T","sentences":["c"]},`
-        + "{empty},{empty}]}",
-    )
+    write_outline(["c", "", ""], [("new_per_sentence", 2), ("unused_lessons", 1)])
     teachers = [open_course(), open_course()]
     teachers[0].type_text("g")
     teachers[1].type_text("we")
@@ -186,16 +127,14 @@ test "a full disk is reported, and the save is tried again" with scenarios {
     main_host().edit_disk(disk => disk.free_bytes = 0)
     press(program, "a\r", "Not saved")
     main_host().edit_disk(disk => disk.free_bytes = 1_000_000)
-    expect becomes_true(2s, () => not screen(program).contains("Not saved"))
+    expect becomes_true(2s, () => not screen_of(program).shows("Not saved"))
     expect saved_ids() == "a"
   })
 }
 
-const earlier_outline = `{"limits":{},"lessons":[{"title":"T","sentences":["c"]}]}`
-
 test "a crash or a power cut during a save leaves a whole outline" with scenarios {
   with_course(() => {
-    write_file("course/outline.json", earlier_outline)
+    write_outline(["c"])
     program = open_course()
     simulate(() => {
       program.type_text("a\r")
@@ -213,7 +152,7 @@ test "a crash or a power cut during a save leaves a whole outline" with scenario
 // A sync that fails after the rename leaves our own bytes in the file.
 test "saving goes on after any disk error, and no colleague is blamed" with scenarios {
   with_course(() => {
-    write_file("course/outline.json", earlier_outline)
+    write_outline(["c"])
     program = open_course()
     simulate(only: [:error], () => {
       program.type_text("a\r")
@@ -231,7 +170,7 @@ test "a colleague's save that follows a failed one isn't overwritten" with scena
     main_host().edit_disk(disk => disk.free_bytes = 0)
     press(program, "a\r", "Not saved")
     main_host().edit_disk(disk => disk.free_bytes = 1_000_000)
-    write_file("course/outline.json", earlier_outline)
+    write_outline(["c"])
     press(program, "\r", "someone else has changed")
     expect quit(program) == 1 and saved_ids() == "c" and saved_ids("copies/outline-1.json") == "a b"
   })
@@ -256,14 +195,11 @@ test "an outline that can't be read is left alone" with scenarios {
 
 test "--drop-missing takes out a sentence that was withdrawn" with scenarios {
   with_course(() => {
-    write_file(
-      "course/outline.json",
-      `{"limits":{},"lessons":[{"title":"T","sentences":["z","c"]}]}`,
-    )
+    write_outline(["z c"])
     expect_refusal("course", "lesson 1 has the sentence z")
     before = read_file("course/outline.json")
     program = open_course("course --drop-missing")
-    expect screen(program).contains("The old outline is in copies/outline-1.json")
+    expect screen_of(program).shows("The old outline is in copies/outline-1.json")
     expect quit(program) == 0 and saved_ids() == "c"
     expect read_file("course/copies/outline-1.json") == before
   })
@@ -282,27 +218,24 @@ test "patterns are counted or the first screen says not, beside any dropped sent
     rows = "\u{feff}{heading},id,sentence,words\nHe X,c,He keke.,he\npatterns,d,Āe.,āe\n"
     write_file("course/sentences.csv", rows.replace(",", each(",", ";", "\t")))
     drops = each(false, true)
-    write_file(
-      "course/outline.json",
-      earlier_outline.replace(`"c"`, if drops { `"z","c"` } else { `"c"` }),
-    )
+    write_outline([if drops { "z c" } else { "c" }])
     program = open_course("course --drop-missing")
 
     // The save that follows a drop mustn't clear either message.
     _ = tasks.sleep(1s)
-    first = screen(program)
-    expect first.contains("‹He X›") == is_ours and first.contains(no_patterns) == not is_ours
-    expect first.contains("dropped. The old outline is in copies/outline-1.json.") == drops
-    expect first.contains("q quit") == not drops
+    first = screen_of(program)
+    expect first.shows("‹He X›") == is_ours and first.shows(no_patterns) == not is_ours
+    expect first.shows("dropped. The old outline is in copies/outline-1.json.") == drops
+    expect first.shows("q quit") == not drops
     press(program, "w", "Enter find a bridge")
-    expect not screen(program).contains(no_patterns)
+    expect not screen_of(program).shows(no_patterns)
   })
 }
 
 test "--drop-missing drops nothing unless it can keep a copy" with scenarios {
   with_course(() => {
-    before = `{"limits":{},"lessons":[{"title":"T","sentences":["z","c"]}]}`
-    write_file("course/outline.json", before)
+    write_outline(["z c"])
+    before = read_file("course/outline.json")
     main_host().edit_disk(disk => disk.free_bytes = 0)
     expect_refusal("course --drop-missing", "can't keep a copy of the outline")
     expect read_file("course/outline.json") == before
@@ -353,9 +286,7 @@ test "no link in the course's folder lets it replace another file" with scenario
 
     // A colleague's save makes it write a copy too.
     _ = tasks.sleep(1s)
-    if not screen(program).contains("Not saved") {
-      write_file("course/outline.json", earlier_outline)
-    }
+    if not screen_of(program).shows("Not saved") { write_outline(["c"]) }
 
     program.type_text("\r")
     expect quit(program) == 1
@@ -367,7 +298,7 @@ test "no link in the course's folder lets it replace another file" with scenario
 
 // The colleague's program is stopped while it has its turn at outline.json.
 fn stuck_colleague() -> HostProcess {
-  write_file("course/outline.json", earlier_outline)
+  write_outline(["c"])
   colleague = open_course()
   scenarios.set_disk_fault(:slow(10m))
   colleague.type_text("nTheirs\r")
@@ -382,7 +313,7 @@ test "a colleague who is stuck in a save doesn't freeze our screen" with scenari
     _ = stuck_colleague()
     program = open_course()
     program.type_text("a\r")
-    expect becomes_true(10s, () => screen(program).contains("Not saved"))
+    expect becomes_true(10s, () => screen_of(program).shows("Not saved"))
     program.type_text("q")
     expect program.wait_for_exit(15s) == 1 and saved_ids("copies/outline-1.json") == "a c"
   })
@@ -426,7 +357,7 @@ test "work goes on while a colleague is stuck, and is saved once they've gone" w
     colleague = stuck_colleague()
     program = open_course()
     program.type_text("a\r")
-    expect becomes_true(10s, () => screen(program).contains("Not saved"))
+    expect becomes_true(10s, () => screen_of(program).shows("Not saved"))
     press(program, "\r", "Unused (0)")
     colleague.signal(:kill)
     expect becomes_true(1m, () => saved_ids() == "a b c") and quit(program) == 0
@@ -442,42 +373,20 @@ test "a disk that's merely slow still gets its saves" with scenarios {
   })
 }
 
-const down = "\x1b[B"
-
-fn write_rows(rows: Str) {
-  write_file("course/sentences.csv", "id,sentence,words,patterns\n{rows}")
-}
-
-// Each lesson is its ids as JSON has them. A word may rest for one lesson.
-fn open_with(rows: Str, lessons: [Str]) -> HostProcess {
-  write_rows(rows)
-  listed = lessons.map(ids => `{"title":"T","sentences":[` + ids + "]}").join(",")
-  write_file("course/outline.json", `{"limits":{"unused_lessons":1},"lessons":[` + listed + "]}")
-  open_course()
-}
-
-// The screen's text, with one space between its words.
-fn flowed(program: HostProcess) -> Text { screen(program).words().list().join(" ") }
-
-fn shows(program: HostProcess, texts: [Str]) -> Bool {
-  shown = flowed(program)
-  texts.all(text => shown.contains(text))
-}
-
 const mistyped = "1,kurī,kurī,\n2,Kuri nui,kuri; nui,\n"
 const corrected = "1,kurī,kurī,\n2,Kurī nui,kurī; nui,\n"
 
 test "R shows a correction on the same row, and isn't a change" with scenarios {
   with_course(() => {
-    program = open_with(mistyped, [`"1","2"`])
+    program = open_with(mistyped, ["1 2"])
     press(program, "{down}{down}", "New here: kuri, nui")
-    (before, outline_before) = (screen(program), read_file("course/outline.json"))
+    (before, outline_before) = (screen_of(program), read_file("course/outline.json"))
     write_rows(corrected)
     _ = tasks.sleep(1m)
-    expect screen(program) == before
+    expect screen_of(program) == before
     press(program, "R", "The spreadsheet has 2 sentences now.")
-    expect shows(program, ["▸ Kurī nui +1", "New here: nui", "Warnings (0)"])
-    expect not screen(program).contains(no_patterns)
+    expect screen_of(program).says(["▸ Kurī nui +1", "New here: nui", "Warnings (0)"])
+    expect not screen_of(program).shows(no_patterns)
     press(program, "u", "There's nothing to undo.")
     expect read_file("course/sheets.html") is none
     press(program, "s", "The sheets are in")
@@ -490,12 +399,13 @@ test "R shows a correction on the same row, and isn't a change" with scenarios {
 test "a plan can use a sentence once its tags are finished" with scenarios {
   with_course(() => {
     rows = "1,kau,kau,\n2,Hemi,Hemi,\n3,\"Kau, Hemi!\",TAGS,\n"
-    program = open_with(rows.replace("TAGS", "kau"), [`"1","2"`, "", ""])
-    keys = each("\x1b[C\x1b[Cp", "wp")
+    program = open_with(rows.replace("TAGS", "kau"), ["1 2", "", ""])
+    keys = each("{right}{right}p", "wp")
     press(program, keys, "No sentence would do. 1 sentence was left out for words with no tag.")
     write_rows(rows.replace("TAGS", "kau; Hemi"))
     press(program, "Rp", "Review plan for lesson 3")
-    expect shows(program, ["│ Kau, Hemi! │", "1 sentence to add. Nothing will stay overdue."])
+    expect screen_of(program)
+      .says(["│ Kau, Hemi! │", "1 sentence to add. Nothing will stay overdue."])
   })
 }
 
@@ -506,7 +416,7 @@ test "a search stays on, and narrows the new pile" with scenarios {
     press(program, "/manu\r", "Unused (1)")
     write_rows("{rows}3,manu nui,manu; nui,\n4,kau,kau,\n")
     press(program, "R", "The spreadsheet has 4 sentences now.")
-    expect shows(program, ["Unused (2)", "Only with “manu”", "│manu +1", "│manu nui ▲2"])
+    expect screen_of(program).says(["Unused (2)", "Only with “manu”", "│manu +1", "│manu nui ▲2"])
     press(program, down, "Enter add below ▸")
     press(program, "/\r", "Unused (4)")
   })
@@ -519,69 +429,71 @@ test "undo and redo never take a correction back, however the rows are sorted" w
     press(program, "u", "Unused (1)")
     write_rows(each("1,kurī,kurī,\n2,ngeru,ngeru,\n", "2,ngeru,ngeru,\n1,kurī,kurī,\n"))
     press(program, "RU", "Unused (0)")
-    rows = screen(program).lines()
+    rows = screen_of(program).text.lines()
     expect rows[3].starts_with("│   kurī") and rows[4].starts_with("│▸  ngeru")
     press(program, "uu", "Unused (2)")
-    expect shows(program, ["│kurī +1", "│ngeru +1"]) and not screen(program).contains("kuri")
+    expect screen_of(program).says(["│kurī +1", "│ngeru +1"])
+      and not screen_of(program).shows("kuri")
   })
 }
 
 test "a refused spreadsheet changes nothing, and R says why" with scenarios {
   with_course(() => {
-    program = open_with(mistyped, [`"1","2"`])
+    program = open_with(mistyped, ["1 2"])
     old_course = ["Kuri nui ▲2", "1. steep kuri, nui", "Unused (0)"]
     write_rows("{corrected}1,ika,ika,\n")
     press(program, "R", "sentences.csv: line 4 has the id 1, which an earlier sentence has")
-    expect shows(program, old_course)
+    expect screen_of(program).says(old_course)
     remove_file("course/sentences.csv")
     press(program, "R", "can't read the collection")
-    expect shows(program, old_course + ["no such file or folder"])
+    expect screen_of(program).says(old_course + ["no such file or folder"])
     write_file("course/sentences.csv", [u8(0xe2)])
     press(program, "R", "UTF-8")
-    expect shows(program, old_course + ["Save it as CSV UTF-8, to keep its macrons"])
+    expect screen_of(program).says(old_course + ["Save it as CSV UTF-8, to keep its macrons"])
     write_file("course/sentences.csv", "id,sentence,words\n2,Kurī nui,kurī; nui\n3,ika,ika\n")
     press(program, "R", "lesson 1 has the sentence 1, which isn't in the collection.")
-    expect shows(program, old_course + ["Put it back, or take it out of the lesson first"])
-    expect not screen(program).contains(no_patterns)
+    expect screen_of(program).says(old_course + ["Put it back, or take it out of the lesson first"])
+    expect not screen_of(program).shows(no_patterns)
     write_rows("{corrected}3,ika,ika,\n")
     press(program, "R", "The spreadsheet has 3 sentences now.")
-    expect shows(program, ["Warnings (0)", "│ika +1"]) and not shows(program, ["can't be used"])
+    expect screen_of(program).says(["Warnings (0)", "│ika +1"])
+      and not screen_of(program).says(["can't be used"])
   })
 }
 
 test "rests and excused words stay as they were set, and can still be undone" with scenarios {
   with_course(() => {
     rows = "1,keke,TAG,\n2,kēkē,kēkē,\n"
-    program = open_with(rows.replace("TAG", "keke"), [`"1","2"`, "", ""])
+    program = open_with(rows.replace("TAG", "keke"), ["1 2", "", ""])
     press(program, "weg", "Rests grow")
     write_rows(rows.replace("TAG", "Keke"))
     press(program, "R", "The spreadsheet has")
-    expect shows(program, ["Rests grow", "Warnings (1)", "3. overdue kēkē"])
+    expect screen_of(program).says(["Rests grow", "Warnings (1)", "3. overdue kēkē"])
     press(program, "uu", "Warnings (2)")
-    expect shows(program, ["Rests fixed", "3. overdue Keke", "3. overdue kēkē"])
+    expect screen_of(program).says(["Rests fixed", "3. overdue Keke", "3. overdue kēkē"])
   })
 }
 
 test "R in a title is a letter, and outside it says that the patterns column has gone"
     with scenarios {
   with_course(() => {
-    program = open_with("1,kurī,kurī,He X\n", [`"1"`])
+    program = open_with("1,kurī,kurī,He X\n", ["1"])
     write_file("course/sentences.csv", "id,sentence,words,notes\n1,kurī,kurī,He X\n")
     press(program, "rR\r", "1. TR")
-    expect shows(program, ["Warnings (1)"])
+    expect screen_of(program).says(["Warnings (1)"])
     press(program, "R", no_patterns)
-    expect shows(program, ["Warnings (0)", "The spreadsheet has 1 sentence now."])
+    expect screen_of(program).says(["Warnings (0)", "The spreadsheet has 1 sentence now."])
   })
 }
 
 test "R does nothing while any box is open" with scenarios {
   with_course(() => {
-    program = open_with("{mistyped}3,nui,nui,\n", [`"1","2"`, "", ""])
+    program = open_with("{mistyped}3,nui,nui,\n", ["1 2", "", ""])
     write_rows(corrected)
     box = each("?", "E", "/", "n", "{down}m", "w\r", "w{down}\r", "w{down}p")
     press(program, "{box}R", "Esc c")
-    press(program, "\x1b", "q quit")
-    expect shows(program, ["Kuri nui ▲2", "Unused (1)"])
+    press(program, escape, "q quit")
+    expect screen_of(program).says(["Kuri nui ▲2", "Unused (1)"])
   })
 }
 
@@ -602,13 +514,13 @@ test "R reads no colleague's outline, and work that's unsaved stays so" with sce
 test "a spreadsheet that has lost its macrons is refused, by R and at the start" with scenarios {
   with_course(() => {
     rows = "1,nā,nā,\n2,nō,nō,\n3,kākā,kākā,\n4,He aha tēnei?,he; aha; tēnei?,\n"
-    program = open_with(rows, [`"1","2","3","4"`])
-    expect shows(program, ["6 new"])
+    program = open_with(rows, ["1 2 3 4"])
+    expect screen_of(program).says(["6 new"])
     before = read_file("course/outline.json")
     write_rows(rows.replace("ā", "?").replace("ō", "?").replace("ē", "?"))
     reason = ["line 4 has the tag", "k?k", "macrons may have been lost", "as CSV UTF-8"]
     press(program, "R", "The spreadsheet can't be used")
-    expect shows(program, reason + ["6 new", "nā +1", "nō +1"]) and quit(program) == 0
+    expect screen_of(program).says(reason + ["6 new", "nā +1", "nō +1"]) and quit(program) == 0
 
     for part in reason { expect_refusal("course", part) }
     expect read_file("course/outline.json") == before
