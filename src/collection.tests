@@ -1,3 +1,10 @@
+import tasks
+import server/scenarios { read_file, write_file }
+import ./machine {
+  expect_refusal, no_patterns, open_course, open_with, press, quit, screen_of, with_course,
+  write_outline, write_rows,
+}
+
 test "columns are found by name, as a spreadsheet saves them" {
   sentences = parse(
     "\u{feff}Speaker,Notes, ID ,Sentence,Words,Patterns,Translation\r\n"
@@ -171,4 +178,57 @@ test "a spreadsheet is refused at its first word with ? before a letter, and for
 
   expect sentences.size == rows.size
   expect not rows.any(row => row.words.any(word => hides_a_vowel(word)))
+}
+
+test "the first screen says so if there's no patterns column, and not if it's blank"
+    with scenarios {
+  with_course(() => {
+    heading = each("pattern", "patterns")
+    write_file("course/sentences.csv", "id,sentence,words,{heading}\n1,He kurī.,he; kurī,\n")
+    expect screen_of(open_course()).shows(no_patterns) == (heading == "pattern")
+  })
+}
+
+test "patterns are counted or the first screen says not, beside any dropped sentences"
+    with scenarios {
+  with_course(() => {
+    (heading, is_ours) = each(
+      ("patterns", true),
+      (" PATTERNS\u{200b}", true),
+      ("Pattern", false),
+      ("sentence patterns", false),
+      ("", false),
+    )
+    rows = "\u{feff}{heading},id,sentence,words\nHe X,c,He keke.,he\npatterns,d,Āe.,āe\n"
+    write_file("course/sentences.csv", rows.replace(",", each(",", ";", "\t")))
+    drops = each(false, true)
+    write_outline([if drops { "z c" } else { "c" }])
+    program = open_course("course --drop-missing")
+
+    // The save that follows a drop mustn't clear either message.
+    _ = tasks.sleep(1s)
+    first = screen_of(program)
+    expect first.shows("‹He X›") == is_ours and first.shows(no_patterns) == not is_ours
+    expect first.shows("dropped. The old outline is in copies/outline-1.json.") == drops
+    expect first.shows("q quit") == not drops
+    press(program, "w", "Enter find a bridge")
+    expect not screen_of(program).shows(no_patterns)
+  })
+}
+
+test "a spreadsheet that has lost its macrons is refused, by R and at the start" with scenarios {
+  with_course(() => {
+    rows = "1,nā,nā,\n2,nō,nō,\n3,kākā,kākā,\n4,He aha tēnei?,he; aha; tēnei?,\n"
+    program = open_with(rows, ["1 2 3 4"])
+    expect screen_of(program).says(["6 new"])
+    before = read_file("course/outline.json")
+    write_rows(rows.replace("ā", "?").replace("ō", "?").replace("ē", "?"))
+    reason = ["line 4 has the tag", "k?k", "macrons may have been lost", "as CSV UTF-8"]
+    press(program, "R", "The spreadsheet can't be used")
+    expect screen_of(program).says(reason + ["6 new", "nā +1", "nō +1"]) and quit(program) == 0
+
+    for part in reason { expect_refusal("course", part) }
+    expect read_file("course/outline.json") == before
+      and read_file("course/copies/outline-1.json") is none
+  })
 }

@@ -1,4 +1,5 @@
-import ./samples { Drawn, lessons_of, names, outline_of, place }
+import ./desk { Desk }
+import ./samples { Drawn, names, outline_of, place }
 
 test "a word is new in the first sentence that has it, and only there" {
   course = Course(outline_of(["he keke keke, he kēkē #he", "", "he keke wai"]))
@@ -28,4 +29,11 @@ test "matches a learner who reads the course from the start" (drawn: Drawn) {
       expect course.new_count(id, place(at, position)) == fresh.size
     }
   }
+}
+
+test "the outline colors each word at its first appearance" {
+  desk = Desk(outline_of(["he keke", "he kēkē, keke kēkē"]))
+  expect desk.colored_beside("he keke") == "he keke"
+  expect desk.colored_beside("he kēkē") == "kēkē"
+  expect desk.shows("keke kēkē") and desk.colored_beside("keke kēkē") == ""
 }

@@ -37,15 +37,6 @@ test "it says why it can't start" with scenarios {
   })
 }
 
-test "the first screen says so if there's no patterns column, and not if it's blank"
-    with scenarios {
-  with_course(() => {
-    heading = each("pattern", "patterns")
-    write_file("course/sentences.csv", "id,sentence,words,{heading}\n1,He kurī.,he; kurī,\n")
-    expect screen_of(open_course()).shows(no_patterns) == (heading == "pattern")
-  })
-}
-
 test "work is saved however the program ends, and is there next time" with scenarios {
   with_course(() => {
     program = open_course()
@@ -205,33 +196,6 @@ test "--drop-missing takes out a sentence that was withdrawn" with scenarios {
   })
 }
 
-test "patterns are counted or the first screen says not, beside any dropped sentences"
-    with scenarios {
-  with_course(() => {
-    (heading, is_ours) = each(
-      ("patterns", true),
-      (" PATTERNS\u{200b}", true),
-      ("Pattern", false),
-      ("sentence patterns", false),
-      ("", false),
-    )
-    rows = "\u{feff}{heading},id,sentence,words\nHe X,c,He keke.,he\npatterns,d,Āe.,āe\n"
-    write_file("course/sentences.csv", rows.replace(",", each(",", ";", "\t")))
-    drops = each(false, true)
-    write_outline([if drops { "z c" } else { "c" }])
-    program = open_course("course --drop-missing")
-
-    // The save that follows a drop mustn't clear either message.
-    _ = tasks.sleep(1s)
-    first = screen_of(program)
-    expect first.shows("‹He X›") == is_ours and first.shows(no_patterns) == not is_ours
-    expect first.shows("dropped. The old outline is in copies/outline-1.json.") == drops
-    expect first.shows("q quit") == not drops
-    press(program, "w", "Enter find a bridge")
-    expect not screen_of(program).shows(no_patterns)
-  })
-}
-
 test "--drop-missing drops nothing unless it can keep a copy" with scenarios {
   with_course(() => {
     write_outline(["z c"])
@@ -246,18 +210,6 @@ test "an outline that can't be opened isn't taken for a new course" with scenari
   with_course(() => {
     write_file("course/outline.json/notes", "")
     expect_refusal("course", "can't read the outline")
-  })
-}
-
-test "s writes the sheets, or says that it couldn't" with scenarios {
-  with_course(() => {
-    program = open_course()
-    press(program, "a\rs", "The sheets are in")
-    main_host().edit_disk(disk => disk.free_bytes = 0)
-    press(program, "\rs", "The sheets weren't written")
-    expect read_file("course/sheets.html") is some(page)
-      and page.contains("<b>kurī</b>")
-      and not page.contains("ngeru")
   })
 }
 
@@ -508,22 +460,5 @@ test "R reads no colleague's outline, and work that's unsaved stays so" with sce
     for teacher in [ours, theirs] { press(teacher, "", "The spreadsheet has 4 sentences now.") }
     expect quit(theirs) == 0 and quit(ours) == 1
     expect saved_ids() == "a" and saved_ids("copies/outline-1.json") == "b"
-  })
-}
-
-test "a spreadsheet that has lost its macrons is refused, by R and at the start" with scenarios {
-  with_course(() => {
-    rows = "1,nā,nā,\n2,nō,nō,\n3,kākā,kākā,\n4,He aha tēnei?,he; aha; tēnei?,\n"
-    program = open_with(rows, ["1 2 3 4"])
-    expect screen_of(program).says(["6 new"])
-    before = read_file("course/outline.json")
-    write_rows(rows.replace("ā", "?").replace("ō", "?").replace("ē", "?"))
-    reason = ["line 4 has the tag", "k?k", "macrons may have been lost", "as CSV UTF-8"]
-    press(program, "R", "The spreadsheet can't be used")
-    expect screen_of(program).says(reason + ["6 new", "nā +1", "nō +1"]) and quit(program) == 0
-
-    for part in reason { expect_refusal("course", part) }
-    expect read_file("course/outline.json") == before
-      and read_file("course/copies/outline-1.json") is none
   })
 }

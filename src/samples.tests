@@ -122,3 +122,15 @@ pub fn outline_with_animals(unused: [Text]) -> Outline {
   built.set_limits(Limits { unused_lessons: 1 })
   built
 }
+
+// Rows with two phrases, and a sentence in which they overlap.
+pub const overlapping_rows = [
+  "kei te,kei te,",
+  "te whare,te whare,",
+  "Kei te whare,kei te; te whare,",
+]
+
+// "kupu0 kupu1 kupu2", for a text of any length.
+pub fn numbered(stem: Str, count: Size) -> Text {
+  List.filled_by(count, at => "{stem}{at}").join(" ")
+}

@@ -1,3 +1,5 @@
+import server/scenarios { main_host, read_file }
+import ./machine { open_course, press, with_course }
 import ./samples { Drawn, outline_from, outline_of, outline_with_hemi }
 
 // Reads back the list under this heading from each sheet of the finished page.
@@ -85,4 +87,16 @@ test "each sheet prints its own sentences in order, with a word in bold where it
 fn marked(name: Str, names: [Str], known: Set<Text>) -> Text {
   bare = name.trim_prefix("#")
   if names.has(bare) and not known.has(bare) { name.replace(bare, "<b>{bare}</b>") } else { name }
+}
+
+test "s writes the sheets, or says that it couldn't" with scenarios {
+  with_course(() => {
+    program = open_course()
+    press(program, "a\rs", "The sheets are in")
+    main_host().edit_disk(disk => disk.free_bytes = 0)
+    press(program, "\rs", "The sheets weren't written")
+    expect read_file("course/sheets.html") is some(page)
+      and page.contains("<b>kurī</b>")
+      and not page.contains("ngeru")
+  })
 }

@@ -1,3 +1,6 @@
+import ./desk { Desk }
+import ./samples { outline_from }
+
 table Vowel | short: Str | long: Str | capital_long: Str {
   a         | "a"        | "ā"       | "Ā"
   e         | "e"        | "ē"       | "Ē"
@@ -231,4 +234,16 @@ test "a line break separates just where a semicolon would, whatever the brackets
   cell = picks.map(pick => ["he", "kī", " ", ",", ";", "(", ")"][pick % 7]).join("")
   expect split(kind, cell.replace(";", "\n")).map(spelling => spelling.replace("\n", ";"))
     == split(kind, cell).map(spelling => copy spelling)
+}
+
+test "a full stop in a tag doesn't make a later sentence steep" {
+  rows = ["He kurī tēnei.,he; kurī; tēnei.,", "He ngeru tēnei?,he; ngeru; tēnei ?!,"]
+  screen = Desk(outline_from(rows, [[0], [1]])).screen().flowed()
+  expect screen.contains("He kurī tēnei. ▲3") and screen.contains("He ngeru tēnei? +1")
+}
+
+test "tags on separate lines of a cell are counted separately" {
+  row = "He manu nui.,\"he\nmanu\nnui\",\"He X\nX nui\"".replace("\n", each("\n", "\r\n"))
+  desk = Desk(outline_from([row], [[0]]))
+  expect desk.screen().flowed().contains("He manu nui. ‹He X› ‹X nui› ▲5")
 }

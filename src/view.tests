@@ -2,20 +2,13 @@ import ./collection { Sentence }
 import ./course { Course }
 import ./desk { Desk, desk_with, desk_with_pile }
 import ./outline { Outline }
-import ./screen { down, end_key, escape, home_key, left, right, up }
-import ./saved
-import ./sheets
 import ./samples {
-  Drawn, Few, animal_rows, lessons_of, outline_from, outline_of, outline_with_animals,
-  outline_with_hemi,
+  Drawn, Few, animal_rows, lessons_of, numbered, outline_from, outline_of, outline_with_animals,
+  outline_with_hemi, overlapping_rows,
 }
-
-test "the outline colors each word at its first appearance" {
-  desk = Desk(outline_of(["he keke", "he kēkē, keke kēkē"]))
-  expect desk.colored_beside("he keke") == "he keke"
-  expect desk.colored_beside("he kēkē") == "kēkē"
-  expect desk.shows("keke kēkē") and desk.colored_beside("keke kēkē") == ""
-}
+import ./saved
+import ./screen { down, end_key, escape, home_key, left, right, up }
+import ./sheets
 
 test "the pile is colored and sorted for the place that's selected" {
   var desk = Desk(outline_of(["he kurī pai"], unused: "te wai, he kurī nui"))
@@ -284,52 +277,11 @@ test "a tag with a hyphen inside doesn't let separate words slip into a bridge" 
   expect desk.bridges() == ["Kite-a Mere"] and desk.shows("1 sentence was left out")
 }
 
-// The last sentence of the lessons, with [] around what's green. Its sheet has just that in bold.
-fn last_marked(rows: [Str], lessons: [List<Size>]) -> Text {
-  var desk = Desk(outline_from(rows, lessons))
-  desk.press("{end_key}")
-
-  // The details are just below the panels.
-  details = desk.frame.runs()[19]
-  green = details.map(run => if run.style.color is :green { "[{run.text}]" } else { run.text })
-  printed = sheets.page(desk.app.course.value).text().split_text(`<p lang="mi">`).list()
-  bold = printed[printed.size - 1].cut_text("</p>").0.replace("<b>", "[").replace("</b>", "]")
-  expect green.join("").trim() == bold
-  bold
-}
-
-test "an ending or a prefix is colored apart from the word that's spelled like it" {
-  both = "Kite-a a Mere,{each("kite; a; Mere; -a", "kite; -a; Mere; a")},"
-  rows = ["kite,kite,", "Mere,Mere,", "Kite-a,kite; -a,", "a,a,", both]
-  expect last_marked(rows, [[0, 1, 2], [4]]) == "Kite-a [a] Mere"
-  expect last_marked(rows, [[0, 1, 3], [4]]) == "Kite-[a] a Mere"
-  expect last_marked(["kai-,kai-,", "mahi,mahi,", "Kai-mahi kai,kai; kai-; mahi,"], [[0, 1, 2]])
-    == "Kai-mahi [kai]"
-}
-
 test "a sentence that's no bridge can be added by hand, and then goes by its tags" {
   var desk = Desk(outline_with_hemi())
   desk.press("{right}{right}a{down}{down}\r")
   expect desk.lessons() == ["Kurī!", "", "Hemi, HEMI, he kurī!"]
   expect desk.screen().flowed().contains("Hemi, HEMI, he kurī! ? +1") and desk.shows("Warnings (0)")
-}
-
-test "a macron that's missing from a tag is pointed out" {
-  var desk = Desk(Outline(Frozen.of([Sentence("1", "Kēkē.", [samples.word("keke")])]), "T"))
-  desk.press("a")
-  expect desk.shows("? +1") and desk.shows("No tag matches: Kēkē")
-}
-
-test "a full stop in a tag doesn't make a later sentence steep" {
-  rows = ["He kurī tēnei.,he; kurī; tēnei.,", "He ngeru tēnei?,he; ngeru; tēnei ?!,"]
-  screen = Desk(outline_from(rows, [[0], [1]])).screen().flowed()
-  expect screen.contains("He kurī tēnei. ▲3") and screen.contains("He ngeru tēnei? +1")
-}
-
-test "tags on separate lines of a cell are counted separately" {
-  row = "He manu nui.,\"he\nmanu\nnui\",\"He X\nX nui\"".replace("\n", each("\n", "\r\n"))
-  desk = Desk(outline_from([row], [[0]]))
-  expect desk.screen().flowed().contains("He manu nui. ‹He X› ‹X nui› ▲5")
 }
 
 test "a search narrows the pile, and minds macrons" {
@@ -504,8 +456,6 @@ test "a long sentence and its translation can be read to the end" {
 
 type WordCount = Int where 1 <= it <= 25
 
-fn numbered(stem: Str, count: Size) -> Text { List.filled_by(count, at => "{stem}{at}").join(" ") }
-
 test "whatever is selected can be read whole on a small terminal" (
   length: WordCount,
   translated: WordCount,
@@ -575,20 +525,12 @@ test "a plan that's ruled out to the last sentence stays open, so x removes noth
   expect desk.shows("There's nothing to undo.") and desk.overdue() == all_animals
 }
 
-const overlapping = ["kei te,kei te,", "te whare,te whare,", "Kei te whare,kei te; te whare,"]
-
 test "a plan can use a sentence whose phrases overlap" {
-  var desk = Desk(outline_from(overlapping, [[0, 1], [], []]))
+  var desk = Desk(outline_from(overlapping_rows, [[0, 1], [], []]))
   desk.press("<<a")
   expect desk.screen().flowed().contains("│Kei te whare ▲2") and not desk.shows("No tag matches")
   desk.press("{escape}{right}{right}p")
   expect desk.planned() == ["Kei te whare"] and desk.shows("Nothing will stay overdue.")
-}
-
-test "a word that two phrases share is green and bold if either is new" {
-  expect last_marked(overlapping, [[0, 2]]) == "Kei [te whare]"
-  expect last_marked(overlapping, [[1, 2]]) == "[Kei te] whare"
-  expect last_marked(overlapping, [[2]]) == "[Kei te whare]"
 }
 
 test "a plan leaves excused words alone" {

@@ -1,5 +1,9 @@
+import ./desk { Desk }
+import ./outline { Outline }
 import ./paint
-import ./samples { word }
+import ./samples { outline_from, overlapping_rows, word }
+import ./screen { end_key }
+import ./sheets
 
 // Puts [] around tagged words, and ? after untagged ones.
 fn marked(text: Str, tagged: [Str]) -> Text {
@@ -165,3 +169,38 @@ test "every tag has its words, unless they lie wholly inside a longer one" (
 }
 
 fn as_green(text: Str) -> Text { text.upper_ascii().replace(" ", "_") }
+
+test "a macron that's missing from a tag is pointed out" {
+  var desk = Desk(Outline(Frozen.of([Sentence("1", "Kēkē.", [samples.word("keke")])]), "T"))
+  desk.press("a")
+  expect desk.shows("? +1") and desk.shows("No tag matches: Kēkē")
+}
+
+// The last sentence of the lessons, with [] around what's green. Its sheet has just that in bold.
+fn last_marked(rows: [Str], lessons: [List<Size>]) -> Text {
+  var desk = Desk(outline_from(rows, lessons))
+  desk.press("{end_key}")
+
+  // The details are just below the panels.
+  details = desk.frame.runs()[19]
+  green = details.map(run => if run.style.color is :green { "[{run.text}]" } else { run.text })
+  printed = sheets.page(desk.app.course.value).text().split_text(`<p lang="mi">`).list()
+  bold = printed[printed.size - 1].cut_text("</p>").0.replace("<b>", "[").replace("</b>", "]")
+  expect green.join("").trim() == bold
+  bold
+}
+
+test "an ending or a prefix is colored apart from the word that's spelled like it" {
+  both = "Kite-a a Mere,{each("kite; a; Mere; -a", "kite; -a; Mere; a")},"
+  rows = ["kite,kite,", "Mere,Mere,", "Kite-a,kite; -a,", "a,a,", both]
+  expect last_marked(rows, [[0, 1, 2], [4]]) == "Kite-a [a] Mere"
+  expect last_marked(rows, [[0, 1, 3], [4]]) == "Kite-[a] a Mere"
+  expect last_marked(["kai-,kai-,", "mahi,mahi,", "Kai-mahi kai,kai; kai-; mahi,"], [[0, 1, 2]])
+    == "Kai-mahi [kai]"
+}
+
+test "a word that two phrases share is green and bold if either is new" {
+  expect last_marked(overlapping_rows, [[0, 2]]) == "Kei [te whare]"
+  expect last_marked(overlapping_rows, [[1, 2]]) == "[Kei te] whare"
+  expect last_marked(overlapping_rows, [[2]]) == "[Kei te whare]"
+}
