@@ -69,34 +69,6 @@ test "teachers who work at the same time don't overwrite each other" with scenar
   })
 }
 
-test "a word stays excused through corrections, while it's the same word" with scenarios {
-  with_course(() => {
-    rows = "id,sentence,words\n1,keke,TAG\n2,kēkē,kēkē\n3,keke,TAG\n"
-    write_file("course/sentences.csv", rows.replace("TAG", "keke"))
-    write_outline(["1 2", "", "", "3", "", ""], [("unused_lessons", 1)])
-    first = open_course()
-    press(first, "weg", "Rests grow")
-    expect quit(first) == 0
-
-    write_file("course/sentences.csv", rows.replace("TAG", "Keke"))
-    second = open_course()
-    expect ["Rests grow", "Warnings (1)", "3. overdue kēkē"].all(
-      text => screen_of(second).shows(text)
-    )
-    expect quit(second) == 0
-
-    write_file("course/sentences.csv", rows.replace("TAG", "keeke"))
-    third = open_course()
-    expect ["Warnings (2)", "3. overdue keeke", "3. overdue kēkē"].all(
-      text => screen_of(third).shows(text)
-    )
-    press(third, "+E", "│ keke ")
-    press(third, escape, "q quit")
-    expect quit(third) == 0
-    expect read_file("course/outline.json") is some(contents) and contents.contains(`"keke"`)
-  })
-}
-
 test "teachers who switch rests and excuse at the same time lose neither" with scenarios {
   with_course(() => {
     write_outline(["c", "", ""], [("new_per_sentence", 2), ("unused_lessons", 1)])

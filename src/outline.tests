@@ -1,4 +1,6 @@
+import ./desk { Desk }
 import ./samples { lessons_of, outline_of, place }
+import ./screen { down, escape, left, right, up }
 
 test "sentences go between the pile and the lessons" {
   var plan = outline_of(["a, b", "c"], unused: "d, e")
@@ -26,4 +28,74 @@ test "lessons keep their sentences, until they're removed" {
   expect lessons_of(plan) == ["c", "", "a, b"]
   plan.remove_lesson(2)
   expect lessons_of(plan) == ["c", ""] and plan.unused() == [0, 1]
+}
+
+test "a sentence moves through the lessons, and the colors follow" {
+  var desk = Desk(outline_of(["he kurī, he wai", "", "te wai"]))
+  desk.press("{down}j")
+  expect desk.lessons() == ["he wai, he kurī", "", "te wai"]
+  expect desk.colored_beside("he wai") == "he wai" and desk.colored_beside("he kurī") == "kurī"
+  desk.press("j")
+  expect desk.lessons() == ["he wai", "he kurī", "te wai"]
+  desk.press("jjjj")
+  expect desk.lessons() == ["he wai", "", "te wai, he kurī"]
+  desk.press("kkkkkkk")
+  expect desk.lessons() == ["he kurī, he wai", "", "te wai"]
+}
+
+test "m sends a sentence to the end of any lesson" {
+  var desk = Desk(outline_of(["a, b", "c", "d"]))
+  desk.press("{down}m\r")
+  expect desk.lessons() == ["b, a", "c", "d"]
+  desk.press("m{down}{down}\r")
+  expect desk.lessons() == ["b", "c", "d, a"]
+  desk.press("m{escape}{left}{left}{down}x")
+  expect desk.lessons() == ["b", "", "d, a"]
+}
+
+test "lessons are added, renamed, moved and removed" {
+  var desk = Desk(outline_of(["a", "b"]))
+  desk.press("nNgā kai q\rk{right}r\x15Mihi\rn \r")
+  expect desk.app.outline().lessons.map(lesson => lesson.title)
+    == ["Ngā kai q", "Mihi", "Untitled", "L2"]
+  desk.press("xxx")
+  expect desk.lessons() == [""] and desk.pile() == ["a", "b"]
+  desk.press("x")
+  expect desk.shows("The only lesson can't be removed.")
+  desk.press(down)
+  expect desk.shows("q quit")
+}
+
+table Key   | typed: Str {
+  go_up     | up
+  go_down   | down
+  move_up   | "k"
+  move_down | "j"
+  remove    | "x"
+}
+
+type Keys = List<Key> where it.size <= 30
+
+// The model is the outline's rows from the top, with "#" for a lesson's heading.
+test "keys move and remove sentences as they would rows in a plain list" (keys: Keys) {
+  set_time_limit(120s)
+  var desk = Desk(outline_of(["a, b", "", "c, d, e"]))
+  var rows: List<Text> = ["#", "a", "b", "#", "#", "c", "d", "e"], at = 2
+  desk.press("{down}{down}")
+  for key in keys {
+    // On a heading, j, k and x act on the whole lesson.
+    if rows[at] == "#" and key is :move_up | :move_down | :remove { continue }
+    desk.press(key.typed)
+    was = at
+    at = match key {
+      :go_up | :remove => max(at - 1, 0)
+      :move_up => max(at - 1, 1)
+      :go_down | :move_down => min(at + 1, rows.size - 1)
+    }
+
+    if key is :move_up | :move_down { rows.swap(was, at) }
+    if key is :remove { rows.remove(was) }
+    expect desk.lessons() == rows[1..].split_where(row => row == "#").map(texts => texts.join(", "))
+    expect desk.app.row_of(desk.app.cursor) == at
+  }
 }

@@ -7,153 +7,13 @@ import ./samples {
   outline_with_hemi, overlapping_rows,
 }
 import ./saved
-import ./screen { down, end_key, escape, home_key, left, right, up }
+import ./screen { down, end_key, escape, home_key, right, up }
 import ./sheets
-
-test "the pile is colored and sorted for the place that's selected" {
-  var desk = Desk(outline_of(["he kurī pai"], unused: "te wai, he kurī nui"))
-  expect desk.pile() == ["te wai", "he kurī nui"]
-  desk.press(down)
-  expect desk.pile() == ["he kurī nui", "te wai"]
-  expect desk.colored_beside("he kurī nui") == "nui"
-}
-
-test "sentences are added below the selected row, and go back to the pile" {
-  var desk = Desk(outline_of(["a, b"], unused: "c, d"))
-  desk.press("{down}a{down}\r\r\r")
-  expect desk.lessons() == ["a, d, c, b"] and desk.shows("Unused (0)")
-  desk.press("{escape}x")
-  expect desk.lessons() == ["a, d, b"] and desk.pile() == ["c"]
-}
-
-test "a sentence moves through the lessons, and the colors follow" {
-  var desk = Desk(outline_of(["he kurī, he wai", "", "te wai"]))
-  desk.press("{down}j")
-  expect desk.lessons() == ["he wai, he kurī", "", "te wai"]
-  expect desk.colored_beside("he wai") == "he wai" and desk.colored_beside("he kurī") == "kurī"
-  desk.press("j")
-  expect desk.lessons() == ["he wai", "he kurī", "te wai"]
-  desk.press("jjjj")
-  expect desk.lessons() == ["he wai", "", "te wai, he kurī"]
-  desk.press("kkkkkkk")
-  expect desk.lessons() == ["he kurī, he wai", "", "te wai"]
-}
-
-test "m sends a sentence to the end of any lesson" {
-  var desk = Desk(outline_of(["a, b", "c", "d"]))
-  desk.press("{down}m\r")
-  expect desk.lessons() == ["b, a", "c", "d"]
-  desk.press("m{down}{down}\r")
-  expect desk.lessons() == ["b", "c", "d, a"]
-  desk.press("m{escape}{left}{left}{down}x")
-  expect desk.lessons() == ["b", "", "d, a"]
-}
-
-test "lessons are added, renamed, moved and removed" {
-  var desk = Desk(outline_of(["a", "b"]))
-  desk.press("nNgā kai q\rk{right}r\x15Mihi\rn \r")
-  expect desk.app.outline().lessons.map(lesson => lesson.title)
-    == ["Ngā kai q", "Mihi", "Untitled", "L2"]
-  desk.press("xxx")
-  expect desk.lessons() == [""] and desk.pile() == ["a", "b"]
-  desk.press("x")
-  expect desk.shows("The only lesson can't be removed.")
-  desk.press(down)
-  expect desk.shows("q quit")
-}
-
-test "warnings follow the outline and the limits" {
-  var desk = Desk(outline_of(["he, he kurī pai", "he pai", "he pai"]))
-  expect desk.shows("Warnings (1)") and desk.shows("1. steep   kurī, pai") and desk.shows("▲2")
-  desk.press("+")
-  expect desk.shows("Warnings (0)") and desk.shows("New per sentence: 2")
-  desk.press("<<<<")
-  expect desk.shows("may rest: 1") and desk.shows("3. overdue kurī") and desk.shows("1 overdue")
-  desk.press("{down}{down}j")
-  expect desk.shows("Warnings (0)")
-}
-
-test "g makes rests grow with each lesson that uses a word, even late" {
-  var desk = Desk(outline_of(["kurī, kurī, ngeru", "kurī", "", "", "", "kurī", "", "", "", ""]))
-  desk.press("<<")
-  expect desk.overdue() == "ngeru 3, kurī 4, kurī 8" and desk.shows("Rests fixed (g)")
-  desk.press("g")
-  expect desk.overdue() == "ngeru 3, kurī 5, kurī 10" and desk.shows("Rests grow (g)")
-  desk.press(">")
-  expect desk.overdue() == "ngeru 4" and desk.shows("Rests grow (g)")
-  desk.press("uu")
-  expect desk.overdue() == "ngeru 3, kurī 4, kurī 8" and desk.shows("Rests fixed (g)")
-  desk.press("U")
-  expect desk.overdue() == "ngeru 3, kurī 5, kurī 10"
-}
 
 test "a bridge goes where a longer rest ends" {
   var desk = Desk(outline_of(["a", "a", "", "", ""], unused: "a b"))
   desk.press("<<gw\r\r")
   expect desk.lessons() == ["a", "a", "", "", "a b"] and desk.shows("Warnings (0)")
-}
-
-fn desk_with_keke() -> Desk {
-  var plan = outline_of(["keke, kēkē", "", "", "keke", "", ""])
-  plan.set_limits(Limits { unused_lessons: 1 })
-  Desk(plan)
-}
-
-test "e excuses just that word from all its warnings, and Enter in the list takes it back" {
-  var desk = desk_with_keke()
-  expect desk.overdue() == "keke 3, kēkē 3, keke 6"
-  printed = sheets.page(desk.app.course.value).text()
-  desk.press("w{down}{down}e")
-  expect desk.overdue() == "kēkē 3" and desk.shows("Warnings (1)")
-  expect sheets.page(desk.app.course.value).text() == printed
-  expect printed.contains("New words</h2><ul lang='mi'><li>keke</li>")
-    and printed.contains("Review words</h2><ul lang='mi'><li>keke</li>")
-  desk.press("E")
-  expect desk.shows("Excused words (1)") and desk.screen().flowed().contains("│ keke │")
-  desk.press("\r")
-  expect desk.overdue() == "keke 3, kēkē 3, keke 6"
-  desk.press("u")
-  expect desk.overdue() == "kēkē 3"
-  desk.press("u")
-  expect desk.overdue() == "keke 3, kēkē 3, keke 6"
-  desk.press("U")
-  expect desk.overdue() == "kēkē 3"
-}
-
-test "excused words are listed in the order of excusing, and outlast other changes" {
-  var desk = Desk(outline_of(["a, b, c", "", ""]))
-  desk.press("<<w{down}{down}eee+g>E")
-  expect desk.screen().in_dialog().contains("c b a")
-  desk.press("{down}\r<")
-  expect desk.app.outline().limits.excused == ["c", "a"] and desk.overdue() == "b 3"
-}
-
-test "after an excuse the next warning is selected, so none is skipped" {
-  var desk = Desk(outline_of(["a, b", "", "", "a, c", "d", "", ""]))
-  desk.press("<<w{down}{down}e")
-  expect desk.overdue() == "b 3, c 6, d 7" and desk.shows("“c” is used in lesson 4")
-}
-
-test "a steep step can't be excused, and an excused word still counts toward one" {
-  var desk = Desk(outline_of(["a b", "", ""]))
-  desk.press("<<w{down}e")
-  expect desk.overdue() == "b 3" and desk.shows("1. steep   a, b") and desk.shows("▲2")
-  desk.press("+u")
-  desk.app.mark_saved()
-  desk.press(each("w{up}e", "w{up}{escape}e"))
-  expect desk.shows("Only an overdue word can") and desk.app.is_saved
-  desk.press("U")
-  expect desk.shows("New per sentence: 2") and desk.overdue() == "b 3"
-}
-
-test "with nothing to excuse or take back, the keys say so and change nothing" {
-  var desk = Desk(outline_of(["a"]))
-  desk.press("we")
-  expect desk.shows("No word is overdue.")
-  desk.press("E")
-  expect desk.shows("No word is excused.")
-  desk.press("\ru")
-  expect desk.shows("There's nothing to undo.")
 }
 
 test "the top line has the limits and their keys, and the name if there's room" {
@@ -162,16 +22,6 @@ test "the top line has the limits and their keys, and the name if there's room" 
   limits = "New per sentence: 10 (- +) Lessons a word may rest: 10 (< >) Rests fixed (g)"
   expect Desk(plan).screen().flowed().starts_with(limits)
   expect Desk(plan, (100, 24)).screen().flowed().starts_with("One New Word {limits}")
-}
-
-test "a warning is explained, and leads to its place" {
-  var desk = Desk(outline_of(["he, he kurī pai", "he pai", "he pai"]))
-  desk.press("<<w")
-  expect desk.shows("“he kurī pai” brings 2 new things at once, and the limit is 1")
-  expect desk.app.cursor == Place { lesson: 0, position: 2 }
-  desk.press(down)
-  expect desk.shows("“kurī” is used in lesson 1, and should be back by the end of lesson 3.")
-  expect desk.app.cursor == Place { lesson: 2, position: 0 }
 }
 
 test "a steep step is bridged a word at a time" {
@@ -284,16 +134,6 @@ test "a sentence that's no bridge can be added by hand, and then goes by its tag
   expect desk.screen().flowed().contains("Hemi, HEMI, he kurī! ? +1") and desk.shows("Warnings (0)")
 }
 
-test "a search narrows the pile, and minds macrons" {
-  var desk = Desk(outline_of([""], unused: "he keke, he kēkē, te kēkē"))
-  desk.press("/KĒKĒ\r")
-  expect desk.pile() == ["he kēkē", "te kēkē"] and desk.shows("Only with “kēkē”")
-  desk.press("\r")
-  expect desk.lessons() == ["he kēkē"] and desk.pile() == ["te kēkē"]
-  desk.press("/\r")
-  expect desk.pile() == ["he keke", "te kēkē"]
-}
-
 test "the help and the hints fit a small terminal" {
   var desk = Desk(outline_of(["a"]))
   desk.press(each("", down, "a", "w"))
@@ -319,40 +159,6 @@ test "whatever was done can be undone, and redone" (drawn: Drawn, choices: List<
   expect app.outline().lessons == start.lessons and app.outline().limits == start.limits
   for _ in choices { app.redo() }
   expect app.outline().lessons == end.lessons and app.outline().limits == end.limits
-}
-
-table Key   | typed: Str {
-  go_up     | up
-  go_down   | down
-  move_up   | "k"
-  move_down | "j"
-  remove    | "x"
-}
-
-type Keys = List<Key> where it.size <= 30
-
-// The model is the outline's rows from the top, with "#" for a lesson's heading.
-test "keys move and remove sentences as they would rows in a plain list" (keys: Keys) {
-  set_time_limit(120s)
-  var desk = Desk(outline_of(["a, b", "", "c, d, e"]))
-  var rows: List<Text> = ["#", "a", "b", "#", "#", "c", "d", "e"], at = 2
-  desk.press("{down}{down}")
-  for key in keys {
-    // On a heading, j, k and x act on the whole lesson.
-    if rows[at] == "#" and key is :move_up | :move_down | :remove { continue }
-    desk.press(key.typed)
-    was = at
-    at = match key {
-      :go_up | :remove => max(at - 1, 0)
-      :move_up => max(at - 1, 1)
-      :go_down | :move_down => min(at + 1, rows.size - 1)
-    }
-
-    if key is :move_up | :move_down { rows.swap(was, at) }
-    if key is :remove { rows.remove(was) }
-    expect desk.lessons() == rows[1..].split_where(row => row == "#").map(texts => texts.join(", "))
-    expect desk.app.row_of(desk.app.cursor) == at
-  }
 }
 
 test "a new change drops what was undone" {

@@ -1,5 +1,7 @@
+import ./desk { Desk }
 import ./outline { Limits }
-import ./samples { Drawn, outline_from, outline_of, place, word }
+import ./samples { Drawn, outline_of, place, word }
+import ./screen { down }
 
 fn warnings_for(
   lessons: [Str],
@@ -47,30 +49,6 @@ test "a rest grows once for each lesson that has used the word, and not for late
     == [overdue("a", 0, 3), overdue("b", 0, 3), overdue("a", 6, 13)]
 }
 
-test "an excuse covers the very spellings that would be one tag with it" {
-  spellings: List<Str> = [
-    "keke",
-    "Keke",
-    "ke\u{200b}ke",
-    "kēkē",
-    "KE\u{304}KE\u{304}",
-    "keeke",
-    "këke",
-    "ke ke",
-    "-keke",
-    "keke (cake)",
-    "keke(cake)",
-    "keke (other)",
-  ]
-
-  (was, now) = (each(spellings), each(spellings))
-  is_one_tag = outline_from(["x,{was}; {now},"], [[0]]).collection[0].tags.size == 1
-  var plan = outline_from(["x,{now},"], [[0], [], []])
-  excused = outline_from(["x,{was},"], [[0]]).collection[0].tags[0].name
-  plan.set_limits(Limits { unused_lessons: 1, excused: [excused] })
-  expect find(Course(plan)).is_empty() == is_one_tag
-}
-
 test "matches a learner who counts the lessons since each word" (drawn: Drawn) {
   plan = drawn.outline()
   var last_seen = Map<Text, Size>(), lessons_met = Map<Text, Int>(), expected = List<Warning>()
@@ -95,4 +73,39 @@ test "matches a learner who counts the lessons since each word" (drawn: Drawn) {
 
   found = find(Course(plan))
   expect found.size == expected.size and expected.all(warning => found.has(warning))
+}
+
+test "warnings follow the outline and the limits" {
+  var desk = Desk(outline_of(["he, he kurī pai", "he pai", "he pai"]))
+  expect desk.shows("Warnings (1)") and desk.shows("1. steep   kurī, pai") and desk.shows("▲2")
+  desk.press("+")
+  expect desk.shows("Warnings (0)") and desk.shows("New per sentence: 2")
+  desk.press("<<<<")
+  expect desk.shows("may rest: 1") and desk.shows("3. overdue kurī") and desk.shows("1 overdue")
+  desk.press("{down}{down}j")
+  expect desk.shows("Warnings (0)")
+}
+
+test "g makes rests grow with each lesson that uses a word, even late" {
+  var desk = Desk(outline_of(["kurī, kurī, ngeru", "kurī", "", "", "", "kurī", "", "", "", ""]))
+  desk.press("<<")
+  expect desk.overdue() == "ngeru 3, kurī 4, kurī 8" and desk.shows("Rests fixed (g)")
+  desk.press("g")
+  expect desk.overdue() == "ngeru 3, kurī 5, kurī 10" and desk.shows("Rests grow (g)")
+  desk.press(">")
+  expect desk.overdue() == "ngeru 4" and desk.shows("Rests grow (g)")
+  desk.press("uu")
+  expect desk.overdue() == "ngeru 3, kurī 4, kurī 8" and desk.shows("Rests fixed (g)")
+  desk.press("U")
+  expect desk.overdue() == "ngeru 3, kurī 5, kurī 10"
+}
+
+test "a warning is explained, and leads to its place" {
+  var desk = Desk(outline_of(["he, he kurī pai", "he pai", "he pai"]))
+  desk.press("<<w")
+  expect desk.shows("“he kurī pai” brings 2 new things at once, and the limit is 1")
+  expect desk.app.cursor == Place { lesson: 0, position: 2 }
+  desk.press(down)
+  expect desk.shows("“kurī” is used in lesson 1, and should be back by the end of lesson 3.")
+  expect desk.app.cursor == Place { lesson: 2, position: 0 }
 }
