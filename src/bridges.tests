@@ -1,6 +1,9 @@
 import unicode
+import ./app { App }
+import ./desk { Desk }
 import ./outline { Limits }
-import ./samples { Drawn, Few, lessons_of, outline_from, outline_of, place }
+import ./samples { Drawn, Few, lessons_of, outline_from, outline_of, outline_with_hemi }
+import ./screen { down, escape, right }
 
 fn offers(plan: Outline) -> List<Text> {
   course = Course(plan)
@@ -122,4 +125,120 @@ test "bridges are those of a teacher who takes every untagged word to be new" (
     expect found.bridges.map(bridge => Int(bridge.sentence))
       == ranked.sorted().map(entry => entry.2)
   }
+}
+
+test "a steep step is bridged a word at a time" {
+  var desk = Desk(outline_of(["he, he kurī nui pai"], unused: "kurī nui, he kurī, he pai"))
+  desk.press("w\r")
+  expect desk.shows("Bridges (2)")
+  desk.press("\r\r{down}\r")
+  expect desk.lessons() == ["he, he kurī, he pai, he kurī nui pai"] and desk.shows("Warnings (0)")
+  desk.press("\ruu")
+  expect desk.lessons() == ["he, he kurī nui pai"]
+}
+
+test "b bridges the selected row, or says why it can't" {
+  var desk = Desk(outline_of(["wai, he kurī", "he kurī", "he kurī"], unused: "he wai"))
+  desk.press("<<b")
+  expect desk.shows("There's no warning on this row")
+  desk.press("{right}{right}b\r")
+  expect desk.lessons() == ["wai, he kurī", "he kurī", "he kurī, he wai"]
+  desk.press("w\r")
+  expect desk.shows("No unused sentence helps")
+}
+
+test "a bridge goes where a longer rest ends" {
+  var desk = Desk(outline_of(["a", "a", "", "", ""], unused: "a b"))
+  desk.press("<<gw\r\r")
+  expect desk.lessons() == ["a", "a", "", "", "a b"] and desk.shows("Warnings (0)")
+}
+
+test "the outline and the limits can't change under an open offer" {
+  var desk = Desk(outline_of(["a b c"], unused: "a b"))
+  desk.press("+w\r-uxj")
+  expect desk.shows("Bridges (1)")
+    and desk.shows("New per sentence: 2")
+    and desk.lessons() == ["a b c"]
+}
+
+test "an offer is withdrawn by any change, so a bridge that no longer fits can't be added" {
+  var plan = outline_of(["a b c"], unused: "a b")
+  plan.set_limits(outline.Limits { new_per_sentence: 2 })
+  var app = App(plan)
+  app.offer_bridges(0)
+  expect app.selected_bridge() is not none
+  app.adjust_limits(new_per_sentence: -1)
+  app.add_bridge()
+  expect app.offer is none and lessons_of(app.outline()) == ["a b c"]
+}
+
+fn Desk.bridges(self) -> List<Text> {
+  offer = @app.offer else panic("no offer is open")
+  offer.found.bridges.map(bridge => @app.outline().collection[bridge.sentence].text)
+}
+
+test "a sentence isn't a bridge if its untagged words put it over the limit" {
+  rows = ["He kurī.,he; kurī,", "He tino ātaahua rawa atu.,he,", "Kurī!,kurī,"]
+  var desk = Desk(outline_from(rows, [[0]]))
+  desk.press("w\r")
+  expect desk.bridges() == ["Kurī!"]
+  expect desk.shows("1 sentence was left out for words with no tag.")
+
+  desk = Desk(outline_from(rows[..2], [[0]]))
+  desk.press("w\r")
+  expect desk.shows("No bridge") and desk.shows("1 sentence was left out for words with no tag.")
+}
+
+test "each different untagged word counts once, toward the limit and in the order of bridges" {
+  var desk = Desk(outline_with_hemi())
+  desk.press("w\r")
+  expect desk.bridges() == ["Kurī, kurī!", "Kurī, Hemi!", "He kurī."]
+  expect desk.shows("1 sentence was left out")
+  desk.press("{escape}+\r")
+  expect desk.bridges() == ["Kurī, kurī!", "Kurī, Hemi!", "He kurī.", "Hemi, HEMI, he kurī!"]
+  expect not desk.shows("left out")
+}
+
+test "a sentence that's no bridge can be added by hand, and then goes by its tags" {
+  var desk = Desk(outline_with_hemi())
+  desk.press("{right}{right}a{down}{down}\r")
+  expect desk.lessons() == ["Kurī!", "", "Hemi, HEMI, he kurī!"]
+  expect desk.screen().flowed().contains("Hemi, HEMI, he kurī! ? +1") and desk.shows("Warnings (0)")
+}
+
+test "a tag for the ending -a doesn't let the word a slip into a bridge" {
+  rows = ["Kitea!,kite; -a,", "Ka moe a Hemi.,ka; moe; a; Hemi,", "Kitea a Hemi.,kite; -a; Hemi,"]
+  var desk = Desk(outline_from(rows, [[0, 1]]))
+  desk.press("+w\r")
+  expect desk.bridges().is_empty() and desk.shows("1 sentence was left out")
+}
+
+test "an ending with a pasted hyphen doesn't let the word a slip into a bridge" {
+  hyphen = each("\u{2010}", "\u{2011}", "\u{2013}")
+  rows = ["kite-a,kite; -a,", "Mere nui,Mere; nui,", "Kite-a a Mere,kite; -a; Mere,"].map(
+    row => row.replace("-", hyphen)
+  )
+  var desk = Desk(outline_from(rows.map(row => row[..]), [[0, 1]]))
+  expect desk.screen().flowed().contains("a a Mere ? ")
+  desk.press("{down}{down}b")
+  expect desk.bridges().is_empty() and desk.shows("1 sentence was left out")
+  expect Desk(outline_from(["Kite{hyphen}a,kite; -a,"], [[]]))
+    .screen()
+    .flowed()
+    .contains("Kite{hyphen}a ▲2")
+}
+
+test "a tag with a hyphen inside doesn't let separate words slip into a bridge" {
+  rows = [
+    "kite-a,kite-a,",
+    "Mere pai,Mere; pai,",
+    "Kite a Mere,kite-a; Mere,",
+    "Kite-a Mere,kite-a; Mere,",
+  ]
+
+  var desk = Desk(outline_from(rows, [[0, 1]]))
+  desk.press("a")
+  expect desk.shows("No tag matches: Kite, a")
+  desk.press("{escape}{down}{down}b")
+  expect desk.bridges() == ["Kite-a Mere"] and desk.shows("1 sentence was left out")
 }

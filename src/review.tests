@@ -1,6 +1,12 @@
 import random
+import ./desk { Desk }
 import ./outline { Limits, Outline }
-import ./samples { Drawn, Few, animal_rows, names, outline_from, outline_with_animals, place }
+import ./samples {
+  Drawn, Few, Space, animal_rows, names, numbered, outline_from, outline_of, outline_with_animals,
+  overlapping_rows, place,
+}
+import ./screen { down, end_key, escape, home_key, right }
+import ./sheets
 import ./warnings
 
 fn overdue_in(plan: Outline, lesson: Size) -> List<Tag> {
@@ -156,3 +162,134 @@ test "taking and dropping follow the rule, however the sentences overlap" (seed:
 }
 
 fn is_in(entries: [Entry], word: Tag) -> Bool { entries.any(entry => entry.words.has(word)) }
+
+fn Desk.planned(self) -> List<Text> {
+  proposal = @app.proposal else panic("no plan is open")
+  proposal.found.ids().map(id => @app.outline().collection[id].text)
+}
+
+const all_animals = "kurī 3, ngeru 3, manu 3, ika 3, kau 3, poaka 3"
+
+test "p shows a review plan, and Enter adds it as one change" {
+  var desk = Desk(outline_with_animals(animal_rows))
+  desk.press(each("", "++", "/poaka\r{escape}"))
+  desk.press(each("{right}{right}p", "wp"))
+  expect desk.screen()
+    .in_dialog()
+    .contains(
+      "kurī ngeru brings back kurī, ngeru manu ika brings back manu, ika Will stay overdue: kau, poaka"
+    )
+  expect desk.shows("2 sentences to add. 2 words will stay overdue.")
+    and desk.shows("1 sentence was left out for words with no tag.")
+  desk.press("\r")
+  expect desk.lessons()[2] == "kurī ngeru, manu ika" and desk.overdue() == "kau 3, poaka 3"
+  expect sheets.page(desk.app.course.value).text().count("New words</h2><p>None.") == 2
+  desk.press("u")
+  expect desk.lessons()[2] == "" and desk.overdue() == all_animals
+}
+
+test "x rules a sentence out until the plan is closed, and Esc changes nothing" {
+  var desk = Desk(outline_with_animals(animal_rows))
+  desk.press("wpx")
+  expect desk.planned() == ["manu ika", "kurī"] and desk.shows("stay overdue: ngeru, kau, poaka")
+  desk.press("{escape}u")
+  expect desk.shows("There's nothing to undo.")
+  desk.press("p")
+  expect desk.planned() == ["kurī ngeru", "manu ika"]
+  desk.press("{down}x")
+  expect desk.planned() == ["kurī ngeru"]
+}
+
+test "a plan that's ruled out to the last sentence stays open, so x removes nothing" {
+  var desk = Desk(outline_with_animals(animal_rows))
+  desk.press("{right}{right}pxxxxxx")
+  expect desk.shows("No sentence would do. 6 words will stay overdue.")
+  desk.press("\ru")
+  expect desk.shows("There's nothing to undo.") and desk.overdue() == all_animals
+}
+
+test "a plan can use a sentence whose phrases overlap" {
+  var desk = Desk(outline_from(overlapping_rows, [[0, 1], [], []]))
+  desk.press("<<a")
+  expect desk.screen().flowed().contains("│Kei te whare ▲2") and not desk.shows("No tag matches")
+  desk.press("{escape}{right}{right}p")
+  expect desk.planned() == ["Kei te whare"] and desk.shows("Nothing will stay overdue.")
+}
+
+test "a plan leaves excused words alone" {
+  var desk = Desk(outline_with_animals(animal_rows))
+  desk.press("w{down}{down}eep")
+  expect desk.planned() == ["kurī ngeru"] and desk.shows("stay overdue: kau, poaka")
+}
+
+test "p says why there's no plan, and keeps redo" {
+  var desk = Desk(outline_with_animals([2, 4, 5].map(at => animal_rows[at])))
+  desk.press("+u{right}p")
+  expect desk.shows("Nothing is overdue in lesson 2.")
+  desk.press("{right}p")
+  expect desk.shows("No sentence would do. 1 sentence was left out for words with no tag.")
+  desk.press("U")
+  expect desk.shows("New per sentence: 2")
+  desk.press(">wp")
+  expect desk.shows("Nothing is overdue.")
+}
+
+test "in the warnings, a plan is for the selected warning, wherever the cursor was left" {
+  var desk = Desk(outline_of(["a", "b", "", ""], unused: "a, b"))
+  desk.press("<<wp\rp")
+  expect desk.shows("Review plan for lesson 4") and desk.planned() == ["b"]
+  expect desk.shows("1 sentence to add. Nothing will stay overdue.")
+}
+
+test "on a sentence or a steep step, a plan is for the end of its lesson" {
+  var desk = Desk(outline_of(["a", "", "b c, d"], unused: "a d"))
+  desk.press("<<{each("w", "{right}{right}{down}")}p\r")
+  expect desk.lessons() == ["a", "", "b c, d, a d"]
+}
+
+// Twenty sentences bring back so many words each, and 400 other words stay overdue.
+fn desk_with_long_plan(length: Size) -> Desk {
+  texts = List.filled_by(20, at => numbered("kupu{at}x", length))
+  rows = (texts + [numbered("toe", 400)] + texts).map(text => "{text},{text.replace(" ", ";")},")
+    + ["toe0 Hemi,toe0,"]
+  var plan = outline_from(rows.map(row => row[..]), [List.filled_by(21, id => Size(id)), [], []])
+  plan.set_limits(Limits { unused_lessons: 1 })
+  var desk = Desk(plan)
+  desk.press("{right}{right}p")
+  desk
+}
+
+test "a long plan can be read to its end on a small terminal, however long its sentences" {
+  set_time_limit(120s)
+  length = each(1, 25, 60)
+  var desk = desk_with_long_plan(length), seen = Set<Text>()
+  for _ in 0..70 {
+    for word in desk.screen().in_dialog().replace("┃", " ").words() { seen.add(word) }
+    expect desk.shows("1 sentence was left out") and desk.shows("x rule out  Esc cancel")
+    desk.press(down)
+  }
+
+  // A word is followed by a comma in a list, unless it's the last, and never in its sentence.
+  for at in 0..20 {
+    text = numbered("kupu{at}x", length)
+    expect "{text} {text.replace(" ", ", ")}".words().all(word => seen.has(word))
+  }
+
+  expect numbered("toe", 400).replace(" ", ", ").words().all(word => seen.has(word))
+}
+
+test "x rules out the sentence that's selected, on any part of it, and nothing below the sentences" {
+  var desk = desk_with_long_plan(60)
+  all = desk.planned()
+  desk.press("{end_key}x")
+  expect desk.planned() == all
+  desk.press("{home_key}{down}x")
+  expect desk.planned() == all[1..]
+}
+
+test "a plan shows a sentence's own words, however they're spaced" (space: Space) {
+  rows = ["a b,a; b,", "\"a{space.written}b\",a; b,"]
+  var desk = Desk(outline_from(rows.map(row => row[..]), [[0], [], []]))
+  desk.press("<<{right}{right}p")
+  expect desk.screen().in_dialog().contains("─ a b brings back a, b Enter add all")
+}

@@ -134,3 +134,10 @@ pub const overlapping_rows = [
 pub fn numbered(stem: Str, count: Size) -> Text {
   List.filled_by(count, at => "{stem}{at}").join(" ")
 }
+
+pub table Space | written: Str {
+  plain         | " "
+  tab           | "\t"
+  unix          | "\n"
+  windows       | "\r\n"
+}

@@ -2,19 +2,9 @@ import ./collection { Sentence }
 import ./course { Course }
 import ./desk { Desk, desk_with, desk_with_pile }
 import ./outline { Outline }
-import ./samples {
-  Drawn, Few, animal_rows, lessons_of, numbered, outline_from, outline_of, outline_with_animals,
-  outline_with_hemi, overlapping_rows,
-}
+import ./samples { Drawn, Few, Space, lessons_of, numbered, outline_of }
 import ./saved
-import ./screen { down, end_key, escape, home_key, right, up }
-import ./sheets
-
-test "a bridge goes where a longer rest ends" {
-  var desk = Desk(outline_of(["a", "a", "", "", ""], unused: "a b"))
-  desk.press("<<gw\r\r")
-  expect desk.lessons() == ["a", "a", "", "", "a b"] and desk.shows("Warnings (0)")
-}
+import ./screen { down, escape, right, up }
 
 test "the top line has the limits and their keys, and the name if there's room" {
   var plan = outline_of(["a"])
@@ -22,116 +12,6 @@ test "the top line has the limits and their keys, and the name if there's room" 
   limits = "New per sentence: 10 (- +) Lessons a word may rest: 10 (< >) Rests fixed (g)"
   expect Desk(plan).screen().flowed().starts_with(limits)
   expect Desk(plan, (100, 24)).screen().flowed().starts_with("One New Word {limits}")
-}
-
-test "a steep step is bridged a word at a time" {
-  var desk = Desk(outline_of(["he, he kurī nui pai"], unused: "kurī nui, he kurī, he pai"))
-  desk.press("w\r")
-  expect desk.shows("Bridges (2)")
-  desk.press("\r\r{down}\r")
-  expect desk.lessons() == ["he, he kurī, he pai, he kurī nui pai"] and desk.shows("Warnings (0)")
-  desk.press("\ruu")
-  expect desk.lessons() == ["he, he kurī nui pai"]
-}
-
-test "b bridges the selected row, or says why it can't" {
-  var desk = Desk(outline_of(["wai, he kurī", "he kurī", "he kurī"], unused: "he wai"))
-  desk.press("<<b")
-  expect desk.shows("There's no warning on this row")
-  desk.press("{right}{right}b\r")
-  expect desk.lessons() == ["wai, he kurī", "he kurī", "he kurī, he wai"]
-  desk.press("w\r")
-  expect desk.shows("No unused sentence helps")
-}
-
-test "the outline and the limits can't change under an open offer" {
-  var desk = Desk(outline_of(["a b c"], unused: "a b"))
-  desk.press("+w\r-uxj")
-  expect desk.shows("Bridges (1)")
-    and desk.shows("New per sentence: 2")
-    and desk.lessons() == ["a b c"]
-}
-
-test "an offer is withdrawn by any change, so a bridge that no longer fits can't be added" {
-  var plan = outline_of(["a b c"], unused: "a b")
-  plan.set_limits(outline.Limits { new_per_sentence: 2 })
-  var app = App(plan)
-  app.offer_bridges(0)
-  expect app.selected_bridge() is not none
-  app.adjust_limits(new_per_sentence: -1)
-  app.add_bridge()
-  expect app.offer is none and lessons_of(app.outline()) == ["a b c"]
-}
-
-fn Desk.bridges(self) -> List<Text> {
-  offer = @app.offer else panic("no offer is open")
-  offer.found.bridges.map(bridge => @app.outline().collection[bridge.sentence].text)
-}
-
-test "a sentence isn't a bridge if its untagged words put it over the limit" {
-  rows = ["He kurī.,he; kurī,", "He tino ātaahua rawa atu.,he,", "Kurī!,kurī,"]
-  var desk = Desk(outline_from(rows, [[0]]))
-  desk.press("w\r")
-  expect desk.bridges() == ["Kurī!"]
-  expect desk.shows("1 sentence was left out for words with no tag.")
-
-  desk = Desk(outline_from(rows[..2], [[0]]))
-  desk.press("w\r")
-  expect desk.shows("No bridge") and desk.shows("1 sentence was left out for words with no tag.")
-}
-
-test "each different untagged word counts once, toward the limit and in the order of bridges" {
-  var desk = Desk(outline_with_hemi())
-  desk.press("w\r")
-  expect desk.bridges() == ["Kurī, kurī!", "Kurī, Hemi!", "He kurī."]
-  expect desk.shows("1 sentence was left out")
-  desk.press("{escape}+\r")
-  expect desk.bridges() == ["Kurī, kurī!", "Kurī, Hemi!", "He kurī.", "Hemi, HEMI, he kurī!"]
-  expect not desk.shows("left out")
-}
-
-test "a tag for the ending -a doesn't let the word a slip into a bridge" {
-  rows = ["Kitea!,kite; -a,", "Ka moe a Hemi.,ka; moe; a; Hemi,", "Kitea a Hemi.,kite; -a; Hemi,"]
-  var desk = Desk(outline_from(rows, [[0, 1]]))
-  desk.press("+w\r")
-  expect desk.bridges().is_empty() and desk.shows("1 sentence was left out")
-}
-
-test "an ending with a pasted hyphen doesn't let the word a slip into a bridge" {
-  hyphen = each("\u{2010}", "\u{2011}", "\u{2013}")
-  rows = ["kite-a,kite; -a,", "Mere nui,Mere; nui,", "Kite-a a Mere,kite; -a; Mere,"].map(
-    row => row.replace("-", hyphen)
-  )
-  var desk = Desk(outline_from(rows.map(row => row[..]), [[0, 1]]))
-  expect desk.screen().flowed().contains("a a Mere ? ")
-  desk.press("{down}{down}b")
-  expect desk.bridges().is_empty() and desk.shows("1 sentence was left out")
-  expect Desk(outline_from(["Kite{hyphen}a,kite; -a,"], [[]]))
-    .screen()
-    .flowed()
-    .contains("Kite{hyphen}a ▲2")
-}
-
-test "a tag with a hyphen inside doesn't let separate words slip into a bridge" {
-  rows = [
-    "kite-a,kite-a,",
-    "Mere pai,Mere; pai,",
-    "Kite a Mere,kite-a; Mere,",
-    "Kite-a Mere,kite-a; Mere,",
-  ]
-
-  var desk = Desk(outline_from(rows, [[0, 1]]))
-  desk.press("a")
-  expect desk.shows("No tag matches: Kite, a")
-  desk.press("{escape}{down}{down}b")
-  expect desk.bridges() == ["Kite-a Mere"] and desk.shows("1 sentence was left out")
-}
-
-test "a sentence that's no bridge can be added by hand, and then goes by its tags" {
-  var desk = Desk(outline_with_hemi())
-  desk.press("{right}{right}a{down}{down}\r")
-  expect desk.lessons() == ["Kurī!", "", "Hemi, HEMI, he kurī!"]
-  expect desk.screen().flowed().contains("Hemi, HEMI, he kurī! ? +1") and desk.shows("Warnings (0)")
 }
 
 test "the help and the hints fit a small terminal" {
@@ -224,13 +104,6 @@ test "a line break in a sentence isn't drawn as a question mark" {
   expect desk_with(Sentence("1", "He kurī\nHe ngeru", tagged)).shows("│He kurī He ngeru ")
 }
 
-table Space | written: Str {
-  plain     | " "
-  tab       | "\t"
-  unix      | "\n"
-  windows   | "\r\n"
-}
-
 test "every list shows a sentence's own words, however they're spaced" (spaces: [Space; 3]) {
   names = ["a", "b", "c", "d"]
   text = "a{spaces[0].written}b{spaces[1].written}c{spaces[2].written}"
@@ -284,137 +157,6 @@ test "whatever is selected can be read whole on a small terminal" (
   desk.press("\r")
   expect desk.screen().in_dialog().contains(details) and desk.shows("Enter add  Esc cancel")
   expect desk.shows("2 sentences were left out for words with no tag.") == (left_out == 2)
-}
-
-fn Desk.planned(self) -> List<Text> {
-  proposal = @app.proposal else panic("no plan is open")
-  proposal.found.ids().map(id => @app.outline().collection[id].text)
-}
-
-const all_animals = "kurī 3, ngeru 3, manu 3, ika 3, kau 3, poaka 3"
-
-test "p shows a review plan, and Enter adds it as one change" {
-  var desk = Desk(outline_with_animals(animal_rows))
-  desk.press(each("", "++", "/poaka\r{escape}"))
-  desk.press(each("{right}{right}p", "wp"))
-  expect desk.screen()
-    .in_dialog()
-    .contains(
-      "kurī ngeru brings back kurī, ngeru manu ika brings back manu, ika Will stay overdue: kau, poaka"
-    )
-  expect desk.shows("2 sentences to add. 2 words will stay overdue.")
-    and desk.shows("1 sentence was left out for words with no tag.")
-  desk.press("\r")
-  expect desk.lessons()[2] == "kurī ngeru, manu ika" and desk.overdue() == "kau 3, poaka 3"
-  expect sheets.page(desk.app.course.value).text().count("New words</h2><p>None.") == 2
-  desk.press("u")
-  expect desk.lessons()[2] == "" and desk.overdue() == all_animals
-}
-
-test "x rules a sentence out until the plan is closed, and Esc changes nothing" {
-  var desk = Desk(outline_with_animals(animal_rows))
-  desk.press("wpx")
-  expect desk.planned() == ["manu ika", "kurī"] and desk.shows("stay overdue: ngeru, kau, poaka")
-  desk.press("{escape}u")
-  expect desk.shows("There's nothing to undo.")
-  desk.press("p")
-  expect desk.planned() == ["kurī ngeru", "manu ika"]
-  desk.press("{down}x")
-  expect desk.planned() == ["kurī ngeru"]
-}
-
-test "a plan that's ruled out to the last sentence stays open, so x removes nothing" {
-  var desk = Desk(outline_with_animals(animal_rows))
-  desk.press("{right}{right}pxxxxxx")
-  expect desk.shows("No sentence would do. 6 words will stay overdue.")
-  desk.press("\ru")
-  expect desk.shows("There's nothing to undo.") and desk.overdue() == all_animals
-}
-
-test "a plan can use a sentence whose phrases overlap" {
-  var desk = Desk(outline_from(overlapping_rows, [[0, 1], [], []]))
-  desk.press("<<a")
-  expect desk.screen().flowed().contains("│Kei te whare ▲2") and not desk.shows("No tag matches")
-  desk.press("{escape}{right}{right}p")
-  expect desk.planned() == ["Kei te whare"] and desk.shows("Nothing will stay overdue.")
-}
-
-test "a plan leaves excused words alone" {
-  var desk = Desk(outline_with_animals(animal_rows))
-  desk.press("w{down}{down}eep")
-  expect desk.planned() == ["kurī ngeru"] and desk.shows("stay overdue: kau, poaka")
-}
-
-test "p says why there's no plan, and keeps redo" {
-  var desk = Desk(outline_with_animals([2, 4, 5].map(at => animal_rows[at])))
-  desk.press("+u{right}p")
-  expect desk.shows("Nothing is overdue in lesson 2.")
-  desk.press("{right}p")
-  expect desk.shows("No sentence would do. 1 sentence was left out for words with no tag.")
-  desk.press("U")
-  expect desk.shows("New per sentence: 2")
-  desk.press(">wp")
-  expect desk.shows("Nothing is overdue.")
-}
-
-test "in the warnings, a plan is for the selected warning, wherever the cursor was left" {
-  var desk = Desk(outline_of(["a", "b", "", ""], unused: "a, b"))
-  desk.press("<<wp\rp")
-  expect desk.shows("Review plan for lesson 4") and desk.planned() == ["b"]
-  expect desk.shows("1 sentence to add. Nothing will stay overdue.")
-}
-
-test "on a sentence or a steep step, a plan is for the end of its lesson" {
-  var desk = Desk(outline_of(["a", "", "b c, d"], unused: "a d"))
-  desk.press("<<{each("w", "{right}{right}{down}")}p\r")
-  expect desk.lessons() == ["a", "", "b c, d, a d"]
-}
-
-// Twenty sentences bring back so many words each, and 400 other words stay overdue.
-fn desk_with_long_plan(length: Size) -> Desk {
-  texts = List.filled_by(20, at => numbered("kupu{at}x", length))
-  rows = (texts + [numbered("toe", 400)] + texts).map(text => "{text},{text.replace(" ", ";")},")
-    + ["toe0 Hemi,toe0,"]
-  var plan = outline_from(rows.map(row => row[..]), [List.filled_by(21, id => Size(id)), [], []])
-  plan.set_limits(Limits { unused_lessons: 1 })
-  var desk = Desk(plan)
-  desk.press("{right}{right}p")
-  desk
-}
-
-test "a long plan can be read to its end on a small terminal, however long its sentences" {
-  set_time_limit(120s)
-  length = each(1, 25, 60)
-  var desk = desk_with_long_plan(length), seen = Set<Text>()
-  for _ in 0..70 {
-    for word in desk.screen().in_dialog().replace("┃", " ").words() { seen.add(word) }
-    expect desk.shows("1 sentence was left out") and desk.shows("x rule out  Esc cancel")
-    desk.press(down)
-  }
-
-  // A word is followed by a comma in a list, unless it's the last, and never in its sentence.
-  for at in 0..20 {
-    text = numbered("kupu{at}x", length)
-    expect "{text} {text.replace(" ", ", ")}".words().all(word => seen.has(word))
-  }
-
-  expect numbered("toe", 400).replace(" ", ", ").words().all(word => seen.has(word))
-}
-
-test "x rules out the sentence that's selected, on any part of it, and nothing below the sentences" {
-  var desk = desk_with_long_plan(60)
-  all = desk.planned()
-  desk.press("{end_key}x")
-  expect desk.planned() == all
-  desk.press("{home_key}{down}x")
-  expect desk.planned() == all[1..]
-}
-
-test "a plan shows a sentence's own words, however they're spaced" (space: Space) {
-  rows = ["a b,a; b,", "\"a{space.written}b\",a; b,"]
-  var desk = Desk(outline_from(rows.map(row => row[..]), [[0], [], []]))
-  desk.press("<<{right}{right}p")
-  expect desk.screen().in_dialog().contains("─ a b brings back a, b Enter add all")
 }
 
 test "a spreadsheet that lacks a sentence of a lesson is refused" {
