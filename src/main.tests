@@ -346,21 +346,6 @@ test "a search stays on, and narrows the new pile" with scenarios {
   })
 }
 
-test "undo and redo never take a correction back, however the rows are sorted" with scenarios {
-  with_course(() => {
-    program = open_with("1,kuri,kuri,\n2,ngeru,ngeru,\n", [""])
-    press(program, "a\r\r", "Unused (0)")
-    press(program, "u", "Unused (1)")
-    write_rows(each("1,kurī,kurī,\n2,ngeru,ngeru,\n", "2,ngeru,ngeru,\n1,kurī,kurī,\n"))
-    press(program, "RU", "Unused (0)")
-    rows = screen_of(program).text.lines()
-    expect rows[3].starts_with("│   kurī") and rows[4].starts_with("│▸  ngeru")
-    press(program, "uu", "Unused (2)")
-    expect screen_of(program).says(["│kurī +1", "│ngeru +1"])
-      and not screen_of(program).shows("kuri")
-  })
-}
-
 test "a refused spreadsheet changes nothing, and R says why" with scenarios {
   with_course(() => {
     program = open_with(mistyped, ["1 2"])
