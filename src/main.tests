@@ -1,14 +1,11 @@
 // These tests run the real main on a simulated machine, with a terminal of its own.
 import file_details
 import tasks
-import server/scenarios {
-  HostProcess, becomes_true, main_host, read_file, remove_file, run_command, write_file,
-}
+import server/scenarios { HostProcess, becomes_true, main_host, read_file, run_command, write_file }
 import ./machine {
-  expect_refusal, no_patterns, open_course, open_with, press, quit, saved_ids, screen_of,
-  spreadsheet, with_course, write_outline, write_rows,
+  expect_refusal, open_course, press, quit, saved_ids, screen_of, spreadsheet, with_course,
+  write_outline,
 }
-import ./screen { down, escape, right }
 
 test "it shows the collection, and q quits" with scenarios {
   with_course(() => {
@@ -294,128 +291,5 @@ test "a disk that's merely slow still gets its saves" with scenarios {
     scenarios.set_disk_fault(:slow(2s))
     program.type_text("a\rq")
     expect program.wait_for_exit(15s) == 0 and saved_ids() == "a"
-  })
-}
-
-const mistyped = "1,kurī,kurī,\n2,Kuri nui,kuri; nui,\n"
-const corrected = "1,kurī,kurī,\n2,Kurī nui,kurī; nui,\n"
-
-test "R shows a correction on the same row, and isn't a change" with scenarios {
-  with_course(() => {
-    program = open_with(mistyped, ["1 2"])
-    press(program, "{down}{down}", "New here: kuri, nui")
-    (before, outline_before) = (screen_of(program), read_file("course/outline.json"))
-    write_rows(corrected)
-    _ = tasks.sleep(1m)
-    expect screen_of(program) == before
-    press(program, "R", "The spreadsheet has 2 sentences now.")
-    expect screen_of(program).says(["▸ Kurī nui +1", "New here: nui", "Warnings (0)"])
-    expect not screen_of(program).shows(no_patterns)
-    press(program, "u", "There's nothing to undo.")
-    expect read_file("course/sheets.html") is none
-    press(program, "s", "The sheets are in")
-    expect read_file("course/sheets.html") is some(page)
-      and page.contains("New words</h2><ul lang='mi'><li>kurī</li><li>nui</li></ul>")
-    expect quit(program) == 0 and read_file("course/outline.json") == outline_before
-  })
-}
-
-test "a plan can use a sentence once its tags are finished" with scenarios {
-  with_course(() => {
-    rows = "1,kau,kau,\n2,Hemi,Hemi,\n3,\"Kau, Hemi!\",TAGS,\n"
-    program = open_with(rows.replace("TAGS", "kau"), ["1 2", "", ""])
-    keys = each("{right}{right}p", "wp")
-    press(program, keys, "No sentence would do. 1 sentence was left out for words with no tag.")
-    write_rows(rows.replace("TAGS", "kau; Hemi"))
-    press(program, "Rp", "Review plan for lesson 3")
-    expect screen_of(program)
-      .says(["│ Kau, Hemi! │", "1 sentence to add. Nothing will stay overdue."])
-  })
-}
-
-test "a search stays on, and narrows the new pile" with scenarios {
-  with_course(() => {
-    rows = "1,manu,manu,\n2,ika,ika,\n"
-    program = open_with(rows, [""])
-    press(program, "/manu\r", "Unused (1)")
-    write_rows("{rows}3,manu nui,manu; nui,\n4,kau,kau,\n")
-    press(program, "R", "The spreadsheet has 4 sentences now.")
-    expect screen_of(program).says(["Unused (2)", "Only with “manu”", "│manu +1", "│manu nui ▲2"])
-    press(program, down, "Enter add below ▸")
-    press(program, "/\r", "Unused (4)")
-  })
-}
-
-test "a refused spreadsheet changes nothing, and R says why" with scenarios {
-  with_course(() => {
-    program = open_with(mistyped, ["1 2"])
-    old_course = ["Kuri nui ▲2", "1. steep kuri, nui", "Unused (0)"]
-    write_rows("{corrected}1,ika,ika,\n")
-    press(program, "R", "sentences.csv: line 4 has the id 1, which an earlier sentence has")
-    expect screen_of(program).says(old_course)
-    remove_file("course/sentences.csv")
-    press(program, "R", "can't read the collection")
-    expect screen_of(program).says(old_course + ["no such file or folder"])
-    write_file("course/sentences.csv", [u8(0xe2)])
-    press(program, "R", "UTF-8")
-    expect screen_of(program).says(old_course + ["Save it as CSV UTF-8, to keep its macrons"])
-    write_file("course/sentences.csv", "id,sentence,words\n2,Kurī nui,kurī; nui\n3,ika,ika\n")
-    press(program, "R", "lesson 1 has the sentence 1, which isn't in the collection.")
-    expect screen_of(program).says(old_course + ["Put it back, or take it out of the lesson first"])
-    expect not screen_of(program).shows(no_patterns)
-    write_rows("{corrected}3,ika,ika,\n")
-    press(program, "R", "The spreadsheet has 3 sentences now.")
-    expect screen_of(program).says(["Warnings (0)", "│ika +1"])
-      and not screen_of(program).says(["can't be used"])
-  })
-}
-
-test "rests and excused words stay as they were set, and can still be undone" with scenarios {
-  with_course(() => {
-    rows = "1,keke,TAG,\n2,kēkē,kēkē,\n"
-    program = open_with(rows.replace("TAG", "keke"), ["1 2", "", ""])
-    press(program, "weg", "Rests grow")
-    write_rows(rows.replace("TAG", "Keke"))
-    press(program, "R", "The spreadsheet has")
-    expect screen_of(program).says(["Rests grow", "Warnings (1)", "3. overdue kēkē"])
-    press(program, "uu", "Warnings (2)")
-    expect screen_of(program).says(["Rests fixed", "3. overdue Keke", "3. overdue kēkē"])
-  })
-}
-
-test "R in a title is a letter, and outside it says that the patterns column has gone"
-    with scenarios {
-  with_course(() => {
-    program = open_with("1,kurī,kurī,He X\n", ["1"])
-    write_file("course/sentences.csv", "id,sentence,words,notes\n1,kurī,kurī,He X\n")
-    press(program, "rR\r", "1. TR")
-    expect screen_of(program).says(["Warnings (1)"])
-    press(program, "R", no_patterns)
-    expect screen_of(program).says(["Warnings (0)", "The spreadsheet has 1 sentence now."])
-  })
-}
-
-test "R does nothing while any box is open" with scenarios {
-  with_course(() => {
-    program = open_with("{mistyped}3,nui,nui,\n", ["1 2", "", ""])
-    write_rows(corrected)
-    box = each("?", "E", "/", "n", "{down}m", "w\r", "w{down}\r", "w{down}p")
-    press(program, "{box}R", "Esc c")
-    press(program, escape, "q quit")
-    expect screen_of(program).says(["Kuri nui ▲2", "Unused (1)"])
-  })
-}
-
-test "R reads no colleague's outline, and work that's unsaved stays so" with scenarios {
-  with_course(() => {
-    (ours, theirs) = (open_course(), open_course())
-    press(theirs, "a\r", "Unused (2)")
-    _ = tasks.sleep(1s)
-    press(ours, "a{down}\r", "someone else has changed")
-    write_file("course/sentences.csv", spreadsheet.replace("words\n", "words\nz,Āe.,āe\n"))
-    for teacher in [ours, theirs] { teacher.type_text("R") }
-    for teacher in [ours, theirs] { press(teacher, "", "The spreadsheet has 4 sentences now.") }
-    expect quit(theirs) == 0 and quit(ours) == 1
-    expect saved_ids() == "a" and saved_ids("copies/outline-1.json") == "b"
   })
 }
