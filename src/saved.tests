@@ -1,3 +1,7 @@
+import server/scenarios { main_host, read_file, write_file }
+import ./machine {
+  expect_refusal, open_course, quit, saved_ids, screen_of, with_course, write_outline,
+}
 import ./samples { Drawn, lessons_of, outline_of }
 
 test "an outline reads back as it was, even after the spreadsheet is sorted" (
@@ -46,4 +50,41 @@ test "the sample course is read, and saved again as it was" {
   (plan, _) = decode(sample_outline, Frozen.of(collection.parse(sample_sentences)))
   expect plan.collection.size == 36 and encode(plan).bytes == sample_outline
   expect lessons_of(plan)[3] == "He ringa tēnei., He kēkē tēnei., He nui te waewae."
+}
+
+test "an outline that can't be read is left alone" with scenarios {
+  with_course(() => {
+    write_file("course/outline.json", "shopping list")
+    expect_refusal("course", "outline.json: ")
+    expect read_file("course/outline.json") == "shopping list"
+  })
+}
+
+test "an outline that can't be opened isn't taken for a new course" with scenarios {
+  with_course(() => {
+    write_file("course/outline.json/notes", "")
+    expect_refusal("course", "can't read the outline")
+  })
+}
+
+test "--drop-missing takes out a sentence that was withdrawn" with scenarios {
+  with_course(() => {
+    write_outline(["z c"])
+    expect_refusal("course", "lesson 1 has the sentence z")
+    before = read_file("course/outline.json")
+    program = open_course("course --drop-missing")
+    expect screen_of(program).shows("The old outline is in copies/outline-1.json")
+    expect quit(program) == 0 and saved_ids() == "c"
+    expect read_file("course/copies/outline-1.json") == before
+  })
+}
+
+test "--drop-missing drops nothing unless it can keep a copy" with scenarios {
+  with_course(() => {
+    write_outline(["z c"])
+    before = read_file("course/outline.json")
+    main_host().edit_disk(disk => disk.free_bytes = 0)
+    expect_refusal("course --drop-missing", "can't keep a copy of the outline")
+    expect read_file("course/outline.json") == before
+  })
 }
