@@ -203,7 +203,7 @@ test "a sentence that's no bridge can be added by hand, and then goes by its tag
   var desk = Desk(outline_with_hemi())
   desk.press("{right}{right}a{down}{down}\r")
   expect desk.lessons() == ["Kurī!", "", "Hemi, HEMI, he kurī!"]
-  expect desk.screen().flowed().contains("Hemi, HEMI, he kurī! ? +1") and desk.shows("Warnings (0)")
+  expect desk.screen().says(["Hemi, HEMI, he kurī! ? +1"]) and desk.shows("Warnings (0)")
 }
 
 test "a tag for the ending -a doesn't let the word a slip into a bridge" {
@@ -219,13 +219,10 @@ test "an ending with a pasted hyphen doesn't let the word a slip into a bridge" 
     row => row.replace("-", hyphen)
   )
   var desk = Desk(outline_from(rows.map(row => row[..]), [[0, 1]]))
-  expect desk.screen().flowed().contains("a a Mere ? ")
+  expect desk.screen().says(["a a Mere ? "])
   desk.press("{down}{down}b")
   expect desk.bridges().is_empty() and desk.shows("1 sentence was left out")
-  expect Desk(outline_from(["Kite{hyphen}a,kite; -a,"], [[]]))
-    .screen()
-    .flowed()
-    .contains("Kite{hyphen}a ▲2")
+  expect Desk(outline_from(["Kite{hyphen}a,kite; -a,"], [[]])).screen().says(["Kite{hyphen}a ▲2"])
 }
 
 test "a tag with a hyphen inside doesn't let separate words slip into a bridge" {

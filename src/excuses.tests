@@ -25,7 +25,7 @@ test "e excuses just that word from all its warnings, and Enter in the list take
   expect printed.contains("New words</h2><ul lang='mi'><li>keke</li>")
     and printed.contains("Review words</h2><ul lang='mi'><li>keke</li>")
   desk.press("E")
-  expect desk.shows("Excused words (1)") and desk.screen().flowed().contains("│ keke │")
+  expect desk.shows("Excused words (1)") and desk.screen().says(["│ keke │"])
   desk.press("\r")
   expect desk.overdue() == "keke 3, kēkē 3, keke 6"
   desk.press("u")

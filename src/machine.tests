@@ -46,6 +46,10 @@ pub fn saved_ids(name: Str = "outline.json") -> Text {
   plan.lessons[0].sentences.map(id => plan.collection[id].id).join(" ")
 }
 
+pub fn has_limit_of_two(name: Str) -> Bool {
+  read_file("course/{name}") is some(contents) and contents.contains(`"new_per_sentence": 2,`)
+}
+
 pub fn open_course(arguments: Str = "course") -> HostProcess {
   program = start_command(arguments, has_terminal: true)
   press(program, "", "Unused")

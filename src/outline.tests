@@ -43,6 +43,14 @@ test "a sentence moves through the lessons, and the colors follow" {
   expect desk.lessons() == ["he kurī, he wai", "", "te wai"]
 }
 
+test "Shift and an arrow move a sentence too, and it stays selected" {
+  var desk = Desk(outline_of(["manu, ika"]))
+  desk.press("{down}\x1b[1;2B")
+  expect desk.lessons() == ["ika, manu"] and desk.shows("▸  manu")
+  desk.press("\x1b[1;2A")
+  expect desk.lessons() == ["manu, ika"] and desk.shows("▸  manu")
+}
+
 test "m sends a sentence to the end of any lesson" {
   var desk = Desk(outline_of(["a, b", "c", "d"]))
   desk.press("{down}m\r")

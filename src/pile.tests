@@ -1,5 +1,7 @@
 // The unused pile: its order, adding from it, and searching it.
+import ./collection
 import ./desk { Desk }
+import ./outline { Lesson, Limits, Outline }
 import ./samples { outline_of }
 import ./screen { down, escape }
 
@@ -27,4 +29,30 @@ test "a search narrows the pile, and minds macrons" {
   expect desk.lessons() == ["he kēkē"] and desk.pile() == ["te kēkē"]
   desk.press("/\r")
   expect desk.pile() == ["he keke", "te kēkē"]
+}
+
+// "kurī" is overdue in lesson 3.
+fn desk_with_dog_and_fish() -> Desk {
+  sentences = collection.parse(
+    "id,sentence,translation,speaker,words,patterns\n"
+      + "1,kurī,,,kurī,\n2,Kurī!,A dog!,Mere,kurī,\n77,ika,,,ika (fish),naming\n"
+  )
+  lessons = [Lesson { title: "T", sentences: [0] }] + List.filled(2, Lesson { title: "T" })
+  Desk(Outline.of(Frozen.of(sentences), lessons, Limits { unused_lessons: 1 }))
+}
+
+test "a search looks in the translation, the speaker and the tags, but not the id" {
+  (typed, kept) =
+    each(("dog", "Kurī!"), ("MERE", "Kurī!"), ("fish", "ika"), ("naming", "ika"), ("77", ""))
+  var desk = desk_with_dog_and_fish()
+  desk.press("/{typed}\r")
+  expect desk.pile().join(", ") == kept
+}
+
+test "a search doesn't narrow the bridges or a plan" {
+  var desk = desk_with_dog_and_fish()
+  desk.press("/77\rw\r")
+  expect desk.shows("Bridges (1)") and desk.screen().in_dialog().contains("Kurī! A dog!")
+  desk.press("{escape}p")
+  expect desk.screen().in_dialog().contains("Kurī! brings back kurī") and desk.pile().is_empty()
 }

@@ -211,7 +211,7 @@ test "a plan that's ruled out to the last sentence stays open, so x removes noth
 test "a plan can use a sentence whose phrases overlap" {
   var desk = Desk(outline_from(overlapping_rows, [[0, 1], [], []]))
   desk.press("<<a")
-  expect desk.screen().flowed().contains("│Kei te whare ▲2") and not desk.shows("No tag matches")
+  expect desk.screen().says(["│Kei te whare ▲2"]) and not desk.shows("No tag matches")
   desk.press("{escape}{right}{right}p")
   expect desk.planned() == ["Kei te whare"] and desk.shows("Nothing will stay overdue.")
 }

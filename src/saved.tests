@@ -1,6 +1,6 @@
 import server/scenarios { main_host, read_file, write_file }
 import ./machine {
-  expect_refusal, open_course, quit, saved_ids, screen_of, with_course, write_outline,
+  expect_refusal, open_course, quit, saved_ids, screen_of, with_course, write_outline, write_rows,
 }
 import ./samples { Drawn, lessons_of, outline_of }
 
@@ -76,6 +76,33 @@ test "--drop-missing takes out a sentence that was withdrawn" with scenarios {
     expect screen_of(program).shows("The old outline is in copies/outline-1.json")
     expect quit(program) == 0 and saved_ids() == "c"
     expect read_file("course/copies/outline-1.json") == before
+  })
+}
+
+test "--drop-missing doesn't excuse a sentence that's there twice, and nothing is written"
+    with scenarios {
+  with_course(() => {
+    write_rows("1,manu,manu,\n")
+    write_outline(["9 1 1"])
+    before = read_file("course/outline.json")
+    expect_refusal("course", "lesson 1 has the sentence 9")
+    expect_refusal("course --drop-missing", "it has the sentence 1 twice")
+    expect read_file("course/outline.json") == before
+      and read_file("course/copies/outline-1.json") is none
+  })
+}
+
+test "--drop-missing drops a missing sentence each time that it comes, and keeps just one copy"
+    with scenarios {
+  with_course(() => {
+    write_outline(["9 a 9"])
+    before = read_file("course/outline.json")
+    for drops in [true, false] {
+      program = open_course("course --drop-missing")
+      expect screen_of(program).shows("dropped") == drops and quit(program) == 0
+      expect saved_ids() == "a" and read_file("course/copies/outline-1.json") == before
+      expect read_file("course/copies/outline-2.json") is none
+    }
   })
 }
 

@@ -3,7 +3,8 @@ import file_details
 import tasks
 import server/scenarios { HostProcess, becomes_true, main_host, read_file, write_file }
 import ./machine {
-  open_course, press, quit, saved_ids, screen_of, spreadsheet, with_course, write_outline,
+  has_limit_of_two, open_course, open_with, press, quit, saved_ids, screen_of, spreadsheet,
+  with_course, write_outline,
 }
 
 test "work is saved however the program ends, and is there next time" with scenarios {
@@ -23,6 +24,21 @@ test "work is saved however the program ends, and is there next time" with scena
     _ = program.wait_for_exit(10s)
     expect saved_ids() == "a b" and read_file("course/sentences.csv") == spreadsheet
     expect screen_of(open_course()).shows("Unused (1)")
+  })
+}
+
+// A shell reports 143 for SIGTERM.
+test "SIGTERM ends it once our change is saved, or is copied beside a colleague's" with scenarios {
+  with_course(() => {
+    ours = open_with("1,manu,manu,\n", ["1"])
+    has_colleague = each(false, true)
+    if has_colleague { write_outline(["1", ""]) }
+    press(ours, "+", "New per sentence: 2")
+    ours.signal(:term)
+    expect ours.wait_for_exit(5s) == 143
+    expect has_limit_of_two("outline.json") == not has_colleague
+    expect has_limit_of_two("copies/outline-1.json") == has_colleague
+    expect ours.terminal_output().contains("is in copies/outline-1.json") == has_colleague
   })
 }
 

@@ -245,5 +245,5 @@ test "a full stop in a tag doesn't make a later sentence steep" {
 test "tags on separate lines of a cell are counted separately" {
   row = "He manu nui.,\"he\nmanu\nnui\",\"He X\nX nui\"".replace("\n", each("\n", "\r\n"))
   desk = Desk(outline_from([row], [[0]]))
-  expect desk.screen().flowed().contains("He manu nui. ‹He X› ‹X nui› ▲5")
+  expect desk.screen().says(["He manu nui. ‹He X› ‹X nui› ▲5"])
 }

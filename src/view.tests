@@ -1,6 +1,8 @@
+import server/scenarios { HostProcess, write_file }
 import ./collection { Sentence }
 import ./course { Course }
 import ./desk { Desk, desk_with }
+import ./machine { no_patterns, open_course, open_with, press, quit, screen_of, with_course }
 import ./outline { Outline }
 import ./samples { Drawn, Space, numbered, outline_of }
 import ./screen { down }
@@ -13,16 +15,42 @@ test "the top line has the limits and their keys, and the name if there's room" 
   expect Desk(plan, (100, 24)).screen().flowed().starts_with("One New Word {limits}")
 }
 
+test "= raises the limit, as + does" {
+  var desk = Desk(outline_of(["manu, ika"]))
+  desk.press("=")
+  expect desk.shows("New per sentence: 2")
+}
+
 test "the help and the hints fit a small terminal" {
   var desk = Desk(outline_of(["a"]))
   desk.press(each("", down, "a", "w"))
   expect desk.shows("? help  q quit")
   desk.press("?")
   expect desk.shows("‹new pattern›") and desk.shows("saved as you go")
-  expect ["│ p plan", "│ e E excuse", "│ g switch", "│ R read"].all(
-    line => desk.screen().flowed().contains(line)
-  )
+  expect desk.screen().says(["│ p plan", "│ e E excuse", "│ g switch", "│ R read"])
   expect desk.shows("Esc close")
+}
+
+test "messages stand in order below a failed save, and the next key clears all but that"
+    with scenarios {
+  with_course(() => {
+    (ours, theirs) = (open_with("1,manu,manu,\n", ["1"]), open_course())
+    press(theirs, "g", "Rests grow")
+    expect quit(theirs) == 0
+    press(ours, "+", "Not saved")
+    write_file("course/sentences.csv", "id,sentence,words\n1,manu,manu\n")
+    press(ours, "R", "The spreadsheet has")
+    not_saved = "Not saved: someone else has changed outline.json. Quit to keep a copy."
+    expect last_lines(ours, 3) == [not_saved, no_patterns, "The spreadsheet has 1 sentence now."]
+    press(ours, down, "q quit")
+    expect last_lines(ours, 2)[0] == not_saved and not screen_of(ours).shows(no_patterns)
+    press(ours, "UUU", "nothing to redo")
+    expect last_lines(ours, 2) == [not_saved, "There's nothing to redo."] and quit(ours) == 1
+  })
+}
+
+fn last_lines(program: HostProcess, count: Size) -> List<Text> {
+  screen_of(program).text.lines().last_items(count).map(line => copy line.trim())
 }
 
 test "no keys or clicks make the screen panic or go stale, at any size" (
@@ -60,10 +88,9 @@ test "every list shows a sentence's own words, however they're spaced" (spaces: 
   plan.insert(plan.end_of(0), 0)
   plan.set_limits(outline.Limits { new_per_sentence: 3 })
   var desk = Desk(plan, (120, 40))
-  expect desk.screen().flowed().contains("a b c ‹d› ▲4")
-    and desk.screen().flowed().contains("a b c ? +1")
+  expect desk.screen().says(["a b c ‹d› ▲4", "a b c ? +1"])
   desk.press("w\r")
-  expect desk.shows("Bridges (1)") and desk.screen().flowed().contains("│ a b c ? +1 │")
+  expect desk.shows("Bridges (1)") and desk.screen().says(["│ a b c ? +1 │"])
 }
 
 test "a long sentence and its translation can be read to the end" {
@@ -71,10 +98,8 @@ test "a long sentence and its translation can be read to the end" {
   meaning = "This morning my friends and I went down to the beach to gather pipi for our nanny."
   var desk = desk_with(Sentence("1", text, [samples.word("ata")], meaning))
   desk.press("a")
-  expect desk.screen()
-    .flowed()
-    .contains("{text} {meaning} (1) New here: ata No tag matches: I, te,")
-  expect desk.screen().flowed().contains("tō, mātou, kuia")
+  expect desk.screen().says(["{text} {meaning} (1) New here: ata No tag matches: I, te,"])
+  expect desk.screen().says(["tō, mātou, kuia"])
 }
 
 type WordCount = Int where 1 <= it <= 25
@@ -95,7 +120,7 @@ test "whatever is selected can be read whole on a small terminal" (
   var desk = Desk(plan)
   details = "{text} {meaning} (0) New here: {tags.listed(tagged)}"
   desk.press("a")
-  expect desk.screen().flowed().contains(details)
+  expect desk.screen().says([details])
   desk.press("w")
   expect desk.screen().flowed().contains(desk.app.warnings[0].explain(desk.app.course.value))
   desk.press("\r")

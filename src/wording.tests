@@ -204,3 +204,14 @@ test "a word that two phrases share is green and bold if either is new" {
   expect last_marked(overlapping_rows, [[1, 2]]) == "[Kei te] whare"
   expect last_marked(overlapping_rows, [[2]]) == "[Kei te whare]"
 }
+
+test "a tag that gets no word of its own follows the sentence, and is still counted" {
+  (row, green, shown) = each(
+    ("Kī kī,kī (say); kī (full),", "Kī kī ‹kī (full)›", "Kī kī ‹kī (full)› ▲2"),
+    ("Te whare,(te) whare,", "‹(te) whare›", "Te whare ‹(te) whare› ? +1"),
+    ("Kite\u{2212}a,kite-a,", "‹kite-a›", "Kite\u{2212}a ‹kite-a› ? +1"),
+    ("Kite-a,kite a; -a,", "Kite-a ‹-a›", "Kite-a ‹-a› ▲2"),
+  )
+  desk = Desk(outline_from([row], [[0]]))
+  expect desk.colored_beside("‹") == green and desk.screen().says([shown])
+}
