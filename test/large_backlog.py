@@ -1,48 +1,38 @@
 #!/usr/bin/env python3
 """Stops the built program while it's far behind on its keys, at 20,000 sentences."""
-import csv
-import json
 import os
-import pathlib
 import random
 import shutil
 import signal
 import termios
 import time
 
+from courses import Course, lessons_of_fifty, make_vocabulary
 from keyboard import Terminal
 
 random.seed(1)
-syllables = [c + v for c in "h k m ng p r t wh".split() for v in "aeiouāēīōū"]
-vocabulary = [a + b for a in syllables for b in syllables]
-
-os.mkdir("course")
-with open("course/sentences.csv", "w", encoding="utf-8", newline="") as file:
-    rows = csv.writer(file)
-    rows.writerow(["id", "sentence", "words"])
-    for number in range(20_000):
-        words = random.sample(vocabulary, 15)
-        rows.writerow([number, " ".join(words), "; ".join(words)])
-lessons = [{"title": "T", "sentences": [str(n * 50 + i) for i in range(50)]} for n in range(380)]
-outline = pathlib.Path("course/outline.json")
+vocabulary = make_vocabulary()
+course = Course()
+course.write_spreadsheet((id, random.sample(vocabulary, 15)) for id in range(20_000))
+lessons = lessons_of_fifty(380)
 
 
 def start():
-    terminal = Terminal("course", rows=24, columns=80)
+    terminal = Terminal(course.folder, rows=24, columns=80)
     terminal.press("", "Unused (1000)")
     return terminal
 
 
 def keeps_title(stop, backlog, has_colleague, held_up=0):
-    shutil.rmtree("course/copies", ignore_errors=True)
-    outline.write_text(json.dumps({"limits": {"unused_lessons": 3}, "lessons": lessons}))
+    shutil.rmtree(course.folder / "copies", ignore_errors=True)
+    course.write_outline(lessons, unused_lessons=3)
     ours = start()
     ours.press("\x1b[Br\x15Ours", "Ours")
     if has_colleague:
         colleague = start()
         colleague.press("+q", "")
         colleague.wait()
-        theirs = outline.read_text()
+        theirs = course.read("outline.json")
         ours.press("\r", "Not saved")
     else:
         backlog = "\r" + backlog
@@ -52,10 +42,10 @@ def keeps_title(stop, backlog, has_colleague, held_up=0):
     stopped = time.monotonic()
     stop(ours)
     assert time.monotonic() - stopped < held_up + 10, "it went on with what was waiting"
-    kept = pathlib.Path("course/copies/outline-1.json") if has_colleague else outline
-    assert json.loads(kept.read_text())["lessons"][0]["title"] == "Ours"
+    kept = "copies/outline-1.json" if has_colleague else "outline.json"
+    assert course.saved(kept)["lessons"][0]["title"] == "Ours"
     if has_colleague:
-        assert outline.read_text() == theirs
+        assert course.read("outline.json") == theirs
 
 
 for stop in Terminal.hang_up, Terminal.terminate:
@@ -82,9 +72,9 @@ def terminate_while_stuck(terminal):
 keeps_title(terminate_while_stuck, "j", has_colleague=True, held_up=20)
 
 # With no signal, every key counts, in order.
-outline.write_text(json.dumps({"limits": {}, "lessons": lessons}))
+course.write_outline(lessons)
 ours = start()
 ours.press("\x1b[B" + "jjk" * 10 + "q", "")
 ours.wait()
 first = lessons[0]["sentences"]
-assert json.loads(outline.read_text())["lessons"][0]["sentences"] == first[1:11] + first[:1] + first[11:]
+assert course.saved()["lessons"][0]["sentences"] == first[1:11] + first[:1] + first[11:]
