@@ -27,7 +27,7 @@ test "work is saved however the program ends, and is there next time" with scena
   })
 }
 
-// A shell reports 143 for SIGTERM.
+// Here 143 stands for the signal. test/terminate.py tells that from an exit code.
 test "SIGTERM ends it once our change is saved, or is copied beside a colleague's" with scenarios {
   with_course(() => {
     ours = open_with("1,manu,manu,\n", ["1"])

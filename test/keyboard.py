@@ -43,16 +43,17 @@ class Terminal:
         return seconds
 
     def hang_up(self):
+        """Returns the program's wait status, as `terminate` and `wait` do."""
         os.close(self.keyboard)
-        os.waitpid(self.program, 0)
+        return os.waitpid(self.program, 0)[1]
 
     def terminate(self):
         os.kill(self.program, signal.SIGTERM)
-        self.wait()
+        return self.wait()
 
     def wait(self):
         """Reads to the end, since the program can't end while the terminal's buffer is full."""
         with contextlib.suppress(OSError):
-            while os.read(self.keyboard, 1 << 16):
-                pass
-        self.hang_up()
+            while output := os.read(self.keyboard, 1 << 16):
+                self.drawn += output
+        return self.hang_up()
