@@ -56,9 +56,9 @@ data Change { before: Frozen<Layout>, after: Frozen<Layout>, cursor: Place }
 
 // The outline has the layout's lessons and limits, which are the very same if the spreadsheet
 // still has the same ids in the same order.
-spec fn is_restored(plan: Outline, layout: Layout) -> Bool {
-  has_layout(plan, layout)
-    and (plan.ids.value != layout.ids.value or plan.lessons == layout.lessons)
+spec fn is_restored(outline: Outline, layout: Layout) -> Bool {
+  has_layout(outline, layout)
+    and (outline.ids.value != layout.ids.value or outline.lessons == layout.lessons)
 }
 
 // `now` has this change, with the same layouts, on top of what it had.
@@ -186,10 +186,10 @@ pub type App {
     }
   }
 
-pub fn App.new(take plan: Outline) -> App {
-  claim identical(result.outline(), plan)
+pub fn App.new(take outline: Outline) -> App {
+  claim identical(result.outline(), outline)
 
-  course = Frozen.of(Course(plan))
+  course = Frozen.of(Course(outline))
   var app = App {
     course,
     warnings: Frozen.of(warnings.find(course.value)),
@@ -251,9 +251,9 @@ pub fn App.search_pile(edit self, typed: Str) {
   @sort_pile()
 }
 
-fn App.set_outline(edit self, take plan: Outline, cursor: Place) {
-  @layout = Frozen.of(Layout(plan))
-  @course = Frozen.of(Course(plan))
+fn App.set_outline(edit self, take outline: Outline, cursor: Place) {
+  @layout = Frozen.of(Layout(outline))
+  @course = Frozen.of(Course(outline))
   @warnings = Frozen.of(warnings.find(@course.value))
   @warning_row = min(@warning_row, max(@warnings.size - 1, 0))
   (@offer, @proposal) = (none, none)
@@ -286,7 +286,7 @@ pub fn App.replace_collection(edit self, sentences: Frozen<List<Sentence>>) {
 
   @search = @search.map(search => Search(search.text, sentences.value))
   (pile, pile_row, warning) = (@pile, @pile_row, @warnings.get(@warning_row))
-  @set_outline(filled.plan, @cursor)
+  @set_outline(filled.outline, @cursor)
   @reselect(pile.get(pile_row).map(id => layout.ids[id]), pile_row, warning)
   @notice = "The spreadsheet has {sentences.size.with_noun("sentence", "sentences")} now."
 }
@@ -310,23 +310,23 @@ fn App.restore(edit self, from: Layout, to: Layout, cursor: Place) {
   filled = to.fill_from(sentences)
 
   // A step can come to nothing, if it was only about a sentence that was left out.
-  is_change = differs(filled.plan, @outline())
+  is_change = differs(filled.outline, @outline())
   if is_change { @is_saved = false }
   if not filled.missing.is_empty()
       or (not is_change and not from.fill_from(sentences).missing.is_empty()) {
     @notice = "That step had a sentence that was deleted from the spreadsheet. It stays out."
   }
 
-  @set_outline(filled.plan, filled.place_for(cursor))
+  @set_outline(filled.outline, filled.place_for(cursor))
 }
 
 // Every change to the outline comes through here, so every one can be undone.
 fn App.change(edit self, cursor_after: Place, apply: fn(edit Outline)) {
-  var plan = copy @outline()
-  apply(edit plan)
-  if not differs(plan, @outline()) { return @go_to(cursor_after) }
+  var outline = copy @outline()
+  apply(edit outline)
+  if not differs(outline, @outline()) { return @go_to(cursor_after) }
   (before, cursor) = (@layout, @cursor)
-  @set_outline(plan, cursor_after)
+  @set_outline(outline, cursor_after)
   @past.push(Change { before, after: @layout, cursor })
   @undone.clear()
   @is_saved = false
@@ -382,7 +382,7 @@ pub fn App.add_from_pile(edit self) {
   place = @cursor
 
   // allow(slow-guard): one pass over the outline for one key.
-  @change(cursor_on(place), plan => plan.insert(place, id))
+  @change(cursor_on(place), outline => outline.insert(place, id))
 }
 
 pub fn App.remove_selected(edit self) {
@@ -395,14 +395,14 @@ pub fn App.remove_selected(edit self) {
   }
 
   place = sentence_under(@cursor) else return @remove_lesson()
-  @change(place, plan => plan.remove(place))
+  @change(place, outline => outline.remove(place))
 }
 
 fn App.remove_lesson(edit self) {
   at = @cursor.lesson
   count = @outline().lessons.size
   if count == 1 { return @notice.add("The only lesson can't be removed.") }
-  @change(heading_of(min(at, count - 2)), plan => plan.remove_lesson(at))
+  @change(heading_of(min(at, count - 2)), outline => outline.remove_lesson(at))
   @notice = "Lesson {at + 1} is removed, and its sentences are unused. Press u to undo."
 }
 
@@ -410,11 +410,11 @@ fn App.remove_lesson(edit self) {
 pub fn App.shift_selected(edit self, direction: Direction) {
   if sentence_under(@cursor) is some(from) {
     to = @place_beside(from, direction) else return
-    @change(cursor_on(to), plan => plan.move_sentence(from, to))
+    @change(cursor_on(to), outline => outline.move_sentence(from, to))
   } else {
     at = @cursor.lesson
     other = neighbor(at, direction, @outline().lessons.size) else return
-    @change(heading_of(other), plan => plan.swap_lessons(at, other))
+    @change(heading_of(other), outline => outline.swap_lessons(at, other))
   }
 }
 
@@ -444,20 +444,20 @@ pub fn App.move_to_lesson(edit self, lesson: Size) {
   from = sentence_under(@cursor) else return
   end = @outline().end_of(lesson)
   to = if lesson == from.lesson { Place { lesson, position: end.position - 1 } } else { end }
-  @change(cursor_on(to), plan => plan.move_sentence(from, to))
+  @change(cursor_on(to), outline => outline.move_sentence(from, to))
 }
 
 // The new lesson follows the selected one.
 pub fn App.add_lesson(edit self, typed: Str) {
   at = @cursor.lesson + 1
-  @change(heading_of(at), plan => plan.add_lesson(at, title_from(typed)))
+  @change(heading_of(at), outline => outline.add_lesson(at, title_from(typed)))
 }
 
 pub fn App.rename_lesson(edit self, typed: Str) {
   // A title from a file that was edited by hand may be one that `title_from` would tidy.
   cursor = @cursor
   if typed == @outline().lessons[cursor.lesson].title { return }
-  @change(cursor, plan => plan.rename_lesson(cursor.lesson, title_from(typed)))
+  @change(cursor, outline => outline.rename_lesson(cursor.lesson, title_from(typed)))
 }
 
 fn title_from(typed: Str) -> Str {
@@ -524,7 +524,7 @@ pub fn App.take_back(edit self, row: Size) {
 
 fn App.change_limits(edit self, limits: Limits) {
   cursor = @cursor
-  @change(cursor, plan => plan.set_limits(limits))
+  @change(cursor, outline => outline.set_limits(limits))
 }
 
 fn adjusted(limit: Limit, change: Int) -> Limit? { Limit.of(try limit.checked_add(change)) }
@@ -591,7 +591,7 @@ pub fn App.add_bridge(edit self) {
   bridge = @selected_bridge() else return
 
   // allow(slow-guard): one pass over the outline for one key.
-  @change(cursor_on(bridge.place), plan => bridge.add_to(edit plan))
+  @change(cursor_on(bridge.place), outline => bridge.add_to(edit outline))
   @notice = "The bridge is in lesson {bridge.place.lesson + 1}. Press u to undo."
 }
 
@@ -664,6 +664,6 @@ pub fn App.add_review(edit self) {
   count = found.entries.size
   if count == 0 { return }
   end = @outline().end_of(found.lesson)
-  @change(Place { ..end, position: end.position + count }, plan => found.add_to(edit plan))
+  @change(Place { ..end, position: end.position + count }, outline => found.add_to(edit outline))
   @notice = "Lesson {end.lesson + 1} has {count.with_noun("more sentence", "more sentences")}. Press u to undo."
 }

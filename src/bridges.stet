@@ -12,51 +12,51 @@ pub data Bridge { sentence: SentenceId, place: Place }
 pub data Suggestion { bridges: List<Bridge>, left_out: List<SentenceId> }
 
 // The limit is stated from the outline alone, and not from the course's record of first places.
-spec fn room_after_tags(plan: Outline, id: SentenceId, place: Place) -> Int {
-  plan.limits.new_per_sentence
-    - plan.collection[id].tags.count(tag => not is_met_before(plan, tag, place))
+spec fn room_after_tags(outline: Outline, id: SentenceId, place: Place) -> Int {
+  outline.limits.new_per_sentence
+    - outline.collection[id].tags.count(tag => not is_met_before(outline, tag, place))
 }
 
 // Nobody knows whether a learner has met a word that has no tag, so it's taken to be new.
-pub spec fn is_gentle(plan: Outline, id: SentenceId, place: Place) -> Bool {
-  wording.untagged_count(plan.collection[id]) <= room_after_tags(plan, id, place)
+pub spec fn is_gentle(outline: Outline, id: SentenceId, place: Place) -> Bool {
+  wording.untagged_count(outline.collection[id]) <= room_after_tags(outline, id, place)
 }
 
 // It teaches part of the steep step just before it, or uses the overdue word just in time.
-spec fn helps(plan: Outline, bridge: Bridge, warning: Warning) -> Bool {
-  brought = plan.collection[bridge.sentence].tags
+spec fn helps(outline: Outline, bridge: Bridge, warning: Warning) -> Bool {
+  brought = outline.collection[bridge.sentence].tags
   match warning {
     :steep(step) => bridge.place == step and any tag in brought {
-      plan.tags_at(step).has(tag) and not is_met_before(plan, tag, step)
+      outline.tags_at(step).has(tag) and not is_met_before(outline, tag, step)
     }
     :overdue(overdue) => bridge.place.lesson == overdue.due
-      and plan.lessons.get(overdue.due) is some(lesson)
+      and outline.lessons.get(overdue.due) is some(lesson)
       and bridge.place.position == lesson.sentences.size
       and brought.has(overdue.word)
   }
 }
 
 // Every sentence that would do is offered once, and no other.
-pub spec fn are_exact(offered: [Bridge], plan: Outline, warning: Warning) -> Bool {
+pub spec fn are_exact(offered: [Bridge], outline: Outline, warning: Warning) -> Bool {
   offered.all_distinct(bridge => bridge.sentence) and every bridge: Bridge {
     offered.has(bridge)
-      == (plan.is_unused(bridge.sentence)
-        and is_gentle(plan, bridge.sentence, bridge.place)
-        and helps(plan, bridge, warning))
+      == (outline.is_unused(bridge.sentence)
+        and is_gentle(outline, bridge.sentence, bridge.place)
+        and helps(outline, bridge, warning))
   }
 }
 
 // The list has each sentence once that helps, and that only its untagged words put over the limit.
-pub spec fn are_left_out(ids: [SentenceId], plan: Outline, warning: Warning) -> Bool {
-  (warning is not :overdue(overdue) or overdue.due < plan.lessons.size)
+pub spec fn are_left_out(ids: [SentenceId], outline: Outline, warning: Warning) -> Bool {
+  (warning is not :overdue(overdue) or overdue.due < outline.lessons.size)
     and ids.all_distinct(id => id)
     and every id: SentenceId {
-      place = warning.place(plan)
+      place = warning.place(outline)
       ids.has(id)
-        == (plan.is_unused(id)
-          and room_after_tags(plan, id, place) >= 0
-          and not is_gentle(plan, id, place)
-          and helps(plan, Bridge { sentence: id, place }, warning))
+        == (outline.is_unused(id)
+          and room_after_tags(outline, id, place) >= 0
+          and not is_gentle(outline, id, place)
+          and helps(outline, Bridge { sentence: id, place }, warning))
     }
 }
 
@@ -129,15 +129,15 @@ fn rank(course: Course, id: SentenceId, place: Place, wanted: [Tag], untagged: S
   (extra + untagged, -useful)
 }
 
-pub fn Bridge.add_to(self, edit plan: Outline) {
-  require plan.can_insert_at(@place), plan.is_unused(@sentence)
-  proved require is_gentle(plan, @sentence, @place)
-  claim is_with_sentence(plan.lessons, (old plan).lessons, @place, @sentence)
+pub fn Bridge.add_to(self, edit outline: Outline) {
+  require outline.can_insert_at(@place), outline.is_unused(@sentence)
+  proved require is_gentle(outline, @sentence, @place)
+  claim is_with_sentence(outline.lessons, (old outline).lessons, @place, @sentence)
 
   // The harm to avoid: a bridge that seemed gentle turns out to be a steep step once it's in.
-  claim not is_steep(plan, @place)
-  claim plan.has_sentence_at(@place)
-    and plan.collection[plan.id_at(@place)].text == (old plan).collection[@sentence].text
+  claim not is_steep(outline, @place)
+  claim outline.has_sentence_at(@place)
+    and outline.collection[outline.id_at(@place)].text == (old outline).collection[@sentence].text
 
-  plan.insert(@place, @sentence)
+  outline.insert(@place, @sentence)
 }

@@ -5,20 +5,20 @@ import ./outline { Limits }
 import ./samples { Drawn, Few, lessons_of, outline_from, outline_of, outline_with_hemi }
 import ./screen { down, escape, right }
 
-fn offers(plan: Outline) -> List<Text> {
-  course = Course(plan)
+fn offers(outline: Outline) -> List<Text> {
+  course = Course(outline)
   suggest(course, warnings.find(course)[0]).bridges
-    .map(bridge => plan.collection[bridge.sentence].text)
+    .map(bridge => outline.collection[bridge.sentence].text)
 }
 
 test "a steep step is offered what teaches part of it, within the limit" {
-  var plan = outline_of(
+  var outline = outline_of(
     ["he, he kurī nui pai"],
     unused: "he, he wai, he kuri, kurī wai, he kurī, kurī nui, kurī nui pai",
   )
-  expect offers(plan) == ["he kurī"]
-  plan.set_limits(Limits { new_per_sentence: 2 })
-  expect offers(plan) == ["kurī nui", "he kurī", "kurī wai"]
+  expect offers(outline) == ["he kurī"]
+  outline.set_limits(Limits { new_per_sentence: 2 })
+  expect offers(outline) == ["kurī nui", "he kurī", "kurī wai"]
 }
 
 test "a word that's only taught later doesn't count as known" {
@@ -26,21 +26,21 @@ test "a word that's only taught later doesn't count as known" {
 }
 
 test "an overdue word comes back at the end of the lesson where it's due" {
-  var plan =
+  var outline =
     outline_of(["kēkē", "he", "he, he nui"], unused: "he keke, kēkē wai, kēkē nui, kēkē wai pai")
-  plan.set_limits(Limits { unused_lessons: 1 })
-  expect offers(plan) == ["kēkē nui", "kēkē wai"]
-  suggest(Course(plan), warnings.find(Course(plan))[0]).bridges[0].add_to(edit plan)
-  expect lessons_of(plan) == ["kēkē", "he", "he, he nui, kēkē nui"]
-  expect warnings.find(Course(plan)).is_empty()
+  outline.set_limits(Limits { unused_lessons: 1 })
+  expect offers(outline) == ["kēkē nui", "kēkē wai"]
+  suggest(Course(outline), warnings.find(Course(outline))[0]).bridges[0].add_to(edit outline)
+  expect lessons_of(outline) == ["kēkē", "he", "he, he nui, kēkē nui"]
+  expect warnings.find(Course(outline)).is_empty()
 }
 
 // How many new things each sentence in the lessons brings, worked out from its text.
-fn steps(plan: Outline) -> Map<SentenceId, Int> {
+fn steps(outline: Outline) -> Map<SentenceId, Int> {
   var known = Set<Text>(), counts = Map<SentenceId, Int>()
-  for id in plan.lessons.flat_map(lesson => lesson.sentences) {
+  for id in outline.lessons.flat_map(lesson => lesson.sentences) {
     before = known.size
-    for name in plan.collection[id].text.words() { known.add(name) }
+    for name in outline.collection[id].text.words() { known.add(name) }
     counts[id] = known.size - before
   }
 
@@ -48,18 +48,18 @@ fn steps(plan: Outline) -> Map<SentenceId, Int> {
 }
 
 test "any bridge eases its warning, and makes no step steeper" (drawn: Drawn) {
-  plan = drawn.outline()
-  course = Course(plan)
-  before = steps(plan)
+  outline = drawn.outline()
+  course = Course(outline)
+  before = steps(outline)
   for warning in warnings.find(course) {
     for bridge in suggest(course, warning).bridges {
-      var bridged = copy plan
+      var bridged = copy outline
       bridge.add_to(edit bridged)
       after = steps(bridged)
-      expect after[bridge.sentence] <= plan.limits.new_per_sentence
+      expect after[bridge.sentence] <= outline.limits.new_per_sentence
       expect before.all((id, count) => after[id] <= count)
       match warning {
-        :steep(step) => expect after[plan.id_at(step)] < before[plan.id_at(step)]
+        :steep(step) => expect after[outline.id_at(step)] < before[outline.id_at(step)]
         :overdue(_) => expect not warnings.find(Course(bridged)).has(warning)
       }
     }
@@ -93,9 +93,9 @@ test "bridges are those of a teacher who takes every untagged word to be new" (
   limit = each(1..=3)
   sentences = [first, last] + unused
   rows = sentences.map(said => row_of(said))
-  var plan = outline_from(rows.map(row => row[..]), [[0], [], [1]])
-  plan.set_limits(Limits { new_per_sentence: limit, unused_lessons: 1 })
-  course = Course(plan)
+  var outline = outline_from(rows.map(row => row[..]), [[0], [], [1]])
+  outline.set_limits(Limits { new_per_sentence: limit, unused_lessons: 1 })
+  course = Course(outline)
   for warning in warnings.find(course) {
     (known, wanted) = match warning {
       :steep(step) => if step.lesson == 0 {
@@ -162,9 +162,9 @@ test "the outline and the limits can't change under an open offer" {
 }
 
 test "an offer is withdrawn by any change, so a bridge that no longer fits can't be added" {
-  var plan = outline_of(["a b c"], unused: "a b")
-  plan.set_limits(outline.Limits { new_per_sentence: 2 })
-  var app = App(plan)
+  var outline = outline_of(["a b c"], unused: "a b")
+  outline.set_limits(Limits { new_per_sentence: 2 })
+  var app = App(outline)
   app.offer_bridges(0)
   expect app.selected_bridge() is not none
   app.adjust_limits(new_per_sentence: -1)

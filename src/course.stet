@@ -2,45 +2,47 @@
 import ./outline { Outline, Place, SentenceId }
 import ./tags { Tag }
 
-pub spec fn appears_at(plan: Outline, tag: Tag, place: Place) -> Bool {
-  plan.has_sentence_at(place) and plan.tags_at(place).has(tag)
+pub spec fn appears_at(outline: Outline, tag: Tag, place: Place) -> Bool {
+  outline.has_sentence_at(place) and outline.tags_at(place).has(tag)
 }
 
-pub spec fn is_met_before(plan: Outline, tag: Tag, place: Place) -> Bool {
-  any earlier: Place { earlier.is_before(place) and appears_at(plan, tag, earlier) }
+pub spec fn is_met_before(outline: Outline, tag: Tag, place: Place) -> Bool {
+  any earlier: Place {
+    earlier.is_before(place) and appears_at(outline, tag, earlier)
+  }
 }
 
-pub spec fn is_new_at(plan: Outline, tag: Tag, place: Place) -> Bool {
-  appears_at(plan, tag, place) and not is_met_before(plan, tag, place)
+pub spec fn is_new_at(outline: Outline, tag: Tag, place: Place) -> Bool {
+  appears_at(outline, tag, place) and not is_met_before(outline, tag, place)
 }
 
 // Each tag that's met before `end` has an entry, and each entry is that tag's first appearance.
-spec fn has_firsts(plan: Outline, first_places: Map<Tag, Place>, end: Place) -> Bool {
+spec fn has_firsts(outline: Outline, first_places: Map<Tag, Place>, end: Place) -> Bool {
   (every tag, first in first_places {
-    appears_at(plan, tag, first) and not is_met_before(plan, tag, first)
+    appears_at(outline, tag, first) and not is_met_before(outline, tag, first)
   })
     and every tag: Tag {
-      if is_met_before(plan, tag, end) { first_places.has(tag) }
+      if is_met_before(outline, tag, end) { first_places.has(tag) }
     }
 }
 
 pub type Course { pub readonly outline: Outline, first_places: Map<Tag, Place> }
   claim has_firsts(@outline, @first_places, Place { lesson: @outline.lessons.size, position: 0 })
 
-pub fn Course.new(take plan: Outline) -> Course {
-  claim identical(result.outline, plan)
+pub fn Course.new(take outline: Outline) -> Course {
+  claim identical(result.outline, outline)
 
   var first_places = Map<Tag, Place>()
-  for at, lesson in plan.lessons {
+  for at, lesson in outline.lessons {
     for position in 0..lesson.sentences.size {
-      invariant has_firsts(plan, first_places, Place { lesson: at, position })
+      invariant has_firsts(outline, first_places, Place { lesson: at, position })
 
       place = Place { lesson: at, position }
-      add_missing(edit first_places, plan.tags_at(place), place)
+      add_missing(edit first_places, outline.tags_at(place), place)
     }
   }
 
-  Course { outline: plan, first_places }
+  Course { outline: outline, first_places }
 }
 
 fn add_missing(edit places: Map<Tag, Place>, tagged: [Tag], place: Place) {

@@ -10,9 +10,9 @@ import ./view
 
 pub type Desk { pub app: App, session: ui.Session, pub frame: tui.Frame }
 
-pub fn Desk.new(plan: Outline, size: (Int, Int) = (80, 24)) -> Desk {
+pub fn Desk.new(outline: Outline, size: (Int, Int) = (80, 24)) -> Desk {
   var desk = Desk {
-    app: App(plan),
+    app: App(outline),
     session: ui.Session.new(size, view.theme),
     frame: tui.Frame.new(size),
   }

@@ -155,9 +155,9 @@ fn review_summary(found: Review) -> Text {
 // `sentence` is none for the words that stay overdue.
 data Item { sentence: SentenceId?, runs: List<Run> }
 
-fn review_items(found: Review, plan: Outline, columns: Size) -> List<Item> {
+fn review_items(found: Review, outline: Outline, columns: Size) -> List<Item> {
   var items = found.entries.flat_map(entry => items_of(entry.sentence, columns, [
-    Run { text: plan.collection[entry.sentence].text },
+    Run { text: outline.collection[entry.sentence].text },
     Run { text: "\n  brings back ", style: paint.muted },
     Run { text: tags.listed(entry.words) },
   ]))

@@ -10,9 +10,9 @@ import ./sheets
 import ./warnings
 
 fn desk_with_keke() -> Desk {
-  var plan = outline_of(["keke, kēkē", "", "", "keke", "", ""])
-  plan.set_limits(Limits { unused_lessons: 1 })
-  Desk(plan)
+  var outline = outline_of(["keke, kēkē", "", "", "keke", "", ""])
+  outline.set_limits(Limits { unused_lessons: 1 })
+  Desk(outline)
 }
 
 test "e excuses just that word from all its warnings, and Enter in the list takes it back" {
@@ -90,10 +90,10 @@ test "an excuse covers the very spellings that would be one tag with it" {
 
   (was, now) = (each(spellings), each(spellings))
   is_one_tag = outline_from(["x,{was}; {now},"], [[0]]).collection[0].tags.size == 1
-  var plan = outline_from(["x,{now},"], [[0], [], []])
+  var outline = outline_from(["x,{now},"], [[0], [], []])
   excused = outline_from(["x,{was},"], [[0]]).collection[0].tags[0].name
-  plan.set_limits(Limits { unused_lessons: 1, excused: [excused] })
-  expect warnings.find(Course(plan)).is_empty() == is_one_tag
+  outline.set_limits(Limits { unused_lessons: 1, excused: [excused] })
+  expect warnings.find(Course(outline)).is_empty() == is_one_tag
 }
 
 test "a word stays excused through corrections, while it's the same word" with scenarios {

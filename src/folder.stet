@@ -3,7 +3,7 @@ import file_changes { Snapshot }
 import io
 import ./collection { Sentence }
 import ./course { Course }
-import ./outline { Outline }
+import ./outline { Outline, untitled }
 import ./saved
 import ./sheets
 
@@ -39,7 +39,7 @@ spec fn OutlineFile.is_ours(self, contents: List<u8>?) -> Bool {
 
 // `copy_before_drop` names the copy of the old outline, if missing sentences have been dropped.
 pub data Opened {
-  plan: Outline,
+  outline: Outline,
   file: OutlineFile,
   has_patterns_column: Bool,
   copy_before_drop: Text? = none,
@@ -54,33 +54,34 @@ pub fn open(folder: Path, drops_missing: Bool) -> Opened {
 
   file = OutlineFile { last_seen: Frozen.of(snapshot) }
   bytes = snapshot.bytes
-    else return Opened { plan: Outline(sentences, outline.untitled), file, has_patterns_column }
-  (plan, dropped) = saved.decode(bytes, sentences, drops_missing) catch e {
+    else return Opened { outline: Outline(sentences, untitled), file, has_patterns_column }
+  (outline, dropped) = saved.decode(bytes, sentences, drops_missing) catch e {
     fail Failure { message: "outline.json: {e}" }
   }
 
-  if dropped == 0 { return Opened { plan, file, has_patterns_column } }
+  if dropped == 0 { return Opened { outline, file, has_patterns_column } }
 
   // The wrong spreadsheet could empty every lesson, and undo doesn't reach back before the start.
   name = set_aside(folder, bytes) catch e {
     fail Failure { message: "can't keep a copy of the outline: {e}" }
   }
 
-  Opened { plan, file, has_patterns_column, copy_before_drop: name }
+  Opened { outline, file, has_patterns_column, copy_before_drop: name }
 }
 
 // Fails with `changed` if someone else has saved since, and leaves their work alone.
-pub fn OutlineFile.save(edit self, folder: Path, plan: Outline) {
+pub fn OutlineFile.save(edit self, folder: Path, outline: Outline) {
   // It writes this outline, and only over what this program read or wrote itself.
   claim never uses files except [file_changes.snapshot, Snapshot.replace_if_unchanged]
   claim before Snapshot.replace_if_unchanged(expected, _, bytes, _) {
-    bytes == saved.encode(plan).bytes and (old self).is_ours(expected.bytes)
+    bytes == saved.encode(outline).bytes and (old self).is_ours(expected.bytes)
   }
 
   claim if succeeds { Snapshot.replace_if_unchanged returned _ }
   claim every contents: List<u8>? {
     if @is_ours(contents) {
-      (old self).is_ours(contents) or contents is some(bytes) and bytes == saved.encode(plan).bytes
+      (old self).is_ours(contents)
+        or contents is some(bytes) and bytes == saved.encode(outline).bytes
     }
   }
 
@@ -89,7 +90,7 @@ pub fn OutlineFile.save(edit self, folder: Path, plan: Outline) {
     @last_seen = attempt
   }
 
-  bytes = saved.encode(plan).into_bytes()
+  bytes = saved.encode(outline).into_bytes()
   written = Frozen.of(Snapshot { bytes })
   @last_seen.replace_if_unchanged(path, bytes) catch e {
     @unconfirmed = if e.reason is :changed { none } else { written }

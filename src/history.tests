@@ -42,17 +42,17 @@ test "leaving a title as it was is no change" {
 // The stored title may be one that can't be typed, if outline.json was edited by hand.
 test "whatever the title, Enter in the rename box leaves it alone" (drawn: Text) {
   title = each(drawn, "", " Kai ", "Kai\nmoana", "Kai\tmoana")
-  var plan = outline_of(["a"])
-  plan.rename_lesson(0, title)
-  var desk = Desk(plan)
+  var outline = outline_of(["a"])
+  outline.rename_lesson(0, title)
+  var desk = Desk(outline)
   desk.press("+ur\rU")
   expect desk.app.outline().lessons[0].title == title and desk.shows("New per sentence: 2")
 }
 
 test "keys that end where they began keep redo, and need no save" {
-  var plan = outline_of(["a", "", ""])
-  for at in 0..3 { plan.rename_lesson(at, "Untitled") }
-  var desk = Desk(plan)
+  var outline = outline_of(["a", "", ""])
+  for at in 0..3 { outline.rename_lesson(at, "Untitled") }
+  var desk = Desk(outline)
   desk.press("+u")
   desk.app.mark_saved()
   desk.press(each("r \r", "r\x15\r", "rx\x7f\r", "{down}m\r", "{right}j"))

@@ -17,17 +17,17 @@ pub type Layout {
   }
   claim every id: SentenceId { times_used(@lessons, id) <= 1 }
 
-pub fn Layout.new(plan: Outline) -> Layout {
-  Layout { ids: plan.ids, lessons: plan.lessons, limits: plan.limits }
+pub fn Layout.new(outline: Outline) -> Layout {
+  Layout { ids: outline.ids, lessons: outline.lessons, limits: outline.limits }
 }
 
 // The outline has the layout's limits and titles, and in each lesson the same ids in the same
 // order, apart from those that its collection lacks.
-pub spec fn has_layout(plan: Outline, layout: Layout) -> Bool {
-  plan.limits == layout.limits
-    and plan.lessons.size == layout.lessons.size
-    and every at, lesson in plan.lessons {
-      is_same_lesson(lesson, plan.collection.value, layout.lessons[at], layout.ids.value)
+pub spec fn has_layout(outline: Outline, layout: Layout) -> Bool {
+  outline.limits == layout.limits
+    and outline.lessons.size == layout.lessons.size
+    and every at, lesson in outline.lessons {
+      is_same_lesson(lesson, outline.collection.value, layout.lessons[at], layout.ids.value)
     }
 }
 
@@ -67,15 +67,15 @@ pub fn Layout.place_of(self, place: Place, other: Layout) -> Place {
 }
 
 // `missing` has the places in the layout of the sentences that had to be left out, in order.
-pub data Filled { plan: Outline, missing: List<Place> }
+pub data Filled { outline: Outline, missing: List<Place> }
 
 pub fn Layout.fill_from(self, sentences: Frozen<List<Sentence>>) -> Filled {
   proved require has_distinct_ids(sentences.value)
-  claim identical(result.plan.collection, sentences) and has_layout(result.plan, self)
+  claim identical(result.outline.collection, sentences) and has_layout(result.outline, self)
   claim result.missing.is_empty() == has_rows(self, sentences.value)
 
   // With the rows that it was made from, it's the very outline that it was.
-  claim if are_ids_of(@ids.value, sentences.value) { result.plan.lessons == @lessons }
+  claim if are_ids_of(@ids.value, sentences.value) { result.outline.lessons == @lessons }
 
   positions = outline.positions_by_id(sentences.value)
   moved_to = @ids.map(id => positions.get(id))
@@ -92,7 +92,7 @@ pub fn Layout.fill_from(self, sentences: Frozen<List<Sentence>>) -> Filled {
     }
   }
 
-  Filled { plan: Outline.of(sentences, lessons, @limits), missing }
+  Filled { outline: Outline.of(sentences, lessons, @limits), missing }
 }
 
 // Where a place in the layout is, once the missing sentences before it are left out.

@@ -39,11 +39,11 @@ pub fn write_outline(lessons: [Str], limits: [(Str, Int)] = []) {
 // The ids in a saved outline's first lesson.
 pub fn saved_ids(name: Str = "outline.json") -> Text {
   contents = read_file("course/{name}") else return "no file"
-  (plan, _) = saved.decode(contents, Frozen.of(collection.parse(spreadsheet))) catch _ {
+  (outline, _) = saved.decode(contents, Frozen.of(collection.parse(spreadsheet))) catch _ {
     return "damaged"
   }
 
-  plan.lessons[0].sentences.map(id => plan.collection[id].id).join(" ")
+  outline.lessons[0].sentences.map(id => outline.collection[id].id).join(" ")
 }
 
 pub fn has_limit_of_two(name: Str) -> Bool {

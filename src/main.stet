@@ -54,7 +54,7 @@ type State {
 fn State.save(edit self, path: Path) {
   claim if succeeds { @app.is_saved }
   claim if @app.is_saved and not old @app.is_saved {
-    any OutlineFile.save(_, _, plan) returned _ { identical(plan, @app.outline()) }
+    any OutlineFile.save(_, _, outline) returned _ { identical(outline, @app.outline()) }
   }
 
   claim identical(@app.outline(), (old self).app.outline())
@@ -170,7 +170,7 @@ fn run(path: Path, drops_missing: Bool) -> ui.Ending {
   claim after run_on_screen(_, _) failed _ { save_at_end called }
 
   opened = folder.open(path, drops_missing)
-  var state = State { app: App(opened.plan), file: opened.file }
+  var state = State { app: App(opened.outline), file: opened.file }
   state.app.warns_of_no_patterns = not opened.has_patterns_column
   if opened.copy_before_drop is some(name) {
     state.app.mark_unsaved()

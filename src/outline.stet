@@ -144,9 +144,9 @@ pub fn Outline.tags_at(self, place: Place) -> [Tag] {
   @collection[@id_at(place)].tags
 }
 
-pub spec fn is_used_in(plan: Outline, tag: Tag, lesson: Int) -> Bool {
-  0 <= lesson < plan.lessons.size
-    and any id in plan.lessons[lesson].sentences { plan.collection[id].tags.has(tag) }
+pub spec fn is_used_in(outline: Outline, tag: Tag, lesson: Int) -> Bool {
+  0 <= lesson < outline.lessons.size
+    and any id in outline.lessons[lesson].sentences { outline.collection[id].tags.has(tag) }
 }
 
 // The lesson's words and patterns, in the order in which it first uses them.

@@ -21,35 +21,42 @@ pub data Review {
 
 pub fn Review.ids(self) -> List<SentenceId> { @entries.map(entry => entry.sentence) }
 
-spec fn has_tag(plan: Outline, id: SentenceId, tag: Tag) -> Bool {
-  id < plan.collection.size and plan.collection[id].tags.has(tag)
+spec fn has_tag(outline: Outline, id: SentenceId, tag: Tag) -> Bool {
+  id < outline.collection.size and outline.collection[id].tags.has(tag)
 }
 
 // Going by its tags, it brings back an overdue word at the end of the lesson, and nothing new.
-spec fn helps(plan: Outline, id: SentenceId, lesson: Size) -> Bool {
-  lesson < plan.lessons.size
-    and plan.is_unused(id)
-    and (any tag in plan.collection[id].tags { is_overdue_in(plan, tag, lesson) })
-    and every tag in plan.collection[id].tags { is_met_before(plan, tag, plan.end_of(lesson)) }
+spec fn helps(outline: Outline, id: SentenceId, lesson: Size) -> Bool {
+  lesson < outline.lessons.size
+    and outline.is_unused(id)
+    and (any tag in outline.collection[id].tags { is_overdue_in(outline, tag, lesson) })
+    and every tag in outline.collection[id].tags {
+      is_met_before(outline, tag, outline.end_of(lesson))
+    }
 }
 
 pub spec fn is_usable(
-  plan: Outline,
+  outline: Outline,
   id: SentenceId,
   lesson: Size,
   ruled_out: [SentenceId],
 ) -> Bool {
-  helps(plan, id, lesson) and is_fully_tagged(plan.collection[id]) and not ruled_out.has(id)
+  helps(outline, id, lesson) and is_fully_tagged(outline.collection[id]) and not ruled_out.has(id)
 }
 
 fn is_fully_tagged(sentence: Sentence) -> Bool { wording.untagged(sentence).is_empty() }
 
 // Each is a different usable sentence, with exactly its overdue words.
-spec fn are_usable(entries: [Entry], plan: Outline, lesson: Size, ruled_out: [SentenceId]) -> Bool {
+spec fn are_usable(
+  entries: [Entry],
+  outline: Outline,
+  lesson: Size,
+  ruled_out: [SentenceId],
+) -> Bool {
   entries.all_distinct(entry => entry.sentence) and every entry in entries {
-    is_usable(plan, entry.sentence, lesson, ruled_out) and every tag: Tag {
+    is_usable(outline, entry.sentence, lesson, ruled_out) and every tag: Tag {
       entry.words.has(tag)
-        == (has_tag(plan, entry.sentence, tag) and is_overdue_in(plan, tag, lesson))
+        == (has_tag(outline, entry.sentence, tag) and is_overdue_in(outline, tag, lesson))
     }
   }
 }
@@ -59,28 +66,28 @@ spec fn brings_back(entries: [Entry], word: Tag) -> Bool {
 }
 
 // The list has each sentence once that only its untagged words keep out.
-spec fn are_left_out(ids: [SentenceId], plan: Outline, lesson: Size) -> Bool {
+spec fn are_left_out(ids: [SentenceId], outline: Outline, lesson: Size) -> Bool {
   ids.all_distinct(id => id) and every id: SentenceId {
-    ids.has(id) == (helps(plan, id, lesson) and not is_fully_tagged(plan.collection[id]))
+    ids.has(id) == (helps(outline, id, lesson) and not is_fully_tagged(outline.collection[id]))
   }
 }
 
-spec fn are_staying(found: Review, plan: Outline) -> Bool {
+spec fn are_staying(found: Review, outline: Outline) -> Bool {
   every word: Tag {
     found.staying.has(word)
-      == (is_overdue_in(plan, word, found.lesson) and not brings_back(found.entries, word))
+      == (is_overdue_in(outline, word, found.lesson) and not brings_back(found.entries, word))
   }
 }
 
 // A word stays overdue only if no usable sentence has it.
-pub spec fn is_right(found: Review, plan: Outline, ruled_out: [SentenceId]) -> Bool {
-  found.lesson < plan.lessons.size
-    and are_usable(found.entries, plan, found.lesson, ruled_out)
-    and are_left_out(found.left_out, plan, found.lesson)
-    and are_staying(found, plan)
+pub spec fn is_right(found: Review, outline: Outline, ruled_out: [SentenceId]) -> Bool {
+  found.lesson < outline.lessons.size
+    and are_usable(found.entries, outline, found.lesson, ruled_out)
+    and are_left_out(found.left_out, outline, found.lesson)
+    and are_staying(found, outline)
     and every id: SentenceId {
       every word in found.staying {
-        not (is_usable(plan, id, found.lesson, ruled_out) and has_tag(plan, id, word))
+        not (is_usable(outline, id, found.lesson, ruled_out) and has_tag(outline, id, word))
       }
     }
 }
@@ -237,13 +244,13 @@ fn without_spares(taken: [Entry]) -> List<Entry> {
   kept
 }
 
-pub fn Review.add_to(self, edit plan: Outline) {
-  proved require @lesson < plan.lessons.size,
-    are_usable(@entries, plan, @lesson, []),
-    are_staying(self, plan)
-  claim is_with_ending(plan.lessons, (old plan).lessons, @lesson, @ids())
-  claim is_as_promised(plan, old plan, self)
+pub fn Review.add_to(self, edit outline: Outline) {
+  proved require @lesson < outline.lessons.size,
+    are_usable(@entries, outline, @lesson, []),
+    are_staying(self, outline)
+  claim is_with_ending(outline.lessons, (old outline).lessons, @lesson, @ids())
+  claim is_as_promised(outline, old outline, self)
 
-  plan.append(@lesson, @ids())
-  proof keeps_promise(plan, old plan, self)
+  outline.append(@lesson, @ids())
+  proof keeps_promise(outline, old outline, self)
 }

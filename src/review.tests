@@ -9,44 +9,44 @@ import ./screen { down, end_key, escape, home_key, right }
 import ./sheets
 import ./warnings
 
-fn overdue_in(plan: Outline, lesson: Size) -> List<Tag> {
-  warnings.overdue_in(warnings.find(Course(plan)), lesson)
+fn overdue_in(outline: Outline, lesson: Size) -> List<Tag> {
+  warnings.overdue_in(warnings.find(Course(outline)), lesson)
 }
 
 // The plan for lesson 3, and after a slash the words that will stay overdue.
-fn planned(plan: Outline) -> Text {
-  found = propose(Course(plan), 2, overdue_in(plan, 2), [])
-  texts = found.entries.map(entry => plan.collection[entry.sentence].text)
+fn planned(outline: Outline) -> Text {
+  found = propose(Course(outline), 2, overdue_in(outline, 2), [])
+  texts = found.entries.map(entry => outline.collection[entry.sentence].text)
   "{texts.join(", ")} / {names(found.staying)}"
 }
 
 test "a plan has no new word, new pattern or untagged word, whatever the limit" {
-  var plan = outline_with_animals(animal_rows)
-  plan.set_limits(Limits { ..plan.limits, new_per_sentence: each(1, 3) })
-  expect planned(plan) == "kurī ngeru, manu ika / kau poaka"
-  expect propose(Course(plan), 2, overdue_in(plan, 2), []).left_out == [10]
+  var outline = outline_with_animals(animal_rows)
+  outline.set_limits(Limits { ..outline.limits, new_per_sentence: each(1, 3) })
+  expect planned(outline) == "kurī ngeru, manu ika / kau poaka"
+  expect propose(Course(outline), 2, overdue_in(outline, 2), []).left_out == [10]
 }
 
 test "a word that the lesson itself teaches is known, and one that a later lesson does isn't" {
-  var plan = outline_with_animals(animal_rows + ["nui,nui,"])
-  plan.insert(place(2, 0), 12)
-  expect planned(plan) == "kurī ngeru, manu ika nui / kau poaka"
-  plan.add_lesson(3, "L4")
-  plan.move_sentence(place(2, 0), place(3, 0))
-  expect planned(plan) == "kurī ngeru, manu ika / kau poaka"
+  var outline = outline_with_animals(animal_rows + ["nui,nui,"])
+  outline.insert(place(2, 0), 12)
+  expect planned(outline) == "kurī ngeru, manu ika nui / kau poaka"
+  outline.add_lesson(3, "L4")
+  outline.move_sentence(place(2, 0), place(3, 0))
+  expect planned(outline) == "kurī ngeru, manu ika / kau poaka"
 }
 
 test "a sentence is dropped if the later ones bring back all its words" {
   texts = ["kurī ngeru manu ika", "kurī ngeru kau", "manu ika poaka"]
-  plan = outline_with_animals(texts.map(text => "{text},{text.replace(" ", ";")},"))
-  expect planned(plan) == "kurī ngeru kau, manu ika poaka / "
+  outline = outline_with_animals(texts.map(text => "{text},{text.replace(" ", ";")},"))
+  expect planned(outline) == "kurī ngeru kau, manu ika poaka / "
 }
 
 // The sentence in which a learner first meets each word and pattern, going by the text.
-fn first_meetings(plan: Outline) -> Map<Text, SentenceId> {
+fn first_meetings(outline: Outline) -> Map<Text, SentenceId> {
   var firsts = Map<Text, SentenceId>()
-  for id in plan.lessons.flat_map(lesson => lesson.sentences) {
-    for name in plan.collection[id].text.words() {
+  for id in outline.lessons.flat_map(lesson => lesson.sentences) {
+    for name in outline.collection[id].text.words() {
       if not firsts.has(name) { firsts[name] = id }
     }
   }
@@ -58,15 +58,16 @@ test "a plan teaches nothing, and leaves overdue just the words that it said" (d
   // Single words and empty lessons are added, so that there's often something to plan.
   singles = List.filled_by(5, pick => List.filled(1, Few(pick)))
   spaced = drawn.lessons.flat_map(lesson => [lesson, [], []])
-  plan = each(drawn, Drawn { ..drawn, lessons: spaced, unused: drawn.unused + singles }).outline()
-  course = Course(plan)
+  outline =
+    each(drawn, Drawn { ..drawn, lessons: spaced, unused: drawn.unused + singles }).outline()
+  course = Course(outline)
   found = warnings.find(course)
-  for lesson in 0..plan.lessons.size {
+  for lesson in 0..outline.lessons.size {
     proposed = propose(course, lesson, warnings.overdue_in(found, lesson), [])
     if proposed.entries.is_empty() { continue }
-    var reviewed = copy plan
+    var reviewed = copy outline
     proposed.add_to(edit reviewed)
-    expect first_meetings(reviewed) == first_meetings(plan)
+    expect first_meetings(reviewed) == first_meetings(outline)
     expect overdue_in(reviewed, lesson) == proposed.staying
   }
 }
@@ -92,8 +93,8 @@ test "a plan is that of a teacher who follows the rule by hand" (
     [taught, revised, all].map(picks => Said { picks, has_untagged: false, is_ruled_out: false })
   sentences = used + unused
   rows = sentences.map(said => said.row())
-  var plan = outline_from(rows.map(row => row[..]), [[0], [], [1], [2]])
-  plan.set_limits(Limits { unused_lessons: 1 })
+  var outline = outline_from(rows.map(row => row[..]), [[0], [], [1], [2]])
+  outline.set_limits(Limits { unused_lessons: 1 })
 
   due = all.filter(pick => pick < 7 and taught.has(pick) and not revised.has(pick))
   ids = List.filled_by(unused.size, at => Size(at + 3))
@@ -125,7 +126,7 @@ test "a plan is that of a teacher who follows the rule by hand" (
   }
 
   ruled_out = ids.filter(id => sentences[id].is_ruled_out)
-  found = propose(Course(plan), 2, overdue_in(plan, 2), ruled_out)
+  found = propose(Course(outline), 2, overdue_in(outline, 2), ruled_out)
   expect found.entries.map(entry => entry.sentence) == chosen
   expect found.left_out == helpful.filter(id => sentences[id].has_untagged)
   expect found.staying.map(word => word.name).sorted() == missing.map(pick => "w{pick}")
@@ -252,9 +253,9 @@ fn desk_with_long_plan(length: Size) -> Desk {
   texts = List.filled_by(20, at => numbered("kupu{at}x", length))
   rows = (texts + [numbered("toe", 400)] + texts).map(text => "{text},{text.replace(" ", ";")},")
     + ["toe0 Hemi,toe0,"]
-  var plan = outline_from(rows.map(row => row[..]), [List.filled_by(21, id => Size(id)), [], []])
-  plan.set_limits(Limits { unused_lessons: 1 })
-  var desk = Desk(plan)
+  var outline = outline_from(rows.map(row => row[..]), [List.filled_by(21, id => Size(id)), [], []])
+  outline.set_limits(Limits { unused_lessons: 1 })
+  var desk = Desk(outline)
   desk.press("{right}{right}p")
   desk
 }

@@ -27,11 +27,11 @@ pub Problem is Shown {
 }
 
 // What's saved has the outline's limits and titles, and the ids of its sentences in their order.
-spec fn describes(saved: SavedOutline, plan: Outline) -> Bool {
-  saved.limits == plan.limits
-    and saved.lessons.size == plan.lessons.size
-    and every at, lesson in plan.lessons {
-      describes_lesson(saved.lessons[at], lesson, plan.collection.value)
+spec fn describes(saved: SavedOutline, outline: Outline) -> Bool {
+  saved.limits == outline.limits
+    and saved.lessons.size == outline.lessons.size
+    and every at, lesson in outline.lessons {
+      describes_lesson(saved.lessons[at], lesson, outline.collection.value)
     }
 }
 
@@ -69,18 +69,18 @@ spec fn is_readable(saved: SavedOutline, sentences: [Sentence]) -> Bool {
   }
 }
 
-fn to_saved(plan: Outline) -> SavedOutline {
-  claim describes(result, plan)
+fn to_saved(outline: Outline) -> SavedOutline {
+  claim describes(result, outline)
 
-  lessons = plan.lessons.map(lesson => SavedLesson {
+  lessons = outline.lessons.map(lesson => SavedLesson {
     title: lesson.title,
-    sentences: lesson.sentences.map(id => plan.collection[id].id),
+    sentences: lesson.sentences.map(id => outline.collection[id].id),
   })
 
-  SavedOutline { limits: plan.limits, lessons }
+  SavedOutline { limits: outline.limits, lessons }
 }
 
-pub fn encode(plan: Outline) -> Text { json.pretty(json.encode(to_saved(plan))) + "\n" }
+pub fn encode(outline: Outline) -> Text { json.pretty(json.encode(to_saved(outline))) + "\n" }
 
 // With `drops_missing`, a sentence that has left the collection leaves its lesson too. Returns how
 // many did.
@@ -118,28 +118,28 @@ fn from_saved(
 
   first = saved.lessons.first() else fail Problem.no_lessons
   ids = positions_by_id(sentences.value)
-  var plan = Outline(sentences, first.title), dropped = 0
-  plan.set_limits(saved.limits)
+  var outline = Outline(sentences, first.title), dropped = 0
+  outline.set_limits(saved.limits)
   spec must_keep_all = not drops_missing or is_readable(saved, sentences.value)
   for at, lesson in saved.lessons {
     // The lessons before this one are complete.
-    invariant identical(plan.collection, sentences) and has_read(saved, at, plan, dropped)
+    invariant identical(outline.collection, sentences) and has_read(saved, at, outline, dropped)
     invariant if at == 0 {
-      plan.lessons == [Lesson { title: first.title }]
+      outline.lessons == [Lesson { title: first.title }]
     } else {
-      plan.lessons.size == at
+      outline.lessons.size == at
     }
 
-    if at > 0 { plan.add_lesson(at, lesson.title) }
+    if at > 0 { outline.add_lesson(at, lesson.title) }
     for position, name in lesson.sentences {
-      invariant identical(plan.collection, sentences) and has_read(saved, at, plan, dropped)
-      invariant plan.lessons.size == at + 1
-        and keeps_known(lesson, position, plan.lessons[at], sentences.value)
+      invariant identical(outline.collection, sentences) and has_read(saved, at, outline, dropped)
+      invariant outline.lessons.size == at + 1
+        and keeps_known(lesson, position, outline.lessons[at], sentences.value)
       invariant if must_keep_all { dropped == 0 }
       invariant if dropped == 0 {
         describes_lesson(
           SavedLesson { ..lesson, sentences: lesson.sentences[..position] },
-          plan.lessons[at],
+          outline.lessons[at],
           sentences.value,
         )
       }
@@ -150,30 +150,30 @@ fn from_saved(
         continue
       }
 
-      if not plan.is_unused(id) { fail Problem.repeated_sentence(name) }
-      plan.insert(plan.end_of(at), id)
+      if not outline.is_unused(id) { fail Problem.repeated_sentence(name) }
+      outline.insert(outline.end_of(at), id)
     }
   }
 
-  (plan, dropped)
+  (outline, dropped)
 }
 
 // An outline that's saved is never refused, and reads back just as it was.
-pub proof fn reads_back(plan: Outline, text: Str, drops_missing: Bool) {
-  require encode(plan) returns _, encode(plan) == text
-  claim not (decode(text, plan.collection, drops_missing) fails _)
-  claim if decode(text, plan.collection, drops_missing) returns (loaded, dropped) {
-    loaded.lessons == plan.lessons and loaded.limits == plan.limits and dropped == 0
+pub proof fn reads_back(outline: Outline, text: Str, drops_missing: Bool) {
+  require encode(outline) returns _, encode(outline) == text
+  claim not (decode(text, outline.collection, drops_missing) fails _)
+  claim if decode(text, outline.collection, drops_missing) returns (loaded, dropped) {
+    loaded.lessons == outline.lessons and loaded.limits == outline.limits and dropped == 0
   }
 
-  survives_editing(plan, text, plan.collection, drops_missing)
-  if decode(text, plan.collection, drops_missing) returns (loaded, _) {
-    prove every at in 0..plan.lessons.size { loaded.lessons[at] == plan.lessons[at] } by {
+  survives_editing(outline, text, outline.collection, drops_missing)
+  if decode(text, outline.collection, drops_missing) returns (loaded, _) {
+    prove every at in 0..outline.lessons.size { loaded.lessons[at] == outline.lessons[at] } by {
       same_lesson(
-        to_saved(plan).lessons[at],
-        plan.lessons[at],
+        to_saved(outline).lessons[at],
+        outline.lessons[at],
         loaded.lessons[at],
-        plan.collection.value,
+        outline.collection.value,
       )
     }
   }
@@ -181,24 +181,24 @@ pub proof fn reads_back(plan: Outline, text: Str, drops_missing: Bool) {
 
 // The lessons have the same ids after the spreadsheet is sorted, corrected or added to.
 pub proof fn survives_editing(
-  plan: Outline,
+  outline: Outline,
   text: Str,
   edited: Frozen<List<Sentence>>,
   drops_missing: Bool,
 ) {
-  require encode(plan) returns _, encode(plan) == text
+  require encode(outline) returns _, encode(outline) == text
   require has_distinct_ids(edited.value)
-  require every lesson in plan.lessons {
-    every id in lesson.sentences { is_known(plan.collection[id].id, edited.value) }
+  require every lesson in outline.lessons {
+    every id in lesson.sentences { is_known(outline.collection[id].id, edited.value) }
   }
 
   claim not (decode(text, edited, drops_missing) fails _)
   claim if decode(text, edited, drops_missing) returns (loaded, dropped) {
-    describes(to_saved(plan), loaded) and dropped == 0 and identical(loaded.collection, edited)
+    describes(to_saved(outline), loaded) and dropped == 0 and identical(loaded.collection, edited)
   }
 
-  saved = to_saved(plan)
-  prove names_nothing_twice(saved) by { no_id_twice(saved, plan) }
+  saved = to_saved(outline)
+  prove names_nothing_twice(saved) by { no_id_twice(saved, outline) }
   prove is_readable(saved, edited.value)
   prove json.means_as_saved(text, saved)
 }

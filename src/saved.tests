@@ -8,11 +8,11 @@ test "an outline reads back as it was, even after the spreadsheet is sorted" (
   drawn: Drawn,
   title: Text,
 ) {
-  var plan = drawn.outline()
-  plan.rename_lesson(0, title)
-  (loaded, _) = decode(encode(plan), Frozen.of(plan.collection.reversed()))
-  expect lessons_of(loaded) == lessons_of(plan) and encode(loaded) == encode(plan)
-  expect loaded.limits == plan.limits and loaded.lessons[0].title == title
+  var outline = drawn.outline()
+  outline.rename_lesson(0, title)
+  (loaded, _) = decode(encode(outline), Frozen.of(outline.collection.reversed()))
+  expect lessons_of(loaded) == lessons_of(outline) and encode(loaded) == encode(outline)
+  expect loaded.limits == outline.limits and loaded.lessons[0].title == title
 }
 
 fn read_lessons(lessons: Str, limits: Str = "\{}", drops_missing: Bool = false) -> List<Text> {
@@ -47,9 +47,9 @@ const sample_outline: [u8] = embed "../sample/outline.json"
 
 // `stet test --thorough` also reads damaged copies of both files.
 test "the sample course is read, and saved again as it was" {
-  (plan, _) = decode(sample_outline, Frozen.of(collection.parse(sample_sentences)))
-  expect plan.collection.size == 36 and encode(plan).bytes == sample_outline
-  expect lessons_of(plan)[3] == "He ringa tēnei., He kēkē tēnei., He nui te waewae."
+  (outline, _) = decode(sample_outline, Frozen.of(collection.parse(sample_sentences)))
+  expect outline.collection.size == 36 and encode(outline).bytes == sample_outline
+  expect lessons_of(outline)[3] == "He ringa tēnei., He kēkē tēnei., He nui te waewae."
 }
 
 test "an outline that can't be read is left alone" with scenarios {

@@ -51,15 +51,15 @@ pub proof fn never_listed_new_twice(course: Course, tag: Tag, a: Size, b: Size) 
   met_after_use(course.outline, tag, b, a)
 }
 
-proof fn met_after_use(plan: Outline, tag: Tag, lesson: Size, later: Size) {
-  claim if lesson < later and is_used_in(plan, tag, lesson) {
-    is_met_before(plan, tag, Place { lesson: later, position: 0 })
+proof fn met_after_use(outline: Outline, tag: Tag, lesson: Size, later: Size) {
+  claim if lesson < later and is_used_in(outline, tag, lesson) {
+    is_met_before(outline, tag, Place { lesson: later, position: 0 })
   }
 
-  if lesson < plan.lessons.size
-      and plan.lessons[lesson].sentences.find_where(id => plan.collection[id].tags.has(tag))
+  if lesson < outline.lessons.size
+      and outline.lessons[lesson].sentences.find_where(id => outline.collection[id].tags.has(tag))
         is some(position) {
-    prove course.appears_at(plan, tag, Place { lesson, position })
+    prove course.appears_at(outline, tag, Place { lesson, position })
   }
 }
 

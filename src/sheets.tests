@@ -3,40 +3,40 @@ import ./machine { open_course, press, with_course }
 import ./samples { Drawn, outline_from, outline_of, outline_with_hemi }
 
 // Reads back the list under this heading from each sheet of the finished page.
-fn printed(plan: Outline, heading: Str) -> List<Text> {
-  page(Course(plan)).text().split_text("<h2>{heading}</h2>").list()[1..].map(rest => {
+fn printed(outline: Outline, heading: Str) -> List<Text> {
+  page(Course(outline)).text().split_text("<h2>{heading}</h2>").list()[1..].map(rest => {
     items = rest.cut('\n').0.split_text("<li>").list()[1..]
     items.map(entry => copy entry.cut('<').0).join(" ")
   })
 }
 
 test "each sheet has its own new and review words" {
-  plan =
+  outline =
     outline_of(["he keke #he, he wai", "", "he kēkē #he, te kēkē #te", "keke te"], unused: "pai")
-  expect printed(plan, "New words") == ["he keke wai", "", "kēkē te", ""]
-  expect printed(plan, "Review words") == ["", "", "he", "keke te"]
-  expect printed(plan, "New patterns") == ["#he", "", "#te", ""]
+  expect printed(outline, "New words") == ["he keke wai", "", "kēkē te", ""]
+  expect printed(outline, "Review words") == ["", "", "he", "keke te"]
+  expect printed(outline, "New patterns") == ["#he", "", "#te", ""]
 }
 
 test "a word is listed as new once, without the full stop of its tag" {
   rows = ["He kurī tēnei.,he; kurī; tēnei.,", "He ngeru tēnei?,he; ngeru; tēnei ?!,"]
-  plan = outline_from(rows, [[0], [1]])
-  expect printed(plan, "New words") == ["he kurī tēnei", "ngeru"]
-  expect printed(plan, "Review words") == ["", "he tēnei"]
+  outline = outline_from(rows, [[0], [1]])
+  expect printed(outline, "New words") == ["he kurī tēnei", "ngeru"]
+  expect printed(outline, "Review words") == ["", "he tēnei"]
 }
 
 test "a word with no tag is on neither list" {
-  var plan = outline_with_hemi()
-  plan.insert(plan.end_of(2), 1)
-  expect printed(plan, "New words")[2] == "he" and printed(plan, "Review words")[2] == "kurī"
+  var outline = outline_with_hemi()
+  outline.insert(outline.end_of(2), 1)
+  expect printed(outline, "New words")[2] == "he" and printed(outline, "Review words")[2] == "kurī"
 }
 
 test "a sentence is printed as it was given, with its new words in bold" {
   sentence =
     Sentence("1", "He <kurī> & he ngeru.", [samples.word("kurī")], "A dog & a cat.", "Mere")
-  var plan = Outline(Frozen.of([sentence]), "<script>")
-  plan.insert(plan.end_of(0), 0)
-  html = page(Course(plan)).text()
+  var outline = Outline(Frozen.of([sentence]), "<script>")
+  outline.insert(outline.end_of(0), 0)
+  html = page(Course(outline)).text()
   expect html.contains(
     "He &lt;<b>kurī</b>&gt; &amp; he ngeru.</p><i>A dog &amp; a cat.</i> <small>Mere"
   )
@@ -44,12 +44,12 @@ test "a sentence is printed as it was given, with its new words in bold" {
 }
 
 test "the printed lists match a learner who ticks off each word" (drawn: Drawn) {
-  plan = drawn.outline()
+  outline = drawn.outline()
   var known = Set<Text>(), new = List<Text>(), review = List<Text>()
-  for lesson in plan.lessons {
+  for lesson in outline.lessons {
     var used = List<Text>()
     for id in lesson.sentences {
-      for name in plan.collection[id].text.words() {
+      for name in outline.collection[id].text.words() {
         if not name.starts_with("#") { used.push_unique(name) }
       }
     }
@@ -59,20 +59,20 @@ test "the printed lists match a learner who ticks off each word" (drawn: Drawn) 
     known.extend(used)
   }
 
-  expect printed(plan, "New words") == new and printed(plan, "Review words") == review
+  expect printed(outline, "New words") == new and printed(outline, "Review words") == review
 }
 
 test "each sheet prints its own sentences in order, with a word in bold where it's new" (
   drawn: Drawn,
 ) {
-  plan = drawn.outline()
-  sheets = page(Course(plan)).text().split_text("<section>").list()[1..].map(html => copy html)
-  expect sheets.size == plan.lessons.size
+  outline = drawn.outline()
+  sheets = page(Course(outline)).text().split_text("<section>").list()[1..].map(html => copy html)
+  expect sheets.size == outline.lessons.size
   var known = Set<Text>()
-  for at, lesson in plan.lessons {
+  for at, lesson in outline.lessons {
     var expected = List<Text>()
     for id in lesson.sentences {
-      names = plan.collection[id].text.words().list()
+      names = outline.collection[id].text.words().list()
       expected.push(names.map(name => marked(name, names, known)).join(" "))
       for name in names { known.add(name) }
     }

@@ -8,11 +8,11 @@ import ./samples { Drawn, Space, numbered, outline_of }
 import ./screen { down }
 
 test "the top line has the limits and their keys, and the name if there's room" {
-  var plan = outline_of(["a"])
-  plan.set_limits(Limits { new_per_sentence: 10, unused_lessons: 10 })
+  var outline = outline_of(["a"])
+  outline.set_limits(Limits { new_per_sentence: 10, unused_lessons: 10 })
   limits = "New per sentence: 10 (- +) Lessons a word may rest: 10 (< >) Rests fixed (g)"
-  expect Desk(plan).screen().flowed().starts_with(limits)
-  expect Desk(plan, (100, 24)).screen().flowed().starts_with("One New Word {limits}")
+  expect Desk(outline).screen().flowed().starts_with(limits)
+  expect Desk(outline, (100, 24)).screen().flowed().starts_with("One New Word {limits}")
 }
 
 test "= raises the limit, as + does" {
@@ -84,10 +84,10 @@ test "every list shows a sentence's own words, however they're spaced" (spaces: 
     Sentence("2", text, [samples.word("a")]),
   ]
 
-  var plan = Outline(Frozen.of(sentences), "T")
-  plan.insert(plan.end_of(0), 0)
-  plan.set_limits(outline.Limits { new_per_sentence: 3 })
-  var desk = Desk(plan, (120, 40))
+  var outline = Outline(Frozen.of(sentences), "T")
+  outline.insert(outline.end_of(0), 0)
+  outline.set_limits(Limits { new_per_sentence: 3 })
+  var desk = Desk(outline, (120, 40))
   expect desk.screen().says(["a b c ‹d› ▲4", "a b c ? +1"])
   desk.press("w\r")
   expect desk.shows("Bridges (1)") and desk.screen().says(["│ a b c ? +1 │"])
@@ -114,10 +114,10 @@ test "whatever is selected can be read whole on a small terminal" (
   steep = Sentence("steep", text, tagged + [samples.word("x")])
   left_out = each(0, 2)
   unfinished = List.filled_by(left_out, id => Sentence("u{id}", "{text} y", tagged))
-  var plan = Outline(Frozen.of(sentences + [steep] + unfinished), "T")
-  plan.insert(plan.end_of(0), 10)
-  plan.set_limits(outline.Limits { new_per_sentence: length })
-  var desk = Desk(plan)
+  var outline = Outline(Frozen.of(sentences + [steep] + unfinished), "T")
+  outline.insert(outline.end_of(0), 10)
+  outline.set_limits(Limits { new_per_sentence: length })
+  var desk = Desk(outline)
   details = "{text} {meaning} (0) New here: {tags.listed(tagged)}"
   desk.press("a")
   expect desk.screen().says([details])

@@ -9,10 +9,10 @@ pub data Overdue { word: Tag, last_used: Size, due: Size }
 pub type Warning = steep(Place) | overdue(Overdue)
 
 // Where the trouble is. For an overdue word, that's the end of the lesson in which it was due.
-pub fn Warning.place(self, plan: Outline) -> Place {
+pub fn Warning.place(self, outline: Outline) -> Place {
   match self {
     :steep(place) => place
-    :overdue(overdue) => plan.end_of(overdue.due)
+    :overdue(overdue) => outline.end_of(overdue.due)
   }
 }
 
@@ -29,9 +29,9 @@ pub fn Warning.explain(self, course: Course) -> Text {
 }
 
 // The list has each steep step and each overdue word once, and nothing else.
-pub spec fn are_exact(found: [Warning], plan: Outline) -> Bool {
-  (every place: Place { found.has(:steep(place)) == is_steep(plan, place) })
-    and (every overdue: Overdue { found.has(:overdue(overdue)) == is_overdue(plan, overdue) })
+pub spec fn are_exact(found: [Warning], outline: Outline) -> Bool {
+  (every place: Place { found.has(:steep(place)) == is_steep(outline, place) })
+    and (every overdue: Overdue { found.has(:overdue(overdue)) == is_overdue(outline, overdue) })
     and found.all_distinct(warning => warning)
 }
 
@@ -62,10 +62,10 @@ pub fn overdue_in(found: [Warning], lesson: Size) -> List<Tag> {
   })
 }
 
-pub spec fn is_steep(plan: Outline, place: Place) -> Bool {
-  plan.has_sentence_at(place)
-    and plan.tags_at(place).count(tag => not is_met_before(plan, tag, place))
-      > plan.limits.new_per_sentence
+pub spec fn is_steep(outline: Outline, place: Place) -> Bool {
+  outline.has_sentence_at(place)
+    and outline.tags_at(place).count(tag => not is_met_before(outline, tag, place))
+      > outline.limits.new_per_sentence
 }
 
 fn steep_steps(course: Course) -> List<Place> {
@@ -89,48 +89,48 @@ fn steep_steps(course: Course) -> List<Place> {
 }
 
 // How many of the lessons before `end` use the word.
-spec fn lessons_using(plan: Outline, word: Tag, end: Int) -> Int {
-  range_list(0, end).count(lesson => is_used_in(plan, word, lesson))
+spec fn lessons_using(outline: Outline, word: Tag, end: Int) -> Int {
+  range_list(0, end).count(lesson => is_used_in(outline, word, lesson))
 }
 
-spec fn rest_after(plan: Outline, word: Tag, last_used: Int) -> Int {
-  plan.limits.unused_lessons
-    * if plan.limits.rests_grow { lessons_using(plan, word, last_used + 1) } else { 1 }
+spec fn rest_after(outline: Outline, word: Tag, last_used: Int) -> Int {
+  outline.limits.unused_lessons
+    * if outline.limits.rests_grow { lessons_using(outline, word, last_used + 1) } else { 1 }
 }
 
 // The lessons after `last_used`, up to and including `due`, are one more than the word may rest.
-spec fn is_long_gap(plan: Outline, overdue: Overdue) -> Bool {
+spec fn is_long_gap(outline: Outline, overdue: Overdue) -> Bool {
   overdue.word.kind is :word
-    and overdue.due < plan.lessons.size
-    and overdue.due - overdue.last_used == rest_after(plan, overdue.word, overdue.last_used) + 1
-    and is_used_in(plan, overdue.word, overdue.last_used)
+    and overdue.due < outline.lessons.size
+    and overdue.due - overdue.last_used == rest_after(outline, overdue.word, overdue.last_used) + 1
+    and is_used_in(outline, overdue.word, overdue.last_used)
     and every lesson in overdue.last_used + 1..=overdue.due {
-      not is_used_in(plan, overdue.word, lesson)
+      not is_used_in(outline, overdue.word, lesson)
     }
 }
 
-spec fn is_excused(plan: Outline, word: Tag) -> Bool {
-  any name in plan.limits.excused { tags.word_key(name) == tags.word_key(word.name) }
+spec fn is_excused(outline: Outline, word: Tag) -> Bool {
+  any name in outline.limits.excused { tags.word_key(name) == tags.word_key(word.name) }
 }
 
-pub spec fn is_overdue(plan: Outline, overdue: Overdue) -> Bool {
-  is_long_gap(plan, overdue) and not is_excused(plan, overdue.word)
+pub spec fn is_overdue(outline: Outline, overdue: Overdue) -> Bool {
+  is_long_gap(outline, overdue) and not is_excused(outline, overdue.word)
 }
 
-pub spec fn is_overdue_in(plan: Outline, word: Tag, lesson: Int) -> Bool {
+pub spec fn is_overdue_in(outline: Outline, word: Tag, lesson: Int) -> Bool {
   any overdue: Overdue {
-    overdue.word == word and overdue.due == lesson and is_overdue(plan, overdue)
+    overdue.word == word and overdue.due == lesson and is_overdue(outline, overdue)
   }
 }
 
 // The harm to avoid: excusing "keke" silences the warnings for "kēkē".
-pub proof fn excuses_mind_macrons(plan: Outline, overdue: Overdue) {
+pub proof fn excuses_mind_macrons(outline: Outline, overdue: Overdue) {
   require tags.word_key(overdue.word.name) returns _
-  require every name in plan.limits.excused {
+  require every name in outline.limits.excused {
     tags.word_key(name) returns _ and tags.vowels_of(name) != tags.vowels_of(overdue.word.name)
   }
 
-  claim is_overdue(plan, overdue) == is_long_gap(plan, overdue)
+  claim is_overdue(outline, overdue) == is_long_gap(outline, overdue)
 }
 
 // Adding to the lesson where a word is due ends that warning if it uses the word, and starts none.
@@ -148,42 +148,42 @@ pub proof fn overdue_until_used(after: Outline, before: Outline, overdue: Overdu
     == (is_overdue(before, overdue) and not is_used_in(after, overdue.word, overdue.due))
 }
 
-fn overdue_words(plan: Outline) -> List<Overdue> {
-  claim every overdue: Overdue { result.has(overdue) == is_overdue(plan, overdue) }
+fn overdue_words(outline: Outline) -> List<Overdue> {
+  claim every overdue: Overdue { result.has(overdue) == is_overdue(outline, overdue) }
   claim result.all_distinct(overdue => overdue)
 
-  gaps = long_gaps(plan)
-  if plan.limits.excused.is_empty() { return gaps }
+  gaps = long_gaps(outline)
+  if outline.limits.excused.is_empty() { return gaps }
 
   // A key is slow to make, so each word gets just one, however many gaps it has.
-  keys = Set.of(plan.limits.excused.map(name => tags.word_key(name)))
+  keys = Set.of(outline.limits.excused.map(name => tags.word_key(name)))
   var words = Set.of(gaps.map(gap => gap.word))
   words.retain(word => not keys.has(tags.word_key(word.name)))
   gaps.filter(gap => words.has(gap.word))
 }
 
-fn long_gaps(plan: Outline) -> List<Overdue> {
-  claim every overdue: Overdue { result.has(overdue) == is_long_gap(plan, overdue) }
+fn long_gaps(outline: Outline) -> List<Overdue> {
+  claim every overdue: Overdue { result.has(overdue) == is_long_gap(outline, overdue) }
   claim result.all_distinct(overdue => overdue)
 
-  used = List.filled_by(plan.lessons.size, lesson => plan.tags_in(lesson))
+  used = List.filled_by(outline.lessons.size, lesson => outline.tags_in(lesson))
   var found = List<Overdue>(), uses = Map<Tag, Int>()
   for last_used in 0..used.size {
     invariant every overdue: Overdue {
-      found.has(overdue) == (overdue.last_used < last_used and is_long_gap(plan, overdue))
+      found.has(overdue) == (overdue.last_used < last_used and is_long_gap(outline, overdue))
     }
 
-    invariant if plan.limits.rests_grow { has_counts(uses, plan, last_used) }
+    invariant if outline.limits.rests_grow { has_counts(uses, outline, last_used) }
 
-    if plan.limits.rests_grow { count_once(edit uses, used[last_used]) }
-    found.append(gaps_after(plan, used, last_used, uses))
+    if outline.limits.rests_grow { count_once(edit uses, used[last_used]) }
+    found.append(gaps_after(outline, used, last_used, uses))
   }
 
   found
 }
 
-spec fn has_counts(uses: Map<Tag, Int>, plan: Outline, end: Int) -> Bool {
-  every word: Tag { (uses.get(word) else 0) == lessons_using(plan, word, end) }
+spec fn has_counts(uses: Map<Tag, Int>, outline: Outline, end: Int) -> Bool {
+  every word: Tag { (uses.get(word) else 0) == lessons_using(outline, word, end) }
 }
 
 fn count_once(edit uses: Map<Tag, Int>, words: Set<Tag>) {
@@ -196,19 +196,19 @@ fn count_once(edit uses: Map<Tag, Int>, words: Set<Tag>) {
 
 // The long gaps that follow one lesson. `used` has the tags of each lesson.
 fn gaps_after(
-  plan: Outline,
+  outline: Outline,
   used: [Set<Tag>],
   last_used: Size,
   uses: Map<Tag, Int>,
 ) -> List<Overdue> {
-  proved require last_used < used.size and used.size == plan.lessons.size
+  proved require last_used < used.size and used.size == outline.lessons.size
   proved require every lesson, tagged in used {
-    every tag: Tag { tagged.has(tag) == is_used_in(plan, tag, lesson) }
+    every tag: Tag { tagged.has(tag) == is_used_in(outline, tag, lesson) }
   }
 
-  proved require if plan.limits.rests_grow { has_counts(uses, plan, last_used + 1) }
+  proved require if outline.limits.rests_grow { has_counts(uses, outline, last_used + 1) }
   claim every overdue: Overdue {
-    result.has(overdue) == (overdue.last_used == last_used and is_long_gap(plan, overdue))
+    result.has(overdue) == (overdue.last_used == last_used and is_long_gap(outline, overdue))
   }
 
   claim result.all_distinct(overdue => overdue)
@@ -220,12 +220,12 @@ fn gaps_after(
       found.has(overdue)
         == (words[..at].has(overdue.word)
           and overdue.last_used == last_used
-          and is_long_gap(plan, overdue))
+          and is_long_gap(outline, overdue))
     }
 
-    times = if plan.limits.rests_grow { uses[word] } else { 1 }
-    rest = i128(plan.limits.unused_lessons) * times
-    prove rest == rest_after(plan, word, last_used)
+    times = if outline.limits.rests_grow { uses[word] } else { 1 }
+    rest = i128(outline.limits.unused_lessons) * times
+    prove rest == rest_after(outline, word, last_used)
     if long_gap(used, word, last_used, rest) is some(overdue) { found.push(overdue) }
   }
 

@@ -9,9 +9,9 @@ fn warnings_for(
   unused_lessons: outline.Limit = 9,
   rests_grow: Bool = false,
 ) -> List<Warning> {
-  var plan = outline_of(lessons)
-  plan.set_limits(Limits { new_per_sentence, unused_lessons, rests_grow })
-  find(Course(plan))
+  var outline = outline_of(lessons)
+  outline.set_limits(Limits { new_per_sentence, unused_lessons, rests_grow })
+  find(Course(outline))
 }
 
 fn overdue(name: Str, last_used: Size, due: Size) -> Warning {
@@ -50,28 +50,29 @@ test "a rest grows once for each lesson that has used the word, and not for late
 }
 
 test "matches a learner who counts the lessons since each word" (drawn: Drawn) {
-  plan = drawn.outline()
+  outline = drawn.outline()
   var last_seen = Map<Text, Size>(), lessons_met = Map<Text, Int>(), expected = List<Warning>()
-  for at, lesson in plan.lessons {
+  for at, lesson in outline.lessons {
     for position, id in lesson.sentences {
       known = last_seen.size
-      for name in plan.collection[id].text.words() { last_seen[name] = at }
-      if last_seen.size - known > plan.limits.new_per_sentence {
+      for name in outline.collection[id].text.words() { last_seen[name] = at }
+      if last_seen.size - known > outline.limits.new_per_sentence {
         expected.push(:steep(place(at, position)))
       }
     }
 
     for name, last in last_seen {
       if last == at { lessons_met.get_or_insert(name, 0) += 1 }
-      rest = plan.limits.unused_lessons * if plan.limits.rests_grow { lessons_met[name] } else { 1 }
-      if plan.limits.excused.has(name) { continue }
+      rest = outline.limits.unused_lessons
+        * if outline.limits.rests_grow { lessons_met[name] } else { 1 }
+      if outline.limits.excused.has(name) { continue }
       if not name.starts_with("#") and at - last == rest + 1 {
         expected.push(overdue(name, last, at))
       }
     }
   }
 
-  found = find(Course(plan))
+  found = find(Course(outline))
   expect found.size == expected.size and expected.all(warning => found.has(warning))
 }
 

@@ -2,20 +2,20 @@
 part of saved
 
 // The first `count` lessons have been read, and `dropped` sentences were missing so far.
-spec fn has_read(saved: SavedOutline, count: Int, plan: Outline, dropped: Int) -> Bool {
-  plan.limits == saved.limits
+spec fn has_read(saved: SavedOutline, count: Int, outline: Outline, dropped: Int) -> Bool {
+  outline.limits == saved.limits
     and dropped >= 0
     and count <= saved.lessons.size
-    and count <= plan.lessons.size
+    and count <= outline.lessons.size
     and every at in 0..count {
       keeps_known(
         saved.lessons[at],
         saved.lessons[at].sentences.size,
-        plan.lessons[at],
-        plan.collection.value,
+        outline.lessons[at],
+        outline.collection.value,
       )
         and (dropped > 0
-          or describes_lesson(saved.lessons[at], plan.lessons[at], plan.collection.value))
+          or describes_lesson(saved.lessons[at], outline.lessons[at], outline.collection.value))
     }
 }
 
@@ -26,8 +26,8 @@ proof fn same_lesson(saved: SavedLesson, a: Lesson, b: Lesson, sentences: [Sente
   claim a == b
 }
 
-proof fn no_id_twice(saved: SavedOutline, plan: Outline) {
-  require describes(saved, plan)
+proof fn no_id_twice(saved: SavedOutline, outline: Outline) {
+  require describes(saved, outline)
   claim names_nothing_twice(saved)
 
   prove every a, first in saved.lessons {
@@ -39,12 +39,12 @@ proof fn no_id_twice(saved: SavedOutline, plan: Outline) {
       }
     }
   } by {
-    one_place(plan, a, i, b, j)
+    one_place(outline, a, i, b, j)
   }
 }
 
-proof fn one_place(plan: Outline, a: Int, i: Int, b: Int, j: Int) {
-  require 0 <= a < plan.lessons.size, 0 <= i < plan.lessons[a].sentences.size
-  require 0 <= b < plan.lessons.size, 0 <= j < plan.lessons[b].sentences.size
-  claim if plan.lessons[a].sentences[i] == plan.lessons[b].sentences[j] { a == b and i == j }
+proof fn one_place(outline: Outline, a: Int, i: Int, b: Int, j: Int) {
+  require 0 <= a < outline.lessons.size, 0 <= i < outline.lessons[a].sentences.size
+  require 0 <= b < outline.lessons.size, 0 <= j < outline.lessons[b].sentences.size
+  claim if outline.lessons[a].sentences[i] == outline.lessons[b].sentences[j] { a == b and i == j }
 }
