@@ -8,16 +8,16 @@ import ./outline {
   Limit, Limits, Outline, Place, SentenceId, is_known, is_with_ending, is_with_sentence, times_used,
   untitled,
 }
-import ./review { Review }
+import ./plans { Plan }
 import ./tags { Tag }
 import ./warnings { Warning, is_steep }
 
 pub type Direction = up | down
 
-pub data Offer { warning: Warning, found: Frozen<Suggestion>, selected: Size = 0 }
+pub data Offer { warning: Warning, suggestion: Frozen<Suggestion>, selected: Size = 0 }
 
 // `selected` is in the list on the screen, where the words that stay overdue follow the sentences.
-pub data Proposal { found: Frozen<Review>, ruled_out: List<SentenceId> = [], selected: Size = 0 }
+pub data ShownPlan { plan: Frozen<Plan>, ruled_out: List<SentenceId> = [], selected: Size = 0 }
 
 pub type Dialog =
   | new_lesson(title: Text)
@@ -87,7 +87,7 @@ pub type App {
   // The bridges that are being chosen from, in a dialog of their own.
   pub readonly offer: Offer? = none,
   // The review plan that's being shown, also in a dialog of its own.
-  pub readonly proposal: Proposal? = none,
+  pub readonly shown_plan: ShownPlan? = none,
   // What came of the last key. The next one clears it.
   pub notice: Text = "",
   // Whether to say that the spreadsheet has no patterns column. The next key clears it.
@@ -109,12 +109,12 @@ pub type App {
   claim warnings.are_exact(@warnings.value, @course.outline)
   claim if @offer is some(offer) {
     @warnings.has(offer.warning)
-      and bridges.are_exact(offer.found.bridges, @course.outline, offer.warning)
-      and bridges.are_left_out(offer.found.left_out, @course.outline, offer.warning)
+      and bridges.are_exact(offer.suggestion.bridges, @course.outline, offer.warning)
+      and bridges.are_left_out(offer.suggestion.left_out, @course.outline, offer.warning)
   }
 
-  claim if @proposal is some(proposal) {
-    review.is_right(proposal.found.value, @course.outline, proposal.ruled_out)
+  claim if @shown_plan is some(shown) {
+    plans.is_right(shown.plan.value, @course.outline, shown.ruled_out)
   }
 
   // The rules below leave out the private steps `change`, `change_limits`, `restore` and
@@ -256,7 +256,7 @@ fn App.set_outline(edit self, take outline: Outline, cursor: Place) {
   @course = Frozen.of(Course(outline))
   @warnings = Frozen.of(warnings.find(@course.value))
   @warning_row = min(@warning_row, max(@warnings.size - 1, 0))
-  (@offer, @proposal) = (none, none)
+  (@offer, @shown_plan) = (none, none)
   @cursor = cursor
   @sort_pile()
 }
@@ -555,7 +555,7 @@ pub fn App.offer_bridges(edit self, row: Size) {
 
   @select_warning(row)
   warning = @warnings.get(row) else return
-  @offer = Offer { warning, found: Frozen.of(bridges.suggest(@course.value, warning)) }
+  @offer = Offer { warning, suggestion: Frozen.of(bridges.suggest(@course.value, warning)) }
 }
 
 pub fn App.offer_bridges_here(edit self) {
@@ -568,11 +568,11 @@ pub fn App.select_bridge(edit self, row: Size) {
   if edit @offer is some(offer) { offer.selected = row }
 }
 
-pub fn App.close_dialog(edit self) { (@dialog, @offer, @proposal) = (none, none, none) }
+pub fn App.close_dialog(edit self) { (@dialog, @offer, @shown_plan) = (none, none, none) }
 
 pub fn App.selected_bridge(self) -> Bridge? {
   offer = try @offer
-  offer.found.bridges.get(offer.selected)
+  offer.suggestion.bridges.get(offer.selected)
 }
 
 pub fn App.add_bridge(edit self) {
@@ -596,19 +596,19 @@ pub fn App.add_bridge(edit self) {
 }
 
 // A change can leave the cursor in another lesson than the selected warning.
-pub fn App.propose_review_at_warning(edit self) {
+pub fn App.open_plan_at_warning(edit self) {
   if @warnings.is_empty() { return @notice.add("Nothing is overdue.") }
   @select_warning(@warning_row)
-  @propose_review()
+  @open_plan()
 }
 
 // The plan is for the cursor's lesson.
-pub fn App.propose_review(edit self) {
+pub fn App.open_plan(edit self) {
   // The claim that a plan is right would also hold if none were ever opened.
   claim every id: SentenceId {
-    if review.is_usable(old @course.outline, id, old @cursor.lesson, []) {
-      @proposal is some(opened)
-        and opened.found.lesson == old @cursor.lesson
+    if plans.is_usable(old @course.outline, id, old @cursor.lesson, []) {
+      @shown_plan is some(opened)
+        and opened.plan.lesson == old @cursor.lesson
         and opened.ruled_out.is_empty()
     }
   }
@@ -619,12 +619,12 @@ pub fn App.propose_review(edit self) {
     return @notice.add("Nothing is overdue in lesson {lesson + 1}.")
   }
 
-  found = review.propose(@course.value, lesson, overdue, [])
-  if found.entries.is_empty() {
-    return @notice.add("No sentence would do. {left_out_note(found.left_out)}")
+  plan = plans.make(@course.value, lesson, overdue, [])
+  if plan.entries.is_empty() {
+    return @notice.add("No sentence would do. {left_out_note(plan.left_out)}")
   }
 
-  @proposal = Proposal { found: Frozen.of(found) }
+  @shown_plan = ShownPlan { plan: Frozen.of(plan) }
 }
 
 // This is blank if none was left out.
@@ -633,37 +633,37 @@ pub fn left_out_note(left_out: [SentenceId]) -> Text {
   "{left_out.size.with_noun("sentence was", "sentences were")} left out for words with no tag."
 }
 
-pub fn App.select_in_review(edit self, row: Size) {
-  if edit @proposal is some(proposal) { proposal.selected = row }
+pub fn App.select_in_plan(edit self, row: Size) {
+  if edit @shown_plan is some(shown) { shown.selected = row }
 }
 
 pub fn App.rule_out(edit self, id: SentenceId) {
-  claim if old @proposal is some(was) {
-    @proposal is some(now)
-      and now.found.lesson == was.found.lesson
+  claim if old @shown_plan is some(was) {
+    @shown_plan is some(now)
+      and now.plan.lesson == was.plan.lesson
       and now.ruled_out == was.ruled_out + [id]
   }
 
-  proposal = @proposal else return
-  lesson = proposal.found.lesson
-  ruled_out = proposal.ruled_out + [id]
-  found = review.propose(@course.value, lesson, @overdue_in(lesson), ruled_out)
-  selected = min(proposal.selected, max(found.entries.size - 1, 0))
-  @proposal = Proposal { found: Frozen.of(found), ruled_out, selected }
+  shown = @shown_plan else return
+  lesson = shown.plan.lesson
+  ruled_out = shown.ruled_out + [id]
+  plan = plans.make(@course.value, lesson, @overdue_in(lesson), ruled_out)
+  selected = min(shown.selected, max(plan.entries.size - 1, 0))
+  @shown_plan = ShownPlan { plan: Frozen.of(plan), ruled_out, selected }
 }
 
-pub fn App.add_review(edit self) {
+pub fn App.add_plan(edit self) {
   // The sentences go in as they were shown, and nothing else moves.
   spec before = old @course.outline
-  claim if old @proposal is some(shown) {
-    is_with_ending(@outline().lessons, before.lessons, shown.found.lesson, shown.found.ids())
-      and review.is_as_promised(@outline(), before, shown.found.value)
+  claim if old @shown_plan is some(shown) {
+    is_with_ending(@outline().lessons, before.lessons, shown.plan.lesson, shown.plan.ids())
+      and plans.is_as_promised(@outline(), before, shown.plan.value)
   }
 
-  found = copy (@proposal else return).found
-  count = found.entries.size
+  plan = copy (@shown_plan else return).plan
+  count = plan.entries.size
   if count == 0 { return }
-  end = @outline().end_of(found.lesson)
-  @change(Place { ..end, position: end.position + count }, outline => found.add_to(edit outline))
+  end = @outline().end_of(plan.lesson)
+  @change(Place { ..end, position: end.position + count }, outline => plan.add_to(edit outline))
   @notice = "Lesson {end.lesson + 1} has {count.with_noun("more sentence", "more sentences")}. Press u to undo."
 }

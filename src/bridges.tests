@@ -174,7 +174,7 @@ test "an offer is withdrawn by any change, so a bridge that no longer fits can't
 
 fn Desk.bridges(self) -> List<Text> {
   offer = @app.offer else panic("no offer is open")
-  offer.found.bridges.map(bridge => @app.outline().collection[bridge.sentence].text)
+  offer.suggestion.bridges.map(bridge => @app.outline().collection[bridge.sentence].text)
 }
 
 test "a sentence isn't a bridge if its untagged words put it over the limit" {

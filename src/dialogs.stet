@@ -1,16 +1,16 @@
 // The boxes that open over the screen.
 import extra/term_ui as ui
 import extra/tui { Run }
-import ./app { App, Offer, Proposal, left_out_note }
+import ./app { App, Offer, ShownPlan, left_out_note }
 import ./outline { Outline, SentenceId }
-import ./review { Review }
+import ./plans { Plan }
 import ./tags
 import ./paint
 import ./sentence_view
 
 pub fn show(edit app: App) {
   if copy app.offer is some(offer) {
-    if offer.found.bridges.is_empty() {
+    if offer.suggestion.bridges.is_empty() {
       no_bridge(edit app, offer)
     } else {
       choose_bridge(edit app, offer)
@@ -19,7 +19,7 @@ pub fn show(edit app: App) {
     return
   }
 
-  if copy app.proposal is some(proposal) { return review_plan(edit app, proposal) }
+  if copy app.shown_plan is some(shown) { return choose_plan(edit app, shown) }
 
   match copy (app.dialog else return) {
     :new_lesson(title) => new_lesson(edit app, title)
@@ -73,11 +73,11 @@ fn move_to(edit state: App, selected: Size) {
 }
 
 fn choose_bridge(edit state: App, offer: Offer) {
-  bridges = offer.found.bridges
+  bridges = offer.suggestion.bridges
   modal(edit state, "Bridges ({bridges.size})", "Enter add  Esc cancel", (edit app) => {
     course = app.course.value
     ui.text(offer.warning.explain(course))
-    left_out_line(offer.found.left_out)
+    left_out_line(offer.suggestion.left_out)
     ui.separator()
     selected = ui.list("bridges", bridges.size, offer.selected, height: :at_most(8), at => {
       sentence_view.row(course, bridges[at].sentence, bridges[at].place)
@@ -96,7 +96,7 @@ fn choose_bridge(edit state: App, offer: Offer) {
 fn no_bridge(edit state: App, offer: Offer) {
   modal(edit state, "No bridge", "Esc close", (edit app) => {
     ui.text(offer.warning.explain(app.course.value))
-    left_out_line(offer.found.left_out)
+    left_out_line(offer.suggestion.left_out)
     ui.separator()
     ui.text(
       "No unused sentence helps here within your limit. You could move a sentence, or ask a speaker for a new one."
@@ -110,43 +110,43 @@ fn left_out_line(left_out: [SentenceId]) {
 }
 
 // The words that stay overdue follow the sentences in one list, so the arrows reach all of them.
-fn review_plan(edit state: App, proposal: Proposal) {
-  found = proposal.found.value
-  count = found.entries.size
+fn choose_plan(edit state: App, shown: ShownPlan) {
+  plan = shown.plan.value
+  count = plan.entries.size
   keys = if count == 0 { "Esc close" } else { "Enter add all  x rule out  Esc cancel" }
-  modal(edit state, "Review plan for lesson {found.lesson + 1}", keys, (edit app) => {
-    ui.text(review_summary(found))
-    left_out_line(found.left_out)
+  modal(edit state, "Review plan for lesson {plan.lesson + 1}", keys, (edit app) => {
+    ui.text(plan_summary(plan))
+    left_out_line(plan.left_out)
     ui.separator()
     ui.with_size(height: :fit, (columns, _) => {
-      items = review_items(found, app.outline(), columns)
-      selected = ui.list("plan", items.size, proposal.selected, height: :at_most(16), at => {
+      items = plan_items(plan, app.outline(), columns)
+      selected = ui.list("plan", items.size, shown.selected, height: :at_most(16), at => {
         ui.styled_text(items[at].runs)
       })
 
-      app.select_in_review(selected)
+      app.select_in_plan(selected)
       if ui.is_pressed(:char('x')) and items.get(selected)?.sentence is some(id) {
         app.rule_out(id)
       }
     })
 
     is_entered = ui.is_pressed(:enter)
-    if is_entered { app.add_review() }
+    if is_entered { app.add_plan() }
     is_entered
   })
 }
 
-fn review_summary(found: Review) -> Text {
-  adding = if found.entries.is_empty() {
+fn plan_summary(plan: Plan) -> Text {
+  adding = if plan.entries.is_empty() {
     "No sentence would do."
   } else {
-    "{found.entries.size.with_noun("sentence", "sentences")} to add."
+    "{plan.entries.size.with_noun("sentence", "sentences")} to add."
   }
 
-  staying = if found.staying.is_empty() {
+  staying = if plan.staying.is_empty() {
     "Nothing"
   } else {
-    found.staying.size.with_noun("word", "words")
+    plan.staying.size.with_noun("word", "words")
   }
 
   "{adding} {staying} will stay overdue."
@@ -155,17 +155,17 @@ fn review_summary(found: Review) -> Text {
 // `sentence` is none for the words that stay overdue.
 data Item { sentence: SentenceId?, runs: List<Run> }
 
-fn review_items(found: Review, outline: Outline, columns: Size) -> List<Item> {
-  var items = found.entries.flat_map(entry => items_of(entry.sentence, columns, [
+fn plan_items(plan: Plan, outline: Outline, columns: Size) -> List<Item> {
+  var items = plan.entries.flat_map(entry => items_of(entry.sentence, columns, [
     Run { text: outline.collection[entry.sentence].text },
     Run { text: "\n  brings back ", style: paint.muted },
     Run { text: tags.listed(entry.words) },
   ]))
 
-  if not found.staying.is_empty() {
+  if not plan.staying.is_empty() {
     items.append(items_of(none, columns, [
       Run { text: "Will stay overdue: ", style: paint.caution },
-      Run { text: tags.listed(found.staying) },
+      Run { text: tags.listed(plan.staying) },
     ]))
   }
 

@@ -89,7 +89,7 @@ fn outline_keys(edit app: App) {
   if ui.is_pressed(:left) { app.go_to_next_lesson(:up) }
   if ui.is_pressed(:right) { app.go_to_next_lesson(:down) }
   if ui.is_pressed(:char('b')) { app.offer_bridges_here() }
-  if ui.is_pressed(:char('p')) { app.propose_review() }
+  if ui.is_pressed(:char('p')) { app.open_plan() }
   if ui.is_pressed(:char('e')) {
     app.notice = "Only an overdue word can be excused. Press w, and select its warning."
   }
@@ -155,7 +155,7 @@ fn warnings_panel(edit app: App) {
     if row != app.warning_row { app.select_warning(row) }
     if ui.is_pressed(:enter) or ui.is_pressed(:char('b')) { app.offer_bridges(app.warning_row) }
     if ui.is_pressed(:char('e')) { app.excuse() }
-    if ui.is_pressed(:char('p')) { app.propose_review_at_warning() }
+    if ui.is_pressed(:char('p')) { app.open_plan_at_warning() }
   })
 }
 

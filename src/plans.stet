@@ -1,5 +1,5 @@
 // A review plan: unused sentences that bring back a lesson's overdue words, and teach nothing.
-part proofs/review
+part proofs/plans
 
 import ./collection { Sentence }
 import ./course { Course, appears_at, is_met_before, is_new_at }
@@ -12,14 +12,9 @@ import ./wording
 pub data Entry { sentence: SentenceId, words: List<Tag> }
 
 // `left_out` has the sentences that could be used too, but for their words with no tag.
-pub data Review {
-  lesson: Size,
-  entries: List<Entry>,
-  staying: List<Tag>,
-  left_out: List<SentenceId>,
-}
+pub data Plan { lesson: Size, entries: List<Entry>, staying: List<Tag>, left_out: List<SentenceId> }
 
-pub fn Review.ids(self) -> List<SentenceId> { @entries.map(entry => entry.sentence) }
+pub fn Plan.ids(self) -> List<SentenceId> { @entries.map(entry => entry.sentence) }
 
 spec fn has_tag(outline: Outline, id: SentenceId, tag: Tag) -> Bool {
   id < outline.collection.size and outline.collection[id].tags.has(tag)
@@ -72,40 +67,40 @@ spec fn are_left_out(ids: [SentenceId], outline: Outline, lesson: Size) -> Bool 
   }
 }
 
-spec fn are_staying(found: Review, outline: Outline) -> Bool {
+spec fn are_staying(plan: Plan, outline: Outline) -> Bool {
   every word: Tag {
-    found.staying.has(word)
-      == (is_overdue_in(outline, word, found.lesson) and not brings_back(found.entries, word))
+    plan.staying.has(word)
+      == (is_overdue_in(outline, word, plan.lesson) and not brings_back(plan.entries, word))
   }
 }
 
 // A word stays overdue only if no usable sentence has it.
-pub spec fn is_right(found: Review, outline: Outline, ruled_out: [SentenceId]) -> Bool {
-  found.lesson < outline.lessons.size
-    and are_usable(found.entries, outline, found.lesson, ruled_out)
-    and are_left_out(found.left_out, outline, found.lesson)
-    and are_staying(found, outline)
+pub spec fn is_right(plan: Plan, outline: Outline, ruled_out: [SentenceId]) -> Bool {
+  plan.lesson < outline.lessons.size
+    and are_usable(plan.entries, outline, plan.lesson, ruled_out)
+    and are_left_out(plan.left_out, outline, plan.lesson)
+    and are_staying(plan, outline)
     and every id: SentenceId {
-      every word in found.staying {
-        not (is_usable(outline, id, found.lesson, ruled_out) and has_tag(outline, id, word))
+      every word in plan.staying {
+        not (is_usable(outline, id, plan.lesson, ruled_out) and has_tag(outline, id, word))
       }
     }
 }
 
 // The harms to avoid: a plan teaches something, or leaves other words overdue than it said.
 // The earlier sentences keep their places, so each tag is new in the same sentence as before.
-pub spec fn is_as_promised(after: Outline, before: Outline, found: Review) -> Bool {
+pub spec fn is_as_promised(after: Outline, before: Outline, plan: Plan) -> Bool {
   (every tag: Tag {
     every place: Place {
       is_new_at(after, tag, place) == is_new_at(before, tag, place)
     }
   })
     and every word: Tag {
-      is_overdue_in(after, word, found.lesson) == found.staying.has(word)
+      is_overdue_in(after, word, plan.lesson) == plan.staying.has(word)
     }
 }
 
-pub fn propose(course: Course, lesson: Size, overdue: [Tag], ruled_out: [SentenceId]) -> Review {
+pub fn make(course: Course, lesson: Size, overdue: [Tag], ruled_out: [SentenceId]) -> Plan {
   require lesson < course.outline.lessons.size
   proved require every word: Tag {
     overdue.has(word) == is_overdue_in(course.outline, word, lesson)
@@ -116,7 +111,7 @@ pub fn propose(course: Course, lesson: Size, overdue: [Tag], ruled_out: [Sentenc
   (usable, left_out) = candidates(course, lesson, Set.of(overdue), ruled_out)
   entries = without_spares(most_useful_first(usable))
   back = words_of(entries)
-  Review { lesson, entries, staying: overdue.filter(word => not back.has(word)), left_out }
+  Plan { lesson, entries, staying: overdue.filter(word => not back.has(word)), left_out }
 }
 
 fn words_of(entries: [Entry]) -> Set<Tag> {
@@ -244,7 +239,7 @@ fn without_spares(taken: [Entry]) -> List<Entry> {
   kept
 }
 
-pub fn Review.add_to(self, edit outline: Outline) {
+pub fn Plan.add_to(self, edit outline: Outline) {
   proved require @lesson < outline.lessons.size,
     are_usable(@entries, outline, @lesson, []),
     are_staying(self, outline)

@@ -15,16 +15,16 @@ fn overdue_in(outline: Outline, lesson: Size) -> List<Tag> {
 
 // The plan for lesson 3, and after a slash the words that will stay overdue.
 fn planned(outline: Outline) -> Text {
-  found = propose(Course(outline), 2, overdue_in(outline, 2), [])
-  texts = found.entries.map(entry => outline.collection[entry.sentence].text)
-  "{texts.join(", ")} / {names(found.staying)}"
+  plan = make(Course(outline), 2, overdue_in(outline, 2), [])
+  texts = plan.entries.map(entry => outline.collection[entry.sentence].text)
+  "{texts.join(", ")} / {names(plan.staying)}"
 }
 
 test "a plan has no new word, new pattern or untagged word, whatever the limit" {
   var outline = outline_with_animals(animal_rows)
   outline.set_limits(Limits { ..outline.limits, new_per_sentence: each(1, 3) })
   expect planned(outline) == "kurī ngeru, manu ika / kau poaka"
-  expect propose(Course(outline), 2, overdue_in(outline, 2), []).left_out == [10]
+  expect make(Course(outline), 2, overdue_in(outline, 2), []).left_out == [10]
 }
 
 test "a word that the lesson itself teaches is known, and one that a later lesson does isn't" {
@@ -61,14 +61,14 @@ test "a plan teaches nothing, and leaves overdue just the words that it said" (d
   outline =
     each(drawn, Drawn { ..drawn, lessons: spaced, unused: drawn.unused + singles }).outline()
   course = Course(outline)
-  found = warnings.find(course)
+  all_warnings = warnings.find(course)
   for lesson in 0..outline.lessons.size {
-    proposed = propose(course, lesson, warnings.overdue_in(found, lesson), [])
-    if proposed.entries.is_empty() { continue }
+    plan = make(course, lesson, warnings.overdue_in(all_warnings, lesson), [])
+    if plan.entries.is_empty() { continue }
     var reviewed = copy outline
-    proposed.add_to(edit reviewed)
+    plan.add_to(edit reviewed)
     expect first_meetings(reviewed) == first_meetings(outline)
-    expect overdue_in(reviewed, lesson) == proposed.staying
+    expect overdue_in(reviewed, lesson) == plan.staying
   }
 }
 
@@ -126,11 +126,11 @@ test "a plan is that of a teacher who follows the rule by hand" (
   }
 
   ruled_out = ids.filter(id => sentences[id].is_ruled_out)
-  found = propose(Course(outline), 2, overdue_in(outline, 2), ruled_out)
-  expect found.entries.map(entry => entry.sentence) == chosen
-  expect found.left_out == helpful.filter(id => sentences[id].has_untagged)
-  expect found.staying.map(word => word.name).sorted() == missing.map(pick => "w{pick}")
-  for entry in found.entries {
+  plan = make(Course(outline), 2, overdue_in(outline, 2), ruled_out)
+  expect plan.entries.map(entry => entry.sentence) == chosen
+  expect plan.left_out == helpful.filter(id => sentences[id].has_untagged)
+  expect plan.staying.map(word => word.name).sorted() == missing.map(pick => "w{pick}")
+  for entry in plan.entries {
     expect entry.words.map(word => word.name).sorted()
       == due.filter(pick => sentences[entry.sentence].picks.has(pick)).map(pick => "w{pick}")
   }
@@ -165,8 +165,8 @@ test "taking and dropping follow the rule, however the sentences overlap" (seed:
 fn is_in(entries: [Entry], word: Tag) -> Bool { entries.any(entry => entry.words.has(word)) }
 
 fn Desk.planned(self) -> List<Text> {
-  proposal = @app.proposal else panic("no plan is open")
-  proposal.found.ids().map(id => @app.outline().collection[id].text)
+  shown = @app.shown_plan else panic("no plan is open")
+  shown.plan.ids().map(id => @app.outline().collection[id].text)
 }
 
 const all_animals = "kurī 3, ngeru 3, manu 3, ika 3, kau 3, poaka 3"
