@@ -5,8 +5,8 @@ import ./collection { Sentence, has_distinct_ids }
 import ./course { Course }
 import ./layout { Layout, has_layout, has_rows, has_same_ids }
 import ./outline {
-  Limit, Limits, Outline, Place, SentenceId, is_known, is_with_ending, is_with_sentence, times_used,
-  untitled,
+  Limit, Limits, Outline, Place, SentenceIndex, is_known, is_with_ending, is_with_sentence,
+  times_used, untitled,
 }
 import ./plans { Plan }
 import ./tags { Tag }
@@ -17,7 +17,7 @@ pub type Direction = up | down
 pub data Offer { warning: Warning, suggestion: Frozen<Suggestion>, selected: Size = 0 }
 
 // `selected` is in the list on the screen, where the words that stay overdue follow the sentences.
-pub data ShownPlan { plan: Frozen<Plan>, ruled_out: List<SentenceId> = [], selected: Size = 0 }
+pub data ShownPlan { plan: Frozen<Plan>, ruled_out: List<SentenceIndex> = [], selected: Size = 0 }
 
 pub type Dialog =
   | new_lesson(title: Text)
@@ -28,13 +28,13 @@ pub type Dialog =
   | help
 
 // What the pile is narrowed to, and the sentences of the collection that mention it.
-pub data Search { text: Text, found: Frozen<Set<SentenceId>> }
+pub data Search { text: Text, found: Frozen<Set<SentenceIndex>> }
 
 // `key` comes from `tags.key`.
 fn Search.new(key: Str, sentences: [Sentence]) -> Search {
-  var found = Set<SentenceId>()
-  for id, sentence in sentences {
-    if sentence.mentions(key) { found.add(id) }
+  var found = Set<SentenceIndex>()
+  for index, sentence in sentences {
+    if sentence.mentions(key) { found.add(index) }
   }
 
   Search { text: key, found: Frozen.of(found) }
@@ -78,7 +78,7 @@ pub type App {
   // So position 0 selects a lesson's heading.
   pub readonly cursor: Place = Place { lesson: 0, position: 0 },
   // The unused sentences, starting with those that would bring least that's new at the cursor.
-  pub readonly pile: Frozen<List<SentenceId>> = Frozen.of([]),
+  pub readonly pile: Frozen<List<SentenceIndex>> = Frozen.of([]),
   pub pile_row: Size = 0,
   pub readonly search: Search? = none,
   pub readonly warnings: Frozen<List<Warning>>,
@@ -137,8 +137,8 @@ pub type App {
     set_outline,
     change,
   ] {
-    every id: SentenceId {
-      times_used(@course.outline.lessons, id) >= times_used(old @course.outline.lessons, id)
+    every index: SentenceIndex {
+      times_used(@course.outline.lessons, index) >= times_used(old @course.outline.lessons, index)
     }
   }
 
@@ -238,8 +238,8 @@ pub fn App.go_to(edit self, cursor: Place) {
 
 fn App.sort_pile(edit self) {
   var pile = @outline().unused()
-  if @search is some(search) { pile.retain(id => search.found.has(id)) }
-  pile.sort_by_int(id => @course.new_count(id, @cursor))
+  if @search is some(search) { pile.retain(index => search.found.has(index)) }
+  pile.sort_by_int(index => @course.new_count(index, @cursor))
   @pile = Frozen.of(pile)
   @pile_row = 0
 }
@@ -266,7 +266,7 @@ pub fn App.replace_collection(edit self, sentences: Frozen<List<Sentence>>) {
   proved require has_distinct_ids(sentences.value)
   spec before = old @course.outline
   claim succeeds == every lesson in before.lessons {
-    every id in lesson.sentences { is_known(before.collection[id].id, sentences.value) }
+    every index in lesson.sentences { is_known(before.collection[index].id, sentences.value) }
   }
 
   claim if fails { identical(self, old self) }
@@ -287,7 +287,7 @@ pub fn App.replace_collection(edit self, sentences: Frozen<List<Sentence>>) {
   @search = @search.map(search => Search(search.text, sentences.value))
   (pile, pile_row, warning) = (@pile, @pile_row, @warnings.get(@warning_row))
   @set_outline(filled.outline, @cursor)
-  @reselect(pile.get(pile_row).map(id => layout.ids[id]), pile_row, warning)
+  @reselect(pile.get(pile_row).map(index => layout.ids[index]), pile_row, warning)
   @notice = "The spreadsheet has {sentences.size.with_noun("sentence", "sentences")} now."
 }
 
@@ -298,9 +298,9 @@ pub spec fn App.is_same_but_for_refusal(self, other: App) -> Bool {
 
 // Selects the unused sentence with this id, and this warning. Where one has gone, its row stays
 // selected.
-fn App.reselect(edit self, name: Text?, pile_row: Size, warning: Warning?) {
-  @pile_row =
-    @pile.find_where(id => @outline().ids[id] == name) else min(pile_row, max(@pile.size - 1, 0))
+fn App.reselect(edit self, id: Text?, pile_row: Size, warning: Warning?) {
+  @pile_row = @pile.find_where(index => @outline().ids[index] == id)
+    else min(pile_row, max(@pile.size - 1, 0))
   @warning_row = @warnings.find_where(other => other == warning) else @warning_row
 }
 
@@ -374,22 +374,22 @@ pub fn App.redo(edit self) {
 }
 
 pub fn App.add_from_pile(edit self) {
-  claim if (old @pile).get(old @pile_row) is some(id) {
-    is_with_sentence(@outline().lessons, (old self).outline().lessons, old @cursor, id)
+  claim if (old @pile).get(old @pile_row) is some(index) {
+    is_with_sentence(@outline().lessons, (old self).outline().lessons, old @cursor, index)
   }
 
-  id = @pile.get(@pile_row) else return
+  index = @pile.get(@pile_row) else return
   place = @cursor
 
   // allow(slow-guard): one pass over the outline for one key.
-  @change(cursor_on(place), outline => outline.insert(place, id))
+  @change(cursor_on(place), outline => outline.insert(place, index))
 }
 
 pub fn App.remove_selected(edit self) {
   // Only what's selected is removed.
   spec before = old @course.outline
   claim if sentence_under(old @cursor) is some(place) {
-    is_with_sentence(before.lessons, @outline().lessons, place, before.id_at(place))
+    is_with_sentence(before.lessons, @outline().lessons, place, before.index_at(place))
   } else {
     before.lessons.size == 1 or @outline().lessons == before.lessons.without(old @cursor.lesson)
   }
@@ -605,8 +605,8 @@ pub fn App.open_plan_at_warning(edit self) {
 // The plan is for the cursor's lesson.
 pub fn App.open_plan(edit self) {
   // The claim that a plan is right would also hold if none were ever opened.
-  claim every id: SentenceId {
-    if plans.is_usable(old @course.outline, id, old @cursor.lesson, []) {
+  claim every index: SentenceIndex {
+    if plans.is_usable(old @course.outline, index, old @cursor.lesson, []) {
       @shown_plan is some(opened)
         and opened.plan.lesson == old @cursor.lesson
         and opened.ruled_out.is_empty()
@@ -628,7 +628,7 @@ pub fn App.open_plan(edit self) {
 }
 
 // This is blank if none was left out.
-pub fn left_out_note(left_out: [SentenceId]) -> Text {
+pub fn left_out_note(left_out: [SentenceIndex]) -> Text {
   if left_out.is_empty() { return "" }
   "{left_out.size.with_noun("sentence was", "sentences were")} left out for words with no tag."
 }
@@ -637,16 +637,16 @@ pub fn App.select_in_plan(edit self, row: Size) {
   if edit @shown_plan is some(shown) { shown.selected = row }
 }
 
-pub fn App.rule_out(edit self, id: SentenceId) {
+pub fn App.rule_out(edit self, index: SentenceIndex) {
   claim if old @shown_plan is some(was) {
     @shown_plan is some(now)
       and now.plan.lesson == was.plan.lesson
-      and now.ruled_out == was.ruled_out + [id]
+      and now.ruled_out == was.ruled_out + [index]
   }
 
   shown = @shown_plan else return
   lesson = shown.plan.lesson
-  ruled_out = shown.ruled_out + [id]
+  ruled_out = shown.ruled_out + [index]
   plan = plans.make(@course.value, lesson, @overdue_in(lesson), ruled_out)
   selected = min(shown.selected, max(plan.entries.size - 1, 0))
   @shown_plan = ShownPlan { plan: Frozen.of(plan), ruled_out, selected }
@@ -656,7 +656,7 @@ pub fn App.add_plan(edit self) {
   // The sentences go in as they were shown, and nothing else moves.
   spec before = old @course.outline
   claim if old @shown_plan is some(shown) {
-    is_with_ending(@outline().lessons, before.lessons, shown.plan.lesson, shown.plan.ids())
+    is_with_ending(@outline().lessons, before.lessons, shown.plan.lesson, shown.plan.sentences())
       and plans.is_as_promised(@outline(), before, shown.plan.value)
   }
 

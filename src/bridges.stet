@@ -1,25 +1,25 @@
 // Sentences from the unused pile that would ease a warning.
 import ./course { Course, is_met_before }
-import ./outline { Outline, Place, SentenceId, is_with_sentence }
+import ./outline { Outline, Place, SentenceIndex, is_with_sentence }
 import ./tags { Tag }
 import ./warnings { Warning, is_steep }
 import ./wording
 
 // A bridge only points into the collection, so it has no text of its own that could differ.
-pub data Bridge { sentence: SentenceId, place: Place }
+pub data Bridge { sentence: SentenceIndex, place: Place }
 
 // `left_out` has the sentences that would be bridges too, but for their words with no tag.
-pub data Suggestion { bridges: List<Bridge>, left_out: List<SentenceId> }
+pub data Suggestion { bridges: List<Bridge>, left_out: List<SentenceIndex> }
 
 // The limit is stated from the outline alone, and not from the course's record of first places.
-spec fn room_after_tags(outline: Outline, id: SentenceId, place: Place) -> Int {
+spec fn room_after_tags(outline: Outline, index: SentenceIndex, place: Place) -> Int {
   outline.limits.new_per_sentence
-    - outline.collection[id].tags.count(tag => not is_met_before(outline, tag, place))
+    - outline.collection[index].tags.count(tag => not is_met_before(outline, tag, place))
 }
 
 // Nobody knows whether a learner has met a word that has no tag, so it's taken to be new.
-pub spec fn is_gentle(outline: Outline, id: SentenceId, place: Place) -> Bool {
-  wording.untagged_count(outline.collection[id]) <= room_after_tags(outline, id, place)
+pub spec fn is_gentle(outline: Outline, index: SentenceIndex, place: Place) -> Bool {
+  wording.untagged_count(outline.collection[index]) <= room_after_tags(outline, index, place)
 }
 
 // It teaches part of the steep step just before it, or uses the overdue word just in time.
@@ -47,16 +47,16 @@ pub spec fn are_exact(offered: [Bridge], outline: Outline, warning: Warning) -> 
 }
 
 // The list has each sentence once that helps, and that only its untagged words put over the limit.
-pub spec fn are_left_out(ids: [SentenceId], outline: Outline, warning: Warning) -> Bool {
+pub spec fn are_left_out(indexes: [SentenceIndex], outline: Outline, warning: Warning) -> Bool {
   (warning is not :overdue(overdue) or overdue.due < outline.lessons.size)
-    and ids.all_distinct(id => id)
-    and every id: SentenceId {
+    and indexes.all_distinct(index => index)
+    and every index: SentenceIndex {
       place = warning.place(outline)
-      ids.has(id)
-        == (outline.is_unused(id)
-          and room_after_tags(outline, id, place) >= 0
-          and not is_gentle(outline, id, place)
-          and helps(outline, Bridge { sentence: id, place }, warning))
+      indexes.has(index)
+        == (outline.is_unused(index)
+          and room_after_tags(outline, index, place) >= 0
+          and not is_gentle(outline, index, place)
+          and helps(outline, Bridge { sentence: index, place }, warning))
     }
 }
 
@@ -79,27 +79,31 @@ pub fn suggest(course: Course, warning: Warning) -> Suggestion {
   helpful = candidates(course, place, wanted)
   gentle = gentle_among(course, helpful, place)
   bridges = gentle.keys()
-    .sorted_by(id => rank(course, id, place, wanted, gentle[id]))
-    .map(id => Bridge { sentence: id, place })
+    .sorted_by(index => rank(course, index, place, wanted, gentle[index]))
+    .map(index => Bridge { sentence: index, place })
   prove every bridge: Bridge {
     bridges.has(bridge) == (bridge.place == place and gentle.has(bridge.sentence))
   }
 
-  Suggestion { bridges, left_out: helpful.filter(id => not gentle.has(id)) }
+  Suggestion { bridges, left_out: helpful.filter(index => not gentle.has(index)) }
 }
 
 // Each comes with its count of untagged words, since those are slow to find again.
-fn gentle_among(course: Course, ids: [SentenceId], place: Place) -> Map<SentenceId, Size> {
-  proved require every id in ids { id < course.outline.collection.size }
-  claim every id: SentenceId {
-    result.has(id) == (ids.has(id) and is_gentle(course.outline, id, place))
+fn gentle_among(
+  course: Course,
+  indexes: [SentenceIndex],
+  place: Place,
+) -> Map<SentenceIndex, Size> {
+  proved require every index in indexes { index < course.outline.collection.size }
+  claim every index: SentenceIndex {
+    result.has(index) == (indexes.has(index) and is_gentle(course.outline, index, place))
   }
 
-  var gentle = Map<SentenceId, Size>()
-  for id in ids {
-    untagged = wording.untagged_count(course.outline.collection[id])
-    if course.new_count(id, place) + untagged <= course.outline.limits.new_per_sentence {
-      gentle[id] = untagged
+  var gentle = Map<SentenceIndex, Size>()
+  for index in indexes {
+    untagged = wording.untagged_count(course.outline.collection[index])
+    if course.new_count(index, place) + untagged <= course.outline.limits.new_per_sentence {
+      gentle[index] = untagged
     }
   }
 
@@ -107,25 +111,31 @@ fn gentle_among(course: Course, ids: [SentenceId], place: Place) -> Map<Sentence
 }
 
 // The sentences that would do, going by their tags alone.
-fn candidates(course: Course, place: Place, wanted: [Tag]) -> List<SentenceId> {
-  claim every id: SentenceId {
-    result.has(id)
-      == (course.outline.is_unused(id)
-        and room_after_tags(course.outline, id, place) >= 0
-        and any tag in course.outline.collection[id].tags { wanted.has(tag) })
+fn candidates(course: Course, place: Place, wanted: [Tag]) -> List<SentenceIndex> {
+  claim every index: SentenceIndex {
+    result.has(index)
+      == (course.outline.is_unused(index)
+        and room_after_tags(course.outline, index, place) >= 0
+        and any tag in course.outline.collection[index].tags { wanted.has(tag) })
   }
 
-  claim result.all_distinct(id => id)
+  claim result.all_distinct(index => index)
 
-  course.outline.unused().filter(id => {
-    course.outline.collection[id].tags.any(tag => wanted.has(tag))
-      and course.is_within_limit(id, place)
+  course.outline.unused().filter(index => {
+    course.outline.collection[index].tags.any(tag => wanted.has(tag))
+      and course.is_within_limit(index, place)
   })
 }
 
-fn rank(course: Course, id: SentenceId, place: Place, wanted: [Tag], untagged: Size) -> (Int, Int) {
-  extra = course.new_tags(id, place).count(tag => not wanted.has(tag))
-  useful = course.outline.collection[id].tags.count(tag => wanted.has(tag))
+fn rank(
+  course: Course,
+  index: SentenceIndex,
+  place: Place,
+  wanted: [Tag],
+  untagged: Size,
+) -> (Int, Int) {
+  extra = course.new_tags(index, place).count(tag => not wanted.has(tag))
+  useful = course.outline.collection[index].tags.count(tag => wanted.has(tag))
   (extra + untagged, -useful)
 }
 
@@ -137,7 +147,8 @@ pub fn Bridge.add_to(self, edit outline: Outline) {
   // The harm to avoid: a bridge that seemed gentle turns out to be a steep step once it's in.
   claim not is_steep(outline, @place)
   claim outline.has_sentence_at(@place)
-    and outline.collection[outline.id_at(@place)].text == (old outline).collection[@sentence].text
+    and outline.collection[outline.index_at(@place)].text
+      == (old outline).collection[@sentence].text
 
   outline.insert(@place, @sentence)
 }

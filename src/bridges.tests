@@ -36,12 +36,12 @@ test "an overdue word comes back at the end of the lesson where it's due" {
 }
 
 // How many new things each sentence in the lessons brings, worked out from its text.
-fn steps(outline: Outline) -> Map<SentenceId, Int> {
-  var known = Set<Text>(), counts = Map<SentenceId, Int>()
-  for id in outline.lessons.flat_map(lesson => lesson.sentences) {
+fn steps(outline: Outline) -> Map<SentenceIndex, Int> {
+  var known = Set<Text>(), counts = Map<SentenceIndex, Int>()
+  for index in outline.lessons.flat_map(lesson => lesson.sentences) {
     before = known.size
-    for name in outline.collection[id].text.words() { known.add(name) }
-    counts[id] = known.size - before
+    for name in outline.collection[index].text.words() { known.add(name) }
+    counts[index] = known.size - before
   }
 
   counts
@@ -57,9 +57,9 @@ test "any bridge eases its warning, and makes no step steeper" (drawn: Drawn) {
       bridge.add_to(edit bridged)
       after = steps(bridged)
       expect after[bridge.sentence] <= outline.limits.new_per_sentence
-      expect before.all((id, count) => after[id] <= count)
+      expect before.all((index, count) => after[index] <= count)
       match warning {
-        :steep(step) => expect after[outline.id_at(step)] < before[outline.id_at(step)]
+        :steep(step) => expect after[outline.index_at(step)] < before[outline.index_at(step)]
         :overdue(_) => expect not warnings.find(Course(bridged)).has(warning)
       }
     }
@@ -106,17 +106,17 @@ test "bridges are those of a teacher who takes every untagged word to be new" (
       :overdue(overdue) => (tagged(first).union(tagged(last)), Set.of([overdue.word.name]))
     }
 
-    var ranked = List<(Int, Int, Int)>(), left_out = List<SentenceId>()
-    for id in 2..sentences.size {
-      taught = tagged(sentences[id])
-      untagged = Set.of(sentences[id].map(use => use.word())).difference(taught).size
+    var ranked = List<(Int, Int, Int)>(), left_out = List<SentenceIndex>()
+    for index in 2..sentences.size {
+      taught = tagged(sentences[index])
+      untagged = Set.of(sentences[index].map(use => use.word())).difference(taught).size
       fresh = taught.difference(known)
       useful = taught.intersection(wanted).size
       if useful == 0 or fresh.size > limit { continue }
       if fresh.size + untagged > limit {
-        left_out.push(id)
+        left_out.push(index)
       } else {
-        ranked.push((fresh.difference(wanted).size + untagged, -useful, id))
+        ranked.push((fresh.difference(wanted).size + untagged, -useful, index))
       }
     }
 

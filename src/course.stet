@@ -1,5 +1,5 @@
 // An outline as a learner meets it: what's new at each place, and what's already known.
-import ./outline { Outline, Place, SentenceId }
+import ./outline { Outline, Place, SentenceIndex }
 import ./tags { Tag }
 
 pub spec fn appears_at(outline: Outline, tag: Tag, place: Place) -> Bool {
@@ -69,33 +69,34 @@ pub fn Course.is_new(self, tag: Tag, place: Place) -> Bool {
 }
 
 // What the sentence brings that's new, if it's at this place or were put there.
-pub fn Course.new_tags(self, id: SentenceId, place: Place) -> List<Tag> {
-  require id < @outline.collection.size
+pub fn Course.new_tags(self, index: SentenceIndex, place: Place) -> List<Tag> {
+  require index < @outline.collection.size
   claim every tag: Tag {
     result.has(tag)
-      == (@outline.collection[id].tags.has(tag) and not is_met_before(@outline, tag, place))
+      == (@outline.collection[index].tags.has(tag) and not is_met_before(@outline, tag, place))
   }
 
   claim every tag in result { result.count(other => other == tag) == 1 }
 
-  @outline.collection[id].tags.filter(tag => @is_new(tag, place))
+  @outline.collection[index].tags.filter(tag => @is_new(tag, place))
 }
 
-pub fn Course.new_count(self, id: SentenceId, place: Place) -> Size {
-  require id < @outline.collection.size
-  claim result == @outline.collection[id].tags.count(tag => not is_met_before(@outline, tag, place))
+pub fn Course.new_count(self, index: SentenceIndex, place: Place) -> Size {
+  require index < @outline.collection.size
+  claim result
+    == @outline.collection[index].tags.count(tag => not is_met_before(@outline, tag, place))
 
-  @outline.collection[id].tags.count(tag => @is_new(tag, place))
+  @outline.collection[index].tags.count(tag => @is_new(tag, place))
 }
 
-pub fn Course.is_within_limit(self, id: SentenceId, place: Place) -> Bool {
-  @new_count(id, place) <= @outline.limits.new_per_sentence
+pub fn Course.is_within_limit(self, index: SentenceIndex, place: Place) -> Bool {
+  @new_count(index, place) <= @outline.limits.new_per_sentence
 }
 
 pub fn Course.new_at(self, place: Place) -> List<Tag> {
   require @outline.has_sentence_at(place)
 
-  @new_tags(@outline.id_at(place), place)
+  @new_tags(@outline.index_at(place), place)
 }
 
 // Nothing is counted as new in two places.

@@ -19,14 +19,14 @@ test "matches a learner who reads the course from the start" (drawn: Drawn) {
   course = Course(drawn.outline())
   var known = Set<Text>()
   for at, lesson in course.outline.lessons {
-    for position, id in lesson.sentences {
+    for position, index in lesson.sentences {
       var fresh = List<Text>()
-      for name in course.outline.collection[id].text.words() {
+      for name in course.outline.collection[index].text.words() {
         if known.add(name) { fresh.push(name) }
       }
 
       expect names(course.new_at(place(at, position))) == fresh.join(" ")
-      expect course.new_count(id, place(at, position)) == fresh.size
+      expect course.new_count(index, place(at, position)) == fresh.size
     }
   }
 }

@@ -62,7 +62,9 @@ pub fn Desk.shows(self, text: Str) -> Bool { @screen().shows(text) }
 
 pub fn Desk.lessons(self) -> List<Text> { lessons_of(@app.outline()) }
 
-pub fn Desk.pile(self) -> List<Text> { @app.pile.map(id => @app.outline().collection[id].text) }
+pub fn Desk.pile(self) -> List<Text> {
+  @app.pile.map(index => @app.outline().collection[index].text)
+}
 
 // Each overdue warning, as its word and the number of the lesson where that's due.
 pub fn Desk.overdue(self) -> Text {

@@ -2,7 +2,7 @@
 import extra/term_ui as ui
 import extra/tui { Run }
 import ./app { App, Offer, ShownPlan, left_out_note }
-import ./outline { Outline, SentenceId }
+import ./outline { Outline, SentenceIndex }
 import ./plans { Plan }
 import ./tags
 import ./paint
@@ -105,7 +105,7 @@ fn no_bridge(edit state: App, offer: Offer) {
   })
 }
 
-fn left_out_line(left_out: [SentenceId]) {
+fn left_out_line(left_out: [SentenceIndex]) {
   if not left_out.is_empty() { ui.text(left_out_note(left_out), style: paint.caution) }
 }
 
@@ -125,8 +125,8 @@ fn choose_plan(edit state: App, shown: ShownPlan) {
       })
 
       app.select_in_plan(selected)
-      if ui.is_pressed(:char('x')) and items.get(selected)?.sentence is some(id) {
-        app.rule_out(id)
+      if ui.is_pressed(:char('x')) and items.get(selected)?.sentence is some(index) {
+        app.rule_out(index)
       }
     })
 
@@ -153,7 +153,7 @@ fn plan_summary(plan: Plan) -> Text {
 }
 
 // `sentence` is none for the words that stay overdue.
-data Item { sentence: SentenceId?, runs: List<Run> }
+data Item { sentence: SentenceIndex?, runs: List<Run> }
 
 fn plan_items(plan: Plan, outline: Outline, columns: Size) -> List<Item> {
   var items = plan.entries.flat_map(entry => items_of(entry.sentence, columns, [
@@ -173,7 +173,7 @@ fn plan_items(plan: Plan, outline: Outline, columns: Size) -> List<Item> {
 }
 
 // A list shows only the top of an item that's taller than it is, so long text becomes several.
-fn items_of(sentence: SentenceId?, columns: Size, runs: [Run]) -> List<Item> {
+fn items_of(sentence: SentenceIndex?, columns: Size, runs: [Run]) -> List<Item> {
   beside_scroll_bar = max(columns - 1, 1)
   tui.wrap(runs, beside_scroll_bar)
     .chunks(8)

@@ -147,7 +147,7 @@ type Row = Int where 0 <= it <= 2
 type Moves = List<Move> where it.size <= 40
 
 fn Desk.first_lesson(self) -> List<Text> {
-  @app.outline().lessons[0].sentences.map(id => @app.outline().collection[id].text)
+  @app.outline().lessons[0].sentences.map(index => @app.outline().collection[index].text)
 }
 
 // The model is the lesson before and after each change. Rows come and go as often as keys do.

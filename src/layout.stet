@@ -3,9 +3,9 @@
 part proofs/layout
 
 import ./collection { Sentence, has_distinct_ids }
-import ./outline { Lesson, Limits, Outline, Place, SentenceId, are_ids_of, is_known, times_used }
+import ./outline { Lesson, Limits, Outline, Place, SentenceIndex, are_ids_of, is_known, times_used }
 
-// The lessons hold positions in `ids`, which has the teachers' ids in the spreadsheet's old order.
+// The lessons hold indexes into `ids`, which has the teachers' ids in the spreadsheet's old order.
 pub type Layout {
   pub readonly ids: Frozen<List<Text>>,
   pub readonly lessons: List<Lesson>,
@@ -13,9 +13,9 @@ pub type Layout {
 }
   claim @lessons.size >= 1 and @ids.all_distinct(id => id)
   claim every lesson in @lessons {
-    every id in lesson.sentences { id < @ids.size }
+    every index in lesson.sentences { index < @ids.size }
   }
-  claim every id: SentenceId { times_used(@lessons, id) <= 1 }
+  claim every index: SentenceIndex { times_used(@lessons, index) <= 1 }
 
 pub fn Layout.new(outline: Outline) -> Layout {
   Layout { ids: outline.ids, lessons: outline.lessons, limits: outline.limits }
@@ -33,15 +33,15 @@ pub spec fn has_layout(outline: Outline, layout: Layout) -> Bool {
 
 spec fn is_same_lesson(now: Lesson, sentences: [Sentence], was: Lesson, ids: [Text]) -> Bool {
   now.title == was.title
-    and now.sentences.map(id => sentences.get(id)?.id)
+    and now.sentences.map(index => sentences.get(index)?.id)
       == was.sentences
-        .map(id => ids.get(id))
-        .filter(id => id is some(name) and is_known(name, sentences))
+        .map(index => ids.get(index))
+        .filter(found => found is some(id) and is_known(id, sentences))
 }
 
 pub spec fn has_rows(layout: Layout, sentences: [Sentence]) -> Bool {
   every lesson in layout.lessons {
-    every id in lesson.sentences { is_known(layout.ids[id], sentences) }
+    every index in lesson.sentences { is_known(layout.ids[index], sentences) }
   }
 }
 
@@ -49,8 +49,8 @@ pub spec fn has_rows(layout: Layout, sentences: [Sentence]) -> Bool {
 pub spec fn has_same_ids(a: Outline, b: Outline) -> Bool {
   a.lessons.size == b.lessons.size and every at, lesson in a.lessons {
     lesson.title == b.lessons[at].title
-      and lesson.sentences.map(id => a.collection.get(id)?.id)
-        == b.lessons[at].sentences.map(id => b.collection.get(id)?.id)
+      and lesson.sentences.map(index => a.collection.get(index)?.id)
+        == b.lessons[at].sentences.map(index => b.collection.get(index)?.id)
   }
 }
 
@@ -61,8 +61,9 @@ pub fn Layout.id_at(self, place: Place) -> Str {
 // Where a place in `other` is in this layout. They're the same but for sentences that one of them
 // leaves out.
 pub fn Layout.place_of(self, place: Place, other: Layout) -> Place {
-  above = Set.of(other.lessons[place.lesson].sentences[..place.position].map(id => other.ids[id]))
-  last = @lessons[place.lesson].sentences.find_last_where(id => above.has(@ids[id]))
+  above =
+    Set.of(other.lessons[place.lesson].sentences[..place.position].map(index => other.ids[index]))
+  last = @lessons[place.lesson].sentences.find_last_where(index => above.has(@ids[index]))
   Place { ..place, position: if last is some(at) { at + 1 } else { 0 } }
 }
 
@@ -77,18 +78,18 @@ pub fn Layout.fill_from(self, sentences: Frozen<List<Sentence>>) -> Filled {
   // With the rows that it was made from, it's the very outline that it was.
   claim if are_ids_of(@ids.value, sentences.value) { result.outline.lessons == @lessons }
 
-  positions = outline.positions_by_id(sentences.value)
-  moved_to = @ids.map(id => positions.get(id))
+  indexes = outline.indexes_by_id(sentences.value)
+  moved_to = @ids.map(id => indexes.get(id))
   lessons = @lessons.map(lesson => Lesson {
     title: lesson.title,
-    sentences: lesson.sentences.filter_map(id => moved_to[id]),
+    sentences: lesson.sentences.filter_map(index => moved_to[index]),
   })
 
   proof all_renumbered(lessons, @lessons, moved_to, @ids.value, sentences.value)
   var missing = List<Place>()
   for at, lesson in @lessons {
-    for position, id in lesson.sentences {
-      if moved_to[id] is none { missing.push(Place { lesson: at, position }) }
+    for position, index in lesson.sentences {
+      if moved_to[index] is none { missing.push(Place { lesson: at, position }) }
     }
   }
 

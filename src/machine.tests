@@ -43,7 +43,7 @@ pub fn saved_ids(name: Str = "outline.json") -> Text {
     return "damaged"
   }
 
-  outline.lessons[0].sentences.map(id => outline.collection[id].id).join(" ")
+  outline.lessons[0].sentences.map(index => outline.collection[index].id).join(" ")
 }
 
 pub fn has_limit_of_two(name: Str) -> Bool {

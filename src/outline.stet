@@ -2,12 +2,13 @@
 import ./collection { Sentence, has_distinct_ids }
 import ./tags { Tag }
 
-// A sentence's position in the collection. Lessons hold these, and never a copy of the text.
-pub type SentenceId = Size
+// Where a sentence is in the collection. Lessons hold these, and never a copy of the text. Sorting
+// the spreadsheet changes a sentence's index, but not its id, which the teachers gave it.
+pub type SentenceIndex = Size
 
 pub const untitled = "Untitled"
 
-pub data Lesson { title: Text, sentences: List<SentenceId> = [] }
+pub data Lesson { title: Text, sentences: List<SentenceIndex> = [] }
 
 // Where a sentence is, or where one could go. Both numbers count from 0.
 pub data Place { lesson: Size, position: Size }
@@ -45,9 +46,9 @@ pub type Outline {
   claim has_distinct_ids(@collection.value) and are_ids_of(@ids.value, @collection.value)
   // The lessons have only the teachers' own sentences, and none of them twice.
   claim every lesson in @lessons {
-    every id in lesson.sentences { id < @collection.size }
+    every index in lesson.sentences { index < @collection.size }
   }
-  claim every id: SentenceId { times_used(@lessons, id) <= 1 }
+  claim every index: SentenceIndex { times_used(@lessons, index) <= 1 }
   // Arranging the lessons never changes the collection or the limits.
   claim every method { identical(@collection, old @collection) }
   claim every method except [set_limits] { @limits == old @limits }
@@ -57,16 +58,16 @@ pub spec fn are_ids_of(ids: [Text], sentences: [Sentence]) -> Bool {
   ids == sentences.map(sentence => sentence.id)
 }
 
-pub spec fn times_used(lessons: [Lesson], id: Int) -> Int {
-  lessons.sum(lesson => lesson.sentences.count(other => other == id))
+pub spec fn times_used(lessons: [Lesson], index: Int) -> Int {
+  lessons.sum(lesson => lesson.sentences.count(other => other == index))
 }
 
 // `after` has the sentence at this place, and is otherwise `before`, in the same order.
-pub spec fn is_with_sentence(after: [Lesson], before: [Lesson], place: Place, id: Int) -> Bool {
+pub spec fn is_with_sentence(after: [Lesson], before: [Lesson], place: Place, index: Int) -> Bool {
   after.size == before.size
     and place.lesson < before.size
     and after[place.lesson].title == before[place.lesson].title
-    and after[place.lesson].sentences.get(place.position) == id
+    and after[place.lesson].sentences.get(place.position) == index
     and after[place.lesson].sentences.without(place.position) == before[place.lesson].sentences
     and every at in 0..before.size { at == place.lesson or after[at] == before[at] }
 }
@@ -76,18 +77,18 @@ pub spec fn is_with_ending(
   after: [Lesson],
   before: [Lesson],
   lesson: Int,
-  ids: [SentenceId],
+  indexes: [SentenceIndex],
 ) -> Bool {
   after.size == before.size
     and 0 <= lesson < before.size
     and after[lesson].title == before[lesson].title
-    and after[lesson].sentences == before[lesson].sentences + ids
+    and after[lesson].sentences == before[lesson].sentences + indexes
     and every at in 0..before.size { at == lesson or after[at] == before[at] }
 }
 
 // Every sentence that one has in its lessons, so has the other.
 pub spec fn has_same_sentences(a: [Lesson], b: [Lesson]) -> Bool {
-  every id: SentenceId { times_used(a, id) == times_used(b, id) }
+  every index: SentenceIndex { times_used(a, index) == times_used(b, index) }
 }
 
 pub fn Outline.new(take collection: Frozen<List<Sentence>>, first_title: Str) -> Outline {
@@ -105,10 +106,10 @@ pub fn Outline.of(
 ) -> Outline {
   proved require has_distinct_ids(collection.value) and lessons.size >= 1
   proved require every lesson in lessons {
-    every id in lesson.sentences { id < collection.size }
+    every index in lesson.sentences { index < collection.size }
   }
 
-  proved require every id: SentenceId { times_used(lessons, id) <= 1 }
+  proved require every index: SentenceIndex { times_used(lessons, index) <= 1 }
 
   ids = Frozen.of(collection.map(sentence => sentence.id))
   Outline { collection, ids, lessons, limits }
@@ -132,7 +133,7 @@ pub fn Outline.end_of(self, lesson: Size) -> Place {
   Place { lesson, position: @lessons[lesson].sentences.size }
 }
 
-pub fn Outline.id_at(self, place: Place) -> SentenceId {
+pub fn Outline.index_at(self, place: Place) -> SentenceIndex {
   require @has_sentence_at(place)
 
   @lessons[place.lesson].sentences[place.position]
@@ -141,12 +142,12 @@ pub fn Outline.id_at(self, place: Place) -> SentenceId {
 pub fn Outline.tags_at(self, place: Place) -> [Tag] {
   require @has_sentence_at(place)
 
-  @collection[@id_at(place)].tags
+  @collection[@index_at(place)].tags
 }
 
 pub spec fn is_used_in(outline: Outline, tag: Tag, lesson: Int) -> Bool {
   0 <= lesson < outline.lessons.size
-    and any id in outline.lessons[lesson].sentences { outline.collection[id].tags.has(tag) }
+    and any index in outline.lessons[lesson].sentences { outline.collection[index].tags.has(tag) }
 }
 
 // The lesson's words and patterns, in the order in which it first uses them.
@@ -155,68 +156,70 @@ pub fn Outline.tags_in(self, lesson: Size) -> Set<Tag> {
   claim every tag: Tag { result.has(tag) == is_used_in(self, tag, lesson) }
 
   var used = Set<Tag>()
-  for id in @lessons[lesson].sentences { used.extend(@collection[id].tags) }
+  for index in @lessons[lesson].sentences { used.extend(@collection[index].tags) }
   used
 }
 
-pub fn Outline.is_unused(self, id: SentenceId) -> Bool {
-  claim result == (id < @collection.size and times_used(@lessons, id) == 0)
+pub fn Outline.is_unused(self, index: SentenceIndex) -> Bool {
+  claim result == (index < @collection.size and times_used(@lessons, index) == 0)
 
-  id < @collection.size and not @lessons.any(lesson => lesson.sentences.has(id))
+  index < @collection.size and not @lessons.any(lesson => lesson.sentences.has(index))
 }
 
 // The unused pile, in the collection's order.
-pub fn Outline.unused(self) -> List<SentenceId> {
-  claim every id: SentenceId { result.has(id) == @is_unused(id) }
-  claim result.all_distinct(id => id)
+pub fn Outline.unused(self) -> List<SentenceIndex> {
+  claim every index: SentenceIndex { result.has(index) == @is_unused(index) }
+  claim result.all_distinct(index => index)
 
   var is_used = List.filled(@collection.size, false)
   for at, lesson in @lessons {
     for position, used in lesson.sentences {
-      invariant every id, flag in is_used {
-        flag == (times_used(@lessons[..at], id) > 0 or lesson.sentences[..position].has(id))
+      invariant every index, flag in is_used {
+        flag == (times_used(@lessons[..at], index) > 0 or lesson.sentences[..position].has(index))
       }
 
       is_used[used] = true
     }
   }
 
-  var pile = List<SentenceId>()
-  for id in 0..is_used.size {
-    if not is_used[id] { pile.push(id) }
+  var pile = List<SentenceIndex>()
+  for index in 0..is_used.size {
+    if not is_used[index] { pile.push(index) }
   }
 
   pile
 }
 
-pub fn Outline.insert(edit self, place: Place, id: SentenceId) {
-  require @can_insert_at(place), @is_unused(id)
-  claim @has_sentence_at(place) and @id_at(place) == id
-  claim is_with_sentence(@lessons, old @lessons, place, id)
-  claim every other: SentenceId {
-    times_used(@lessons, other) == if other == id { 1 } else { times_used(old @lessons, other) }
+pub fn Outline.insert(edit self, place: Place, index: SentenceIndex) {
+  require @can_insert_at(place), @is_unused(index)
+  claim @has_sentence_at(place) and @index_at(place) == index
+  claim is_with_sentence(@lessons, old @lessons, place, index)
+  claim every other: SentenceIndex {
+    times_used(@lessons, other) == if other == index { 1 } else { times_used(old @lessons, other) }
   }
 
-  @lessons[place.lesson].sentences.insert(place.position, id)
+  @lessons[place.lesson].sentences.insert(place.position, index)
 }
 
 // The sentences go at the end of the lesson, in this order.
-pub fn Outline.append(edit self, lesson: Size, ids: [SentenceId]) {
+pub fn Outline.append(edit self, lesson: Size, indexes: [SentenceIndex]) {
   require lesson < @lessons.size
-  proved require ids.all_distinct(id => id), every id in ids { @is_unused(id) }
-  claim is_with_ending(@lessons, old @lessons, lesson, ids)
-  claim every id: SentenceId { times_used(@lessons, id) >= times_used(old @lessons, id) }
+  proved require indexes.all_distinct(index => index), every index in indexes { @is_unused(index) }
+  claim is_with_ending(@lessons, old @lessons, lesson, indexes)
+  claim every index: SentenceIndex {
+    times_used(@lessons, index) >= times_used(old @lessons, index)
+  }
 
-  @lessons[lesson].sentences.extend(ids)
+  @lessons[lesson].sentences.extend(indexes)
 }
 
 // Returns the sentence to the unused pile.
 pub fn Outline.remove(edit self, place: Place) {
   require @has_sentence_at(place)
-  claim is_with_sentence(old @lessons, @lessons, place, (old self).id_at(place))
-  claim every id: SentenceId {
-    times_used(@lessons, id)
-      == if id == (old self).id_at(place) { 0 } else { times_used(old @lessons, id) }
+  claim is_with_sentence(old @lessons, @lessons, place, (old self).index_at(place))
+  claim every index: SentenceIndex {
+    times_used(@lessons, index)
+      == if index == (old self).index_at(place) { 0 } else { times_used(old @lessons, index) }
   }
 
   @lessons[place.lesson].sentences.remove(place.position)
@@ -226,7 +229,7 @@ pub fn Outline.remove(edit self, place: Place) {
 pub fn Outline.move_sentence(edit self, from: Place, to: Place) {
   require @has_sentence_at(from),
     if to.lesson == from.lesson { @has_sentence_at(to) } else { @can_insert_at(to) }
-  claim @has_sentence_at(to) and @id_at(to) == (old self).id_at(from)
+  claim @has_sentence_at(to) and @index_at(to) == (old self).index_at(from)
   claim has_same_sentences(@lessons, old @lessons)
 
   // Apart from that sentence, each lesson has the same title and sentences, in the same order.
@@ -237,8 +240,8 @@ pub fn Outline.move_sentence(edit self, from: Place, to: Place) {
         == (if at == from.lesson { was.sentences.without(from.position) } else { was.sentences })
   }
 
-  id = @lessons[from.lesson].sentences.remove(from.position)
-  @lessons[to.lesson].sentences.insert(to.position, id)
+  index = @lessons[from.lesson].sentences.remove(from.position)
+  @lessons[to.lesson].sentences.insert(to.position, index)
 }
 
 pub fn Outline.add_lesson(edit self, at: Size, title: Str) {
@@ -261,9 +264,9 @@ pub fn Outline.rename_lesson(edit self, at: Size, title: Str) {
 pub fn Outline.remove_lesson(edit self, at: Size) {
   require at < @lessons.size, @lessons.size > 1
   claim @lessons == (old @lessons).without(at)
-  claim every id: SentenceId {
-    times_used(@lessons, id)
-      == if (old @lessons)[at].sentences.has(id) { 0 } else { times_used(old @lessons, id) }
+  claim every index: SentenceIndex {
+    times_used(@lessons, index)
+      == if (old @lessons)[at].sentences.has(index) { 0 } else { times_used(old @lessons, index) }
   }
 
   @lessons.remove(at)
@@ -278,15 +281,15 @@ pub fn Outline.swap_lessons(edit self, a: Size, b: Size) {
   @lessons.swap(a, b)
 }
 
-pub spec fn is_known(name: Str, sentences: [Sentence]) -> Bool {
-  any sentence in sentences { sentence.id == name }
+pub spec fn is_known(id: Str, sentences: [Sentence]) -> Bool {
+  any sentence in sentences { sentence.id == id }
 }
 
-pub fn positions_by_id(sentences: [Sentence]) -> Map<Text, SentenceId> {
-  claim every name, id in result { id < sentences.size and sentences[id].id == name }
+pub fn indexes_by_id(sentences: [Sentence]) -> Map<Text, SentenceIndex> {
+  claim every id, index in result { index < sentences.size and sentences[index].id == id }
   claim every sentence in sentences { result.has(sentence.id) }
 
-  var ids = Map<Text, SentenceId>()
-  for id, sentence in sentences { ids[sentence.id] = id }
-  ids
+  var indexes = Map<Text, SentenceIndex>()
+  for index, sentence in sentences { indexes[sentence.id] = index }
+  indexes
 }

@@ -3,40 +3,47 @@ part proofs/plans
 
 import ./collection { Sentence }
 import ./course { Course, appears_at, is_met_before, is_new_at }
-import ./outline { Outline, Place, SentenceId, is_used_in, is_with_ending }
+import ./outline { Outline, Place, SentenceIndex, is_used_in, is_with_ending }
 import ./tags { Tag }
 import ./warnings { Overdue, is_overdue, is_overdue_in }
 import ./wording
 
 // A sentence, and all the overdue words that it has.
-pub data Entry { sentence: SentenceId, words: List<Tag> }
+pub data Entry { sentence: SentenceIndex, words: List<Tag> }
 
 // `left_out` has the sentences that could be used too, but for their words with no tag.
-pub data Plan { lesson: Size, entries: List<Entry>, staying: List<Tag>, left_out: List<SentenceId> }
+pub data Plan {
+  lesson: Size,
+  entries: List<Entry>,
+  staying: List<Tag>,
+  left_out: List<SentenceIndex>,
+}
 
-pub fn Plan.ids(self) -> List<SentenceId> { @entries.map(entry => entry.sentence) }
+pub fn Plan.sentences(self) -> List<SentenceIndex> { @entries.map(entry => entry.sentence) }
 
-spec fn has_tag(outline: Outline, id: SentenceId, tag: Tag) -> Bool {
-  id < outline.collection.size and outline.collection[id].tags.has(tag)
+spec fn has_tag(outline: Outline, index: SentenceIndex, tag: Tag) -> Bool {
+  index < outline.collection.size and outline.collection[index].tags.has(tag)
 }
 
 // Going by its tags, it brings back an overdue word at the end of the lesson, and nothing new.
-spec fn helps(outline: Outline, id: SentenceId, lesson: Size) -> Bool {
+spec fn helps(outline: Outline, index: SentenceIndex, lesson: Size) -> Bool {
   lesson < outline.lessons.size
-    and outline.is_unused(id)
-    and (any tag in outline.collection[id].tags { is_overdue_in(outline, tag, lesson) })
-    and every tag in outline.collection[id].tags {
+    and outline.is_unused(index)
+    and (any tag in outline.collection[index].tags { is_overdue_in(outline, tag, lesson) })
+    and every tag in outline.collection[index].tags {
       is_met_before(outline, tag, outline.end_of(lesson))
     }
 }
 
 pub spec fn is_usable(
   outline: Outline,
-  id: SentenceId,
+  index: SentenceIndex,
   lesson: Size,
-  ruled_out: [SentenceId],
+  ruled_out: [SentenceIndex],
 ) -> Bool {
-  helps(outline, id, lesson) and is_fully_tagged(outline.collection[id]) and not ruled_out.has(id)
+  helps(outline, index, lesson)
+    and is_fully_tagged(outline.collection[index])
+    and not ruled_out.has(index)
 }
 
 fn is_fully_tagged(sentence: Sentence) -> Bool { wording.untagged(sentence).is_empty() }
@@ -46,7 +53,7 @@ spec fn are_usable(
   entries: [Entry],
   outline: Outline,
   lesson: Size,
-  ruled_out: [SentenceId],
+  ruled_out: [SentenceIndex],
 ) -> Bool {
   entries.all_distinct(entry => entry.sentence) and every entry in entries {
     is_usable(outline, entry.sentence, lesson, ruled_out) and every tag: Tag {
@@ -61,9 +68,10 @@ spec fn brings_back(entries: [Entry], word: Tag) -> Bool {
 }
 
 // The list has each sentence once that only its untagged words keep out.
-spec fn are_left_out(ids: [SentenceId], outline: Outline, lesson: Size) -> Bool {
-  ids.all_distinct(id => id) and every id: SentenceId {
-    ids.has(id) == (helps(outline, id, lesson) and not is_fully_tagged(outline.collection[id]))
+spec fn are_left_out(indexes: [SentenceIndex], outline: Outline, lesson: Size) -> Bool {
+  indexes.all_distinct(index => index) and every index: SentenceIndex {
+    indexes.has(index)
+      == (helps(outline, index, lesson) and not is_fully_tagged(outline.collection[index]))
   }
 }
 
@@ -75,14 +83,14 @@ spec fn are_staying(plan: Plan, outline: Outline) -> Bool {
 }
 
 // A word stays overdue only if no usable sentence has it.
-pub spec fn is_right(plan: Plan, outline: Outline, ruled_out: [SentenceId]) -> Bool {
+pub spec fn is_right(plan: Plan, outline: Outline, ruled_out: [SentenceIndex]) -> Bool {
   plan.lesson < outline.lessons.size
     and are_usable(plan.entries, outline, plan.lesson, ruled_out)
     and are_left_out(plan.left_out, outline, plan.lesson)
     and are_staying(plan, outline)
-    and every id: SentenceId {
+    and every index: SentenceIndex {
       every word in plan.staying {
-        not (is_usable(outline, id, plan.lesson, ruled_out) and has_tag(outline, id, word))
+        not (is_usable(outline, index, plan.lesson, ruled_out) and has_tag(outline, index, word))
       }
     }
 }
@@ -100,7 +108,7 @@ pub spec fn is_as_promised(after: Outline, before: Outline, plan: Plan) -> Bool 
     }
 }
 
-pub fn make(course: Course, lesson: Size, overdue: [Tag], ruled_out: [SentenceId]) -> Plan {
+pub fn make(course: Course, lesson: Size, overdue: [Tag], ruled_out: [SentenceIndex]) -> Plan {
   require lesson < course.outline.lessons.size
   proved require every word: Tag {
     overdue.has(word) == is_overdue_in(course.outline, word, lesson)
@@ -127,17 +135,17 @@ fn candidates(
   course: Course,
   lesson: Size,
   overdue: Set<Tag>,
-  ruled_out: [SentenceId],
-) -> (List<Entry>, List<SentenceId>) {
+  ruled_out: [SentenceIndex],
+) -> (List<Entry>, List<SentenceIndex>) {
   require lesson < course.outline.lessons.size
   proved require every word: Tag {
     overdue.has(word) == is_overdue_in(course.outline, word, lesson)
   }
 
   claim are_usable(result.0, course.outline, lesson, ruled_out)
-  claim every id: SentenceId {
-    if is_usable(course.outline, id, lesson, ruled_out) {
-      any entry in result.0 { entry.sentence == id }
+  claim every index: SentenceIndex {
+    if is_usable(course.outline, index, lesson, ruled_out) {
+      any entry in result.0 { entry.sentence == index }
     }
   }
 
@@ -145,21 +153,24 @@ fn candidates(
 
   sentences = course.outline.collection
   place = course.outline.end_of(lesson)
-  helpful = course.outline.unused().filter(id => {
-    sentences[id].tags.any(tag => overdue.has(tag))
-      and not sentences[id].tags.any(tag => course.is_new(tag, place))
+  helpful = course.outline.unused().filter(index => {
+    sentences[index].tags.any(tag => overdue.has(tag))
+      and not sentences[index].tags.any(tag => course.is_new(tag, place))
   })
 
-  prove every id: SentenceId { helpful.has(id) == helps(course.outline, id, lesson) }
-  left_out = helpful.filter(id => not is_fully_tagged(sentences[id]))
+  prove every index: SentenceIndex { helpful.has(index) == helps(course.outline, index, lesson) }
+  left_out = helpful.filter(index => not is_fully_tagged(sentences[index]))
   barred = Set.of(left_out + ruled_out)
-  ids = helpful.filter(id => not barred.has(id))
-  prove every id: SentenceId {
-    ids.has(id) == is_usable(course.outline, id, lesson, ruled_out)
+  indexes = helpful.filter(index => not barred.has(index))
+  prove every index: SentenceIndex {
+    indexes.has(index) == is_usable(course.outline, index, lesson, ruled_out)
   }
 
-  usable =
-    ids.map(id => Entry { sentence: id, words: sentences[id].tags.filter(tag => overdue.has(tag)) })
+  usable = indexes.map(index => Entry {
+    sentence: index,
+    words: sentences[index].tags.filter(tag => overdue.has(tag)),
+  })
+
   (usable, left_out)
 }
 
@@ -243,9 +254,9 @@ pub fn Plan.add_to(self, edit outline: Outline) {
   proved require @lesson < outline.lessons.size,
     are_usable(@entries, outline, @lesson, []),
     are_staying(self, outline)
-  claim is_with_ending(outline.lessons, (old outline).lessons, @lesson, @ids())
+  claim is_with_ending(outline.lessons, (old outline).lessons, @lesson, @sentences())
   claim is_as_promised(outline, old outline, self)
 
-  outline.append(@lesson, @ids())
+  outline.append(@lesson, @sentences())
   proof keeps_promise(outline, old outline, self)
 }

@@ -43,11 +43,11 @@ test "a sentence is dropped if the later ones bring back all its words" {
 }
 
 // The sentence in which a learner first meets each word and pattern, going by the text.
-fn first_meetings(outline: Outline) -> Map<Text, SentenceId> {
-  var firsts = Map<Text, SentenceId>()
-  for id in outline.lessons.flat_map(lesson => lesson.sentences) {
-    for name in outline.collection[id].text.words() {
-      if not firsts.has(name) { firsts[name] = id }
+fn first_meetings(outline: Outline) -> Map<Text, SentenceIndex> {
+  var firsts = Map<Text, SentenceIndex>()
+  for index in outline.lessons.flat_map(lesson => lesson.sentences) {
+    for name in outline.collection[index].text.words() {
+      if not firsts.has(name) { firsts[name] = index }
     }
   }
 
@@ -97,38 +97,39 @@ test "a plan is that of a teacher who follows the rule by hand" (
   outline.set_limits(Limits { unused_lessons: 1 })
 
   due = all.filter(pick => pick < 7 and taught.has(pick) and not revised.has(pick))
-  ids = List.filled_by(unused.size, at => Size(at + 3))
-  helpful = ids.filter(id => {
-    sentences[id].picks.any(pick => due.has(pick))
-      and sentences[id].picks.all(pick => taught.has(pick) or revised.has(pick))
+  indexes = List.filled_by(unused.size, at => Size(at + 3))
+  helpful = indexes.filter(index => {
+    sentences[index].picks.any(pick => due.has(pick))
+      and sentences[index].picks.all(pick => taught.has(pick) or revised.has(pick))
   })
 
-  usable = helpful.filter(id => not sentences[id].has_untagged and not sentences[id].is_ruled_out)
-  var chosen = List<SentenceId>(), missing = copy due
+  usable =
+    helpful.filter(index => not sentences[index].has_untagged and not sentences[index].is_ruled_out)
+  var chosen = List<SentenceIndex>(), missing = copy due
   loop {
-    var best: SentenceId? = none, most = 0
-    for id in usable {
-      count = missing.count(pick => sentences[id].picks.has(pick))
-      if count > most { (best, most) = (id, count) }
+    var best: SentenceIndex? = none, most = 0
+    for index in usable {
+      count = missing.count(pick => sentences[index].picks.has(pick))
+      if count > most { (best, most) = (index, count) }
     }
 
-    id = best else break
-    chosen.push(id)
-    missing.retain(pick => not sentences[id].picks.has(pick))
+    index = best else break
+    chosen.push(index)
+    missing.retain(pick => not sentences[index].picks.has(pick))
   }
 
-  for id in copy chosen {
-    others = chosen.filter(other => other != id)
-    brought = due.filter(pick => sentences[id].picks.has(pick))
+  for index in copy chosen {
+    others = chosen.filter(other => other != index)
+    brought = due.filter(pick => sentences[index].picks.has(pick))
     if brought.all(pick => others.any(other => sentences[other].picks.has(pick))) {
       chosen = others
     }
   }
 
-  ruled_out = ids.filter(id => sentences[id].is_ruled_out)
+  ruled_out = indexes.filter(index => sentences[index].is_ruled_out)
   plan = make(Course(outline), 2, overdue_in(outline, 2), ruled_out)
   expect plan.entries.map(entry => entry.sentence) == chosen
-  expect plan.left_out == helpful.filter(id => sentences[id].has_untagged)
+  expect plan.left_out == helpful.filter(index => sentences[index].has_untagged)
   expect plan.staying.map(word => word.name).sorted() == missing.map(pick => "w{pick}")
   for entry in plan.entries {
     expect entry.words.map(word => word.name).sorted()
@@ -166,7 +167,7 @@ fn is_in(entries: [Entry], word: Tag) -> Bool { entries.any(entry => entry.words
 
 fn Desk.planned(self) -> List<Text> {
   shown = @app.shown_plan else panic("no plan is open")
-  shown.plan.ids().map(id => @app.outline().collection[id].text)
+  shown.plan.sentences().map(index => @app.outline().collection[index].text)
 }
 
 const all_animals = "kurī 3, ngeru 3, manu 3, ika 3, kau 3, poaka 3"
@@ -253,7 +254,8 @@ fn desk_with_long_plan(length: Size) -> Desk {
   texts = List.filled_by(20, at => numbered("kupu{at}x", length))
   rows = (texts + [numbered("toe", 400)] + texts).map(text => "{text},{text.replace(" ", ";")},")
     + ["toe0 Hemi,toe0,"]
-  var outline = outline_from(rows.map(row => row[..]), [List.filled_by(21, id => Size(id)), [], []])
+  var outline =
+    outline_from(rows.map(row => row[..]), [List.filled_by(21, index => Size(index)), [], []])
   outline.set_limits(Limits { unused_lessons: 1 })
   var desk = Desk(outline)
   desk.press("{right}{right}p")

@@ -261,6 +261,6 @@ test "through any keys and corrections, it shows what a fresh start would" (
     expect fresh.outline().can_insert_at(desk.app.cursor)
     key = desk.app.search?.text else ""
     expect desk.app.pile.value.sorted()
-      == fresh.outline().unused().filter(id => accepted[id].mentions(key))
+      == fresh.outline().unused().filter(index => accepted[index].mentions(key))
   }
 }

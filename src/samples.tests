@@ -8,12 +8,12 @@ pub fn word(name: Str) -> Tag { Tag { kind: :word, name } }
 pub fn place(lesson: Size, position: Size) -> Place { Place { lesson, position } }
 
 // Each word of the text is tagged. One that starts with # is a pattern.
-fn sentence(id: Int, text: Str) -> Sentence {
+fn sentence(index: Int, text: Str) -> Sentence {
   tagged = text.words().map(name => {
     Tag { kind: if name.starts_with("#") { :pattern } else { :word }, name }
   })
 
-  Sentence("s{id}", text, tagged)
+  Sentence("s{index}", text, tagged)
 }
 
 // Each lesson is written as its sentences with commas between them, and so is the unused pile.
@@ -23,12 +23,12 @@ pub fn outline_of(lessons: [Str], unused: Str = "") -> Outline {
     for text in texts(group) { sentences.push(sentence(sentences.size, text)) }
   }
 
-  var built = Outline(Frozen.of(sentences), "L1"), id = 0
+  var built = Outline(Frozen.of(sentences), "L1"), index = 0
   for at, lesson in lessons {
     if at > 0 { built.add_lesson(at, "L{at + 1}") }
     for _ in texts(lesson) {
-      built.insert(built.end_of(at), id)
-      id += 1
+      built.insert(built.end_of(at), index)
+      index += 1
     }
   }
 
@@ -46,7 +46,7 @@ pub fn outline_from(rows: [Str], lessons: [List<Size>]) -> Outline {
   var built = Outline(Frozen.of(collection.parse(spreadsheet)), "L1")
   for at, lesson in lessons {
     if at > 0 { built.add_lesson(at, "L{at + 1}") }
-    for id in lesson { built.insert(built.end_of(at), id) }
+    for index in lesson { built.insert(built.end_of(at), index) }
   }
 
   built
@@ -69,7 +69,9 @@ pub fn outline_with_hemi() -> Outline {
 
 // The lessons, written as `outline_of` takes them.
 pub fn lessons_of(shown: Outline) -> List<Text> {
-  shown.lessons.map(lesson => lesson.sentences.map(id => shown.collection[id].text).join(", "))
+  shown.lessons.map(
+    lesson => lesson.sentences.map(index => shown.collection[index].text).join(", ")
+  )
 }
 
 pub fn names(tagged: [Tag]) -> Text { tagged.map(tag => tag.name).join(" ") }
@@ -115,7 +117,7 @@ pub const animal_rows: List<Text> = [
   "poaka,poaka,He X",
 ]
 
-// Lesson 1 has six animals, which are all overdue in lesson 3. The rows are unused, from id 6.
+// Lesson 1 has six animals, which are all overdue in lesson 3. The rows are unused, from index 6.
 pub fn outline_with_animals(unused: [Text]) -> Outline {
   rows = ["kurī", "ngeru", "manu", "ika", "kau", "poaka"].map(name => "{name},{name},") + unused
   var built = outline_from(rows.map(row => row[..]), [[0, 1, 2, 3, 4, 5], [], []])

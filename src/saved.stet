@@ -4,7 +4,7 @@ part proofs/saved
 
 import json { Json }
 import ./collection { Sentence, has_distinct_ids }
-import ./outline { Lesson, Limits, Outline, is_known, positions_by_id }
+import ./outline { Lesson, Limits, Outline, is_known, indexes_by_id }
 
 data SavedLesson { title: Text, sentences: List<Text> }
 data SavedOutline { limits: Limits, lessons: List<SavedLesson> }
@@ -38,8 +38,8 @@ spec fn describes(saved: SavedOutline, outline: Outline) -> Bool {
 spec fn describes_lesson(saved: SavedLesson, lesson: Lesson, sentences: [Sentence]) -> Bool {
   saved.title == lesson.title
     and saved.sentences.size == lesson.sentences.size
-    and every position, id in lesson.sentences {
-      id < sentences.size and saved.sentences[position] == sentences[id].id
+    and every position, index in lesson.sentences {
+      index < sentences.size and saved.sentences[position] == sentences[index].id
     }
 }
 
@@ -47,16 +47,16 @@ spec fn describes_lesson(saved: SavedLesson, lesson: Lesson, sentences: [Sentenc
 spec fn keeps_known(saved: SavedLesson, count: Int, lesson: Lesson, sentences: [Sentence]) -> Bool {
   0 <= count <= saved.sentences.size
     and saved.title == lesson.title
-    and lesson.sentences.map(id => sentences.get(id)?.id)
-      == saved.sentences[..count].filter(name => is_known(name, sentences)).map(name => some(name))
+    and lesson.sentences.map(index => sentences.get(index)?.id)
+      == saved.sentences[..count].filter(id => is_known(id, sentences)).map(id => some(id))
 }
 
 spec fn names_nothing_twice(saved: SavedOutline) -> Bool {
   every a, first in saved.lessons {
     every b, second in saved.lessons {
-      every i, name in first.sentences {
+      every i, id in first.sentences {
         every j, other in second.sentences {
-          if name == other { a == b and i == j }
+          if id == other { a == b and i == j }
         }
       }
     }
@@ -65,7 +65,7 @@ spec fn names_nothing_twice(saved: SavedOutline) -> Bool {
 
 spec fn is_readable(saved: SavedOutline, sentences: [Sentence]) -> Bool {
   saved.lessons.size >= 1 and names_nothing_twice(saved) and every lesson in saved.lessons {
-    every name in lesson.sentences { is_known(name, sentences) }
+    every id in lesson.sentences { is_known(id, sentences) }
   }
 }
 
@@ -74,7 +74,7 @@ fn to_saved(outline: Outline) -> SavedOutline {
 
   lessons = outline.lessons.map(lesson => SavedLesson {
     title: lesson.title,
-    sentences: lesson.sentences.map(id => outline.collection[id].id),
+    sentences: lesson.sentences.map(index => outline.collection[index].id),
   })
 
   SavedOutline { limits: outline.limits, lessons }
@@ -117,7 +117,7 @@ fn from_saved(
   }
 
   first = saved.lessons.first() else fail Problem.no_lessons
-  ids = positions_by_id(sentences.value)
+  indexes = indexes_by_id(sentences.value)
   var outline = Outline(sentences, first.title), dropped = 0
   outline.set_limits(saved.limits)
   spec must_keep_all = not drops_missing or is_readable(saved, sentences.value)
@@ -131,7 +131,7 @@ fn from_saved(
     }
 
     if at > 0 { outline.add_lesson(at, lesson.title) }
-    for position, name in lesson.sentences {
+    for position, id in lesson.sentences {
       invariant identical(outline.collection, sentences) and has_read(saved, at, outline, dropped)
       invariant outline.lessons.size == at + 1
         and keeps_known(lesson, position, outline.lessons[at], sentences.value)
@@ -144,14 +144,14 @@ fn from_saved(
         )
       }
 
-      id = ids.get(name) else {
-        if not drops_missing { fail Problem.missing_sentence(at + 1, name) }
+      index = indexes.get(id) else {
+        if not drops_missing { fail Problem.missing_sentence(at + 1, id) }
         dropped += 1
         continue
       }
 
-      if not outline.is_unused(id) { fail Problem.repeated_sentence(name) }
-      outline.insert(outline.end_of(at), id)
+      if not outline.is_unused(index) { fail Problem.repeated_sentence(id) }
+      outline.insert(outline.end_of(at), index)
     }
   }
 
@@ -189,7 +189,7 @@ pub proof fn survives_editing(
   require encode(outline) returns _, encode(outline) == text
   require has_distinct_ids(edited.value)
   require every lesson in outline.lessons {
-    every id in lesson.sentences { is_known(outline.collection[id].id, edited.value) }
+    every index in lesson.sentences { is_known(outline.collection[index].id, edited.value) }
   }
 
   claim not (decode(text, edited, drops_missing) fails _)

@@ -2,19 +2,19 @@
 import extra/term_ui as ui
 import extra/tui { Run, Style }
 import ./course { Course }
-import ./outline { Place, SentenceId }
+import ./outline { Place, SentenceIndex }
 import ./paint
 import ./tags
 import ./wording
 
 // The sentence as a learner would meet it at this place, and how much of it is new.
-pub fn row(course: Course, id: SentenceId, place: Place) {
-  sentence = course.outline.collection[id]
-  fresh = course.new_tags(id, place)
+pub fn row(course: Course, index: SentenceIndex, place: Place) {
+  sentence = course.outline.collection[index]
+  fresh = course.new_tags(index, place)
   ui.row(width: :fill, () => {
     ui.styled_text(on_one_line(paint.sentence(sentence, fresh)), wraps: false, width: :fill)
     if not wording.untagged(sentence).is_empty() { ui.label(" ?", style: paint.caution) }
-    if not course.is_within_limit(id, place) {
+    if not course.is_within_limit(index, place) {
       ui.label(" ▲{fresh.size}", style: paint.alert)
     } else if not fresh.is_empty() {
       ui.label(" +{fresh.size}", style: paint.muted)
@@ -36,9 +36,9 @@ pub fn details_area(content: fn()) {
   })
 }
 
-pub fn details(course: Course, id: SentenceId, place: Place) {
-  sentence = course.outline.collection[id]
-  fresh = course.new_tags(id, place)
+pub fn details(course: Course, index: SentenceIndex, place: Place) {
+  sentence = course.outline.collection[index]
+  fresh = course.new_tags(index, place)
   ui.styled_text(paint.sentence(sentence, fresh))
   source = if sentence.speaker.is_empty() {
     sentence.id

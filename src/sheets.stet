@@ -57,8 +57,9 @@ proof fn met_after_use(outline: Outline, tag: Tag, lesson: Size, later: Size) {
   }
 
   if lesson < outline.lessons.size
-      and outline.lessons[lesson].sentences.find_where(id => outline.collection[id].tags.has(tag))
-        is some(position) {
+      and outline.lessons[lesson].sentences.find_where(
+        index => outline.collection[index].tags.has(tag)
+      ) is some(position) {
     prove course.appears_at(outline, tag, Place { lesson, position })
   }
 }
@@ -86,8 +87,11 @@ pub fn page(course: Course) -> Html {
 fn sheet(course: Course, at: Size) -> Html {
   lesson = course.outline.lessons[at]
   var items = List<Html>()
-  for position, id in lesson.sentences {
-    items.push(item(course.outline.collection[id], course.new_at(Place { lesson: at, position })))
+  for position, index in lesson.sentences {
+    items.push(item(course.outline.collection[index], course.new_at(Place {
+      lesson: at,
+      position,
+    })))
   }
 
   words = lists(course, at, :word)

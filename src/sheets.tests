@@ -48,8 +48,8 @@ test "the printed lists match a learner who ticks off each word" (drawn: Drawn) 
   var known = Set<Text>(), new = List<Text>(), review = List<Text>()
   for lesson in outline.lessons {
     var used = List<Text>()
-    for id in lesson.sentences {
-      for name in outline.collection[id].text.words() {
+    for index in lesson.sentences {
+      for name in outline.collection[index].text.words() {
         if not name.starts_with("#") { used.push_unique(name) }
       }
     }
@@ -71,8 +71,8 @@ test "each sheet prints its own sentences in order, with a word in bold where it
   var known = Set<Text>()
   for at, lesson in outline.lessons {
     var expected = List<Text>()
-    for id in lesson.sentences {
-      names = outline.collection[id].text.words().list()
+    for index in lesson.sentences {
+      names = outline.collection[index].text.words().list()
       expected.push(names.map(name => marked(name, names, known)).join(" "))
       for name in names { known.add(name) }
     }

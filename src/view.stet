@@ -113,7 +113,7 @@ fn outline_row(app: App, row: Size) {
     ui.label(if cursor == app.cursor { "▸" } else { " " })
     if sentence_under(cursor) is some(place) {
       ui.label("  ")
-      sentence_view.row(app.course.value, app.outline().id_at(place), place)
+      sentence_view.row(app.course.value, app.outline().index_at(place), place)
     } else {
       heading_row(app, cursor.lesson)
     }
@@ -123,8 +123,8 @@ fn outline_row(app: App, row: Size) {
 fn heading_row(app: App, at: Size) {
   lesson = app.outline().lessons[at]
   var total = 0
-  for position, id in lesson.sentences {
-    total += app.course.new_count(id, Place { lesson: at, position })
+  for position, index in lesson.sentences {
+    total += app.course.new_count(index, Place { lesson: at, position })
   }
 
   ui.label("{at + 1}. {lesson.title}", style: paint.heading, width: :fill)
@@ -178,8 +178,8 @@ fn warning_row(app: App, warning: Warning) {
 // Says more about whatever is selected in the panel that has the focus.
 fn details(app: App) {
   if ui.has_focus("pile") {
-    if app.pile.get(app.pile_row) is some(id) {
-      sentence_view.details(app.course.value, id, app.cursor)
+    if app.pile.get(app.pile_row) is some(index) {
+      sentence_view.details(app.course.value, index, app.cursor)
     }
   } else if ui.has_focus("warnings") {
     ui.text(
@@ -190,7 +190,7 @@ fn details(app: App) {
       }
     )
   } else if sentence_under(app.cursor) is some(place) {
-    sentence_view.details(app.course.value, app.outline().id_at(place), place)
+    sentence_view.details(app.course.value, app.outline().index_at(place), place)
   } else if app.overdue_in(app.cursor.lesson) is [_, ..] {
     ui.text("Overdue by the end of this lesson: {tags.listed(app.overdue_in(app.cursor.lesson))}")
   } else if app.outline().lessons[app.cursor.lesson].sentences.is_empty() {

@@ -66,8 +66,9 @@ test "no keys or clicks make the screen panic or go stale, at any size" (
     expect desk.app.outline().can_insert_at(desk.app.cursor)
     expect desk.app.warnings.value == warnings.find(Course(desk.app.outline()))
     key = desk.app.search?.text else ""
-    expect desk.app.pile.value.sorted()
-      == desk.app.outline().unused().filter(id => desk.app.outline().collection[id].mentions(key))
+    expect desk.app.pile.value.sorted() == desk.app.outline()
+      .unused()
+      .filter(index => desk.app.outline().collection[index].mentions(key))
   }
 }
 
@@ -110,10 +111,10 @@ test "whatever is selected can be read whole on a small terminal" (
 ) {
   (text, meaning) = (numbered("kupu", length), numbered("word", translated))
   tagged = text.words().map(name => samples.word(name))
-  sentences = List.filled_by(10, id => Sentence("{id}", text, tagged, meaning))
+  sentences = List.filled_by(10, index => Sentence("{index}", text, tagged, meaning))
   steep = Sentence("steep", text, tagged + [samples.word("x")])
   left_out = each(0, 2)
-  unfinished = List.filled_by(left_out, id => Sentence("u{id}", "{text} y", tagged))
+  unfinished = List.filled_by(left_out, index => Sentence("u{index}", "{text} y", tagged))
   var outline = Outline(Frozen.of(sentences + [steep] + unfinished), "T")
   outline.insert(outline.end_of(0), 10)
   outline.set_limits(Limits { new_per_sentence: length })

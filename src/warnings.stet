@@ -20,7 +20,7 @@ pub fn Warning.explain(self, course: Course) -> Text {
   limits = course.outline.limits
   match self {
     :steep(place) => {
-      text = course.outline.collection[course.outline.id_at(place)].text
+      text = course.outline.collection[course.outline.index_at(place)].text
       fresh = course.new_at(place)
       "“{text}” brings {fresh.size} new things at once, and the limit is {limits.new_per_sentence}: {tags.listed(fresh)}."
     }
@@ -74,14 +74,14 @@ fn steep_steps(course: Course) -> List<Place> {
 
   var steep = List<Place>()
   for at, lesson in course.outline.lessons {
-    for position, id in lesson.sentences {
+    for position, index in lesson.sentences {
       invariant every place: Place {
         steep.has(place)
           == (place.is_before(Place { lesson: at, position }) and is_steep(course.outline, place))
       }
 
       here = Place { lesson: at, position }
-      if not course.is_within_limit(id, here) { steep.push(here) }
+      if not course.is_within_limit(index, here) { steep.push(here) }
     }
   }
 

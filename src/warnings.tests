@@ -53,9 +53,9 @@ test "matches a learner who counts the lessons since each word" (drawn: Drawn) {
   outline = drawn.outline()
   var last_seen = Map<Text, Size>(), lessons_met = Map<Text, Int>(), expected = List<Warning>()
   for at, lesson in outline.lessons {
-    for position, id in lesson.sentences {
+    for position, index in lesson.sentences {
       known = last_seen.size
-      for name in outline.collection[id].text.words() { last_seen[name] = at }
+      for name in outline.collection[index].text.words() { last_seen[name] = at }
       if last_seen.size - known > outline.limits.new_per_sentence {
         expected.push(:steep(place(at, position)))
       }

@@ -32,9 +32,9 @@ proof fn no_id_twice(saved: SavedOutline, outline: Outline) {
 
   prove every a, first in saved.lessons {
     every b, second in saved.lessons {
-      every i, name in first.sentences {
+      every i, id in first.sentences {
         every j, other in second.sentences {
-          if name == other { a == b and i == j }
+          if id == other { a == b and i == j }
         }
       }
     }
