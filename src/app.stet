@@ -30,7 +30,7 @@ pub type Dialog =
 // What the pile is narrowed to, and the sentences of the collection that mention it.
 pub data Search { text: Text, found: Frozen<Set<SentenceIndex>> }
 
-// `key` comes from `tags.key`.
+// `key` comes from `tags.caseless_text`.
 fn Search.new(key: Str, sentences: [Sentence]) -> Search {
   var found = Set<SentenceIndex>()
   for index, sentence in sentences {
@@ -246,7 +246,7 @@ fn App.sort_pile(edit self) {
 
 // A blank search shows the whole pile again.
 pub fn App.search_pile(edit self, typed: Str) {
-  key = tags.key(typed)
+  key = tags.caseless_text(typed)
   @search = if key.is_empty() { none } else { Search(key, @outline().collection.value) }
   @sort_pile()
 }

@@ -31,9 +31,9 @@ pub fn Sentence.new(
   Sentence { id, text, translation, speaker, tags: distinct }
 }
 
-// `search_key` comes from `tags.key`, so capitals don't matter and macrons do.
+// `search_key` comes from `tags.caseless_text`, so capitals don't matter and macrons do.
 pub fn Sentence.mentions(self, search_key: Str) -> Bool {
-  tags.key("{@text} {@translation} {@speaker} {tags.listed(@tags)}").contains(search_key)
+  tags.caseless_text("{@text} {@translation} {@speaker} {tags.listed(@tags)}").contains(search_key)
 }
 
 table Column  | is_required: Bool {
@@ -76,7 +76,8 @@ spec fn text_of(written: [u8]) -> Str {
 }
 
 spec fn cell_under(headings: [List<u8>], row: [List<u8>], column: Column) -> Str {
-  at = headings.find_where(heading => tags.key(text_of(heading)) == column.name) else return ""
+  at = headings.find_where(heading => tags.caseless_text(text_of(heading)) == column.name)
+    else return ""
   if at < row.size { text_of(row[at]) } else { "" }
 }
 
@@ -108,10 +109,10 @@ pub fn parse(text: Str) -> List<Sentence> {
   claim if succeeds { has_distinct_ids(result) }
 
   var rows = csv.reader(text, separator_of(text))
-  headings = if rows.next() { rows.row.map(heading => tags.key(heading)) } else { [] }
+  headings = if rows.next() { rows.row.map(heading => tags.caseless_text(heading)) } else { [] }
   check_headings(headings)
   prove sheet.size >= 1 and headings.size == sheet[0].size
-  prove every at, heading in headings { heading == tags.key(text_of(sheet[0][at])) }
+  prove every at, heading in headings { heading == tags.caseless_text(text_of(sheet[0][at])) }
 
   var sentences = List<Sentence>(), ids = Set<Text>(), spellings = Spellings.new()
   spec var done = 1
@@ -153,7 +154,7 @@ pub fn parse(text: Str) -> List<Sentence> {
 // Without that column, `parse` finds no patterns, even if another column is full of them.
 pub fn has_patterns_column(text: Str) -> Bool {
   var rows = csv.reader(text, separator_of(text))
-  rows.next() and rows.row.any(heading => tags.key(heading) == Column.patterns.name)
+  rows.next() and rows.row.any(heading => tags.caseless_text(heading) == Column.patterns.name)
 }
 
 const separators: List<csv.Separator> = [',', ';', '\t', '|']
@@ -167,7 +168,7 @@ fn separator_of(text: Str) -> csv.Separator {
 fn columns_found(text: Str, separator: csv.Separator) -> Int {
   var rows = csv.reader(text, separator)
   _ = rows.next() catch _ { return -1 }
-  rows.row.count(heading => Column.from_name(tags.key(heading)) is not none)
+  rows.row.count(heading => Column.from_name(tags.caseless_text(heading)) is not none)
 }
 
 fn check_headings(headings: [Text]) {

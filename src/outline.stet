@@ -30,7 +30,7 @@ pub data Limits {
   // Whether that's multiplied by the number of lessons that have used the word so far.
   rests_grow: Bool = false,
   // The words that are never overdue, in the order of excusing. Each is spelled as it was then,
-  // which the spreadsheet may have changed since, so compare them by `tags.word_key`.
+  // which the spreadsheet may have changed since, so compare them by `tags.excuse_key`.
   excused: List<Text> = [],
 }
 

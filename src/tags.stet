@@ -11,14 +11,27 @@ pub fn listed(tagged: [Tag]) -> Text {
   tagged.map(tag => if tag.kind is :word { tag.name } else { "‹{tag.name}›" }).join(", ")
 }
 
-// Two spellings have the same key if they differ only in capitals, in spacing, or in whether a
-// macron was typed as part of its vowel or after it. The macron itself always counts.
-pub fn key(spelling: Str) -> Text { unicode.name_key(tidy(spelling)) }
+// Each of the next three leaves out more of how a spelling was typed than the one before it, but a
+// macron always counts.
 
-// What makes two tags the same. A space counts only between words, so "kī(say)" is "kī (say)".
-fn identity(spelling: Str) -> Text {
+// Pasted text can hold invisible characters, which would make a known word seem new. This also
+// evens out the spaces, and whether a macron was typed as part of its vowel or after it.
+fn visible_text(spelling: Str) -> Text {
+  var visible = ""
+  for c in spelling.chars {
+    if not unicode.is_default_ignorable(c) { visible.push_char(c) }
+  }
+
+  unicode.nfc(unicode.words(visible).join(" "))
+}
+
+// For searching, and for comparing headings or the words of a sentence.
+pub fn caseless_text(spelling: Str) -> Text { unicode.name_key(visible_text(spelling)) }
+
+// A space counts only between words, so "kī(say)" is the same tag as "kī (say)".
+fn same_tag_key(spelling: Str) -> Text {
   var kept = "", is_after_word = false, is_after_space = false
-  for c in key(spelling).chars {
+  for c in caseless_text(spelling).chars {
     if c != ' ' {
       is_in_word = not unicode.is_punctuation_or_symbol(c)
       if is_after_space and is_after_word and is_in_word { kept.push(' ') }
@@ -30,16 +43,6 @@ fn identity(spelling: Str) -> Text {
   }
 
   kept
-}
-
-// Pasted text can hold invisible characters, which would make a known word seem new.
-fn tidy(spelling: Str) -> Text {
-  var visible = ""
-  for c in spelling.chars {
-    if not unicode.is_default_ignorable(c) { visible.push_char(c) }
-  }
-
-  unicode.nfc(unicode.words(visible).join(" "))
 }
 
 // A spelling's vowels in small letters, each followed by its macron (U+0304) if it has one.
@@ -74,14 +77,14 @@ pub proof fn lengths_stay_apart(tag: Tag, kind: Kind, a: Str, b: Str) {
   claim not (stands_for(tag, kind, a) and stands_for(tag, kind, b))
 }
 
-pub data WordKey { identity: Text, vowels: List<Int> }
+pub data ExcuseKey { tag_key: Text, vowels: List<Int> }
 
-// Recognizes a word that was saved by name. Names have one key if `read_tags` makes them one tag.
-pub fn word_key(name: Str) -> WordKey {
+// An excuse is saved as its word's name. Names have one key if `read_tags` makes them one tag.
+pub fn excuse_key(name: Str) -> ExcuseKey {
   // So words that differ by a long-vowel mark never have the same key.
   claim result.vowels == vowels_of(name)
 
-  WordKey { identity: identity(name), vowels: vowels(name) }
+  ExcuseKey { tag_key: same_tag_key(name), vowels: vowels(name) }
 }
 
 // Gives every tag the spelling that it had when it was first seen, so that `==` can compare tags.
@@ -119,22 +122,22 @@ fn split(kind: Kind, cell: Str) -> List<Str> {
 }
 
 // A word that's copied from the end of a sentence may bring the sentence's last mark with it.
-fn name_of(kind: Kind, spelling: Str) -> Text {
+fn shown_name(kind: Kind, spelling: Str) -> Text {
   claim result.is_empty() == is_no_tag(kind, spelling)
 
-  name = tidy(spelling)
+  name = visible_text(spelling)
   if kind is :word { name.trim_end_chars(ascii_set(".?! ")) } else { name }
 }
 
 spec fn is_no_tag(kind: Kind, spelling: Str) -> Bool {
-  every byte in tidy(spelling).bytes { kind is :word and byte is '.' | '?' | '!' | ' ' }
+  every byte in visible_text(spelling).bytes { kind is :word and byte is '.' | '?' | '!' | ' ' }
 }
 
 // An encoding with no long vowels saves each as "?". This finds the first word in a cell with one
 // before a letter, as it's spelled there, since `read_tags` may know "k?k" as an earlier "k? k".
 pub fn word_with_lost_macrons(cell: Str) -> Text? {
   if not has_lost_macron(cell) { return none }
-  tidy(try split(:word, cell).first_where(spelling => has_lost_macron(spelling)))
+  visible_text(try split(:word, cell).first_where(spelling => has_lost_macron(spelling)))
 }
 
 fn has_lost_macron(text: Str) -> Bool {
@@ -176,16 +179,16 @@ fn Spellings.tag_for(edit self, kind: Kind, spelling: Str) -> Tag? {
   claim if result is some(tag) { stands_for(tag, kind, spelling) }
 
   if @as_typed.get((kind, spelling)) is some(tag) { return tag }
-  name = name_of(kind, spelling)
+  name = shown_name(kind, spelling)
   if name.is_empty() { return none }
-  known = @first_seen.get_or_insert((kind, identity(name)), Tag { kind, name })
+  known = @first_seen.get_or_insert((kind, same_tag_key(name)), Tag { kind, name })
   tag = keeping_vowels(known, kind, spelling)
   @as_typed[(kind, spelling)] = tag
   tag
 }
 
-// `identity` and `tidy` rest on Unicode rules that a proof can't follow, so they only propose a
-// tag. If it ever had other vowels than the teacher wrote, the spelling would be a tag of its own.
+// `same_tag_key` rests on Unicode rules that a proof can't follow, so it only proposes a tag. If
+// that ever had other vowels than the teacher wrote, the spelling would be a tag of its own.
 fn keeping_vowels(proposed: Tag, kind: Kind, spelling: Str) -> Tag {
   claim stands_for(result, kind, spelling)
   claim if stands_for(proposed, kind, spelling) { result == proposed }

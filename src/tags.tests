@@ -38,7 +38,8 @@ test "one long vowel makes another word, however either is typed" (
 }
 
 test "a word is the same word however it's typed" (word: List<Syllable>) {
-  expect key(spell(word)) == key(spell(word.map(part => Syllable { ..part, typing: :plain })))
+  expect caseless_text(spell(word))
+    == caseless_text(spell(word.map(part => Syllable { ..part, typing: :plain })))
 }
 
 test "a tag keeps its first spelling, without stray spaces" {
@@ -55,7 +56,8 @@ test "a cell gives the same tags when it's read again" (cell: Text, other: Text,
 }
 
 test "other ways to write a long vowel aren't merged" {
-  expect Set.of(["kākā", "kaka", "kakā", "kaakaa", "käkä"].map(word => key(word))).size == 5
+  expect Set.of(["kākā", "kaka", "kakā", "kaakaa", "käkä"].map(word => caseless_text(word))).size
+    == 5
 }
 
 test "a pattern may have a comma, and is never a word" {
@@ -65,7 +67,7 @@ test "a pattern may have a comma, and is never a word" {
 }
 
 test "an invisible character doesn't make another word" {
-  expect key("\u{200b}ku\u{ad}rī\u{feff}") == key("kurī")
+  expect caseless_text("\u{200b}ku\u{ad}rī\u{feff}") == caseless_text("kurī")
 }
 
 test "a spelling's vowels are read with their lengths, however they're typed" {
@@ -84,9 +86,9 @@ test "no Latin letter, mark, space or ligature changes its vowels on the way to 
   for (first, last) in [(0, 0x36f), (0x1e00, 0x206f), (0xfb00, 0xfb06)] {
     for code in first..=last {
       spelling = "a{Char.of(u32(code)) else panic("it's a character")}\u{304}"
-      expect vowels(tidy(spelling)) == vowels(spelling)
-      expect vowels(key(spelling)) == vowels(spelling)
-      expect vowels(identity(spelling)) == vowels(spelling)
+      expect vowels(visible_text(spelling)) == vowels(spelling)
+      expect vowels(caseless_text(spelling)) == vowels(spelling)
+      expect vowels(same_tag_key(spelling)) == vowels(spelling)
     }
   }
 }

@@ -110,7 +110,7 @@ spec fn is_long_gap(outline: Outline, overdue: Overdue) -> Bool {
 }
 
 spec fn is_excused(outline: Outline, word: Tag) -> Bool {
-  any name in outline.limits.excused { tags.word_key(name) == tags.word_key(word.name) }
+  any name in outline.limits.excused { tags.excuse_key(name) == tags.excuse_key(word.name) }
 }
 
 pub spec fn is_overdue(outline: Outline, overdue: Overdue) -> Bool {
@@ -125,9 +125,9 @@ pub spec fn is_overdue_in(outline: Outline, word: Tag, lesson: Int) -> Bool {
 
 // The harm to avoid: excusing "keke" silences the warnings for "kēkē".
 pub proof fn excuses_mind_macrons(outline: Outline, overdue: Overdue) {
-  require tags.word_key(overdue.word.name) returns _
+  require tags.excuse_key(overdue.word.name) returns _
   require every name in outline.limits.excused {
-    tags.word_key(name) returns _ and tags.vowels_of(name) != tags.vowels_of(overdue.word.name)
+    tags.excuse_key(name) returns _ and tags.vowels_of(name) != tags.vowels_of(overdue.word.name)
   }
 
   claim is_overdue(outline, overdue) == is_long_gap(outline, overdue)
@@ -156,9 +156,9 @@ fn overdue_words(outline: Outline) -> List<Overdue> {
   if outline.limits.excused.is_empty() { return gaps }
 
   // A key is slow to make, so each word gets just one, however many gaps it has.
-  keys = Set.of(outline.limits.excused.map(name => tags.word_key(name)))
+  keys = Set.of(outline.limits.excused.map(name => tags.excuse_key(name)))
   var words = Set.of(gaps.map(gap => gap.word))
-  words.retain(word => not keys.has(tags.word_key(word.name)))
+  words.retain(word => not keys.has(tags.excuse_key(word.name)))
   gaps.filter(gap => words.has(gap.word))
 }
 

@@ -64,7 +64,7 @@ pub fn untagged(sentence: Sentence) -> List<Text> {
 
 // Capitals don't make another word, and macrons do.
 pub fn untagged_count(sentence: Sentence) -> Size {
-  Set.of(untagged(sentence).map(word => tags.key(word))).size
+  Set.of(untagged(sentence).map(word => tags.caseless_text(word))).size
 }
 
 // Of the tags that start at this word, it's the longest, and then the one with most hyphens, so
@@ -140,7 +140,7 @@ fn tokens(text: Str) -> List<Token> {
     if not c.is_space() and not unicode.is_punctuation_or_symbol(c) { continue }
     if at > start {
       // What has only invisible characters isn't a word.
-      key = tags.key(text[start..at])
+      key = tags.caseless_text(text[start..at])
       if not key.is_empty() { found.push(Token { start, end: at, key }) }
     }
 

@@ -11,11 +11,11 @@ proof fn same_cell(
 ) {
   require headings.size == top.size, row.size == written.size, row.size == headings.size
   require headings.size <= Size.max_items()
-  require every at, heading in headings { heading == tags.key(text_of(top[at])) }
+  require every at, heading in headings { heading == tags.caseless_text(text_of(top[at])) }
   require every at, value in row { text_of(written[at]) == value }
   claim cell_under(top, written, column) == cell(headings, row, column)
 
-  prove top.find_where(heading => tags.key(text_of(heading)) == column.name)
+  prove top.find_where(heading => tags.caseless_text(text_of(heading)) == column.name)
     == headings.find(column.name)
 }
 
