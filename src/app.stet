@@ -71,6 +71,15 @@ spec fn has_its_rows(change: Change, sentences: [Sentence]) -> Bool {
   has_rows(change.before.value, sentences) and has_rows(change.after.value, sentences)
 }
 
+// What the bottom of the screen says about the last key, or about the start. The next key clears
+// it.
+pub data Feedback {
+  notice: Text? = none,
+  warns_of_no_patterns: Bool = false,
+  // Why the spreadsheet that was just read can't be used.
+  refusal: Text? = none,
+}
+
 // The state is copied for each key, so whatever is large is frozen.
 pub type App {
   pub readonly course: Frozen<Course>,
@@ -88,12 +97,7 @@ pub type App {
   pub readonly offer: Offer? = none,
   // The review plan that's being shown, also in a dialog of its own.
   pub readonly shown_plan: ShownPlan? = none,
-  // What came of the last key. The next one clears it.
-  pub notice: Text = "",
-  // Whether to say that the spreadsheet has no patterns column. The next key clears it.
-  pub warns_of_no_patterns: Bool = false,
-  // Why the spreadsheet that was just read can't be used. The next key clears it.
-  pub refusal: Text? = none,
+  pub feedback: Feedback = Feedback {},
   pub readonly is_saved: Bool = true,
   // Why the last save failed, until one succeeds.
   pub save_problem: Text? = none,
@@ -202,6 +206,8 @@ pub fn App.new(take outline: Outline) -> App {
 
 pub fn App.outline(self) -> read Outline { @course.outline }
 
+pub fn App.say(edit self, take notice: Text) { @feedback.notice = notice }
+
 // The outline is shown as a row for each lesson's heading, followed by one for each sentence.
 pub fn App.row_count(self) -> Size {
   @row_of(Place { lesson: @outline().lessons.size, position: 0 })
@@ -288,12 +294,15 @@ pub fn App.replace_collection(edit self, sentences: Frozen<List<Sentence>>) {
   (pile, pile_row, warning) = (@pile, @pile_row, @warnings.get(@warning_row))
   @set_outline(filled.outline, @cursor)
   @reselect(pile.get(pile_row).map(index => layout.ids[index]), pile_row, warning)
-  @notice = "The spreadsheet has {sentences.size.with_noun("sentence", "sentences")} now."
+  @say("The spreadsheet has {sentences.size.with_noun("sentence", "sentences")} now.")
 }
 
 // Apart from any reason for a refusal, the two states are the same.
 pub spec fn App.is_same_but_for_refusal(self, other: App) -> Bool {
-  identical(self, App { ..other, refusal: @refusal })
+  identical(self, App {
+    ..other,
+    feedback: Feedback { ..other.feedback, refusal: @feedback.refusal },
+  })
 }
 
 // Selects the unused sentence with this id, and this warning. Where one has gone, its row stays
@@ -314,7 +323,7 @@ fn App.restore(edit self, from: Layout, to: Layout, cursor: Place) {
   if is_change { @is_saved = false }
   if not filled.missing.is_empty()
       or (not is_change and not from.fill_from(sentences).missing.is_empty()) {
-    @notice = "That step had a sentence that was deleted from the spreadsheet. It stays out."
+    @say("That step had a sentence that was deleted from the spreadsheet. It stays out.")
   }
 
   @set_outline(filled.outline, filled.place_for(cursor))
@@ -348,10 +357,10 @@ pub fn App.undo(edit self) {
   // It never says that a sentence was deleted while the rows are all there.
   claim if (old @past).last() is some(change)
       and has_its_rows(change, @outline().collection.value) {
-    @notice == old @notice
+    @feedback == old @feedback
   }
 
-  change = @past.pop() else return @notice.add("There's nothing to undo.")
+  change = @past.pop() else return @say("There's nothing to undo.")
   @undone.push(Change { ..change, cursor: change.after.place_of(@cursor, @layout.value) })
   @restore(change.after.value, change.before.value, change.cursor)
 }
@@ -365,10 +374,10 @@ pub fn App.redo(edit self) {
 
   claim if (old @undone).last() is some(change)
       and has_its_rows(change, @outline().collection.value) {
-    @notice == old @notice
+    @feedback == old @feedback
   }
 
-  change = @undone.pop() else return @notice.add("There's nothing to redo.")
+  change = @undone.pop() else return @say("There's nothing to redo.")
   @past.push(Change { ..change, cursor: change.before.place_of(@cursor, @layout.value) })
   @restore(change.before.value, change.after.value, change.cursor)
 }
@@ -401,9 +410,9 @@ pub fn App.remove_selected(edit self) {
 fn App.remove_lesson(edit self) {
   at = @cursor.lesson
   count = @outline().lessons.size
-  if count == 1 { return @notice.add("The only lesson can't be removed.") }
+  if count == 1 { return @say("The only lesson can't be removed.") }
   @change(heading_of(min(at, count - 2)), outline => outline.remove_lesson(at))
-  @notice = "Lesson {at + 1} is removed, and its sentences are unused. Press u to undo."
+  @say("Lesson {at + 1} is removed, and its sentences are unused. Press u to undo.")
 }
 
 // Moves the selected sentence or lesson past its neighbor.
@@ -496,14 +505,14 @@ pub fn App.excuse(edit self) {
     @outline().limits == before
   }
 
-  warning = @warnings.get(@warning_row) else return @notice.add("No word is overdue.")
+  warning = @warnings.get(@warning_row) else return @say("No word is overdue.")
   :overdue(overdue) =
-    warning else return @notice.add("A steep step can't be excused. Only an overdue word can.")
+    warning else return @say("A steep step can't be excused. Only an overdue word can.")
   word = copy overdue.word
   next = @warnings[..@warning_row].count(other => not (other is :overdue(gap) and gap.word == word))
   @change_limits(Limits { ..@outline().limits, excused: @outline().limits.excused + [word.name] })
   @select_warning(min(next, max(@warnings.size - 1, 0)))
-  @notice = "“{word.name}” is excused. Press u to undo, or E for the list."
+  @say("“{word.name}” is excused. Press u to undo, or E for the list.")
 }
 
 // `row` is a position in the list of excused words.
@@ -519,7 +528,7 @@ pub fn App.take_back(edit self, row: Size) {
   if row >= limits.excused.size { return }
   name = limits.excused.remove(row)
   @change_limits(limits)
-  @notice = "“{name}” is no longer excused. Press u to undo."
+  @say("“{name}” is no longer excused. Press u to undo.")
 }
 
 fn App.change_limits(edit self, limits: Limits) {
@@ -560,7 +569,7 @@ pub fn App.offer_bridges(edit self, row: Size) {
 
 pub fn App.offer_bridges_here(edit self) {
   row = @warnings.find_where(warning => @cursor_for(warning) == @cursor)
-    else return @notice.add("There's no warning on this row, so it needs no bridge.")
+    else return @say("There's no warning on this row, so it needs no bridge.")
   @offer_bridges(row)
 }
 
@@ -592,12 +601,12 @@ pub fn App.add_bridge(edit self) {
 
   // allow(slow-guard): one pass over the outline for one key.
   @change(cursor_on(bridge.place), outline => bridge.add_to(edit outline))
-  @notice = "The bridge is in lesson {bridge.place.lesson + 1}. Press u to undo."
+  @say("The bridge is in lesson {bridge.place.lesson + 1}. Press u to undo.")
 }
 
 // A change can leave the cursor in another lesson than the selected warning.
 pub fn App.open_plan_at_warning(edit self) {
-  if @warnings.is_empty() { return @notice.add("Nothing is overdue.") }
+  if @warnings.is_empty() { return @say("Nothing is overdue.") }
   @select_warning(@warning_row)
   @open_plan()
 }
@@ -615,13 +624,11 @@ pub fn App.open_plan(edit self) {
 
   lesson = @cursor.lesson
   overdue = @overdue_in(lesson)
-  if overdue.is_empty() {
-    return @notice.add("Nothing is overdue in lesson {lesson + 1}.")
-  }
+  if overdue.is_empty() { return @say("Nothing is overdue in lesson {lesson + 1}.") }
 
   plan = plans.make(@course.value, lesson, overdue, [])
   if plan.entries.is_empty() {
-    return @notice.add("No sentence would do. {left_out_note(plan.left_out)}")
+    return @say("No sentence would do. {left_out_note(plan.left_out)}")
   }
 
   @shown_plan = ShownPlan { plan: Frozen.of(plan) }
@@ -665,5 +672,7 @@ pub fn App.add_plan(edit self) {
   if count == 0 { return }
   end = @outline().end_of(plan.lesson)
   @change(Place { ..end, position: end.position + count }, outline => plan.add_to(edit outline))
-  @notice = "Lesson {end.lesson + 1} has {count.with_noun("more sentence", "more sentences")}. Press u to undo."
+  @say(
+    "Lesson {end.lesson + 1} has {count.with_noun("more sentence", "more sentences")}. Press u to undo."
+  )
 }

@@ -112,11 +112,11 @@ fn save_at_end(path: Path, edit state: State) {
 
 fn write_sheets(path: Path, edit app: App) {
   folder.write_sheets(path, app.course.value) catch e {
-    app.notice = "The sheets weren't written: {e}"
+    app.say("The sheets weren't written: {e}")
     return
   }
 
-  app.notice = "The sheets are in sheets.html. Open it in a browser to print them."
+  app.say("The sheets are in sheets.html. Open it in a browser to print them.")
 }
 
 fn read_again(path: Path, edit app: App) {
@@ -129,19 +129,19 @@ fn read_again(path: Path, edit app: App) {
 
   // Either the sentences are replaced, or there's a reason and nothing else has changed.
   claim App.replace_collection returned _
-    or (app.refusal is not none and app.is_same_but_for_refusal(old app))
+    or (app.feedback.refusal is not none and app.is_same_but_for_refusal(old app))
 
   (sentences, has_patterns_column) = folder.read_collection(path) catch failure {
-    app.refusal = "{failure.message}"
+    app.feedback.refusal = "{failure.message}"
     return
   }
 
   app.replace_collection(Frozen.of(sentences)) catch missing {
-    app.refusal = "{missing}"
+    app.feedback.refusal = "{missing}"
     return
   }
 
-  app.warns_of_no_patterns = not has_patterns_column
+  app.feedback.warns_of_no_patterns = not has_patterns_column
 }
 
 fn run_on_screen(path: Path, edit state: State) -> ui.Ending {
@@ -171,10 +171,10 @@ fn run(path: Path, drops_missing: Bool) -> ui.Ending {
 
   opened = folder.open(path, drops_missing)
   var state = State { app: App(opened.outline), file: opened.file }
-  state.app.warns_of_no_patterns = not opened.has_patterns_column
+  state.app.feedback.warns_of_no_patterns = not opened.has_patterns_column
   if opened.copy_before_drop is some(name) {
     state.app.mark_unsaved()
-    state.app.notice = "Missing sentences are dropped. The old outline is in {name}."
+    state.app.say("Missing sentences are dropped. The old outline is in {name}.")
   }
 
   // The screen takes these signals while it's open. After that, they would cut the last save short.

@@ -134,7 +134,7 @@ test "the longest refusal can be read whole on a small terminal, beside any othe
   desk.press("a")
   reason =
     "sentences.csv: line 20000 has the id {numbered("ingoa", 130)}, which an earlier sentence has"
-  desk.app.refusal = reason
+  desk.app.feedback.refusal = reason
   desk.app.save_problem = each(none, some("the disk is full"))
   desk.press("")
   expect desk.screen().flowed().ends_with(reason)

@@ -1,7 +1,7 @@
 // What the screen shows, and what each key does.
 import extra/term_ui as ui
 import extra/tui { Run, Style }
-import ./app { App, sentence_under }
+import ./app { App, Feedback, sentence_under }
 import ./dialogs
 import ./outline { Limits, Place }
 import ./paint
@@ -15,9 +15,7 @@ pub const theme = ui.Theme { inactive_selection: Style {} }
 // This runs again after every key or timer, so change the state only inside a handler.
 pub fn show(edit app: App) {
   ui.intercept_keys(_ => {
-    app.notice.clear()
-    app.warns_of_no_patterns = false
-    app.refusal = none
+    app.feedback = Feedback {}
     false
   })
 
@@ -91,7 +89,7 @@ fn outline_keys(edit app: App) {
   if ui.is_pressed(:char('b')) { app.offer_bridges_here() }
   if ui.is_pressed(:char('p')) { app.open_plan() }
   if ui.is_pressed(:char('e')) {
-    app.notice = "Only an overdue word can be excused. Press w, and select its warning."
+    app.say("Only an overdue word can be excused. Press w, and select its warning.")
   }
 
   if ui.is_pressed(:char('x')) { app.remove_selected() }
@@ -204,7 +202,7 @@ fn save_problem_line(app: App) {
 
 // It covers as much of the bottom of the screen as it needs, so that it can be read whole.
 fn refusal(app: App) {
-  reason = app.refusal else return
+  reason = app.feedback.refusal else return
   ui.overlay(:bottom_left, width: :percent(100), () => {
     save_problem_line(app)
     ui.column(padding: (1, 0), () => {
@@ -216,12 +214,12 @@ fn refusal(app: App) {
 
 fn status_line(app: App) {
   save_problem_line(app)
-  if app.warns_of_no_patterns {
+  if app.feedback.warns_of_no_patterns {
     ui.label(" There's no patterns column, so only words are counted.", style: paint.caution)
   }
 
-  if not app.notice.is_empty() {
-    return ui.label(" {app.notice}", style: Style { bold: true })
+  if app.feedback.notice is some(notice) {
+    return ui.label(" {notice}", style: Style { bold: true })
   }
 
   ui.label(" {key_hints(app)}  s sheets  ? help  q quit", style: paint.muted)
