@@ -19,6 +19,7 @@ pub data Offer { warning: Warning, suggestion: Frozen<Suggestion>, selected: Siz
 // `selected` is in the list on the screen, where the words that stay overdue follow the sentences.
 pub data ShownPlan { plan: Frozen<Plan>, ruled_out: List<SentenceIndex> = [], selected: Size = 0 }
 
+// The box that's open over the screen, with whatever has been typed or selected in it.
 pub type Dialog =
   | new_lesson(title: Text)
   | rename_lesson(title: Text)
@@ -26,6 +27,8 @@ pub type Dialog =
   | search(typed: Text)
   | excused(selected: Size)
   | help
+  | bridges(Offer)
+  | plan(ShownPlan)
 
 // What the pile is narrowed to, and the sentences of the collection that mention it.
 pub data Search { text: Text, found: Frozen<Set<SentenceIndex>> }
@@ -92,11 +95,7 @@ pub type App {
   pub readonly search: Search? = none,
   pub readonly warnings: Frozen<List<Warning>>,
   pub readonly warning_row: Size = 0,
-  pub dialog: Dialog? = none,
-  // The bridges that are being chosen from, in a dialog of their own.
-  pub readonly offer: Offer? = none,
-  // The review plan that's being shown, also in a dialog of its own.
-  pub readonly shown_plan: ShownPlan? = none,
+  pub readonly dialog: Dialog? = none,
   pub feedback: Feedback = Feedback {},
   pub readonly is_saved: Bool = true,
   // Why the last save failed, until one succeeds.
@@ -111,13 +110,13 @@ pub type App {
   // The warnings, the bridges on offer and a plan are never left over from an earlier outline or
   // limit.
   claim warnings.are_exact(@warnings.value, @course.outline)
-  claim if @offer is some(offer) {
+  claim if @dialog is some(:bridges(offer)) {
     @warnings.has(offer.warning)
       and bridges.are_exact(offer.suggestion.bridges, @course.outline, offer.warning)
       and bridges.are_left_out(offer.suggestion.left_out, @course.outline, offer.warning)
   }
 
-  claim if @shown_plan is some(shown) {
+  claim if @dialog is some(:plan(shown)) {
     plans.is_right(shown.plan.value, @course.outline, shown.ruled_out)
   }
 
@@ -208,6 +207,16 @@ pub fn App.outline(self) -> read Outline { @course.outline }
 
 pub fn App.say(edit self, take notice: Text) { @feedback.notice = notice }
 
+// Opens a box, or keeps what has been typed or selected in it.
+pub fn App.set_dialog(edit self, take dialog: Dialog) {
+  // These two have actions of their own, which work out what's in them.
+  proved require dialog is not :bridges(_) | :plan(_)
+
+  @dialog = dialog
+}
+
+pub fn App.close_dialog(edit self) { @dialog = none }
+
 // The outline is shown as a row for each lesson's heading, followed by one for each sentence.
 pub fn App.row_count(self) -> Size {
   @row_of(Place { lesson: @outline().lessons.size, position: 0 })
@@ -262,7 +271,7 @@ fn App.set_outline(edit self, take outline: Outline, cursor: Place) {
   @course = Frozen.of(Course(outline))
   @warnings = Frozen.of(warnings.find(@course.value))
   @warning_row = min(@warning_row, max(@warnings.size - 1, 0))
-  (@offer, @shown_plan) = (none, none)
+  @close_dialog()
   @cursor = cursor
   @sort_pile()
 }
@@ -559,12 +568,13 @@ pub fn App.overdue_in(self, lesson: Size) -> List<Tag> {
 pub fn App.offer_bridges(edit self, row: Size) {
   // The claim that an offer is exact would also hold if none were ever made.
   claim if (old @warnings).get(row) is some(warning) {
-    @offer is some(offer) and offer.warning == warning
+    @dialog is some(:bridges(offer)) and offer.warning == warning
   }
 
   @select_warning(row)
   warning = @warnings.get(row) else return
-  @offer = Offer { warning, suggestion: Frozen.of(bridges.suggest(@course.value, warning)) }
+  @dialog =
+    :bridges(Offer { warning, suggestion: Frozen.of(bridges.suggest(@course.value, warning)) })
 }
 
 pub fn App.offer_bridges_here(edit self) {
@@ -574,13 +584,11 @@ pub fn App.offer_bridges_here(edit self) {
 }
 
 pub fn App.select_bridge(edit self, row: Size) {
-  if edit @offer is some(offer) { offer.selected = row }
+  if edit @dialog is some(:bridges(offer)) { offer.selected = row }
 }
 
-pub fn App.close_dialog(edit self) { (@dialog, @offer, @shown_plan) = (none, none, none) }
-
 pub fn App.selected_bridge(self) -> Bridge? {
-  offer = try @offer
+  some(:bridges(offer)) = @dialog else return none
   offer.suggestion.bridges.get(offer.selected)
 }
 
@@ -616,7 +624,7 @@ pub fn App.open_plan(edit self) {
   // The claim that a plan is right would also hold if none were ever opened.
   claim every index: SentenceIndex {
     if plans.is_usable(old @course.outline, index, old @cursor.lesson, []) {
-      @shown_plan is some(opened)
+      @dialog is some(:plan(opened))
         and opened.plan.lesson == old @cursor.lesson
         and opened.ruled_out.is_empty()
     }
@@ -631,7 +639,7 @@ pub fn App.open_plan(edit self) {
     return @say("No sentence would do. {left_out_note(plan.left_out)}")
   }
 
-  @shown_plan = ShownPlan { plan: Frozen.of(plan) }
+  @dialog = :plan(ShownPlan { plan: Frozen.of(plan) })
 }
 
 // This is blank if none was left out.
@@ -641,33 +649,34 @@ pub fn left_out_note(left_out: [SentenceIndex]) -> Text {
 }
 
 pub fn App.select_in_plan(edit self, row: Size) {
-  if edit @shown_plan is some(shown) { shown.selected = row }
+  if edit @dialog is some(:plan(shown)) { shown.selected = row }
 }
 
 pub fn App.rule_out(edit self, index: SentenceIndex) {
-  claim if old @shown_plan is some(was) {
-    @shown_plan is some(now)
+  claim if old @dialog is some(:plan(was)) {
+    @dialog is some(:plan(now))
       and now.plan.lesson == was.plan.lesson
       and now.ruled_out == was.ruled_out + [index]
   }
 
-  shown = @shown_plan else return
+  some(:plan(shown)) = @dialog else return
   lesson = shown.plan.lesson
   ruled_out = shown.ruled_out + [index]
   plan = plans.make(@course.value, lesson, @overdue_in(lesson), ruled_out)
   selected = min(shown.selected, max(plan.entries.size - 1, 0))
-  @shown_plan = ShownPlan { plan: Frozen.of(plan), ruled_out, selected }
+  @dialog = :plan(ShownPlan { plan: Frozen.of(plan), ruled_out, selected })
 }
 
 pub fn App.add_plan(edit self) {
   // The sentences go in as they were shown, and nothing else moves.
   spec before = old @course.outline
-  claim if old @shown_plan is some(shown) {
+  claim if old @dialog is some(:plan(shown)) {
     is_with_ending(@outline().lessons, before.lessons, shown.plan.lesson, shown.plan.sentences())
       and plans.is_as_promised(@outline(), before, shown.plan.value)
   }
 
-  plan = copy (@shown_plan else return).plan
+  some(:plan(shown)) = @dialog else return
+  plan = copy shown.plan
   count = plan.entries.size
   if count == 0 { return }
   end = @outline().end_of(plan.lesson)

@@ -169,11 +169,11 @@ test "an offer is withdrawn by any change, so a bridge that no longer fits can't
   expect app.selected_bridge() is not none
   app.adjust_limits(new_per_sentence: -1)
   app.add_bridge()
-  expect app.offer is none and lessons_of(app.outline()) == ["a b c"]
+  expect app.dialog is none and lessons_of(app.outline()) == ["a b c"]
 }
 
 fn Desk.bridges(self) -> List<Text> {
-  offer = @app.offer else panic("no offer is open")
+  some(:bridges(offer)) = @app.dialog else panic("no offer is open")
   offer.suggestion.bridges.map(bridge => @app.outline().collection[bridge.sentence].text)
 }
 

@@ -9,18 +9,6 @@ import ./paint
 import ./sentence_view
 
 pub fn show(edit app: App) {
-  if copy app.offer is some(offer) {
-    if offer.suggestion.bridges.is_empty() {
-      no_bridge(edit app, offer)
-    } else {
-      choose_bridge(edit app, offer)
-    }
-
-    return
-  }
-
-  if copy app.shown_plan is some(shown) { return choose_plan(edit app, shown) }
-
   match copy (app.dialog else return) {
     :new_lesson(title) => new_lesson(edit app, title)
     :rename_lesson(title) => rename_lesson(edit app, title)
@@ -28,6 +16,9 @@ pub fn show(edit app: App) {
     :search(typed) => search(edit app, typed)
     :excused(selected) => excused_words(edit app, selected)
     :help => help(edit app)
+    :bridges(offer) if offer.suggestion.bridges.is_empty() => no_bridge(edit app, offer)
+    :bridges(offer) => choose_bridge(edit app, offer)
+    :plan(shown) => choose_plan(edit app, shown)
   }
 }
 
@@ -43,7 +34,7 @@ fn modal(edit app: App, title: Str, keys: Str, content: fn(edit App) -> Bool) {
 fn new_lesson(edit state: App, take title: Text) {
   modal(edit state, "New lesson", "Enter add  Esc cancel", (edit app) => {
     is_entered = ui.text_input("title", edit title, placeholder: "Title")
-    app.dialog = :new_lesson(title)
+    app.set_dialog(:new_lesson(title))
     if is_entered { app.add_lesson(title) }
     is_entered
   })
@@ -52,7 +43,7 @@ fn new_lesson(edit state: App, take title: Text) {
 fn rename_lesson(edit state: App, take title: Text) {
   modal(edit state, "Rename the lesson", "Enter rename  Esc cancel", (edit app) => {
     is_entered = ui.text_input("title", edit title)
-    app.dialog = :rename_lesson(title)
+    app.set_dialog(:rename_lesson(title))
     if is_entered { app.rename_lesson(title) }
     is_entered
   })
@@ -65,7 +56,7 @@ fn move_to(edit state: App, selected: Size) {
       ui.label("{at + 1}. {lessons[at].title}")
     })
 
-    app.dialog = :move_to(chosen)
+    app.set_dialog(:move_to(chosen))
     is_entered = ui.is_pressed(:enter)
     if is_entered { app.move_to_lesson(chosen) }
     is_entered
@@ -184,7 +175,7 @@ fn search(edit state: App, take typed: Text) {
   modal(edit state, "Search the unused pile", "Enter search  Esc cancel", (edit app) => {
     is_entered =
       ui.text_input("search", edit typed, placeholder: "Leave this blank to see them all")
-    app.dialog = :search(typed)
+    app.set_dialog(:search(typed))
     if is_entered {
       app.search_pile(typed)
       ui.focus("pile")
@@ -205,7 +196,7 @@ fn excused_words(edit state: App, selected: Size) {
 
     chosen =
       ui.list("excused", names.size, selected, height: :at_most(12), at => ui.label(names[at]))
-    app.dialog = :excused(chosen)
+    app.set_dialog(:excused(chosen))
     is_entered = ui.is_pressed(:enter)
     if is_entered { app.take_back(chosen) }
     is_entered

@@ -166,7 +166,7 @@ test "taking and dropping follow the rule, however the sentences overlap" (seed:
 fn is_in(entries: [Entry], word: Tag) -> Bool { entries.any(entry => entry.words.has(word)) }
 
 fn Desk.planned(self) -> List<Text> {
-  shown = @app.shown_plan else panic("no plan is open")
+  some(:plan(shown)) = @app.dialog else panic("no plan is open")
   shown.plan.sentences().map(index => @app.outline().collection[index].text)
 }
 

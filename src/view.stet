@@ -38,9 +38,9 @@ pub fn show(edit app: App) {
     app.select_warning(app.warning_row)
   }
 
-  if ui.is_pressed(:char('/')) { app.dialog = :search("") }
-  if ui.is_pressed(:char('E')) { app.dialog = :excused(0) }
-  if ui.is_pressed(:char('?')) { app.dialog = :help }
+  if ui.is_pressed(:char('/')) { app.set_dialog(:search("")) }
+  if ui.is_pressed(:char('E')) { app.set_dialog(:excused(0)) }
+  if ui.is_pressed(:char('?')) { app.set_dialog(:help) }
   if ui.is_pressed(:char('u')) { app.undo() }
   if ui.is_pressed(:char('U')) { app.redo() }
   if ui.is_pressed(:char('q')) { ui.quit() }
@@ -96,12 +96,12 @@ fn outline_keys(edit app: App) {
   if ui.is_pressed(:char('k')) or ui.is_pressed(:up, mods: :shift) { app.shift_selected(:up) }
   if ui.is_pressed(:char('j')) or ui.is_pressed(:down, mods: :shift) { app.shift_selected(:down) }
   if app.cursor.position > 0 and ui.is_pressed(:char('m')) {
-    app.dialog = :move_to(app.cursor.lesson)
+    app.set_dialog(:move_to(app.cursor.lesson))
   }
 
-  if ui.is_pressed(:char('n')) { app.dialog = :new_lesson("") }
+  if ui.is_pressed(:char('n')) { app.set_dialog(:new_lesson("")) }
   if ui.is_pressed(:char('r')) {
-    app.dialog = :rename_lesson(app.outline().lessons[app.cursor.lesson].title)
+    app.set_dialog(:rename_lesson(app.outline().lessons[app.cursor.lesson].title))
   }
 }
 
