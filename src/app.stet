@@ -3,6 +3,7 @@ import unicode
 import ./bridges { Bridge, Suggestion }
 import ./collection { Sentence, has_distinct_ids }
 import ./course { Course }
+import ./history { Change, History, Step }
 import ./layout { Layout, has_layout, has_rows, has_same_ids }
 import ./outline {
   Limit, Limits, Outline, Place, SentenceIndex, is_known, is_with_ending, is_with_sentence,
@@ -52,28 +53,6 @@ pub MissingSentence is Shown {
   }
 }
 
-// A layout has no sentences of its own, so going back to it can't take a correction back. Undo and
-// redo never alter one, so a sentence that they leave out has its place again once its row is back.
-// `cursor` is a place in `before` while the change can be undone, and in `after` once it has been.
-data Change { before: Frozen<Layout>, after: Frozen<Layout>, cursor: Place }
-
-// The outline has the layout's lessons and limits, which are the very same if the spreadsheet
-// still has the same ids in the same order.
-spec fn is_restored(outline: Outline, layout: Layout) -> Bool {
-  has_layout(outline, layout)
-    and (outline.ids.value != layout.ids.value or outline.lessons == layout.lessons)
-}
-
-// `now` has this change, with the same layouts, on top of what it had.
-spec fn has_gained(now: [Change], was: [Change], change: Change) -> Bool {
-  now.last() is some(last) and identical(now, was + [Change { ..change, cursor: last.cursor }])
-}
-
-// The spreadsheet has a row for every sentence on either side of the change.
-spec fn has_its_rows(change: Change, sentences: [Sentence]) -> Bool {
-  has_rows(change.before.value, sentences) and has_rows(change.after.value, sentences)
-}
-
 // What the bottom of the screen says about the last key, or about the start. The next key clears
 // it.
 pub data Feedback {
@@ -102,8 +81,7 @@ pub type App {
   pub save_problem: Text? = none,
   // The outline's layout, which is kept so that one change's `after` is the next one's `before`.
   layout: Frozen<Layout>,
-  past: List<Change> = [],
-  undone: List<Change> = [],
+  history: History = History(),
 }
   claim identical(@layout.value, Layout(@course.outline))
 
@@ -161,7 +139,11 @@ pub type App {
 
   // What was undone can be redone until the next change, and never over the top of that change.
   claim every method except [undo, redo, restore, set_outline, change] {
-    if @past.size == old @past.size { identical(@undone, old @undone) } else { @undone.is_empty() }
+    if @history.past.size == old @history.past.size {
+      identical(@history.undone, old @history.undone)
+    } else {
+      @history.undone.is_empty()
+    }
   }
 
   // What leaves the lessons and the limits as they were is no change: it takes no step to undo,
@@ -169,16 +151,17 @@ pub type App {
   claim every method except [undo, redo, mark_saved, mark_unsaved, restore, set_outline, change] {
     if @course.outline.lessons == old @course.outline.lessons
         and @course.outline.limits == old @course.outline.limits {
-      identical(@past, old @past) and identical(@undone, old @undone) and @is_saved == old @is_saved
+      identical(@history, old @history) and @is_saved == old @is_saved
     }
   }
 
   // Any change can be undone.
   claim every method except [undo, redo, replace_collection, restore, set_outline, change] {
-    (identical(@course.outline, old @course.outline) and identical(@past, old @past))
+    (identical(@course.outline, old @course.outline)
+        and identical(@history.past, old @history.past))
       or identical(
-        @past,
-        old @past + [Change { before: old @layout, after: @layout, cursor: old @cursor }],
+        @history.past,
+        old @history.past + [Change { before: old @layout, after: @layout, cursor: old @cursor }],
       )
   }
 
@@ -290,7 +273,7 @@ pub fn App.replace_collection(edit self, sentences: Frozen<List<Sentence>>) {
   }
 
   // It isn't a change.
-  claim identical(@past, old @past) and identical(@undone, old @undone)
+  claim identical(@history, old @history)
   claim @is_saved == old @is_saved and @cursor == old @cursor
 
   layout = Layout(@outline())
@@ -322,20 +305,36 @@ fn App.reselect(edit self, id: Text?, pile_row: Size, warning: Warning?) {
   @warning_row = @warnings.find_where(other => other == warning) else @warning_row
 }
 
-// Goes from one side of a change to the other.
-fn App.restore(edit self, from: Layout, to: Layout, cursor: Place) {
+// The outline has the layout's lessons and limits, which are the very same if the spreadsheet
+// still has the same ids in the same order.
+spec fn is_restored(outline: Outline, layout: Layout) -> Bool {
+  has_layout(outline, layout)
+    and (outline.ids.value != layout.ids.value or outline.lessons == layout.lessons)
+}
+
+// `now` has this change, with the same layouts, on top of what it had.
+spec fn has_gained(now: [Change], was: [Change], change: Change) -> Bool {
+  now.last() is some(last) and identical(now, was + [Change { ..change, cursor: last.cursor }])
+}
+
+// The spreadsheet has a row for every sentence on either side of the change.
+spec fn has_its_rows(change: Change, sentences: [Sentence]) -> Bool {
+  has_rows(change.before.value, sentences) and has_rows(change.after.value, sentences)
+}
+
+fn App.restore(edit self, step: Step) {
   sentences = @outline().collection
-  filled = to.fill_from(sentences)
+  filled = step.to.fill_from(sentences)
 
   // A step can come to nothing, if it was only about a sentence that was left out.
   is_change = differs(filled.outline, @outline())
   if is_change { @is_saved = false }
   if not filled.missing.is_empty()
-      or (not is_change and not from.fill_from(sentences).missing.is_empty()) {
+      or (not is_change and not step.from.fill_from(sentences).missing.is_empty()) {
     @say("That step had a sentence that was deleted from the spreadsheet. It stays out.")
   }
 
-  @set_outline(filled.outline, filled.place_for(cursor))
+  @set_outline(filled.outline, filled.place_for(step.cursor))
 }
 
 // Every change to the outline comes through here, so every one can be undone.
@@ -345,8 +344,7 @@ fn App.change(edit self, cursor_after: Place, apply: fn(edit Outline)) {
   if not differs(outline, @outline()) { return @go_to(cursor_after) }
   (before, cursor) = (@layout, @cursor)
   @set_outline(outline, cursor_after)
-  @past.push(Change { before, after: @layout, cursor })
-  @undone.clear()
+  @history.record(Change { before, after: @layout, cursor })
   @is_saved = false
 }
 
@@ -357,38 +355,36 @@ pub fn App.mark_saved(edit self) { (@is_saved, @save_problem) = (true, none) }
 pub fn App.mark_unsaved(edit self) { @is_saved = false }
 
 pub fn App.undo(edit self) {
-  claim if (old @past).last() is some(change) {
+  claim if (old @history.past).last() is some(change) {
     is_restored(@outline(), change.before.value)
-      and identical(@past, (old @past)[..old @past.size - 1])
-      and has_gained(@undone, old @undone, change)
+      and identical(@history.past, (old @history.past)[..old @history.past.size - 1])
+      and has_gained(@history.undone, old @history.undone, change)
   }
 
   // It never says that a sentence was deleted while the rows are all there.
-  claim if (old @past).last() is some(change)
+  claim if (old @history.past).last() is some(change)
       and has_its_rows(change, @outline().collection.value) {
     @feedback == old @feedback
   }
 
-  change = @past.pop() else return @say("There's nothing to undo.")
-  @undone.push(Change { ..change, cursor: change.after.place_of(@cursor, @layout.value) })
-  @restore(change.after.value, change.before.value, change.cursor)
+  step = @history.undo(@cursor, @layout.value) else return @say("There's nothing to undo.")
+  @restore(step)
 }
 
 pub fn App.redo(edit self) {
-  claim if (old @undone).last() is some(change) {
+  claim if (old @history.undone).last() is some(change) {
     is_restored(@outline(), change.after.value)
-      and identical(@undone, (old @undone)[..old @undone.size - 1])
-      and has_gained(@past, old @past, change)
+      and identical(@history.undone, (old @history.undone)[..old @history.undone.size - 1])
+      and has_gained(@history.past, old @history.past, change)
   }
 
-  claim if (old @undone).last() is some(change)
+  claim if (old @history.undone).last() is some(change)
       and has_its_rows(change, @outline().collection.value) {
     @feedback == old @feedback
   }
 
-  change = @undone.pop() else return @say("There's nothing to redo.")
-  @past.push(Change { ..change, cursor: change.before.place_of(@cursor, @layout.value) })
-  @restore(change.before.value, change.after.value, change.cursor)
+  step = @history.redo(@cursor, @layout.value) else return @say("There's nothing to redo.")
+  @restore(step)
 }
 
 pub fn App.add_from_pile(edit self) {
