@@ -9,6 +9,7 @@ import ./outline {
   Limit, Limits, Outline, Place, SentenceIndex, is_known, is_with_ending, is_with_sentence,
   times_used, untitled,
 }
+import ./pile { Pile, Search }
 import ./plans { Plan }
 import ./tags { Tag }
 import ./warnings { Warning, is_steep }
@@ -30,19 +31,6 @@ pub type Dialog =
   | help
   | bridges(Offer)
   | plan(ShownPlan)
-
-// What the pile is narrowed to, and the sentences of the collection that mention it.
-pub data Search { text: Text, found: Frozen<Set<SentenceIndex>> }
-
-// `key` comes from `tags.caseless_text`.
-fn Search.new(key: Str, sentences: [Sentence]) -> Search {
-  var found = Set<SentenceIndex>()
-  for index, sentence in sentences {
-    if sentence.mentions(key) { found.add(index) }
-  }
-
-  Search { text: key, found: Frozen.of(found) }
-}
 
 // A lesson, counted from 1, has a sentence that an edited spreadsheet lacks.
 pub data MissingSentence { lesson: Int, id: Text }
@@ -67,11 +55,10 @@ pub type App {
   pub readonly course: Frozen<Course>,
   // The place just below the selected row of the outline, which is where a sentence would be added.
   // So position 0 selects a lesson's heading.
-  pub readonly cursor: Place = Place { lesson: 0, position: 0 },
-  // The unused sentences, starting with those that would bring least that's new at the cursor.
-  pub readonly pile: Frozen<List<SentenceIndex>> = Frozen.of([]),
-  pub pile_row: Size = 0,
+  pub readonly cursor: Place,
   pub readonly search: Search? = none,
+  // It's narrowed to the search, and sorted for the cursor's place.
+  pub readonly pile: Pile,
   pub readonly warnings: Frozen<List<Warning>>,
   pub readonly warning_row: Size = 0,
   pub readonly dialog: Dialog? = none,
@@ -176,14 +163,14 @@ pub fn App.new(take outline: Outline) -> App {
   claim identical(result.outline(), outline)
 
   course = Frozen.of(Course(outline))
-  var app = App {
+  cursor = heading_of(0)
+  App {
     course,
+    cursor,
+    pile: Pile(course.value, cursor, none),
     warnings: Frozen.of(warnings.find(course.value)),
     layout: Frozen.of(Layout(course.outline)),
   }
-
-  app.sort_pile()
-  app
 }
 
 pub fn App.outline(self) -> read Outline { @course.outline }
@@ -234,18 +221,12 @@ pub fn App.go_to(edit self, cursor: Place) {
   @sort_pile()
 }
 
-fn App.sort_pile(edit self) {
-  var pile = @outline().unused()
-  if @search is some(search) { pile.retain(index => search.found.has(index)) }
-  pile.sort_by_int(index => @course.new_count(index, @cursor))
-  @pile = Frozen.of(pile)
-  @pile_row = 0
-}
+fn App.sort_pile(edit self) { @pile = Pile(@course.value, @cursor, @search) }
 
-// A blank search shows the whole pile again.
+pub fn App.select_in_pile(edit self, row: Size) { @pile.row = row }
+
 pub fn App.search_pile(edit self, typed: Str) {
-  key = tags.caseless_text(typed)
-  @search = if key.is_empty() { none } else { Search(key, @outline().collection.value) }
+  @search = pile.search_for(typed, @outline().collection.value)
   @sort_pile()
 }
 
@@ -276,17 +257,34 @@ pub fn App.replace_collection(edit self, sentences: Frozen<List<Sentence>>) {
   claim identical(@history, old @history)
   claim @is_saved == old @is_saved and @cursor == old @cursor
 
-  layout = Layout(@outline())
-  filled = layout.fill_from(sentences)
+  filled = @layout.fill_from(sentences)
   if filled.missing.first() is some(place) {
-    fail MissingSentence { lesson: place.lesson + 1, id: layout.id_at(place) }
+    fail MissingSentence { lesson: place.lesson + 1, id: @layout.id_at(place) }
   }
 
-  @search = @search.map(search => Search(search.text, sentences.value))
-  (pile, pile_row, warning) = (@pile, @pile_row, @warnings.get(@warning_row))
+  selection = @selection()
+  @search = @search.map(search => search.repeated_in(sentences.value))
   @set_outline(filled.outline, @cursor)
-  @reselect(pile.get(pile_row).map(index => layout.ids[index]), pile_row, warning)
+  @reselect(selection)
   @say("The spreadsheet has {sentences.size.with_noun("sentence", "sentences")} now.")
+}
+
+// What's selected in the pile and the warnings. `id` is the unused sentence's.
+data Selection { id: Text?, pile_row: Size, warning: Warning? }
+
+fn App.selection(self) -> Selection {
+  Selection {
+    id: @pile.selected().map(index => @outline().ids[index]),
+    pile_row: @pile.row,
+    warning: @warnings.get(@warning_row),
+  }
+}
+
+// Where the sentence or the warning has gone, its row stays selected.
+fn App.reselect(edit self, was: Selection) {
+  @pile.row = @pile.sentences.find_where(index => @outline().ids[index] == was.id)
+    else min(was.pile_row, max(@pile.sentences.size - 1, 0))
+  @warning_row = @warnings.find_where(warning => warning == was.warning) else @warning_row
 }
 
 // Apart from any reason for a refusal, the two states are the same.
@@ -295,14 +293,6 @@ pub spec fn App.is_same_but_for_refusal(self, other: App) -> Bool {
     ..other,
     feedback: Feedback { ..other.feedback, refusal: @feedback.refusal },
   })
-}
-
-// Selects the unused sentence with this id, and this warning. Where one has gone, its row stays
-// selected.
-fn App.reselect(edit self, id: Text?, pile_row: Size, warning: Warning?) {
-  @pile_row = @pile.find_where(index => @outline().ids[index] == id)
-    else min(pile_row, max(@pile.size - 1, 0))
-  @warning_row = @warnings.find_where(other => other == warning) else @warning_row
 }
 
 // The outline has the layout's lessons and limits, which are the very same if the spreadsheet
@@ -388,11 +378,11 @@ pub fn App.redo(edit self) {
 }
 
 pub fn App.add_from_pile(edit self) {
-  claim if (old @pile).get(old @pile_row) is some(index) {
+  claim if (old @pile).selected() is some(index) {
     is_with_sentence(@outline().lessons, (old self).outline().lessons, old @cursor, index)
   }
 
-  index = @pile.get(@pile_row) else return
+  index = @pile.selected() else return
   place = @cursor
 
   // allow(slow-guard): one pass over the outline for one key.

@@ -63,7 +63,7 @@ pub fn Desk.shows(self, text: Str) -> Bool { @screen().shows(text) }
 pub fn Desk.lessons(self) -> List<Text> { lessons_of(@app.outline()) }
 
 pub fn Desk.pile(self) -> List<Text> {
-  @app.pile.map(index => @app.outline().collection[index].text)
+  @app.pile.sentences.map(index => @app.outline().collection[index].text)
 }
 
 // Each overdue warning, as its word and the number of the lesson where that's due.

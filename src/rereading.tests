@@ -79,7 +79,7 @@ test "the selected unused sentence stays selected, or else its row does" {
   var desk = desk_with_pile(["1: ika", "2: kau", "3: manu"])
   desk.press("a{down}")
   desk.correct(["2: kau nui", "1: ika", "3: manu", "4: wai"])
-  expect desk.pile()[desk.app.pile_row] == "kau nui" and desk.shows("New here: kau, nui")
+  expect desk.pile()[desk.app.pile.row] == "kau nui" and desk.shows("New here: kau, nui")
   desk.correct(["1: ika", "3: manu"])
   desk.press("\r")
   expect desk.lessons() == ["manu"]
@@ -260,7 +260,7 @@ test "through any keys and corrections, it shows what a fresh start would" (
     expect desk.app.course == fresh.course and desk.app.warnings == fresh.warnings
     expect fresh.outline().can_insert_at(desk.app.cursor)
     key = desk.app.search?.text else ""
-    expect desk.app.pile.value.sorted()
+    expect desk.app.pile.sentences.value.sorted()
       == fresh.outline().unused().filter(index => accepted[index].mentions(key))
   }
 }

@@ -132,12 +132,14 @@ fn heading_row(app: App, at: Size) {
 }
 
 fn pile_panel(edit app: App) {
-  ui.panel("Unused ({app.pile.size})", () => {
+  ui.panel("Unused ({app.pile.sentences.size})", () => {
     if app.search is some(search) { ui.label("Only with “{search.text}”", style: paint.heading) }
-    app.pile_row = ui.list("pile", app.pile.size, app.pile_row, at => {
-      sentence_view.row(app.course.value, app.pile[at], app.cursor)
+
+    row = ui.list("pile", app.pile.sentences.size, app.pile.row, at => {
+      sentence_view.row(app.course.value, app.pile.sentences[at], app.cursor)
     })
 
+    app.select_in_pile(row)
     if ui.is_pressed(:enter) { app.add_from_pile() }
   })
 }
@@ -176,7 +178,7 @@ fn warning_row(app: App, warning: Warning) {
 // Says more about whatever is selected in the panel that has the focus.
 fn details(app: App) {
   if ui.has_focus("pile") {
-    if app.pile.get(app.pile_row) is some(index) {
+    if app.pile.selected() is some(index) {
       sentence_view.details(app.course.value, index, app.cursor)
     }
   } else if ui.has_focus("warnings") {

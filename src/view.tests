@@ -66,7 +66,7 @@ test "no keys or clicks make the screen panic or go stale, at any size" (
     expect desk.app.outline().can_insert_at(desk.app.cursor)
     expect desk.app.warnings.value == warnings.find(Course(desk.app.outline()))
     key = desk.app.search?.text else ""
-    expect desk.app.pile.value.sorted() == desk.app.outline()
+    expect desk.app.pile.sentences.value.sorted() == desk.app.outline()
       .unused()
       .filter(index => desk.app.outline().collection[index].mentions(key))
   }
