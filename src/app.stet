@@ -1,4 +1,6 @@
 // The state of the interface, and what a teacher can do to it. Nothing here draws or uses a file.
+part app/arranging, app/limits, app/undo
+
 import unicode
 import ./bridges { Bridge, Suggestion }
 import ./collection { Sentence, has_distinct_ids }
@@ -295,38 +297,6 @@ pub spec fn App.is_same_but_for_refusal(self, other: App) -> Bool {
   })
 }
 
-// The outline has the layout's lessons and limits, which are the very same if the spreadsheet
-// still has the same ids in the same order.
-spec fn is_restored(outline: Outline, layout: Layout) -> Bool {
-  has_layout(outline, layout)
-    and (outline.ids.value != layout.ids.value or outline.lessons == layout.lessons)
-}
-
-// `now` has this change, with the same layouts, on top of what it had.
-spec fn has_gained(now: [Change], was: [Change], change: Change) -> Bool {
-  now.last() is some(last) and identical(now, was + [Change { ..change, cursor: last.cursor }])
-}
-
-// The spreadsheet has a row for every sentence on either side of the change.
-spec fn has_its_rows(change: Change, sentences: [Sentence]) -> Bool {
-  has_rows(change.before.value, sentences) and has_rows(change.after.value, sentences)
-}
-
-fn App.restore(edit self, step: Step) {
-  sentences = @outline().collection
-  filled = step.to.fill_from(sentences)
-
-  // A step can come to nothing, if it was only about a sentence that was left out.
-  is_change = differs(filled.outline, @outline())
-  if is_change { @is_saved = false }
-  if not filled.missing.is_empty()
-      or (not is_change and not step.from.fill_from(sentences).missing.is_empty()) {
-    @say("That step had a sentence that was deleted from the spreadsheet. It stays out.")
-  }
-
-  @set_outline(filled.outline, filled.place_for(step.cursor))
-}
-
 // Every change to the outline comes through here, so every one can be undone.
 fn App.change(edit self, cursor_after: Place, apply: fn(edit Outline)) {
   var outline = copy @outline()
@@ -344,95 +314,6 @@ pub fn App.mark_saved(edit self) { (@is_saved, @save_problem) = (true, none) }
 
 pub fn App.mark_unsaved(edit self) { @is_saved = false }
 
-pub fn App.undo(edit self) {
-  claim if (old @history.past).last() is some(change) {
-    is_restored(@outline(), change.before.value)
-      and identical(@history.past, (old @history.past)[..old @history.past.size - 1])
-      and has_gained(@history.undone, old @history.undone, change)
-  }
-
-  // It never says that a sentence was deleted while the rows are all there.
-  claim if (old @history.past).last() is some(change)
-      and has_its_rows(change, @outline().collection.value) {
-    @feedback == old @feedback
-  }
-
-  step = @history.undo(@cursor, @layout.value) else return @say("There's nothing to undo.")
-  @restore(step)
-}
-
-pub fn App.redo(edit self) {
-  claim if (old @history.undone).last() is some(change) {
-    is_restored(@outline(), change.after.value)
-      and identical(@history.undone, (old @history.undone)[..old @history.undone.size - 1])
-      and has_gained(@history.past, old @history.past, change)
-  }
-
-  claim if (old @history.undone).last() is some(change)
-      and has_its_rows(change, @outline().collection.value) {
-    @feedback == old @feedback
-  }
-
-  step = @history.redo(@cursor, @layout.value) else return @say("There's nothing to redo.")
-  @restore(step)
-}
-
-pub fn App.add_from_pile(edit self) {
-  claim if (old @pile).selected() is some(index) {
-    is_with_sentence(@outline().lessons, (old self).outline().lessons, old @cursor, index)
-  }
-
-  index = @pile.selected() else return
-  place = @cursor
-
-  // allow(slow-guard): one pass over the outline for one key.
-  @change(cursor_on(place), outline => outline.insert(place, index))
-}
-
-pub fn App.remove_selected(edit self) {
-  // Only what's selected is removed.
-  spec before = old @course.outline
-  claim if sentence_under(old @cursor) is some(place) {
-    is_with_sentence(before.lessons, @outline().lessons, place, before.index_at(place))
-  } else {
-    before.lessons.size == 1 or @outline().lessons == before.lessons.without(old @cursor.lesson)
-  }
-
-  place = sentence_under(@cursor) else return @remove_lesson()
-  @change(place, outline => outline.remove(place))
-}
-
-fn App.remove_lesson(edit self) {
-  at = @cursor.lesson
-  count = @outline().lessons.size
-  if count == 1 { return @say("The only lesson can't be removed.") }
-  @change(heading_of(min(at, count - 2)), outline => outline.remove_lesson(at))
-  @say("Lesson {at + 1} is removed, and its sentences are unused. Press u to undo.")
-}
-
-// Moves the selected sentence or lesson past its neighbor.
-pub fn App.shift_selected(edit self, direction: Direction) {
-  if sentence_under(@cursor) is some(from) {
-    to = @place_beside(from, direction) else return
-    @change(cursor_on(to), outline => outline.move_sentence(from, to))
-  } else {
-    at = @cursor.lesson
-    other = neighbor(at, direction, @outline().lessons.size) else return
-    @change(heading_of(other), outline => outline.swap_lessons(at, other))
-  }
-}
-
-// Past the edge of its lesson, a sentence goes to the near end of the next one.
-fn App.place_beside(self, place: Place, direction: Direction) -> Place? {
-  lessons = @outline().lessons
-  if neighbor(place.position, direction, lessons[place.lesson].sentences.size) is some(position) {
-    return Place { ..place, position }
-  }
-
-  lesson = try neighbor(place.lesson, direction, lessons.size)
-  if direction is :up { @outline().end_of(lesson) } else { Place { lesson, position: 0 } }
-}
-
 fn neighbor(at: Size, direction: Direction, count: Size) -> Size? {
   next = if direction is :up { at - 1 } else { at + 1 }
   if 0 <= next < count { next } else { none }
@@ -442,96 +323,6 @@ pub fn App.go_to_next_lesson(edit self, direction: Direction) {
   if direction is :up and @cursor.position > 0 { return @go_to(heading_of(@cursor.lesson)) }
   @go_to(heading_of(neighbor(@cursor.lesson, direction, @outline().lessons.size) else return))
 }
-
-// The selected sentence goes to the end of that lesson.
-pub fn App.move_to_lesson(edit self, lesson: Size) {
-  from = sentence_under(@cursor) else return
-  end = @outline().end_of(lesson)
-  to = if lesson == from.lesson { Place { lesson, position: end.position - 1 } } else { end }
-  @change(cursor_on(to), outline => outline.move_sentence(from, to))
-}
-
-// The new lesson follows the selected one.
-pub fn App.add_lesson(edit self, typed: Str) {
-  at = @cursor.lesson + 1
-  @change(heading_of(at), outline => outline.add_lesson(at, title_from(typed)))
-}
-
-pub fn App.rename_lesson(edit self, typed: Str) {
-  // A title from a file that was edited by hand may be one that `title_from` would tidy.
-  cursor = @cursor
-  if typed == @outline().lessons[cursor.lesson].title { return }
-  @change(cursor, outline => outline.rename_lesson(cursor.lesson, title_from(typed)))
-}
-
-fn title_from(typed: Str) -> Str {
-  title = unicode.trim(typed)
-  if title.is_empty() { untitled } else { title }
-}
-
-// Adds to each limit, unless that would take one out of range.
-pub fn App.adjust_limits(edit self, new_per_sentence: Int = 0, unused_lessons: Int = 0) {
-  spec before = old @course.outline.limits
-  claim @outline().limits.rests_grow == before.rests_grow
-    and @outline().limits.excused == before.excused
-
-  limits = Limits {
-    ..@outline().limits,
-    new_per_sentence: adjusted(@outline().limits.new_per_sentence, new_per_sentence) else return,
-    unused_lessons: adjusted(@outline().limits.unused_lessons, unused_lessons) else return,
-  }
-
-  @change_limits(limits)
-}
-
-pub fn App.switch_rests(edit self) {
-  spec before = old @course.outline.limits
-  claim @outline().limits == Limits { ..before, rests_grow: not before.rests_grow }
-
-  @change_limits(Limits { ..@outline().limits, rests_grow: not @outline().limits.rests_grow })
-}
-
-// Excuses the word of the selected warning, and selects the next warning that's left.
-pub fn App.excuse(edit self) {
-  spec before = old @course.outline.limits
-  claim if (old @warnings).get(old @warning_row) is some(:overdue(overdue)) {
-    @outline().limits == Limits { ..before, excused: before.excused + [overdue.word.name] }
-  } else {
-    @outline().limits == before
-  }
-
-  warning = @warnings.get(@warning_row) else return @say("No word is overdue.")
-  :overdue(overdue) =
-    warning else return @say("A steep step can't be excused. Only an overdue word can.")
-  word = copy overdue.word
-  next = @warnings[..@warning_row].count(other => not (other is :overdue(gap) and gap.word == word))
-  @change_limits(Limits { ..@outline().limits, excused: @outline().limits.excused + [word.name] })
-  @select_warning(min(next, max(@warnings.size - 1, 0)))
-  @say("“{word.name}” is excused. Press u to undo, or E for the list.")
-}
-
-// `row` is a position in the list of excused words.
-pub fn App.take_back(edit self, row: Size) {
-  spec before = old @course.outline.limits
-  claim if row < before.excused.size {
-    @outline().limits == Limits { ..before, excused: before.excused.without(row) }
-  } else {
-    @outline().limits == before
-  }
-
-  var limits = copy @outline().limits
-  if row >= limits.excused.size { return }
-  name = limits.excused.remove(row)
-  @change_limits(limits)
-  @say("“{name}” is no longer excused. Press u to undo.")
-}
-
-fn App.change_limits(edit self, limits: Limits) {
-  cursor = @cursor
-  @change(cursor, outline => outline.set_limits(limits))
-}
-
-fn adjusted(limit: Limit, change: Int) -> Limit? { Limit.of(try limit.checked_add(change)) }
 
 // Selects a warning, and shows its place in the outline.
 pub fn App.select_warning(edit self, row: Size) {
