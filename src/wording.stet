@@ -9,42 +9,27 @@ pub data Piece { text: Str, is_word: Bool, tags: List<Tag> }
 
 pub fn Piece.is_new(self, fresh: [Tag]) -> Bool { @tags.any(tag => fresh.has(tag)) }
 
-data Token { start: Size, end: Size, key: Text }
-
-// A word's tag, as it would be written in a sentence.
-data Phrase { tag: read Tag, text: Str, words: List<Token> }
-
-// A tag that's been found. `end` is the position of the first word after it.
-data Match { tag: read Tag, end: Size }
-
-// Pasted text may have a hyphen, a non-breaking hyphen or an en dash for the keyboard's hyphen.
-const hyphens = ["-", "\u{2010}", "\u{2011}", "\u{2013}"]
-
 // Cuts the text into pieces, which give it back exactly when they're joined.
 pub fn pieces(sentence: Sentence) -> List<Piece> {
   claim result.flat_map(piece => piece.text.bytes) == sentence.text.bytes
 
   text = sentence.text
-  words = tokens(text)
+  said = Wording(text)
   phrases = phrases_of(sentence.tags)
-  var cut = List<Piece>(), open = List<Match>(), done = 0
-  for at, word in words {
+  matches = find_matches(phrases, said)
+  var cut = List<Piece>(), done = 0
+  for at, word in said.words {
     invariant 0 <= done <= text.size
       and cut.flat_map(piece => piece.text.bytes) == text.bytes[..done]
-    invariant at >= words.size or done <= words[at].start
+    invariant at >= said.words.size or done <= said.words[at].start
 
-    open.retain(earlier => earlier.end > at)
     if word.start > done {
-      cut.push(Piece { text: text[done..word.start], is_word: false, tags: tags_of(open) })
+      across = tags_over(matches, at - 1, at)
+      cut.push(Piece { text: text[done..word.start], is_word: false, tags: across })
     }
 
-    // A tag that lies wholly inside a longer one isn't matched there.
-    if best_match(phrases, text, words, at) is some(found)
-        and open.all(earlier => earlier.end < found.end) {
-      open.push(found)
-    }
-
-    cut.push(Piece { text: text[word.start..word.end], is_word: true, tags: tags_of(open) })
+    over = tags_over(matches, at, at)
+    cut.push(Piece { text: text[word.start..word.end], is_word: true, tags: over })
     done = word.end
   }
 
@@ -55,9 +40,8 @@ pub fn pieces(sentence: Sentence) -> List<Piece> {
   cut
 }
 
-fn tags_of(matches: [Match]) -> List<Tag> { matches.map(found => copy found.tag) }
-
-// Words that no tag matches. A learner meets them, but they count only in choosing bridges.
+// Words that no tag matches. A learner meets them, so they count against a bridge and keep a
+// sentence out of a plan. Everything else goes by the tags alone.
 pub fn untagged(sentence: Sentence) -> List<Text> {
   pieces(sentence).filter(piece => piece.is_word and piece.tags.is_empty()).map(piece => piece.text)
 }
@@ -67,68 +51,19 @@ pub fn untagged_count(sentence: Sentence) -> Size {
   Set.of(untagged(sentence).map(word => tags.caseless_text(word))).size
 }
 
-// Of the tags that start at this word, it's the longest, and then the one with most hyphens, so
-// that "-a" and not "a" has the end of "kite-a".
-fn best_match(phrases: [Phrase], text: Str, words: [Token], at: Size) -> Match? {
-  key = words[at].key
-  var best: read Phrase? = none
-  for phrase in phrases {
-    // Nearly every tag is ruled out by its first word, which is quick to see.
-    if phrase.words[0].key != key or not phrase.matches(text, words[at..]) { continue }
-    if best is not some(other) or phrase.rank() > other.rank() { best = phrase }
-  }
+data Token { start: Size, end: Size, key: Text }
 
-  best.map(phrase => Match { tag: phrase.tag, end: at + phrase.words.size })
+// The text of a sentence or a tag, and the words in it.
+data Wording { text: Str, words: List<Token> }
+
+fn Wording.new(text: Str) -> Wording { Wording { text, words: tokens(text) } }
+
+// What comes just before this word. The gap after the last word is at `words.size`.
+fn Wording.gap(self, at: Size) -> Str {
+  start = if at == 0 { 0 } else { @words[at - 1].end }
+  end = if at == @words.size { @text.size } else { @words[at].start }
+  @text[start..end]
 }
-
-fn Phrase.rank(self) -> (Int, Int) { (@words.size, hyphen_count(@text)) }
-
-fn phrases_of(tagged: [Tag]) -> List<Phrase> {
-  var phrases = List<Phrase>()
-  for tag in tagged {
-    if tag.kind is not :word { continue }
-
-    // A note in brackets, as in "kī (say)", tells two meanings apart, and isn't in the sentence.
-    text = tag.name.cut('(').0.trim()
-    words = tokens(text)
-    if not words.is_empty() { phrases.push(Phrase { tag, text, words }) }
-  }
-
-  phrases
-}
-
-// Whether the text has this phrase at the start of `words`.
-fn Phrase.matches(self, text: Str, words: [Token]) -> Bool {
-  if @words.size > words.size { return false }
-  for at, word in @words {
-    if word.key != words[at].key { return false }
-    if at > 0 and not fits(gap_before(@text, @words, at), gap_before(text, words, at)) {
-      return false
-    }
-  }
-
-  // The ending "-a" isn't the word "a", nor is the prefix "kai-" the word "kai".
-  (before, after) = (text[..words[0].start], text[words[@words.size - 1].end..])
-  (not starts_with_hyphen(@text) or ends_with_hyphen(before))
-    and (not ends_with_hyphen(@text) or starts_with_hyphen(after))
-}
-
-fn gap_before(text: Str, words: [Token], at: Size) -> Str {
-  text[words[at - 1].end..words[at].start]
-}
-
-// A hyphen inside a tag matches only a hyphen. If it joins two words there, it has to in the text,
-// so "kite-a" is neither "kite a" nor "kite - a".
-fn fits(in_tag: Str, in_text: Str) -> Bool {
-  if hyphens.has(in_tag) { return hyphens.has(in_text) }
-  hyphen_count(in_tag) == 0 or hyphen_count(in_text) > 0
-}
-
-fn hyphen_count(text: Str) -> Int { hyphens.sum(hyphen => text.count(hyphen)) }
-
-fn starts_with_hyphen(text: Str) -> Bool { hyphens.any(hyphen => text.starts_with(hyphen)) }
-
-fn ends_with_hyphen(text: Str) -> Bool { hyphens.any(hyphen => text.ends_with(hyphen)) }
 
 fn tokens(text: Str) -> List<Token> {
   claim every at in 1..result.size { result[at - 1].end <= result[at].start }
@@ -149,3 +84,101 @@ fn tokens(text: Str) -> List<Token> {
 
   found
 }
+
+// A word's tag, as it would be written in a sentence.
+data Phrase { tag: read Tag, wording: Wording }
+
+fn phrases_of(tagged: [Tag]) -> List<Phrase> {
+  var phrases = List<Phrase>()
+  for tag in tagged {
+    if tag.kind is not :word { continue }
+
+    // A note in brackets, as in "kī (say)", tells two meanings apart, and isn't in the sentence.
+    wording = Wording(tag.name.cut('(').0.trim())
+    if not wording.words.is_empty() { phrases.push(Phrase { tag, wording }) }
+  }
+
+  phrases
+}
+
+// A tag that's found in the words `start..end` of a sentence.
+data Match { tag: read Tag, start: Size, end: Size, closeness: Int }
+
+// Matches may overlap, but none lies wholly inside another. So each starts and ends later than the
+// one before it.
+fn find_matches(phrases: [Phrase], said: Wording) -> List<Match> {
+  var matches = List<Match>(), reached = 0
+  for start in 0..said.words.size {
+    if best_match(phrases, said, start) is some(found) and found.end > reached {
+      reached = found.end
+      matches.push(found)
+    }
+  }
+
+  matches
+}
+
+// The tags whose matches have all the words from `first` to `last`.
+fn tags_over(matches: [Match], first: Int, last: Int) -> List<Tag> {
+  started = matches[..matches.partition_point(found => found.start <= first)]
+  started[started.partition_point(found => found.end <= last)..].map(found => copy found.tag)
+}
+
+// Of the tags that start at this word, it's the longest, then the closest, and then the first.
+fn best_match(phrases: [Phrase], said: Wording, start: Size) -> Match? {
+  key = said.words[start].key
+  var best: Match? = none
+  for phrase in phrases {
+    // Nearly every tag is ruled out by its first word, which is quick to see.
+    if phrase.wording.words[0].key != key { continue }
+    found = phrase.match_at(said, start) else continue
+    if best is not some(other) or (found.end, found.closeness) > (other.end, other.closeness) {
+      best = found
+    }
+  }
+
+  best
+}
+
+fn Phrase.match_at(self, said: Wording, start: Size) -> Match? {
+  end = start + @wording.words.size
+  if end > said.words.size { return none }
+  for at, word in @wording.words {
+    if word.key != said.words[start + at].key { return none }
+  }
+
+  Match { tag: @tag, start, end, closeness: try hyphen_closeness(@wording, said, start) }
+}
+
+// The whole rule for hyphens, for a tag whose words are in the sentence from `start` on. If the
+// sentence lacks one of the tag's hyphens, there's no match. Otherwise more of them make a closer
+// one, so "-a" and not "a" has the end of "kite-a".
+fn hyphen_closeness(tag: Wording, said: Wording, start: Size) -> Int? {
+  count = hyphen_count(tag.text)
+  if count == 0 { return 0 }
+  for at in 0..=tag.words.size {
+    (in_tag, in_text) = (tag.gap(at), said.gap(start + at))
+    is_there = if at == 0 {
+      not starts_with_hyphen(in_tag) or ends_with_hyphen(in_text)  // "-a" isn't the word "a".
+    } else if at == tag.words.size {
+      not ends_with_hyphen(in_tag) or starts_with_hyphen(in_text)  // "kai-" isn't the word "kai".
+    } else if hyphens.has(in_tag) {
+      hyphens.has(in_text)  // "kite-a" is neither "kite a" nor "kite - a".
+    } else {
+      hyphen_count(in_tag) == 0 or hyphen_count(in_text) > 0  // "kite - a" isn't "kite a".
+    }
+
+    if not is_there { return none }
+  }
+
+  count
+}
+
+// Pasted text may have a hyphen, a non-breaking hyphen or an en dash for the keyboard's hyphen.
+const hyphens = ["-", "\u{2010}", "\u{2011}", "\u{2013}"]
+
+fn hyphen_count(text: Str) -> Int { hyphens.sum(hyphen => text.count(hyphen)) }
+
+fn starts_with_hyphen(text: Str) -> Bool { hyphens.any(hyphen => text.starts_with(hyphen)) }
+
+fn ends_with_hyphen(text: Str) -> Bool { hyphens.any(hyphen => text.ends_with(hyphen)) }
