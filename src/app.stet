@@ -4,7 +4,7 @@ part app/selecting, app/arranging, app/limits, app/bridges, app/plans, app/undo,
 
 import unicode
 import ./bridges { Bridge, Suggestion }
-import ./collection { Sentence, has_distinct_ids }
+import ./collection { Caution, Sentence, has_distinct_ids }
 import ./course { Course }
 import ./history { Change, History, Step }
 import ./layout { Layout, has_layout, has_rows, has_same_ids }
@@ -33,7 +33,7 @@ pub type Dialog =
 // What the screen says about the last key, or about the start, until the next key.
 pub data Feedback {
   notice: Text? = none,
-  warns_of_no_patterns: Bool = false,
+  caution: Caution? = none,
   // Why the spreadsheet that was just read can't be used.
   refusal: Text? = none,
 }

@@ -67,6 +67,13 @@ pub Problem is Shown {
   }
 }
 
+// What a teacher should be told about a spreadsheet that's accepted.
+pub table Caution    | message: Str {
+  no_patterns_column | "There's no patterns column, so only words are counted."
+}
+
+pub data Spreadsheet { sentences: Frozen<List<Sentence>>, caution: Caution? }
+
 pub spec fn has_distinct_ids(sentences: [Sentence]) -> Bool {
   sentences.all_distinct(sentence => sentence.id)
 }
@@ -100,13 +107,13 @@ spec fn are_read_from(sentences: [Sentence], headings: [List<u8>], rows: [List<L
 }
 
 // Reads a spreadsheet that was saved as CSV. Columns that aren't named here are the teachers' own.
-pub fn parse(text: Str) -> List<Sentence> {
+pub fn parse(text: Str) -> Spreadsheet {
   spec sheet = csv.table_of(csv.without_bom(text, true), separator_of(text))
   claim if succeeds {
-    sheet.size >= 1 and are_read_from(result, sheet[0], sheet[1..])
+    sheet.size >= 1 and are_read_from(result.sentences.value, sheet[0], sheet[1..])
   }
 
-  claim if succeeds { has_distinct_ids(result) }
+  claim if succeeds { has_distinct_ids(result.sentences.value) }
 
   var rows = csv.reader(text, separator_of(text))
   headings = if rows.next() { rows.row.map(heading => tags.caseless_text(heading)) } else { [] }
@@ -148,13 +155,9 @@ pub fn parse(text: Str) -> List<Sentence> {
     sentences.push(sentence)
   }
 
-  sentences
-}
-
-// Without that column, `parse` finds no patterns, even if another column is full of them.
-pub fn has_patterns_column(text: Str) -> Bool {
-  var rows = csv.reader(text, separator_of(text))
-  rows.next() and rows.row.any(heading => tags.caseless_text(heading) == Column.patterns.name)
+  // Without that column no patterns are found, even if another column is full of them.
+  caution: Caution? = if headings.has(Column.patterns.name) { none } else { :no_patterns_column }
+  Spreadsheet { sentences: Frozen.of(sentences), caution }
 }
 
 const separators: List<csv.Separator> = [',', ';', '\t', '|']

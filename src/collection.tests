@@ -5,8 +5,10 @@ import ./machine {
   write_outline, write_rows,
 }
 
+fn sentences_in(text: Str) -> List<Sentence> { parse(text).sentences.value }
+
 test "columns are found by name, as a spreadsheet saves them" {
-  sentences = parse(
+  sentences = sentences_in(
     "\u{feff}Speaker,Notes, ID ,Sentence,Words,Patterns,Translation\r\n"
       + "Mere,ask again,7,\"Āe, he kurī.\",āe; he; kurī; He,He X,\"Yes, a dog.\"\r\n,,,,,,\r\n"
   )
@@ -20,16 +22,18 @@ test "columns are found by name, as a spreadsheet saves them" {
 
 test "semicolons between tags aren't mistaken for the separator" {
   separator = each(",", "\t")
-  sentences = parse("id,sentence,words\n1,a,a;b;c;d;e\n2,b,a;b;c;d;e\n".replace(",", separator))
+  sentences =
+    sentences_in("id,sentence,words\n1,a,a;b;c;d;e\n2,b,a;b;c;d;e\n".replace(",", separator))
   expect sentences.map(sentence => sentence.tags.size) == [5, 5]
 }
 
 test "nor are tabs inside a sentence" {
-  expect parse("id,sentence,words\r\n1,\" Kurī\t\n\t\n\ta\",kurī\r\n")[0].text == " Kurī\t\n\t\n\ta"
+  expect sentences_in("id,sentence,words\r\n1,\" Kurī\t\n\t\n\ta\",kurī\r\n")[0].text
+    == " Kurī\t\n\t\n\ta"
 }
 
 test "a spreadsheet may separate its cells with semicolons" {
-  expect parse("id;sentence;words\r\n1;Āe, āe, āe;\"āe; he\"\r\n")[0].tags.size == 2
+  expect sentences_in("id;sentence;words\r\n1;Āe, āe, āe;\"āe; he\"\r\n")[0].tags.size == 2
 }
 
 test "a sentence is kept exactly as it was written" (text: Text) {
@@ -37,7 +41,7 @@ test "a sentence is kept exactly as it was written" (text: Text) {
   var writer = csv.Writer.for_programs(',')
   writer.write_row(["id", "sentence", "words"])
   writer.write_row(["1", written, "kurī"])
-  expect parse(writer.take_text())[0].text == written
+  expect sentences_in(writer.take_text())[0].text == written
 }
 
 // Each inner list has ways to type one word.
@@ -60,15 +64,16 @@ test "across rows, two spellings are one tag exactly when they're one word" {
     }
   }
 
-  sentences = parse(rows)
+  sentences = sentences_in(rows)
   for a, first in sentences {
     for b, second in sentences { expect (first.tags == second.tags) == (words[a] == words[b]) }
   }
 }
 
 test "a word's tag loses the marks that end a sentence, and a pattern keeps them" {
-  sentences =
-    parse("id,sentence,words,patterns\n1,Keke.,keke.; kēkē.; keke; -tia; tia; ?,He X.; He X?")
+  sentences = sentences_in(
+    "id,sentence,words,patterns\n1,Keke.,keke.; kēkē.; keke; -tia; tia; ?,He X.; He X?"
+  )
   expect tags.listed(sentences[0].tags) == "keke, kēkē, -tia, tia, ‹He X.›, ‹He X?›"
 }
 
@@ -86,7 +91,8 @@ test "a mistake in the spreadsheet is refused, with its line" {
 
 test "a question mark that starts a word's tag is refused, and one in a text or a pattern isn't" {
   expect parse("id,sentence,words\n1,?ku,?ku\n") fails Problem.lost_macrons(2, "?ku")
-  sentences = parse("id,sentence,words,patterns\n1,Kei hea?Kei konei.,kei; hea?; konei,Kei hea?X")
+  sentences =
+    sentences_in("id,sentence,words,patterns\n1,Kei hea?Kei konei.,kei; hea?; konei,Kei hea?X")
   expect tags.listed(sentences[0].tags) == "kei, hea, konei, ‹Kei hea?X›"
 }
 
@@ -98,7 +104,7 @@ test "the message names what to mend" {
 }
 
 test "no rows make it panic" (rows: Text) {
-  _ = parse("id,sentence,words\n{rows}") catch _ { [] }
+  _ = sentences_in("id,sentence,words\n{rows}") catch _ { [] }
 }
 
 test "the separator is found whatever the teachers' own headings hold" {
@@ -108,7 +114,7 @@ test "the separator is found whatever the teachers' own headings hold" {
     "id,sentence,words,checked by A|B|C|D|E\n1,Āe.,āe,A\n",
     "id\tsentence\twords\twho, when, where, why, how\n1\tĀe.\tāe\tMere\n",
   )
-  expect parse(text)[0].text == "Āe."
+  expect sentences_in(text)[0].text == "Āe."
 }
 
 type Pick = Int where 0 <= it <= 6
@@ -127,7 +133,7 @@ test "any spreadsheet with our columns is read, whatever else it holds" (
   var writer = csv.Writer.for_programs(each(',', ';', '\t', '|'))
   writer.write_row(left + ["id", "sentence", "words"] + right)
   writer.write_row(left + ["1", said, "āe; he"] + right)
-  sentences = parse(each("", "\u{feff}", "\r\n") + writer.take_text())
+  sentences = sentences_in(each("", "\u{feff}", "\r\n") + writer.take_text())
   expect sentences.map(sentence => (sentence.id, sentence.text, sentence.tags.size))
     == [("1", said, 2)]
 }
@@ -168,7 +174,7 @@ test "a spreadsheet is refused at its first word with ? before a letter, and for
     writer.write_row(["{at}", other, other, other, words])
   }
 
-  sentences = parse(writer.take_text()) catch e {
+  sentences = sentences_in(writer.take_text()) catch e {
     at = rows.find_where(row => row.words.any(word => hides_a_vowel(word))) else panic("{e}")
     word = rows[at].words.first_where(marks => hides_a_vowel(marks)) else panic("the row has one")
     shown = "t{spelled(word.filter(mark => mark is not :invisible))}".words().list().join(" ")

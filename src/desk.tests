@@ -52,7 +52,7 @@ pub fn Desk.correct(edit self, rows: [Str]) {
     spreadsheet.add("{id},{text},{text.replace(" ", ";")}\n")
   }
 
-  @app.replace_collection(Frozen.of(collection.parse(spreadsheet)))
+  @app.replace_collection(collection.parse(spreadsheet).sentences)
   @press("")
 }
 

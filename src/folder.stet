@@ -1,7 +1,7 @@
 // The files in a course's folder.
 import file_changes { Snapshot }
 import io
-import ./collection { Sentence }
+import ./collection { Caution, Spreadsheet }
 import ./course { Course }
 import ./outline { Outline, untitled }
 import ./saved
@@ -9,8 +9,7 @@ import ./sheets
 
 pub data Failure { message: LogLine }
 
-// Also returns whether it has a patterns column.
-pub fn read_collection(folder: Path) -> (List<Sentence>, Bool) {
+pub fn read_spreadsheet(folder: Path) -> Spreadsheet {
   text = io.read_text("{folder}/sentences.csv") catch e {
     hint: LogLine = if e.reason is :not_utf8 {
       ". Save it as CSV UTF-8, to keep its macrons"
@@ -21,9 +20,7 @@ pub fn read_collection(folder: Path) -> (List<Sentence>, Bool) {
     fail Failure { message: "can't read the collection: {e}{hint}" }
   }
 
-  (collection.parse(text), collection.has_patterns_column(text)) catch e {
-    fail Failure { message: "sentences.csv: {e}" }
-  }
+  collection.parse(text) catch e { fail Failure { message: "sentences.csv: {e}" } }
 }
 
 pub type OutlineFile {
@@ -41,32 +38,30 @@ spec fn OutlineFile.is_ours(self, contents: List<u8>?) -> Bool {
 pub data Opened {
   outline: Outline,
   file: OutlineFile,
-  has_patterns_column: Bool,
+  caution: Caution?,
   copy_before_drop: Text? = none,
 }
 
 pub fn open(folder: Path, drops_missing: Bool) -> Opened {
-  (collected, has_patterns_column) = read_collection(folder)
-  sentences = Frozen.of(collected)
+  Spreadsheet { sentences, caution } = read_spreadsheet(folder)
   snapshot = file_changes.snapshot("{folder}/outline.json") catch e {
     fail Failure { message: "can't read the outline: {e}" }
   }
 
   file = OutlineFile { last_seen: Frozen.of(snapshot) }
-  bytes = snapshot.bytes
-    else return Opened { outline: Outline(sentences, untitled), file, has_patterns_column }
+  bytes = snapshot.bytes else return Opened { outline: Outline(sentences, untitled), file, caution }
   (outline, dropped) = saved.decode(bytes, sentences, drops_missing) catch e {
     fail Failure { message: "outline.json: {e}" }
   }
 
-  if dropped == 0 { return Opened { outline, file, has_patterns_column } }
+  if dropped == 0 { return Opened { outline, file, caution } }
 
   // The wrong spreadsheet could empty every lesson, and undo doesn't reach back before the start.
   name = set_aside(folder, bytes) catch e {
     fail Failure { message: "can't keep a copy of the outline: {e}" }
   }
 
-  Opened { outline, file, has_patterns_column, copy_before_drop: name }
+  Opened { outline, file, caution, copy_before_drop: name }
 }
 
 // Fails with `changed` if someone else has saved since, and leaves their work alone.

@@ -4,7 +4,7 @@ import ./saved
 test "lessons follow their ids into a spreadsheet that's sorted and corrected" {
   outline = outline_from(["kuri,kuri,", "ika,ika,", "manu,manu,"], [[2, 0], [], [1]])
   edited = collection.parse("id,sentence,words\n9,kau,kau\n2,manu,manu\n1,ika,ika\n0,kurī,kurī")
-  filled = Layout(outline).fill_from(Frozen.of(edited))
+  filled = Layout(outline).fill_from(edited.sentences)
   expect lessons_of(filled.outline) == ["manu, kurī", "", "ika"]
   expect filled.outline.unused() == [0] and filled.missing.is_empty()
 }

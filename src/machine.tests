@@ -39,7 +39,7 @@ pub fn write_outline(lessons: [Str], limits: [(Str, Int)] = []) {
 // The ids in a saved outline's first lesson.
 pub fn saved_ids(name: Str = "outline.json") -> Text {
   contents = read_file("course/{name}") else return "no file"
-  (outline, _) = saved.decode(contents, Frozen.of(collection.parse(spreadsheet))) catch _ {
+  (outline, _) = saved.decode(contents, collection.parse(spreadsheet).sentences) catch _ {
     return "damaged"
   }
 

@@ -122,26 +122,26 @@ fn write_sheets(path: Path, edit app: App) {
 fn read_again(path: Path, edit app: App) {
   // It writes nothing, and every spreadsheet without a mistake is passed on as it was read.
   claim never uses files except [files.read]
-  claim after folder.read_collection(_) returned _ { App.replace_collection called }
+  claim after folder.read_spreadsheet(_) returned _ { App.replace_collection called }
   claim before App.replace_collection(_, given) {
-    any folder.read_collection(_) returned found { identical(given.value, found.0) }
+    any folder.read_spreadsheet(_) returned found { identical(given, found.sentences) }
   }
 
   // Either the sentences are replaced, or there's a reason and nothing else has changed.
   claim App.replace_collection returned _
     or (app.feedback.refusal is not none and app.is_same_but_for_refusal(old app))
 
-  (sentences, has_patterns_column) = folder.read_collection(path) catch failure {
+  spreadsheet = folder.read_spreadsheet(path) catch failure {
     app.feedback.refusal = "{failure.message}"
     return
   }
 
-  app.replace_collection(Frozen.of(sentences)) catch missing {
+  app.replace_collection(spreadsheet.sentences) catch missing {
     app.feedback.refusal = "{missing}"
     return
   }
 
-  app.feedback.warns_of_no_patterns = not has_patterns_column
+  app.feedback.caution = spreadsheet.caution
 }
 
 fn run_on_screen(path: Path, edit state: State) -> ui.Ending {
@@ -171,7 +171,7 @@ fn run(path: Path, drops_missing: Bool) -> ui.Ending {
 
   opened = folder.open(path, drops_missing)
   var state = State { app: App(opened.outline), file: opened.file }
-  state.app.feedback.warns_of_no_patterns = not opened.has_patterns_column
+  state.app.feedback.caution = opened.caution
   if opened.copy_before_drop is some(name) {
     state.app.mark_unsaved()
     state.app.say("Missing sentences are dropped. The old outline is in {name}.")

@@ -33,12 +33,12 @@ test "a search narrows the pile, and minds macrons" {
 
 // "kurī" is overdue in lesson 3.
 fn desk_with_dog_and_fish() -> Desk {
-  sentences = collection.parse(
+  spreadsheet = collection.parse(
     "id,sentence,translation,speaker,words,patterns\n"
       + "1,kurī,,,kurī,\n2,Kurī!,A dog!,Mere,kurī,\n77,ika,,,ika (fish),naming\n"
   )
   lessons = [Lesson { title: "T", sentences: [0] }] + List.filled(2, Lesson { title: "T" })
-  Desk(Outline.of(Frozen.of(sentences), lessons, Limits { unused_lessons: 1 }))
+  Desk(Outline.of(spreadsheet.sentences, lessons, Limits { unused_lessons: 1 }))
 }
 
 test "a search looks in the translation, the speaker and the tags, but not the id" {

@@ -43,7 +43,7 @@ fn texts(group: Str) -> List<Text> {
 pub fn outline_from(rows: [Str], lessons: [List<Size>]) -> Outline {
   var spreadsheet = "id,sentence,words,patterns\n"
   for at, row in rows { spreadsheet.add("{at},{row}\n") }
-  var built = Outline(Frozen.of(collection.parse(spreadsheet)), "L1")
+  var built = Outline(collection.parse(spreadsheet).sentences, "L1")
   for at, lesson in lessons {
     if at > 0 { built.add_lesson(at, "L{at + 1}") }
     for index in lesson { built.insert(built.end_of(at), index) }

@@ -47,7 +47,7 @@ const sample_outline: [u8] = embed "../sample/outline.json"
 
 // `stet test --thorough` also reads damaged copies of both files.
 test "the sample course is read, and saved again as it was" {
-  (outline, _) = decode(sample_outline, Frozen.of(collection.parse(sample_sentences)))
+  (outline, _) = decode(sample_outline, collection.parse(sample_sentences).sentences)
   expect outline.collection.size == 36 and encode(outline).bytes == sample_outline
   expect lessons_of(outline)[3] == "He ringa tēnei., He kēkē tēnei., He nui te waewae."
 }

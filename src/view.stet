@@ -216,9 +216,7 @@ fn refusal(app: App) {
 
 fn status_line(app: App) {
   save_problem_line(app)
-  if app.feedback.warns_of_no_patterns {
-    ui.label(" There's no patterns column, so only words are counted.", style: paint.caution)
-  }
+  if app.feedback.caution is some(caution) { ui.label(" {caution.message}", style: paint.caution) }
 
   if app.feedback.notice is some(notice) {
     return ui.label(" {notice}", style: Style { bold: true })
