@@ -180,7 +180,7 @@ fn App.set_outline(edit self, take outline: Outline, cursor: Place) {
   @course = Frozen.of(Course(outline))
   @warnings = Frozen.of(warnings.find(@course.value))
   @warning_row = min(@warning_row, max(@warnings.size - 1, 0))
-  @close_dialog()
+  @dialog = none
   @cursor = cursor
   @sort_pile()
 }
