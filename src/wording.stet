@@ -18,6 +18,7 @@ pub fn pieces(sentence: Sentence) -> List<Piece> {
   phrases = phrases_of(sentence.tags)
   matches = find_matches(phrases, said)
   var cut = List<Piece>(), done = 0
+  cut.reserve(2 * said.words.size + 1)
   for at, word in said.words {
     invariant 0 <= done <= text.size
       and cut.flat_map(piece => piece.text.bytes) == text.bytes[..done]
@@ -108,6 +109,7 @@ data Match { tag: read Tag, start: Size, end: Size, closeness: Int }
 // one before it.
 fn find_matches(phrases: [Phrase], said: Wording) -> List<Match> {
   var matches = List<Match>(), reached = 0
+  matches.reserve(said.words.size)
   for start in 0..said.words.size {
     if best_match(phrases, said, start) is some(found) and found.end > reached {
       reached = found.end
@@ -177,7 +179,11 @@ fn hyphen_closeness(tag: Wording, said: Wording, start: Size) -> Int? {
 // Pasted text may have a hyphen, a non-breaking hyphen or an en dash for the keyboard's hyphen.
 const hyphens = ["-", "\u{2010}", "\u{2011}", "\u{2013}"]
 
-fn hyphen_count(text: Str) -> Int { hyphens.sum(hyphen => text.count(hyphen)) }
+fn hyphen_count(text: Str) -> Int {
+  // Most tags have none, and looking at their bytes is much quicker than four searches.
+  if not text.bytes.any(byte => hyphens.any(hyphen => hyphen[0] == byte)) { return 0 }
+  hyphens.sum(hyphen => text.count(hyphen))
+}
 
 fn starts_with_hyphen(text: Str) -> Bool { hyphens.any(hyphen => text.starts_with(hyphen)) }
 
