@@ -87,7 +87,7 @@ These are the rules that neither SPEC.md nor README.md gives.
   even one that comes to nothing because a row is missing, and then it says why. A step has just the
   sentences that it had when it was made. So if we add manu, then ika, and then kau while manu is left
   out, once manu's row is back undoing kau gives just ika, but redoing ika gives manu and ika.
-- `R` is all that reads a file after the start, and it reads only the spreadsheet. It works in any
+- After the start, only `R` reads the spreadsheet, and it reads nothing else. It works in any
   pane, but not while a box is open. It keeps the pane, and the selected unused sentence and warning
   if they're still there. It refuses what the start would, even after `--drop-missing`, and its
   reason can be read whole at 80 by 24.
