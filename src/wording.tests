@@ -179,7 +179,7 @@ test "a macron that's missing from a tag is pointed out" {
 // The last sentence of the lessons, with [] around what's green. Its sheet has just that in bold.
 fn last_marked(rows: [Str], lessons: [List<Size>]) -> Text {
   var desk = Desk(outline_from(rows, lessons))
-  desk.press("{end_key}")
+  desk.press(end_key)
 
   // The details are just below the panels.
   details = desk.frame.runs()[19]

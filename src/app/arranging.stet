@@ -2,7 +2,7 @@
 part of app
 
 pub fn App.add_from_pile(edit self) {
-  claim if (old @pile).selected() is some(index) {
+  claim if (old @pile).sentences.get(old @pile.row) is some(index) {
     is_with_sentence(@outline().lessons, (old self).outline().lessons, old @cursor, index)
   }
 
